@@ -1,0 +1,47 @@
+# Notes
+
+## Open questions
+- **Does a new price for the option that the owner didn't pick go back to them?** Here it does, since they chose by comparing the two.
+- **May work start before the agreed shutoff time?** Here it may, since the brief says "exactly when all three approvals stand". The plumber is told to leave the water on until then.
+- **What about an owner who lives in the house, or a house with several tenants?** Here a job has one owner and one tenant, who are different people.
+
+## Rules that always hold
+1. Work can be marked started exactly when the boss's, the owner's and the tenant's approvals all stand for the current proposal.
+2. Nobody answers for someone else, or says yes to terms that they weren't shown.
+3. A revision clears the answers that it touches, and no others.
+4. Work never starts at a price that the owner didn't accept, or too late to have the water back by the time that the tenant agreed to.
+5. Once work has started, nothing that was agreed can change.
+6. Tenants never see prices.
+7. Customers see only their own property.
+8. Every change to a job is in its history, which nobody can rewrite.
+
+| Who | Sees | Does |
+|-|-|-|
+| Boss | Every job | Approves or declines the method. Runs any job as its plumber would, gives out roles and loads the samples |
+| Plumber | Every job | Opens jobs and invites customers. On their own jobs, sends and revises the request, corrects the details, and starts, finishes or calls off the work |
+| Owner | Their own properties, with prices | Picks an option and accepts its price, or declines |
+| Tenant | Their own home, without prices | Agrees to the shutoff, or declines |
+| Anyone else | The sign-in form | Nothing. People join by invitation |
+
+## Other rules
+| A revision that changes | Goes back to |
+|-|-|
+| The bad stretch, the line's length, or which options are offered | The boss and the owner |
+| A price | The owner |
+| The shutoff's day or times | The tenant |
+| The longest time without water | The tenant, unless they said yes and it got shorter |
+| The plumber's note | Nobody |
+
+- The three can answer in any order, and can change their answers until work starts. A cleared answer doesn't come back if the revision is undone.
+- A request offers a patch, a full replacement or both. Prices are in US dollars, and can be zero.
+- A shutoff is a window within one day: the water goes off no earlier than one time, and is back by another. Each option has to fit in it. The tenant agrees to the window, and to the longest option's hours.
+- The latest moment for a yes is the window's end, less the option's hours. Until the owner picks, each option has its own.
+- A request expires once that moment has passed for the owner's pick, or for every option if there's no pick. The tenant's yes then no longer stands, and they can't answer until the plumber offers a new time. The boss's and the owner's answers don't expire.
+- A request that would already have expired can't be sent.
+- A no needs a reason, and holds the job up until that person changes their mind, their part is revised, or the job is called off.
+- Anything typed might mention a price. So tenants don't see the plumber's note, and a reason is shown only to the company and to whoever wrote it.
+- Someone who is a job's owner or tenant is only that on that job, even if they later join the company.
+- Replacing a job's owner or tenant clears that person's answer and ends their access. Correcting the address or changing the plumber clears nothing. An answer outlasts its giver's role or account.
+- A job that's finished or called off stays so. More work at the same house is a new job.
+- Times are those at the house. Its time zone is that of the device that opened the job.
+- Sample jobs are the one exception to rule 2: they come with made-up answers, and are labeled as samples.
