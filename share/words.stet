@@ -1,0 +1,13 @@
+// The words that the server and the page both use. A form shows the message after each `where`.
+
+pub type Address = Text
+  where not it.is_blank() and it.char_count() <= 120, "Enter an address of up to 120 characters."
+
+// What someone is on one job. A colleague is a plumber whose job it isn't.
+pub table Seat | is_staff: Bool | runs_job: Bool {
+  boss         | true           | true
+  plumber      | true           | true
+  colleague    | true           | false
+  owner        | false          | false
+  tenant       | false          | false
+}

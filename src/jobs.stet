@@ -1,0 +1,48 @@
+// Opening jobs, and reading them.
+import calls
+import tzdata
+import server/backend { Staff, Tx, User }
+import server/private_rows { Private }
+import ./access
+import ./job { Details, Job }
+import ./job_view { JobView }
+import ./roles { Role }
+import ./state { State }
+
+export query mine(user: User, db: State) -> List<JobView> { access.views(db, user) }
+
+// Returns the new job's id.
+export mutation open(_: Staff, edit db: State, edit tx: Tx, zone: Text, details: Details) -> Text {
+  if tzdata.load(zone) is none {
+    fail calls.invalid("This device's time zone isn't one we know.")
+  }
+
+  check_people(tx, details)
+  id = tx.new_id()
+  db.jobs.insert(id, Private(id, Job { details, zone }))
+  id
+}
+
+fn check_people(tx: Tx, details: Details) {
+  if active_role(tx, details.plumber_id) is none | some(:customer) {
+    fail calls.invalid("Choose one of the company's plumbers.", field: "plumber_id")
+  }
+
+  if active_role(tx, details.owner_id) != some(:customer) {
+    fail calls.invalid("Choose a customer as the owner.", field: "owner_id")
+  }
+
+  if active_role(tx, details.tenant_id) != some(:customer) {
+    fail calls.invalid("Choose a customer as the tenant.", field: "tenant_id")
+  }
+
+  if details.owner_id == details.tenant_id {
+    fail calls.invalid("The owner and the tenant have to be different people.", field: "tenant_id")
+  }
+}
+
+// Returns none if there's no such account, or it's disabled.
+fn active_role(tx: Tx, id: Str) -> Role? {
+  member = try tx.members.get(id)
+  if member.disabled { none } else { roles.with_rank(member.role) }
+}

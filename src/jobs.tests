@@ -1,0 +1,35 @@
+import test_tabs { css }
+import server/scenarios
+import ./cast { open_dig }
+import ./main { play }
+import ./people { invited }
+
+test "customers are listed only their own properties" with scenarios, test_tabs {
+  play(() => {
+    (dig, (neighbor, neighbor_id)) = (open_dig(), invited("Nell"))
+    expect neighbor.open_tab("/").is_visible("There's no digging going on.")
+
+    next_door = Details { ..dig.details, address: "16 Alder Street", tenant_id: neighbor_id }
+    _ = dig.boss.send(Server.jobs.open("UTC", next_door))
+    expect dig.tenant.open_tab("/").texts(css("li h2")) == ["14 Alder Street"]
+    expect neighbor.open_tab("/").texts(css("li h2")) == ["16 Alder Street"]
+    expect dig.owner.open_tab("/").texts(css("li h2")) == ["16 Alder Street", "14 Alder Street"]
+  })
+}
+
+test "a job is opened by staff, with a plumber and two different customers" with scenarios {
+  play(() => {
+    dig = open_dig()
+    good = dig.details
+    expect dig.owner.send(Server.jobs.open("UTC", good)) fails e and e.kind is :forbidden
+    expect dig.boss.send(Server.jobs.open("Mars/Olympus", good)) fails e and e.kind is :invalid
+    for (bad, field) in [
+      (Details { ..good, plumber_id: good.owner_id }, "plumber_id"),
+      (Details { ..good, owner_id: good.plumber_id }, "owner_id"),
+      (Details { ..good, tenant_id: "nobody" }, "tenant_id"),
+      (Details { ..good, tenant_id: good.owner_id }, "tenant_id"),
+    ] {
+      expect dig.boss.send(Server.jobs.open("UTC", bad)) fails e and e.field == field
+    }
+  })
+}
