@@ -11,3 +11,17 @@ pub table Seat | is_staff: Bool | runs_job: Bool {
   owner        | false          | false
   tenant       | false          | false
 }
+
+// The three people whose approval the work needs.
+pub table Party | topic: Str {
+  boss          | "Method"
+  owner         | "Price"
+  tenant        | "Shutoff"
+}
+
+pub table Seat.party(self) -> Party? {
+  :boss                  => :boss
+  :owner                 => :owner
+  :tenant                => :tenant
+  :plumber or :colleague => none
+}

@@ -1,11 +1,18 @@
 // A job is one dig at one house.
 import ../share/words { Address, Seat }
+import ./answers { Answers }
+import ./proposal { Proposal }
 import ./roles { Role }
 
 pub data Details { address: Address, plumber_id: Text, owner_id: Text, tenant_id: Text }
 
 // `zone` names the time zone at the house.
-pub data Job { details: Details, zone: Text }
+pub data Job {
+  details: Details,
+  zone: Text,
+  proposal: Proposal? = none,
+  answers: Answers = Answers {},
+}
 
 // Returns what someone with this rank is on this job, or none if it's no business of theirs.
 pub fn Job.seat_of(self, user_id: Str, rank: Int) -> Seat? {

@@ -1,0 +1,81 @@
+// What the boss, the owner and the tenant have said, and which of that outlasts a revision.
+import ../share/terms { Method, Reply, Terms }
+import ../share/words { Party }
+import ./proposal { Proposal }
+
+// An answer keeps the terms that it was given to, so it can't be taken for a yes to anything else.
+pub data Answer { terms: Terms, reply: Reply, giver_id: Text, given_at: Moment }
+  where reply.fits(terms)
+
+pub fn Answer.is_yes(self) -> Bool { @reply is not :no(_) }
+
+// Someone who can do without water for six hours can do without it for two. But someone who said no
+// to six is asked again.
+pub fn Answer.holds_for(self, current: Terms) -> Bool {
+  if @is_yes() and @terms is :shutoff(agreed) and current is :shutoff(planned) {
+    return planned.shutoff == agreed.shutoff and planned.hours <= agreed.hours
+  }
+
+  @terms == current
+}
+
+pub data Answers { boss: Answer? = none, owner: Answer? = none, tenant: Answer? = none }
+
+pub fn Answers.get(self, party: Party) -> Answer? {
+  match party {
+    :boss => @boss
+    :owner => @owner
+    :tenant => @tenant
+  }
+}
+
+pub fn Answers.set(edit self, party: Party, take answer: Answer) {
+  match party {
+    :boss => @boss = answer
+    :owner => @owner = answer
+    :tenant => @tenant = answer
+  }
+}
+
+pub fn Answers.picked(self) -> Method? {
+  if @owner?.reply is some(:pick(method)) { method } else { none }
+}
+
+// Returns the answers that a revision to this proposal doesn't touch.
+pub fn Answers.surviving(self, revised: Proposal) -> Answers {
+  Answers {
+    boss: if_still_holds(@boss, revised.terms_for(:boss)),
+    owner: if_still_holds(@owner, revised.terms_for(:owner)),
+    tenant: if_still_holds(@tenant, revised.terms_for(:tenant)),
+  }
+}
+
+fn if_still_holds(answer: Answer?, current: Terms) -> Answer? {
+  if answer is some(given) and given.holds_for(current) { given } else { none }
+}
+
+// This is the table in NOTES.md, for any answers to one proposal and any revision of it.
+pub proof fn a_revision_clears_just_what_it_touches(
+  answers: Answers,
+  was: Proposal,
+  now: Proposal,
+) {
+  require every party: Party {
+    answers.get(party) is some(answer) and answer.terms == was.terms_for(party)
+  }
+
+  spec kept = answers.surviving(now)
+  spec same_work = now.stretch == was.stretch
+    and (now.patch is none) == (was.patch is none)
+    and (now.replacement is none) == (was.replacement is none)
+  spec same_prices =
+    now.patch?.price == was.patch?.price and now.replacement?.price == was.replacement?.price
+  spec had_agreed = answers.tenant?.reply is some(:yes)
+  spec same_outage = now.shutoff == was.shutoff
+    and (now.most_hours() == was.most_hours()
+      or (had_agreed and now.most_hours() < was.most_hours()))
+
+  claim if same_work { kept.boss == answers.boss } else { kept.boss is none }
+  claim if same_work and same_prices { kept.owner == answers.owner } else { kept.owner is none }
+  claim if same_outage { kept.tenant == answers.tenant } else { kept.tenant is none }
+}
