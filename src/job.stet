@@ -1,10 +1,13 @@
 // A job is one dig at one house.
-import ../share/words { Address, Seat }
+import ../share/progress { Progress }
+import ../share/words { Address, Party, Seat }
 import ./answers { Answers }
 import ./proposal { Proposal }
 import ./roles { Role }
 
 pub data Details { address: Address, plumber_id: Text, owner_id: Text, tenant_id: Text }
+
+pub type Stage = open | started(at: Moment) | finished(at: Moment) | called_off
 
 // `zone` names the time zone at the house.
 pub data Job {
@@ -12,6 +15,7 @@ pub data Job {
   zone: Text,
   proposal: Proposal? = none,
   answers: Answers = Answers {},
+  stage: Stage = :open,
 }
 
 // Returns what someone with this rank is on this job, or none if it's no business of theirs.
@@ -29,4 +33,61 @@ pub fn Job.seat_of(self, user_id: Str, rank: Int) -> Seat? {
   if rank >= Role.boss.rank() { return :boss }
   if rank < Role.plumber.rank() { return none }
   if user_id == @details.plumber_id { :plumber } else { :colleague }
+}
+
+// The latest moment at which a yes still gets the water back in time. Until the owner picks, the
+// quicker option sets it.
+pub fn Job.expires_at(self) -> Moment? {
+  current = try @proposal
+  hours = if @answers.picked() is some(method) and current.offer(method) is some(offer) {
+    offer.hours
+  } else {
+    current.fewest_hours()
+  }
+
+  current.shutoff.last_yes(hours)
+}
+
+pub fn Job.has_expired(self, now: Moment) -> Bool { @expires_at() is some(limit) and now > limit }
+
+fn Job.has_yes_from(self, party: Party) -> Bool {
+  @proposal is some(current)
+    and @answers.get(party) is some(answer)
+    and answer.is_yes()
+    and answer.holds_for(current.terms_for(party))
+}
+
+// The tenant agreed to have their water back by a certain time, so only their yes expires.
+pub fn Job.approval_stands(self, party: Party, now: Moment) -> Bool {
+  @has_yes_from(party) and not (party is :tenant and @has_expired(now))
+}
+
+pub fn Job.all_approvals_stand(self, now: Moment) -> Bool {
+  claim result == every party: Party { @approval_stands(party, now) }
+
+  @approval_stands(:boss, now) and @approval_stands(:owner, now) and @approval_stands(:tenant, now)
+}
+
+pub fn Job.progress(self) -> Progress {
+  // What the page calls ready is just what the server would start.
+  claim every now: Moment {
+    (result.at(now) is :ready) == (@stage is :open and @all_approvals_stand(now))
+  }
+
+  match @stage {
+    :started(_) => Progress { status: :under_way }
+    :finished(_) => Progress { status: :finished }
+    :called_off => Progress { status: :called_off }
+    :open => Progress { status: @status_of_request(), expires_at: @expires_at() }
+  }
+}
+
+fn Job.status_of_request(self) -> progress.Status {
+  if @proposal is none { return :digging }
+  if Party.all.all(party => @has_yes_from(party)) { return :ready }
+  if Party.all.any(party => @answers.get(party)?.reply is some(:no(_))) {
+    :declined
+  } else {
+    :waiting
+  }
 }

@@ -1,0 +1,111 @@
+// The steps that a job can take, and why one is refused. access.stet says who may take each.
+import calls
+import ../share/terms { Reply, duration }
+import ../share/words { Party }
+import ./answers { Answer }
+import ./job { Details, Job }
+import ./proposal { Proposal }
+
+pub fn check_is_open(job: Job) {
+  match job.stage {
+    :open => {}
+    :started(_) => fail calls.invalid("Work has already started, so what was agreed is final.")
+    :finished(_) => fail calls.invalid("This job is already finished.")
+    :called_off => fail calls.invalid("This job has been called off.")
+  }
+}
+
+// Returns the proposal that's open for answers.
+pub fn open_proposal(job: Job) -> Proposal {
+  check_is_open(job)
+  job.proposal else fail calls.invalid("No extra work has been requested yet.")
+}
+
+pub fn propose(edit job: Job, take revised: Proposal, now: Moment) {
+  claim if succeeds { not job.has_expired(now) }
+
+  check_is_open(job)
+  job.answers = job.answers.surviving(revised)
+  job.proposal = revised
+  if job.has_expired(now) {
+    fail calls.invalid(
+      "It's too late to finish by then. Choose a later time or day.",
+      field: "back_by",
+    )
+  }
+}
+
+pub fn answer(edit job: Job, party: Party, reply: Reply, giver_id: Str, now: Moment) {
+  asked = open_proposal(job).terms_for(party)
+  if not reply.fits(asked) {
+    fail calls.invalid("That isn't one of the choices you were offered.")
+  }
+
+  if party is :tenant and job.has_expired(now) {
+    fail calls.invalid("It's now too late for that shutoff. The plumber will offer a new time.")
+  }
+
+  job.answers.set(party, Answer { terms: asked, reply, giver_id, given_at: now })
+}
+
+pub fn start(edit job: Job, now: Moment) {
+  claim succeeds == ((old job).stage is :open and (old job).all_approvals_stand(now))
+  claim if succeeds {
+    job == Job { ..old job, stage: :started(now) } and surprises_nobody(job, now)
+  }
+
+  _ = open_proposal(job)
+  if job.has_expired(now) {
+    fail calls.invalid(
+      "It's too late to get the water back in time. Offer the tenant a new shutoff."
+    )
+  }
+
+  if Party.all.first_where(party => not job.approval_stands(party, now)) is some(missing) {
+    fail calls.invalid("Work can't start without a yes from the {missing.name}.")
+  }
+
+  job.stage = :started(now)
+}
+
+// This says what would hurt each of the three, without using the rule for when an approval stands.
+spec fn surprises_nobody(job: Job, now: Moment) -> Bool {
+  job.proposal is some(plan)
+    // The owner accepted this price, for this method on this stretch.
+    and job.answers.owner is some(Answer { reply: :pick(method), terms: :price(quote), .. })
+    and plan.offer(method) is some(offer)
+    and quote.price(method) == offer.price
+    and quote.stretch == plan.stretch
+    // The boss approved that method there.
+    and job.answers.boss is some(Answer { reply: :yes, terms: :method(scope), .. })
+    and (if method is :patch { scope.has_patch } else { scope.has_replacement })
+    and scope.stretch == plan.stretch
+    // The water is off for no longer than the tenant agreed to, and can be back when they expect.
+    and job.answers.tenant is some(Answer { reply: :yes, terms: :shutoff(agreed), .. })
+    and agreed.shutoff == plan.shutoff
+    and offer.hours <= agreed.hours
+    and agreed.shutoff.off_from + duration(offer.hours) <= agreed.shutoff.back_by
+    and now + duration(offer.hours) <= agreed.shutoff.back_by
+}
+
+pub fn finish(edit job: Job, now: Moment) {
+  if job.stage is not :started(_) {
+    check_is_open(job)
+    fail calls.invalid("Work hasn't started yet.")
+  }
+
+  job.stage = :finished(now)
+}
+
+pub fn call_off(edit job: Job) {
+  check_is_open(job)
+  job.stage = :called_off
+}
+
+// A new owner or tenant isn't bound by what the last one said.
+pub fn correct(edit job: Job, take details: Details) {
+  check_is_open(job)
+  if details.owner_id != job.details.owner_id { job.answers.owner = none }
+  if details.tenant_id != job.details.tenant_id { job.answers.tenant = none }
+  job.details = details
+}
