@@ -4,12 +4,12 @@ pub type Address = Text
   where not it.is_blank() and it.char_count() <= 120, "Enter an address of up to 120 characters."
 
 // What someone is on one job. A colleague is a plumber whose job it isn't.
-pub table Seat | is_staff: Bool | runs_job: Bool {
-  boss         | true           | true
-  plumber      | true           | true
-  colleague    | true           | false
-  owner        | false          | false
-  tenant       | false          | false
+pub table Seat | is_staff: Bool | runs_job: Bool | sees_prices: Bool {
+  boss         | true           | true           | true
+  plumber      | true           | true           | true
+  colleague    | true           | false          | true
+  owner        | false          | false          | true
+  tenant       | false          | false          | false
 }
 
 // The three people whose approval the work needs.

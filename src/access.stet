@@ -1,10 +1,12 @@
 // Who may see and do what. Queries and mutations get their jobs from these functions, and don't
 // test the user themselves.
+import calls
 import server/backend { User }
 import server/private_rows { Private }
 import ../share/words { Seat }
-import ./job { Job }
-import ./job_view { JobView }
+import ./account
+import ./job { Details, Job }
+import ./job_view { Contact, Contacts, JobView }
 import ./roles { Role }
 import ./state { State }
 
@@ -22,6 +24,26 @@ fn unlock(db: State, user: User, id: Str) -> (Job, Seat)? {
   (found, try found.seat_of(user.id, user.role))
 }
 
+// A stranger is told the same whether or not the job exists.
+fn find(db: State, user: User, id: Str) -> (Job, Seat) {
+  unlock(db, user, id) else fail calls.not_found("That job isn't one of yours.")
+}
+
+// Returns the whole job, for someone who may change it.
+pub fn job_to_run(db: State, user: User, id: Str) -> Job {
+  (found, seat) = find(db, user, id)
+  if not seat.runs_job {
+    fail calls.forbidden("Only this job's plumber or a boss can do that.")
+  }
+
+  found
+}
+
+pub fn view_of(db: State, user: User, id: Str) -> JobView {
+  (found, seat) = find(db, user, id)
+  job_view.of(id, found, seat, contacts(db, found.details))
+}
+
 // Every job that the user may see, newest first.
 pub fn views(db: State, user: User) -> List<JobView> {
   ids = if user.role >= Role.plumber.rank() {
@@ -32,6 +54,17 @@ pub fn views(db: State, user: User) -> List<JobView> {
 
   ids.reversed().filter_map(id => {
     (found, seat) = try unlock(db, user, id)
-    some(job_view.of(id, found, seat))
+    some(job_view.of(id, found, seat, contacts(db, found.details)))
   })
 }
+
+fn contacts(db: State, details: Details) -> Contacts {
+  Contacts {
+    plumber: contact(db, details.plumber_id),
+    boss: contact(db, details.boss_id),
+    owner: contact(db, details.owner_id),
+    tenant: contact(db, details.tenant_id),
+  }
+}
+
+fn contact(db: State, id: Str) -> Contact { Contact { name: account.name_of(db, id) } }

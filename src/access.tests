@@ -5,7 +5,7 @@ import ./account { joined, signed_in }
 import ./job { Details }
 import ./jobs
 import ./main { play }
-import ./people { invited }
+import ./people { id_of, invited }
 
 // This fails if a user can see or change what's another's, or use what's only for staff. It finds
 // each export by itself, including any that's added later.
@@ -46,7 +46,14 @@ fn set_up_users(name: Str) -> Customer {
   ((owner, owner_id), (tenant, tenant_id)) = (invited(name), invited("tenant-{name}"))
   (plumber, plumber_id) = invited("plumber-{name}", :plumber)
   (leaver, leaver_id) = invited("left-{name}", :plumber)
-  details = Details { address: "1 {name} Street", plumber_id, owner_id, tenant_id }
+  details = Details {
+    address: "1 {name} Street",
+    plumber_id,
+    boss_id: id_of(boss, "admin"),
+    owner_id,
+    tenant_id,
+  }
+
   _ = plumber.send(Server.jobs.open("UTC", details))
   Customer {
     people: [owner, tenant],

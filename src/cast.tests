@@ -1,9 +1,13 @@
 // The people and the job that most scenes begin with. A scene starts just after 9:00 AM, UTC.
+import calls { Edit }
+import time
 import server/scenarios { TestClient }
-import ./account { signed_in }
+import ../share/terms { Offer, Stretch }
 import ./job { Details }
+import ./job_view { JobView }
 import ./jobs
 import ./people { invited }
+import ./requests { Request }
 
 pub data Dig {
   id: Text,
@@ -14,11 +18,40 @@ pub data Dig {
   tenant: TestClient,
 }
 
-// Pete digs at a house that Olga owns and Tom rents.
+// Pete, who works for Bea, digs at a house that Olga owns and Tom rents.
 pub fn open_dig(zone: Str = "UTC") -> Dig {
-  (plumber, plumber_id) = invited("Pete", :plumber)
+  ((plumber, plumber_id), (boss, boss_id)) = (invited("Pete", :plumber), invited("Bea", :boss))
   ((owner, owner_id), (tenant, tenant_id)) = (invited("Olga"), invited("Tom"))
-  details = Details { address: "14 Alder Street", plumber_id, owner_id, tenant_id }
+  details = Details { address: "14 Alder Street", plumber_id, boss_id, owner_id, tenant_id }
   id = plumber.send(Server.jobs.open(zone, details))
-  Dig { id, details, boss: signed_in("admin"), plumber, owner, tenant }
+  Dig { id, details, boss, plumber, owner, tenant }
 }
+
+pub fn clock(hour: Int, minute: Int = 0) -> time.TimeOfDay {
+  time.TimeOfDay.of(hour, minute, 0) else panic("no such time")
+}
+
+pub fn usual_request() -> Request {
+  Request {
+    note: "Rusted through. Parts alone are $700.",
+    stretch: Stretch { start: 12, end: 30, length: 60 },
+    patch: Offer { price: 1850, hours: 2 },
+    replacement: Offer { price: 6400, hours: 6 },
+    day: time.Date { year: 2027, month: 3, day: 1 },
+    off_from: clock(12),
+    back_by: clock(20),
+  }
+}
+
+pub fn revise(dig: Dig, request: Request) {
+  was = dig.plumber.send(Server.requests.current(dig.id))
+  _ = dig.plumber.send(Server.requests.send(dig.id, Edit.of(was, some(request))))
+}
+
+pub fn requested_dig() -> Dig {
+  dig = open_dig()
+  revise(dig, usual_request())
+  dig
+}
+
+pub fn seen_by(person: TestClient, dig: Dig) -> JobView { person.send(Server.jobs.one(dig.id)) }

@@ -5,7 +5,14 @@ import ./answers { Answers }
 import ./proposal { Proposal }
 import ./roles { Role }
 
-pub data Details { address: Address, plumber_id: Text, owner_id: Text, tenant_id: Text }
+// `boss_id` is the boss who is asked, though any boss can answer for them.
+pub data Details {
+  address: Address,
+  plumber_id: Text,
+  boss_id: Text,
+  owner_id: Text,
+  tenant_id: Text,
+}
 
 pub type Stage = open | started(at: Moment) | finished(at: Moment) | called_off
 

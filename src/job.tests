@@ -6,6 +6,7 @@ pub fn usual_job(answers: Answers) -> Job {
   details = Details {
     address: "14 Alder Street",
     plumber_id: "plumber",
+    boss_id: "boss",
     owner_id: "owner",
     tenant_id: "tenant",
   }

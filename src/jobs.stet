@@ -2,7 +2,6 @@
 import calls
 import tzdata
 import server/backend { Staff, Tx, User }
-import server/private_rows { Private }
 import ./access
 import ./job { Details, Job }
 import ./job_view { JobView }
@@ -10,6 +9,8 @@ import ./roles { Role }
 import ./state { State }
 
 export query mine(user: User, db: State) -> List<JobView> { access.views(db, user) }
+
+export query one(user: User, db: State, id: Text) -> JobView { access.view_of(db, user, id) }
 
 // Returns the new job's id.
 export mutation open(_: Staff, edit db: State, edit tx: Tx, zone: Text, details: Details) -> Text {
@@ -19,13 +20,17 @@ export mutation open(_: Staff, edit db: State, edit tx: Tx, zone: Text, details:
 
   check_people(tx, details)
   id = tx.new_id()
-  db.jobs.insert(id, Private(id, Job { details, zone }))
+  db.save_job(id, Job { details, zone })
   id
 }
 
 fn check_people(tx: Tx, details: Details) {
   if active_role(tx, details.plumber_id) is none | some(:customer) {
     fail calls.invalid("Choose one of the company's plumbers.", field: "plumber_id")
+  }
+
+  if active_role(tx, details.boss_id) != some(:boss) {
+    fail calls.invalid("Choose a boss to approve the method.", field: "boss_id")
   }
 
   if active_role(tx, details.owner_id) != some(:customer) {

@@ -25,6 +25,7 @@ test "a job is opened by staff, with a plumber and two different customers" with
     expect dig.boss.send(Server.jobs.open("Mars/Olympus", good)) fails e and e.kind is :invalid
     for (bad, field) in [
       (Details { ..good, plumber_id: good.owner_id }, "plumber_id"),
+      (Details { ..good, boss_id: good.plumber_id }, "boss_id"),
       (Details { ..good, owner_id: good.plumber_id }, "owner_id"),
       (Details { ..good, tenant_id: "nobody" }, "tenant_id"),
       (Details { ..good, tenant_id: good.owner_id }, "tenant_id"),

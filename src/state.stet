@@ -30,6 +30,8 @@ pub type State {
 
 pub State is store.Tables
 
+pub fn State.save_job(edit self, id: Str, changed: Job) { @jobs.put(id, Private(id, changed)) }
+
 pub const database = saved_state.Database<State>.new()
 
 // Users sign in with an email address that they've shown is theirs. Their session is in a cookie.

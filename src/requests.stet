@@ -1,0 +1,90 @@
+// Sending a request for extra work, and revising it.
+import calls { Edit }
+import time
+import tzdata
+import zone { LocalTime, Zone }
+import server/backend { Tx, User }
+import ../share/terms { Offer, Shutoff, Stretch }
+import ./access
+import ./job { Job }
+import ./proposal { Note, Proposal, fits }
+import ./state { State }
+import ./steps
+
+// A proposal as its form has it, with times as the clocks at the house show them.
+pub data Request {
+  note: Note = "",
+  stretch: Stretch,
+  patch: Offer?,
+  replacement: Offer?,
+  day: time.Date,
+  off_from: time.TimeOfDay,
+  back_by: time.TimeOfDay,
+}
+
+export query current(user: User, db: State, id: Text) -> Request? {
+  request_in(access.job_to_run(db, user, id))
+}
+
+export mutation send(
+  user: User,
+  edit db: State,
+  edit tx: Tx,
+  id: Text,
+  change: Edit<Request?>,
+) -> Request? {
+  var saved = access.job_to_run(db, user, id)
+  steps.check_is_open(saved)
+  request = change.over(request_in(saved)) else fail calls.invalid("Fill in the request first.")
+  revised = proposal_from(request, zone_of(saved))
+  steps.propose(edit saved, revised, tx.now)
+  db.save_job(id, saved)
+  request_in(saved)
+}
+
+fn zone_of(saved: Job) -> Zone {
+  tzdata.load(saved.zone) else panic("opening a job checks its zone")
+}
+
+fn request_in(saved: Job) -> Request? {
+  Proposal { note, stretch, patch, replacement, shutoff } = try saved.proposal
+  clocks = zone_of(saved)
+  (off, back) = (clocks.to_local(shutoff.off_from), clocks.to_local(shutoff.back_by))
+  Request {
+    note,
+    stretch,
+    patch,
+    replacement,
+    day: off.date,
+    off_from: off.time,
+    back_by: back.time,
+  }
+}
+
+fn proposal_from(request: Request, clocks: Zone) -> Proposal {
+  Request { note, stretch, patch, replacement, day, off_from, back_by } = request
+  if patch is none and replacement is none {
+    fail calls.invalid("Offer a patch, a full replacement or both.")
+  }
+
+  shutoff = Shutoff {
+    off_from: moment_at(clocks, day, off_from),
+    back_by: moment_at(clocks, day, back_by),
+  }
+
+  if not (fits(patch, shutoff) and fits(replacement, shutoff)) {
+    fail calls.invalid(
+      "Leave enough time after the shutoff for the longest option.",
+      field: "back_by",
+    )
+  }
+
+  Proposal { note, stretch, patch, replacement, shutoff }
+}
+
+// When the clocks change, a repeated time counts the first time, and a skipped one moves forward.
+fn moment_at(clocks: Zone, day: time.Date, of_day: time.TimeOfDay) -> Moment {
+  match clocks.to_moment(LocalTime { date: day, time: of_day }) {
+    :unique(moment) | :ambiguous(moment, _) | :skipped(_, moment) => moment
+  }
+}

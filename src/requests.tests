@@ -1,0 +1,61 @@
+import server/scenarios
+import ./cast { clock, open_dig, requested_dig, revise, seen_by, usual_request }
+import ./main { play }
+import ./people { invited }
+
+with scenarios
+
+test "only the job's plumber or a boss can send or read back its request" {
+  play(() => {
+    dig = open_dig()
+    ((colleague, _), (stranger, _)) = (invited("Cal", :plumber), invited("Nell"))
+    sending = Server.requests.send(dig.id, Edit.of(none, some(usual_request())))
+    for person in [colleague, copy dig.owner, copy dig.tenant] {
+      expect person.send(sending) fails e and e.kind is :forbidden
+      expect person.send(Server.requests.current(dig.id)) fails e and e.kind is :forbidden
+    }
+
+    expect stranger.send(sending) fails e and e.kind is :not_found
+    expect dig.boss.send(sending) == usual_request()
+  })
+}
+
+test "a request that can't be carried out is refused, with the reason" {
+  play(() => {
+    (dig, usual) = (open_dig(), usual_request())
+    for (bad, reason) in [
+      (Request { ..usual, patch: none, replacement: none }, "Offer a patch"),
+      (Request { ..usual, back_by: clock(17, 59) }, "Leave enough time"),
+      (Request { ..usual, back_by: clock(4) }, "Leave enough time"),
+      (Request { ..usual, day: time.Date { year: 2027, month: 2, day: 28 } }, "too late"),
+      (Request { ..usual, off_from: clock(4), back_by: clock(10, 59) }, "too late"),
+    ] {
+      expect revise(dig, bad) fails e and e.message.contains(reason)
+    }
+
+    expect seen_by(dig.plumber, dig).request is none
+  })
+}
+
+test "times are those at the house, even on the day that its clocks change" {
+  play(() => {
+    dig = open_dig(zone: "America/Chicago")
+    day = time.Date { year: 2027, month: 3, day: 14 }
+    short_night = Request { ..usual_request(), day, off_from: clock(1), back_by: clock(7) }
+    expect revise(dig, short_night) fails e and e.message.contains("Leave enough time")
+    revise(dig, Request { ..short_night, back_by: clock(8) })
+    shutoff = seen_by(dig.tenant, dig).request?.shutoff
+    expect shutoff?.off_from == time.parse("2027-03-14T07:00:00Z")
+    expect shutoff?.back_by == time.parse("2027-03-14T13:00:00Z")
+  })
+}
+
+test "a revision from an old screen doesn't undo a newer one" {
+  play(() => {
+    (dig, usual) = (requested_dig(), usual_request())
+    revise(dig, Request { ..usual, patch: Offer { price: 2100, hours: 2 } })
+    stale = Edit.of(some(usual), some(Request { ..usual, note: "Roots too." }))
+    expect dig.boss.send(Server.requests.send(dig.id, stale)) fails e
+      and e.code == "changed_elsewhere"
+  })
+}
