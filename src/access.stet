@@ -3,7 +3,7 @@
 import calls
 import server/backend { User }
 import server/private_rows { Private }
-import ../share/words { Seat }
+import ../share/words { Party, Seat }
 import ./account
 import ./job { Details, Job }
 import ./job_view { Contact, Contacts, JobView }
@@ -37,6 +37,13 @@ pub fn job_to_run(db: State, user: User, id: Str) -> Job {
   }
 
   found
+}
+
+// Returns the whole job, and whose answer the user gives. Only show them their own question.
+pub fn job_to_answer(db: State, user: User, id: Str) -> (Job, Party) {
+  (found, seat) = find(db, user, id)
+  party = seat.party() else fail calls.forbidden("Only a boss, the owner or the tenant can answer.")
+  (found, party)
 }
 
 pub fn view_of(db: State, user: User, id: Str) -> JobView {

@@ -1,13 +1,14 @@
 // The people and the job that most scenes begin with. A scene starts just after 9:00 AM, UTC.
-import calls { Edit }
+import calls { Edit, Seen }
 import time
 import server/scenarios { TestClient }
-import ../share/terms { Offer, Stretch }
+import ../share/terms { Offer, Reply, Stretch }
 import ./job { Details }
-import ./job_view { JobView }
+import ./job_view { JobView, Question, Verdict, WorkOrder }
 import ./jobs
 import ./people { invited }
 import ./requests { Request }
+import ./work
 
 pub data Dig {
   id: Text,
@@ -55,3 +56,30 @@ pub fn requested_dig() -> Dig {
 }
 
 pub fn seen_by(person: TestClient, dig: Dig) -> JobView { person.send(Server.jobs.one(dig.id)) }
+
+pub fn question_for(person: TestClient, dig: Dig) -> Seen<Question> {
+  Seen.of(seen_by(person, dig).question else panic("they aren't being asked"))
+}
+
+pub fn say(person: TestClient, dig: Dig, reply: Reply) {
+  person.send(Server.work.answer(question_for(person, dig), reply))
+}
+
+// All three have said yes, and the owner has picked the patch.
+pub fn approved_dig() -> Dig {
+  dig = requested_dig()
+  say(dig.tenant, dig, :yes)
+  say(dig.owner, dig, :pick(:patch))
+  say(dig.boss, dig, :yes)
+  dig
+}
+
+pub fn order_of(dig: Dig) -> Seen<WorkOrder> {
+  Seen.of(seen_by(dig.plumber, dig).order else panic("the owner hasn't picked"))
+}
+
+// The boss's, the owner's and the tenant's.
+pub fn verdicts(dig: Dig) -> List<Verdict> {
+  request = seen_by(dig.plumber, dig).request else panic("there's no request")
+  request.approvals.map(approval => copy approval.verdict)
+}

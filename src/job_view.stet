@@ -1,6 +1,6 @@
 // A job as one person is shown it. This is where prices are left out for a tenant.
 import ../share/progress { Progress }
-import ../share/terms { Hours, Method, Price, Shutoff, Stretch }
+import ../share/terms { Hours, Method, Price, Reply, Shutoff, Stretch, Terms }
 import ../share/words { Party, Seat }
 import ./answers { Answer }
 import ./job { Job, Stage }
@@ -23,6 +23,12 @@ pub data RequestView {
   approvals: List<ApprovalView>,
 }
 
+// What someone is asked, and what they've said so far. They send it back with their answer.
+pub data Question { job_id: Text, terms: Terms, reply: Reply? }
+
+// What the crew is to do. They send it back to start.
+pub data WorkOrder { job_id: Text, method: Method, stretch: Stretch, shutoff: Shutoff }
+
 pub data JobView {
   key id: Text,
   address: Text,
@@ -32,6 +38,8 @@ pub data JobView {
   stage: Stage,
   progress: Progress,
   request: RequestView?,
+  question: Question?,
+  order: WorkOrder?,
 }
 
 pub fn of(id: Str, job: Job, seat: Seat, people: Contacts) -> JobView {
@@ -44,7 +52,23 @@ pub fn of(id: Str, job: Job, seat: Seat, people: Contacts) -> JobView {
     stage: job.stage,
     progress: job.progress(),
     request: request_view(job, seat),
+    question: open_question(id, job, seat),
+    order: if seat.runs_job { work_order(id, job) } else { none },
   }
+}
+
+fn open_question(id: Str, job: Job, seat: Seat) -> Question? {
+  if job.stage is not :open { return none }
+  question(id, job, try job.proposal, try seat.party())
+}
+
+pub fn question(job_id: Str, job: Job, current: Proposal, party: Party) -> Question {
+  Question { job_id, terms: current.terms_for(party), reply: job.answers.get(party)?.reply }
+}
+
+pub fn work_order(job_id: Str, job: Job) -> WorkOrder? {
+  Proposal { stretch, shutoff, .. } = try job.proposal
+  WorkOrder { job_id, method: try job.answers.picked(), stretch, shutoff }
 }
 
 fn request_view(job: Job, seat: Seat) -> RequestView? {

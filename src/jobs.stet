@@ -1,5 +1,5 @@
 // Opening jobs, and reading them.
-import calls
+import calls { Edit }
 import tzdata
 import server/backend { Staff, Tx, User }
 import ./access
@@ -7,6 +7,7 @@ import ./job { Details, Job }
 import ./job_view { JobView }
 import ./roles { Role }
 import ./state { State }
+import ./steps
 
 export query mine(user: User, db: State) -> List<JobView> { access.views(db, user) }
 
@@ -22,6 +23,25 @@ export mutation open(_: Staff, edit db: State, edit tx: Tx, zone: Text, details:
   id = tx.new_id()
   db.save_job(id, Job { details, zone })
   id
+}
+
+export query details_of(user: User, db: State, id: Text) -> Details {
+  access.job_to_run(db, user, id).details
+}
+
+export mutation correct(
+  user: User,
+  edit db: State,
+  edit tx: Tx,
+  id: Text,
+  change: Edit<Details>,
+) -> Details {
+  var saved = access.job_to_run(db, user, id)
+  corrected = change.over(saved.details)
+  steps.correct(edit saved, corrected)
+  check_people(tx, corrected)
+  db.save_job(id, saved)
+  corrected
 }
 
 fn check_people(tx: Tx, details: Details) {

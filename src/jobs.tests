@@ -1,6 +1,6 @@
 import test_tabs { css }
 import server/scenarios
-import ./cast { open_dig }
+import ./cast { approved_dig, open_dig, seen_by, verdicts }
 import ./main { play }
 import ./people { invited }
 
@@ -32,5 +32,18 @@ test "a job is opened by staff, with a plumber and two different customers" with
     ] {
       expect dig.boss.send(Server.jobs.open("UTC", bad)) fails e and e.field == field
     }
+  })
+}
+
+test "a new tenant is asked afresh, and the old one loses the job" with scenarios {
+  play(() => {
+    (dig, (newcomer, tenant_id)) = (approved_dig(), invited("Nell"))
+    corrected = Details { ..dig.details, address: "14A Alder Street", tenant_id }
+    correcting = Server.jobs.correct(dig.id, Edit.of(dig.details, corrected))
+    expect dig.owner.send(correcting) fails e and e.kind is :forbidden
+    _ = dig.plumber.send(correcting)
+    expect verdicts(dig) == [:yes, :yes, :waiting]
+    expect seen_by(newcomer, dig).address == "14A Alder Street"
+    expect seen_by(dig.tenant, dig) fails e and e.kind is :not_found
   })
 }

@@ -1,0 +1,139 @@
+import tasks
+import server/scenarios { kill }
+import ../share/terms { Offer }
+import ./cast {
+  approved_dig, clock, order_of, question_for, requested_dig, revise, say, seen_by, usual_request,
+  verdicts,
+}
+import ./main { play }
+import ./people { invited }
+import ./requests { Request }
+
+with scenarios
+
+fn dearer() -> Request {
+  Request { ..usual_request(), patch: Offer { price: 2100, hours: 2 } }
+}
+
+test "a new price goes back to the owner, and the other approvals survive that and a restart" {
+  play(() => {
+    dig = approved_dig()
+    starting = Server.work.start(order_of(dig))
+    revise(dig, dearer())
+    kill()
+    scenarios.start([])
+    expect verdicts(dig) == [:yes, :waiting, :yes]
+    expect dig.plumber.send(starting) fails e
+      and e.message == "Work can't start without a yes from the owner."
+    say(dig.owner, dig, :pick(:patch))
+    dig.plumber.send(starting)
+    expect seen_by(dig.tenant, dig).stage is :started(_)
+  })
+}
+
+test "a yes from an old screen counts only if that person's part is unchanged" {
+  play(() => {
+    dig = requested_dig()
+    (price, shutoff) = (question_for(dig.owner, dig), question_for(dig.tenant, dig))
+    revise(dig, dearer())
+    expect dig.owner.send(Server.work.answer(price, :pick(:patch))) fails e
+      and e.code == "changed_elsewhere"
+    dig.tenant.send(Server.work.answer(shutoff, :yes))
+    expect verdicts(dig) == [:waiting, :waiting, :yes]
+  })
+}
+
+test "nobody answers another's question, or runs a job that isn't theirs" {
+  play(() => {
+    dig = approved_dig()
+    ((colleague, _), (stranger, _)) = (invited("Cal", :plumber), invited("Nell"))
+    as_boss = Server.work.answer(question_for(dig.boss, dig), :no("No."))
+    expect dig.plumber.send(as_boss) fails e and e.kind is :forbidden
+    expect dig.tenant.send(as_boss) fails e and e.code == "changed_elsewhere"
+    expect stranger.send(as_boss) fails e and e.kind is :not_found
+    for call in [
+      Server.work.start(order_of(dig)),
+      Server.work.finish(dig.id),
+      Server.work.call_off(dig.id),
+    ] {
+      for person in [copy colleague, copy dig.owner, copy dig.tenant] {
+        expect person.send(call) fails e and e.kind is :forbidden
+      }
+
+      expect stranger.send(call) fails e and e.kind is :not_found
+    }
+  })
+}
+
+test "the plumber doesn't start a patch that the owner has since swapped for a replacement" {
+  play(() => {
+    dig = approved_dig()
+    patching = Server.work.start(order_of(dig))
+    say(dig.owner, dig, :pick(:replacement))
+    expect dig.plumber.send(patching) fails e and e.code == "changed_elsewhere"
+    expect seen_by(dig.plumber, dig).stage is :open
+  })
+}
+
+test "an expired request needs only a new shutoff, and the tenant's yes to it" {
+  play(() => {
+    dig = approved_dig()
+    scenarios.wait(9h)
+    expect dig.plumber.send(Server.work.start(order_of(dig))) fails e
+      and e.message.contains("too late")
+    expect say(dig.tenant, dig, :yes) fails e and e.message.contains("too late")
+    revise(dig, Request {
+      ..usual_request(),
+      day: usual_request().day.with_day(2),
+      off_from: clock(8),
+    })
+
+    expect verdicts(dig) == [:yes, :yes, :waiting]
+    say(dig.tenant, dig, :yes)
+    dig.plumber.send(Server.work.start(order_of(dig)))
+  })
+}
+
+test "once work has started, it can only be finished" {
+  play(() => {
+    dig = approved_dig()
+    (taking_back, finishing) =
+      (Server.work.answer(question_for(dig.owner, dig), :no("Wait.")), Server.work.finish(dig.id))
+    expect dig.plumber.send(finishing) fails e and e.message == "Work hasn't started yet."
+    dig.plumber.send(Server.work.start(order_of(dig)))
+    expect revise(dig, dearer()) fails e and e.message.contains("already started")
+    expect dig.owner.send(taking_back) fails e and e.message.contains("already started")
+    expect dig.boss.send(Server.work.call_off(dig.id)) fails e
+      and e.message.contains("already started")
+    dig.plumber.send(finishing)
+    expect dig.boss.send(finishing) fails e and e.message == "This job is already finished."
+  })
+}
+
+test "a job that's called off can't be started" {
+  play(() => {
+    dig = approved_dig()
+    starting = Server.work.start(order_of(dig))
+    dig.boss.send(Server.work.call_off(dig.id))
+    expect dig.plumber.send(starting) fails e and e.message == "This job has been called off."
+  })
+}
+
+test "three answers at once all count, and of a start and a no at once, just one does" {
+  play(() => {
+    dig = requested_dig()
+    simulate(only: [], () => {
+      people = [copy dig.boss, copy dig.owner, copy dig.tenant]
+      _ = tasks.map_index(3, i => say(people[i], dig, if i == 1 { :pick(:patch) } else { :yes }))
+      expect verdicts(dig) == [:yes, :yes, :yes]
+
+      race = [
+        (copy dig.plumber, Server.work.start(order_of(dig))),
+        (copy dig.tenant, Server.work.answer(question_for(dig.tenant, dig), :no("Wait."))),
+      ]
+      won = tasks.map_index(2, i => race[i].0.post_call(race[i].1).status() == 200)
+      expect won[0] != won[1]
+      expect (seen_by(dig.plumber, dig).stage is :started(_)) == (verdicts(dig)[2] is :yes)
+    })
+  })
+}
