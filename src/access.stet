@@ -31,6 +31,10 @@ fn find(db: State, user: User, id: Str) -> (Job, Seat) {
 
 // Returns the whole job, for someone who may change it.
 pub fn job_to_run(db: State, user: User, id: Str) -> Job {
+  claim if succeeds {
+    db.holds_job(id, result) and result.seat_of(user.id, user.role) is some(:plumber | :boss)
+  }
+
   (found, seat) = find(db, user, id)
   if not seat.runs_job {
     fail calls.forbidden("Only this job's plumber or a boss can do that.")

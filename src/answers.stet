@@ -43,6 +43,14 @@ pub fn Answers.picked(self) -> Method? {
 
 // Returns the answers that a revision to this proposal doesn't touch.
 pub fn Answers.surviving(self, revised: Proposal) -> Answers {
+  claim every party: Party {
+    if @get(party) is some(answer) and answer.holds_for(revised.terms_for(party)) {
+      identical(result.get(party), @get(party))
+    } else {
+      result.get(party) is none
+    }
+  }
+
   Answers {
     boss: if_still_holds(@boss, revised.terms_for(:boss)),
     owner: if_still_holds(@owner, revised.terms_for(:owner)),

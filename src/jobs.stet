@@ -21,7 +21,7 @@ export mutation open(_: Staff, edit db: State, edit tx: Tx, zone: Text, details:
 
   check_people(tx, details)
   id = tx.new_id()
-  db.save_job(id, Job { details, zone })
+  db.add_job(id, Job { details, zone })
   id
 }
 

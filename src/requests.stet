@@ -35,11 +35,15 @@ export mutation send(
 ) -> Request? {
   var saved = access.job_to_run(db, user, id)
   steps.check_is_open(saved)
-  request = change.over(request_in(saved)) else fail calls.invalid("Fill in the request first.")
-  revised = proposal_from(request, zone_of(saved))
+  revised = edited(saved, change)
   steps.propose(edit saved, revised, tx.now)
   db.save_job(id, saved)
   request_in(saved)
+}
+
+fn edited(saved: Job, change: Edit<Request?>) -> Proposal {
+  request = change.over(request_in(saved)) else fail calls.invalid("Fill in the request first.")
+  proposal_from(request, zone_of(saved))
 }
 
 fn zone_of(saved: Job) -> Zone {

@@ -5,6 +5,7 @@ import server/private_rows { Private }
 import server/saved_state
 import server/store
 import ./job { Job }
+import ./job_rules { JobChange }
 import ./roles { Role }
 
 // A form shows the message that follows each `where`.
@@ -30,7 +31,17 @@ pub type State {
 
 pub State is store.Tables
 
-pub fn State.save_job(edit self, id: Str, changed: Job) { @jobs.put(id, Private(id, changed)) }
+pub fn State.add_job(edit self, id: Str, added: Job) { @jobs.insert(id, Private(id, added)) }
+
+pub fn State.save_job(edit self, id: Str, changed: Job) {
+  claim @holds_job(id, changed)
+
+  @jobs.put(id, Private(id, changed))
+}
+
+pub spec fn State.holds_job(self, id: Str, expected: Job) -> Bool {
+  @jobs.row(id) is some(row) and identical(job_in(row), expected)
+}
 
 pub const database = saved_state.Database<State>.new()
 
@@ -50,15 +61,67 @@ pub State is saved_state.Stored {
   staff_role = Role.plumber.rank()  // The lowest rank for an export that takes `Staff`.
 
   // This runs after every change, whichever mutation, job or sign-up made it. If a rule is broken,
-  // nothing is saved. To add a rule, copy one of these, and test it in state.tests.
+  // nothing is saved. It's also proved that no mutation breaks one that says `keeps_rule`.
   fn rules(before: State, after: State, edit tx: saved_state.Tx) {
     // A new table won't compile until it's listed here. Give it a rule, or write `name: _`.
-    State { names, jobs: _ } = after
+    State { names, jobs } = after
 
     only_own_name = names.all_changes(before.names, (member_id, _, _) => member_id == tx.user_id)
     tx.guard_rule(
       "only staff can set someone else's name",
       only_own_name or tx.role >= Role.plumber.rank(),
     )
+
+    begins_blank = jobs.all_changes(before.jobs, (_, old_row, new_row) => {
+      new_row is some(row) and (old_row is not none or job_rules.may_add(job_in(row), tx.role))
+    })
+
+    kept_begins_blank =
+      tx.keeps_rule("staff open a job with no answers, and nobody removes one", begins_blank)
+    proved require kept_begins_blank
+
+    in_order = every_job_change(before, after, tx, change => change.moves_in_order())
+    kept_in_order = tx.keeps_rule("work starts only when all three approvals stand", in_order)
+    proved require kept_in_order
+
+    final = every_job_change(before, after, tx, change => change.keeps_what_was_agreed())
+    kept_final = tx.keeps_rule("what was agreed can't change once work has started", final)
+    proved require kept_final
+
+    in_charge = every_job_change(before, after, tx, change => change.is_by_someone_in_charge())
+    kept_in_charge =
+      tx.keeps_rule("only a job's plumber or a boss changes more than an answer", in_charge)
+    proved require kept_in_charge
+
+    own_answers = every_job_change(before, after, tx, change => change.has_only_own_answers())
+    kept_own_answers =
+      tx.keeps_rule("nobody answers for someone else, or to old terms", own_answers)
+    proved require kept_own_answers
+
+    clearing = every_job_change(before, after, tx, change => change.clears_just_what_it_touches())
+    kept_clearing =
+      tx.keeps_rule("a change clears the answers that it touches, and no others", clearing)
+    proved require kept_clearing
   }
 }
+
+fn every_job_change(
+  before: State,
+  after: State,
+  tx: saved_state.Tx,
+  holds: fn(JobChange) -> Bool,
+) -> Bool {
+  after.jobs.all_changes(before.jobs, (_, old_row, new_row) => {
+    (some(was), some(changed)) = (old_row, new_row) else return true
+    holds(JobChange {
+      before: job_in(was),
+      after: job_in(changed),
+      user_id: tx.user_id,
+      rank: tx.role,
+      now: tx.now,
+    })
+  })
+}
+
+// The rules may look inside every job.
+fn job_in(row: Private<Job>) -> Job { row.read(private_rows.read_as(row.owner)) else never }

@@ -1,17 +1,81 @@
 // These tests break each rule in `State.rules` on purpose. The mutations never do, so nothing else
-// would notice if a rule were weakened or removed. The same works for a rule that you add.
+// would notice if a rule were weakened or removed.
+import ../share/terms { Offer }
+import ./answers { Answers, all_yes }
+import ./job { Details, usual_job }
+import ./proposal { Proposal, at_hour, usual_proposal }
 
-// Returns whether the rules let `user_id` make this edit.
-fn is_allowed(user_id: Str, role: Int = 0, make_edit: fn(edit State)) -> Bool {
-  before = State {}
-  var after = copy before, tx = saved_state.fake_tx(user_id, Moment.epoch(), role)
-  make_edit(edit after)
+// Returns the name of the rule that a change breaks, or "". A user's id is their role, or else
+// they're a customer.
+fn rule_broken(user_id: Str, before: State, after: State, hour: Int = 10) -> Text {
+  role = Role.from_name(user_id) else :customer
+  var tx = saved_state.fake_tx(user_id, at_hour(hour), role.rank())
   saved_state.run_rules(before, after, edit tx)
-  tx.broken_rule is none  // It's an Error, whose text() is the rule's message, or else its name.
+  if tx.broken_rule is some(broken) { "{broken.text()}" } else { "" }
 }
 
+fn change_job(user_id: Str, was: Job?, changed: Job, hour: Int = 10) -> Text {
+  var before = State {}
+  if was is some(saved) { before.save_job("1", saved) }
+  var after = copy before
+  after.save_job("1", changed)
+  rule_broken(user_id, before, after, hour)
+}
+
+fn started(job: Job) -> Job { Job { ..job, stage: :started(at_hour(10)) } }
+
+fn repriced(job: Job) -> Job {
+  Job { ..job, proposal: Proposal { ..usual_proposal(), patch: Offer { price: 2100, hours: 2 } } }
+}
+
+fn approved() -> Job { usual_job(all_yes()) }
+fn waiting_on_owner() -> Job { usual_job(Answers { ..all_yes(), owner: none }) }
+
 test "only staff can set someone else's name" {
-  expect is_allowed("ann", current => current.names.put("ann", "Ann"))
-  expect not is_allowed("bo", current => current.names.put("ann", "Ann"))
-  expect is_allowed("bo", Role.plumber.rank(), current => current.names.put("ann", "Ann"))
+  var named = State {}
+  named.names.put("ann", "Ann")
+  expect rule_broken(each("ann", "plumber"), State {}, named) == ""
+  expect rule_broken("bo", State {}, named).contains("someone else's name")
+}
+
+test "staff open a job with no answers, and nobody removes one" {
+  expect change_job("plumber", none, usual_job(Answers {})) == ""
+  expect change_job("owner", none, usual_job(Answers {})).contains("staff open")
+  expect change_job("boss", none, approved()).contains("staff open")
+  var with_job = State {}
+  with_job.save_job("1", approved())
+  expect rule_broken("boss", with_job, State {}).contains("nobody removes")
+}
+
+test "work starts only when all three approvals stand" {
+  expect change_job("plumber", approved(), started(approved())) == ""
+  expect change_job("plumber", approved(), started(approved()), hour: 19).contains("work starts")
+  expect change_job("boss", waiting_on_owner(), started(waiting_on_owner())).contains("work starts")
+  skipping = Job { ..waiting_on_owner(), stage: :finished(at_hour(10)) }
+  expect change_job("boss", waiting_on_owner(), skipping).contains("work starts")
+}
+
+test "what was agreed can't change once work has started" {
+  working = started(approved())
+  expect change_job("boss", working, started(repriced(waiting_on_owner()))).contains("was agreed")
+}
+
+test "only a job's plumber or a boss changes more than an answer" {
+  expect change_job("owner", approved(), repriced(waiting_on_owner())).contains("plumber or a boss")
+}
+
+test "nobody answers for someone else, or to other terms than the current ones" {
+  expect change_job("owner", waiting_on_owner(), approved()) == ""
+  forger = each("boss", "plumber", "tenant")
+  expect change_job(forger, waiting_on_owner(), approved()).contains("nobody answers")
+  expect change_job("owner", repriced(waiting_on_owner()), repriced(approved()))
+    .contains("nobody answers")
+}
+
+test "a change clears the answers that it touches, and no others" {
+  expect change_job("plumber", approved(), repriced(waiting_on_owner())) == ""
+  sold = Job { ..approved(), details: Details { ..approved().details, owner_id: "buyer" } }
+  for wrong in [repriced(approved()), repriced(usual_job(Answers {})), waiting_on_owner(), sold] {
+    expect change_job("plumber", approved(), wrong).contains("clears the answers")
+  }
 }

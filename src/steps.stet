@@ -21,10 +21,21 @@ pub fn open_proposal(job: Job) -> Proposal {
   job.proposal else fail calls.invalid("No extra work has been requested yet.")
 }
 
-pub fn propose(edit job: Job, take revised: Proposal, now: Moment) {
-  claim if succeeds { not job.has_expired(now) }
+pub fn propose(edit job: Job, revised: Proposal, now: Moment) {
+  claim if succeeds { (old job).stage is :open and not job.has_expired(now) }
+  claim if succeeds {
+    identical(job, Job {
+      ..old job,
+      proposal: revised,
+      answers: (old job).answers.surviving(revised),
+    })
+  }
 
   check_is_open(job)
+  if job.proposal == revised {
+    fail calls.invalid("Nothing has changed, so there's nothing to send.")
+  }
+
   job.answers = job.answers.surviving(revised)
   job.proposal = revised
   if job.has_expired(now) {

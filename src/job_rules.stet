@@ -1,0 +1,65 @@
+// How a saved job may change. `State.rules` holds every mutation to these. They're written apart
+// from steps.stet, so that one slip can't change both.
+import ../share/words { Party }
+import ./answers { Answers }
+import ./job { Job }
+import ./roles { Role }
+
+// A job before and after a change, who made that, and when.
+pub data JobChange { before: Job, after: Job, user_id: Text, rank: Int, now: Moment }
+
+pub fn may_add(added: Job, rank: Int) -> Bool {
+  rank >= Role.plumber.rank() and added.stage is :open and added.answers == Answers {}
+}
+
+pub fn JobChange.moves_in_order(self) -> Bool {
+  match (@before.stage, @after.stage) {
+    (:open, :started(_)) => @before.all_approvals_stand(@now) and @changes_only_stage()
+    (:open, :called_off) | (:started(_), :finished(_)) => true
+    else => @before.stage == @after.stage
+  }
+}
+
+pub fn JobChange.keeps_what_was_agreed(self) -> Bool {
+  @before.stage is :open or @changes_only_stage()
+}
+
+fn JobChange.changes_only_stage(self) -> Bool { @after == Job { ..@before, stage: @after.stage } }
+
+pub fn JobChange.is_by_someone_in_charge(self) -> Bool {
+  @before.seat_of(@user_id, @rank) is some(:plumber | :boss)
+    or @after == Job { ..@before, answers: @after.answers }
+}
+
+pub fn JobChange.has_only_own_answers(self) -> Bool {
+  @is_own_answer(:boss) and @is_own_answer(:owner) and @is_own_answer(:tenant)
+}
+
+fn JobChange.is_own_answer(self, party: Party) -> Bool {
+  answer = @after.answers.get(party) else return true
+  if @before.answers.get(party) == answer { return true }
+  answer.giver_id == @user_id
+    and @after.seat_of(@user_id, @rank) is some(seat)
+    and seat.party() == party
+    and @after.proposal is some(current)
+    and answer.terms == current.terms_for(party)
+}
+
+pub fn JobChange.clears_just_what_it_touches(self) -> Bool {
+  @clears_if_touched(:boss, is_same_person: true)
+    and @clears_if_touched(
+      :owner,
+      is_same_person: @after.details.owner_id == @before.details.owner_id,
+    )
+    and @clears_if_touched(
+      :tenant,
+      is_same_person: @after.details.tenant_id == @before.details.tenant_id,
+    )
+}
+
+fn JobChange.clears_if_touched(self, party: Party, is_same_person: Bool) -> Bool {
+  earlier = @before.answers.get(party) else return true
+  is_untouched = @after.proposal == @before.proposal
+    or (@after.proposal is some(revised) and earlier.holds_for(revised.terms_for(party)))
+  (@after.answers.get(party) is not none) == (is_same_person and is_untouched)
+}
