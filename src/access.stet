@@ -5,6 +5,7 @@ import server/backend { User }
 import server/private_rows { Private }
 import ../share/words { Party, Seat }
 import ./account
+import ./history_view { HistoryLine }
 import ./job { Details, Job }
 import ./job_view { Contact, Contacts, JobView }
 import ./roles { Role }
@@ -66,6 +67,19 @@ pub fn views(db: State, user: User) -> List<JobView> {
   ids.reversed().filter_map(id => {
     (found, seat) = try unlock(db, user, id)
     some(job_view.of(id, found, seat, contacts(db, found.details)))
+  })
+}
+
+// Newest first.
+pub fn history_of(db: State, user: User, id: Str) -> List<HistoryLine> {
+  claim if succeeds { unlock(db, user, id) is not none }
+
+  (found, seat) = find(db, user, id)
+  clocks = found.clocks()
+  db.history.all().under(id).reversed().values().filter_map(stored => {
+    entry = try stored.read(private_rows.read_as(id))
+    story = try history_view.tell(entry, user.id, seat, clocks)
+    some(HistoryLine { who: account.name_of(db, entry.user_id), at: entry.at, story })
   })
 }
 

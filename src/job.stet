@@ -1,4 +1,6 @@
 // A job is one dig at one house.
+import tzdata
+import zone { Zone }
 import ../share/progress { Progress }
 import ../share/words { Address, Party, Seat }
 import ./answers { Answers }
@@ -23,6 +25,10 @@ pub data Job {
   proposal: Proposal? = none,
   answers: Answers = Answers {},
   stage: Stage = :open,
+}
+
+pub fn Job.clocks(self) -> Zone {
+  tzdata.load(@zone) else panic("opening a job checks its zone")
 }
 
 // Returns what someone with this rank is on this job, or none if it's no business of theirs.

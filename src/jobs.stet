@@ -3,6 +3,8 @@ import calls { Edit }
 import tzdata
 import server/backend { Staff, Tx, User }
 import ./access
+import ./events
+import ./history_view { HistoryLine }
 import ./job { Details, Job }
 import ./job_view { JobView }
 import ./roles { Role }
@@ -13,6 +15,10 @@ export query mine(user: User, db: State) -> List<JobView> { access.views(db, use
 
 export query one(user: User, db: State, id: Text) -> JobView { access.view_of(db, user, id) }
 
+export query history(user: User, db: State, id: Text) -> List<HistoryLine> {
+  access.history_of(db, user, id)
+}
+
 // Returns the new job's id.
 export mutation open(_: Staff, edit db: State, edit tx: Tx, zone: Text, details: Details) -> Text {
   if tzdata.load(zone) is none {
@@ -22,6 +28,7 @@ export mutation open(_: Staff, edit db: State, edit tx: Tx, zone: Text, details:
   check_people(tx, details)
   id = tx.new_id()
   db.add_job(id, Job { details, zone })
+  db.record(edit tx, id, :opened)
   id
 }
 
@@ -36,11 +43,14 @@ export mutation correct(
   id: Text,
   change: Edit<Details>,
 ) -> Details {
-  var saved = access.job_to_run(db, user, id)
-  corrected = change.over(saved.details)
+  found = access.job_to_run(db, user, id)
+  corrected = change.over(found.details)
+  if corrected == found.details { return corrected }
+  var saved = copy found
   steps.correct(edit saved, corrected)
   check_people(tx, corrected)
   db.save_job(id, saved)
+  db.record(edit tx, id, :corrected(found.details, corrected, events.cleared(found, saved)))
   corrected
 }
 

@@ -17,8 +17,8 @@ import ./people
 import ./routes
 import ./state { database }
 
-// Only these can look inside a saved job.
-claim never uses private_rows.read_as except [access.unlock, state.State.rules]
+// Only these can look inside a saved job or its history.
+claim never uses private_rows.read_as except [access.unlock, access.history_of, state.State.rules]
 
 fn main() {
   system.private_file_modes()  // so that this machine's other users can't read what it saves

@@ -1,11 +1,11 @@
 // Sending a request for extra work, and revising it.
 import calls { Edit }
 import time
-import tzdata
 import zone { LocalTime, Zone }
 import server/backend { Tx, User }
 import ../share/terms { Offer, Shutoff, Stretch }
 import ./access
+import ./events
 import ./job { Job }
 import ./proposal { Note, Proposal, fits }
 import ./state { State }
@@ -33,26 +33,24 @@ export mutation send(
   id: Text,
   change: Edit<Request?>,
 ) -> Request? {
-  var saved = access.job_to_run(db, user, id)
-  steps.check_is_open(saved)
-  revised = edited(saved, change)
+  found = access.job_to_run(db, user, id)
+  steps.check_is_open(found)
+  revised = edited(found, change)
+  var saved = copy found
   steps.propose(edit saved, revised, tx.now)
   db.save_job(id, saved)
+  db.record(edit tx, id, :proposed(found.proposal, revised, events.cleared(found, saved)))
   request_in(saved)
 }
 
 fn edited(saved: Job, change: Edit<Request?>) -> Proposal {
   request = change.over(request_in(saved)) else fail calls.invalid("Fill in the request first.")
-  proposal_from(request, zone_of(saved))
-}
-
-fn zone_of(saved: Job) -> Zone {
-  tzdata.load(saved.zone) else panic("opening a job checks its zone")
+  proposal_from(request, saved.clocks())
 }
 
 fn request_in(saved: Job) -> Request? {
   Proposal { note, stretch, patch, replacement, shutoff } = try saved.proposal
-  clocks = zone_of(saved)
+  clocks = saved.clocks()
   (off, back) = (clocks.to_local(shutoff.off_from), clocks.to_local(shutoff.back_by))
   Request {
     note,

@@ -4,6 +4,7 @@ import server/members
 import server/private_rows { Private }
 import server/saved_state
 import server/store
+import ./events { Entry, Event }
 import ./job { Job }
 import ./job_rules { JobChange }
 import ./roles { Role }
@@ -27,6 +28,7 @@ pub type State {
   // By user id. Show these to others, and not email addresses.
   pub names: store.Table<Text, UserName> = store.Table(),
   pub jobs: store.Table<Text, Private<Job>, store.InMemory, JobIndexes> = store.Table(),  // by id
+  pub history: store.Table<(Text, Text), Private<Entry>> = store.Table(),  // by job, in order
 }
 
 pub State is store.Tables
@@ -37,6 +39,11 @@ pub fn State.save_job(edit self, id: Str, changed: Job) {
   claim @holds_job(id, changed)
 
   @jobs.put(id, Private(id, changed))
+}
+
+pub fn State.record(edit self, edit tx: saved_state.Tx, job_id: Str, take event: Event) {
+  entry = Entry { event, user_id: tx.user_id, at: tx.now }
+  @history.insert((job_id, tx.new_id()), Private(job_id, entry))
 }
 
 pub spec fn State.holds_job(self, id: Str, expected: Job) -> Bool {
@@ -64,7 +71,7 @@ pub State is saved_state.Stored {
   // nothing is saved. It's also proved that no mutation breaks one that says `keeps_rule`.
   fn rules(before: State, after: State, edit tx: saved_state.Tx) {
     // A new table won't compile until it's listed here. Give it a rule, or write `name: _`.
-    State { names, jobs } = after
+    State { names, jobs, history } = after
 
     only_own_name = names.all_changes(before.names, (member_id, _, _) => member_id == tx.user_id)
     tx.guard_rule(
@@ -102,6 +109,17 @@ pub State is saved_state.Stored {
     kept_clearing =
       tx.keeps_rule("a change clears the answers that it touches, and no others", clearing)
     proved require kept_clearing
+
+    is_recorded = jobs.all_changes(
+      before.jobs,
+      (id, _, _) => history.count_under(id) > before.history.count_under(id),
+    )
+    kept_recorded = tx.keeps_rule("every change to a job is in its history", is_recorded)
+    proved require kept_recorded
+
+    is_fixed = history.all_old_rows(before.history, _ => false)
+    kept_fixed = tx.keeps_rule("nobody rewrites the history", is_fixed)
+    proved require kept_fixed
   }
 }
 

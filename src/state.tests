@@ -19,7 +19,16 @@ fn change_job(user_id: Str, was: Job?, changed: Job, hour: Int = 10) -> Text {
   if was is some(saved) { before.save_job("1", saved) }
   var after = copy before
   after.save_job("1", changed)
+  note_in_history(edit after)
   rule_broken(user_id, before, after, hour)
+}
+
+fn note_in_history(edit current: State) {
+  current.history.put(("1", "a"), Private("1", Entry {
+    event: :opened,
+    user_id: "",
+    at: at_hour(9),
+  }))
 }
 
 fn started(job: Job) -> Job { Job { ..job, stage: :started(at_hour(10)) } }
@@ -78,4 +87,12 @@ test "a change clears the answers that it touches, and no others" {
   for wrong in [repriced(approved()), repriced(usual_job(Answers {})), waiting_on_owner(), sold] {
     expect change_job("plumber", approved(), wrong).contains("clears the answers")
   }
+}
+
+test "every change is in the history, which nobody rewrites" {
+  var unrecorded = State {}, recorded = State {}
+  unrecorded.save_job("1", usual_job(Answers {}))
+  expect rule_broken("boss", State {}, unrecorded).contains("in its history")
+  note_in_history(edit recorded)
+  expect rule_broken("boss", recorded, State {}).contains("nobody rewrites")
 }

@@ -46,7 +46,13 @@ pub fn propose(edit job: Job, revised: Proposal, now: Moment) {
   }
 }
 
-pub fn answer(edit job: Job, party: Party, reply: Reply, giver_id: Str, now: Moment) {
+pub fn answer(
+  edit job: Job,
+  party: Party,
+  reply: Reply,
+  giver_id: Str,
+  now: Moment,
+) -> ignorable Answer {
   asked = open_proposal(job).terms_for(party)
   if not reply.fits(asked) {
     fail calls.invalid("That isn't one of the choices you were offered.")
@@ -56,7 +62,9 @@ pub fn answer(edit job: Job, party: Party, reply: Reply, giver_id: Str, now: Mom
     fail calls.invalid("It's now too late for that shutoff. The plumber will offer a new time.")
   }
 
-  job.answers.set(party, Answer { terms: asked, reply, giver_id, given_at: now })
+  given = Answer { terms: asked, reply, giver_id, given_at: now }
+  job.answers.set(party, given)
+  given
 }
 
 pub fn start(edit job: Job, now: Moment) {

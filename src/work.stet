@@ -1,7 +1,7 @@
 // Answering a request, and then starting, finishing or calling off the work.
 import calls { Seen }
 import server/backend { Tx, User }
-import ../share/terms { Reply }
+import ../share/terms { Reason, Reply }
 import ./access
 import ./job_view { Question, WorkOrder }
 import ./state { State }
@@ -24,8 +24,9 @@ export mutation answer(
     message: "This has changed since you saw it. Take another look, and answer again.",
   )
 
-  steps.answer(edit saved, party, reply, user.id, tx.now)
+  given = steps.answer(edit saved, party, reply, user.id, tx.now)
   db.save_job(id, saved)
+  db.record(edit tx, id, :answered(given))
 }
 
 export mutation start(user: User, edit db: State, edit tx: Tx, seen: Seen<WorkOrder>) {
@@ -38,16 +39,19 @@ export mutation start(user: User, edit db: State, edit tx: Tx, seen: Seen<WorkOr
   )
 
   db.save_job(id, saved)
+  db.record(edit tx, id, :started)
 }
 
 export mutation finish(user: User, edit db: State, edit tx: Tx, id: Text) {
   var saved = access.job_to_run(db, user, id)
   steps.finish(edit saved, tx.now)
   db.save_job(id, saved)
+  db.record(edit tx, id, :finished)
 }
 
-export mutation call_off(user: User, edit db: State, id: Text) {
+export mutation call_off(user: User, edit db: State, edit tx: Tx, id: Text, reason: Reason) {
   var saved = access.job_to_run(db, user, id)
   steps.call_off(edit saved)
   db.save_job(id, saved)
+  db.record(edit tx, id, :called_off(reason))
 }

@@ -54,7 +54,7 @@ test "nobody answers another's question, or runs a job that isn't theirs" {
     for call in [
       Server.work.start(order_of(dig)),
       Server.work.finish(dig.id),
-      Server.work.call_off(dig.id),
+      Server.work.call_off(dig.id, "Rain."),
     ] {
       for person in [copy colleague, copy dig.owner, copy dig.tenant] {
         expect person.send(call) fails e and e.kind is :forbidden
@@ -103,7 +103,7 @@ test "once work has started, it can only be finished" {
     dig.plumber.send(Server.work.start(order_of(dig)))
     expect revise(dig, dearer()) fails e and e.message.contains("already started")
     expect dig.owner.send(taking_back) fails e and e.message.contains("already started")
-    expect dig.boss.send(Server.work.call_off(dig.id)) fails e
+    expect dig.boss.send(Server.work.call_off(dig.id, "Rain.")) fails e
       and e.message.contains("already started")
     dig.plumber.send(finishing)
     expect dig.boss.send(finishing) fails e and e.message == "This job is already finished."
@@ -114,7 +114,7 @@ test "a job that's called off can't be started" {
   play(() => {
     dig = approved_dig()
     starting = Server.work.start(order_of(dig))
-    dig.boss.send(Server.work.call_off(dig.id))
+    dig.boss.send(Server.work.call_off(dig.id, "Rain."))
     expect dig.plumber.send(starting) fails e and e.message == "This job has been called off."
   })
 }

@@ -1,0 +1,23 @@
+// How amounts are written, the same on the page as in the history.
+import ./terms { Hours, Price, Stretch }
+
+pub fn dollars(price: Price) -> Text {
+  (whole, cents) = (price.units / 100, price.units % 100)
+  if cents == 0 { "${whole.with_commas()}" } else { "${whole.with_commas()}.{cents.zero_pad(2)}" }
+}
+
+expect dollars(1850) == "$1,850" and dollars(0) == "$0" and dollars(12.05) == "$12.05"
+
+pub fn hours_text(hours: Hours) -> Text {
+  if hours.units % 10 == 0 {
+    (hours.units / 10).with_noun("hour", "hours")
+  } else {
+    "{hours} hours"
+  }
+}
+
+expect hours_text(1) == "1 hour" and hours_text(6) == "6 hours" and hours_text(0.5) == "0.5 hours"
+
+pub fn stretch_text(stretch: Stretch) -> Text {
+  "{stretch.start} to {stretch.end} ft from the street, on a line of {stretch.length} ft"
+}

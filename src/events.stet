@@ -1,0 +1,24 @@
+// What a job's history records.
+import ../share/terms { Reason }
+import ../share/words { Party }
+import ./answers { Answer }
+import ./job { Details, Job }
+import ./proposal { Proposal }
+
+// `cleared` lists those whose answers a change cleared.
+pub type Event =
+  | opened
+  | proposed(was: Proposal?, now: Proposal, cleared: List<Party>)
+  | answered(Answer)
+  | corrected(was: Details, now: Details, cleared: List<Party>)
+  | started
+  | finished
+  | called_off(Reason)
+
+pub data Entry { event: Event, user_id: Text, at: Moment }
+
+pub fn cleared(before: Job, after: Job) -> List<Party> {
+  Party.all.filter(
+    party => before.answers.get(party) is not none and after.answers.get(party) is none
+  )
+}

@@ -1,0 +1,110 @@
+// Puts a job's history into words, for one person. What a tenant may not see is left out.
+import zone { Zone }
+import ../share/terms { Method, Offer, Shutoff }
+import ../share/wording { dollars, hours_text, stretch_text }
+import ../share/words { Party, Seat }
+import ./answers { Answer }
+import ./events { Entry }
+import ./job { Details }
+import ./proposal { Proposal }
+
+// `action` follows the person's name, as in "approved the method".
+pub data Story { action: Text, facts: List<Text> = [], cleared: List<Party> = [] }
+pub data HistoryLine { who: Text, at: Moment, story: Story }
+
+// Returns none if nothing in the entry concerns this person.
+pub fn tell(entry: Entry, user_id: Str, seat: Seat, clocks: Zone) -> Story? {
+  sees_reason = seat.is_staff or entry.user_id == user_id
+  match entry.event {
+    :opened => Story { action: "opened the job" }
+    :proposed(was, now, cleared) => {
+      facts = differences(was, now, seat, clocks)
+      if facts.is_empty() { return none }
+      Story {
+        action: if was is none { "sent the request" } else { "revised the request" },
+        facts,
+        cleared,
+      }
+    }
+    :answered(answer) => tell_answer(answer, seat, sees_reason, clocks)
+    :corrected(was, now, cleared) => Story {
+      action: "changed the {corrections(was, now)}",
+      cleared,
+    }
+    :started => Story { action: "started the work" }
+    :finished => Story { action: "turned the water back on" }
+    :called_off(reason) => Story {
+      action: "called off the job",
+      facts: quoted(reason, sees_reason),
+    }
+  }
+}
+
+fn quoted(words: Str, is_shown: Bool) -> List<Text> {
+  if is_shown { ["“{words}”"] } else { [] }
+}
+
+fn tell_answer(answer: Answer, seat: Seat, sees_reason: Bool, clocks: Zone) -> Story {
+  if answer.reply is :no(reason) {
+    return Story { action: "declined", facts: quoted(reason, sees_reason) }
+  }
+
+  match (answer.terms, answer.reply) {
+    (:price(quote), :pick(method)) => {
+      price = if seat.sees_prices and quote.price(method) is some(amount) {
+        " at {dollars(amount)}"
+      } else {
+        ""
+      }
+
+      Story { action: "accepted {method.noun}{price}" }
+    }
+    (:shutoff(outage), _) => Story {
+      action: "agreed to the shutoff",
+      facts: [shutoff_text(outage.shutoff, clocks)],
+    }
+    else => Story { action: "approved the method" }
+  }
+}
+
+fn differences(was: Proposal?, now: Proposal, seat: Seat, clocks: Zone) -> List<Text> {
+  var facts = List<Text>()
+  if was?.stretch != now.stretch { facts.push("Bad stretch: {stretch_text(now.stretch)}") }
+  for method in Method.all {
+    before = offer_text(if was is some(earlier) { earlier.offer(method) } else { none }, seat)
+    after = offer_text(now.offer(method), seat)
+    if after == before { continue }
+    facts.push(
+      if was is none { "{method.label}: {after}" } else { "{method.label}: {after} (was {before})" }
+    )
+  }
+
+  if was?.shutoff != now.shutoff { facts.push(shutoff_text(now.shutoff, clocks)) }
+  if seat.sees_prices and (was?.note else "") != now.note { facts.push("Note: “{now.note}”") }
+  facts
+}
+
+fn offer_text(offered: Offer?, seat: Seat) -> Text {
+  offer = offered else return "not offered"
+  if seat.sees_prices {
+    "{dollars(offer.price)}, {hours_text(offer.hours)}"
+  } else {
+    hours_text(offer.hours)
+  }
+}
+
+fn shutoff_text(shutoff: Shutoff, clocks: Zone) -> Text {
+  off = clocks.format("%a, %b %-d, from %-I:%M %p", shutoff.off_from)
+  back = clocks.format("%-I:%M %p", shutoff.back_by)
+  "Water off: {off}, back by {back}"
+}
+
+fn corrections(was: Details, now: Details) -> Text {
+  var parts = List<Text>()
+  if was.address != now.address { parts.push("address") }
+  if was.plumber_id != now.plumber_id { parts.push("plumber") }
+  if was.boss_id != now.boss_id { parts.push("boss") }
+  if was.owner_id != now.owner_id { parts.push("owner") }
+  if was.tenant_id != now.tenant_id { parts.push("tenant") }
+  parts.join(" and the ")
+}

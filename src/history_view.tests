@@ -1,0 +1,39 @@
+import server/scenarios { TestClient }
+import ./cast { Dig, approved_dig, revise, say, usual_request }
+import ./jobs
+import ./main { play }
+import ./requests { Request }
+
+fn history_for(person: TestClient, dig: Dig) -> List<Text> {
+  person.send(Server.jobs.history(dig.id))
+    .flat_map(line => ["{line.who} {line.story.action}"] + line.story.facts)
+}
+
+test "each person's history has what they may see, newest first" with scenarios {
+  play(() => {
+    dig = approved_dig()
+    revise(dig, Request { ..usual_request(), patch: Offer { price: 2100, hours: 2 } })
+    say(dig.boss, dig, :no("We'd lose $300."))
+    expect history_for(dig.plumber, dig)[..2] == ["Bea declined", "“We'd lose $300.”"]
+    expect history_for(dig.owner, dig)[..5] == [
+      "Bea declined",
+      "Pete revised the request",
+      "Patch: $2,100, 2 hours (was $1,850, 2 hours)",
+      "Bea approved the method",
+      "Olga accepted the patch at $1,850",
+    ]
+    expect history_for(dig.tenant, dig) == [
+      "Bea declined",
+      "Bea approved the method",
+      "Olga accepted the patch",
+      "Tom agreed to the shutoff",
+      "Water off: Mon, Mar 1, from 12:00 PM, back by 8:00 PM",
+      "Pete sent the request",
+      "Bad stretch: 12 to 30 ft from the street, on a line of 60 ft",
+      "Patch: 2 hours",
+      "Full replacement: 6 hours",
+      "Water off: Mon, Mar 1, from 12:00 PM, back by 8:00 PM",
+      "Pete opened the job",
+    ]
+  })
+}
