@@ -52,6 +52,8 @@ pub fn job_to_answer(db: State, user: User, id: Str) -> (Job, Party) {
 }
 
 pub fn view_of(db: State, user: User, id: Str) -> JobView {
+  claim if succeeds and result.seat is :tenant { job_view.has_no_prices(result) }
+
   (found, seat) = find(db, user, id)
   job_view.of(id, found, seat, contacts(db, found.details))
 }

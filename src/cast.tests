@@ -65,12 +65,16 @@ pub fn say(person: TestClient, dig: Dig, reply: Reply) {
   person.send(Server.work.answer(question_for(person, dig), reply))
 }
 
-// All three have said yes, and the owner has picked the patch.
-pub fn approved_dig() -> Dig {
-  dig = requested_dig()
+// All three say yes, and the owner picks the patch.
+pub fn approve(dig: Dig) {
   say(dig.tenant, dig, :yes)
   say(dig.owner, dig, :pick(:patch))
   say(dig.boss, dig, :yes)
+}
+
+pub fn approved_dig() -> Dig {
+  dig = requested_dig()
+  approve(dig)
   dig
 }
 

@@ -43,6 +43,8 @@ pub data JobView {
 }
 
 pub fn of(id: Str, job: Job, seat: Seat, people: Contacts) -> JobView {
+  claim if seat is :tenant { has_no_prices(result) }
+
   JobView {
     id,
     address: job.details.address,
@@ -55,6 +57,16 @@ pub fn of(id: Str, job: Job, seat: Seat, people: Contacts) -> JobView {
     question: open_question(id, job, seat),
     order: if seat.runs_job { work_order(id, job) } else { none },
   }
+}
+
+// That includes what others have typed, which might mention one.
+pub spec fn has_no_prices(shown: JobView) -> Bool {
+  shown.question?.terms is none | some(:shutoff(_))
+    and if shown.request is some(request) {
+      request.note == ""
+        and request.options.all(option => option.price is none)
+        and request.approvals.all(row => row.party is :tenant or row.verdict is not :no(some(_)))
+    }
 }
 
 fn open_question(id: Str, job: Job, seat: Seat) -> Question? {
