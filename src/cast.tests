@@ -1,5 +1,6 @@
 // The people and the job that most scenes begin with. A scene starts just after 9:00 AM, UTC.
 import calls { Edit, Seen }
+import test_tabs { BrowserTab }
 import time
 import server/scenarios { TestClient }
 import ../share/terms { Offer, Reply, Stretch }
@@ -87,3 +88,5 @@ pub fn verdicts(dig: Dig) -> List<Verdict> {
   request = seen_by(dig.plumber, dig).request else panic("there's no request")
   request.approvals.map(approval => copy approval.verdict)
 }
+
+pub fn job_tab(person: TestClient, dig: Dig) -> BrowserTab { person.open_tab("/jobs/{dig.id}") }

@@ -1,7 +1,7 @@
 // Opening jobs, and reading them.
 import calls { Edit }
 import tzdata
-import server/backend { Staff, Tx, User }
+import server/backend { Now, Staff, Tx, User }
 import ./access
 import ./events
 import ./history_view { HistoryLine }
@@ -18,6 +18,8 @@ export query one(user: User, db: State, id: Text) -> JobView { access.view_of(db
 export query history(user: User, db: State, id: Text) -> List<HistoryLine> {
   access.history_of(db, user, id)
 }
+
+export query time_now(_: User, now: Now) -> Moment { now }
 
 // Returns the new job's id.
 export mutation open(_: Staff, edit db: State, edit tx: Tx, zone: Text, details: Details) -> Text {

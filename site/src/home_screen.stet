@@ -1,5 +1,8 @@
 // The first screen has the jobs that concern this person.
+import ../../src/job_view { JobView }
 import ../../src/jobs
+import ./clock
+import ./headline { Headline, StatusBadge }
 import ./layout { Shell }
 
 view HomeScreen() at "/" in Shell {
@@ -7,7 +10,19 @@ view HomeScreen() at "/" in Shell {
 
   <h1>"Your jobs"</h1>
   if @mine.is_empty() { <p class="empty">"There's no digging going on."</p> }
-  <ul class="list">
-    for job in @mine { <li><h2>{job.address}</h2></li> }
+  <ul class="job-cards">
+    for job in @mine { <JobCard job={job}/> }
   </ul>
+}
+
+view JobCard(job: JobView) {
+  live status = job.progress.at(clock.now)
+
+  <li class="ground ground-{@status.tone}">
+    <header>
+      <h2><a href="/jobs/{job.id}">{job.address}</a></h2>
+      <StatusBadge status={@status}/>
+    </header>
+    <Headline job={job}/>
+  </li>
 }

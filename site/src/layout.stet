@@ -2,6 +2,7 @@
 import icons { Icon }
 import router
 import ../../src/account
+import ./clock
 import ./sign_in { SignInAgain }
 
 // Goes around every screen.
@@ -27,6 +28,7 @@ pub view Shell(children: view()) in Layout {
   live section = Text(router.segments().first() else "jobs")
 
   task live { await Server.follow_changes() }
+  task set_clock { await clock.set_by_server() }
 
   <div class="shell">
     <header>

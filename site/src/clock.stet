@@ -1,0 +1,56 @@
+// The time by the server's clock, which is the one that deadlines go by, and how times are written.
+import locale
+import time
+import ../../src/jobs
+
+pub var now = Clock.now()
+var lag = 0s  // How far this device's clock is behind the server's.
+
+const tick = 10s
+
+// This wakes just after each whole minute too, which is when a deadline passes.
+task keep_time {
+  restart on @lag
+
+  loop {
+    @now = Clock.now() + @lag
+    await sleep(@now.round_down(tick) + tick - @now + 1ms)
+  }
+}
+
+pub fn set_by_server() {
+  server_time = await Server.jobs.time_now() catch _ { return }  // The device's clock will do.
+  @lag = server_time - Clock.now()
+}
+
+pub fn time_text(at: Moment, zone: Str) -> Text { locale.moment_time(at, zone: zone) }
+
+// Returns "today", "tomorrow", "yesterday" or "on Mar 4, 2027".
+pub fn day_text(at: Moment, today: Moment, zone: Str) -> Text {
+  days_ahead = match (locale.local_date(today, zone), locale.local_date(at, zone)) {
+    (some(first), some(second)) => some(time.days_between(first, second))
+    else => none
+  }
+
+  match days_ahead {
+    some(0) => "today"
+    some(1) => "tomorrow"
+    some(-1) => "yesterday"
+    else => "on {locale.moment_date(at, zone: zone)}"
+  }
+}
+
+pub fn moment_text(at: Moment, today: Moment, zone: Str) -> Text {
+  "{time_text(at, zone)} {day_text(at, today, zone)}"
+}
+
+// Rounds down, so it never promises more time than there is.
+pub fn time_left(left: Duration) -> Text {
+  minutes = left / 1m
+  if minutes < 1 { return "Under a minute left" }
+  if minutes < 60 { return "{minutes} min left" }
+  if left < 48h { "{minutes / 60} h {minutes % 60} min left" } else { "{left / 24h} days left" }
+}
+
+expect time_left(59s) == "Under a minute left" and time_left(3599s) == "59 min left"
+expect time_left(125m) == "2 h 5 min left" and time_left(71h) == "2 days left"

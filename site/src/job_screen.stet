@@ -1,0 +1,28 @@
+// One job, as its plumber, its boss, its owner or its tenant sees it.
+import locale
+import ../../src/jobs
+import ./clock
+import ./headline { Headline, StatusBadge }
+import ./layout { Shell }
+import ./request_cards { ApprovalsCard, RequestCard }
+
+view JobScreen(id: Text) at "/jobs/{id}" in Shell {
+  live job = await Server.jobs.one(id)
+  live status = @job.progress.at(clock.now)
+  live is_far_away = locale.utc_offset(clock.now) != locale.utc_offset(clock.now, @job.zone)
+
+  <title>{@job.address}</title>
+  <section class="ground ground-{@status.tone}">
+    <header><h1>{@job.address}</h1><StatusBadge status={@status}/></header>
+    <Headline job={@job}/>
+    if @is_far_away {
+      <p class="muted">"Times are those at the house ({@job.zone})."</p>
+    }
+  </section>
+  if @job.request is some(request) {
+    <div class="pair">
+      <RequestCard request={request} zone={@job.zone}/>
+      <ApprovalsCard job={@job} approvals={request.approvals}/>
+    </div>
+  }
+}

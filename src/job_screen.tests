@@ -1,0 +1,94 @@
+// Reads back what a job's screen shows.
+import test_tabs { BrowserTab, css, open_blank_tab }
+import server/scenarios { wait }
+import ./account { sign_in_by_form }
+import ./cast { approved_dig, clock, job_tab, requested_dig, revise, say, usual_request }
+import ./main { play }
+import ./requests { Request }
+import ../share/terms
+
+with scenarios, test_tabs
+
+pub fn holdup(tab: BrowserTab) -> Text {
+  wait(3s)  // Someone else's change takes a moment to arrive.
+  tab.texts(css(".holdup, .holdup-detail")).join(" / ")
+}
+
+test "the plumber sees who is holding things up, and the latest moment for a yes" {
+  play(() => {
+    dig = requested_dig()
+    tab = job_tab(dig.plumber, dig)
+    expect holdup(tab) == "Waiting on Bea, Olga, and Tom"
+    expect tab.texts(css(".deadline")) == [
+      "Patch: a yes by 6:00 PM gets the water back tonight. 8 h 59 min left",
+      "Full replacement: a yes by 2:00 PM gets the water back tonight. 4 h 59 min left",
+    ]
+
+    say(dig.owner, dig, :pick(:replacement))
+    expect holdup(tab) == "Waiting on Bea and Tom"
+    expect tab.texts(css(".deadline strong")) == ["2:00 PM"]
+    say(dig.tenant, dig, :no("Not before 1."))
+    expect holdup(tab) == "Tom said no / Also waiting on Bea."
+    expect tab.texts(css(".approvals .badge")) == ["Waiting", "Yes", "No"]
+    expect tab.is_visible("“Not before 1.”")
+  })
+}
+
+test "the owner sees the stretch and the prices, and the tenant only the stretch" {
+  play(() => {
+    dig = approved_dig()
+    (owner, tenant) = (job_tab(dig.owner, dig), job_tab(dig.tenant, dig))
+    expect owner.texts(css(".options li")) == [
+      "Patch Owner's pick 2 hours without water $1,850",
+      "Full replacement 6 hours without water $6,400",
+    ]
+    expect not tenant.screen().contains("$")
+    expect tenant.texts(css(".shutoff"))
+      == ["The water goes off no earlier than 12:00 PM today, and is back by 8:00 PM."]
+
+    // The line runs from 40 to 320, and the stretch from a fifth of it to a half.
+    expect tenant.attribute(css(".bad"), "x") == "96"
+      and tenant.attribute(css(".bad"), "width") == "84"
+    expect tenant.texts(css("svg text")) == ["12–30 ft", "Street", "18 ft bad, of 60 ft", "House"]
+  })
+}
+
+test "an open screen shows each deadline pass, and then a new day's" {
+  play(() => {
+    dig = requested_dig()
+    quick = terms.Offer { price: 6400, hours: 2.2 }
+    revise(dig, Request {
+      ..usual_request(),
+      replacement: quick,
+      off_from: clock(9),
+      back_by: clock(11, 20),
+    })
+
+    tab = job_tab(dig.plumber, dig)
+    wait(7m)
+    expect tab.count(css(".passed")) == 0
+    wait(1m)
+    expect tab.texts(css(".passed"))
+      == ["Full replacement: a yes by 9:08 AM Too late for water tonight."]
+    wait(12m)
+    expect holdup(tab) == "Out of time / Waiting on you to offer a new shutoff."
+    expect tab.texts(css(".approvals .badge")) == ["Waiting", "Waiting", "Expired"]
+
+    revise(dig, Request { ..usual_request(), day: usual_request().day.with_day(2) })
+    expect holdup(tab) == "Waiting on Bea, Olga, and Tom"
+    expect tab.texts(css(".deadline strong")) == ["6:00 PM tomorrow", "2:00 PM tomorrow"]
+  })
+}
+
+test "an owner in another time zone is shown the times at the house" {
+  play(() => {
+    dig = requested_dig()
+    tab = open_blank_tab()
+    tab.set_time_zone("Asia/Tokyo")
+    tab.visit("/jobs/{dig.id}")
+    sign_in_by_form(tab, "olga", "a-password")
+    expect holdup(tab) == "Waiting on you, Bea, and Tom"
+    expect tab.texts(css(".deadline strong")) == ["6:00 PM", "2:00 PM"]
+    expect tab.is_visible("Times are those at the house (UTC).")
+  })
+}
