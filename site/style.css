@@ -15,6 +15,8 @@ main .ground-primary { background: #e7f2f8 }
 .ground > header { display: flex; align-items: center; justify-content: space-between; gap: 0.75rem; margin: 0 }
 .ground :is(h1, h2) { font-size: 1.15rem; letter-spacing: 0; overflow-wrap: anywhere }
 
+.ground .badge { background: #fff }
+
 .job-cards, .pair { display: grid; grid-template-columns: repeat(auto-fill, minmax(min(100%, 24rem), 1fr)); gap: 1rem }
 .pair { align-items: start }
 .job-cards { padding: 0; list-style: none }
@@ -23,6 +25,10 @@ main .ground-primary { background: #e7f2f8 }
 .job-cards h2 a { color: inherit; text-decoration: none }
 .job-cards h2 a::after { content: ""; position: absolute; inset: 0; z-index: 1 }
 
+/* This is pressed with a thumb, perhaps in a glove. */
+.big { height: auto; min-height: 3.5rem; padding: 0.6rem 1.4rem; font-size: 1.1rem; font-weight: 700; white-space: normal }
+.asking { border: 2px solid var(--primary) }
+.outage { font-size: 1.15rem }
 .note { white-space: pre-line; overflow-wrap: anywhere }
 .price { font-size: 1.35rem; font-weight: 700 }
 .approvals .badge { font-size: 0.95rem }

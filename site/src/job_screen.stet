@@ -1,6 +1,7 @@
 // One job, as its plumber, its boss, its owner or its tenant sees it.
 import locale
 import ../../src/jobs
+import ./answer_card { AnswerCard }
 import ./clock
 import ./headline { Headline, StatusBadge }
 import ./layout { Shell }
@@ -21,7 +22,10 @@ view JobScreen(id: Text) at "/jobs/{id}" in Shell {
   </section>
   if @job.request is some(request) {
     <div class="pair">
-      <RequestCard request={request} zone={@job.zone}/>
+      <div class="stack">
+        if @job.question is some(question) { <AnswerCard job={@job} question={question}/> }
+        <RequestCard request={request} zone={@job.zone}/>
+      </div>
       <ApprovalsCard job={@job} approvals={request.approvals}/>
     </div>
   }

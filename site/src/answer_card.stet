@@ -1,0 +1,109 @@
+// Where the boss, the owner or the tenant answers the part that concerns them.
+import calls
+import ../../share/terms { Outage, Reply, Scope, Terms }
+import ../../share/wording { dollars, hours_text, stretch_text }
+import ../../src/job_view { JobView, OptionView, Question }
+import ../../src/work
+import ./clock { moment_text, time_text }
+import ./reason_dialog { ReasonDialog }
+
+pub view AnswerCard(job: JobView, question: Question) {
+  var is_changing = false
+
+  <section class="card stack answer" class.asking={question.reply is none}>
+    if job.seat is :tenant and job.progress.at(clock.now) is :expired {
+      <h2>"That shutoff won't happen"</h2>
+      <p>"It's too late to finish in time. You'll be asked before your water goes off."</p>
+    } else if question.reply is some(reply) and not @is_changing {
+      <h2>{summary_of(reply, question.terms)}</h2>
+      <div><button on.click={@is_changing = true}>"Change my answer"</button></div>
+    } else {
+      <Choices job={job} question={question} on.done={@is_changing = false}/>
+    }
+  </section>
+}
+
+fn summary_of(reply: Reply, asked: Terms) -> Text {
+  if reply is :no(_) { return "You said no." }
+  if reply is :pick(method) and asked is :price(quote) and quote.price(method) is some(price) {
+    return "You accepted {method.noun} at {dollars(price)}."
+  }
+
+  if asked is :method(_) { "You approved the method." } else { "You agreed to the shutoff." }
+}
+
+// If the question changes while it's on the screen, the next press is stopped, and says why.
+view Choices(job: JobView, question: Question, on.done) {
+  live decision = calls.deciding_on(question)
+  var is_declining = false
+
+  fn send(reply: Reply) {
+    await Server.work.answer(@decision.seen, reply)
+    await on.done()
+  }
+
+  match question.terms {
+    :method(scope) => {
+      <h2>"Do you approve the method?"</h2>
+      <p>"The bad stretch is {stretch_text(scope.stretch)}. {offer_sentence(scope)}"</p>
+      <button class="primary big" on.click={await send(:yes)}>"Approve the method"</button>
+    }
+    :price(_) => {
+      <h2>"Pick an option, and accept its price"</h2>
+      <p>"This is on top of the work that was quoted."</p>
+      for option in job.request?.options else [] {
+        <PickButton option={option} on.pick={await send(:pick(option.method))}/>
+      }
+    }
+    :shutoff(outage) => {
+      <OutageQuestion outage={outage} zone={job.zone}/>
+      <button class="primary big" on.click={await send(:yes)}>"Agree to the shutoff"</button>
+    }
+  }
+  <div class="row">
+    <button on.click={@is_declining = true}>"Decline"</button>
+    if question.reply is not none {
+      <button class="ghost" on.click={on.done()}>"Keep my answer"</button>
+    }
+  </div>
+  if @is_declining {
+    <ReasonDialog
+      title="What would work instead?"
+      hint="Only the plumbing company sees this."
+      button="Send my no"
+      on.send={await send(:no(value))}
+      on.close={@is_declining = false}
+    />
+  }
+}
+
+fn offer_sentence(scope: Scope) -> Text {
+  if not scope.has_replacement { return "The owner is offered only a patch." }
+  if not scope.has_patch { return "The owner is offered only a full replacement." }
+  "The owner may pick a patch or a full replacement."
+}
+
+view PickButton(option: OptionView, on.pick) {
+  price = option.price else return
+  <button class="primary big" on.click={await on.pick()}>
+    "Accept {option.method.noun} at {dollars(price)}"
+  </button>
+  if clock.now > option.last_yes {
+    <p class="alert warning">
+      "It's too late to finish {option.method.noun} in time, so it would need a new shutoff."
+    </p>
+  }
+}
+
+view OutageQuestion(outage: Outage, zone: Str) {
+  <h2>"May we turn off your water?"</h2>
+  <p class="outage">
+    "It would go off at "
+    <b>{moment_text(outage.shutoff.off_from, clock.now, zone)}</b>
+    " or later, for up to "
+    <b>{hours_text(outage.hours)}</b>
+    ", and be back by "
+    <b>{time_text(outage.shutoff.back_by, zone)}</b>
+    "."
+  </p>
+}

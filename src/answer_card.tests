@@ -1,0 +1,83 @@
+// The boss, the owner and the tenant answer through the page.
+import test_tabs { css }
+import server/scenarios { wait }
+import ../share/terms { Offer }
+import ./cast { approved_dig, job_tab, requested_dig, revise, usual_request, verdicts }
+import ./jobs
+import ./main { play }
+import ./requests { Request }
+
+with scenarios, test_tabs
+
+test "each of the three is asked about their own part" {
+  play(() => {
+    dig = requested_dig()
+    (boss, owner, tenant) =
+      (job_tab(dig.boss, dig), job_tab(dig.owner, dig), job_tab(dig.tenant, dig))
+    expect boss.has_text(css(".answer"), "12 to 30 ft from the street")
+    boss.click("Approve the method")
+    owner.click("Accept the full replacement at $6,400")
+    expect owner.is_visible("You accepted the full replacement at $6,400.")
+    expect tenant.texts(css(".outage"))
+      == ["It would go off at 12:00 PM today or later, for up to 6 hours, and be back by 8:00 PM."]
+    tenant.click("Agree to the shutoff")
+    expect tenant.is_visible("All three said yes")
+  })
+}
+
+test "a no needs a reason, and can be taken back" {
+  play(() => {
+    dig = approved_dig()
+    tab = job_tab(dig.tenant, dig)
+    tab.click("Change my answer")
+    tab.click("Decline")
+    tab.click("Send my no")
+    expect tab.is_visible("Say why, in up to 300 characters.")
+    tab.type("Reason", "After 1, please.")
+    tab.click("Send my no")
+    expect verdicts(dig)[2] == :no("After 1, please.") and tab.is_visible("You said no.")
+    tab.click("Change my answer")
+    tab.click("Agree to the shutoff")
+    expect verdicts(dig)[2] is :yes
+  })
+}
+
+test "a price that changes under the owner's finger isn't accepted by that press" {
+  play(() => {
+    dig = requested_dig()
+    tab = job_tab(dig.owner, dig)
+    revise(dig, Request { ..usual_request(), patch: Offer { price: 2100, hours: 2 } })
+    wait(3s)
+    tab.click("Accept the patch at $2,100")
+    expect tab.has_text(css("body"), "has changed since") and verdicts(dig)[1] is :waiting
+    tab.click("Accept the patch at $2,100")
+    expect verdicts(dig)[1] is :yes
+  })
+}
+
+test "an answer is saved once, whatever the network does" {
+  play(() => {
+    dig = requested_dig()
+    tab = job_tab(dig.boss, dig)
+    tab.set_network(each(:lost_request(1), :lost_reply(1), :repeat(5s)))
+    tab.click("Approve the method")
+    wait(45s)
+    expect tab.is_visible("You approved the method.")
+    expect dig.boss.send(Server.jobs.history(dig.id)).count(line => line.who == "Bea") == 1
+  })
+}
+
+test "people who come too late are told so" {
+  play(() => {
+    dig = requested_dig()
+    wait(6h)
+    owner = job_tab(dig.owner, dig)
+    expect owner.texts(css(".answer .alert"))
+      == ["It's too late to finish the full replacement in time, so it would need a new shutoff."]
+    owner.close()
+    wait(4h)
+    tenant = job_tab(dig.tenant, dig)
+    expect tenant.is_visible("That shutoff won't happen")
+      and not tenant.is_visible("Agree to the shutoff")
+  })
+}
