@@ -26,9 +26,19 @@ main .ground-primary { background: #e7f2f8 }
 .job-cards h2 a::after { content: ""; position: absolute; inset: 0; z-index: 1 }
 
 /* This is pressed with a thumb, perhaps in a glove. */
-.big { height: auto; min-height: 3.5rem; padding: 0.6rem 1.4rem; font-size: 1.1rem; font-weight: 700; white-space: normal }
+.big { height: auto; min-height: 3.5rem; padding: 0.6rem 0.9rem; font-size: 1.1rem; font-weight: 700; white-space: normal }
 .asking { border: 2px solid var(--primary) }
 .outage { font-size: 1.15rem }
+.request-form { max-width: none }
+.switch { display: flex; align-items: center; gap: 0.6rem }
+.fields { display: grid; grid-auto-flow: column; grid-auto-columns: minmax(0, 1fr); gap: 0.75rem }
+.fields input { min-width: 0; width: 100% }
+
+/* The margins put the thumbs' inner edges under the ends of the line in the drawing. */
+.stretch-slider { --thumb-width: 28px; margin: 0 calc(100% * 60 / 380 - 28px) 0 calc(100% * 40 / 380 - 28px) }
+.stretch-slider input::-webkit-slider-thumb { width: 28px; height: 28px }
+.stretch-slider input::-moz-range-thumb { width: 28px; height: 28px }
+
 .note { white-space: pre-line; overflow-wrap: anywhere }
 .price { font-size: 1.35rem; font-weight: 700 }
 .approvals .badge { font-size: 0.95rem }

@@ -2,8 +2,9 @@
 import calls { Edit }
 import time
 import zone { LocalTime, Zone }
-import server/backend { Tx, User }
+import server/backend { Now, Tx, User }
 import ../share/terms { Offer, Shutoff, Stretch }
+import ../share/words { Party }
 import ./access
 import ./events
 import ./job { Job }
@@ -24,6 +25,19 @@ pub data Request {
 
 export query current(user: User, db: State, id: Text) -> Request? {
   request_in(access.job_to_run(db, user, id))
+}
+
+pub type Forecast = clears(List<Party>) | unsendable(reason: Text)
+
+// Tries a revision on a copy of the job, so that its form can say what sending it would do.
+export query would_clear(user: User, db: State, now: Now, id: Text, request: Request) -> Forecast {
+  found = access.job_to_run(db, user, id)
+  var trial = copy found
+  steps.propose(edit trial, proposal_from(request, found.clocks()), now) catch refusal {
+    return :unsendable(refusal.message)
+  }
+
+  :clears(events.cleared(found, trial))
 }
 
 export mutation send(

@@ -85,6 +85,7 @@ fn offer_sentence(scope: Scope) -> Text {
 
 view PickButton(option: OptionView, on.pick) {
   price = option.price else return
+
   <button class="primary big" on.click={await on.pick()}>
     "Accept {option.method.noun} at {dollars(price)}"
   </button>

@@ -1,6 +1,7 @@
 // What the screens share.
 import icons { Icon }
 import router
+import widgets/toasts
 import ../../src/account
 import ./clock
 import ./sign_in { SignInAgain }
@@ -50,6 +51,7 @@ pub view Shell(children: view()) in Layout {
     </header>
     <main class="flow">children()</main>
   </div>
+  <toasts.ToastList/>
 }
 
 // An input and its label. If what's typed is refused, Stet puts the reason after the label, inside

@@ -1,0 +1,125 @@
+// Where a plumber writes a request for extra work, or revises it.
+import editing { Draft }
+import locale
+import router
+import time
+import widgets/toasts
+import ../../share/terms { Method, Offer, Stretch }
+import ../../src/job_view { JobView }
+import ../../src/jobs
+import ../../src/requests { Request }
+import ./clock
+import ./headline { contact_for }
+import ./layout { Field, Shell }
+import ./stretch_fields { StretchFields }
+
+view RequestScreen(id: Text) at "/jobs/{id}/request" in Shell {
+  live job = await Server.jobs.one(id)
+  live current = await Server.requests.current(id)
+  live heading = if @current is none { "Request extra work" } else { "Revise the request" }
+
+  <title>{@heading}</title>
+  <hgroup><h1>{@heading}</h1><p>{@job.address}</p></hgroup>
+  <RequestForm key={id} job={@job} current={@current}/>
+}
+
+view RequestForm(job: JobView, current: Request?) {
+  var opened_at = clock.now + (locale.utc_offset(clock.now, job.zone) else 0s)
+  var draft =
+    Draft.of(current).preset((edit new) => if current is none { suggest(edit new, @opened_at) })
+
+  <form
+    class="request-form"
+    edits={edit @draft}
+    key={job.id}
+    on.submit={
+      await Server.requests.send(job.id, form)
+      toasts.show("The request has been sent.", kind: :success)
+      router.push("/jobs/{job.id}")
+    }
+  >
+    <div class="pair">
+      <section class="card stack">
+        <h2>"Mark the bad stretch"</h2>
+        <StretchFields stretch={edit @draft.stretch}/>
+        <label>"What did you find?" <textarea rows="3" value={edit @draft.note}></textarea></label>
+        <small class="muted">"The boss and the owner see this. The tenant doesn't."</small>
+      </section>
+      <div class="stack">
+        <section class="card stack">
+          <h2>"Offer a fix"</h2>
+          <OfferFields method={:patch} offer={edit @draft.patch}/>
+          <OfferFields method={:replacement} offer={edit @draft.replacement}/>
+        </section>
+        <section class="card stack">
+          <h2>"Propose a shutoff"</h2>
+          <Field label="Day" type="date" value={edit @draft.day} required/>
+          <div class="fields">
+            <Field label="Water off from" type="time" value={edit @draft.off_from} required/>
+            <Field label="Back on by" type="time" value={edit @draft.back_by} required/>
+          </div>
+        </section>
+      </div>
+    </div>
+    if current is not none and @draft.value() is some(typed) and current != typed {
+      <Consequence job={job} typed={typed}/>
+    }
+    <footer>
+      <button type="button" class="big" on.click={router.push("/jobs/{job.id}")}>"Cancel"</button>
+      <button class="primary big">"Send for approval"</button>
+    </footer>
+  </form>
+}
+
+// `local_now` is a moment whose time in UTC is the time at the house. Late in the day, this
+// suggests tomorrow morning.
+fn suggest(edit new: Draft<Request?>, local_now: Moment) {
+  (midnight, soon) = (local_now.round_down(24h), local_now.round_up(30m))
+  off_from = if soon <= midnight + 18h { soon } else { midnight + 24h + 8h }
+  new.day.set(time.date(off_from))
+  new.off_from.set(time.time_of_day(off_from))
+  new.back_by.set(time.time_of_day(midnight + 20h))
+  new.stretch.set(Stretch { start: 20, end: 30, length: 60 })
+  new.patch.switch(true)
+  new.replacement.switch(true)
+}
+
+view OfferFields(method: Method, edit offer: Draft<Offer?>) {
+  <label class="switch">
+    <input type="checkbox" role="switch" checked={edit @offer}/> <b>{method.label}</b>
+  </label>
+  if @offer.is_on() {
+    <div class="fields">
+      <Field
+        label="Price, $"
+        aria-label="Price of {method.noun}"
+        inputmode="decimal"
+        value={edit @offer.price}
+        required
+      />
+      <Field
+        label="Hours without water"
+        aria-label="Hours without water for {method.noun}"
+        inputmode="decimal"
+        value={edit @offer.hours}
+        required
+      />
+    </div>
+  }
+}
+
+// Says whose answers a revision would clear, before it's sent.
+view Consequence(job: JobView, typed: Request) {
+  live cleared = Server.requests.would_clear(job.id, typed)
+
+  <p class="alert primary" role="status">
+    match @cleared {
+      none => "Checking who this goes back to…"
+      some(:unsendable(reason)) => "{reason}"
+      some(:clears([])) => "This keeps every answer that's been given."
+      some(
+        :clears(parties)
+      ) => "This goes back to {locale.list(parties.map(party => contact_for(job, party).name))}."
+    }
+  </p>
+}
