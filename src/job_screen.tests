@@ -5,7 +5,7 @@ import ./account { sign_in_by_form }
 import ./cast { approved_dig, clock, job_tab, requested_dig, revise, say, usual_request }
 import ./main { play }
 import ./requests { Request }
-import ../share/terms
+import ../share/terms { Offer }
 
 with scenarios, test_tabs
 
@@ -56,7 +56,7 @@ test "the owner sees the stretch and the prices, and the tenant only the stretch
 test "an open screen shows each deadline pass, and then a new day's" {
   play(() => {
     dig = requested_dig()
-    quick = terms.Offer { price: 6400, hours: 2.2 }
+    quick = Offer { price: 6400, hours: 2.2 }
     revise(dig, Request {
       ..usual_request(),
       replacement: quick,
@@ -90,5 +90,21 @@ test "an owner in another time zone is shown the times at the house" {
     expect holdup(tab) == "Waiting on you, Bea, and Tom"
     expect tab.texts(css(".deadline strong")) == ["6:00 PM", "2:00 PM"]
     expect tab.is_visible("Times are those at the house (UTC).")
+  })
+}
+
+test "the history says what changed, when, and who it went back to" {
+  play(() => {
+    dig = approved_dig()
+    wait(5m)
+    revise(dig, Request { ..usual_request(), replacement: none })
+    tab = job_tab(dig.owner, dig)
+    expect tab.texts(css(".history li:first-child > *")) == [
+      "Pete revised the request",
+      "9:05 AM today",
+      "Full replacement: not offered (was $6,400, 6 hours)",
+      "Went back to the boss and the owner",
+    ]
+    expect tab.count(css(".history li")) == 6
   })
 }

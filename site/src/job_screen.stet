@@ -3,12 +3,15 @@ import locale
 import ../../src/jobs
 import ./answer_card { AnswerCard }
 import ./clock
+import ./crew_controls { NextStep, OtherSteps }
 import ./headline { Headline, StatusBadge }
+import ./history_card { HistoryCard }
 import ./layout { Shell }
 import ./request_cards { ApprovalsCard, RequestCard }
 
 view JobScreen(id: Text) at "/jobs/{id}" in Shell {
   live job = await Server.jobs.one(id)
+  live history = await Server.jobs.history(id)
   live status = @job.progress.at(clock.now)
   live is_far_away = locale.utc_offset(clock.now) != locale.utc_offset(clock.now, @job.zone)
 
@@ -19,14 +22,23 @@ view JobScreen(id: Text) at "/jobs/{id}" in Shell {
     if @is_far_away {
       <p class="muted">"Times are those at the house ({@job.zone})."</p>
     }
+    if @job.seat.runs_job {
+      <div class="next-step"><NextStep job={@job} status={@status}/></div>
+    }
   </section>
+  if @job.seat.runs_job and @job.stage is :open { <OtherSteps job={@job}/> }
   if @job.request is some(request) {
     <div class="pair">
       <div class="stack">
         if @job.question is some(question) { <AnswerCard job={@job} question={question}/> }
         <RequestCard request={request} zone={@job.zone}/>
       </div>
-      <ApprovalsCard job={@job} approvals={request.approvals}/>
+      <div class="stack">
+        <ApprovalsCard job={@job} approvals={request.approvals}/>
+        <HistoryCard lines={@history} zone={@job.zone}/>
+      </div>
     </div>
+  } else {
+    <HistoryCard lines={@history} zone={@job.zone}/>
   }
 }

@@ -1,0 +1,53 @@
+// The plumber runs a job through the page.
+import test_tabs { css }
+import server/scenarios { wait }
+import ./cast { approved_dig, job_tab, say }
+import ./job_screen { holdup }
+import ./main { play }
+import ./people { invited }
+
+with scenarios, test_tabs
+
+test "Start shows only while all three approvals stand, and only to those who may press it" {
+  play(() => {
+    (dig, (colleague, _)) = (approved_dig(), invited("Cal", :plumber))
+    for person in [colleague, copy dig.owner, copy dig.tenant] {
+      other = job_tab(person, dig)
+      expect not other.is_visible("Start the patch") and not other.is_visible("Revise")
+    }
+
+    tab = job_tab(dig.plumber, dig)
+    expect tab.is_visible("Start the patch")
+    say(dig.boss, dig, :no("Bore under the drive."))
+    expect holdup(tab) == "Bea said no" and not tab.is_visible("Start the patch")
+  })
+}
+
+test "the water is due back its hours after the start or the shutoff, whichever is later" {
+  play(() => {
+    dig = approved_dig()
+    (delay, due) = each((0h, "2:00 PM"), (4h, "3:00 PM"))
+    wait(delay)
+    (plumber, tenant) = (job_tab(dig.plumber, dig), job_tab(dig.tenant, dig))
+    plumber.click("Start the patch")
+    early = if delay == 0h { " / The water stays on until 12:00 PM today." } else { "" }
+    expect holdup(tenant) == "Work is under way{early}"
+    expect tenant.texts(css(".deadline")) == ["Water back at about {due}"]
+    plumber.click("Finish the job")
+    plumber.click("Yes, it's on")
+    expect holdup(tenant) == "The water is back on"
+  })
+}
+
+test "a job is called off, and only the company sees why" {
+  play(() => {
+    dig = approved_dig()
+    (plumber, owner) = (job_tab(dig.plumber, dig), job_tab(dig.owner, dig))
+    plumber.click("Call off")
+    plumber.type("Reason", "It's the city's pipe.")
+    plumber.click("Call it off")
+    expect plumber.is_visible("“It's the city's pipe.”")
+    expect holdup(owner) == "Called off" and not owner.screen().contains("city")
+    expect not owner.is_visible("Change my answer")
+  })
+}
