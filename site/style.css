@@ -29,6 +29,7 @@ main .ground-primary { background: #e7f2f8 }
 .big { height: auto; min-height: 3.5rem; padding: 0.6rem 0.9rem; font-size: 1.1rem; font-weight: 700; white-space: normal }
 .next-step { display: grid; grid-template-columns: repeat(auto-fill, minmax(min(100%, 16rem), 1fr)); gap: 0.6rem }
 .next-step:not(:has(*)) { display: none }
+.call { min-height: 3rem; height: auto; background: #fff; white-space: normal }
 .asking { border: 2px solid var(--primary) }
 .outage { font-size: 1.15rem }
 .request-form { max-width: none }

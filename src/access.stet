@@ -55,7 +55,7 @@ pub fn view_of(db: State, user: User, id: Str) -> JobView {
   claim if succeeds and result.seat is :tenant { job_view.has_no_prices(result) }
 
   (found, seat) = find(db, user, id)
-  job_view.of(id, found, seat, contacts(db, found.details))
+  job_view.of(id, found, seat, contacts(db, found.details, seat))
 }
 
 // Every job that the user may see, newest first.
@@ -63,12 +63,12 @@ pub fn views(db: State, user: User) -> List<JobView> {
   ids = if user.role >= Role.plumber.rank() {
     db.jobs.all().keys()
   } else {
-    db.jobs.all_with_key(it => it.customer, user.id).keys()
+    db.jobs.all_with_key(it => it.person, user.id).keys()
   }
 
   ids.reversed().filter_map(id => {
     (found, seat) = try unlock(db, user, id)
-    some(job_view.of(id, found, seat, contacts(db, found.details)))
+    some(job_view.of(id, found, seat, contacts(db, found.details, seat)))
   })
 }
 
@@ -85,13 +85,19 @@ pub fn history_of(db: State, user: User, id: Str) -> List<HistoryLine> {
   })
 }
 
-fn contacts(db: State, details: Details) -> Contacts {
+// Customers get the plumber's phone number, but not each other's.
+fn contacts(db: State, details: Details, seat: Seat) -> Contacts {
   Contacts {
-    plumber: contact(db, details.plumber_id),
-    boss: contact(db, details.boss_id),
-    owner: contact(db, details.owner_id),
-    tenant: contact(db, details.tenant_id),
+    plumber: contact(db, details.plumber_id, has_phone: true),
+    boss: contact(db, details.boss_id, has_phone: seat.is_staff),
+    owner: contact(db, details.owner_id, has_phone: seat.is_staff),
+    tenant: contact(db, details.tenant_id, has_phone: seat.is_staff),
   }
 }
 
-fn contact(db: State, id: Str) -> Contact { Contact { name: account.name_of(db, id) } }
+fn contact(db: State, id: Str, has_phone: Bool) -> Contact {
+  Contact {
+    name: account.name_of(db, id),
+    phone: if has_phone { account.phone_of(db, id) } else { "" },
+  }
+}

@@ -2,7 +2,7 @@
 import test_tabs { BrowserTab, css, open_blank_tab }
 import server/scenarios { wait }
 import ./account { sign_in_by_form }
-import ./cast { approved_dig, clock, job_tab, requested_dig, revise, say, usual_request }
+import ./cast { approved_dig, clock, job_tab, requested_dig, revise, say, seen_by, usual_request }
 import ./main { play }
 import ./requests { Request }
 import ../share/terms { Offer }
@@ -106,5 +106,19 @@ test "the history says what changed, when, and who it went back to" {
       "Went back to the boss and the owner",
     ]
     expect tab.count(css(".history li")) == 6
+  })
+}
+
+test "the plumber can phone whoever hasn't said yes, but the tenant isn't given their number" {
+  play(() => {
+    dig = requested_dig()
+    profile = dig.owner.open_tab("/account")
+    profile.type("Phone", "+1 (503) 555-0142")
+    profile.click("Save")
+    tab = job_tab(dig.plumber, dig)
+    expect tab.attribute("Call Olga", "href") == "tel:+15035550142"
+    expect seen_by(dig.tenant, dig).people.owner.phone == ""
+    say(dig.owner, dig, :pick(:patch))
+    expect holdup(tab) == "Waiting on Bea and Tom" and not tab.is_visible("Call Olga")
   })
 }

@@ -6,7 +6,7 @@ import ./answers { Answer }
 import ./job { Job, Stage }
 import ./proposal { Proposal }
 
-pub data Contact { name: Text }
+pub data Contact { name: Text, phone: Text }
 pub data Contacts { plumber: Contact, boss: Contact, owner: Contact, tenant: Contact }
 
 pub data OptionView { key method: Method, hours: Hours, price: Price?, last_yes: Moment }

@@ -2,7 +2,7 @@ import test_tabs { css }
 import server/scenarios
 import ./cast { approved_dig, open_dig, seen_by, verdicts }
 import ./main { play }
-import ./people { invited }
+import ./people { id_of, invited }
 
 test "customers are listed only their own properties" with scenarios, test_tabs {
   play(() => {
@@ -45,5 +45,16 @@ test "a new tenant is asked afresh, and the old one loses the job" with scenario
     expect verdicts(dig) == [:yes, :yes, :waiting]
     expect seen_by(newcomer, dig).address == "14A Alder Street"
     expect seen_by(dig.tenant, dig) fails e and e.kind is :not_found
+  })
+}
+
+test "someone can be put on a job before they accept, and then can't be withdrawn" with scenarios {
+  play(() => {
+    dig = open_dig()
+    dig.plumber.send(Server.people.invite("Nell", "nell@example.com", :customer))
+    tenant_id = id_of(dig.plumber, "nell")
+    _ = dig.plumber.send(Server.jobs.open("UTC", Details { ..dig.details, tenant_id }))
+    expect dig.plumber.send(Server.people.withdraw(tenant_id)) fails e
+      and e.message.contains("on a job")
   })
 }

@@ -13,13 +13,19 @@ import ./roles { Role }
 pub type UserName = Text
   where not it.is_blank() and it.char_count() <= 100, "Enter a name of up to 100 characters."
 
-pub data JobIndexes { customer: store.Index<Text> }
+pub type Phone = Text
+  where it.size <= 30 and it.bytes.all(c => c is '0'..='9' | '+' | '-' | '(' | ')' | '.' | ' '),
+    "Enter a phone number, or leave this blank."
+
+pub data JobIndexes { person: store.Index<Text> }
 
 pub JobIndexes is store.Indexes<Text, Private<Job>> {
   fn add_keys(edit self, _id: Text, stored: Private<Job>) {
-    details = copy stored.read_for_index(@customer).details
-    @customer.add(details.owner_id)
-    @customer.add(details.tenant_id)
+    details = copy stored.read_for_index(@person).details
+    @person.add(details.plumber_id)
+    @person.add(details.boss_id)
+    @person.add(details.owner_id)
+    @person.add(details.tenant_id)
   }
 }
 
@@ -27,6 +33,7 @@ pub JobIndexes is store.Indexes<Text, Private<Job>> {
 pub type State {
   // By user id. Show these to others, and not email addresses.
   pub names: store.Table<Text, UserName> = store.Table(),
+  pub phones: store.Table<Text, Phone> = store.Table(),  // by user id
   pub jobs: store.Table<Text, Private<Job>, store.InMemory, JobIndexes> = store.Table(),  // by id
   pub history: store.Table<(Text, Text), Private<Entry>> = store.Table(),  // by job, in order
 }
@@ -71,12 +78,13 @@ pub State is saved_state.Stored {
   // nothing is saved. It's also proved that no mutation breaks one that says `keeps_rule`.
   fn rules(before: State, after: State, edit tx: saved_state.Tx) {
     // A new table won't compile until it's listed here. Give it a rule, or write `name: _`.
-    State { names, jobs, history } = after
+    State { names, phones, jobs, history } = after
 
-    only_own_name = names.all_changes(before.names, (member_id, _, _) => member_id == tx.user_id)
+    only_own = names.all_changes(before.names, (member_id, _, _) => member_id == tx.user_id)
+      and phones.all_changes(before.phones, (member_id, _, _) => member_id == tx.user_id)
     tx.guard_rule(
-      "only staff can set someone else's name",
-      only_own_name or tx.role >= Role.plumber.rank(),
+      "only staff can set someone else's name or phone",
+      only_own or tx.role >= Role.plumber.rank(),
     )
 
     begins_blank = jobs.all_changes(before.jobs, (_, old_row, new_row) => {

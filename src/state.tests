@@ -40,9 +40,9 @@ fn repriced(job: Job) -> Job {
 fn approved() -> Job { usual_job(all_yes()) }
 fn waiting_on_owner() -> Job { usual_job(Answers { ..all_yes(), owner: none }) }
 
-test "only staff can set someone else's name" {
+test "only staff can set someone else's name or phone" {
   var named = State {}
-  named.names.put("ann", "Ann")
+  if each(true, false) { named.names.put("ann", "Ann") } else { named.phones.put("ann", "555") }
   expect rule_broken(each("ann", "plumber"), State {}, named) == ""
   expect rule_broken("bo", State {}, named).contains("someone else's name")
 }

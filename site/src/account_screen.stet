@@ -1,15 +1,44 @@
 // A user's own account.
-import ../../src/account
+import editing { Draft }
+import widgets/toasts
+import ../../src/account { Profile }
 import ./layout { Field, Shell }
 
 view AccountScreen() at "/account" in Shell {
-  var is_changed = false
+  live profile = await Server.account.my_profile()
 
   <title>"Your account"</title>
   <header>
     <h1>"Your account"</h1>
     <button on.click={Server.sign_out("/")}>"Sign out"</button>
   </header>
+  <div class="pair">
+    <ProfileForm key={1} profile={@profile}/>
+    <PasswordForm/>
+  </div>
+}
+
+view ProfileForm(profile: Profile) {
+  var draft = Draft.of(profile)
+
+  <form
+    class="card"
+    edits={edit @draft}
+    key={1}
+    on.submit={
+      await Server.account.change_profile(form)
+      toasts.show("Saved.", kind: :success)
+    }
+  >
+    <Field label="Name" value={edit @draft.name} required autocomplete="name"/>
+    <Field label="Phone" type="tel" value={edit @draft.phone} autocomplete="tel"/>
+    <button class="primary">"Save"</button>
+  </form>
+}
+
+view PasswordForm() {
+  var is_changed = false
+
   <form
     class="card"
     on.submit={

@@ -2,6 +2,7 @@
 import locale
 import ../../src/jobs
 import ./answer_card { AnswerCard }
+import ./call_links { CallLinks }
 import ./clock
 import ./crew_controls { NextStep, OtherSteps }
 import ./headline { Headline, StatusBadge }
@@ -22,9 +23,10 @@ view JobScreen(id: Text) at "/jobs/{id}" in Shell {
     if @is_far_away {
       <p class="muted">"Times are those at the house ({@job.zone})."</p>
     }
-    if @job.seat.runs_job {
-      <div class="next-step"><NextStep job={@job} status={@status}/></div>
-    }
+    <div class="next-step">
+      if @job.seat.runs_job { <NextStep job={@job} status={@status}/> }
+      <CallLinks job={@job}/>
+    </div>
   </section>
   if @job.seat.runs_job and @job.stage is :open { <OtherSteps job={@job}/> }
   if @job.request is some(request) {
