@@ -33,6 +33,7 @@ pub data Person {
   email: Text,
   phone: Text,
   role: Role,
+  is_me: Bool,
   is_invited: Bool,
   is_disabled: Bool,
   may_change: Bool,
@@ -45,6 +46,7 @@ export query list(staff: Staff) -> List<Person> {
     email: member.name,
     phone: account.phone_of(database.state(), member.id),
     role: roles.with_rank(member.role),
+    is_me: member.id == staff.id,
     is_invited: member.invited,
     is_disabled: member.disabled,
     may_change: member.role < staff.role

@@ -1,0 +1,114 @@
+// Opening a job, and correcting its address or its people.
+import editing { Draft }
+import locale
+import router
+import text_search
+import widgets/combobox { Option, SelectField }
+import ../../src/job { Details }
+import ../../src/jobs
+import ../../src/people { Person }
+import ./invite_dialog { InviteDialog }
+import ./layout { Field, Shell }
+
+view NewJobScreen() at "/jobs/new" in Shell {
+  live everyone = await Server.people.list()
+  var draft = Draft<Details>.blank().preset((edit new) => {
+    me = @everyone.first_where(person => person.is_me) else return
+    bosses = @everyone.filter(person => person.role is :boss and not person.is_disabled)
+    if me.role is :plumber { new.plumber_id.set(me.id) }
+    if me.role is :boss {
+      new.boss_id.set(me.id)
+    } else if bosses is [only] {
+      new.boss_id.set(only.id)
+    }
+  })
+
+  <Heading title="Open a job"/>
+  <form
+    edits={edit @draft}
+    key={1}
+    on.submit={
+      id = await Server.jobs.open(locale.zone_name() else "UTC", form)
+      router.push("/jobs/{id}")
+    }
+  >
+    <DetailsFields draft={edit @draft} everyone={@everyone}/>
+    <footer><button class="primary">"Open the job"</button></footer>
+  </form>
+}
+
+view DetailsScreen(id: Text) at "/jobs/{id}/details" in Shell {
+  live saved = await Server.jobs.details_of(id)
+  live everyone = await Server.people.list()
+  var draft = Draft.of(@saved)
+
+  <Heading title="Job details"/>
+  <form
+    edits={edit @draft}
+    key={id}
+    on.submit={
+      await Server.jobs.correct(id, form)
+      router.push("/jobs/{id}")
+    }
+  >
+    <DetailsFields draft={edit @draft} everyone={@everyone}/>
+    <p class="muted">
+      "A new owner or tenant has to answer afresh, and the old one no longer sees the job."
+    </p>
+    <footer>
+      <button type="button" on.click={router.push("/jobs/{id}")}>"Cancel"</button>
+      <button class="primary">"Save"</button>
+    </footer>
+  </form>
+}
+
+view Heading(title: Str) {
+  var is_inviting = false
+
+  <title>{title}</title>
+  <header>
+    <h1>{title}</h1>
+    <button on.click={@is_inviting = true}>"Invite a customer"</button>
+  </header>
+  if @is_inviting {
+    <InviteDialog roles={[:customer]} on.close={@is_inviting = false}/>
+  }
+}
+
+view DetailsFields(edit draft: Draft<Details>, everyone: List<Person>) {
+  live customers = everyone.filter(person => person.role is :customer)
+  live staff = everyone.filter(person => person.role is not :customer)
+
+  <Field label="Address" value={edit @draft.address} required autocomplete="off"/>
+  <PersonField label="Owner" chosen={edit @draft.owner_id} among={@customers}/>
+  <PersonField label="Tenant" chosen={edit @draft.tenant_id} among={@customers}/>
+  <PersonField label="Plumber" chosen={edit @draft.plumber_id} among={@staff}/>
+  <PersonField
+    label="Boss"
+    chosen={edit @draft.boss_id}
+    among={@staff.filter(person => person.role is :boss)}
+  />
+}
+
+view PersonField(label: Str, edit chosen: Draft<Text?>, among: List<Person>) {
+  var search = ""
+  live options = among.filter(person => not person.is_disabled).map(option_for)
+
+  <div>
+    <label>
+      {label}
+      <SelectField
+        value={edit @chosen}
+        options={@options.filter(option => text_search.contains(option.label, @search))}
+        saved={among.map(option_for).first_where(option => option.value == @chosen.text())}
+        placeholder="Type a name"
+        on.search={@search = value}
+      />
+    </label>
+  </div>
+}
+
+// Two people may have the same name.
+fn option_for(person: Person) -> Option {
+  Option { value: person.id, label: "{person.name} ({person.email})" }
+}

@@ -1,0 +1,50 @@
+// Staff open and correct jobs through the page.
+import test_tabs { BrowserTab, css }
+import server/scenarios
+import ./cast { approved_dig, job_tab, open_dig, verdicts }
+import ./jobs
+import ./main { play }
+import ./people { invited }
+
+with scenarios, test_tabs
+
+fn choose(tab: BrowserTab, field: Str, name: Str) {
+  tab.type(field, name)
+  tab.click("{name} ({name.lower_ascii()}@example.com)")
+}
+
+test "a plumber opens a job, inviting its tenant on the way" {
+  play(() => {
+    dig = open_dig()
+    tab = dig.plumber.open_tab("/")
+    tab.click("Open a job")
+    tab.type("Address", "9 Fern Lane")
+    choose(tab, "Owner", "Olga")
+    choose(tab, "Boss", "Bea")
+    tab.click("Open the job")
+    expect tab.count(css(".field-error")) == 1
+
+    tab.click("Invite a customer")
+    tab.type("Their name", "Nell")
+    tab.type("Their email", "nell@example.com")
+    tab.click("Invite")
+    choose(tab, "Tenant", "Nell")
+    tab.click("Open the job")
+    expect tab.is_visible("No extra work so far") and tab.is_visible("Request extra work")
+    people = copy dig.owner.send(Server.jobs.mine())[0].people
+    expect (people.plumber.name, people.boss.name, people.tenant.name) == ("Pete", "Bea", "Nell")
+  })
+}
+
+test "a new owner has to accept the price afresh" {
+  play(() => {
+    (dig, _) = (approved_dig(), invited("Nell"))
+    tab = job_tab(dig.boss, dig)
+    tab.click("Details")
+    expect tab.value("Owner") == "Olga (olga@example.com)"
+    choose(tab, "Owner", "Nell")
+    tab.click("Save")
+    expect tab.is_visible("Waiting on Nell") and tab.is_visible("Bea changed the owner")
+    expect verdicts(dig) == [:yes, :waiting, :yes]
+  })
+}
