@@ -16,6 +16,14 @@ pub data Details {
   tenant_id: Text,
 }
 
+pub fn Details.person(self, party: Party) -> Text {
+  match party {
+    :boss => @boss_id
+    :owner => @owner_id
+    :tenant => @tenant_id
+  }
+}
+
 pub type Stage = open | started(at: Moment) | finished(at: Moment) | called_off
 
 // `zone` names the time zone at the house.

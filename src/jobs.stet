@@ -6,6 +6,7 @@ import ./access
 import ./events
 import ./history_view { HistoryLine }
 import ./job { Details, Job }
+import ./job_mail
 import ./job_view { JobView }
 import ./roles { Role }
 import ./state { State }
@@ -53,6 +54,7 @@ export mutation correct(
   check_people(tx, corrected)
   db.save_job(id, saved)
   db.record(edit tx, id, :corrected(found.details, corrected, events.cleared(found, saved)))
+  job_mail.announce(edit tx, id, found, saved)
   corrected
 }
 

@@ -8,6 +8,7 @@ import ../share/words { Party }
 import ./access
 import ./events
 import ./job { Job }
+import ./job_mail
 import ./proposal { Note, Proposal, fits }
 import ./state { State }
 import ./steps
@@ -54,6 +55,7 @@ export mutation send(
   steps.propose(edit saved, revised, tx.now)
   db.save_job(id, saved)
   db.record(edit tx, id, :proposed(found.proposal, revised, events.cleared(found, saved)))
+  job_mail.announce(edit tx, id, found, saved)
   request_in(saved)
 }
 

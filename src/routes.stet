@@ -3,6 +3,7 @@ import server/backend
 import server/http
 import ./account
 import ./account_mail
+import ./job_mail
 import ./jobs
 import ./people
 import ./requests
@@ -28,6 +29,7 @@ pub fn add(edit router: backend.Router) {
   backend.add_sign_out(edit router, database)
   router.background(() => account_mail.send_codes(database))
   router.background(() => account_mail.send_links(database))
+  router.background(() => job_mail.send_notices())
 }
 
 // Says who sent each request.

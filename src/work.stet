@@ -3,6 +3,7 @@ import calls { Seen }
 import server/backend { Tx, User }
 import ../share/terms { Reason, Reply }
 import ./access
+import ./job_mail
 import ./job_view { Question, WorkOrder }
 import ./state { State }
 import ./steps
@@ -18,7 +19,7 @@ export mutation answer(
 ) {
   id = seen.value.job_id
   (found, party) = access.job_to_answer(db, user, id)
-  var saved = found
+  var saved = copy found
   seen.check_unchanged(
     job_view.question(id, saved, steps.open_proposal(saved), party),
     message: "This has changed since you saw it. Take another look, and answer again.",
@@ -27,6 +28,7 @@ export mutation answer(
   given = steps.answer(edit saved, party, reply, user.id, tx.now)
   db.save_job(id, saved)
   db.record(edit tx, id, :answered(given))
+  job_mail.announce(edit tx, id, found, saved)
 }
 
 export mutation start(user: User, edit db: State, edit tx: Tx, seen: Seen<WorkOrder>) {

@@ -1,0 +1,84 @@
+// Emails people when it's their move. A mail has only the address and a link, and never a price.
+import error
+import json { Json }
+import smtp
+import server/backend { Tx }
+import server/jobs
+import server/mail
+import ../share/words { Party }
+import ./job { Job }
+import ./mail_settings { Mailer }
+import ./state { database }
+
+data Notice { to: Text, subject: Text, address: Text, job_id: Text }
+
+Notice is Json { is_saved = true }
+
+data Notices {}
+
+Notices is jobs.Queue {
+  name = "job_notices"
+  Value = Notice
+}
+
+// Call this in the change that takes a job from `before` to `after`.
+pub fn announce(edit tx: Tx, job_id: Str, before: Job, after: Job) {
+  for (user_id, subject) in news(before, after, tx.now) {
+    member = tx.members.get(user_id) else continue
+    if member.disabled or user_id == tx.user_id { continue }
+    Notices {}.add(edit tx, user_id, Notice {
+      to: member.name,
+      subject,
+      address: after.details.address,
+      job_id,
+    })
+  }
+}
+
+// Returns whom to tell, and what.
+fn news(before: Job, after: Job, now: Moment) -> List<(Text, Text)> {
+  var told = Party.all
+    .filter(party => is_newly_asked(before, after, party))
+    .map(party => (after.details.person(party), Text("The crew is waiting for your answer")))
+  status = after.progress().at(now)
+  if status == before.progress().at(now) { return told }
+  subject = match status {
+    :ready => "All three said yes"
+    :declined => "Your request was declined"
+    :expired => "Your request needs a new shutoff"
+    else => return told
+  }
+
+  told.push((after.details.plumber_id, subject))
+  told
+}
+
+fn is_newly_asked(before: Job, after: Job, party: Party) -> Bool {
+  current = after.proposal else return false
+  earlier = before.proposal else return true
+  after.answers.get(party) is none
+    and (current.terms_for(party) != earlier.terms_for(party)
+      or after.details.person(party) != before.details.person(party))
+}
+
+// Sends the mail until the server stops. account_mail.stet logs what's wrong with the settings.
+pub fn send_notices() {
+  mailer = mail_settings.mailer() catch _ { return }
+  site_url = mail_settings.site_url() catch _ { return }
+  Notices {}.run_calls(database, :one_peer, queued => send(mailer, site_url, queued))
+}
+
+fn send(mailer: Mailer, site_url: Href, queued: jobs.Job<Notice>) {
+  Notice { to, subject, address, job_id } = queued.value
+  recipient =
+    smtp.Address.parse_international(to) else fail jobs.give_up(error.other("bad address"))
+  link: Href = "{site_url}/jobs/{job_id}"
+  message = smtp.Mail {
+    sender: smtp.Mailbox { name: "Open Trench", address: mailer.sender },
+    to: [smtp.Mailbox { name: "", address: recipient }],
+    subject,
+    text: "{subject} at {address}.\n\n{link}\n",
+  }
+
+  jobs.require_sent(mail.try_send_smtp(mailer.relay, queued.idempotency_key, message))
+}
