@@ -1,6 +1,7 @@
 // Where a job has got to. A request expires with nothing being saved, so the page asks again as its
 // clock moves.
 
+// Lists are sorted in this order.
 pub table Status | label: Str       | tone: Literal | is_over: Bool {
   expired        | "Expired"        | "danger"      | false
   declined       | "Declined"       | "danger"      | false

@@ -5,7 +5,8 @@ pub table Method | label: Str         | noun: Str {
   replacement    | "Full replacement" | "the full replacement"
 }
 
-pub type Price = Decimal(2) where 0 <= it.units <= 100_000_000, "Enter from $0 to $1,000,000."
+pub type Dollars = Decimal(2)
+pub type Price = Dollars where 0 <= it.units <= 100_000_000, "Enter from $0 to $1,000,000."
 pub type Hours = Decimal(1) where 1 <= it.units <= 240, "Enter from 0.1 to 24 hours."
 
 pub fn duration(hours: Hours) -> Duration {

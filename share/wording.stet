@@ -1,7 +1,7 @@
 // How amounts are written, the same on the page as in the history.
-import ./terms { Hours, Price, Stretch }
+import ./terms { Dollars, Hours, Stretch }
 
-pub fn dollars(price: Price) -> Text {
+pub fn dollars(price: Dollars) -> Text {
   (whole, cents) = (price.units / 100, price.units % 100)
   if cents == 0 { "${whole.with_commas()}" } else { "${whole.with_commas()}.{cents.zero_pad(2)}" }
 }

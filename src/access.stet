@@ -3,11 +3,12 @@
 import calls
 import server/backend { User }
 import server/private_rows { Private }
+import ../share/contacts { Contact, Contacts }
 import ../share/words { Party, Seat }
 import ./account
 import ./history_view { HistoryLine }
 import ./job { Details, Job }
-import ./job_view { Contact, Contacts, JobView }
+import ./job_view { JobView }
 import ./roles { Role }
 import ./state { State }
 
@@ -55,7 +56,7 @@ pub fn view_of(db: State, user: User, id: Str) -> JobView {
   claim if succeeds and result.seat is :tenant { job_view.has_no_prices(result) }
 
   (found, seat) = find(db, user, id)
-  job_view.of(id, found, seat, contacts(db, found.details, seat))
+  job_view.of(id, found, seat, people_on(db, found.details, seat))
 }
 
 // Every job that the user may see, newest first.
@@ -68,7 +69,7 @@ pub fn views(db: State, user: User) -> List<JobView> {
 
   ids.reversed().filter_map(id => {
     (found, seat) = try unlock(db, user, id)
-    some(job_view.of(id, found, seat, contacts(db, found.details, seat)))
+    some(job_view.of(id, found, seat, people_on(db, found.details, seat)))
   })
 }
 
@@ -86,7 +87,7 @@ pub fn history_of(db: State, user: User, id: Str) -> List<HistoryLine> {
 }
 
 // Customers get the plumber's phone number, but not each other's.
-fn contacts(db: State, details: Details, seat: Seat) -> Contacts {
+fn people_on(db: State, details: Details, seat: Seat) -> Contacts {
   Contacts {
     plumber: contact(db, details.plumber_id, has_phone: true),
     boss: contact(db, details.boss_id, has_phone: seat.is_staff),

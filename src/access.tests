@@ -83,8 +83,9 @@ const only_for_bosses = """
   """
 
 const only_for_staff: List<Text> = [
-  "/_calls/people/*", "/_calls/requests/*", "/_calls/jobs/open", "/_calls/jobs/correct",
-  "/_calls/jobs/details_of", "/_calls/work/start", "/_calls/work/finish", "/_calls/work/call_off",
+  "/_calls/people/*", "/_calls/office/*", "/_calls/requests/*", "/_calls/jobs/open",
+  "/_calls/jobs/correct", "/_calls/jobs/details_of", "/_calls/work/start", "/_calls/work/finish",
+  "/_calls/work/call_off",
 ]
 
 // This is called for each of two houses, on one server. If the test can't make an export work, it

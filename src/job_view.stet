@@ -1,13 +1,11 @@
 // A job as one person is shown it. This is where prices are left out for a tenant.
+import ../share/contacts { Contacts }
 import ../share/progress { Progress }
 import ../share/terms { Hours, Method, Price, Reply, Shutoff, Stretch, Terms }
 import ../share/words { Party, Seat }
 import ./answers { Answer }
 import ./job { Job, Stage }
 import ./proposal { Proposal }
-
-pub data Contact { name: Text, phone: Text }
-pub data Contacts { plumber: Contact, boss: Contact, owner: Contact, tenant: Contact }
 
 pub data OptionView { key method: Method, hours: Hours, price: Price?, last_yes: Moment }
 

@@ -12,7 +12,12 @@ import ./roles { Role }
 import ./state { State }
 import ./steps
 
-export query mine(user: User, db: State) -> List<JobView> { access.views(db, user) }
+// Staff find other jobs, and old ones, in the office's list.
+export query mine(user: User, db: State) -> List<JobView> {
+  access.views(db, user).filter(
+    shown => not shown.seat.is_staff or (shown.seat.runs_job and not shown.progress.status.is_over)
+  )
+}
 
 export query one(user: User, db: State, id: Text) -> JobView { access.view_of(db, user, id) }
 

@@ -5,6 +5,7 @@ import ./account
 import ./account_mail
 import ./job_mail
 import ./jobs
+import ./office
 import ./people
 import ./requests
 import ./reset
@@ -22,6 +23,7 @@ pub fn config() -> http.Config {
 pub fn add(edit router: backend.Router) {
   account.add_routes(edit router)
   jobs.add_routes(edit router)
+  office.add_routes(edit router)
   people.add_routes(edit router)
   requests.add_routes(edit router)
   reset.add_routes(edit router)

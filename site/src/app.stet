@@ -7,6 +7,7 @@ import ./account_screen
 import ./details_screens
 import ./home_screen
 import ./job_screen
+import ./office_screen
 import ./people_screen
 import ./request_screen
 import ./reset_screens

@@ -1,7 +1,7 @@
 // Links that phone whoever can move a job along.
 import icons { Icon }
-import ../../src/job_view { Contact, JobView }
-import ./headline { contact_for }
+import ../../share/contacts { Contact }
+import ../../src/job_view { JobView }
 
 // The crew can call those who haven't said yes, and a customer can call the plumber.
 pub view CallLinks(job: JobView) {
@@ -10,7 +10,7 @@ pub view CallLinks(job: JobView) {
   } else if job.stage is :open and job.request is some(request) {
     for approval in request.approvals
         if approval.verdict is not :yes and job.seat.party() != approval.party {
-      <CallLink person={contact_for(job, approval.party)}/>
+      <CallLink person={job.people.get(approval.party)}/>
     }
   }
 }

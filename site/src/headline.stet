@@ -2,8 +2,7 @@
 import locale
 import ../../share/progress { Status }
 import ../../share/terms { duration }
-import ../../share/words { Party }
-import ../../src/job_view { Contact, JobView, OptionView, RequestView, Verdict }
+import ../../src/job_view { JobView, OptionView, RequestView, Verdict }
 import ./clock { day_text, moment_text, time_left, time_text }
 
 pub view Headline(job: JobView) {
@@ -110,19 +109,11 @@ fn names(job: JobView, you: Str, is_listed: fn(Verdict) -> Bool) -> Text {
     if job.seat.party() == approval.party {
       listed.insert(0, you)
     } else {
-      listed.push(contact_for(job, approval.party).name)
+      listed.push(job.people.get(approval.party).name)
     }
   }
 
   locale.list(listed)
-}
-
-pub fn contact_for(job: JobView, party: Party) -> Contact {
-  match party {
-    :boss => job.people.boss
-    :owner => job.people.owner
-    :tenant => job.people.tenant
-  }
 }
 
 // Work may be marked started early, but its hours without water begin at the agreed shutoff.

@@ -16,8 +16,17 @@ view HomeScreen() at "/" in Shell {
   </header>
   if @mine.is_empty() { <p class="empty">"There's no digging going on."</p> }
   <ul class="job-cards">
-    for job in @mine { <JobCard job={job}/> }
+    for job in @mine.sorted_by(it => urgency(it, clock.now)) { <JobCard job={job}/> }
   </ul>
+}
+
+fn needs_my_answer(job: JobView, now: Moment) -> Bool {
+  job.question is some(question) and question.reply is none and job.progress.at(now) is not :expired
+}
+
+// Jobs that this person can move along come first, and then those that are most stuck.
+fn urgency(job: JobView, now: Moment) -> (Bool, Int, Moment) {
+  (not needs_my_answer(job, now), Int(job.progress.at(now)), job.progress.expires_at else now)
 }
 
 view JobCard(job: JobView) {
@@ -29,5 +38,8 @@ view JobCard(job: JobView) {
       <StatusBadge status={@status}/>
     </header>
     <Headline job={job}/>
+    if needs_my_answer(job, clock.now) {
+      <a class="button primary big" href="/jobs/{job.id}">"Review and answer"</a>
+    }
   </li>
 }

@@ -40,6 +40,9 @@ pub view Shell(children: view()) in Layout {
           <Icon name={icons.droplets}/>"Jobs"
         </a>
         if @is_staff {
+          <a href="/office" aria-current={if @section == "office" { "page" }}>
+            <Icon name={icons.clipboard_list}/>"Office"
+          </a>
           <a href="/people" aria-current={if @section == "people" { "page" }}>
             <Icon name={icons.users}/>"People"
           </a>

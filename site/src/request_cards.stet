@@ -3,7 +3,6 @@ import icons { Icon }
 import ../../share/wording { dollars, hours_text }
 import ../../src/job_view { ApprovalView, JobView, OptionView, RequestView }
 import ./clock { moment_text, time_text }
-import ./headline { contact_for }
 import ./line_drawing { LineDrawing }
 
 pub view RequestCard(request: RequestView, zone: Str) {
@@ -49,7 +48,7 @@ pub view ApprovalsCard(job: JobView, approvals: List<ApprovalView>) {
 }
 
 view ApprovalRow(job: JobView, approval: ApprovalView) {
-  live person = contact_for(job, approval.party)
+  live person = job.people.get(approval.party)
   live has_expired = approval.party is :tenant and job.progress.at(clock.now) is :expired
 
   <li>

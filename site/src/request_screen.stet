@@ -9,7 +9,6 @@ import ../../src/job_view { JobView }
 import ../../src/jobs
 import ../../src/requests { Request }
 import ./clock
-import ./headline { contact_for }
 import ./layout { Field, Shell }
 import ./stretch_fields { StretchFields }
 
@@ -119,7 +118,7 @@ view Consequence(job: JobView, typed: Request) {
       some(:clears([])) => "This keeps every answer that's been given."
       some(
         :clears(parties)
-      ) => "This goes back to {locale.list(parties.map(party => contact_for(job, party).name))}."
+      ) => "This goes back to {locale.list(parties.map(party => job.people.get(party).name))}."
     }
   </p>
 }

@@ -1,0 +1,86 @@
+// The office's overview of every job, with those that are stuck first.
+import fields
+import extra/data_table { DataTable, FilterOption }
+import ../../share/progress { Status }
+import ../../share/terms { Dollars }
+import ../../share/wording { dollars }
+import ../../src/office { Summary }
+import ./clock { moment_text }
+import ./headline { StatusBadge }
+import ./layout { Shell }
+
+data Row {
+  id: Text,
+  address: Text,
+  zone: Text,
+  status: Status,
+  holdup: Text,
+  deadline: Moment?,
+  plumber: Text,
+  work: Text,
+  price: Dollars?,
+}
+
+Row is fields.Fields
+
+fn row_for(job: Summary, now: Moment) -> Row {
+  status = job.progress.at(now)
+  Row {
+    id: job.id,
+    address: job.address,
+    zone: job.zone,
+    status,
+    holdup: if status is :expired { job.plumber } else { job.holdouts.join(", ") },
+    deadline: job.progress.expires_at,
+    plumber: job.plumber,
+    work: job.picked?.label else "",
+    price: if status is :called_off { none } else { job.price },
+  }
+}
+
+view OfficeScreen() at "/office" in Shell {
+  live summaries = await Server.office.summaries()
+  live rows = @summaries.map(job => row_for(job, clock.now))
+  live statuses = Status.all.map(status => FilterOption { value: status.name, label: status.label })
+  live columns = [
+    data_table.column("address", "Address", cell_class: "wrap"),
+    data_table.column("status", "Status", options: @statuses, cell_class: "card-top"),
+    data_table.column("holdup", "Held up by", cell_class: "wrap"),
+    data_table.column("deadline", "Expires"),
+    data_table.column("plumber", "Plumber", filter: true),
+    data_table.column("work", "Owner's pick"),
+    data_table.column("price", "Price"),
+  ]
+  live table = data_table.table(@rows, row => row.id, @columns, default_sort: "status")
+
+  <title>"Office"</title>
+  <h1>"Office"</h1>
+  <Totals rows={@rows}/>
+  <DataTable table={@table} label="Every job" empty="No jobs have been opened yet.">
+    view cell(row, field) {
+      match field {
+        "address" => <a class="row-link" href="/jobs/{row.id}">{row.address}</a>
+        "status" => <StatusBadge status={row.status}/>
+        "deadline" => "{row.deadline.map(at => moment_text(at, clock.now, row.zone)) else ""}"
+        "price" => "{row.price.map(dollars) else ""}"
+        else => "{@table.cell_text(row, field)}"
+      }
+    }
+  </DataTable>
+}
+
+view Totals(rows: List<Row>) {
+  live begun = rows.filter(row => row.status is :under_way | :finished)
+
+  <dl class="stats">
+    <div>
+      <dt>"Declined or expired"</dt><dd>{rows.count(row => row.status is :declined | :expired)}</dd>
+    </div>
+    <div><dt>"Waiting for a yes"</dt><dd>{rows.count(row => row.status is :waiting)}</dd></div>
+    <div><dt>"Ready to start"</dt><dd>{rows.count(row => row.status is :ready)}</dd></div>
+    <div>
+      <dt>"Started or finished"</dt>
+      <dd>{dollars(Dollars.units(@begun.sum(row => row.price?.units else 0)))}</dd>
+    </div>
+  </dl>
+}

@@ -1,0 +1,41 @@
+// The office's list of every job.
+import server/backend { Staff, User }
+import ../share/progress { Progress }
+import ../share/terms { Method, Price }
+import ./access
+import ./job_view { JobView }
+import ./state { State }
+
+// `holdouts` names those who haven't said yes to an open request. `picked` and `price` are what the
+// owner has accepted.
+pub data Summary {
+  id: Text,
+  address: Text,
+  zone: Text,
+  plumber: Text,
+  progress: Progress,
+  holdouts: List<Text>,
+  picked: Method?,
+  price: Price?,
+}
+
+export query summaries(staff: Staff, db: State) -> List<Summary> {
+  access.views(db, User.of_staff(staff)).map(summary_of)
+}
+
+fn summary_of(job: JobView) -> Summary {
+  pick = (job.request?.options else []).first_where(option => job.request?.picked == option.method)
+  unsettled = (job.request?.approvals else []).filter(
+    approval => job.stage is :open and approval.verdict is not :yes
+  )
+  Summary {
+    id: job.id,
+    address: job.address,
+    zone: job.zone,
+    plumber: job.people.plumber.name,
+    progress: job.progress,
+    holdouts: unsettled.map(approval => copy job.people.get(approval.party).name),
+    picked: pick?.method,
+    price: pick?.price,
+  }
+}

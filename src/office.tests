@@ -1,0 +1,67 @@
+import test_tabs { css }
+import server/scenarios
+import ./cast { Dig, approve, clock, order_of, requested_dig, revise, say, usual_request }
+import ./job { Details }
+import ./jobs
+import ./main { play }
+import ./people { invited }
+import ./requests { Request }
+import ./work
+
+with scenarios, test_tabs
+
+fn another_request(first: Dig, address: Str) -> Dig {
+  details = Details { ..first.details, address }
+  dig = Dig { ..first, details, id: first.plumber.send(Server.jobs.open("UTC", details)) }
+  revise(dig, usual_request())
+  dig
+}
+
+// Leaves one job each waiting, expired, ready, under way, finished and called off.
+fn busy_day() -> Dig {
+  waiting = requested_dig()
+  say(waiting.boss, waiting, :yes)
+  (late, ready) = (another_request(waiting, "1 Late"), another_request(waiting, "2 Ready"))
+  (busy, done, off) = (
+    another_request(waiting, "3 Busy"),
+    another_request(waiting, "4 Done"),
+    another_request(waiting, "5 Off"),
+  )
+  revise(late, Request { ..usual_request(), off_from: clock(5), back_by: clock(11, 1) })
+  for dig in [ready, copy busy, copy done, copy off] { approve(dig) }
+  say(done.owner, done, :pick(:replacement))
+  for dig in [busy, copy done] { dig.plumber.send(Server.work.start(order_of(dig))) }
+  done.plumber.send(Server.work.finish(done.id))
+  off.plumber.send(Server.work.call_off(off.id, "Rain."))
+  scenarios.wait(2m)
+  waiting
+}
+
+test "the office lists stuck jobs first, and adds up only the work that was started" {
+  play(() => {
+    dig = busy_day()
+    tab = dig.boss.open_tab("/office")
+    expect tab.texts(css(".stats dd")) == ["1", "1", "1", "$8,250"]
+    expect tab.texts(css(".row-link"))
+      == ["1 Late", "14 Alder Street", "2 Ready", "3 Busy", "4 Done", "5 Off"]
+    expect tab.texts(css("tbody tr > :nth-child(3)")) == ["Pete", "Olga, Tom", "", "", "", ""]
+    expect tab.texts(css("tbody tr > :nth-child(4)"))[..2] == ["9:01 AM today", "6:00 PM today"]
+    expect dig.owner.send(Server.office.summaries()) fails e and e.kind is :forbidden
+  })
+}
+
+test "the first screen has a plumber's own live jobs, and all of a customer's" {
+  play(() => {
+    (dig, (colleague, _)) = (busy_day(), invited("Cal", :plumber))
+    for person in [copy dig.plumber, copy dig.boss] {
+      expect person.open_tab("/").texts(css("li h2"))
+        == ["1 Late", "14 Alder Street", "2 Ready", "3 Busy"]
+    }
+
+    expect colleague.open_tab("/").count(css("li h2")) == 0
+    owner = dig.owner.open_tab("/")
+    expect owner.count(css("li h2")) == 6 and owner.texts(css("li h2"))[0] == "14 Alder Street"
+    owner.click("Review and answer")
+    expect owner.address() == "/jobs/{dig.id}"
+  })
+}
