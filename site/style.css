@@ -12,8 +12,8 @@ main .ground-warning { background: #faf4e2 }
 main .ground-danger { background: #faeee8 }
 main .ground-success { background: #e8f4ea }
 main .ground-primary { background: #e7f2f8 }
-.ground > header { display: flex; align-items: center; justify-content: space-between; gap: 0.75rem; margin: 0 }
-.ground :is(h1, h2) { font-size: 1.15rem; letter-spacing: 0; overflow-wrap: anywhere }
+.ground > header { display: flex; align-items: center; gap: 0.4rem; margin: 0 }
+.ground :is(h1, h2) { flex: 1; font-size: 1.15rem; letter-spacing: 0; overflow-wrap: anywhere }
 
 .ground .badge { background: #fff }
 

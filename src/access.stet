@@ -6,6 +6,7 @@ import server/private_rows { Private }
 import ../share/contacts { Contact, Contacts }
 import ../share/words { Party, Seat }
 import ./account
+import ./events { Entry }
 import ./history_view { HistoryLine }
 import ./job { Details, Job }
 import ./job_view { JobView }
@@ -23,6 +24,7 @@ fn unlock(db: State, user: User, id: Str) -> (Job, Seat)? {
 
   stored = try db.jobs.get(id)
   found = try stored.read(private_rows.read_as(stored.owner))
+  if found.is_sample and db.samples is :put_away { return none }
   (found, try found.seat_of(user.id, user.role))
 }
 
@@ -79,8 +81,14 @@ pub fn history_of(db: State, user: User, id: Str) -> List<HistoryLine> {
 
   (found, seat) = find(db, user, id)
   clocks = found.clocks()
-  db.history.all().under(id).reversed().values().filter_map(stored => {
-    entry = try stored.read(private_rows.read_as(id))
+  var entries = List<Entry>()
+  for stored in db.history.all().under(id).values() {
+    saved = stored.read(private_rows.read_as(id)) else panic("an entry belongs to its job")
+    if saved.event is :made_up(past) { entries.extend(past) }
+    entries.push(saved)
+  }
+
+  entries.reversed().filter_map(entry => {
     story = try history_view.tell(entry, user.id, seat, clocks)
     some(HistoryLine { who: account.name_of(db, entry.user_id), at: entry.at, story })
   })

@@ -78,14 +78,14 @@ test "a tenant can't tell why the owner declined" {
 
 // List what a lower role may use after `except`, so that a route that's added later is refused too.
 const only_for_bosses = """
-  /_calls/people/* except /_calls/people/list /_calls/people/invite /_calls/people/withdraw
-  /_calls/people/set_disabled
+  /_calls/samples/* /_calls/people/* except /_calls/people/list /_calls/people/invite
+  /_calls/people/withdraw /_calls/people/set_disabled
   """
 
 const only_for_staff: List<Text> = [
-  "/_calls/people/*", "/_calls/office/*", "/_calls/requests/*", "/_calls/jobs/open",
-  "/_calls/jobs/correct", "/_calls/jobs/details_of", "/_calls/work/start", "/_calls/work/finish",
-  "/_calls/work/call_off",
+  "/_calls/people/*", "/_calls/office/*", "/_calls/samples/*", "/_calls/requests/*",
+  "/_calls/jobs/open", "/_calls/jobs/correct", "/_calls/jobs/details_of", "/_calls/work/start",
+  "/_calls/work/finish", "/_calls/work/call_off",
 ]
 
 // This is called for each of two houses, on one server. If the test can't make an export work, it

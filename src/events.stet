@@ -14,6 +14,7 @@ pub type Event =
   | started
   | finished
   | called_off(Reason)
+  | made_up(past: List<Entry>)  // A sample was loaded.
 
 pub data Entry { event: Event, user_id: Text, at: Moment }
 

@@ -31,6 +31,7 @@ pub fn tell(entry: Entry, user_id: Str, seat: Seat, clocks: Zone) -> Story? {
       action: "changed the {corrections(was, now)}",
       cleared,
     }
+    :made_up(..) => Story { action: "loaded this sample, with a made-up past" }
     :started => Story { action: "started the work" }
     :finished => Story { action: "turned the water back on" }
     :called_off(reason) => Story {

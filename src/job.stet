@@ -33,6 +33,7 @@ pub data Job {
   proposal: Proposal? = none,
   answers: Answers = Answers {},
   stage: Stage = :open,
+  is_sample: Bool = false,
 }
 
 pub fn Job.clocks(self) -> Zone {

@@ -23,6 +23,7 @@ Notices is jobs.Queue {
 
 // Call this in the change that takes a job from `before` to `after`.
 pub fn announce(edit tx: Tx, job_id: Str, before: Job, after: Job) {
+  if after.is_sample { return }
   for (user_id, subject) in news(before, after, tx.now) {
     member = tx.members.get(user_id) else continue
     if member.disabled or user_id == tx.user_id { continue }

@@ -9,10 +9,14 @@ import ./roles { Role }
 pub data JobChange { before: Job, after: Job, user_id: Text, rank: Int, now: Moment }
 
 pub fn may_add(added: Job, rank: Int) -> Bool {
+  if added.is_sample { return rank >= Role.boss.rank() }
   rank >= Role.plumber.rank() and added.stage is :open and added.answers == Answers {}
 }
 
 pub fn JobChange.moves_in_order(self) -> Bool {
+  // Otherwise a sample's made-up answers could start real work.
+  if @after.is_sample != @before.is_sample { return false }
+
   match (@before.stage, @after.stage) {
     (:open, :started(_)) => @before.all_approvals_stand(@now) and @changes_only_stage()
     (:open, :called_off) | (:started(_), :finished(_)) => true

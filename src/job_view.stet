@@ -31,6 +31,7 @@ pub data JobView {
   key id: Text,
   address: Text,
   zone: Text,
+  is_sample: Bool,
   seat: Seat,
   people: Contacts,
   stage: Stage,
@@ -47,6 +48,7 @@ pub fn of(id: Str, job: Job, seat: Seat, people: Contacts) -> JobView {
     id,
     address: job.details.address,
     zone: job.zone,
+    is_sample: job.is_sample,
     seat,
     people,
     stage: job.stage,

@@ -29,10 +29,7 @@ export query time_now(_: User, now: Now) -> Moment { now }
 
 // Returns the new job's id.
 export mutation open(_: Staff, edit db: State, edit tx: Tx, zone: Text, details: Details) -> Text {
-  if tzdata.load(zone) is none {
-    fail calls.invalid("This device's time zone isn't one we know.")
-  }
-
+  check_zone(zone)
   check_people(tx, details)
   id = tx.new_id()
   db.add_job(id, Job { details, zone })
@@ -61,6 +58,12 @@ export mutation correct(
   db.record(edit tx, id, :corrected(found.details, corrected, events.cleared(found, saved)))
   job_mail.announce(edit tx, id, found, saved)
   corrected
+}
+
+pub fn check_zone(zone: Str) {
+  if tzdata.load(zone) is none {
+    fail calls.invalid("This device's time zone isn't one we know.")
+  }
 }
 
 fn check_people(tx: Tx, details: Details) {

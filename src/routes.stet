@@ -9,6 +9,7 @@ import ./office
 import ./people
 import ./requests
 import ./reset
+import ./samples
 import ./state { database }
 import ./work
 
@@ -27,6 +28,7 @@ pub fn add(edit router: backend.Router) {
   people.add_routes(edit router)
   requests.add_routes(edit router)
   reset.add_routes(edit router)
+  samples.add_routes(edit router)
   work.add_routes(edit router)
   backend.add_sign_out(edit router, database)
   router.background(() => account_mail.send_codes(database))

@@ -29,6 +29,8 @@ pub JobIndexes is store.Indexes<Text, Private<Job>> {
   }
 }
 
+pub type Samples = unused | shown | put_away
+
 // Several people share a job, so a private row's owner is the job's id. access.stet opens them.
 pub type State {
   // By user id. Show these to others, and not email addresses.
@@ -36,6 +38,7 @@ pub type State {
   pub phones: store.Table<Text, Phone> = store.Table(),  // by user id
   pub jobs: store.Table<Text, Private<Job>, store.InMemory, JobIndexes> = store.Table(),  // by id
   pub history: store.Table<(Text, Text), Private<Entry>> = store.Table(),  // by job, in order
+  pub samples: Samples = :unused,
 }
 
 pub State is store.Tables
@@ -55,6 +58,24 @@ pub fn State.record(edit self, edit tx: saved_state.Tx, job_id: Str, take event:
 
 pub spec fn State.holds_job(self, id: Str, expected: Job) -> Bool {
   @jobs.row(id) is some(row) and identical(job_in(row), expected)
+}
+
+pub spec fn State.keeps_history_of(self, before: State) -> Bool {
+  every key: (Text, Text) {
+    before.history.row(key) is none or identical(@history.row(key), before.history.row(key))
+  }
+}
+
+// The proof of `rules` needs this of the loop that loads the samples.
+pub spec fn State.only_adds_samples_to(self, before: State) -> Bool {
+  @keeps_history_of(before) and every id: Text {
+    @history.count_in(:under(id)) >= before.history.count_in(:under(id))
+      and (identical(@jobs.row(id), before.jobs.row(id))
+        or (before.jobs.row(id) is none
+          and @jobs.row(id) is some(row)
+          and job_in(row).is_sample
+          and @history.count_in(:under(id)) > before.history.count_in(:under(id))))
+  }
 }
 
 pub const database = saved_state.Database<State>.new()
@@ -78,7 +99,7 @@ pub State is saved_state.Stored {
   // nothing is saved. It's also proved that no mutation breaks one that says `keeps_rule`.
   fn rules(before: State, after: State, edit tx: saved_state.Tx) {
     // A new table won't compile until it's listed here. Give it a rule, or write `name: _`.
-    State { names, phones, jobs, history } = after
+    State { names, phones, jobs, history, samples: _ } = after
 
     only_own = names.all_changes(before.names, (member_id, _, _) => member_id == tx.user_id)
       and phones.all_changes(before.phones, (member_id, _, _) => member_id == tx.user_id)

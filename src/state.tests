@@ -51,6 +51,10 @@ test "staff open a job with no answers, and nobody removes one" {
   expect change_job("plumber", none, usual_job(Answers {})) == ""
   expect change_job("owner", none, usual_job(Answers {})).contains("staff open")
   expect change_job("boss", none, approved()).contains("staff open")
+  sample = Job { ..approved(), is_sample: true }
+  expect change_job("boss", none, sample) == ""
+  expect change_job("plumber", none, sample).contains("staff open")
+  expect change_job("boss", sample, approved()).contains("work starts")
   var with_job = State {}
   with_job.save_job("1", approved())
   expect rule_broken("boss", with_job, State {}).contains("nobody removes")

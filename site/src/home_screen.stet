@@ -5,10 +5,12 @@ import ../../src/jobs
 import ./clock
 import ./headline { Headline, StatusBadge }
 import ./layout { Shell }
+import ./samples_card { SamplesCard }
 
 view HomeScreen() at "/" in Shell {
   live mine = await Server.jobs.mine()
   live is_staff = await Server.account.is_staff()
+  live is_boss = await Server.account.is_boss()
 
   <header>
     <h1>"Your jobs"</h1>
@@ -18,6 +20,7 @@ view HomeScreen() at "/" in Shell {
   <ul class="job-cards">
     for job in @mine.sorted_by(it => urgency(it, clock.now)) { <JobCard job={job}/> }
   </ul>
+  if @is_boss { <SamplesCard/> }
 }
 
 fn needs_my_answer(job: JobView, now: Moment) -> Bool {
@@ -35,6 +38,7 @@ view JobCard(job: JobView) {
   <li class="ground ground-{@status.tone}">
     <header>
       <h2><a href="/jobs/{job.id}">{job.address}</a></h2>
+      if job.is_sample { <span class="badge">"Sample"</span> }
       <StatusBadge status={@status}/>
     </header>
     <Headline job={job}/>

@@ -18,7 +18,11 @@ view JobScreen(id: Text) at "/jobs/{id}" in Shell {
 
   <title>{@job.address}</title>
   <section class="ground ground-{@status.tone}">
-    <header><h1>{@job.address}</h1><StatusBadge status={@status}/></header>
+    <header>
+      <h1>{@job.address}</h1>
+      if @job.is_sample { <span class="badge">"Sample"</span> }
+      <StatusBadge status={@status}/>
+    </header>
     <Headline job={@job}/>
     if @is_far_away {
       <p class="muted">"Times are those at the house ({@job.zone})."</p>

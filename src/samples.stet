@@ -1,0 +1,97 @@
+// A boss can load sample jobs once, with made-up people to sign in as, and put them away later.
+import calls { PasswordText }
+import server/backend { After, Staff, Tx }
+import server/members { PasswordHash }
+import ./job { Details, Job }
+import ./jobs
+import ./roles { Role }
+import ./sample_jobs { Sample }
+import ./state { Phone, Samples, State, UserName, database }
+
+// This domain is reserved, so it can't be a real person's.
+const domain = "@sample.example"
+
+export query status(staff: Staff, db: State) -> Samples {
+  roles.check_is_boss(staff.role)
+  db.samples
+}
+
+export mutation load(staff: Staff, zone: Text, password: PasswordText) -> After<Loading, ()> {
+  roles.check_is_boss(staff.role)
+  jobs.check_zone(zone)
+  After(Loading { zone, password: members.hash_password(password, database) })
+}
+
+data Loading { zone: Text, password: PasswordHash }
+
+Loading is backend.Change {
+  fn save(self, staff: Staff, edit db: State, edit tx: Tx) {
+    if db.samples is not :unused { fail calls.invalid("The samples have already been loaded.") }
+    db.samples = :shown
+    main = Details {
+      address: "14 Alder Street",
+      boss_id: staff.id,
+      plumber_id: @add_person(edit db, edit tx, "plumber", "Pete Novak", "503 555 0101"),
+      owner_id: @add_person(edit db, edit tx, "owner", "Olga Reyes", "503 555 0102"),
+      tenant_id: @add_person(edit db, edit tx, "tenant", "Tom Baker", "503 555 0103"),
+    }
+
+    other = Details {
+      ..main,
+      plumber_id: @add_person(edit db, edit tx, "dana", "Dana Cho", "503 555 0104"),
+      owner_id: @add_person(edit db, edit tx, "walt", "Walt Fisher", "503 555 0105"),
+      tenant_id: @add_person(edit db, edit tx, "imani", "Imani Cole", "503 555 0106"),
+    }
+
+    for id in [main.plumber_id, other.plumber_id] {
+      members.set_role(edit tx, id, Role.plumber.rank(), members.as_staff(staff), database)
+    }
+
+    roles.check_is_boss(tx.role)
+    add_jobs(edit db, edit tx, sample_jobs.all(main, other, @zone, tx.now))
+  }
+}
+
+fn Loading.add_person(
+  self,
+  edit db: State,
+  edit tx: Tx,
+  login: Str,
+  name: UserName,
+  phone: Phone,
+) -> Text {
+  member = members.add_account(edit tx, "{login}{domain}", @password, database)
+  db.names.put(member.id, name)
+  db.phones.put(member.id, phone)
+  member.id
+}
+
+fn add_jobs(edit db: State, edit tx: Tx, samples: [Sample]) {
+  claim db.only_adds_samples_to(old db) and tx.role == (old tx).role
+
+  for sample in samples {
+    invariant db.only_adds_samples_to(old db) and tx.role == (old tx).role
+
+    add_job(edit db, edit tx, sample)
+  }
+}
+
+fn add_job(edit db: State, edit tx: Tx, sample: Sample) {
+  claim db.only_adds_samples_to(old db) and tx.role == (old tx).role
+
+  id = tx.new_id()
+  db.add_job(id, Job { ..sample.job, is_sample: true })
+  prove db.holds_job(id, Job { ..sample.job, is_sample: true })
+  db.record(edit tx, id, :made_up(sample.history))
+}
+
+// The jobs are no longer shown to anyone, and the sample people can't sign in.
+export mutation put_away(staff: Staff, edit db: State, edit tx: Tx) {
+  roles.check_is_boss(staff.role)
+  db.samples = :put_away
+  for member in tx.members.list().items {
+    if member.name.ends_with(domain) {
+      members.disable(edit tx, member.id, members.as_staff(staff), database)
+    }
+  }
+}
