@@ -36,7 +36,7 @@
 - A request offers a patch, a full replacement or both. Prices are in US dollars, and can be zero.
 - A shutoff is a window within one day: the water goes off no earlier than one time, and is back by another. Each option has to fit in it. The tenant agrees to the window, and to the longest option's hours.
 - The latest moment for a yes is the window's end, less the option's hours. Until the owner picks, each option has its own.
-- A request expires once that moment has passed for the owner's pick, or for every option if there's no pick. The tenant's yes then no longer stands, and they can't answer until the plumber offers a new time. The boss's and the owner's answers don't expire.
+- A request expires once that moment has passed for the owner's pick, or for every option if there's no pick. The tenant's yes then no longer stands, and they can only say no, until the plumber offers a new time. If the owner's pick is changed or cleared while the quicker option still fits, the tenant's yes stands again. The boss's and the owner's answers don't expire.
 - A request that would already have expired can't be sent.
 - A no needs a reason, and holds the job up until that person changes their mind, their part is revised, or the job is called off.
 - Anything typed might mention a price. So tenants don't see the plumber's note, and a reason is shown only to the company and to whoever wrote it.

@@ -8,7 +8,7 @@ import ../share/words { Party, Seat }
 import ./account
 import ./events { Entry }
 import ./history_view { HistoryLine }
-import ./job { Details, Job }
+import ./job { Job }
 import ./job_view { JobView }
 import ./roles { Role }
 import ./state { State }
@@ -58,7 +58,7 @@ pub fn view_of(db: State, user: User, id: Str) -> JobView {
   claim if succeeds and result.seat is :tenant { job_view.has_no_prices(result) }
 
   (found, seat) = find(db, user, id)
-  job_view.of(id, found, seat, people_on(db, found.details, seat))
+  job_view.of(id, found, seat, people_on(db, found, seat))
 }
 
 // Every job that the user may see, newest first.
@@ -71,7 +71,7 @@ pub fn views(db: State, user: User) -> List<JobView> {
 
   ids.reversed().filter_map(id => {
     (found, seat) = try unlock(db, user, id)
-    some(job_view.of(id, found, seat, people_on(db, found.details, seat)))
+    some(job_view.of(id, found, seat, people_on(db, found, seat)))
   })
 }
 
@@ -95,10 +95,12 @@ pub fn history_of(db: State, user: User, id: Str) -> List<HistoryLine> {
 }
 
 // Customers get the plumber's phone number, but not each other's.
-fn people_on(db: State, details: Details, seat: Seat) -> Contacts {
+fn people_on(db: State, found: Job, seat: Seat) -> Contacts {
+  details = found.details
+  boss_id = found.answers.boss?.giver_id else details.boss_id  // Another may have stood in.
   Contacts {
     plumber: contact(db, details.plumber_id, has_phone: true),
-    boss: contact(db, details.boss_id, has_phone: seat.is_staff),
+    boss: contact(db, boss_id, has_phone: seat.is_staff),
     owner: contact(db, details.owner_id, has_phone: seat.is_staff),
     tenant: contact(db, details.tenant_id, has_phone: seat.is_staff),
   }

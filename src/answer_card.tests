@@ -2,9 +2,10 @@
 import test_tabs { css }
 import server/scenarios { wait }
 import ../share/terms { Offer }
-import ./cast { approved_dig, job_tab, requested_dig, revise, usual_request, verdicts }
+import ./cast { approved_dig, job_tab, requested_dig, revise, say, usual_request, verdicts }
 import ./jobs
 import ./main { play }
+import ./people { invited }
 import ./requests { Request }
 
 with scenarios, test_tabs
@@ -77,7 +78,26 @@ test "people who come too late are told so" {
     owner.close()
     wait(4h)
     tenant = job_tab(dig.tenant, dig)
-    expect tenant.is_visible("That shutoff won't happen")
+    expect tenant.is_visible("That shutoff is on hold")
       and not tenant.is_visible("Agree to the shutoff")
+  })
+}
+
+test "a tenant can take back an expired yes, so that a quicker pick doesn't revive it" {
+  play(() => {
+    dig = approved_dig()
+    say(dig.owner, dig, :pick(:replacement))
+    wait(6h)
+    say(dig.tenant, dig, :no("We've made other plans."))
+    say(dig.owner, dig, :pick(:patch))
+    expect job_tab(dig.plumber, dig).is_visible("Tom said no")
+  })
+}
+
+test "when another boss stands in, the answer is shown as theirs" {
+  play(() => {
+    (dig, (partner, _)) = (requested_dig(), invited("Max", :boss))
+    say(partner, dig, :no("Bore it instead."))
+    expect job_tab(dig.plumber, dig).is_visible("Max said no")
   })
 }

@@ -30,7 +30,7 @@ export query time_now(_: User, now: Now) -> Moment { now }
 // Returns the new job's id.
 export mutation open(_: Staff, edit db: State, edit tx: Tx, zone: Text, details: Details) -> Text {
   check_zone(zone)
-  check_people(tx, details)
+  check_people(tx, details, none)
   id = tx.new_id()
   db.add_job(id, Job { details, zone })
   db.record(edit tx, id, :opened)
@@ -53,7 +53,7 @@ export mutation correct(
   if corrected == found.details { return corrected }
   var saved = copy found
   steps.correct(edit saved, corrected)
-  check_people(tx, corrected)
+  check_people(tx, corrected, found.details)
   db.save_job(id, saved)
   db.record(edit tx, id, :corrected(found.details, corrected, events.cleared(found, saved)))
   job_mail.announce(edit tx, id, found, saved)
@@ -66,20 +66,22 @@ pub fn check_zone(zone: Str) {
   }
 }
 
-fn check_people(tx: Tx, details: Details) {
-  if active_role(tx, details.plumber_id) is none | some(:customer) {
+// Those who were already on the job may stay, whatever has become of their accounts.
+fn check_people(tx: Tx, details: Details, was: Details?) {
+  if was?.plumber_id != details.plumber_id
+      and active_role(tx, details.plumber_id) is none | some(:customer) {
     fail calls.invalid("Choose one of the company's plumbers.", field: "plumber_id")
   }
 
-  if active_role(tx, details.boss_id) != some(:boss) {
+  if was?.boss_id != details.boss_id and active_role(tx, details.boss_id) != some(:boss) {
     fail calls.invalid("Choose a boss to approve the method.", field: "boss_id")
   }
 
-  if active_role(tx, details.owner_id) != some(:customer) {
+  if was?.owner_id != details.owner_id and active_role(tx, details.owner_id) != some(:customer) {
     fail calls.invalid("Choose a customer as the owner.", field: "owner_id")
   }
 
-  if active_role(tx, details.tenant_id) != some(:customer) {
+  if was?.tenant_id != details.tenant_id and active_role(tx, details.tenant_id) != some(:customer) {
     fail calls.invalid("Choose a customer as the tenant.", field: "tenant_id")
   }
 

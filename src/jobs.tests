@@ -2,7 +2,9 @@ import test_tabs { css }
 import server/scenarios
 import ./cast { approved_dig, open_dig, seen_by, verdicts }
 import ./main { play }
+import ./office
 import ./people { id_of, invited }
+import ./requests
 
 test "customers are listed only their own properties" with scenarios, test_tabs {
   play(() => {
@@ -56,5 +58,16 @@ test "someone can be put on a job before they accept, and then can't be withdraw
     _ = dig.plumber.send(Server.jobs.open("UTC", Details { ..dig.details, tenant_id }))
     expect dig.plumber.send(Server.people.withdraw(tenant_id)) fails e
       and e.message.contains("on a job")
+  })
+}
+
+test "a tenant who becomes a boss still sees no prices at home" with scenarios {
+  play(() => {
+    dig = approved_dig()
+    dig.boss.send(Server.people.set_role(dig.details.tenant_id, :boss))
+    renumbered = Details { ..dig.details, address: "14A Alder Street" }
+    _ = dig.plumber.send(Server.jobs.correct(dig.id, Edit.of(dig.details, renumbered)))
+    expect dig.tenant.send(Server.office.summaries())[0].price is none
+    expect dig.tenant.send(Server.requests.current(dig.id)) fails e and e.kind is :forbidden
   })
 }

@@ -58,7 +58,7 @@ pub fn answer(
     fail calls.invalid("That isn't one of the choices you were offered.")
   }
 
-  if party is :tenant and job.has_expired(now) {
+  if party is :tenant and reply is :yes and job.has_expired(now) {
     fail calls.invalid("It's now too late for that shutoff. The plumber will offer a new time.")
   }
 

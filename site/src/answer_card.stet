@@ -11,10 +11,7 @@ pub view AnswerCard(job: JobView, question: Question) {
   var is_changing = false
 
   <section class="card stack answer" class.asking={question.reply is none}>
-    if job.seat is :tenant and job.progress.at(clock.now) is :expired {
-      <h2>"That shutoff won't happen"</h2>
-      <p>"It's too late to finish in time. You'll be asked before your water goes off."</p>
-    } else if question.reply is some(reply) and not @is_changing {
+    if question.reply is some(reply) and not @is_changing {
       <h2>{summary_of(reply, question.terms)}</h2>
       <div><button on.click={@is_changing = true}>"Change my answer"</button></div>
     } else {
@@ -54,6 +51,10 @@ view Choices(job: JobView, question: Question, on.done) {
       for option in job.request?.options else [] {
         <PickButton option={option} on.pick={await send(:pick(option.method))}/>
       }
+    }
+    :shutoff(_) if job.progress.at(clock.now) is :expired => {
+      <h2>"That shutoff is on hold"</h2>
+      <p>"It's too late for the work as planned. You'll be asked about any new time."</p>
     }
     :shutoff(outage) => {
       <OutageQuestion outage={outage} zone={job.zone}/>
