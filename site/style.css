@@ -21,6 +21,8 @@ main .ground-primary { background: #e7f2f8 }
 .pair { align-items: start }
 .job-cards { padding: 0; list-style: none }
 .job-cards li { position: relative }
+.job-cards h2 { margin: 0 }
+@media (min-width: 52rem) { .job-cards { --headline-size: 1.9rem } }
 .job-cards li:hover { box-shadow: 0 0 0 2px var(--primary) }
 .job-cards h2 a { color: inherit; text-decoration: none }
 .job-cards h2 a::after { content: ""; position: absolute; inset: 0; z-index: 1 }
@@ -30,6 +32,7 @@ main .ground-primary { background: #e7f2f8 }
 .next-step { display: grid; grid-template-columns: repeat(auto-fill, minmax(min(100%, 16rem), 1fr)); gap: 0.6rem }
 .next-step:not(:has(*)) { display: none }
 .call { min-height: 3rem; height: auto; background: #fff; white-space: normal }
+.answer .big, [role=combobox] { width: 100% }
 .asking { border: 2px solid var(--primary) }
 .outage { font-size: 1.15rem }
 .request-form { max-width: none }

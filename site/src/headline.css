@@ -3,18 +3,18 @@
 p { margin: 0 }
 
 .holdup {
-  font-size: clamp(1.6rem, 10cqi, 3rem);
+  font-size: clamp(1.6rem, 10cqi, var(--headline-size, 3rem));
   font-weight: 800;
   letter-spacing: -0.025em;
   line-height: 1.08;
   overflow-wrap: anywhere;
 }
-.holdup-detail { margin-top: 0.5rem; font-size: 1.15rem }
+.holdup-detail, .reason { margin-top: 0.5rem; font-size: 1.15rem; overflow-wrap: anywhere }
 
-.deadlines { display: flex; flex-wrap: wrap; gap: 1rem 3rem }
+.deadlines { display: flex; flex-wrap: wrap; gap: 1rem 5cqi }
 .deadline { display: grid; align-content: start; line-height: 1.35 }
 .deadline strong {
-  font-size: clamp(2rem, 13cqi, 3.75rem);
+  font-size: clamp(2rem, 13cqi, 1.25 * var(--headline-size, 3rem));
   font-weight: 800;
   letter-spacing: -0.03em;
   line-height: 1.1;

@@ -13,6 +13,11 @@ pub view Headline(job: JobView) {
     <div role="status">
       <p class="holdup">{title_of(job, @status)}</p>
       if not @detail.is_empty() { <p class="holdup-detail">{@detail}</p> }
+      for approval in job.request?.approvals else [] if @status is :declined {
+        if approval.verdict is :no(some(reason)) {
+          <p class="reason">"{approval.party.topic}: “{reason}”"</p>
+        }
+      }
     </div>
     if job.request is some(request) {
       if @status is :waiting | :declined | :ready {
@@ -49,7 +54,7 @@ view Deadline(option: OptionView, back_by: Moment, zone: Str, is_ready: Bool) {
   <p class="deadline" class.soon={0s <= @left < 30m} class.passed={@left < 0s}>
     <span>
       <b>"{option.method.label}: "</b>
-      if is_ready { "start by " } else { "a yes by " }
+      if is_ready { "starting by " } else { "a yes by " }
     </span>
     <BigTime at={option.last_yes} zone={zone}/>
     if @left < 0s {

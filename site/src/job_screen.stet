@@ -1,5 +1,6 @@
 // One job, as its plumber, its boss, its owner or its tenant sees it.
 import locale
+import ../../src/job_view { JobView }
 import ../../src/jobs
 import ./answer_card { AnswerCard }
 import ./call_links { CallLinks }
@@ -36,10 +37,12 @@ view JobScreen(id: Text) at "/jobs/{id}" in Shell {
   if @job.request is some(request) {
     <div class="pair">
       <div class="stack">
-        if @job.question is some(question) { <AnswerCard job={@job} question={question}/> }
+        // The boss and the owner should read what was found before they answer.
+        if @job.seat is :tenant { <OwnQuestion job={@job}/> }
         <RequestCard request={request} zone={@job.zone}/>
       </div>
       <div class="stack">
+        if @job.seat is not :tenant { <OwnQuestion job={@job}/> }
         <ApprovalsCard job={@job} approvals={request.approvals}/>
         <HistoryCard lines={@history} zone={@job.zone}/>
       </div>
@@ -47,4 +50,8 @@ view JobScreen(id: Text) at "/jobs/{id}" in Shell {
   } else {
     <HistoryCard lines={@history} zone={@job.zone}/>
   }
+}
+
+view OwnQuestion(job: JobView) {
+  if job.question is some(question) { <AnswerCard job={job} question={question}/> }
 }

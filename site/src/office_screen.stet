@@ -79,7 +79,7 @@ view Totals(rows: List<Row>) {
     <div><dt>"Waiting for a yes"</dt><dd>{rows.count(row => row.status is :waiting)}</dd></div>
     <div><dt>"Ready to start"</dt><dd>{rows.count(row => row.status is :ready)}</dd></div>
     <div>
-      <dt>"Started or finished"</dt>
+      <dt>"Extra work begun"</dt>
       <dd>{dollars(Dollars.units(@begun.sum(row => row.price?.units else 0)))}</dd>
     </div>
   </dl>
