@@ -29,7 +29,7 @@
 | The bad stretch, the line's length, or which options are offered | The boss and the owner |
 | A price | The owner |
 | The shutoff's day or times | The tenant |
-| The longest time without water | The tenant, unless they said yes and it got shorter |
+| The longest time without water | The tenant, unless it's still within the hours that they agreed to |
 | The plumber's note | Nobody |
 
 - The three can answer in any order, and can change their answers until work starts. A cleared answer doesn't come back if the revision is undone.
@@ -37,7 +37,7 @@
 - A shutoff is a window within one day: the water goes off no earlier than one time, and is back by another. Each option has to fit in it. The tenant agrees to the window, and to the longest option's hours.
 - The latest moment for a yes is the window's end, less the option's hours. Until the owner picks, each option has its own.
 - A request expires once that moment has passed for the owner's pick, or for every option if there's no pick. The tenant's yes then no longer stands, and they can only say no, until the plumber offers a new time. If the owner's pick is changed or cleared while the quicker option still fits, the tenant's yes stands again. The boss's and the owner's answers don't expire.
-- A request that would already have expired can't be sent.
+- A request that would already have expired, or a revision that changes nothing, can't be sent.
 - A no needs a reason, and holds the job up until that person changes their mind, their part is revised, or the job is called off.
 - Anything typed might mention a price. So tenants don't see the plumber's note, and a reason is shown only to the company and to whoever wrote it.
 - Someone who is a job's owner or tenant is only that on that job, even if they later join the company.

@@ -25,3 +25,8 @@ pub table Seat.party(self) -> Party? {
   :tenant                => :tenant
   :plumber or :colleague => none
 }
+
+// Nobody answers as anything but what they are.
+claim every seat: Seat {
+  if seat.party() is some(party) { party.name == seat.name }
+}

@@ -69,7 +69,7 @@ pub proof fn a_revision_clears_just_what_it_touches(
   now: Proposal,
 ) {
   require every party: Party {
-    answers.get(party) is some(answer) and answer.terms == was.terms_for(party)
+    if answers.get(party) is some(answer) { answer.holds_for(was.terms_for(party)) }
   }
 
   spec kept = answers.surviving(now)
@@ -78,10 +78,12 @@ pub proof fn a_revision_clears_just_what_it_touches(
     and (now.replacement is none) == (was.replacement is none)
   spec same_prices =
     now.patch?.price == was.patch?.price and now.replacement?.price == was.replacement?.price
-  spec had_agreed = answers.tenant?.reply is some(:yes)
-  spec same_outage = now.shutoff == was.shutoff
-    and (now.most_hours() == was.most_hours()
-      or (had_agreed and now.most_hours() < was.most_hours()))
+  spec hours_are_covered = match answers.tenant {
+    some(Answer { reply: :yes, terms: :shutoff(agreed), .. }) => now.most_hours() <= agreed.hours
+    else => now.most_hours() == was.most_hours()
+  }
+
+  spec same_outage = now.shutoff == was.shutoff and hours_are_covered
 
   claim if same_work { kept.boss == answers.boss } else { kept.boss is none }
   claim if same_work and same_prices { kept.owner == answers.owner } else { kept.owner is none }

@@ -46,6 +46,10 @@ pub fn Job.seat_of(self, user_id: Str, rank: Int) -> Seat? {
   claim (result == some(:tenant)) == (user_id == @details.tenant_id)
   claim if result == some(:owner) { user_id == @details.owner_id }
   claim if result == some(:boss) { rank >= Role.boss.rank() }
+  claim if result == some(:plumber) {
+    user_id == @details.plumber_id and rank >= Role.plumber.rank()
+  }
+
   claim if rank < Role.plumber.rank() {
     (result is not none) == (user_id == @details.owner_id or user_id == @details.tenant_id)
   }
