@@ -16,6 +16,7 @@ test "each of the three is asked about their own part" {
     (boss, owner, tenant) =
       (job_tab(dig.boss, dig), job_tab(dig.owner, dig), job_tab(dig.tenant, dig))
     expect boss.has_text(css(".answer"), "12 to 30 ft from the street")
+    expect boss.has_text(css(".answer"), "may pick a patch or a full replacement")
     boss.click("Approve the method")
     owner.click("Accept the full replacement at $6,400")
     expect owner.is_visible("You accepted the full replacement at $6,400.")
@@ -99,5 +100,16 @@ test "when another boss stands in, the answer is shown as theirs" {
     (dig, (partner, _)) = (requested_dig(), invited("Max", :boss))
     say(partner, dig, :no("Bore it instead."))
     expect job_tab(dig.plumber, dig).is_visible("Max said no")
+    expect not job_tab(dig.owner, dig).screen().contains("Bore it")
+  })
+}
+
+test "the boss is told if just one method is offered" {
+  play(() => {
+    dig = requested_dig()
+    revise(dig, Request { ..usual_request(), patch: none })
+    expect job_tab(dig.boss, dig).has_text(css(".answer"), "only a full replacement")
+    revise(dig, Request { ..usual_request(), replacement: none })
+    expect job_tab(dig.boss, dig).has_text(css(".answer"), "only a patch")
   })
 }

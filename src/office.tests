@@ -46,7 +46,17 @@ test "the office lists stuck jobs first, and adds up only the work that was star
       == ["1 Late", "14 Alder Street", "2 Ready", "3 Busy", "4 Done", "5 Off"]
     expect tab.texts(css("tbody tr > :nth-child(3)")) == ["Pete", "Olga, Tom", "", "", "", ""]
     expect tab.texts(css("tbody tr > :nth-child(4)"))[..2] == ["9:01 AM today", "6:00 PM today"]
+    expect tab.texts(css("tbody tr > :nth-child(7)")) == ["", "", "$1,850", "$1,850", "$6,400", ""]
     expect dig.owner.send(Server.office.summaries()) fails e and e.kind is :forbidden
+  })
+}
+
+test "a declined request counts as stuck, and not as waiting" {
+  play(() => {
+    dig = requested_dig()
+    say(dig.owner, dig, :no("Too much."))
+    _ = (another_request(dig, "1 Next"), another_request(dig, "2 Next"))
+    expect dig.plumber.open_tab("/office").texts(css(".stats dd")) == ["1", "2", "0", "$0"]
   })
 }
 
