@@ -119,18 +119,25 @@ test "a job that's called off can't be started" {
   })
 }
 
-test "three answers at once all count, and of a start and a no at once, just one does" {
+test "three answers at once all count" {
   play(() => {
     dig = requested_dig()
+    people = [copy dig.boss, copy dig.owner, copy dig.tenant]
     simulate(only: [], () => {
-      people = [copy dig.boss, copy dig.owner, copy dig.tenant]
       _ = tasks.map_index(3, i => say(people[i], dig, if i == 1 { :pick(:patch) } else { :yes }))
       expect verdicts(dig) == [:yes, :yes, :yes]
+    })
+  })
+}
 
-      race = [
-        (copy dig.plumber, Server.work.start(order_of(dig))),
-        (copy dig.tenant, Server.work.answer(question_for(dig.tenant, dig), :no("Wait."))),
-      ]
+test "of a start and a no at once, just one counts" {
+  play(() => {
+    dig = approved_dig()
+    race = [
+      (copy dig.plumber, Server.work.start(order_of(dig))),
+      (copy dig.tenant, Server.work.answer(question_for(dig.tenant, dig), :no("Wait."))),
+    ]
+    simulate(only: [], () => {
       won = tasks.map_index(2, i => race[i].0.post_call(race[i].1).status() == 200)
       expect won[0] != won[1]
       expect (seen_by(dig.plumber, dig).stage is :started(_)) == (verdicts(dig)[2] is :yes)
