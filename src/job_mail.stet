@@ -27,6 +27,9 @@ pub fn announce(edit tx: Tx, job_id: Str, before: Job, after: Job) {
   for (user_id, subject) in news(before, after, tx.now) {
     member = tx.members.get(user_id) else continue
     if member.disabled or user_id == tx.user_id { continue }
+
+    // A job still names its plumber and its boss after they've left the company.
+    if after.seat_of(user_id, member.role) is none { continue }
     Notices {}.add(edit tx, user_id, Notice {
       to: member.name,
       subject,

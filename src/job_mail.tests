@@ -1,7 +1,9 @@
 import server/scenarios { checkpoint, last_as_reply, wait }
 import ../share/terms { Offer }
-import ./cast { approve, open_dig, revise, say, usual_request }
+import ./account { signed_in }
+import ./cast { Dig, approve, open_dig, revise, say, usual_request }
 import ./main { play }
+import ./people
 import ./requests { Request }
 
 fn mailed_by(step: fn()) -> List<Text> {
@@ -26,5 +28,30 @@ test "people are mailed when it's their move, and not otherwise" with scenarios 
     dearer = Request { ..usual_request(), patch: Offer { price: 2100, hours: 2 } }
     expect mailed_by(() => revise(dig, dearer)) == ["olga"]
     expect mailed_by(() => say(dig.owner, dig, :no("Too much."))) == ["pete"]
+  })
+}
+
+test "a plumber or a boss who is now just a customer isn't mailed about the house" with scenarios {
+  play(() => {
+    (dig, admin) = (open_dig(), signed_in("admin"))
+    admin.send(Server.people.set_role(dig.details.plumber_id, :customer))
+    admin.send(Server.people.set_role(dig.details.boss_id, :customer))
+    expect mailed_by(() => revise(Dig { ..dig, plumber: admin }, usual_request()))
+      == ["olga", "tom"]
+    expect mailed_by(() => say(dig.owner, dig, :no("Too much."))).is_empty()
+  })
+}
+
+test "no price, note or reason is mailed or logged" with scenarios {
+  play(() => {
+    (dig, since) = (open_dig(), checkpoint())
+    revise(dig, Request { ..usual_request(), patch: Offer { price: 987.65, hours: 2 } })
+    approve(dig)
+    say(dig.owner, dig, :no("Too much."))
+    wait(20s)
+    expect since.places_reached("14 Alder Street").has(:mail("tom@example.com"))
+    for secret in ["987.65", "Rusted through", "Too much"] {
+      expect since.places_reached(secret).is_empty()
+    }
   })
 }
