@@ -13,6 +13,16 @@ pub fn may_add(added: Job, rank: Int) -> Bool {
   rank >= Role.plumber.rank() and added.stage is :open and added.answers == Answers {}
 }
 
+// A screen shows each saved answer as it is, so one to other terms would pass for a yes to these.
+pub fn has_only_current_answers(job: Job) -> Bool {
+  is_current(job, :boss) and is_current(job, :owner) and is_current(job, :tenant)
+}
+
+fn is_current(job: Job, party: Party) -> Bool {
+  answer = job.answers.get(party) else return true
+  job.proposal is some(current) and answer.holds_for(current.terms_for(party))
+}
+
 pub fn JobChange.moves_in_order(self) -> Bool {
   // Otherwise a sample's made-up answers could start real work.
   if @after.is_sample != @before.is_sample { return false }

@@ -3,6 +3,7 @@ import calls { PasswordText }
 import server/backend { After, Staff, Tx }
 import server/members { PasswordHash }
 import ./job { Details, Job }
+import ./job_rules
 import ./jobs
 import ./roles { Role }
 import ./sample_jobs { Sample }
@@ -77,6 +78,7 @@ fn add_jobs(edit db: State, edit tx: Tx, samples: [Sample]) {
 }
 
 fn add_job(edit db: State, edit tx: Tx, sample: Sample) {
+  require job_rules.has_only_current_answers(sample.job)
   claim db.only_adds_samples_to(old db) and tx.role == (old tx).role
 
   id = tx.new_id()

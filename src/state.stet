@@ -74,6 +74,7 @@ pub spec fn State.only_adds_samples_to(self, before: State) -> Bool {
         or (before.jobs.row(id) is none
           and @jobs.row(id) is some(row)
           and job_in(row).is_sample
+          and job_rules.has_only_current_answers(job_in(row))
           and @history.count_in(:under(id)) > before.history.count_in(:under(id))))
   }
 }
@@ -150,6 +151,22 @@ pub State is saved_state.Stored {
     kept_fixed = tx.keeps_rule("nobody rewrites the history", is_fixed)
     proved require kept_fixed
   }
+
+  // This also runs when a new build starts, with every row counted as new.
+  fn invariants(before: State, after: State, edit checks: saved_state.Checks) {
+    // A proof starts from any rows at all, so it has to let off one that was already wrong.
+    are_current = after.jobs.all_changes(before.jobs, (_, old_row, new_row) => {
+      has_only_current_answers(new_row) or not has_only_current_answers(old_row)
+    })
+
+    kept_current = checks.keeps_rule("every saved answer is to the current proposal", are_current)
+    proved require kept_current
+  }
+}
+
+fn has_only_current_answers(stored: Private<Job>?) -> Bool {
+  row = stored else return true
+  job_rules.has_only_current_answers(job_in(row))
 }
 
 fn every_job_change(

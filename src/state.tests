@@ -93,6 +93,11 @@ test "a change clears the answers that it touches, and no others" {
   }
 }
 
+test "not even a sample is saved with an answer to other terms" {
+  stale = each(repriced(approved()), Job { ..approved(), proposal: none })
+  expect change_job("boss", none, Job { ..stale, is_sample: true }).contains("current proposal")
+}
+
 test "every change is in the history, which nobody rewrites" {
   var unrecorded = State {}, recorded = State {}
   unrecorded.save_job("1", usual_job(Answers {}))
