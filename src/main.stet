@@ -13,12 +13,18 @@ import server/http
 import server/private_rows
 import server/saved_state
 import ./access
+import ./deadlines
 import ./people
 import ./routes
 import ./state { database }
 
 // Only these can look inside a saved job or its history.
-claim never uses private_rows.read_as except [access.unlock, access.history_of, state.State.rules, state.State.invariants]
+claim never uses private_rows.read_as except [
+  access.unlock,
+  access.history_of,
+  state.State.rules,
+  state.State.invariants,
+]
 
 fn main() {
   system.private_file_modes()  // so that this machine's other users can't read what it saves

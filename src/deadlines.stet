@@ -1,0 +1,102 @@
+// Proves that the deadlines which people are shown are the real ones, neither early nor late.
+// Nothing calls this code.
+import ../share/contacts { Contacts }
+import ../share/terms { Method, Reply }
+import ../share/words { Party, Seat }
+import ./job { Job }
+import ./job_rules
+import ./job_view
+import ./steps
+
+const micros_in_a_tenth_of_an_hour = 360_000_000
+
+// Whether this option, if it's begun now, gets the water back in time. It's worked out without
+// `last_yes` or `duration`, so that one slip can't change both.
+spec fn gets_water_back(job: Job, method: Method, now: Moment) -> Bool {
+  job.proposal is some(plan)
+    and plan.offer(method) is some(offer)
+    and max(now, plan.shutoff.off_from).micros() + offer.hours.units * micros_in_a_tenth_of_an_hour
+      <= plan.shutoff.back_by.micros()
+}
+
+// The owner has picked this option, or none yet.
+spec fn is_in_play(job: Job, method: Method) -> Bool {
+  if job.answers.owner?.reply is some(:pick(picked)) { picked == method }
+}
+
+// Each option is shown with the last moment at which it still gets the water back.
+pub proof fn the_moment_shown_is_exact(
+  id: Str,
+  job: Job,
+  seat: Seat,
+  people: Contacts,
+  now: Moment,
+) {
+  spec options = job_view.of(id, job, seat, people).request?.options else []
+
+  claim every option in options {
+    (now <= option.last_yes) == gets_water_back(job, option.method, now)
+  }
+
+  claim every method: Method {
+    if gets_water_back(job, method, now) { options.any(option => option.method == method) }
+  }
+}
+
+// A request is shown as expired exactly when no option that's in play gets the water back.
+pub proof fn nothing_expires_early(id: Str, job: Job, seat: Seat, people: Contacts, now: Moment) {
+  require job_rules.has_only_current_answers(job)  // That's true of every saved job.
+
+  spec has_time = any method: Method {
+    is_in_play(job, method) and gets_water_back(job, method, now)
+  }
+
+  claim (job_view.of(id, job, seat, people).progress.at(now) is :expired)
+    == (job.stage is :open and job.proposal is not none and not has_time)
+}
+
+// Whatever has been said so far, three yeses in any order let work start up to the moment that's
+// shown, and not after it.
+pub fn a_yes_by_the_moment_shown_starts_the_work(
+  id: Str,
+  job: Job,
+  seat: Seat,
+  people: Contacts,
+  row: Int,
+  order: (Party, Party, Party),
+  now: Moment,
+) -> Bool fails nothing {
+  claim result
+
+  request = job_view.of(id, job, seat, people).request else return true
+  option = request.options.get(row) else return true
+  if job.stage is not :open { return true }
+  if request.picked is some(picked) and picked != option.method { return true }
+  if order.0 == order.1 or order.1 == order.2 or order.2 == order.0 { return true }
+
+  starts_after_three_yeses(job, option.method, order, now) == (now <= option.last_yes)
+}
+
+fn starts_after_three_yeses(
+  take job: Job,
+  method: Method,
+  order: (Party, Party, Party),
+  now: Moment,
+) -> Bool {
+  {
+    say_yes(edit job, order.0, method, now)
+    say_yes(edit job, order.1, method, now)
+    say_yes(edit job, order.2, method, now)
+    steps.start(edit job, now)
+  } catch _ {
+    return false
+  }
+
+  true
+}
+
+fn say_yes(edit job: Job, party: Party, method: Method, now: Moment) {
+  reply: Reply = if party is :owner { :pick(method) } else { :yes }
+  giver_id = job.details.person(party)
+  steps.answer(edit job, party, reply, giver_id, now)
+}
