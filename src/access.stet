@@ -47,6 +47,12 @@ pub fn job_to_run(db: State, user: User, id: Str) -> Job {
   found
 }
 
+// The job, if the user is its plumber or a boss.
+pub spec fn job_run_by(db: State, user: User, id: Str) -> Job? {
+  found = try db.live_job(id)
+  if found.seat_of(user.id, user.role) is some(:plumber | :boss) { found } else { none }
+}
+
 // Returns the whole job, and whose answer the user gives. Only show them their own question.
 pub fn job_to_answer(db: State, user: User, id: Str) -> (Job, Party) {
   (found, seat) = find(db, user, id)

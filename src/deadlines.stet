@@ -24,6 +24,12 @@ spec fn is_in_play(job: Job, method: Method) -> Bool {
   if job.answers.owner?.reply is some(:pick(picked)) { picked == method }
 }
 
+pub spec fn has_time(job: Job, now: Moment) -> Bool {
+  any method: Method {
+    is_in_play(job, method) and gets_water_back(job, method, now)
+  }
+}
+
 // Each option is shown with the last moment at which it still gets the water back.
 pub proof fn the_moment_shown_is_exact(
   id: Str,
@@ -47,12 +53,8 @@ pub proof fn the_moment_shown_is_exact(
 pub proof fn nothing_expires_early(id: Str, job: Job, seat: Seat, people: Contacts, now: Moment) {
   require job_rules.has_only_current_answers(job)  // That's true of every saved job.
 
-  spec has_time = any method: Method {
-    is_in_play(job, method) and gets_water_back(job, method, now)
-  }
-
   claim (job_view.of(id, job, seat, people).progress.at(now) is :expired)
-    == (job.stage is :open and job.proposal is not none and not has_time)
+    == (job.stage is :open and job.proposal is not none and not has_time(job, now))
 }
 
 // Whatever has been said so far, three yeses in any order let work start up to the moment that's

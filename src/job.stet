@@ -54,6 +54,16 @@ pub fn Job.seat_of(self, user_id: Str, rank: Int) -> Seat? {
     (result is not none) == (user_id == @details.owner_id or user_id == @details.tenant_id)
   }
 
+  // Nobody is kept out of a seat that's theirs.
+  claim if user_id == @details.owner_id and user_id != @details.tenant_id { result == some(:owner) }
+  claim if user_id != @details.owner_id and user_id != @details.tenant_id {
+    if rank >= Role.boss.rank() {
+      result == some(:boss)
+    } else if rank >= Role.plumber.rank() {
+      result == some(if user_id == @details.plumber_id { Seat.plumber } else { :colleague })
+    }
+  }
+
   if user_id == @details.tenant_id { return :tenant }
   if user_id == @details.owner_id { return :owner }
   if rank >= Role.boss.rank() { return :boss }

@@ -18,6 +18,10 @@ pub data Proposal {
     and fits(replacement, shutoff)
 
 pub fn fits(offer: Offer?, shutoff: Shutoff) -> Bool {
+  spec micros = shutoff.back_by.micros() - shutoff.off_from.micros()
+
+  claim result == if offer is some(Offer { hours, .. }) { hours.units * 360_000_000 <= micros }
+
   offered = offer else return true
   duration(offered.hours) <= shutoff.back_by - shutoff.off_from
 }

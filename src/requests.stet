@@ -48,6 +48,18 @@ export mutation send(
   id: Text,
   change: Edit<Request?>,
 ) -> Request? {
+  spec was = access.job_run_by(old db, user, id)
+
+  // A valid request from an up-to-date form is accepted, and saved as it was typed.
+  claim every typed: Request {
+    if was is some(job) and identical(change, Edit.of(request_in(job), some(typed))) {
+      succeeds
+          == (as_typed(typed, job.clocks()) is some(plan)
+            and steps.is_valid_revision(job, plan, (old tx).now))
+        and if succeeds { db.live_job(id)?.proposal == as_typed(typed, job.clocks()) }
+    }
+  }
+
   found = access.job_to_run(db, user, id)
   steps.check_is_open(found)
   revised = edited(found, change)
@@ -80,6 +92,12 @@ fn request_in(saved: Job) -> Request? {
 }
 
 fn proposal_from(request: Request, clocks: Zone) -> Proposal {
+  claim if succeeds {
+    as_typed(request, clocks) == result
+  } else {
+    as_typed(request, clocks) is none
+  }
+
   Request { note, stretch, patch, replacement, day, off_from, back_by } = request
   if patch is none and replacement is none {
     fail calls.invalid("Offer a patch, a full replacement or both.")
@@ -97,6 +115,17 @@ fn proposal_from(request: Request, clocks: Zone) -> Proposal {
     )
   }
 
+  Proposal { note, stretch, patch, replacement, shutoff }
+}
+
+// Returns none unless the request has an option, and each one fits in its shutoff.
+spec fn as_typed(request: Request, clocks: Zone) -> Proposal? {
+  Request { note, stretch, patch, replacement, day, .. } = request
+  (off_from, back_by) =
+    (moment_at(clocks, day, request.off_from), moment_at(clocks, day, request.back_by))
+  shutoff = Shutoff { off_from, back_by }
+  if patch is none and replacement is none { return none }
+  if not fits(patch, shutoff) or not fits(replacement, shutoff) { return none }
   Proposal { note, stretch, patch, replacement, shutoff }
 }
 

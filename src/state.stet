@@ -60,6 +60,12 @@ pub spec fn State.holds_job(self, id: Str, expected: Job) -> Bool {
   @jobs.row(id) is some(row) and identical(job_in(row), expected)
 }
 
+// The job with this id, unless it's a sample that has been put away.
+pub spec fn State.live_job(self, id: Str) -> Job? {
+  found = job_in(try @jobs.row(id))
+  if found.is_sample and @samples is :put_away { none } else { found }
+}
+
 pub spec fn State.keeps_history_of(self, before: State) -> Bool {
   every key: (Text, Text) {
     before.history.row(key) is none or identical(@history.row(key), before.history.row(key))

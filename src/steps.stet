@@ -3,6 +3,7 @@ import calls
 import ../share/terms { Reply, duration }
 import ../share/words { Party }
 import ./answers { Answer }
+import ./deadlines
 import ./job { Details, Job }
 import ./proposal { Proposal }
 
@@ -22,6 +23,7 @@ pub fn open_proposal(job: Job) -> Proposal {
 }
 
 pub fn propose(edit job: Job, revised: Proposal, now: Moment) {
+  claim succeeds == is_valid_revision(old job, revised, now)
   claim if succeeds { (old job).stage is :open and not job.has_expired(now) }
   claim if succeeds {
     identical(job, Job {
@@ -46,6 +48,13 @@ pub fn propose(edit job: Job, revised: Proposal, now: Moment) {
   }
 }
 
+// It changes something, and there's time for the owner's pick, or for some option if it leaves no
+// pick.
+pub spec fn is_valid_revision(job: Job, revised: Proposal, now: Moment) -> Bool {
+  after = Job { ..job, proposal: revised, answers: job.answers.surviving(revised) }
+  job.stage is :open and job.proposal != revised and deadlines.has_time(after, now)
+}
+
 pub fn answer(
   edit job: Job,
   party: Party,
@@ -53,6 +62,8 @@ pub fn answer(
   giver_id: Str,
   now: Moment,
 ) -> ignorable Answer {
+  claim succeeds == is_valid_answer(old job, party, reply, now)
+
   asked = open_proposal(job).terms_for(party)
   if not reply.fits(asked) {
     fail calls.invalid("That isn't one of the choices you were offered.")
@@ -65,6 +76,15 @@ pub fn answer(
   given = Answer { terms: asked, reply, giver_id, given_at: now }
   job.answers.set(party, given)
   given
+}
+
+// Anyone can say no. The owner's yes is a pick, and only the tenant's can come too late.
+pub spec fn is_valid_answer(job: Job, party: Party, reply: Reply, now: Moment) -> Bool {
+  job.stage is :open and job.proposal is some(plan) and match reply {
+    :no(_) => true
+    :pick(method) => party is :owner and plan.offer(method) is not none
+    :yes => party is :boss or (party is :tenant and not job.has_expired(now))
+  }
 }
 
 pub fn start(edit job: Job, now: Moment) {

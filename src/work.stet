@@ -2,7 +2,10 @@
 import calls { Seen }
 import server/backend { Tx, User }
 import ../share/terms { Reason, Reply }
+import ../share/words { Party }
 import ./access
+import ./answers { Answer }
+import ./job { Job }
 import ./job_mail
 import ./job_view { Question, WorkOrder }
 import ./state { State }
@@ -17,6 +20,15 @@ export mutation answer(
   seen: Seen<Question>,
   reply: Reply,
 ) {
+  claim succeeds
+    == (answerer(old db, user, seen.value) is some((job, role))
+      and steps.is_valid_answer(job, role, reply, (old tx).now))
+  claim if succeeds and answerer(old db, user, seen.value) is some((_, role)) {
+    db.live_job(seen.value.job_id) is some(job)
+      and job.answers.get(role)
+        == Answer { terms: seen.value.terms, reply, giver_id: user.id, given_at: (old tx).now }
+  }
+
   id = seen.value.job_id
   (found, party) = access.job_to_answer(db, user, id)
   var saved = copy found
@@ -31,7 +43,32 @@ export mutation answer(
   job_mail.announce(edit tx, id, found, saved)
 }
 
+// The job and whose answer the user gives, if this is just what they're now being asked.
+spec fn answerer(db: State, user: User, question: Question) -> (Job, Party)? {
+  job = try db.live_job(question.job_id)
+  party = try (try job.seat_of(user.id, user.role)).party()
+  is_current = question.terms == (try job.proposal).terms_for(party)
+    and question.reply == job.answers.get(party)?.reply
+  if is_current { (job, party) } else { none }
+}
+
 export mutation start(user: User, edit db: State, edit tx: Tx, seen: Seen<WorkOrder>) {
+  spec order = seen.value
+  spec was = access.job_run_by(old db, user, order.job_id)
+
+  // Work can be marked started exactly when all three approvals stand, and it's the work that the
+  // plumber was shown.
+  claim succeeds
+    == (was is some(job)
+      and job.stage is :open
+      and job.all_approvals_stand((old tx).now)
+      and job.answers.owner?.reply == some(:pick(order.method))
+      and job.proposal?.stretch == order.stretch
+      and job.proposal?.shutoff == order.shutoff)
+  claim if succeeds and was is some(job) {
+    db.live_job(order.job_id) == Job { ..job, stage: :started((old tx).now) }
+  }
+
   id = seen.value.job_id
   var saved = access.job_to_run(db, user, id)
   steps.start(edit saved, tx.now)
@@ -45,6 +82,9 @@ export mutation start(user: User, edit db: State, edit tx: Tx, seen: Seen<WorkOr
 }
 
 export mutation finish(user: User, edit db: State, edit tx: Tx, id: Text) {
+  claim succeeds == (access.job_run_by(old db, user, id)?.stage is some(:started(_)))
+  claim if succeeds { db.live_job(id)?.stage == some(:finished((old tx).now)) }
+
   var saved = access.job_to_run(db, user, id)
   steps.finish(edit saved, tx.now)
   db.save_job(id, saved)
@@ -52,6 +92,9 @@ export mutation finish(user: User, edit db: State, edit tx: Tx, id: Text) {
 }
 
 export mutation call_off(user: User, edit db: State, edit tx: Tx, id: Text, reason: Reason) {
+  claim succeeds == (access.job_run_by(old db, user, id)?.stage is some(:open))
+  claim if succeeds { db.live_job(id)?.stage is some(:called_off) }
+
   var saved = access.job_to_run(db, user, id)
   steps.call_off(edit saved)
   db.save_job(id, saved)
