@@ -60,7 +60,29 @@ pub fn job_to_answer(db: State, user: User, id: Str) -> (Job, Party) {
   (found, party)
 }
 
+// Customers see only their own property. This doesn't call `seat_of`, so that one slip can't change
+// both.
+pub spec fn may_see(db: State, user: User, id: Str) -> Bool {
+  db.live_job(id)?.details is some(details)
+    and (user.role >= Role.plumber.rank()
+      or user.id == details.owner_id
+      or user.id == details.tenant_id)
+}
+
+// It's a job that the user may see, from their own seat, with no prices if they're its tenant.
+pub spec fn is_view_for(db: State, user: User, shown: JobView) -> Bool {
+  may_see(db, user, shown.id)
+    and db.live_job(shown.id) is some(job)
+    and job.seat_of(user.id, user.role) is some(seat)
+    and identical(shown, job_view.of(shown.id, job, seat, people_on(db, job, seat)))
+    and if user.id == job.details.tenant_id {
+      shown.seat is :tenant and job_view.has_no_prices(shown)
+    }
+}
+
 pub fn view_of(db: State, user: User, id: Str) -> JobView {
+  claim succeeds == may_see(db, user, id)
+  claim if succeeds { result.id == id and is_view_for(db, user, result) }
   claim if succeeds and result.seat is :tenant { job_view.has_no_prices(result) }
 
   (found, seat) = find(db, user, id)
@@ -69,13 +91,31 @@ pub fn view_of(db: State, user: User, id: Str) -> JobView {
 
 // Every job that the user may see, newest first.
 pub fn views(db: State, user: User) -> List<JobView> {
+  claim every shown in result { is_view_for(db, user, shown) }
+  claim every id: Text {
+    if may_see(db, user, id) { result.any(shown => shown.id == id) }
+  }
+
   ids = if user.role >= Role.plumber.rank() {
     db.jobs.all().keys()
   } else {
     db.jobs.all_with_key(it => it.person, user.id).keys()
   }
 
-  ids.reversed().filter_map(id => {
+  prove every id: Text {
+    if may_see(db, user, id) { ids.has(id) }
+  }
+
+  views_among(db, user, ids.reversed())
+}
+
+fn views_among(db: State, user: User, ids: [Text]) -> List<JobView> {
+  claim every shown in result { is_view_for(db, user, shown) }
+  claim every id in ids {
+    if may_see(db, user, id) { result.any(shown => shown.id == id) }
+  }
+
+  ids.filter_map(id => {
     (found, seat) = try unlock(db, user, id)
     some(job_view.of(id, found, seat, people_on(db, found, seat)))
   })
@@ -102,6 +142,10 @@ pub fn history_of(db: State, user: User, id: Str) -> List<HistoryLine> {
 
 // Customers get the plumber's phone number, but not each other's.
 fn people_on(db: State, found: Job, seat: Seat) -> Contacts {
+  claim if seat is :owner | :tenant {
+    every party: Party { result.get(party).phone == "" }
+  }
+
   details = found.details
   boss_id = found.answers.boss?.giver_id else details.boss_id  // Another may have stood in.
   Contacts {

@@ -14,12 +14,24 @@ import ./steps
 
 // Staff find other jobs, and old ones, in the office's list.
 export query mine(user: User, db: State) -> List<JobView> {
+  claim succeeds and every shown in result { access.is_view_for(db, user, shown) }
+  claim succeeds and every id: Text {
+    if user.role < Role.plumber.rank() and access.may_see(db, user, id) {
+      result.any(shown => shown.id == id)
+    }
+  }
+
   access.views(db, user).filter(
     shown => not shown.seat.is_staff or (shown.seat.runs_job and not shown.progress.status.is_over)
   )
 }
 
-export query one(user: User, db: State, id: Text) -> JobView { access.view_of(db, user, id) }
+export query one(user: User, db: State, id: Text) -> JobView {
+  claim succeeds == access.may_see(db, user, id)
+  claim if succeeds { result.id == id and access.is_view_for(db, user, result) }
+
+  access.view_of(db, user, id)
+}
 
 export query history(user: User, db: State, id: Text) -> List<HistoryLine> {
   access.history_of(db, user, id)

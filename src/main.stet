@@ -17,6 +17,7 @@ import ./deadlines
 import ./people
 import ./routes
 import ./state { database }
+import ./work
 
 // Only these can look inside a saved job or its history.
 claim never uses private_rows.read_as except [
@@ -25,6 +26,11 @@ claim never uses private_rows.read_as except [
   state.State.rules,
   state.State.invariants,
 ]
+
+claim never uses private_rows.Private.read_for_index except [state.JobIndexes.add_keys]
+
+// This gives even a tenant the whole job, so only the mutation that takes their answer may call it.
+claim never uses access.job_to_answer except [work.answer]
 
 fn main() {
   system.private_file_modes()  // so that this machine's other users can't read what it saves

@@ -20,10 +20,18 @@ pub data Summary {
 }
 
 export query summaries(staff: Staff, db: State) -> List<Summary> {
+  // A tenant who joins the company still doesn't get the price for their home.
+  claim succeeds and every row in result {
+    db.live_job(row.id) is some(job)
+      and if job.details.tenant_id == User.of_staff(staff).id { row.price is none }
+  }
+
   access.views(db, User.of_staff(staff)).map(summary_of)
 }
 
 fn summary_of(job: JobView) -> Summary {
+  claim result.id == job.id and if job_view.has_no_prices(job) { result.price is none }
+
   pick = (job.request?.options else []).first_where(option => job.request?.picked == option.method)
   unsettled = (job.request?.approvals else []).filter(
     approval => job.stage is :open and approval.verdict is not :yes
