@@ -43,6 +43,17 @@ pub data JobView {
 
 pub fn of(id: Str, job: Job, seat: Seat, people: Contacts) -> JobView {
   claim if seat is :tenant { has_no_prices(result) }
+  claim names_the_holdouts(result, job)
+  claim asks_about_what_it_shows(result)
+
+  // Each of the three is asked for as long as the request is open, and Start is offered just when
+  // the server would accept it.
+  claim (result.question is not none)
+    == (job.stage is :open and job.proposal is not none and seat is :boss | :owner | :tenant)
+  claim every now: Moment {
+    (result.progress.at(now) is :ready and result.order is not none)
+      == (seat is :plumber | :boss and job.stage is :open and job.all_approvals_stand(now))
+  }
 
   JobView {
     id,
@@ -67,6 +78,35 @@ pub spec fn has_no_prices(shown: JobView) -> Bool {
         and request.options.all(option => option.price is none)
         and request.approvals.all(row => row.party is :tenant or row.verdict is not :no(some(_)))
     }
+}
+
+// Each of the three has a row, which says what they last said.
+spec fn names_the_holdouts(shown: JobView, job: Job) -> Bool {
+  rows = shown.request?.approvals else return job.proposal is none
+  rows.map(row => row.party) == [Party.boss, :owner, :tenant] and every row in rows {
+    match job.answers.get(row.party)?.reply {
+      none => row.verdict is :waiting
+      some(:no(_)) => row.verdict is :no(_)
+      some(:yes | :pick(_)) => row.verdict is :yes
+    }
+  }
+}
+
+// The page draws the request, but it's the question that someone says yes to.
+spec fn asks_about_what_it_shows(shown: JobView) -> Bool {
+  terms = shown.question?.terms else return true
+  request = shown.request else return false
+  match terms {
+    :method(scope) => scope.stretch == request.stretch
+      and scope.has_patch == request.options.any(option => option.method is :patch)
+      and scope.has_replacement == request.options.any(option => option.method is :replacement)
+    :price(quote) => quote.stretch == request.stretch
+      and request.options.all(
+        option => option.price is not none and option.price == quote.price(option.method)
+      )
+    :shutoff(outage) => outage.shutoff == request.shutoff
+      and request.options.all(option => option.hours <= outage.hours)
+  }
 }
 
 fn open_question(id: Str, job: Job, seat: Seat) -> Question? {
