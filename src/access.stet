@@ -123,10 +123,14 @@ fn views_among(db: State, user: User, ids: [Text]) -> List<JobView> {
 
 // Newest first.
 pub fn history_of(db: State, user: User, id: Str) -> List<HistoryLine> {
-  claim if succeeds { unlock(db, user, id) is not none }
+  claim succeeds == may_see(db, user, id)
 
   (found, seat) = find(db, user, id)
-  clocks = found.clocks()
+  history_view.lines(db, entries_of(db, id).reversed(), user.id, seat, found.clocks())
+}
+
+// Oldest first. This doesn't test who is asking.
+fn entries_of(db: State, id: Str) -> List<Entry> {
   var entries = List<Entry>()
   for stored in db.history.all().under(id).values() {
     saved = stored.read(private_rows.read_as(id)) else panic("an entry belongs to its job")
@@ -134,10 +138,11 @@ pub fn history_of(db: State, user: User, id: Str) -> List<HistoryLine> {
     entries.push(saved)
   }
 
-  entries.reversed().filter_map(entry => {
-    story = try history_view.tell(entry, user.id, seat, clocks)
-    some(HistoryLine { who: account.name_of(db, entry.user_id), at: entry.at, story })
-  })
+  entries
+}
+
+pub spec fn has_history(db: State, id: Str, entries: [Entry]) -> Bool {
+  identical(entries_of(db, id), entries)
 }
 
 // Customers get the plumber's phone number, but not each other's.

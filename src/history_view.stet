@@ -3,17 +3,43 @@ import zone { Zone }
 import ../share/terms { Method, Offer, Shutoff }
 import ../share/wording { dollars, hours_text, stretch_text }
 import ../share/words { Party, Seat }
+import ./account
 import ./answers { Answer }
 import ./events { Entry }
 import ./job { Details }
+import ./privacy
 import ./proposal { Proposal }
+import ./state { State }
 
 // `action` follows the person's name, as in "approved the method".
 pub data Story { action: Text, facts: List<Text> = [], cleared: List<Party> = [] }
 pub data HistoryLine { who: Text, at: Moment, story: Story }
 
+pub fn lines(
+  db: State,
+  entries: [Entry],
+  user_id: Str,
+  seat: Seat,
+  clocks: Zone,
+) -> List<HistoryLine> {
+  entries.filter_map(entry => line(db, entry, user_id, seat, clocks))
+}
+
 // Returns none if nothing in the entry concerns this person.
+pub fn line(db: State, entry: Entry, user_id: Str, seat: Seat, clocks: Zone) -> HistoryLine? {
+  story = try tell(entry, user_id, seat, clocks)
+  HistoryLine { who: account.name_of(db, entry.user_id), at: entry.at, story }
+}
+
 pub fn tell(entry: Entry, user_id: Str, seat: Seat, clocks: Zone) -> Story? {
+  spec has_reason = entry.event is :called_off(_) | :answered(Answer { reply: :no(_), .. })
+
+  // A reason is shown to the company and to whoever wrote it, and to nobody else.
+  claim if has_reason {
+    result is some(story)
+      and story.facts.is_empty() == (seat is :owner | :tenant and entry.user_id != user_id)
+  }
+
   sees_reason = seat.is_staff or entry.user_id == user_id
   match entry.event {
     :opened => Story { action: "opened the job" }
@@ -71,18 +97,17 @@ fn tell_answer(answer: Answer, seat: Seat, sees_reason: Bool, clocks: Zone) -> S
 fn differences(was: Proposal?, now: Proposal, seat: Seat, clocks: Zone) -> List<Text> {
   var facts = List<Text>()
   if was?.stretch != now.stretch { facts.push("Bad stretch: {stretch_text(now.stretch)}") }
-  for method in Method.all {
-    before = offer_text(if was is some(earlier) { earlier.offer(method) } else { none }, seat)
-    after = offer_text(now.offer(method), seat)
-    if after == before { continue }
-    facts.push(
-      if was is none { "{method.label}: {after}" } else { "{method.label}: {after} (was {before})" }
-    )
-  }
-
+  facts.extend(Method.all.filter_map(method => offer_change(was, now, method, seat)))
   if was?.shutoff != now.shutoff { facts.push(shutoff_text(now.shutoff, clocks)) }
   if seat.sees_prices and (was?.note else "") != now.note { facts.push("Note: “{now.note}”") }
   facts
+}
+
+fn offer_change(was: Proposal?, now: Proposal, method: Method, seat: Seat) -> Text? {
+  before = offer_text(if was is some(earlier) { earlier.offer(method) } else { none }, seat)
+  after = offer_text(now.offer(method), seat)
+  if after == before { return none }
+  if was is none { "{method.label}: {after}" } else { "{method.label}: {after} (was {before})" }
 }
 
 fn offer_text(offered: Offer?, seat: Seat) -> Text {
@@ -108,4 +133,18 @@ fn corrections(was: Details, now: Details) -> Text {
   if was.owner_id != now.owner_id { parts.push("owner") }
   if was.tenant_id != now.tenant_id { parts.push("tenant") }
   parts.join(" and the ")
+}
+
+// privacy.stet needs this.
+pub proof fn a_revision_is_told_alike(
+  was: Proposal?,
+  now: Proposal,
+  other_was: Proposal?,
+  other_now: Proposal,
+  clocks: Zone,
+) {
+  require privacy.proposals_are_alike(was, other_was)
+    and privacy.proposals_are_alike(now, other_now)
+
+  claim differences(was, now, :tenant, clocks) == differences(other_was, other_now, :tenant, clocks)
 }

@@ -80,13 +80,19 @@ pub spec fn has_no_prices(shown: JobView) -> Bool {
     }
 }
 
-// Each of the three has a row, which says what they last said.
+// Each of the three has a row, which says what they last said. Customers get only their own reason.
 spec fn names_the_holdouts(shown: JobView, job: Job) -> Bool {
   rows = shown.request?.approvals else return job.proposal is none
   rows.map(row => row.party) == [Party.boss, :owner, :tenant] and every row in rows {
     match job.answers.get(row.party)?.reply {
       none => row.verdict is :waiting
-      some(:no(_)) => row.verdict is :no(_)
+      some(:no(reason)) => row.verdict == :no(
+        if shown.seat is :owner | :tenant and shown.seat.party() != row.party {
+          none
+        } else {
+          reason
+        }
+      )
       some(:yes | :pick(_)) => row.verdict is :yes
     }
   }
