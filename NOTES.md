@@ -13,7 +13,7 @@
 5. Once work has started, nothing that was agreed can change.
 6. Tenants never see prices.
 7. Customers see only their own property.
-8. Every change to a job is in its history, which nobody can rewrite.
+8. Every change to a job is in its history, with who made it and when, and nobody can rewrite that.
 
 | Who | Sees | Does |
 |-|-|-|

@@ -3,6 +3,7 @@ import ../share/terms { Reason }
 import ../share/words { Party }
 import ./answers { Answer }
 import ./job { Details, Job }
+import ./job_rules
 import ./proposal { Proposal }
 
 // `cleared` lists those whose answers a change cleared.
@@ -19,6 +20,8 @@ pub type Event =
 pub data Entry { event: Event, user_id: Text, at: Moment }
 
 pub fn cleared(before: Job, after: Job) -> List<Party> {
+  claim job_rules.lists_cleared(result, before, after)
+
   Party.all.filter(
     party => before.answers.get(party) is not none and after.answers.get(party) is none
   )

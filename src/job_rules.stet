@@ -2,6 +2,7 @@
 // from steps.stet, so that one slip can't change both.
 import ../share/words { Party }
 import ./answers { Answers }
+import ./events { Entry }
 import ./job { Job }
 import ./roles { Role }
 
@@ -76,4 +77,30 @@ fn JobChange.clears_if_touched(self, party: Party, is_same_person: Bool) -> Bool
   is_untouched = @after.proposal == @before.proposal
     or (@after.proposal is some(revised) and earlier.holds_for(revised.terms_for(party)))
   (@after.answers.get(party) is not none) == (is_same_person and is_untouched)
+}
+
+// Whether this entry fits a change that took its job from `before` to `after`.
+pub fn is_true_of(entry: Entry, before: Job?, after: Job) -> Bool {
+  event = entry.event
+  was = before else return if after.is_sample { event is :made_up(_) } else { event is :opened }
+  match event {
+    :opened | :made_up(_) => false
+    :proposed(earlier, revised, cleared) =>
+      earlier == was.proposal and after.proposal == revised and lists_cleared(cleared, was, after)
+    :corrected(earlier, details, cleared) =>
+      earlier == was.details and after.details == details and lists_cleared(cleared, was, after)
+    :answered(answer) => answer.giver_id == entry.user_id
+      and answer.given_at == entry.at
+      and Party.all.any(party => after.answers.get(party) == answer)
+    :started => was.stage is :open and after.stage is :started(_)
+    :finished => was.stage is :started(_) and after.stage is :finished(_)
+    :called_off(_) => was.stage is :open and after.stage is :called_off
+  }
+}
+
+pub fn lists_cleared(listed: [Party], before: Job, after: Job) -> Bool {
+  Party.all.all(
+    party => listed.has(party)
+      == (before.answers.get(party) is not none and after.answers.get(party) is none)
+  )
 }

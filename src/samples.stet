@@ -68,10 +68,10 @@ fn Loading.add_person(
 }
 
 fn add_jobs(edit db: State, edit tx: Tx, samples: [Sample]) {
-  claim db.only_adds_samples_to(old db) and tx.role == (old tx).role
+  claim db.only_adds_samples_to(old db, tx.user_id, tx.now) and is_same_change(tx, old tx)
 
   for sample in samples {
-    invariant db.only_adds_samples_to(old db) and tx.role == (old tx).role
+    invariant db.only_adds_samples_to(old db, tx.user_id, tx.now) and is_same_change(tx, old tx)
 
     add_job(edit db, edit tx, sample)
   }
@@ -79,12 +79,16 @@ fn add_jobs(edit db: State, edit tx: Tx, samples: [Sample]) {
 
 fn add_job(edit db: State, edit tx: Tx, sample: Sample) {
   require job_rules.has_only_current_answers(sample.job)
-  claim db.only_adds_samples_to(old db) and tx.role == (old tx).role
+  claim db.only_adds_samples_to(old db, tx.user_id, tx.now) and is_same_change(tx, old tx)
 
   id = tx.new_id()
   db.add_job(id, Job { ..sample.job, is_sample: true })
   prove db.holds_job(id, Job { ..sample.job, is_sample: true })
   db.record(edit tx, id, :made_up(sample.history))
+}
+
+spec fn is_same_change(a: Tx, b: Tx) -> Bool {
+  a.role == b.role and a.user_id == b.user_id and a.now == b.now
 }
 
 // The jobs are no longer shown to anyone, and the sample people can't sign in.

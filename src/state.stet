@@ -52,6 +52,17 @@ pub fn State.save_job(edit self, id: Str, changed: Job) {
 }
 
 pub fn State.record(edit self, edit tx: saved_state.Tx, job_id: Str, take event: Event) {
+  claim every key: (Text, Text) {
+    identical(@history.row(key), (old @history).row(key))
+      or (key.0 == job_id
+        and @history.row(key) is some(row)
+        and identical(row, Private(job_id, Entry {
+          event: old event,
+          user_id: tx.user_id,
+          at: tx.now,
+        })))
+  }
+
   entry = Entry { event, user_id: tx.user_id, at: tx.now }
   @history.insert((job_id, tx.new_id()), Private(job_id, entry))
 }
@@ -73,15 +84,30 @@ pub spec fn State.keeps_history_of(self, before: State) -> Bool {
 }
 
 // The proof of `rules` needs this of the loop that loads the samples.
-pub spec fn State.only_adds_samples_to(self, before: State) -> Bool {
-  @keeps_history_of(before) and every id: Text {
-    @history.count_in(:under(id)) >= before.history.count_in(:under(id))
-      and (identical(@jobs.row(id), before.jobs.row(id))
-        or (before.jobs.row(id) is none
-          and @jobs.row(id) is some(row)
-          and job_in(row).is_sample
-          and job_rules.has_only_current_answers(job_in(row))
-          and @history.count_in(:under(id)) > before.history.count_in(:under(id))))
+pub spec fn State.only_adds_samples_to(self, before: State, user_id: Str, now: Moment) -> Bool {
+  @keeps_history_of(before)
+    and @only_records_samples_since(before, user_id, now)
+    and every id: Text {
+      @history.count_in(:under(id)) >= before.history.count_in(:under(id))
+        and (identical(@jobs.row(id), before.jobs.row(id))
+          or (before.jobs.row(id) is none
+            and @jobs.row(id) is some(row)
+            and job_in(row).is_sample
+            and job_rules.has_only_current_answers(job_in(row))
+            and @history.count_in(:under(id)) > before.history.count_in(:under(id))))
+    }
+}
+
+spec fn State.only_records_samples_since(self, before: State, user_id: Str, now: Moment) -> Bool {
+  every key: (Text, Text) {
+    if before.history.row(key) is none and @history.row(key) is some(row) {
+      row.read(private_rows.read_as(key.0)) is some(entry)
+        and entry.event is :made_up(_)
+        and entry.user_id == user_id
+        and entry.at == now
+        and before.jobs.row(key.0) is none
+        and @jobs.row(key.0) is not none
+    }
   }
 }
 
@@ -152,6 +178,18 @@ pub State is saved_state.Stored {
     )
     kept_recorded = tx.keeps_rule("every change to a job is in its history", is_recorded)
     proved require kept_recorded
+
+    is_truthful = history.all_changes(before.history, ((id, _), _, new_row) => {
+      row = new_row else return true
+      entry = row.read(private_rows.read_as(id)) else return false
+      changed = jobs.get(id) else return false
+      entry.user_id == tx.user_id
+        and entry.at == tx.now
+        and job_rules.is_true_of(entry, before.jobs.get(id).map(job_in), job_in(changed))
+    })
+
+    kept_truthful = tx.keeps_rule("an entry says truly who did what, and when", is_truthful)
+    proved require kept_truthful
 
     is_fixed = history.all_old_rows(before.history, _ => false)
     kept_fixed = tx.keeps_rule("nobody rewrites the history", is_fixed)

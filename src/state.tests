@@ -1,7 +1,7 @@
 // These tests break each rule in `State.rules` on purpose. The mutations never do, so nothing else
 // would notice if a rule were weakened or removed.
 import ../share/terms { Offer }
-import ./answers { Answers, all_yes }
+import ./answers { Answer, Answers, all_yes, answer_by }
 import ./job { Details, usual_job }
 import ./proposal { Proposal, at_hour, usual_proposal }
 
@@ -14,28 +14,35 @@ fn rule_broken(user_id: Str, before: State, after: State, hour: Int = 10) -> Tex
   if tx.broken_rule is some(broken) { "{broken.text()}" } else { "" }
 }
 
-fn change_job(user_id: Str, was: Job?, changed: Job, hour: Int = 10) -> Text {
+// The rule about `event` is tested late, so a change that breaks an earlier one can leave it out.
+fn change_job(
+  user_id: Str,
+  was: Job?,
+  changed: Job,
+  event: Event = :opened,
+  hour: Int = 10,
+) -> Text {
+  change_with_entry(user_id, was, changed, Entry { event, user_id, at: at_hour(hour) }, hour)
+}
+
+fn change_with_entry(user_id: Str, was: Job?, changed: Job, entry: Entry, hour: Int) -> Text {
   var before = State {}
   if was is some(saved) { before.save_job("1", saved) }
   var after = copy before
   after.save_job("1", changed)
-  note_in_history(edit after)
+  after.history.put(("1", "a"), Private("1", entry))
   rule_broken(user_id, before, after, hour)
 }
 
-fn note_in_history(edit current: State) {
-  current.history.put(("1", "a"), Private("1", Entry {
-    event: :opened,
-    user_id: "",
-    at: at_hour(9),
-  }))
-}
+fn opening() -> Entry { Entry { event: :opened, user_id: "boss", at: at_hour(10) } }
 
 fn started(job: Job) -> Job { Job { ..job, stage: :started(at_hour(10)) } }
 
-fn repriced(job: Job) -> Job {
-  Job { ..job, proposal: Proposal { ..usual_proposal(), patch: Offer { price: 2100, hours: 2 } } }
+fn dearer() -> Proposal {
+  Proposal { ..usual_proposal(), patch: Offer { price: 2100, hours: 2 } }
 }
+
+fn repriced(job: Job) -> Job { Job { ..job, proposal: dearer() } }
 
 fn approved() -> Job { usual_job(all_yes()) }
 fn waiting_on_owner() -> Job { usual_job(Answers { ..all_yes(), owner: none }) }
@@ -52,7 +59,7 @@ test "staff open a job with no answers, and nobody removes one" {
   expect change_job("owner", none, usual_job(Answers {})).contains("staff open")
   expect change_job("boss", none, approved()).contains("staff open")
   sample = Job { ..approved(), is_sample: true }
-  expect change_job("boss", none, sample) == ""
+  expect change_job("boss", none, sample, event: :made_up([])) == ""
   expect change_job("plumber", none, sample).contains("staff open")
   expect change_job("boss", sample, approved()).contains("work starts")
   var with_job = State {}
@@ -61,7 +68,7 @@ test "staff open a job with no answers, and nobody removes one" {
 }
 
 test "work starts only when all three approvals stand" {
-  expect change_job("plumber", approved(), started(approved())) == ""
+  expect change_job("plumber", approved(), started(approved()), event: :started) == ""
   expect change_job("plumber", approved(), started(approved()), hour: 19).contains("work starts")
   expect change_job("boss", waiting_on_owner(), started(waiting_on_owner())).contains("work starts")
   skipping = Job { ..waiting_on_owner(), stage: :finished(at_hour(10)) }
@@ -78,7 +85,8 @@ test "only a job's plumber or a boss changes more than an answer" {
 }
 
 test "nobody answers for someone else, or to other terms than the current ones" {
-  expect change_job("owner", waiting_on_owner(), approved()) == ""
+  picking = Event.answered(answer_by(:owner, :pick(:patch)))
+  expect change_job("owner", waiting_on_owner(), approved(), event: picking, hour: 9) == ""
   forger = each("boss", "plumber", "tenant")
   expect change_job(forger, waiting_on_owner(), approved()).contains("nobody answers")
   expect change_job("owner", repriced(waiting_on_owner()), repriced(approved()))
@@ -86,7 +94,8 @@ test "nobody answers for someone else, or to other terms than the current ones" 
 }
 
 test "a change clears the answers that it touches, and no others" {
-  expect change_job("plumber", approved(), repriced(waiting_on_owner())) == ""
+  repricing = Event.proposed(usual_proposal(), dearer(), [:owner])
+  expect change_job("plumber", approved(), repriced(waiting_on_owner()), event: repricing) == ""
   sold = Job { ..approved(), details: Details { ..approved().details, owner_id: "buyer" } }
   for wrong in [repriced(approved()), repriced(usual_job(Answers {})), waiting_on_owner(), sold] {
     expect change_job("plumber", approved(), wrong).contains("clears the answers")
@@ -95,13 +104,38 @@ test "a change clears the answers that it touches, and no others" {
 
 test "not even a sample is saved with an answer to other terms" {
   stale = each(repriced(approved()), Job { ..approved(), proposal: none })
-  expect change_job("boss", none, Job { ..stale, is_sample: true }).contains("current proposal")
+  expect change_job("boss", none, Job { ..stale, is_sample: true }, event: :made_up([]))
+    .contains("current proposal")
 }
 
 test "every change is in the history, which nobody rewrites" {
   var unrecorded = State {}, recorded = State {}
   unrecorded.save_job("1", usual_job(Answers {}))
   expect rule_broken("boss", State {}, unrecorded).contains("in its history")
-  note_in_history(edit recorded)
+  recorded.history.put(("1", "a"), Private("1", opening()))
   expect rule_broken("boss", recorded, State {}).contains("nobody rewrites")
+}
+
+test "an entry says truly who did what, and when" {
+  blank = usual_job(Answers {})
+  expect change_with_entry("boss", none, blank, opening(), 10) == ""
+  expect change_with_entry("plumber", none, blank, opening(), 10).contains("says truly")
+  expect change_with_entry("boss", none, blank, opening(), 11).contains("says truly")
+
+  untruths: List<Event> = [
+    :opened,
+    :started,
+    :finished,
+    :called_off("Rain."),
+    :made_up([]),
+    :answered(answer_by(:boss, :yes)),
+    :proposed(usual_proposal(), dearer(), []),
+    :proposed(usual_proposal(), usual_proposal(), [:owner]),
+    :proposed(none, dearer(), [:owner]),
+    :corrected(blank.details, Details { ..blank.details, owner_id: "buyer" }, [:owner]),
+  ]
+  for untruth in untruths {
+    expect change_job("plumber", approved(), repriced(waiting_on_owner()), event: untruth)
+      .contains("says truly")
+  }
 }
