@@ -1,15 +1,18 @@
 import calls { Edit }
 import server/access_test { Customer }
-import server/scenarios { anonymous }
+import server/scenarios { TestClient, anonymous }
 import server/two_worlds
 import ../share/terms { Offer }
 import ./account { joined, signed_in }
-import ./cast { Dig, approve, approved_dig, order_of, question_for, revise, say, usual_request }
+import ./cast {
+  Dig, approve, approved_dig, order_of, question_for, revise, say, seen_by, usual_request,
+}
 import ./job { Details }
 import ./jobs
 import ./main { play }
 import ./people { id_of, invited }
 import ./requests { Request }
+import ./samples
 import ./work
 
 with scenarios
@@ -26,13 +29,19 @@ test "each route keeps users apart" {
 test "only staff can tell what a member's email address is" {
   set_time_limit(5m)
   two_worlds.run(play, worlds => {
-    (admin, (bo, _)) = (signed_in("admin"), invited("bo"))
+    (admin, (bo, _), dig) = (signed_in("admin"), invited("bo"), approved_dig())
+    outsiders = [bo, anonymous()]
     _ = worlds.secretly_either(
       owner: admin,
-      outsiders: [bo, anonymous()],
+      outsiders: outsiders,
       () => admin.post_call(Server.people.invite("Ann", "ann@example.com", :customer)),
       () => admin.post_call(Server.people.invite("Ann", "amy@example.com", :customer)),
     )
+
+    for outsider in outsiders {
+      try_staff_routes(outsider, dig)
+      _ = outsider.post_call(Server.work.start(order_of(dig)))
+    }
   })
 }
 
@@ -76,6 +85,90 @@ test "a tenant can't tell why the owner declined" {
   })
 }
 
+test "no customer can tell why the boss declined" {
+  set_time_limit(5m)
+  two_worlds.run(play, worlds => {
+    dig = approved_dig()
+    asked = question_for(dig.boss, dig)
+    _ = worlds.secretly_either(
+      owner: dig.boss,
+      outsiders: [copy dig.tenant, copy dig.owner],
+      () => dig.boss.post_call(Server.work.answer(asked, :no("We'd lose $300."))),
+      () => dig.boss.post_call(Server.work.answer(asked, :no("Bore under the drive."))),
+    )
+
+    for outsider in [copy dig.tenant, copy dig.owner] {
+      _ = outsider.post_call(Server.work.start(order_of(dig)))
+      _ = outsider.post_call(Server.people.withdraw(dig.details.boss_id))
+    }
+  })
+}
+
+test "no customer can tell why a job was called off" {
+  set_time_limit(5m)
+  two_worlds.run(play, worlds => {
+    dig = approved_dig()
+    _ = worlds.secretly_either(
+      owner: dig.plumber,
+      outsiders: [copy dig.tenant, copy dig.owner],
+      () => dig.plumber.post_call(Server.work.call_off(dig.id, "They won't pay $1,850.")),
+      () => dig.plumber.post_call(Server.work.call_off(dig.id, "Rain.")),
+    )
+
+    for outsider in [copy dig.tenant, copy dig.owner] {
+      _ = outsider.post_call(Server.work.start(order_of(dig)))
+    }
+  })
+}
+
+test "neither the owner nor the next tenant can tell why a tenant declined" {
+  set_time_limit(5m)
+  two_worlds.run(play, worlds => {
+    (dig, (newcomer, tenant_id)) = (approved_dig(), invited("Nell"))
+    asked = question_for(dig.tenant, dig)
+    _ = worlds.secretly_either(
+      owner: dig.plumber,
+      outsiders: [copy dig.owner, newcomer],
+      () => dig.tenant.post_call(Server.work.answer(asked, :no("I'm ill."))),
+      () => dig.tenant.post_call(Server.work.answer(asked, :no("We're moving out."))),
+    )
+
+    relet = Details { ..dig.details, tenant_id }
+    _ = dig.plumber.send(Server.jobs.correct(dig.id, Edit.of(dig.details, relet)))
+    for outsider in [copy dig.owner, newcomer] {
+      _ = outsider.post_call(Server.work.start(order_of(dig)))
+    }
+  })
+}
+
+test "no customer can tell whether another's job exists" {
+  set_time_limit(5m)
+  two_worlds.run(play, worlds => {
+    (dig, (_, owner_id), (_, tenant_id)) = (approved_dig(), invited("Walt"), invited("Nell"))
+    details = Details { ..dig.details, address: "16 Alder Street", owner_id, tenant_id }
+    outsiders = [copy dig.owner, copy dig.tenant]
+    opened = worlds.secretly(
+      owner: dig.plumber,
+      outsiders: outsiders,
+      () => dig.plumber.post_call(Server.jobs.open("UTC", details)),
+    )
+
+    next_door = Dig { ..dig, details, id: opened.text_at("") }
+    for outsider in outsiders {
+      expect seen_by(outsider, next_door) fails e and e.kind is :not_found
+      try_staff_routes(outsider, next_door)
+    }
+  })
+}
+
+// two_worlds can't make up arguments for these.
+fn try_staff_routes(outsider: TestClient, dig: Dig) {
+  _ = outsider.post_call(Server.jobs.open("UTC", dig.details))
+  _ = outsider.post_call(Server.requests.would_clear(dig.id, usual_request()))
+  _ = outsider.post_call(Server.requests.send(dig.id, Edit.of(none, some(usual_request()))))
+  _ = outsider.post_call(Server.samples.load("UTC", "a-password"))
+}
+
 // List what a lower role may use after `except`, so that a route that's added later is refused too.
 const only_for_bosses = """
   /_calls/samples/* /_calls/people/* except /_calls/people/list /_calls/people/invite
@@ -101,6 +194,7 @@ fn set_up_users(name: Str) -> Customer {
   id = plumber.send(Server.jobs.open("UTC", details))
   dig = Dig { id, details, boss, plumber, owner, tenant }
   revise(dig, Request { ..usual_request(), note: "Rust at {name}'s" })
+  say(dig.owner, dig, :no("Too much for {name}"))
   approve(dig)
   Customer {
     people: [owner, tenant],
