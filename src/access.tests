@@ -2,7 +2,7 @@ import calls { Edit }
 import server/access_test { Customer }
 import server/scenarios { TestClient, anonymous }
 import server/two_worlds
-import ../share/terms { Offer }
+import ../share/terms { Offer, Reply }
 import ./account { joined, signed_in }
 import ./cast {
   Dig, approve, approved_dig, order_of, question_for, revise, say, seen_by, usual_request,
@@ -22,6 +22,41 @@ with scenarios
 test "each route keeps users apart" {
   set_time_limit(5m)
   access_test.run(play, set_up_users, [:shared("/_calls/account/join"), :shared("/_calls/reset/*")])
+}
+
+// The test above tries each kind of reply on one question, and notes that one never works. That's
+// because no question takes both a plain yes and a pick, so this tries them all on all three.
+test "each question takes only its own kinds of reply, and only from the person who is asked" {
+  play(() => {
+    dig = approved_dig()
+    ((colleague, _), (neighbor, tenant_id)) = (invited("Cal", :plumber), invited("Nell"))
+    _ = dig.boss.send(Server.jobs.open("UTC", Details { ..dig.details, tenant_id }))
+    (asked, yes, others) = each(
+      (copy dig.boss, Reply.yes, [copy dig.owner, copy dig.tenant]),
+      (copy dig.owner, Reply.pick(:replacement), [copy dig.boss, copy dig.tenant]),
+      (copy dig.tenant, Reply.yes, [copy dig.boss, copy dig.owner]),
+    )
+
+    for reply in [Reply.no("No."), :yes, :pick(:replacement)] {
+      answering = Server.work.answer(question_for(asked, dig), reply)
+      history = dig.boss.send(Server.jobs.history(dig.id))
+      expect anonymous().send(answering) fails e and e.kind is :signed_out
+      expect neighbor.send(answering) fails e and e.kind is :not_found
+      expect colleague.send(answering) fails e and e.kind is :forbidden
+      expect dig.plumber.send(answering) fails e and e.kind is :forbidden
+      for other in others {
+        expect other.send(answering) fails e and e.code == "changed_elsewhere"
+      }
+
+      expect dig.boss.send(Server.jobs.history(dig.id)) == history
+      if reply is :no(_) or reply == yes {
+        asked.send(answering)
+        expect question_for(asked, dig).value.reply == reply
+      } else {
+        expect asked.send(answering) fails e and e.message.contains("one of the choices")
+      }
+    }
+  })
 }
 
 // These play a scene twice, changing only a secret, and fail if any route then sends an outsider
