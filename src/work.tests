@@ -119,18 +119,28 @@ test "a job that's called off can't be started" {
   })
 }
 
+// A simulation of a whole server gets few orders, so these two also vary when each person begins.
 test "three answers at once all count" {
+  set_time_limit(2m)
+  lags = [0ms, 3ms * each(0..3), 3ms * each(0..3)]
+  first = each(0..3)
   play(() => {
     dig = requested_dig()
     people = [copy dig.boss, copy dig.owner, copy dig.tenant]
     simulate(only: [], () => {
-      _ = tasks.map_index(3, i => say(people[i], dig, if i == 1 { :pick(:patch) } else { :yes }))
+      _ = tasks.map_index(3, i => {
+        scenarios.wait(lags[(first + i) % 3])
+        say(people[i], dig, if i == 1 { :pick(:patch) } else { :yes })
+      })
+
       expect verdicts(dig) == [:yes, :yes, :yes]
     })
   })
 }
 
 test "of a start and a no at once, just one counts" {
+  set_time_limit(2m)
+  lags = [6ms, 1ms * each(0..=12)]
   play(() => {
     dig = approved_dig()
     race = [
@@ -138,7 +148,11 @@ test "of a start and a no at once, just one counts" {
       (copy dig.tenant, Server.work.answer(question_for(dig.tenant, dig), :no("Wait."))),
     ]
     simulate(only: [], () => {
-      won = tasks.map_index(2, i => race[i].0.post_call(race[i].1).status() == 200)
+      won = tasks.map_index(2, i => {
+        scenarios.wait(lags[i])
+        race[i].0.post_call(race[i].1).status() == 200
+      })
+
       expect won[0] != won[1]
       expect (seen_by(dig.plumber, dig).stage is :started(_)) == (verdicts(dig)[2] is :yes)
     })
