@@ -1,10 +1,16 @@
 // The plumber runs a job through the page.
 import test_tabs { css }
+import time
 import server/scenarios { wait }
-import ./cast { approved_dig, job_tab, say }
+import ./cast {
+  approve, approved_dig, clock, job_tab, order_of, requested_dig, revise, say, usual_request,
+}
 import ./job_screen { holdup }
+import ./jobs
 import ./main { play }
 import ./people { invited }
+import ./requests { Request }
+import ./work
 
 with scenarios, test_tabs
 
@@ -49,5 +55,29 @@ test "a job is called off, and only the company sees why" {
     expect plumber.is_visible("“It's the city's pipe.”")
     expect holdup(owner) == "Called off" and not owner.screen().contains("city")
     expect not owner.is_visible("Change my answer")
+  })
+}
+
+test "Start works until the minute on the plumber's screen, and then goes" {
+  play(() => {
+    dig = requested_dig()
+    revise(dig, Request { ..usual_request(), off_from: clock(9), back_by: clock(15, 3) })
+    approve(dig)
+    say(dig.owner, dig, :pick(:replacement))
+    tab = job_tab(dig.plumber, dig)
+    expect tab.texts(css(".deadline"))
+      == ["Full replacement: starting by 9:03 AM gets the water back tonight. 2 min left"]
+
+    deadline = time.parse("2027-03-01T09:03:00Z") else panic("that's a time")
+    wait(deadline - dig.plumber.send(Server.jobs.time_now()) - 2s)
+    if each(true, false) {
+      tab.click("Start the full replacement")
+      expect holdup(tab) == "Work is under way"
+    } else {
+      wait(3s)
+      expect tab.is_visible("Out of time") and not tab.is_visible("Start the full replacement")
+      expect dig.plumber.send(Server.work.start(order_of(dig))) fails e
+        and e.message.contains("too late")
+    }
   })
 }
