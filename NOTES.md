@@ -4,6 +4,7 @@
 - **Does a new price for the option that the owner didn't pick go back to them?** Here it does, since they chose by comparing the two.
 - **May work start before the agreed shutoff time?** Here it may, since the brief says "exactly when all three approvals stand". The plumber is told to leave the water on until then.
 - **What about an owner who lives in the house, or a house with several tenants?** Here a job has one owner and one tenant, who are different people.
+- **May a tenant know that a price has changed?** Here they can work that out, since they see the job waiting on the owner again. They can't tell either price, or which way it went.
 
 ## Rules that always hold
 1. Work can be marked started exactly when the boss's, the owner's and the tenant's approvals all stand for the current proposal.

@@ -7,24 +7,49 @@ A plumber who finds a water line worse than quoted marks the bad stretch, and of
 Open http://127.0.0.1:8081 and sign in. You're the boss: invite people, or load the sample jobs and sign in as their plumber, owner and tenant. Mail is printed until a relay is set. With no settings the server starts, but nobody can sign in. Bosses can demote or disable each other.
 
 ## What's proved
-`stet prove` shows these, taking the store's library on trust.
-- The step that starts work succeeds exactly when the job is open and all three approvals stand, and no mutation starts a job without them. That the Start button reaches that step is only tested.
-- When work starts, the owner has accepted that price, the boss has approved that method, and its hours fit in what's left of the shutoff that the tenant agreed to.
-- A revision clears the answers that it touches and no others, as in the table in NOTES.md.
-- Nobody saves an answer for someone else, or to terms that aren't the current ones. That those are the terms that were on their screen is only tested.
-- Only a job's plumber or a boss changes more of it than an answer, and what was agreed can't change once work has started.
-- Each change to a job adds to its history, and no entry is changed or removed. What the entry says is only tested.
-- The function that unlocks a saved job gives a customer only one where they're the owner or the tenant, and queries have no other way to look inside one.
-- A tenant's view of a job has no price, no note and nobody else's reason. The same for their history is only tested.
+`stet prove` shows these of the server. It takes the store's library on trust, and who has signed in. A proof says nothing about a call that panics, or about what the page does with a reply.
 
-A boss's sample jobs are the exception: they're saved with made-up answers, and some have already started.
+**Starting and approving**
+- A job's plumber or a boss can mark it started exactly when it's open, all three approvals stand, and the method, stretch and shutoff that they send back are the current ones. No other mutation starts a job without the approvals.
+- When work starts, the owner has accepted that price, the boss has approved that method, and its hours fit in what's left of the shutoff that the tenant agreed to.
+- A revision clears the answers that it touches and no others, as in the table in NOTES.md. Every answer that stays saved holds for the current proposal.
+- Nobody saves an answer for someone else. An answer is accepted, and saved as it was given, exactly when it's a valid one to the question that this person is now asked.
+- A valid request from an up-to-date form is accepted, and saved as it was typed. So are finishing work that has started, and calling off an open job. Turning the house's clock times into moments is only tested, and so is that a job can be opened or corrected.
+- Only a job's plumber or a boss changes more of it than an answer, and what was agreed can't change once work has started.
+
+**The plumber's screen**
+- The latest moment for a yes that's sent with each option is the last at which that option gets the water back in time. For the owner's pick, or for either option until there's a pick, three yeses in any order let work start up to that moment, and not after it.
+- An open request is reported as expired exactly when that moment has passed for the pick, or for every option if there's no pick.
+- Each of the three is reported as waiting, yes or no, just as they've answered. The prices, stretch and shutoff that someone is sent are those in the question that they answer.
+
+**History**
+- Each change to a job adds to its history, and no entry is changed or removed. An entry names who made the change and when, and its proposal, details, answer or stage is what was saved. Its wording, and the reason for calling off, are only tested.
+
+**Who sees what**
+- A customer can read a job or its history exactly when they're its owner or its tenant, and their home list has all of those jobs and no others. The five queries about one job refuse a stranger in the same way whether or not it exists. No query can look inside a saved job but through src/access.stet.
+- A job's tenant is sent no price for it, on its own screen, in the home list or, if they've joined the company, in the office's list.
+- The job and the history that a tenant is sent, and those five queries' refusals, are the same whatever the prices, the note and other people's reasons are. A tenant can still tell that the owner has been asked again.
+- An owner is given nobody else's reason in a job's approvals, or in the telling of a history entry. Customers aren't given each other's phone numbers with a job.
+
+A boss's sample jobs are the exception: they're saved with made-up answers and a made-up past, some have already started, and nobody sees them once they're put away.
+
+## What's checked as it runs
+- Every change is checked for setting someone else's name or phone, which only staff may do.
+- That each answer holds for the current proposal is checked of the samples as they're loaded, and of jobs that an earlier build saved when a new one starts.
 
 ## What's only tested
-`stet test --scripts` covers the rest: everything on the page, including its deadlines and totals, time zones, mail, and accounts. Scenes try old screens, people acting at once, lost replies and a restart. Others compare every reply that a tenant gets under two sets of prices, and try each route as another customer.
+`stet test --scripts` covers the rest.
+- **The page,** including which deadlines it draws, how it writes them, its totals, and that its buttons send back what was on the screen. Its correction for a phone whose clock is wrong isn't tested, since a scene's phone and server share a clock.
+- **That mutations and other routes keep the secrets.** Scenes compare every reply that an outsider gets in two worlds. Those differ in the prices and note, in the boss's, the owner's or the tenant's reason, in the reason for calling off, in an email address, or in whether another customer's job exists. Others try each route as another customer, and each kind of answer from each kind of person.
+- **Races and failures.** Scenes make six moves on a ready job two at a time, and three answers at once. Others try old screens, lost replies and a restart.
+- **Mail, time zones and accounts,** including that no price, note or reason is mailed or logged.
+
+The access test always notes that one case of `reply` never worked. That's as it should be: it looks for one question that takes both a plain yes and a pick, and none does.
 
 ## The code
 - share/terms.stet has the parts of a request. src/answers.stet says which answers outlast a revision, src/job.stet when an approval stands, and src/steps.stet what can happen next.
 - src/state.stet and src/job_rules.stet hold every change to the rules. src/access.stet says who may see and do what.
+- Most claims are beside the code that they're about. src/deadlines.stet and src/privacy.stet have those that compare several calls.
 - site/ is the page. Its scenes are in src/, and src/cast.tests has their helpers.
 
 The page uses Stet's look, data tables, range slider, combobox, menus, dialogs, toasts and icons. It's always light, to be read outdoors. It leaves out relative_time, since "in 4 hours" is too coarse for a deadline, and tabs, since a job fits on one screen that scrolls.
