@@ -29,7 +29,8 @@ Open http://127.0.0.1:8081 and sign in. You're the boss: invite people, or load 
 - A customer can read a job or its history exactly when they're its owner or its tenant, and their home list has all of those jobs and no others. The five queries about one job refuse a stranger in the same way whether or not it exists. No query can look inside a saved job but through src/access.stet.
 - A job's tenant is sent no price for it, on its own screen, in the home list or, if they've joined the company, in the office's list.
 - The job and the history that a tenant is sent, and those five queries' refusals, are the same whatever the prices, the note and other people's reasons are. A tenant can still tell that the owner has been asked again.
-- An owner is given nobody else's reason in a job's approvals, or in the telling of a history entry. Customers aren't given each other's phone numbers with a job.
+- An owner is given nobody else's reason in a job's approvals. The same for their history is only tested.
+- Customers aren't given each other's phone numbers with a job.
 
 A boss's sample jobs are the exception: they're saved with made-up answers and a made-up past, some have already started, and nobody sees them once they're put away.
 
