@@ -1,6 +1,7 @@
 // A scene's phone and server share a clock, so these give the page a fake server with its own.
 import test_server { TestRequest, TestResponse, event_stream, text_response }
 import test_tabs { BrowserTab, css, open_tab, wait }
+import time
 
 // The phone's clock starts just after 9:00 AM, and is `lag` behind the server's. The time takes
 // `delay` to get back to the phone.
@@ -52,5 +53,35 @@ test "the time left stays right when a fast phone's clock is put right"
   expect countdown(phone) == ["11 h 59 min left"]
   Server.lag = 0s
   wait(1m)
+  expect countdown(phone) == ["8 h 58 min left"]
+}
+
+// Whether the phone shows the minutes that are left by the server's clock, give or take a tick.
+fn agrees_with_server(phone: BrowserTab, server_time: Moment) -> Bool {
+  left = (time.parse("2027-03-01T18:00:00Z") else panic("that's a time")) - server_time
+  [left, left + tick].any(allowed => countdown(phone) == [time_left(allowed)])
+}
+
+test "whatever has gone wrong, the phone has the server's time within a minute"
+    with test_tabs, Server = FakeServer {} {
+  Server.lag = each(-3h, 0s, 7m)
+  Server.delay = each(0s, 9s)
+  Server.tells_time = each(true, false)
+  phone = open_tab("/")
+  wait(2m)
+  Server.lag = each(-3h, 0s, 7m, 8h)
+  Server.delay = 0s
+  Server.tells_time = true
+  wait(1m)
+  for _ in 0..15 {
+    expect agrees_with_server(phone, Clock.now() + Server.lag)
+    wait(4s)
+  }
+}
+
+test "a slow network doesn't make a right clock wrong"
+    with test_tabs, Server = FakeServer { delay: 9s } {
+  phone = open_tab("/")
+  wait(61s)
   expect countdown(phone) == ["8 h 58 min left"]
 }
