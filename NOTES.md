@@ -49,3 +49,4 @@
 - Each job names the boss who is asked, but any boss can answer. A boss who does the digging may approve their own method.
 - People are emailed when they're asked something new. The plumber is emailed when someone's answer makes the job ready, declined or too late. Nobody is emailed when time simply runs out, or about a job that they can no longer see.
 - Customers are given the plumber's phone number, but not each other's.
+- Deadlines go by the server's clock. A phone whose own is wrong, or is changed, catches up within a minute.

@@ -40,7 +40,7 @@ A boss's sample jobs are the exception: they're saved with made-up answers and a
 
 ## What's only tested
 `stet test --scripts` covers the rest.
-- **The page,** including which deadlines it draws, how it writes them, its totals, and that its buttons send back what was on the screen. Its correction for a phone whose clock is wrong isn't tested, since a scene's phone and server share a clock.
+- **The page,** including which deadlines it draws, how it writes them, its totals, and that its buttons send back what was on the screen. Its correction for a phone whose clock is wrong is tested against a fake server.
 - **That mutations and other routes keep the secrets.** Scenes compare every reply that an outsider gets in two worlds. Those differ in the prices and note, in the boss's, the owner's or the tenant's reason, in the reason for calling off, in an email address, or in whether another customer's job exists. Others try each route as another customer, and each kind of answer from each kind of person.
 - **Races and failures.** Scenes make six moves on a ready job two at a time, and three answers at once. Others try old screens, lost replies and a restart.
 - **Mail, time zones and accounts,** including that no price, note or reason is mailed or logged.

@@ -18,9 +18,24 @@ task keep_time {
   }
 }
 
-pub fn set_by_server() {
-  server_time = await Server.jobs.time_now() catch _ { return }  // The device's clock will do.
-  @lag = server_time - Clock.now()
+// A device's clock can be changed at any time, so this keeps asking.
+pub fn follow_server() {
+  loop {
+    await set_by_server()
+    await sleep(30s)
+  }
+}
+
+fn set_by_server() {
+  asked_at = Clock.monotonic()
+
+  // The last reading will do for now.
+  server_time = await Server.jobs.time_now() catch _ { return }
+
+  // The server read its clock at some point during the call, so any lag in this range may be right.
+  least = server_time - Clock.now()
+  most = least + (Clock.monotonic() - asked_at)
+  @lag = max(least, min(@lag, most))
 }
 
 pub fn time_text(at: Moment, zone: Str) -> Text { locale.moment_time(at, zone: zone) }

@@ -1,6 +1,7 @@
 // What the screens share.
 import icons { Icon }
 import router
+import tab
 import widgets/dialog
 import widgets/toasts
 import ../../src/account
@@ -30,7 +31,11 @@ pub view Shell(children: view()) in Layout {
   live section = Text(router.segments().first() else "jobs")
 
   task live { await Server.follow_changes() }
-  task set_clock { await clock.set_by_server() }
+  task set_clock {
+    run while tab.visible
+
+    await clock.follow_server()
+  }
 
   <div class="shell">
     <header>
