@@ -1,9 +1,11 @@
-import server/scenarios { checkpoint, last_as_reply, wait }
+import calls { Edit }
+import server/scenarios { checkpoint, last_as_reply, set_peer, wait }
 import ../share/terms { Offer }
 import ./account { signed_in }
-import ./cast { Dig, approve, open_dig, revise, say, usual_request }
+import ./cast { Dig, approve, correct, open_dig, revise, say, usual_request }
+import ./job { Details }
 import ./main { play }
-import ./people
+import ./people { id_of, invited }
 import ./requests { Request }
 
 fn mailed_by(step: fn()) -> List<Text> {
@@ -39,6 +41,21 @@ test "a plumber or a boss who is now just a customer isn't mailed about the hous
     expect mailed_by(() => revise(Dig { ..dig, plumber: admin }, usual_request()))
       == ["olga", "tom"]
     expect mailed_by(() => say(dig.owner, dig, :no("Too much."))).is_empty()
+  })
+}
+
+fn end_outage() {
+  set_peer("smtp", :ok)
+  wait(2m)
+}
+
+test "mail that waited for the relay doesn't go to a tenant who has been replaced" with scenarios {
+  play(() => {
+    (dig, (_, tenant_id)) = (open_dig(), invited("Nell"))
+    set_peer("smtp", :down)
+    revise(dig, usual_request())
+    correct(dig, Details { ..dig.details, tenant_id })
+    expect mailed_by(end_outage) == ["bea", "olga"]
   })
 }
 
