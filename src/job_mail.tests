@@ -2,7 +2,7 @@ import calls { Edit }
 import server/scenarios { checkpoint, last_as_reply, set_peer, wait }
 import ../share/terms { Offer }
 import ./account { signed_in }
-import ./cast { Dig, approve, correct, open_dig, revise, say, usual_request }
+import ./cast { Dig, approve, correct, open_dig, revise, say, seen_by, usual_request }
 import ./job { Details }
 import ./main { play }
 import ./people { id_of, invited }
@@ -56,6 +56,56 @@ test "mail that waited for the relay doesn't go to a tenant who has been replace
     revise(dig, usual_request())
     correct(dig, Details { ..dig.details, tenant_id })
     expect mailed_by(end_outage) == ["bea", "olga"]
+  })
+}
+
+type Loss = replaced | demoted | disabled
+
+test "mail that waited goes to just those who can still see the job" with scenarios {
+  play(() => {
+    (dig, admin, (_, nell_id)) = (open_dig(), signed_in("admin"), invited("Nell"))
+    (was, admin_id) = (copy dig.details, id_of(admin, "admin"))
+    set_peer("smtp", :down)
+    revise(dig, usual_request())
+    approve(dig)
+    Details { plumber_id, boss_id, owner_id, tenant_id, .. } = was
+    match each(Loss.replaced, Loss.demoted, Loss.disabled) {
+      :replaced => correct(
+        dig,
+        each(
+          Details { ..was, plumber_id: admin_id },
+          Details { ..was, boss_id: admin_id },
+          Details { ..was, owner_id: nell_id },
+          Details { ..was, tenant_id: nell_id },
+        ),
+      )
+      :demoted => admin.send(Server.people.set_role(each(plumber_id, boss_id), :customer))
+      :disabled =>
+        admin.send(Server.people.set_disabled(each(plumber_id, boss_id, owner_id, tenant_id), true))
+    }
+
+    cast = [("pete", dig.plumber), ("bea", dig.boss), ("olga", dig.owner), ("tom", dig.tenant)]
+    still_on =
+      cast.filter(((_, person)) => seen_by(person, dig) succeeds).map(((name, _)) => Text(name))
+    expect still_on.size >= 3 and mailed_by(end_outage) == still_on
+  })
+}
+
+test "the first boss is mailed too, and so is someone who hasn't accepted yet" with scenarios {
+  play(() => {
+    dig = open_dig()
+    dig.plumber.send(Server.people.invite("Nell", "nell@example.com", :customer))
+    correct(dig, Details {
+      ..dig.details,
+      boss_id: id_of(dig.boss, "admin"),
+      tenant_id: id_of(dig.boss, "nell"),
+    })
+
+    since = checkpoint()
+    revise(dig, usual_request())
+    wait(20s)
+    reached = since.places_reached("14 Alder Street")
+    expect reached.has(:mail("admin@example.com")) and reached.has(:mail("nell@example.com"))
   })
 }
 
