@@ -2,6 +2,7 @@
 // test the user themselves.
 import calls
 import server/backend { User }
+import server/members { Member }
 import server/private_rows { Private }
 import ../share/contacts { Contact, Contacts }
 import ../share/words { Party, Seat }
@@ -14,23 +15,27 @@ import ./roles { Role }
 import ./state { State }
 
 // Returns a job and what the user is on it, or none if they may not know that it exists.
-fn unlock(db: State, user: User, id: Str) -> (Job, Seat)? {
-  claim if result is some((job, seat)) { job.seat_of(user.id, user.role) == some(seat) }
+fn unlock(db: State, user_id: Str, rank: Int, id: Str) -> (Job, Seat)? {
+  claim if result is some((job, seat)) { job.seat_of(user_id, rank) == some(seat) }
 
   // Customers see only their own property.
-  claim if result is some((job, _)) and user.role < Role.plumber.rank() {
-    user.id == job.details.owner_id or user.id == job.details.tenant_id
+  claim if result is some((job, _)) and rank < Role.plumber.rank() {
+    user_id == job.details.owner_id or user_id == job.details.tenant_id
   }
 
   stored = try db.jobs.get(id)
   found = try stored.read(private_rows.read_as(stored.owner))
   if found.is_sample and db.samples is :put_away { return none }
-  (found, try found.seat_of(user.id, user.role))
+  (found, try found.seat_of(user_id, rank))
 }
 
 // A stranger is told the same whether or not the job exists.
 fn find(db: State, user: User, id: Str) -> (Job, Seat) {
-  unlock(db, user, id) else fail calls.not_found("That job isn't one of yours.")
+  unlock(db, user.id, user.role, id) else fail calls.not_found("That job isn't one of yours.")
+}
+
+pub fn may_mail(db: State, member: Member, id: Str) -> Bool {
+  not member.disabled and unlock(db, member.id, member.role, id) is not none
 }
 
 // Returns the whole job, for someone who may change it.
@@ -116,7 +121,7 @@ fn views_among(db: State, user: User, ids: [Text]) -> List<JobView> {
   }
 
   ids.filter_map(id => {
-    (found, seat) = try unlock(db, user, id)
+    (found, seat) = try unlock(db, user.id, user.role, id)
     some(job_view.of(id, found, seat, people_on(db, found, seat)))
   })
 }

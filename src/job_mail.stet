@@ -6,6 +6,7 @@ import server/backend { Tx }
 import server/jobs
 import server/mail
 import ../share/words { Party }
+import ./access
 import ./job { Job }
 import ./mail_settings { Mailer }
 import ./state { database }
@@ -25,11 +26,8 @@ Notices is jobs.Queue {
 pub fn announce(edit tx: Tx, job_id: Str, before: Job, after: Job) {
   if after.is_sample { return }
   for (user_id, subject) in news(before, after, tx.now) {
+    if user_id == tx.user_id { continue }
     member = tx.members.get(user_id) else continue
-    if member.disabled or user_id == tx.user_id { continue }
-
-    // A job still names its plumber and its boss after they've left the company.
-    if after.seat_of(user_id, member.role) is none { continue }
     Notices {}.add(edit tx, user_id, Notice {
       to: member.name,
       subject,
@@ -74,6 +72,11 @@ pub fn send_notices() {
 
 fn send(mailer: Mailer, site_url: Href, queued: jobs.Job<Notice>) {
   Notice { to, subject, address, job_id } = queued.value
+
+  // A notice can wait for days, so each try asks afresh.
+  member = database.members().by_name(to) else return
+  if not access.may_mail(database.state(), member, job_id) { return }
+
   recipient =
     smtp.Address.parse_international(to) else fail jobs.give_up(error.other("bad address"))
   link: Href = "{site_url}/jobs/{job_id}"
