@@ -33,6 +33,16 @@ test "people are mailed when it's their move, and not otherwise" with scenarios 
   })
 }
 
+test "the tenant is mailed when a quicker pick takes their shutoff off hold" with scenarios {
+  play(() => {
+    dig = open_dig()
+    revise(dig, usual_request())
+    say(dig.owner, dig, :pick(:replacement))
+    wait(6h)
+    expect mailed_by(() => say(dig.owner, dig, :pick(:patch))) == ["tom"]
+  })
+}
+
 test "a plumber or a boss who is now just a customer isn't mailed about the house" with scenarios {
   play(() => {
     (dig, admin) = (open_dig(), signed_in("admin"))
