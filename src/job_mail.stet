@@ -5,11 +5,13 @@ import smtp
 import server/backend { Tx }
 import server/jobs
 import server/mail
+import ../share/terms { Reply }
 import ../share/words { Party }
 import ./access
 import ./job { Job }
 import ./mail_settings { Mailer }
 import ./state { database }
+import ./steps
 
 data Notice { to: Text, subject: Text, address: Text, job_id: Text }
 
@@ -40,7 +42,7 @@ pub fn announce(edit tx: Tx, job_id: Str, before: Job, after: Job) {
 // Returns whom to tell, and what.
 fn news(before: Job, after: Job, now: Moment) -> List<(Text, Text)> {
   var told = Party.all
-    .filter(party => is_newly_asked(before, after, party))
+    .filter(party => is_newly_asked(before, after, party, now))
     .map(party => (after.details.person(party), Text("The crew is waiting for your answer")))
   status = after.progress().at(now)
   if status == before.progress().at(now) { return told }
@@ -55,12 +57,24 @@ fn news(before: Job, after: Job, now: Moment) -> List<(Text, Text)> {
   told
 }
 
-fn is_newly_asked(before: Job, after: Job, party: Party) -> Bool {
+fn is_newly_asked(before: Job, after: Job, party: Party, now: Moment) -> Bool {
+  // Nobody comes to hold up the crew without being told, or is asked for a yes that they can't
+  // give.
+  claim if is_awaited(after, party, now) and not is_awaited(before, party, now) { result }
+  claim if result { is_awaited(after, party, now) }
+
   current = after.proposal else return false
   earlier = before.proposal else return true
   after.answers.get(party) is none
     and (current.terms_for(party) != earlier.terms_for(party)
       or after.details.person(party) != before.details.person(party))
+}
+
+// They haven't answered, and while the job is open, a yes from them would be accepted.
+spec fn is_awaited(job: Job, party: Party, now: Moment) -> Bool {
+  yeses = [Reply.yes, :pick(:patch), :pick(:replacement)]
+  job.answers.get(party) is none
+    and yeses.any(yes => steps.is_valid_answer(Job { ..job, stage: :open }, party, yes, now))
 }
 
 // Sends the mail until the server stops. account_mail.stet logs what's wrong with the settings.
