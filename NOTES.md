@@ -47,6 +47,6 @@
 - Times are those at the house. Its time zone is that of the device that opened the job.
 - Sample jobs are the one exception to rule 2: they come with made-up answers, and are labeled as samples. They send no mail, can be loaded once, and are hidden for good when a boss puts them away.
 - Each job names the boss who is asked, but any boss can answer. A boss who does the digging may approve their own method.
-- People are emailed when they're asked something new. The plumber is emailed when someone's answer makes the job ready, declined or too late. Nobody is emailed when time simply runs out, or about a job that they can't see by the time that the mail goes out.
+- People are emailed when they're asked something new. A tenant isn't asked while the request has expired, and is asked again if a quicker pick revives it before they've answered. The plumber is emailed when someone's answer makes the job ready, declined or too late. Nobody is emailed when time simply runs out, or about a job that they can't see by the time that the mail goes out.
 - Customers are given the plumber's phone number, but not each other's.
 - Deadlines go by the server's clock. A phone whose own is wrong, or is changed, catches up within a minute.

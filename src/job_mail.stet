@@ -5,7 +5,7 @@ import smtp
 import server/backend { Tx }
 import server/jobs
 import server/mail
-import ../share/terms { Reply }
+import ../share/terms { Reply, Terms }
 import ../share/words { Party }
 import ./access
 import ./job { Job }
@@ -63,11 +63,18 @@ fn is_newly_asked(before: Job, after: Job, party: Party, now: Moment) -> Bool {
   claim if is_awaited(after, party, now) and not is_awaited(before, party, now) { result }
   claim if result { is_awaited(after, party, now) }
 
-  current = after.proposal else return false
-  earlier = before.proposal else return true
-  after.answers.get(party) is none
-    and (current.terms_for(party) != earlier.terms_for(party)
-      or after.details.person(party) != before.details.person(party))
+  asked = unanswered_terms(after, party, now) else return false
+  unanswered_terms(before, party, now) != asked
+    or after.details.person(party) != before.details.person(party)
+}
+
+// The tenant's question is on hold for as long as the request has expired.
+fn unanswered_terms(job: Job, party: Party, now: Moment) -> Terms? {
+  if job.answers.get(party) is not none or (party is :tenant and job.has_expired(now)) {
+    return none
+  }
+
+  (try job.proposal).terms_for(party)
 }
 
 // They haven't answered, and while the job is open, a yes from them would be accepted.
