@@ -104,6 +104,15 @@ test "when another boss stands in, the answer is shown as theirs" {
   })
 }
 
+test "a boss isn't told that another boss's no was their own" {
+  play(() => {
+    (dig, (partner, _)) = (requested_dig(), invited("Max", :boss))
+    say(partner, dig, :no("Bore it instead."))
+    expect job_tab(dig.boss, dig).texts(css(".holdup, .answer h2"))
+      == ["Max said no", "Max said no."]
+  })
+}
+
 test "the boss is told if just one method is offered" {
   play(() => {
     dig = requested_dig()
