@@ -1,7 +1,7 @@
 // The boss, the owner and the tenant answer through the page.
 import test_tabs { css }
 import server/scenarios { wait }
-import ../share/terms { Offer }
+import ../share/terms { Offer, Reply }
 import ./cast { approved_dig, job_tab, requested_dig, revise, say, usual_request, verdicts }
 import ./jobs
 import ./main { play }
@@ -110,6 +110,24 @@ test "a boss isn't told that another boss's no was their own" {
     say(partner, dig, :no("Bore it instead."))
     expect job_tab(dig.boss, dig).texts(css(".holdup, .answer h2"))
       == ["Max said no", "Max said no."]
+  })
+}
+
+test "every screen puts the method's answer down to whoever gave it" {
+  play(() => {
+    (dig, (partner, _)) = (requested_dig(), invited("Max", :boss))
+    bosses = [("Bea", copy dig.boss), ("Max", partner)]
+    (giver_name, giver) = bosses[each(0, 1)]
+    (reply, deed) = each((Reply.yes, "approved the method"), (Reply.no("Bore it."), "said no"))
+    say(giver, dig, reply)
+    for (name, reader) in bosses {
+      (tab, who) = (job_tab(reader, dig), if name == giver_name { "You" } else { giver_name })
+      expect tab.texts(css(".answer h2")) == ["{who} {deed}."]
+      expect tab.is_visible("Change my answer") == (name == giver_name)
+      expect tab.texts(css(".approvals small"))[0] == "{giver_name}, boss"
+      expect tab.texts(css(".holdup"))
+        == [if reply is :yes { "Waiting on Olga and Tom" } else { "{who} said no" }]
+    }
   })
 }
 

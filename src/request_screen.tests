@@ -2,8 +2,10 @@
 import test_tabs { BrowserTab, css }
 import server/scenarios
 import ../share/terms { Offer, Stretch }
-import ./cast { Dig, approved_dig, clock, open_dig, usual_request, verdicts }
+import ./cast { Dig, approved_dig, clock, open_dig, say, usual_request, verdicts }
+import ./job_screen { holdup }
 import ./main { play }
+import ./people { invited }
 import ./requests { Request }
 
 with scenarios, test_tabs
@@ -53,6 +55,19 @@ test "the form says who a revision goes back to, before it's sent" {
     expect tab.is_visible("This goes back to Olga and Tom.")
     tab.click("Send for approval")
     expect verdicts(dig) == [:yes, :waiting, :waiting]
+  })
+}
+
+test "those whom the form says a revision goes back to are those who are then waited on" {
+  play(() => {
+    (dig, (partner, _)) = (approved_dig(), invited("Max", :boss))
+    if each(true, false) { say(partner, dig, :yes) }
+    tab = form_tab(dig)
+    (field, typed) = each(("To, ft", "40"), ("Price of the patch", "2100"), ("Back on by", "21:00"))
+    tab.type(field, typed)
+    forecast = tab.texts(css("form .alert"))
+    tab.click("Send for approval")
+    expect forecast == ["{holdup(tab).replace("Waiting on", "This goes back to")}."]
   })
 }
 
