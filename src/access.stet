@@ -79,7 +79,7 @@ pub spec fn is_view_for(db: State, user: User, shown: JobView) -> Bool {
   may_see(db, user, shown.id)
     and db.live_job(shown.id) is some(job)
     and job.seat_of(user.id, user.role) is some(seat)
-    and identical(shown, job_view.of(shown.id, job, seat, people_on(db, job, seat)))
+    and identical(shown, job_view.of(shown.id, job, seat, people_on(db, job, user.id, seat)))
     and if user.id == job.details.tenant_id {
       shown.seat is :tenant and job_view.has_no_prices(shown)
     }
@@ -91,7 +91,7 @@ pub fn view_of(db: State, user: User, id: Str) -> JobView {
   claim if succeeds and result.seat is :tenant { job_view.has_no_prices(result) }
 
   (found, seat) = find(db, user, id)
-  job_view.of(id, found, seat, people_on(db, found, seat))
+  job_view.of(id, found, seat, people_on(db, found, user.id, seat))
 }
 
 // Every job that the user may see, newest first.
@@ -122,7 +122,7 @@ fn views_among(db: State, user: User, ids: [Text]) -> List<JobView> {
 
   ids.filter_map(id => {
     (found, seat) = try unlock(db, user.id, user.role, id)
-    some(job_view.of(id, found, seat, people_on(db, found, seat)))
+    some(job_view.of(id, found, seat, people_on(db, found, user.id, seat)))
   })
 }
 
@@ -151,7 +151,7 @@ pub spec fn has_history(db: State, id: Str, entries: [Entry]) -> Bool {
 }
 
 // Customers get the plumber's phone number, but not each other's.
-fn people_on(db: State, found: Job, seat: Seat) -> Contacts {
+fn people_on(db: State, found: Job, reader_id: Str, seat: Seat) -> Contacts {
   claim if seat is :owner | :tenant {
     every party: Party { result.get(party).phone == "" }
   }
@@ -159,16 +159,17 @@ fn people_on(db: State, found: Job, seat: Seat) -> Contacts {
   details = found.details
   boss_id = found.answers.boss?.giver_id else details.boss_id  // Another may have stood in.
   Contacts {
-    plumber: contact(db, details.plumber_id, has_phone: true),
-    boss: contact(db, boss_id, has_phone: seat.is_staff),
-    owner: contact(db, details.owner_id, has_phone: seat.is_staff),
-    tenant: contact(db, details.tenant_id, has_phone: seat.is_staff),
+    plumber: contact(db, details.plumber_id, reader_id, has_phone: true),
+    boss: contact(db, boss_id, reader_id, has_phone: seat.is_staff),
+    owner: contact(db, details.owner_id, reader_id, has_phone: seat.is_staff),
+    tenant: contact(db, details.tenant_id, reader_id, has_phone: seat.is_staff),
   }
 }
 
-fn contact(db: State, id: Str, has_phone: Bool) -> Contact {
+fn contact(db: State, id: Str, reader_id: Str, has_phone: Bool) -> Contact {
   Contact {
     name: account.name_of(db, id),
     phone: if has_phone { account.phone_of(db, id) } else { "" },
+    is_reader: id == reader_id,
   }
 }

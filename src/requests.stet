@@ -4,8 +4,8 @@ import time
 import zone { LocalTime, Zone }
 import server/backend { Now, Tx, User }
 import ../share/terms { Offer, Shutoff, Stretch }
-import ../share/words { Party }
 import ./access
+import ./account
 import ./events
 import ./job { Job }
 import ./job_mail
@@ -28,7 +28,7 @@ export query current(user: User, db: State, id: Text) -> Request? {
   request_in(access.job_to_run(db, user, id))
 }
 
-pub type Forecast = clears(List<Party>) | unsendable(reason: Text)
+pub type Forecast = goes_back_to(names: List<Text>) | unsendable(reason: Text)
 
 // Tries a revision on a copy of the job, so that its form can say what sending it would do.
 export query would_clear(user: User, db: State, now: Now, id: Text, request: Request) -> Forecast {
@@ -38,7 +38,8 @@ export query would_clear(user: User, db: State, now: Now, id: Text, request: Req
     return :unsendable(refusal.message)
   }
 
-  :clears(events.cleared(found, trial))
+  cleared = events.cleared(found, trial)
+  :goes_back_to(cleared.map(party => account.name_of(db, found.details.person(party))))
 }
 
 export mutation send(

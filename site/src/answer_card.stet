@@ -9,28 +9,36 @@ import ./reason_dialog { ReasonDialog }
 
 pub view AnswerCard(job: JobView, question: Question) {
   var is_changing = false
+  live other_boss = other_giver(job)
+  live whose = Text(if @other_boss is some(name) { "{name}'s" } else { "my" })
 
   <section class="card stack answer" class.asking={question.reply is none}>
     if question.reply is some(reply) and not @is_changing {
-      <h2>{summary_of(reply, question.terms)}</h2>
-      <div><button on.click={@is_changing = true}>"Change my answer"</button></div>
+      <h2>"{@other_boss else "You"} {summary_of(reply, question.terms)}."</h2>
+      <div><button on.click={@is_changing = true}>"Change {@whose} answer"</button></div>
     } else {
-      <Choices job={job} question={question} on.done={@is_changing = false}/>
+      <Choices job={job} question={question} whose={@whose} on.done={@is_changing = false}/>
     }
   </section>
 }
 
+// Returns the name of whoever answered the reader's question, if that was someone else.
+fn other_giver(job: JobView) -> Text? {
+  giver = job.people.get(try job.seat.party())
+  if giver.is_reader { none } else { giver.name }
+}
+
 fn summary_of(reply: Reply, asked: Terms) -> Text {
-  if reply is :no(_) { return "You said no." }
+  if reply is :no(_) { return "said no" }
   if reply is :pick(method) and asked is :price(quote) and quote.price(method) is some(price) {
-    return "You accepted {method.noun} at {dollars(price)}."
+    return "accepted {method.noun} at {dollars(price)}"
   }
 
-  if asked is :method(_) { "You approved the method." } else { "You agreed to the shutoff." }
+  if asked is :method(_) { "approved the method" } else { "agreed to the shutoff" }
 }
 
 // If the question changes while it's on the screen, the next press is stopped, and says why.
-view Choices(job: JobView, question: Question, on.done) {
+view Choices(job: JobView, question: Question, whose: Str, on.done) {
   live decision = calls.deciding_on(question)
   var is_declining = false
 
@@ -64,7 +72,7 @@ view Choices(job: JobView, question: Question, on.done) {
   <div class="row">
     <button on.click={@is_declining = true}>"Decline"</button>
     if question.reply is not none {
-      <button class="ghost" on.click={on.done()}>"Keep my answer"</button>
+      <button class="ghost" on.click={on.done()}>"Keep {whose} answer"</button>
     }
   </div>
   if @is_declining {

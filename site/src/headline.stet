@@ -111,11 +111,11 @@ fn names(job: JobView, you: Str, is_listed: fn(Verdict) -> Bool) -> Text {
   request = job.request else return ""
   for approval in request.approvals {
     if not is_listed(approval.verdict) { continue }
-    if job.seat.party() == approval.party {
-      listed.insert(0, you)
-    } else {
-      listed.push(job.people.get(approval.party).name)
-    }
+    person = job.people.get(approval.party)
+
+    // Any boss can give an answer that's still awaited.
+    is_mine = if approval.verdict is :waiting { job.seat.party() == approval.party } else { person.is_reader }
+    if is_mine { listed.insert(0, you) } else { listed.push(person.name) }
   }
 
   locale.list(listed)

@@ -109,16 +109,14 @@ view OfferFields(method: Method, edit offer: Draft<Offer?>) {
 
 // Says whose answers a revision would clear, before it's sent.
 view Consequence(job: JobView, typed: Request) {
-  live cleared = Server.requests.would_clear(job.id, typed)
+  live forecast = Server.requests.would_clear(job.id, typed)
 
   <p class="alert primary" role="status">
-    match @cleared {
+    match @forecast {
       none => "Checking who this goes back to…"
       some(:unsendable(reason)) => "{reason}"
-      some(:clears([])) => "This keeps every answer that's been given."
-      some(
-        :clears(parties)
-      ) => "This goes back to {locale.list(parties.map(party => job.people.get(party).name))}."
+      some(:goes_back_to([])) => "This keeps every answer that's been given."
+      some(:goes_back_to(names)) => "This goes back to {locale.list(names)}."
     }
   </p>
 }
