@@ -1,5 +1,6 @@
 import test_tabs { css }
 import server/scenarios
+import ./account { signed_in }
 import ./cast { approved_dig, open_dig, seen_by, verdicts }
 import ./main { play }
 import ./office
@@ -69,5 +70,21 @@ test "a tenant who becomes a boss still sees no prices at home" with scenarios {
     _ = dig.plumber.send(Server.jobs.correct(dig.id, Edit.of(dig.details, renumbered)))
     expect dig.tenant.send(Server.office.summaries())[0].price is none
     expect dig.tenant.send(Server.requests.current(dig.id)) fails e and e.kind is :forbidden
+  })
+}
+
+test "a job's owner or tenant can't also be its boss or its plumber" with scenarios {
+  play(() => {
+    (dig, admin) = (open_dig(), signed_in("admin"))
+    was = copy dig.details
+    (id, role, wrong, field) = each(
+      (was.tenant_id, Role.boss, Details { ..was, boss_id: was.tenant_id }, "boss_id"),
+      (was.owner_id, Role.plumber, Details { ..was, plumber_id: was.owner_id }, "plumber_id"),
+      (was.boss_id, Role.customer, Details { ..was, owner_id: was.boss_id }, "boss_id"),
+      (was.plumber_id, Role.customer, Details { ..was, tenant_id: was.plumber_id }, "plumber_id"),
+    )
+
+    admin.send(Server.people.set_role(id, role))
+    expect admin.send(Server.jobs.correct(dig.id, Edit.of(was, wrong))) fails e and e.field == field
   })
 }
