@@ -3,7 +3,7 @@
 import ../share/words { Party }
 import ./answers { Answers }
 import ./events { Entry }
-import ./job { Job }
+import ./job { Details, Job }
 import ./roles { Role }
 
 // A job before and after a change, who made that, and when.
@@ -12,6 +12,12 @@ pub data JobChange { before: Job, after: Job, user_id: Text, rank: Int, now: Mom
 pub fn may_add(added: Job, rank: Int) -> Bool {
   if added.is_sample { return rank >= Role.boss.rank() }
   rank >= Role.plumber.rank() and added.stage is :open and added.answers == Answers {}
+}
+
+// A customer can act only as that, so in a second place they'd leave the job stuck.
+pub fn has_each_customer_once(details: Details) -> Bool {
+  Details { plumber_id, boss_id, owner_id, tenant_id, .. } = details
+  owner_id != tenant_id and owner_id != plumber_id and owner_id != boss_id and tenant_id != plumber_id and tenant_id != boss_id
 }
 
 // A screen shows each saved answer as it is, so one to other terms would pass for a yes to these.

@@ -149,6 +149,10 @@ pub State is saved_state.Stored {
       tx.keeps_rule("staff open a job with no answers, and nobody removes one", begins_blank)
     proved require kept_begins_blank
 
+    are_apart =
+      jobs.all_new_values(before.jobs, row => job_in(row).details, job_rules.has_each_customer_once)
+    tx.guard_rule("a job's owner and tenant have no other place on it", are_apart)
+
     in_order = every_job_change(before, after, tx, change => change.moves_in_order())
     kept_in_order = tx.keeps_rule("work starts only when all three approvals stand", in_order)
     proved require kept_in_order

@@ -67,6 +67,20 @@ test "staff open a job with no answers, and nobody removes one" {
   expect rule_broken("boss", with_job, State {}).contains("nobody removes")
 }
 
+test "a job's owner and tenant have no other place on it" {
+  (blank, other) = (usual_job(Answers {}), each("plumber", "boss"))
+  wrong = Job {
+    ..blank,
+    details: each(
+      Details { ..blank.details, owner_id: other },
+      Details { ..blank.details, tenant_id: other },
+      Details { ..blank.details, tenant_id: "owner" },
+    ),
+  }
+
+  expect change_job("boss", each(none, some(blank)), wrong).contains("no other place")
+}
+
 test "work starts only when all three approvals stand" {
   expect change_job("plumber", approved(), started(approved()), event: :started) == ""
   expect change_job("plumber", approved(), started(approved()), hour: 19).contains("work starts")
