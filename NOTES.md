@@ -41,7 +41,7 @@
 - A request that would already have expired, or a revision that changes nothing, can't be sent.
 - A no needs a reason, and holds the job up until that person changes their mind, their part is revised, or the job is called off.
 - Anything typed might mention a price. So tenants don't see the plumber's note, and a reason is shown only to the company and to whoever wrote it.
-- Someone who is a job's owner or tenant is only that on that job, even if they later join the company.
+- Someone who is a job's owner or tenant is only that on that job, even if they later join the company. They can't be named as its plumber or its boss.
 - Replacing a job's owner or tenant clears that person's answer and ends their access. Correcting the address or changing the plumber clears nothing. An answer outlasts its giver's role or account.
 - A job that's finished or called off stays so. More work at the same house is a new job.
 - Times are those at the house. Its time zone is that of the device that opened the job.

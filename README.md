@@ -36,6 +36,7 @@ A boss's sample jobs are the exception: they're saved with made-up answers and a
 
 ## What's checked as it runs
 - Every change is checked for setting someone else's name or phone, which only staff may do.
+- Whenever a job's details are set, it's checked that its owner and its tenant have no other place on it.
 - That each answer holds for the current proposal is checked of the samples as they're loaded, and of jobs that an earlier build saved when a new one starts.
 
 ## What's only tested

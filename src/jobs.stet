@@ -100,6 +100,16 @@ fn check_people(tx: Tx, details: Details, was: Details?) {
   if details.owner_id == details.tenant_id {
     fail calls.invalid("The owner and the tenant have to be different people.", field: "tenant_id")
   }
+
+  // Roles can change, so they alone don't keep the places apart.
+  customers = [details.owner_id, details.tenant_id]
+  if customers.has(details.plumber_id) {
+    fail calls.invalid("The plumber can't also be the owner or the tenant.", field: "plumber_id")
+  }
+
+  if customers.has(details.boss_id) {
+    fail calls.invalid("The boss can't also be the owner or the tenant.", field: "boss_id")
+  }
 }
 
 // Returns none if there's no such account, or it's disabled.
