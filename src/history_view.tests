@@ -1,4 +1,6 @@
+import calls { Edit }
 import server/scenarios { TestClient }
+import ./account { Profile }
 import ./cast { Dig, approved_dig, revise, say, usual_request }
 import ./jobs
 import ./main { play }
@@ -35,5 +37,18 @@ test "each person's history has what they may see, newest first" with scenarios 
       "Water off: Mon, Mar 1, from 12:00 PM, back by 8:00 PM",
       "Pete opened the job",
     ]
+  })
+}
+
+fn rename(person: TestClient, name: Str) {
+  was = person.send(Server.account.my_profile())
+  _ = person.send(Server.account.change_profile(Edit.of(was, Profile { ..was, name })))
+}
+
+test "an owner can't put her yes down to someone else by changing her name" with scenarios {
+  play(() => {
+    dig = approved_dig()
+    rename(dig.owner, "Tom")
+    expect history_for(dig.plumber, dig)[1] == "Olga accepted the patch at $1,850"
   })
 }
