@@ -1,10 +1,13 @@
 import calls { Edit }
 import server/scenarios { TestClient }
 import ./account { Profile }
-import ./cast { Dig, approved_dig, revise, say, usual_request }
+import ./cast { Dig, approved_dig, correct, order_of, revise, say, usual_request }
 import ./jobs
 import ./main { play }
+import ./people { invited }
 import ./requests { Request }
+import ./roles { Role }
+import ./work
 
 fn history_for(person: TestClient, dig: Dig) -> List<Text> {
   person.send(Server.jobs.history(dig.id))
@@ -50,5 +53,31 @@ test "an owner can't put her yes down to someone else by changing her name" with
     dig = approved_dig()
     rename(dig.owner, "Tom")
     expect history_for(dig.plumber, dig)[1] == "Olga accepted the patch at $1,850"
+  })
+}
+
+type AccountChange = renamed | disabled | given_another_role
+
+test "whatever becomes of someone's account, the history still says who did what" with scenarios {
+  play(() => {
+    (dig, (reader, _)) = (approved_dig(), invited("Max", :boss))
+    correct(dig, Details { ..dig.details, address: "14A Alder Street" })
+    dig.boss.send(Server.work.start(order_of(dig)))
+    dig.plumber.send(Server.work.finish(dig.id))
+    before = history_for(reader, dig)
+    (person, id, role) = each(
+      (dig.plumber, dig.details.plumber_id, Role.customer),
+      (dig.boss, dig.details.boss_id, Role.customer),
+      (dig.owner, dig.details.owner_id, Role.boss),
+      (dig.tenant, dig.details.tenant_id, Role.plumber),
+    )
+
+    match each(AccountChange.all) {
+      :renamed => rename(person, "Someone else")
+      :disabled => reader.send(Server.people.set_disabled(id, true))
+      :given_another_role => reader.send(Server.people.set_role(id, role))
+    }
+
+    expect history_for(reader, dig) == before
   })
 }
