@@ -50,3 +50,4 @@
 - People are emailed when they're asked something new. A tenant isn't asked while the request has expired, and is asked again if a quicker pick revives it before they've answered. The plumber is emailed when someone's answer makes the job ready, declined or too late. Nobody is emailed when time simply runs out, or about a job that they can't see by the time that the mail goes out.
 - Customers are given the plumber's phone number, but not each other's.
 - Deadlines go by the server's clock. A phone whose own is wrong, or is changed, catches up within a minute.
+- People can change their own names. The history gives the name that they had at the time, and the current one if it differs. An entry that was saved without a name, as a sample's past is, has only the current one.

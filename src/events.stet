@@ -17,7 +17,8 @@ pub type Event =
   | called_off(Reason)
   | made_up(past: List<Entry>)  // A sample was loaded.
 
-pub data Entry { event: Event, user_id: Text, at: Moment }
+// `name` is what the user was called at the time. A sample's past and the oldest entries have none.
+pub data Entry { event: Event, user_id: Text, name: Text? = none, at: Moment }
 
 pub fn cleared(before: Job, after: Job) -> List<Party> {
   claim job_rules.lists_cleared(result, before, after)

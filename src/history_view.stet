@@ -13,7 +13,9 @@ import ./state { State }
 
 // `action` follows the person's name, as in "approved the method".
 pub data Story { action: Text, facts: List<Text> = [], cleared: List<Party> = [] }
-pub data HistoryLine { who: Text, at: Moment, story: Story }
+
+// People choose their own names. Showing both keeps them from hiding behind either.
+pub data HistoryLine { who: Text, now_called: Text?, at: Moment, story: Story }
 
 pub fn lines(
   db: State,
@@ -28,7 +30,14 @@ pub fn lines(
 // Returns none if nothing in the entry concerns this person.
 pub fn line(db: State, entry: Entry, user_id: Str, seat: Seat, clocks: Zone) -> HistoryLine? {
   story = try tell(entry, user_id, seat, clocks)
-  HistoryLine { who: account.name_of(db, entry.user_id), at: entry.at, story }
+  current_name = account.name_of(db, entry.user_id)
+  who = entry.name else current_name
+  HistoryLine {
+    who,
+    now_called: if current_name == who { none } else { current_name },
+    at: entry.at,
+    story,
+  }
 }
 
 pub fn tell(entry: Entry, user_id: Str, seat: Seat, clocks: Zone) -> Story? {

@@ -1,7 +1,8 @@
 import calls { Edit }
+import test_tabs { css }
 import server/scenarios { TestClient }
 import ./account { Profile }
-import ./cast { Dig, approved_dig, correct, order_of, revise, say, usual_request }
+import ./cast { Dig, approved_dig, correct, job_tab, order_of, revise, say, usual_request }
 import ./jobs
 import ./main { play }
 import ./people { invited }
@@ -48,11 +49,14 @@ fn rename(person: TestClient, name: Str) {
   _ = person.send(Server.account.change_profile(Edit.of(was, Profile { ..was, name })))
 }
 
-test "an owner can't put her yes down to someone else by changing her name" with scenarios {
+test "an owner can't put her yes down to someone else by changing her name"
+    with scenarios, test_tabs {
   play(() => {
     dig = approved_dig()
     rename(dig.owner, "Tom")
     expect history_for(dig.plumber, dig)[1] == "Olga accepted the patch at $1,850"
+    expect job_tab(dig.plumber, dig).texts(css(".action"))[1..3]
+      == ["Olga (now called Tom) accepted the patch at $1,850", "Tom agreed to the shutoff"]
   })
 }
 

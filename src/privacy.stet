@@ -138,7 +138,7 @@ spec fn histories_are_alike(a: [Entry], b: [Entry], reader_id: Str) -> Bool {
 
 spec fn entries_are_alike(a: Entry, b: Entry, reader_id: Str) -> Bool {
   is_own = a.user_id == reader_id
-  a.user_id == b.user_id and a.at == b.at and match (a.event, b.event) {
+  a.user_id == b.user_id and a.name == b.name and a.at == b.at and match (a.event, b.event) {
     (:proposed(was, now, cleared), :proposed(other_was, other_now, other_cleared)) =>
       proposals_are_alike(was, other_was)
         and proposals_are_alike(now, other_now)

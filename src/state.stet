@@ -59,11 +59,12 @@ pub fn State.record(edit self, edit tx: saved_state.Tx, job_id: Str, take event:
         and identical(row, Private(job_id, Entry {
           event: old event,
           user_id: tx.user_id,
+          name: @names.get(tx.user_id),
           at: tx.now,
         })))
   }
 
-  entry = Entry { event, user_id: tx.user_id, at: tx.now }
+  entry = Entry { event, user_id: tx.user_id, name: @names.get(tx.user_id), at: tx.now }
   @history.insert((job_id, tx.new_id()), Private(job_id, entry))
 }
 

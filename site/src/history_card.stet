@@ -9,7 +9,11 @@ pub view HistoryCard(lines: List<HistoryLine>, zone: Str) {
     <ol class="history">
       for i, line in lines key lines.size - i {
         <li>
-          <p class="action"><b>{line.who}</b>" {line.story.action}"</p>
+          <p class="action">
+            <b>{line.who}</b>
+            if line.now_called is some(name) { " (now called {name})" }
+            " {line.story.action}"
+          </p>
           <small class="muted">{moment_text(line.at, clock.now, zone)}</small>
           for j, fact in line.story.facts key j { <p class="fact">{fact}</p> }
           if not line.story.cleared.is_empty() {
