@@ -2,7 +2,9 @@
 import test_tabs { BrowserTab, css, open_blank_tab }
 import server/scenarios { wait }
 import ./account { sign_in_by_form }
-import ./cast { approved_dig, clock, job_tab, requested_dig, revise, say, seen_by, usual_request }
+import ./cast {
+  Dig, approved_dig, clock, job_tab, requested_dig, revise, say, seen_by, usual_request,
+}
 import ./main { play }
 import ./requests { Request }
 import ../share/terms { Offer }
@@ -106,6 +108,22 @@ test "the history says what changed, when, and who it went back to" {
       "Went back to the boss and the owner",
     ]
     expect tab.count(css(".history li")) == 6
+  })
+}
+
+// Adds this many lines to the history, and leaves the tenant's answer a yes.
+fn dither(dig: Dig, times: Int) {
+  for left in reverse 0..times {
+    say(dig.tenant, dig, if left % 2 == 0 { :yes } else { :no("Wait.") })
+  }
+}
+
+test "a tenant who keeps changing their answer doesn't swamp the plumber's screen" {
+  set_time_limit(2m)
+  play(() => {
+    dig = approved_dig()
+    dither(dig, 60)
+    expect job_tab(dig.plumber, dig).count(css(".history li")) == 30
   })
 }
 
