@@ -1,10 +1,12 @@
 // Reads back what a job's screen shows.
+import test_server
 import test_tabs { BrowserTab, css, open_blank_tab }
 import server/scenarios { wait }
 import ./account { sign_in_by_form }
 import ./cast {
   Dig, approved_dig, clock, job_tab, requested_dig, revise, say, seen_by, usual_request,
 }
+import ./jobs
 import ./main { play }
 import ./requests { Request }
 import ../share/terms { Offer }
@@ -124,6 +126,33 @@ test "a tenant who keeps changing their answer doesn't swamp the plumber's scree
     dig = approved_dig()
     dither(dig, 60)
     expect job_tab(dig.plumber, dig).count(css(".history li")) == 30
+  })
+}
+
+test "a history of any length is drawn 30 lines at a time, and can be read to its start" {
+  set_time_limit(2m)
+  play(() => {
+    (dig, size) = (approved_dig(), each(5, 30, 31, 61))
+    dither(dig, size - 5)
+    whole = dig.plumber.send(Server.jobs.history(dig.id)).map(it => "{it.who} {it.story.action}")
+    tab = job_tab(dig.plumber, dig)
+    for drawn in 30..size by 30 {
+      expect tab.texts(css(".action")) == whole[..drawn]
+      tab.click("Show earlier")
+    }
+
+    expect tab.texts(css(".action")) == whole and not tab.is_visible("Show earlier")
+  })
+}
+
+test "work can be started even if the history never arrives" {
+  play(() => {
+    dig = approved_dig()
+    tab = dig.plumber.open_tab("/")
+    tab.set_network(:lost_request(test_server.every_time), only: "/_calls/jobs/history")
+    tab.click("14 Alder Street")
+    tab.click("Start the patch")
+    expect seen_by(dig.tenant, dig).stage is :started(_)
   })
 }
 
