@@ -1,28 +1,44 @@
 // Who did what on a job, newest first.
 import locale
 import ../../src/history_view { HistoryLine }
+import ../../src/jobs
 import ./clock { moment_text }
 
-pub view HistoryCard(lines: List<HistoryLine>, zone: Str) {
+const lines_at_a_time = 30
+
+// A customer can make a history as long as they like, so the screen doesn't wait for it.
+pub view HistoryCard(job_id: Text, zone: Str) {
+  live history = Server.jobs.history(job_id)
+  var most_lines = lines_at_a_time
+
   <section class="card stack">
     <h2>"History"</h2>
-    <ol class="history">
-      for i, line in lines key lines.size - i {
-        <li>
-          <p class="action">
-            <b>{line.who}</b>
-            if line.now_called is some(name) { " (now called {name})" }
-            " {line.story.action}"
-          </p>
-          <small class="muted">{moment_text(line.at, clock.now, zone)}</small>
-          for j, fact in line.story.facts key j { <p class="fact">{fact}</p> }
-          if not line.story.cleared.is_empty() {
-            <p class="cleared">
-              "Went back to {locale.list(line.story.cleared.map(party => "the {party.name}"))}"
-            </p>
-          }
-        </li>
+    if @history is some(lines) {
+      <ol class="history">
+        for i, line in lines[..min(lines.size, @most_lines)] key lines.size - i {
+          <Line line={line} zone={zone}/>
+        }
+      </ol>
+      if lines.size > @most_lines {
+        <div><button on.click={@most_lines += lines_at_a_time}>"Show earlier"</button></div>
       }
-    </ol>
+    }
   </section>
+}
+
+view Line(line: HistoryLine, zone: Str) {
+  <li>
+    <p class="action">
+      <b>{line.who}</b>
+      if line.now_called is some(name) { " (now called {name})" }
+      " {line.story.action}"
+    </p>
+    <small class="muted">{moment_text(line.at, clock.now, zone)}</small>
+    for i, fact in line.story.facts key i { <p class="fact">{fact}</p> }
+    if not line.story.cleared.is_empty() {
+      <p class="cleared">
+        "Went back to {locale.list(line.story.cleared.map(party => "the {party.name}"))}"
+      </p>
+    }
+  </li>
 }

@@ -13,7 +13,6 @@ import ./request_cards { ApprovalsCard, RequestCard }
 
 view JobScreen(id: Text) at "/jobs/{id}" in Shell {
   live job = await Server.jobs.one(id)
-  live history = await Server.jobs.history(id)
   live status = @job.progress.at(clock.now)
   live is_far_away = locale.utc_offset(clock.now) != locale.utc_offset(clock.now, @job.zone)
 
@@ -44,11 +43,11 @@ view JobScreen(id: Text) at "/jobs/{id}" in Shell {
       <div class="stack">
         if @job.seat is not :tenant { <OwnQuestion job={@job}/> }
         <ApprovalsCard job={@job} approvals={request.approvals}/>
-        <HistoryCard lines={@history} zone={@job.zone}/>
+        <HistoryCard job_id={id} zone={@job.zone}/>
       </div>
     </div>
   } else {
-    <HistoryCard lines={@history} zone={@job.zone}/>
+    <HistoryCard job_id={id} zone={@job.zone}/>
   }
 }
 
