@@ -1,10 +1,19 @@
 # Notes
 
 ## Open questions
+The first five allow real harm, so please answer them before a release.
+- **Should a boss have to agree before a job's owner or tenant is replaced?** Here a plumber can swap a tenant who said no for an account that he invited at his own address, and say yes from that. The history says only "changed the tenant". Any plumber can also disable any customer, who then can't take back a yes.
+- **Should a new address clear the approvals?** Here it doesn't, so that a typo costs nothing. But three yeses for one house can then start work at another, and the history doesn't show the old address.
+- **May work start before the agreed shutoff time, and may a start be undone?** Here it may start even days early, since the brief says "exactly when all three approvals stand". The plumber is told to leave the water on until then. But it takes one tap, and after it nobody can withdraw a yes or call the job off. It could be held to the shutoff's day, or a boss could undo it.
+- **Who takes over the jobs of a plumber or boss who leaves?** Here nobody does until the details are corrected. The screen can say "Waiting on Bea" after Bea has gone, and no other boss is emailed. Customers keep getting a former plumber's current phone number, on finished jobs too. The open jobs could pass to the boss who removes them.
+- **Should the samples be kept apart from real work?** Here whoever knows the samples' password, even a boss who has since been disabled, can read every real job as the sample plumber until they're put away. Sample people can be put on real jobs, and real people on a sample, which keeps its boss's made-up yes.
+- **Is there a limit to how often someone may change their answer?** Here there's none. Each change adds to the history, and can email the plumber, so a customer with a script can flood both.
+- **May a boss who does the digging approve their own method?** Here they may, so that a firm with one boss isn't stuck. The brief says "his boss".
+- **Should a tenant be asked again once their yes has expired?** Here, if the owner switches to a quicker option that still fits, it stands again, and the tenant isn't emailed. They may last have read "Out of time".
+- **Do new hours go back to the owner?** Here they don't, so a patch that was picked at two hours can become six, if the tenant agreed to that long.
 - **Does a new price for the option that the owner didn't pick go back to them?** Here it does, since they chose by comparing the two.
-- **May work start before the agreed shutoff time?** Here it may, since the brief says "exactly when all three approvals stand". The plumber is told to leave the water on until then.
-- **What about an owner who lives in the house, or a house with several tenants?** Here a job has one owner and one tenant, who are different people.
-- **May a tenant know that a price has changed?** Here they can work that out, since they see the job waiting on the owner again. They can't tell either price, or which way it went.
+- **What about an owner who lives in the house, or a house with several tenants?** Here a job has one owner and one tenant, who are different people, so the first can't have a job at all.
+- **May a tenant know that a price has changed?** Here they can work that out, since they see the job waiting on the owner again. They can't tell either price, or which way it went. Hiding it would mean hiding who is holding things up.
 
 ## Rules that always hold
 1. Work can be marked started exactly when the boss's, the owner's and the tenant's approvals all stand for the current proposal.
@@ -51,3 +60,4 @@
 - Customers are given the plumber's phone number, but not each other's.
 - Deadlines go by the server's clock. A phone whose own is wrong, or is changed, catches up within a minute.
 - People can change their own names. The history gives the name that they had at the time, and the current one if it differs. An entry that was saved without a name, as a sample's past is, has only the current one.
+- Inviting someone again replaces the name, phone and role in their invitation, even with a blank phone.

@@ -20,17 +20,20 @@ Open http://127.0.0.1:8081 and sign in. You're the boss: invite people, or load 
 **The plumber's screen**
 - The latest moment for a yes that's sent with each option is the last at which that option gets the water back in time. For the owner's pick, or for either option until there's a pick, three yeses in any order let work start up to that moment, and not after it.
 - An open request is reported as expired exactly when that moment has passed for the pick, or for every option if there's no pick.
-- Each of the three is reported as waiting, yes or no, just as they've answered. The prices, stretch and shutoff that someone is sent are those in the question that they answer.
+- Each of the three is reported as waiting, yes or no, just as they've answered. Whose name goes with each is only tested. The prices, stretch and shutoff that someone is sent are those in the question that they answer.
 
 **History**
-- Each change to a job adds to its history, and no entry is changed or removed. An entry names who made the change and when, and its proposal, details, answer or stage is what was saved. Its wording, and the reason for calling off, are only tested.
+- Each change to a job adds to its history, and no entry is changed or removed. An entry names who made the change and when, and its proposal, details, answer or stage is what was saved. Its wording, the name that it shows and the reason for calling off are only tested. The rules don't stop a later mutation from changing more than its entry tells.
+
+**Mail**
+- The test for whom to ask picks everyone who has no answer and whose yes a change has made possible, and nobody whose yes would be refused. That mutations use it, and that the mail is sent, are only tested.
 
 **Who sees what**
 - A customer can read a job or its history exactly when they're its owner or its tenant, and their home list has all of those jobs and no others. The five queries about one job refuse a stranger in the same way whether or not it exists. No query can look inside a saved job but through src/access.stet.
-- A job's tenant is sent no price for it, on its own screen, in the home list or, if they've joined the company, in the office's list.
+- A job's tenant is sent no price for it, on its own screen, in the home list or, if they've joined the company, in the office's list. An address or a name is shown as it was typed.
 - The job and the history that a tenant is sent, and those five queries' refusals, are the same whatever the prices, the note and other people's reasons are. A tenant can still tell that the owner has been asked again.
 - An owner is given nobody else's reason in a job's approvals. The same for their history is only tested.
-- Customers aren't given each other's phone numbers with a job.
+- The only phone number that a customer is given with a job is in its plumber's place. That it's the plumber's own isn't proved, and it stays if the plumber has since become a customer.
 
 A boss's sample jobs are the exception: they're saved with made-up answers and a made-up past, some have already started, and nobody sees them once they're put away.
 
@@ -44,7 +47,7 @@ A boss's sample jobs are the exception: they're saved with made-up answers and a
 - **The page,** including which deadlines it draws, how it writes them, its totals, and that its buttons send back what was on the screen. Its correction for a phone whose clock is wrong is tested against a fake server.
 - **That mutations and other routes keep the secrets.** Scenes compare every reply that an outsider gets in two worlds. Those differ in the prices and note, in the boss's, the owner's or the tenant's reason, in the reason for calling off, in an email address, or in whether another customer's job exists. Others try each route as another customer, and each kind of answer from each kind of person.
 - **Races and failures.** Scenes make six moves on a ready job two at a time, and three answers at once. Others try old screens, lost replies and a restart.
-- **Mail, time zones and accounts,** including that no price, note or reason is mailed or logged.
+- **Mail, time zones and accounts,** including that no price, note or reason is mailed or logged, and that mail which waited for the relay goes only to those who can still see the job.
 
 The access test always notes that one case of `reply` never worked. That's as it should be: it looks for one question that takes both a plain yes and a pick, and none does.
 
@@ -52,7 +55,7 @@ The access test always notes that one case of `reply` never worked. That's as it
 - share/terms.stet has the parts of a request. src/answers.stet says which answers outlast a revision, src/job.stet when an approval stands, and src/steps.stet what can happen next.
 - src/state.stet and src/job_rules.stet hold every change to the rules. src/access.stet says who may see and do what.
 - Most claims are beside the code that they're about. src/deadlines.stet and src/privacy.stet have those that compare several calls.
-- site/ is the page. Its scenes are in src/, and src/cast.tests has their helpers.
+- site/ is the page. Its scenes are in src/, and src/cast.tests has their helpers. site/src/clock.tests has the fake server.
 
 The page uses Stet's look, data tables, range slider, combobox, menus, dialogs, toasts and icons. It's always light, to be read outdoors. It leaves out relative_time, since "in 4 hours" is too coarse for a deadline, and tabs, since a job fits on one screen that scrolls.
 
