@@ -17,7 +17,11 @@ pub fn may_add(added: Job, rank: Int) -> Bool {
 // A customer can act only as that, so in a second place they'd leave the job stuck.
 pub fn has_each_customer_once(details: Details) -> Bool {
   Details { plumber_id, boss_id, owner_id, tenant_id, .. } = details
-  owner_id != tenant_id and owner_id != plumber_id and owner_id != boss_id and tenant_id != plumber_id and tenant_id != boss_id
+  owner_id != tenant_id
+    and owner_id != plumber_id
+    and owner_id != boss_id
+    and tenant_id != plumber_id
+    and tenant_id != boss_id
 }
 
 // A screen shows each saved answer as it is, so one to other terms would pass for a yes to these.

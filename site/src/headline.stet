@@ -114,7 +114,12 @@ fn names(job: JobView, you: Str, is_listed: fn(Verdict) -> Bool) -> Text {
     person = job.people.get(approval.party)
 
     // Any boss can give an answer that's still awaited.
-    is_mine = if approval.verdict is :waiting { job.seat.party() == approval.party } else { person.is_reader }
+    is_mine = if approval.verdict is :waiting {
+      job.seat.party() == approval.party
+    } else {
+      person.is_reader
+    }
+
     if is_mine { listed.insert(0, you) } else { listed.push(person.name) }
   }
 
