@@ -30,6 +30,7 @@ Open http://127.0.0.1:8081 and sign in. You're the boss: invite people, or load 
 
 **Who sees what**
 - A customer can read a job or its history exactly when they're its owner or its tenant, and their home list has all of those jobs and no others. The five queries about one job refuse a stranger in the same way whether or not it exists. No query can look inside a saved job but through src/access.stet.
+- The office's list leaves out no job that its reader may see.
 - A job's tenant is sent no price for it, on its own screen, in the home list or, if they've joined the company, in the office's list. An address or a name is shown as it was typed.
 - The job and the history that a tenant is sent, and those five queries' refusals, are the same whatever the prices, the note and other people's reasons are. A tenant can still tell that the owner has been asked again.
 - An owner is given nobody else's reason in a job's approvals. The same for their history is only tested.

@@ -20,6 +20,10 @@ pub data Summary {
 }
 
 export query summaries(staff: Staff, db: State) -> List<Summary> {
+  claim succeeds and every id: Text {
+    if access.may_see(db, User.of_staff(staff), id) { result.any(row => row.id == id) }
+  }
+
   // A tenant who joins the company still doesn't get the price for their home.
   claim succeeds and every row in result {
     db.live_job(row.id) is some(job)
