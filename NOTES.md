@@ -7,13 +7,7 @@ The first five allow real harm, so please answer them before a release.
 - **May work start before the agreed shutoff time, and may a start be undone?** Here it may start even days early, since the brief says "exactly when all three approvals stand". The plumber is told to leave the water on until then. But it takes one tap, and after it nobody can withdraw a yes or call the job off. It could be held to the shutoff's day, or a boss could undo it.
 - **Who takes over the jobs of a plumber or boss who leaves?** Here nobody does until the details are corrected. The screen can say "Waiting on Bea" after Bea has gone, and no other boss is emailed. Customers keep getting a former plumber's current phone number, on finished jobs too. The open jobs could pass to the boss who removes them.
 - **Should the samples be kept apart from real work?** Here whoever knows the samples' password, even a boss who has since been disabled, can read every real job as the sample plumber until they're put away. Sample people can be put on real jobs, and real people on a sample, which keeps its boss's made-up yes.
-- **Is there a limit to how often someone may change their answer?** Here there's none. Each change adds to the history, and can email the plumber, so a customer with a script can flood both.
-- **May a boss who does the digging approve their own method?** Here they may, so that a firm with one boss isn't stuck. The brief says "his boss".
 - **Should a tenant be asked again once their yes has expired?** Here, if the owner switches to a quicker option that still fits, it stands again, and the tenant isn't emailed. They may last have read "Out of time".
-- **Do new hours go back to the owner?** Here they don't, so a patch that was picked at two hours can become six, if the tenant agreed to that long.
-- **Does a new price for the option that the owner didn't pick go back to them?** Here it does, since they chose by comparing the two.
-- **What about an owner who lives in the house, or a house with several tenants?** Here a job has one owner and one tenant, who are different people, so the first can't have a job at all.
-- **May a tenant know that a price has changed?** Here they can work that out, since they see the job waiting on the owner again. They can't tell either price, or which way it went. Hiding it would mean hiding who is holding things up.
 
 ## Rules that always hold
 1. Work can be marked started exactly when the boss's, the owner's and the tenant's approvals all stand for the current proposal.
@@ -37,12 +31,15 @@ The first five allow real harm, so please answer them before a release.
 | A revision that changes | Goes back to |
 |-|-|
 | The bad stretch, the line's length, or which options are offered | The boss and the owner |
-| A price | The owner |
+| The price of either option | The owner |
 | The shutoff's day or times | The tenant |
 | The longest time without water | The tenant, unless it's still within the hours that they agreed to |
 | The plumber's note | Nobody |
 
-- The three can answer in any order, and can change their answers until work starts. A cleared answer doesn't come back if the revision is undone.
+- The three can answer in any order, and can change their answers any number of times until work starts. A cleared answer doesn't come back if the revision is undone.
+- New hours don't go back to the owner.
+- A tenant may see that the owner is being asked again.
+- For now, a job has one owner and one tenant, who are different people.
 - A request offers a patch, a full replacement or both. Prices are in US dollars, and can be zero.
 - A shutoff is a window within one day: the water goes off no earlier than one time, and is back by another. Each option has to fit in it. The tenant agrees to the window, and to the longest option's hours.
 - The latest moment for a yes is the window's end, less the option's hours. Until the owner picks, each option has its own.
