@@ -50,8 +50,8 @@ pub fn revise(dig: Dig, request: Request) {
   _ = dig.plumber.send(Server.requests.send(dig.id, Edit.of(was, some(request))))
 }
 
-pub fn correct(dig: Dig, details: Details) {
-  _ = dig.plumber.send(Server.jobs.correct(dig.id, Edit.of(dig.details, details)))
+pub fn correct(person: TestClient, dig: Dig, details: Details) {
+  _ = person.send(Server.jobs.correct(dig.id, Edit.of(dig.details, details)))
 }
 
 pub fn requested_dig() -> Dig {

@@ -65,7 +65,7 @@ type AccountChange = renamed | disabled | given_another_role
 test "whatever becomes of someone's account, the history still says who did what" with scenarios {
   play(() => {
     (dig, (reader, _)) = (approved_dig(), invited("Max", :boss))
-    correct(dig, Details { ..dig.details, address: "14A Alder Street" })
+    correct(dig.plumber, dig, Details { ..dig.details, address: "14A Alder Street" })
     dig.boss.send(Server.work.start(order_of(dig)))
     dig.plumber.send(Server.work.finish(dig.id))
     before = history_for(reader, dig)

@@ -1,7 +1,7 @@
 import test_tabs { css }
 import server/scenarios
 import ./account { signed_in }
-import ./cast { approved_dig, open_dig, seen_by, verdicts }
+import ./cast { approved_dig, correct, open_dig, revise, say, seen_by, usual_request, verdicts }
 import ./main { play }
 import ./office
 import ./people { id_of, invited }
@@ -86,5 +86,24 @@ test "a job's owner or tenant can't also be its boss or its plumber" with scenar
 
     admin.send(Server.people.set_role(id, role))
     expect admin.send(Server.jobs.correct(dig.id, Edit.of(was, wrong))) fails e and e.field == field
+  })
+}
+
+test "a plumber can replace the tenant before the request, but not to get around a no"
+    with scenarios {
+  play(() => {
+    var dig = open_dig()
+    (with_tom, (nell, nell_id)) = (copy dig.details, invited("Nell"))
+    correct(dig.plumber, dig, Details { ..with_tom, tenant_id: nell_id })
+    dig.details.tenant_id = nell_id
+    revise(dig, usual_request())
+    say(nell, dig, :no("Not today."))
+
+    history = dig.plumber.send(Server.jobs.history(dig.id))
+    expect correct(dig.plumber, dig, Details { ..with_tom, address: "90 Birch Road" }) fails e
+      and e.kind is :forbidden
+    expect dig.plumber.send(Server.jobs.details_of(dig.id)) == dig.details
+    expect verdicts(dig)[2] == :no("Not today.")
+    expect dig.plumber.send(Server.jobs.history(dig.id)) == history
   })
 }

@@ -1,6 +1,7 @@
 import test_tabs { open_tab }
 import server/scenarios { TestClient, anonymous, checkpoint }
 import ./account { mailed_code, signed_in }
+import ./cast { approved_dig, say }
 import ./main { play }
 import ./people
 import ./reset
@@ -59,5 +60,14 @@ test "a boss can disable another, even the first, but not themselves" with scena
     ann.send(Server.people.set_disabled(id_of(ann, "admin"), true))
     expect first.send(Server.people.list()) fails e and e.kind is :signed_out
     expect ann.send(Server.people.set_disabled(ann_id, true)) fails e and e.kind is :forbidden
+  })
+}
+
+test "a plumber can't keep a tenant from taking back a yes by disabling them" with scenarios {
+  play(() => {
+    dig = approved_dig()
+    expect dig.plumber.send(Server.people.set_disabled(dig.details.tenant_id, true)) fails e
+      and e.kind is :forbidden
+    say(dig.tenant, dig, :no("Wait."))
   })
 }
