@@ -207,7 +207,7 @@ fn try_staff_routes(outsider: TestClient, dig: Dig) {
 // List what a lower role may use after `except`, so that a route that's added later is refused too.
 const only_for_bosses = """
   /_calls/samples/* /_calls/people/* except /_calls/people/list /_calls/people/invite
-  /_calls/people/withdraw /_calls/people/set_disabled
+  /_calls/people/withdraw
   """
 
 const only_for_staff: List<Text> = [

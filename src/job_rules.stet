@@ -56,6 +56,15 @@ pub fn JobChange.is_by_someone_in_charge(self) -> Bool {
     or @after == Job { ..@before, answers: @after.answers }
 }
 
+// Otherwise a plumber could swap someone who said no for someone who will say yes. Taking the request
+// back would let him do the same.
+pub fn JobChange.keeps_who_is_asked(self) -> Bool {
+  if @before.proposal is none or @rank >= Role.boss.rank() { return true }
+  @after.proposal is not none
+    and @after.details.owner_id == @before.details.owner_id
+    and @after.details.tenant_id == @before.details.tenant_id
+}
+
 pub fn JobChange.has_only_own_answers(self) -> Bool {
   @is_own_answer(:boss) and @is_own_answer(:owner) and @is_own_answer(:tenant)
 }

@@ -71,3 +71,16 @@ test "a plumber can't keep a tenant from taking back a yes by disabling them" wi
     say(dig.tenant, dig, :no("Wait."))
   })
 }
+
+test "whatever their role, someone is disabled or enabled by a boss, and by nobody else"
+    with scenarios {
+  play(() => {
+    (role, is_disabled, admin) = (each(Role.all), each(true, false), signed_in("admin"))
+    ((caller, _), (_, id)) = (invited("ann", role), invited("bo", each(Role.all)))
+    admin.send(Server.people.set_disabled(id, not is_disabled))
+    status = caller.post_call(Server.people.set_disabled(id, is_disabled)).status()
+    is_changed =
+      admin.send(Server.people.list()).any(it => it.id == id and it.is_disabled == is_disabled)
+    expect (status, is_changed) == if role is :boss { (200, true) } else { (403, false) }
+  })
+}

@@ -167,6 +167,11 @@ pub State is saved_state.Stored {
       tx.keeps_rule("only a job's plumber or a boss changes more than an answer", in_charge)
     proved require kept_in_charge
 
+    same_people = every_job_change(before, after, tx, change => change.keeps_who_is_asked())
+    kept_same_people =
+      tx.keeps_rule("after a request, only a boss replaces the owner or the tenant", same_people)
+    proved require kept_same_people
+
     own_answers = every_job_change(before, after, tx, change => change.has_only_own_answers())
     kept_own_answers =
       tx.keeps_rule("nobody answers for someone else, or to old terms", own_answers)

@@ -98,6 +98,17 @@ test "only a job's plumber or a boss changes more than an answer" {
   expect change_job("owner", approved(), repriced(waiting_on_owner())).contains("plumber or a boss")
 }
 
+test "after a request, only a boss replaces the owner or the tenant" {
+  asked = usual_job(Answers {})
+  (was, digging) = (copy asked.details, Job { ..asked, proposal: none })
+  details = each(Details { ..was, owner_id: "new" }, Details { ..was, tenant_id: "new" })
+  event = Event.corrected(was, details, [])
+  expect change_job("plumber", digging, Job { ..digging, details }, event: event) == ""
+  expect change_job("boss", asked, Job { ..asked, details }, event: event) == ""
+  expect change_job("plumber", asked, Job { ..asked, details }).contains("only a boss replaces")
+  expect change_job("plumber", asked, digging).contains("only a boss replaces")
+}
+
 test "nobody answers for someone else, or to other terms than the current ones" {
   picking = Event.answered(answer_by(:owner, :pick(:patch)))
   expect change_job("owner", waiting_on_owner(), approved(), event: picking, hour: 9) == ""
@@ -112,7 +123,7 @@ test "a change clears the answers that it touches, and no others" {
   expect change_job("plumber", approved(), repriced(waiting_on_owner()), event: repricing) == ""
   sold = Job { ..approved(), details: Details { ..approved().details, owner_id: "buyer" } }
   for wrong in [repriced(approved()), repriced(usual_job(Answers {})), waiting_on_owner(), sold] {
-    expect change_job("plumber", approved(), wrong).contains("clears the answers")
+    expect change_job("boss", approved(), wrong).contains("clears the answers")
   }
 }
 
