@@ -1,8 +1,6 @@
 # Notes
 
 ## Open questions
-The first five allow real harm, so please answer them before a release.
-- **Should a boss have to agree before a job's owner or tenant is replaced?** Here a plumber can swap a tenant who said no for an account that he invited at his own address, and say yes from that. The history says only "changed the tenant". Any plumber can also disable any customer, who then can't take back a yes.
 - **Should a new address clear the approvals?** Here it doesn't, so that a typo costs nothing. But three yeses for one house can then start work at another, and the history doesn't show the old address.
 - **May work start before the agreed shutoff time, and may a start be undone?** Here it may start even days early, since the brief says "exactly when all three approvals stand". The plumber is told to leave the water on until then. But it takes one tap, and after it nobody can withdraw a yes or call the job off. It could be held to the shutoff's day, or a boss could undo it.
 - **Who takes over the jobs of a plumber or boss who leaves?** Here nobody does until the details are corrected. The screen can say "Waiting on Bea" after Bea has gone, and no other boss is emailed. Customers keep getting a former plumber's current phone number, on finished jobs too. The open jobs could pass to the boss who removes them.
@@ -18,10 +16,11 @@ The first five allow real harm, so please answer them before a release.
 6. Tenants never see prices.
 7. Customers see only their own property.
 8. Every change to a job is in its history, with who made it and when, and nobody can rewrite that.
+9. Once a request has been sent, only a boss changes who answers as owner or tenant.
 
 | Who | Sees | Does |
 |-|-|-|
-| Boss | Every job | Approves or declines the method. Runs any job as its plumber would, gives out roles and loads the samples |
+| Boss | Every job | Approves or declines the method. Runs any job as its plumber would, and can replace its owner or tenant after the request. Gives out roles, disables and enables people, and loads the samples |
 | Plumber | Every job | Opens jobs and invites customers. On their own jobs, sends and revises the request, corrects the details, and starts, finishes or calls off the work |
 | Owner | Their own properties, with prices | Picks an option and accepts its price, or declines |
 | Tenant | Their own home, without prices | Agrees to the shutoff, or declines |
@@ -48,6 +47,7 @@ The first five allow real harm, so please answer them before a release.
 - A no needs a reason, and holds the job up until that person changes their mind, their part is revised, or the job is called off.
 - Anything typed might mention a price. So tenants don't see the plumber's note, and a reason is shown only to the company and to whoever wrote it.
 - Someone who is a job's owner or tenant is only that on that job, even if they later join the company. They can't be named as its plumber or its boss.
+- If a plumber's save would replace the owner or the tenant after the request, none of it is saved.
 - Replacing a job's owner or tenant clears that person's answer and ends their access. Correcting the address or changing the plumber clears nothing. An answer outlasts its giver's role or account.
 - A job that's finished or called off stays so. More work at the same house is a new job.
 - Times are those at the house. Its time zone is that of the device that opened the job.

@@ -9,7 +9,7 @@ import ../share/words { Party, Seat }
 import ./account
 import ./events { Entry }
 import ./history_view { HistoryLine }
-import ./job { Job }
+import ./job { Details, Job }
 import ./job_view { JobView }
 import ./roles { Role }
 import ./state { State }
@@ -50,6 +50,15 @@ pub fn job_to_run(db: State, user: User, id: Str) -> Job {
   }
 
   found
+}
+
+// Call this as well as `job_to_run` before a job is given new details.
+pub fn check_may_correct(user: User, found: Job, details: Details) {
+  has_new_customer =
+    details.owner_id != found.details.owner_id or details.tenant_id != found.details.tenant_id
+  if has_new_customer and found.proposal is not none and user.role < Role.boss.rank() {
+    fail calls.forbidden("Nothing was saved. Ask a boss to replace the owner or the tenant.")
+  }
 }
 
 // The job, if the user is its plumber or a boss.

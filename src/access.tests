@@ -169,7 +169,7 @@ test "neither the owner nor the next tenant can tell why a tenant declined" {
     )
 
     relet = Details { ..dig.details, tenant_id }
-    _ = dig.plumber.send(Server.jobs.correct(dig.id, Edit.of(dig.details, relet)))
+    _ = dig.boss.send(Server.jobs.correct(dig.id, Edit.of(dig.details, relet)))
     for outsider in [copy dig.owner, newcomer] {
       _ = outsider.post_call(Server.work.start(order_of(dig)))
     }

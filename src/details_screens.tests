@@ -1,12 +1,16 @@
 // Staff open and correct jobs through the page.
 import test_tabs { BrowserTab, css }
-import server/scenarios
-import ./cast { approved_dig, job_tab, open_dig, verdicts }
+import server/scenarios { TestClient }
+import ./cast { Dig, approved_dig, job_tab, open_dig, revise, usual_request, verdicts }
 import ./jobs
 import ./main { play }
 import ./people { invited }
 
 with scenarios, test_tabs
+
+fn details_tab(person: TestClient, dig: Dig) -> BrowserTab {
+  person.open_tab("/jobs/{dig.id}/details")
+}
 
 fn choose(tab: BrowserTab, field: Str, name: Str) {
   tab.type(field, name)
@@ -46,5 +50,20 @@ test "a new owner has to accept the price afresh" {
     tab.click("Save")
     expect tab.is_visible("Waiting on Nell") and tab.is_visible("Bea changed the owner")
     expect verdicts(dig) == [:yes, :waiting, :yes]
+  })
+}
+
+test "after a request, the plumber's form says that only a boss can replace a customer" {
+  play(() => {
+    (dig, _) = (open_dig(), invited("Nell"))
+    notice = "The request has been sent, so only a boss can replace the owner or the tenant."
+    expect not details_tab(dig.plumber, dig).is_visible(notice)
+    revise(dig, usual_request())
+    expect not details_tab(dig.boss, dig).is_visible(notice)
+    tab = details_tab(dig.plumber, dig)
+    expect tab.is_visible(notice)
+    choose(tab, each("Owner", "Tenant"), "Nell")
+    tab.click("Save")
+    expect tab.is_visible("Nothing was saved. Ask a boss to replace the owner or the tenant.")
   })
 }

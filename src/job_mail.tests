@@ -64,7 +64,7 @@ test "mail that waited for the relay doesn't go to a tenant who has been replace
     (dig, (_, tenant_id)) = (open_dig(), invited("Nell"))
     set_peer("smtp", :down)
     revise(dig, usual_request())
-    correct(dig.plumber, dig, Details { ..dig.details, tenant_id })
+    correct(dig.boss, dig, Details { ..dig.details, tenant_id })
     expect mailed_by(end_outage) == ["bea", "olga"]
   })
 }
@@ -81,7 +81,7 @@ test "mail that waited goes to just those who can still see the job" with scenar
     Details { plumber_id, boss_id, owner_id, tenant_id, .. } = was
     match each(Loss.replaced, Loss.demoted, Loss.disabled) {
       :replaced => correct(
-        dig.plumber,
+        admin,
         dig,
         each(
           Details { ..was, plumber_id: admin_id },

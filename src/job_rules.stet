@@ -56,8 +56,8 @@ pub fn JobChange.is_by_someone_in_charge(self) -> Bool {
     or @after == Job { ..@before, answers: @after.answers }
 }
 
-// Otherwise a plumber could swap someone who said no for someone who will say yes. Taking the request
-// back would let him do the same.
+// Otherwise a plumber could swap someone who said no for someone who will say yes. Taking the
+// request back would let him do the same.
 pub fn JobChange.keeps_who_is_asked(self) -> Bool {
   if @before.proposal is none or @rank >= Role.boss.rank() { return true }
   @after.proposal is not none

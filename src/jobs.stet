@@ -65,6 +65,7 @@ export mutation correct(
   if corrected == found.details { return corrected }
   var saved = copy found
   steps.correct(edit saved, corrected)
+  access.check_may_correct(user, found, corrected)
   check_people(tx, corrected, found.details)
   db.save_job(id, saved)
   db.record(edit tx, id, :corrected(found.details, corrected, events.cleared(found, saved)))

@@ -44,7 +44,7 @@ test "a new tenant is asked afresh, and the old one loses the job" with scenario
     corrected = Details { ..dig.details, address: "14A Alder Street", tenant_id }
     correcting = Server.jobs.correct(dig.id, Edit.of(dig.details, corrected))
     expect dig.owner.send(correcting) fails e and e.kind is :forbidden
-    _ = dig.plumber.send(correcting)
+    _ = dig.boss.send(correcting)
     expect verdicts(dig) == [:yes, :yes, :waiting]
     expect seen_by(newcomer, dig).address == "14A Alder Street"
     expect seen_by(dig.tenant, dig) fails e and e.kind is :not_found

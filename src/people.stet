@@ -1,6 +1,6 @@
-// What plumbers and bosses do to other people's accounts. Each can change those of a lower rank,
-// and bosses can also demote or disable each other. Nobody can change their own, so a boss is
-// always left.
+// What plumbers and bosses do to other people's accounts. A plumber can only invite customers, and
+// withdraw those invitations. Bosses also give roles and disable people, including each other.
+// Nobody can change their own account here, so a boss is always left.
 //
 // Nothing here sets a password or an address, since whoever can do that can sign in as anyone, and
 // read what's private to them. People choose their own passwords, by a link that's mailed to them.
@@ -49,8 +49,11 @@ export query list(staff: Staff) -> List<Person> {
     is_me: member.id == staff.id,
     is_invited: member.invited,
     is_disabled: member.disabled,
-    may_change: member.role < staff.role
-      or (member.role == staff.role and staff.role >= Role.boss.rank() and member.id != staff.id),
+    may_change: if staff.role >= Role.boss.rank() {
+      member.id != staff.id
+    } else {
+      member.invited and member.role < staff.role
+    },
   })
 }
 
@@ -104,6 +107,7 @@ export mutation set_disabled(
   id: Text,
   is_disabled: Bool,
 ) {
+  roles.check_is_boss(staff.role)
   if is_disabled {
     members.disable(edit tx, id, members.as_staff(staff), database)
   } else {

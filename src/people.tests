@@ -1,4 +1,4 @@
-import test_tabs { open_tab }
+import test_tabs { css, open_tab }
 import server/scenarios { TestClient, anonymous, checkpoint }
 import ./account { mailed_code, signed_in }
 import ./cast { approved_dig, say }
@@ -82,5 +82,17 @@ test "whatever their role, someone is disabled or enabled by a boss, and by nobo
     is_changed =
       admin.send(Server.people.list()).any(it => it.id == id and it.is_disabled == is_disabled)
     expect (status, is_changed) == if role is :boss { (200, true) } else { (403, false) }
+  })
+}
+
+test "a plumber's only change to an account is to withdraw an invitation"
+    with scenarios, test_tabs {
+  play(() => {
+    ((ann, _), _) = (invited("ann", :plumber), invited("bo"))
+    ann.send(Server.people.invite("cy", "cy@example.com", :customer))
+    tab = ann.open_tab("/people")
+    expect not tab.is_visible("Change bo@example.com")
+    tab.click("Change cy@example.com")
+    expect tab.texts(css("[role=menuitem]")) == ["Withdraw the invitation"]
   })
 }

@@ -39,6 +39,7 @@ view NewJobScreen() at "/jobs/new" in Shell {
 
 view DetailsScreen(id: Text) at "/jobs/{id}/details" in Shell {
   live saved = await Server.jobs.details_of(id)
+  live job = await Server.jobs.one(id)
   live everyone = await Server.people.list()
   var draft = Draft.of(@saved)
 
@@ -53,7 +54,11 @@ view DetailsScreen(id: Text) at "/jobs/{id}/details" in Shell {
   >
     <DetailsFields draft={edit @draft} everyone={@everyone}/>
     <p class="muted">
-      "A new owner or tenant has to answer afresh, and the old one no longer sees the job."
+      if @job.request is not none and @job.seat is not :boss {
+        "The request has been sent, so only a boss can replace the owner or the tenant."
+      } else {
+        "A new owner or tenant has to answer afresh, and the old one no longer sees the job."
+      }
     </p>
     <footer>
       <button type="button" on.click={router.push("/jobs/{id}")}>"Cancel"</button>
