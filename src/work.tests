@@ -2,9 +2,10 @@ import tasks
 import server/scenarios { kill }
 import ../share/terms { Offer }
 import ./cast {
-  approved_dig, clock, order_of, question_for, requested_dig, revise, say, seen_by, usual_request,
-  verdicts,
+  approved_dig, clock, correct, order_of, question_for, requested_dig, revise, say, seen_by,
+  usual_request, verdicts,
 }
+import ./job { Details }
 import ./main { play }
 import ./people { invited }
 import ./requests { Request }
@@ -40,6 +41,16 @@ test "a yes from an old screen counts only if that person's part is unchanged" {
       and e.code == "changed_elsewhere"
     dig.tenant.send(Server.work.answer(shutoff, :yes))
     expect verdicts(dig) == [:waiting, :waiting, :yes]
+  })
+}
+
+test "three yeses for one house don't start work at another" {
+  play(() => {
+    dig = approved_dig()
+    starting = Server.work.start(order_of(dig))
+    correct(dig.plumber, dig, Details { ..dig.details, address: "90 Birch Road" })
+    expect dig.plumber.send(starting) fails e and e.message.contains("without a yes")
+    expect verdicts(dig) == [:waiting, :waiting, :waiting]
   })
 }
 
