@@ -79,6 +79,12 @@ fn JobChange.is_own_answer(self, party: Party) -> Bool {
     and answer.terms == current.terms_for(party)
 }
 
+// The change that starts work changes nothing else, so with this, every yes that it starts on was
+// given at the job's present address.
+pub fn JobChange.takes_no_answer_elsewhere(self) -> Bool {
+  @after.details.address == @before.details.address or @after.answers == Answers {}
+}
+
 pub fn JobChange.clears_just_what_it_touches(self) -> Bool {
   @clears_if_touched(:boss, is_same_person: true)
     and @clears_if_touched(
@@ -95,7 +101,8 @@ fn JobChange.clears_if_touched(self, party: Party, is_same_person: Bool) -> Bool
   earlier = @before.answers.get(party) else return true
   is_untouched = @after.proposal == @before.proposal
     or (@after.proposal is some(revised) and earlier.holds_for(revised.terms_for(party)))
-  (@after.answers.get(party) is not none) == (is_same_person and is_untouched)
+  is_same_house = @after.details.address == @before.details.address
+  (@after.answers.get(party) is not none) == (is_same_person and is_same_house and is_untouched)
 }
 
 // Whether this entry fits a change that took its job from `before` to `after`.

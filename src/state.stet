@@ -177,6 +177,10 @@ pub State is saved_state.Stored {
       tx.keeps_rule("nobody answers for someone else, or to old terms", own_answers)
     proved require kept_own_answers
 
+    same_house = every_job_change(before, after, tx, change => change.takes_no_answer_elsewhere())
+    kept_same_house = tx.keeps_rule("no answer is kept for another address", same_house)
+    proved require kept_same_house
+
     clearing = every_job_change(before, after, tx, change => change.clears_just_what_it_touches())
     kept_clearing =
       tx.keeps_rule("a change clears the answers that it touches, and no others", clearing)

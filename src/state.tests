@@ -1,6 +1,7 @@
 // These tests break each rule in `State.rules` on purpose. The mutations never do, so nothing else
 // would notice if a rule were weakened or removed.
 import ../share/terms { Offer }
+import ../share/words { Party }
 import ./answers { Answer, Answers, all_yes, answer_by }
 import ./job { Details, usual_job }
 import ./proposal { Proposal, at_hour, usual_proposal }
@@ -116,6 +117,17 @@ test "nobody answers for someone else, or to other terms than the current ones" 
   expect change_job(forger, waiting_on_owner(), approved()).contains("nobody answers")
   expect change_job("owner", repriced(waiting_on_owner()), repriced(approved()))
     .contains("nobody answers")
+}
+
+test "no answer is kept for another address" {
+  was = copy approved().details
+  details = Details { ..was, address: "90 Birch Road" }
+  (moved, event) =
+    (Job { ..usual_job(Answers {}), details }, Event.corrected(was, details, Party.all))
+  expect change_job("plumber", approved(), moved, event: event) == ""
+  Answers { boss, owner, tenant } = all_yes()
+  answers = each(Answers { boss }, Answers { owner }, Answers { tenant })
+  expect change_job("boss", approved(), Job { ..moved, answers }).contains("another address")
 }
 
 test "a change clears the answers that it touches, and no others" {

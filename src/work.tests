@@ -2,8 +2,8 @@ import tasks
 import server/scenarios { kill }
 import ../share/terms { Offer }
 import ./cast {
-  approved_dig, clock, correct, order_of, question_for, requested_dig, revise, say, seen_by,
-  usual_request, verdicts,
+  approve, approved_dig, clock, correct, order_of, question_for, requested_dig, revise, say,
+  seen_by, usual_request, verdicts,
 }
 import ./job { Details }
 import ./main { play }
@@ -51,6 +51,41 @@ test "three yeses for one house don't start work at another" {
     correct(dig.plumber, dig, Details { ..dig.details, address: "90 Birch Road" })
     expect dig.plumber.send(starting) fails e and e.message.contains("without a yes")
     expect verdicts(dig) == [:waiting, :waiting, :waiting]
+  })
+}
+
+test "no answer counts if its screen had another address, however alike" {
+  play(() => {
+    dig = requested_dig()
+    pressed = [
+      (copy dig.boss, question_for(dig.boss, dig), Reply.yes),
+      (copy dig.owner, question_for(dig.owner, dig), Reply.pick(:patch)),
+      (copy dig.tenant, question_for(dig.tenant, dig), Reply.yes),
+    ]
+    correct(dig.plumber, dig, Details {
+      ..dig.details,
+      address: each("90 Birch Road", "14 Alder street"),
+    })
+
+    for (person, question, yes) in pressed {
+      for reply in [yes, :no("No.")] {
+        expect person.send(Server.work.answer(question, reply)) fails e
+          and e.code == "changed_elsewhere"
+      }
+    }
+
+    expect verdicts(dig) == [:waiting, :waiting, :waiting]
+  })
+}
+
+test "a plumber whose screen has the old address doesn't start on the yeses for the new one" {
+  play(() => {
+    dig = approved_dig()
+    starting = Server.work.start(order_of(dig))
+    correct(dig.boss, dig, Details { ..dig.details, address: "90 Birch Road" })
+    approve(dig)
+    expect dig.plumber.send(starting) fails e and e.code == "changed_elsewhere"
+    dig.plumber.send(Server.work.start(order_of(dig)))
   })
 }
 
