@@ -1,7 +1,6 @@
 # Notes
 
 ## Open questions
-- **Should a new address clear the approvals?** Here it doesn't, so that a typo costs nothing. But three yeses for one house can then start work at another, and the history doesn't show the old address.
 - **May work start before the agreed shutoff time, and may a start be undone?** Here it may start even days early, since the brief says "exactly when all three approvals stand". The plumber is told to leave the water on until then. But it takes one tap, and after it nobody can withdraw a yes or call the job off. It could be held to the shutoff's day, or a boss could undo it.
 - **Who takes over the jobs of a plumber or boss who leaves?** Here nobody does until the details are corrected. The screen can say "Waiting on Bea" after Bea has gone, and no other boss is emailed. Customers keep getting a former plumber's current phone number, on finished jobs too. The open jobs could pass to the boss who removes them.
 - **Should the samples be kept apart from real work?** Here whoever knows the samples' password, even a boss who has since been disabled, can read every real job as the sample plumber until they're put away. Sample people can be put on real jobs, and real people on a sample, which keeps its boss's made-up yes.
@@ -17,6 +16,7 @@
 7. Customers see only their own property.
 8. Every change to a job is in its history, with who made it and when, and nobody can rewrite that.
 9. Once a request has been sent, only a boss changes who answers as owner or tenant.
+10. Work never starts on a yes that was given for another address.
 
 | Who | Sees | Does |
 |-|-|-|
@@ -47,8 +47,9 @@
 - A no needs a reason, and holds the job up until that person changes their mind, their part is revised, or the job is called off.
 - Anything typed might mention a price. So tenants don't see the plumber's note, and a reason is shown only to the company and to whoever wrote it.
 - Someone who is a job's owner or tenant is only that on that job, even if they later join the company. They can't be named as its plumber or its boss.
+- Any change of address clears all three answers, and those people are asked again. The form warns of that first. An answer or a Start from a screen with the old address is refused.
 - If a plumber's save would replace the owner or the tenant after the request, none of it is saved.
-- Replacing a job's owner or tenant clears that person's answer and ends their access. Correcting the address or changing the plumber clears nothing. An answer outlasts its giver's role or account.
+- Replacing a job's owner or tenant clears that person's answer and ends their access. Changing the plumber or the boss clears nothing. An answer outlasts its giver's role or account.
 - A job that's finished or called off stays so. More work at the same house is a new job.
 - Times are those at the house. Its time zone is that of the device that opened the job.
 - Sample jobs are the one exception to rule 2: they come with made-up answers, and are labeled as samples. They send no mail, can be loaded once, and are hidden for good when a boss puts them away.

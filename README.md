@@ -6,6 +6,8 @@ A plumber who finds a water line worse than quoted marks the bad stretch, and of
 
 Open http://127.0.0.1:8081 and sign in. You're the boss: invite people, or load the sample jobs and sign in as their plumber, owner and tenant. Mail is printed until a relay is set. With no settings the server starts, but nobody can sign in. Bosses can demote or disable each other.
 
+The program can't tell a typo from another house. So any change to a job's address, however small, clears all three answers, and those people are asked again.
+
 ## What's proved
 `stet prove` shows these of the server. It takes the store's library on trust, and who has signed in. A proof says nothing about a call that panics, or about what the page does with a reply.
 

@@ -67,3 +67,15 @@ test "after a request, the plumber's form says that only a boss can replace a cu
     expect tab.is_visible("Nothing was saved. Ask a boss to replace the owner or the tenant.")
   })
 }
+
+test "the form warns that a new address clears the answers, before it's saved" {
+  play(() => {
+    dig = approved_dig()
+    tab = details_tab(dig.plumber, dig)
+    expect tab.count(css("form .alert")) == 0
+    tab.type("Address", "90 Birch Road")
+    expect tab.has_text(css("form .alert"), "clears all three answers")
+    tab.click("Save")
+    expect tab.is_visible("Waiting on Bea, Olga, and Tom") and not tab.is_visible("Start the patch")
+  })
+}

@@ -2,7 +2,7 @@ import calls { Edit }
 import test_tabs { css }
 import server/scenarios { TestClient }
 import ./account { Profile }
-import ./cast { Dig, approved_dig, correct, job_tab, order_of, revise, say, usual_request }
+import ./cast { Dig, approve, approved_dig, correct, job_tab, order_of, revise, say, usual_request }
 import ./jobs
 import ./main { play }
 import ./people { invited }
@@ -66,6 +66,7 @@ test "whatever becomes of someone's account, the history still says who did what
   play(() => {
     (dig, (reader, _)) = (approved_dig(), invited("Max", :boss))
     correct(dig.plumber, dig, Details { ..dig.details, address: "14A Alder Street" })
+    approve(dig)
     dig.boss.send(Server.work.start(order_of(dig)))
     dig.plumber.send(Server.work.finish(dig.id))
     before = history_for(reader, dig)

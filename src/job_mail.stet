@@ -66,6 +66,7 @@ fn is_newly_asked(before: Job, after: Job, party: Party, now: Moment) -> Bool {
   asked = unanswered_terms(after, party, now) else return false
   unanswered_terms(before, party, now) != asked
     or after.details.person(party) != before.details.person(party)
+    or after.details.address != before.details.address
 }
 
 // The tenant's question is on hold for as long as the request has expired.

@@ -8,12 +8,13 @@ import ./main { play }
 import ./people { id_of, invited }
 import ./requests { Request }
 
-fn mailed_by(step: fn()) -> List<Text> {
+// Lists each person once for each mail that they get.
+pub fn mailed_by(step: fn()) -> List<Text> {
   since = checkpoint()
   step()
   wait(20s)
   cast: List<Text> = ["pete", "bea", "olga", "tom"]
-  cast.filter(name => not since.outgoing_calls("MAIL {name}@example.com").is_empty())
+  cast.flat_map(name => since.outgoing_calls("MAIL {name}@example.com").map(_ => copy name))
 }
 
 test "people are mailed when it's their move, and not otherwise" with scenarios {
@@ -30,6 +31,19 @@ test "people are mailed when it's their move, and not otherwise" with scenarios 
     dearer = Request { ..usual_request(), patch: Offer { price: 2100, hours: 2 } }
     expect mailed_by(() => revise(dig, dearer)) == ["olga"]
     expect mailed_by(() => say(dig.owner, dig, :no("Too much."))) == ["pete"]
+  })
+}
+
+test "each of the three is asked once about a new address, whether or not they'd answered"
+    with scenarios {
+  play(() => {
+    dig = open_dig()
+    revise(dig, usual_request())
+    if each(true, false) { approve(dig) }
+    wait(20s)
+    (since, moved) = (checkpoint(), Details { ..dig.details, address: "90 Birch Road" })
+    expect mailed_by(() => correct(dig.plumber, dig, moved)) == ["bea", "olga", "tom"]
+    expect since.places_reached("90 Birch Road").has(:mail("tom@example.com"))
   })
 }
 

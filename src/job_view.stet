@@ -22,10 +22,10 @@ pub data RequestView {
 }
 
 // What someone is asked, and what they've said so far. They send it back with their answer.
-pub data Question { job_id: Text, terms: Terms, reply: Reply? }
+pub data Question { job_id: Text, address: Text, terms: Terms, reply: Reply? }
 
 // What the crew is to do. They send it back to start.
-pub data WorkOrder { job_id: Text, method: Method, stretch: Stretch, shutoff: Shutoff }
+pub data WorkOrder { job_id: Text, address: Text, method: Method, stretch: Stretch, shutoff: Shutoff }
 
 pub data JobView {
   key id: Text,
@@ -102,7 +102,7 @@ spec fn names_the_holdouts(shown: JobView, job: Job) -> Bool {
 spec fn asks_about_what_it_shows(shown: JobView) -> Bool {
   terms = shown.question?.terms else return true
   request = shown.request else return false
-  match terms {
+  shown.question?.address == shown.address and match terms {
     :method(scope) => scope.stretch == request.stretch
       and scope.has_patch == request.options.any(option => option.method is :patch)
       and scope.has_replacement == request.options.any(option => option.method is :replacement)
@@ -121,12 +121,12 @@ fn open_question(id: Str, job: Job, seat: Seat) -> Question? {
 }
 
 pub fn question(job_id: Str, job: Job, current: Proposal, party: Party) -> Question {
-  Question { job_id, terms: current.terms_for(party), reply: job.answers.get(party)?.reply }
+  Question { job_id, address: job.details.address, terms: current.terms_for(party), reply: job.answers.get(party)?.reply }
 }
 
 pub fn work_order(job_id: Str, job: Job) -> WorkOrder? {
   Proposal { stretch, shutoff, .. } = try job.proposal
-  WorkOrder { job_id, method: try job.answers.picked(), stretch, shutoff }
+  WorkOrder { job_id, address: job.details.address, method: try job.answers.picked(), stretch, shutoff }
 }
 
 fn request_view(job: Job, seat: Seat) -> RequestView? {

@@ -41,12 +41,12 @@ test "a job is opened by staff, with a plumber and two different customers" with
 test "a new tenant is asked afresh, and the old one loses the job" with scenarios {
   play(() => {
     (dig, (newcomer, tenant_id)) = (approved_dig(), invited("Nell"))
-    corrected = Details { ..dig.details, address: "14A Alder Street", tenant_id }
+    corrected = Details { ..dig.details, tenant_id }
     correcting = Server.jobs.correct(dig.id, Edit.of(dig.details, corrected))
     expect dig.owner.send(correcting) fails e and e.kind is :forbidden
     _ = dig.boss.send(correcting)
     expect verdicts(dig) == [:yes, :yes, :waiting]
-    expect seen_by(newcomer, dig).address == "14A Alder Street"
+    expect seen_by(newcomer, dig).address == "14 Alder Street"
     expect seen_by(dig.tenant, dig) fails e and e.kind is :not_found
   })
 }
@@ -68,6 +68,7 @@ test "a tenant who becomes a boss still sees no prices at home" with scenarios {
     dig.boss.send(Server.people.set_role(dig.details.tenant_id, :boss))
     renumbered = Details { ..dig.details, address: "14A Alder Street" }
     _ = dig.plumber.send(Server.jobs.correct(dig.id, Edit.of(dig.details, renumbered)))
+    say(dig.owner, dig, :pick(:patch))
     expect dig.tenant.send(Server.office.summaries())[0].price is none
     expect dig.tenant.send(Server.requests.current(dig.id)) fails e and e.kind is :forbidden
   })

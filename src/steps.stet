@@ -2,7 +2,7 @@
 import calls
 import ../share/terms { Reply, duration }
 import ../share/words { Party }
-import ./answers { Answer }
+import ./answers { Answer, Answers }
 import ./deadlines
 import ./job { Details, Job }
 import ./proposal { Proposal }
@@ -141,9 +141,10 @@ pub fn call_off(edit job: Job) {
   job.stage = :called_off
 }
 
-// A new owner or tenant isn't bound by what the last one said.
+// A new owner or tenant isn't bound by what the last one said, and a typo can't be told from another house.
 pub fn correct(edit job: Job, take details: Details) {
   check_is_open(job)
+  if details.address != job.details.address { job.answers = Answers {} }
   if details.owner_id != job.details.owner_id { job.answers.owner = none }
   if details.tenant_id != job.details.tenant_id { job.answers.tenant = none }
   job.details = details

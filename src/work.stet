@@ -47,7 +47,8 @@ export mutation answer(
 spec fn answerer(db: State, user: User, question: Question) -> (Job, Party)? {
   job = try db.live_job(question.job_id)
   party = try (try job.seat_of(user.id, user.role)).party()
-  is_current = question.terms == (try job.proposal).terms_for(party)
+  is_current = question.address == job.details.address
+    and question.terms == (try job.proposal).terms_for(party)
     and question.reply == job.answers.get(party)?.reply
   if is_current { (job, party) } else { none }
 }
@@ -62,6 +63,7 @@ export mutation start(user: User, edit db: State, edit tx: Tx, seen: Seen<WorkOr
     == (was is some(job)
       and job.stage is :open
       and job.all_approvals_stand((old tx).now)
+      and job.details.address == order.address
       and job.answers.owner?.reply == some(:pick(order.method))
       and job.proposal?.stretch == order.stretch
       and job.proposal?.shutoff == order.shutoff)
