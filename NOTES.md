@@ -50,6 +50,7 @@
 - Any change of address clears all three answers, and those people are asked again. The form warns of that first. An answer or a Start from a screen with the old address is refused.
 - If a plumber's save would replace the owner or the tenant after the request, none of it is saved.
 - Replacing a job's owner or tenant clears that person's answer and ends their access. Changing the plumber or the boss clears nothing. An answer outlasts its giver's role or account.
+- For a correction, the history gives the company the old and new address, or the old and new person as they were then named. One that was saved without names has the current ones. Customers are told only which detail changed.
 - A job that's finished or called off stays so. More work at the same house is a new job.
 - Times are those at the house. Its time zone is that of the device that opened the job.
 - Sample jobs are the one exception to rule 2: they come with made-up answers, and are labeled as samples. They send no mail, can be loaded once, and are hidden for good when a boss puts them away.

@@ -17,8 +17,17 @@ pub type Event =
   | called_off(Reason)
   | made_up(past: List<Entry>)  // A sample was loaded.
 
-// `name` is what the user was called at the time. A sample's past and the oldest entries have none.
-pub data Entry { event: Event, user_id: Text, name: Text? = none, at: Moment }
+pub data KnownAs { user_id: Text, name: Text? }
+
+// `name` is what the user was called at the time, and `others` has the same for those who came and
+// went in a correction. A sample's past and the oldest entries have neither.
+pub data Entry {
+  event: Event,
+  user_id: Text,
+  name: Text? = none,
+  others: List<KnownAs> = [],
+  at: Moment,
+}
 
 pub fn cleared(before: Job, after: Job) -> List<Party> {
   claim job_rules.lists_cleared(result, before, after)

@@ -5,7 +5,7 @@ import ../share/wording { dollars, hours_text, stretch_text }
 import ../share/words { Party, Seat }
 import ./account
 import ./answers { Answer }
-import ./events { Entry }
+import ./events { Entry, KnownAs }
 import ./job { Details }
 import ./privacy
 import ./proposal { Proposal }
@@ -29,7 +29,7 @@ pub fn lines(
 
 // Returns none if nothing in the entry concerns this person.
 pub fn line(db: State, entry: Entry, user_id: Str, seat: Seat, clocks: Zone) -> HistoryLine? {
-  story = try tell(entry, user_id, seat, clocks)
+  story = try tell(db, entry, user_id, seat, clocks)
   current_name = account.name_of(db, entry.user_id)
   who = entry.name else current_name
   HistoryLine {
@@ -40,13 +40,18 @@ pub fn line(db: State, entry: Entry, user_id: Str, seat: Seat, clocks: Zone) -> 
   }
 }
 
-pub fn tell(entry: Entry, user_id: Str, seat: Seat, clocks: Zone) -> Story? {
+pub fn tell(db: State, entry: Entry, user_id: Str, seat: Seat, clocks: Zone) -> Story? {
   spec has_reason = entry.event is :called_off(_) | :answered(Answer { reply: :no(_), .. })
 
   // A reason is shown to the company and to whoever wrote it, and to nobody else.
   claim if has_reason {
     result is some(story)
       and story.facts.is_empty() == (seat is :owner | :tenant and entry.user_id != user_id)
+  }
+
+  // Customers are told only which detail changed.
+  claim if entry.event is :corrected(..) and seat is :owner | :tenant {
+    result is some(story) and story.facts.is_empty()
   }
 
   sees_reason = seat.is_staff or entry.user_id == user_id
@@ -64,6 +69,7 @@ pub fn tell(entry: Entry, user_id: Str, seat: Seat, clocks: Zone) -> Story? {
     :answered(answer) => tell_answer(answer, seat, sees_reason, clocks)
     :corrected(was, now, cleared) => Story {
       action: "changed the {corrections(was, now)}",
+      facts: if seat.is_staff { old_and_new(db, was, now, entry.others) } else { [] },
       cleared,
     }
     :made_up(..) => Story { action: "loaded this sample, with a made-up past" }
@@ -137,11 +143,25 @@ fn shutoff_text(shutoff: Shutoff, clocks: Zone) -> Text {
 fn corrections(was: Details, now: Details) -> Text {
   var parts = List<Text>()
   if was.address != now.address { parts.push("address") }
-  if was.plumber_id != now.plumber_id { parts.push("plumber") }
-  if was.boss_id != now.boss_id { parts.push("boss") }
-  if was.owner_id != now.owner_id { parts.push("owner") }
-  if was.tenant_id != now.tenant_id { parts.push("tenant") }
+  parts.extend(job.replacements(was, now).map(it => it.place.lower_ascii()))
   parts.join(" and the ")
+}
+
+fn old_and_new(db: State, was: Details, now: Details, names: [KnownAs]) -> List<Text> {
+  var facts = List<Text>()
+  if was.address != now.address { facts.push("Address: {now.address} (was {was.address})") }
+  facts.extend(
+    job.replacements(was, now).map(
+      it => "{it.place}: {name_then(db, names, it.new_id)} (was {name_then(db, names, it.old_id)})"
+    )
+  )
+  facts
+}
+
+// An entry that was saved without names has only the current ones.
+fn name_then(db: State, names: [KnownAs], user_id: Str) -> Text {
+  if names.first_where(it => it.user_id == user_id)?.name is some(name) { return name }
+  db.names.get(user_id) else "someone whose invitation was withdrawn"
 }
 
 // privacy.stet needs this.

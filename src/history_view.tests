@@ -2,7 +2,11 @@ import calls { Edit }
 import test_tabs { css }
 import server/scenarios { TestClient }
 import ./account { Profile }
-import ./cast { Dig, approve, approved_dig, correct, job_tab, order_of, revise, say, usual_request }
+import ./answers { Answers }
+import ./cast {
+  Dig, approve, approved_dig, correct, job_tab, order_of, revise, say, usual_request, verdicts,
+}
+import ./job { usual_job }
 import ./jobs
 import ./main { play }
 import ./people { invited }
@@ -58,6 +62,53 @@ test "an owner can't put her yes down to someone else by changing her name"
     expect job_tab(dig.plumber, dig).texts(css(".action"))[1..3]
       == ["Olga (now called Tom) accepted the patch at $1,850", "Tom agreed to the shutoff"]
   })
+}
+
+test "the company's history has the old and new address, and a customer's has neither"
+    with scenarios, test_tabs {
+  play(() => {
+    dig = approved_dig()
+    correct(dig.plumber, dig, Details { ..dig.details, address: "90 Birch Road" })
+    expect job_tab(dig.plumber, dig).texts(css(".history li:first-child > p")) == [
+      "Pete changed the address",
+      "Address: 90 Birch Road (was 14 Alder Street)",
+      "Went back to the boss, the owner, and the tenant",
+    ]
+    told = history_for(each(copy dig.owner, copy dig.tenant), dig)
+    expect told[..2] == ["Pete changed the address", "Bea approved the method"]
+    expect not told.any(text => text.contains("Alder"))
+  })
+}
+
+test "when a boss replaces a tenant who said no, only the company's history names the two"
+    with scenarios {
+  play(() => {
+    (dig, (newcomer, tenant_id)) = (approved_dig(), invited("Nell"))
+    say(dig.tenant, dig, :no("Not today."))
+    correct(dig.boss, dig, Details { ..dig.details, tenant_id })
+    expect verdicts(dig) == [:yes, :yes, :waiting]
+    rename(dig.tenant, "Thomas")
+    rename(newcomer, "Eleanor")
+    expect history_for(dig.plumber, dig)[..3]
+      == ["Bea changed the tenant", "Tenant: Nell (was Tom)", "Tom declined"]
+    expect history_for(dig.owner, dig)[..2] == ["Bea changed the tenant", "Tom declined"]
+  })
+}
+
+test "a correction that was saved without names is told with the current ones" {
+  was = usual_job(Answers {}).details
+  now = Details { ..was, plumber_id: "boss", boss_id: "max", owner_id: "nell" }
+  var db = State {}
+  db.names.put("plumber", "Pete")
+  db.names.put("boss", "Bea")
+  db.names.put("max", "Max")
+  db.names.put("nell", "Nell")
+  expect corrections(was, now) == "plumber and the boss and the owner"
+  expect old_and_new(db, was, now, []) == [
+    "Plumber: Bea (was Pete)",
+    "Boss: Max (was Bea)",
+    "Owner: Nell (was someone whose invitation was withdrawn)",
+  ]
 }
 
 type AccountChange = renamed | disabled | given_another_role

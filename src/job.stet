@@ -24,6 +24,18 @@ pub fn Details.person(self, party: Party) -> Text {
   }
 }
 
+pub data Replacement { place: Text, old_id: Text, new_id: Text }
+
+pub fn replacements(was: Details, now: Details) -> List<Replacement> {
+  places = [
+    Replacement { place: "Plumber", old_id: was.plumber_id, new_id: now.plumber_id },
+    Replacement { place: "Boss", old_id: was.boss_id, new_id: now.boss_id },
+    Replacement { place: "Owner", old_id: was.owner_id, new_id: now.owner_id },
+    Replacement { place: "Tenant", old_id: was.tenant_id, new_id: now.tenant_id },
+  ]
+  places.filter(it => it.old_id != it.new_id)
+}
+
 pub type Stage = open | started(at: Moment) | finished(at: Moment) | called_off
 
 // `zone` names the time zone at the house.

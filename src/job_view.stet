@@ -25,7 +25,13 @@ pub data RequestView {
 pub data Question { job_id: Text, address: Text, terms: Terms, reply: Reply? }
 
 // What the crew is to do. They send it back to start.
-pub data WorkOrder { job_id: Text, address: Text, method: Method, stretch: Stretch, shutoff: Shutoff }
+pub data WorkOrder {
+  job_id: Text,
+  address: Text,
+  method: Method,
+  stretch: Stretch,
+  shutoff: Shutoff,
+}
 
 pub data JobView {
   key id: Text,
@@ -121,12 +127,23 @@ fn open_question(id: Str, job: Job, seat: Seat) -> Question? {
 }
 
 pub fn question(job_id: Str, job: Job, current: Proposal, party: Party) -> Question {
-  Question { job_id, address: job.details.address, terms: current.terms_for(party), reply: job.answers.get(party)?.reply }
+  Question {
+    job_id,
+    address: job.details.address,
+    terms: current.terms_for(party),
+    reply: job.answers.get(party)?.reply,
+  }
 }
 
 pub fn work_order(job_id: Str, job: Job) -> WorkOrder? {
   Proposal { stretch, shutoff, .. } = try job.proposal
-  WorkOrder { job_id, address: job.details.address, method: try job.answers.picked(), stretch, shutoff }
+  WorkOrder {
+    job_id,
+    address: job.details.address,
+    method: try job.answers.picked(),
+    stretch,
+    shutoff,
+  }
 }
 
 fn request_view(job: Job, seat: Seat) -> RequestView? {

@@ -150,11 +150,18 @@ spec fn entries_are_alike(a: Entry, b: Entry, reader_id: Str) -> Bool {
   }
 }
 
-proof fn an_entry_is_told_alike(a: Entry, b: Entry, reader_id: Str, clocks: Zone) {
+proof fn an_entry_is_told_alike(
+  one: State,
+  other: State,
+  a: Entry,
+  b: Entry,
+  reader_id: Str,
+  clocks: Zone,
+) {
   require entries_are_alike(a, b, reader_id)
 
-  claim history_view.tell(a, reader_id, :tenant, clocks)
-    == history_view.tell(b, reader_id, :tenant, clocks)
+  claim history_view.tell(one, a, reader_id, :tenant, clocks)
+    == history_view.tell(other, b, reader_id, :tenant, clocks)
 
   if a.event is :proposed(was, now, _) and b.event is :proposed(other_was, other_now, _) {
     history_view.a_revision_is_told_alike(was, now, other_was, other_now, clocks)
@@ -180,7 +187,7 @@ proof fn entries_are_told_alike(
       history_view.line(other, b[i], reader_id, :tenant, clocks),
     )
   } by {
-    an_entry_is_told_alike(a[i], b[i], reader_id, clocks)
+    an_entry_is_told_alike(one, other, a[i], b[i], reader_id, clocks)
   }
 
   filter_maps_agree(

@@ -4,7 +4,7 @@ import server/members
 import server/private_rows { Private }
 import server/saved_state
 import server/store
-import ./events { Entry, Event }
+import ./events { Entry, Event, KnownAs }
 import ./job { Job }
 import ./job_rules { JobChange }
 import ./roles { Role }
@@ -60,12 +60,21 @@ pub fn State.record(edit self, edit tx: saved_state.Tx, job_id: Str, take event:
           event: old event,
           user_id: tx.user_id,
           name: @names.get(tx.user_id),
+          others: others_in(old event, @names),
           at: tx.now,
         })))
   }
 
-  entry = Entry { event, user_id: tx.user_id, name: @names.get(tx.user_id), at: tx.now }
+  others = others_in(event, @names)
+  entry = Entry { event, user_id: tx.user_id, name: @names.get(tx.user_id), others, at: tx.now }
   @history.insert((job_id, tx.new_id()), Private(job_id, entry))
+}
+
+fn others_in(event: Event, names: store.Table<Text, UserName>) -> List<KnownAs> {
+  :corrected(was, now, _) = event else return []
+  job.replacements(was, now)
+    .flat_map(it => [copy it.old_id, copy it.new_id])
+    .map(user_id => KnownAs { user_id, name: names.get(user_id) })
 }
 
 pub spec fn State.holds_job(self, id: Str, expected: Job) -> Bool {

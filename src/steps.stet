@@ -141,7 +141,8 @@ pub fn call_off(edit job: Job) {
   job.stage = :called_off
 }
 
-// A new owner or tenant isn't bound by what the last one said, and a typo can't be told from another house.
+// A new owner or tenant isn't bound by what the last one said, and a typo can't be told from
+// another house.
 pub fn correct(edit job: Job, take details: Details) {
   check_is_open(job)
   if details.address != job.details.address { job.answers = Answers {} }
