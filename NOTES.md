@@ -48,6 +48,7 @@
 - Anything typed might mention a price. So tenants don't see the plumber's note, and a reason is shown only to the company and to whoever wrote it.
 - Someone who is a job's owner or tenant is only that on that job, even if they later join the company. They can't be named as its plumber or its boss.
 - Any change of address clears all three answers, and those people are asked again. The form warns of that first. An answer or a Start from a screen with the old address is refused.
+- If an earlier release kept an open job's answers through a change of address, they're cleared as the server starts, and those people are asked again. The history puts that down to Open Trench.
 - If a plumber's save would replace the owner or the tenant after the request, none of it is saved.
 - Replacing a job's owner or tenant clears that person's answer and ends their access. Changing the plumber or the boss clears nothing. An answer outlasts its giver's role or account.
 - For a correction, the history gives the company the old and new address, or the old and new person as they were then named. One that was saved without names has the current ones. Customers are told only which detail changed.

@@ -15,7 +15,8 @@ pub type Event =
   | started
   | finished
   | called_off(Reason)
-  | made_up(past: List<Entry>)  // A sample was loaded.
+  | made_up(past: List<Entry>)         // A sample was loaded.
+  | asked_again(cleared: List<Party>)  // old_data.stet found answers for an earlier address.
 
 pub data KnownAs { user_id: Text, name: Text? }
 

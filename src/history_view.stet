@@ -30,7 +30,12 @@ pub fn lines(
 // Returns none if nothing in the entry concerns this person.
 pub fn line(db: State, entry: Entry, user_id: Str, seat: Seat, clocks: Zone) -> HistoryLine? {
   story = try tell(db, entry, user_id, seat, clocks)
-  current_name = account.name_of(db, entry.user_id)
+  current_name = if entry.user_id == "" {
+    "Open Trench"
+  } else {
+    account.name_of(db, entry.user_id)
+  }
+
   who = entry.name else current_name
   HistoryLine {
     who,
@@ -73,6 +78,7 @@ pub fn tell(db: State, entry: Entry, user_id: Str, seat: Seat, clocks: Zone) -> 
       cleared,
     }
     :made_up(..) => Story { action: "loaded this sample, with a made-up past" }
+    :asked_again(cleared) => Story { action: "cleared the answers for an earlier address", cleared }
     :started => Story { action: "started the work" }
     :finished => Story { action: "turned the water back on" }
     :called_off(reason) => Story {

@@ -98,7 +98,7 @@ test "when a boss replaces a tenant who said no, only the company's history name
 test "a correction that was saved without names is told with the current ones" {
   was = usual_job(Answers {}).details
   now = Details { ..was, plumber_id: "boss", boss_id: "max", owner_id: "nell" }
-  var db = State {}
+  var db = state.empty_state()
   db.names.put("plumber", "Pete")
   db.names.put("boss", "Bea")
   db.names.put("max", "Max")

@@ -110,7 +110,7 @@ pub fn is_true_of(entry: Entry, before: Job?, after: Job) -> Bool {
   event = entry.event
   was = before else return if after.is_sample { event is :made_up(_) } else { event is :opened }
   match event {
-    :opened | :made_up(_) => false
+    :opened | :made_up(_) | :asked_again(_) => false
     :proposed(earlier, revised, cleared) =>
       earlier == was.proposal and after.proposal == revised and lists_cleared(cleared, was, after)
     :corrected(earlier, details, cleared) =>

@@ -14,6 +14,7 @@ import server/private_rows
 import server/saved_state
 import ./access
 import ./deadlines
+import ./old_data
 import ./people
 import ./privacy
 import ./routes
@@ -24,6 +25,7 @@ import ./work
 claim never uses private_rows.read_as except [
   access.unlock,
   access.history_of,
+  old_data.without_old_answers,
   state.State.rules,
   state.State.invariants,
 ]
@@ -32,6 +34,9 @@ claim never uses private_rows.Private.read_for_index except [state.JobIndexes.ad
 
 // This gives even a tenant the whole job, so only the mutation that takes their answer may call it.
 claim never uses access.job_to_answer except [work.answer]
+
+// No call can get around the store's rules.
+claim never uses state.State.mark_as_repair except [old_data.ask_again]
 
 fn main() {
   system.private_file_modes()  // so that this machine's other users can't read what it saves
@@ -43,6 +48,7 @@ fn main() {
     // After a deploy, a returning visitor then downloads only what has changed in the scripts.
     earlier_pages.remember(edit page, database.upload_folder().path)
     people.add_first_admin()
+    old_data.mend()
 
     // Up to four cores serve requests. They share what's provided above, and each has its own
     // copy of anything that's created inside this call (stet doc SERVICE.cores).

@@ -39,9 +39,13 @@ pub type State {
   pub jobs: store.Table<Text, Private<Job>, store.InMemory, JobIndexes> = store.Table(),  // by id
   pub history: store.Table<(Text, Text), Private<Entry>> = store.Table(),  // by job, in order
   pub samples: Samples = :unused,
+  repairs: Int = 0,
 }
 
 pub State is store.Tables
+
+// Lets this change off `rules`, which are about what people may do. `invariants` still apply.
+pub fn State.mark_as_repair(edit self) { @repairs += 1 }
 
 pub fn State.add_job(edit self, id: Str, added: Job) { @jobs.insert(id, Private(id, added)) }
 
@@ -142,7 +146,8 @@ pub State is saved_state.Stored {
   // nothing is saved. It's also proved that no mutation breaks one that says `keeps_rule`.
   fn rules(before: State, after: State, edit tx: saved_state.Tx) {
     // A new table won't compile until it's listed here. Give it a rule, or write `name: _`.
-    State { names, phones, jobs, history, samples: _ } = after
+    State { names, phones, jobs, history, samples: _, repairs } = after
+    if repairs != before.repairs { return }
 
     only_own = names.all_changes(before.names, (member_id, _, _) => member_id == tx.user_id)
       and phones.all_changes(before.phones, (member_id, _, _) => member_id == tx.user_id)

@@ -6,6 +6,8 @@ import ./answers { Answer, Answers, all_yes, answer_by }
 import ./job { Details, usual_job }
 import ./proposal { Proposal, at_hour, usual_proposal }
 
+pub fn empty_state() -> State { State {} }
+
 // Returns the name of the rule that a change breaks, or "". A user's id is their role, or else
 // they're a customer.
 fn rule_broken(user_id: Str, before: State, after: State, hour: Int = 10) -> Text {

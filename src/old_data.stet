@@ -1,0 +1,51 @@
+// Brings what an earlier release saved up to today's rules, before the server takes any call.
+import server/backend { Tx }
+import server/private_rows
+import server/rules
+import ../share/words { Party }
+import ./answers { Answers }
+import ./events
+import ./job { Job }
+import ./job_mail
+import ./state { State, database }
+
+pub fn mend() {
+  for id in database.state().jobs.all().keys() {
+    if without_old_answers(database.state(), id) is none { continue }
+    database.change(rules.no_caller(), (db, tx) => ask_again(edit db, edit tx, id))
+  }
+}
+
+fn ask_again(edit db: State, edit tx: Tx, id: Str) {
+  (found, saved) = without_old_answers(db, id) else return
+  db.mark_as_repair()
+  db.save_job(id, saved)
+  db.record(edit tx, id, :asked_again(events.cleared(found, saved)))
+  job_mail.announce(edit tx, id, found, saved)
+}
+
+// If an open job has answers from before its address last changed, this returns it with and without
+// them.
+fn without_old_answers(db: State, id: Str) -> (Job, Job)? {
+  stored = try db.jobs.get(id)
+  found = try stored.read(private_rows.read_as(stored.owner))
+  if found.stage is not :open { return none }
+
+  var given_here = Answers {}
+  for row in db.history.all().under(id).reversed() {
+    if given_here == found.answers { return none }
+    entry = row.value()
+    match (try entry.read(private_rows.read_as(id))).event {
+      :answered(answer) => {
+        for party in Party.all {
+          if found.answers.get(party) == answer { given_here.set(party, answer) }
+        }
+      }
+      :corrected(was, now, _) if was.address != now.address =>
+        return (found, Job { ..found, answers: given_here })
+      else => {}
+    }
+  }
+
+  none
+}
