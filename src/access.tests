@@ -5,14 +5,14 @@ import server/two_worlds
 import ../share/terms { Offer, Reply }
 import ./account { joined, signed_in }
 import ./cast {
-  Dig, approve, approved_dig, order_of, question_for, revise, say, seen_by, usual_request,
+  Dig, approve, approved_dig, open_dig, order_of, question_for, revise, say, seen_by, usual_request,
 }
 import ./job { Details }
 import ./jobs
 import ./main { play }
 import ./people { id_of, invited }
 import ./requests { Request }
-import ./samples
+import ./samples { load_samples, sample_person }
 import ./work
 
 with scenarios
@@ -192,6 +192,27 @@ test "no customer can tell whether another's job exists" {
     for outsider in outsiders {
       expect seen_by(outsider, next_door) fails e and e.kind is :not_found
       try_staff_routes(outsider, next_door)
+    }
+  })
+}
+
+test "no sample person can tell whether a real job exists, even as a boss" {
+  set_time_limit(5m)
+  two_worlds.run(play, worlds => {
+    dig = open_dig()
+    load_samples(dig.boss)
+    ((plumber, _), (promoted, id)) =
+      (sample_person(dig.boss, "plumber"), sample_person(dig.boss, "walt"))
+    dig.boss.send(Server.people.set_role(id, :boss))
+    outsiders = [plumber, promoted]
+    opened = worlds.secretly(
+      owner: dig.plumber,
+      outsiders: outsiders,
+      () => dig.plumber.post_call(Server.jobs.open("UTC", dig.details)),
+    )
+
+    for outsider in outsiders {
+      try_staff_routes(outsider, Dig { ..dig, id: opened.text_at("") })
     }
   })
 }

@@ -1,11 +1,18 @@
+import calls { Edit, Seen }
 import test_tabs { css }
-import server/scenarios { TestClient, anonymous, as_user }
+import server/scenarios { TestClient, anonymous, as_user, checkpoint, wait }
 import ./account
-import ./cast { open_dig, seen_by }
+import ./cast {
+  Dig, approved_dig, correct, open_dig, order_of, question_for, revise, say, seen_by, usual_request,
+}
+import ./job_view { Question, WorkOrder }
 import ./main { play }
 import ./office
-import ./people
+import ./old_data { as_earlier_release, correct_unchecked }
+import ./people { id_of }
+import ./requests { Request }
 import ./samples
+import ./work
 
 // Returns one of the sample people, and their account's id.
 pub fn sample_person(boss: TestClient, login: Str) -> (TestClient, Text) {
@@ -49,5 +56,78 @@ test "the samples' password doesn't open real jobs or the list of people" with s
     expect not plumber.send(Server.office.summaries()).any(row => row.id == dig.id)
     expect seen_by(plumber, dig) fails e and e.kind is :not_found
     expect plumber.send(Server.people.list()) fails e and e.kind is :forbidden
+  })
+}
+
+// Everything that can be asked or done about one job.
+fn replies_about(person: TestClient, dig: Dig, id: Str) -> List<(Int, Text)> {
+  question = Question { ..question_for(dig.boss, dig).value, job_id: id }
+  order = WorkOrder { ..order_of(Dig { ..dig, plumber: dig.boss }).value, job_id: id }
+  replies = [
+    person.post_call(Server.jobs.one(id)),
+    person.post_call(Server.jobs.history(id)),
+    person.post_call(Server.jobs.details_of(id)),
+    person.post_call(Server.jobs.correct(id, Edit.of(dig.details, dig.details))),
+    person.post_call(Server.requests.current(id)),
+    person.post_call(Server.requests.would_clear(id, usual_request())),
+    person.post_call(Server.requests.send(id, Edit.of(none, some(usual_request())))),
+    person.post_call(Server.work.answer(Seen.of(question), :no("No."))),
+    person.post_call(Server.work.start(Seen.of(order))),
+    person.post_call(Server.work.finish(id)),
+    person.post_call(Server.work.call_off(id, "Rain.")),
+  ]
+  replies.map(reply => (reply.status(), copy reply.body))
+}
+
+test "whatever a sample person's role or place on it, a real job is like one that doesn't exist"
+    with scenarios {
+  set_time_limit(2m)
+  play(() => {
+    dig = approved_dig()
+    load_samples(dig.boss)
+    ((person, id), was) = (sample_person(dig.boss, "plumber"), copy dig.details)
+    dig.boss.send(Server.people.set_role(id, each(Role.all)))
+    mixed = each(
+      was,
+      Details { ..was, plumber_id: id },
+      Details { ..was, boss_id: id },
+      Details { ..was, owner_id: id },
+      Details { ..was, tenant_id: id },
+    )
+    as_earlier_release((db, tx) => correct_unchecked(edit db, edit tx, dig.id, mixed))
+
+    expect replies_about(person, dig, dig.id) == replies_about(person, dig, "no-such-job")
+    expect not person.post_call(Server.jobs.mine()).contains(dig.id)
+    expect not person.post_call(Server.office.summaries()).contains(dig.id)
+
+    since = checkpoint()
+    correct(dig.boss, Dig { ..dig, details: mixed }, Details { ..mixed, address: "90 Birch Road" })
+    say(dig.boss, dig, :no("Wait."))
+    wait(20s)
+    expect since.outgoing_calls("MAIL plumber@sample.example").is_empty()
+  })
+}
+
+test "whatever their role, a sample person can't open a job, or list, invite or change people"
+    with scenarios {
+  play(() => {
+    dig = open_dig()
+    load_samples(dig.boss)
+    (person, id) = sample_person(dig.boss, "plumber")
+    dig.boss.send(Server.people.set_role(id, each(Role.all)))
+    dig.boss.send(Server.people.invite("Nell", "nell@example.com", :customer))
+    nell_id = id_of(dig.boss, "nell")
+    expect person.send(Server.jobs.open("UTC", dig.details)) fails e and e.kind is :forbidden
+    expect person.send(Server.people.list()) fails e and e.kind is :forbidden
+    for call in [
+      Server.people.invite("Cy", "cy@example.com", :customer),
+      Server.people.withdraw(nell_id),
+      Server.people.set_role(nell_id, :plumber),
+      Server.people.set_disabled(nell_id, true),
+      Server.people.set_disabled(nell_id, false),
+      Server.samples.put_away(),
+    ] {
+      expect person.send(call) fails e and e.kind is :forbidden
+    }
   })
 }
