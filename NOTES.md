@@ -3,7 +3,6 @@
 ## Open questions
 - **May work start before the agreed shutoff time, and may a start be undone?** Here it may start even days early, since the brief says "exactly when all three approvals stand". The plumber is told to leave the water on until then. But it takes one tap, and after it nobody can withdraw a yes or call the job off. It could be held to the shutoff's day, or a boss could undo it.
 - **Who takes over the jobs of a plumber or boss who leaves?** Here nobody does until the details are corrected. The screen can say "Waiting on Bea" after Bea has gone, and no other boss is emailed. Customers keep getting a former plumber's current phone number, on finished jobs too. The open jobs could pass to the boss who removes them.
-- **Should the samples be kept apart from real work?** Here whoever knows the samples' password, even a boss who has since been disabled, can read every real job as the sample plumber until they're put away. Sample people can be put on real jobs, and real people on a sample, which keeps its boss's made-up yes.
 - **Should a tenant be asked again once their yes has expired?** Here, if the owner switches to a quicker option that still fits, it stands again, and the tenant isn't emailed. They may last have read "Out of time".
 
 ## Rules that always hold
@@ -17,6 +16,7 @@
 8. Every change to a job is in its history, with who made it and when, and nobody can rewrite that.
 9. Once a request has been sent, only a boss changes who answers as owner or tenant.
 10. Work never starts on a yes that was given for another address.
+11. A sample person learns nothing of a real job.
 
 | Who | Sees | Does |
 |-|-|-|
@@ -55,6 +55,7 @@
 - A job that's finished or called off stays so. More work at the same house is a new job.
 - Times are those at the house. Its time zone is that of the device that opened the job.
 - Sample jobs are the one exception to rule 2: they come with made-up answers, and are labeled as samples. They send no mail, can be loaded once, and are hidden for good when a boss puts them away.
+- A sample person is anyone whose address ends in @sample.example. They see only sample jobs, whatever their role, even where saved data has them on a real one. They can't open jobs, list, invite or change other people, or put the samples away. They can't be put on a real job, and a sample's details can't be corrected. Real staff see both kinds.
 - Each job names the boss who is asked, but any boss can answer. A boss who does the digging may approve their own method.
 - People are emailed when they're asked something new. A tenant isn't asked while the request has expired, and is asked again if a quicker pick revives it before they've answered. The plumber is emailed when someone's answer makes the job ready, declined or too late. Nobody is emailed when time simply runs out, or about a job that they can't see by the time that the mail goes out.
 - Customers are given the plumber's phone number, but not each other's.

@@ -23,15 +23,23 @@ fn unlock(db: State, user_id: Str, rank: Int, id: Str) -> (Job, Seat)? {
     user_id == job.details.owner_id or user_id == job.details.tenant_id
   }
 
+  claim if result is some((job, _)) and db.is_sample_person(user_id) { job.is_sample }
+
   stored = try db.jobs.get(id)
   found = try stored.read(private_rows.read_as(stored.owner))
   if found.is_sample and db.samples is :put_away { return none }
+  if not found.is_sample and db.is_sample_person(user_id) { return none }
   (found, try found.seat_of(user_id, rank))
 }
 
 // A stranger is told the same whether or not the job exists.
 fn find(db: State, user: User, id: Str) -> (Job, Seat) {
   unlock(db, user.id, user.role, id) else fail calls.not_found("That job isn't one of yours.")
+}
+
+// Whatever their role, a sample person can only work on the sample jobs.
+pub fn check_is_real(db: State, user_id: Str) {
+  if db.is_sample_person(user_id) { fail calls.forbidden("A sample person can't do that.") }
 }
 
 pub fn may_mail(db: State, member: Member, id: Str) -> Bool {
@@ -54,6 +62,10 @@ pub fn job_to_run(db: State, user: User, id: Str) -> Job {
 
 // Call this as well as `job_to_run` before a job is given new details.
 pub fn check_may_correct(user: User, found: Job, details: Details) {
+  if found.is_sample {
+    fail calls.forbidden("A sample's details can't be corrected.")
+  }
+
   has_new_customer =
     details.owner_id != found.details.owner_id or details.tenant_id != found.details.tenant_id
   if has_new_customer and found.proposal is not none and user.role < Role.boss.rank() {
@@ -74,10 +86,11 @@ pub fn job_to_answer(db: State, user: User, id: Str) -> (Job, Party) {
   (found, party)
 }
 
-// Customers see only their own property. This doesn't call `seat_of`, so that one slip can't change
-// both.
+// Customers see only their own property, and sample people only samples. This doesn't call
+// `seat_of`, so that one slip can't change both.
 pub spec fn may_see(db: State, user: User, id: Str) -> Bool {
   db.live_job(id)?.details is some(details)
+    and (db.live_job(id)?.is_sample == true or not db.is_sample_person(user.id))
     and (user.role >= Role.plumber.rank()
       or user.id == details.owner_id
       or user.id == details.tenant_id)

@@ -5,14 +5,14 @@ import server/two_worlds
 import ../share/terms { Offer, Reply }
 import ./account { joined, signed_in }
 import ./cast {
-  Dig, approve, approved_dig, open_dig, order_of, question_for, revise, say, seen_by, usual_request,
+  Dig, approve, approved_dig, order_of, question_for, revise, say, seen_by, usual_request,
 }
 import ./job { Details }
 import ./jobs
 import ./main { play }
 import ./people { id_of, invited }
 import ./requests { Request }
-import ./samples { load_samples, sample_person }
+import ./samples { load_samples, replies_about, sample_person }
 import ./work
 
 with scenarios
@@ -199,7 +199,7 @@ test "no customer can tell whether another's job exists" {
 test "no sample person can tell whether a real job exists, even as a boss" {
   set_time_limit(5m)
   two_worlds.run(play, worlds => {
-    dig = open_dig()
+    dig = approved_dig()
     load_samples(dig.boss)
     ((plumber, _), (promoted, id)) =
       (sample_person(dig.boss, "plumber"), sample_person(dig.boss, "walt"))
@@ -212,7 +212,8 @@ test "no sample person can tell whether a real job exists, even as a boss" {
     )
 
     for outsider in outsiders {
-      try_staff_routes(outsider, Dig { ..dig, id: opened.text_at("") })
+      _ = replies_about(outsider, dig, opened.text_at(""))
+      try_staff_routes(outsider, dig)
     }
   })
 }

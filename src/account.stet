@@ -31,6 +31,7 @@ fn profile_of(db: State, user_id: Str) -> Profile {
 
 export query is_staff(user: User) -> Bool { user.role >= Role.plumber.rank() }
 export query is_boss(user: User) -> Bool { user.role >= Role.boss.rank() }
+export query is_sample(user: User, db: State) -> Bool { db.is_sample_person(user.id) }
 
 // The page calls this twice: the first call mails a code, and the second brings it. Without that, a
 // stranger could take someone's address, and be given their records by staff who go by it. The

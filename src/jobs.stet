@@ -41,8 +41,9 @@ export query time_now(_: User, now: Now) -> Moment { now }
 
 // Returns the new job's id.
 export mutation open(_: Staff, edit db: State, edit tx: Tx, zone: Text, details: Details) -> Text {
+  access.check_is_real(db, tx.user_id)
   check_zone(zone)
-  check_people(tx, details, none)
+  check_people(db, tx, details, none)
   id = tx.new_id()
   db.add_job(id, Job { details, zone })
   db.record(edit tx, id, :opened)
@@ -66,7 +67,7 @@ export mutation correct(
   var saved = copy found
   steps.correct(edit saved, corrected)
   access.check_may_correct(user, found, corrected)
-  check_people(tx, corrected, found.details)
+  check_people(db, tx, corrected, found.details)
   db.save_job(id, saved)
   db.record(edit tx, id, :corrected(found.details, corrected, events.cleared(found, saved)))
   job_mail.announce(edit tx, id, found, saved)
@@ -80,21 +81,23 @@ pub fn check_zone(zone: Str) {
 }
 
 // Those who were already on the job may stay, whatever has become of their accounts.
-fn check_people(tx: Tx, details: Details, was: Details?) {
+fn check_people(db: State, tx: Tx, details: Details, was: Details?) {
   if was?.plumber_id != details.plumber_id
-      and active_role(tx, details.plumber_id) is none | some(:customer) {
+      and active_role(db, tx, details.plumber_id) is none | some(:customer) {
     fail calls.invalid("Choose one of the company's plumbers.", field: "plumber_id")
   }
 
-  if was?.boss_id != details.boss_id and active_role(tx, details.boss_id) != some(:boss) {
+  if was?.boss_id != details.boss_id and active_role(db, tx, details.boss_id) != some(:boss) {
     fail calls.invalid("Choose a boss to approve the method.", field: "boss_id")
   }
 
-  if was?.owner_id != details.owner_id and active_role(tx, details.owner_id) != some(:customer) {
+  if was?.owner_id != details.owner_id
+      and active_role(db, tx, details.owner_id) != some(:customer) {
     fail calls.invalid("Choose a customer as the owner.", field: "owner_id")
   }
 
-  if was?.tenant_id != details.tenant_id and active_role(tx, details.tenant_id) != some(:customer) {
+  if was?.tenant_id != details.tenant_id
+      and active_role(db, tx, details.tenant_id) != some(:customer) {
     fail calls.invalid("Choose a customer as the tenant.", field: "tenant_id")
   }
 
@@ -113,8 +116,8 @@ fn check_people(tx: Tx, details: Details, was: Details?) {
   }
 }
 
-// Returns none if there's no such account, or it's disabled.
-fn active_role(tx: Tx, id: Str) -> Role? {
+// Returns none if there's no such account, or it's disabled, or it's a sample person's.
+fn active_role(db: State, tx: Tx, id: Str) -> Role? {
   member = try tx.members.get(id)
-  if member.disabled { none } else { roles.with_rank(member.role) }
+  if member.disabled or db.is_sample_person(id) { none } else { roles.with_rank(member.role) }
 }

@@ -7,12 +7,20 @@ import ./answers { Answers }
 import ./events
 import ./job { Job }
 import ./job_mail
+import ./standing
 import ./state { State, database }
 
 pub fn mend() {
+  database.change(rules.no_caller(), (db, tx) => copy_standings(edit db, tx))
   for id in database.state().jobs.all().keys() {
     if without_old_answers(database.state(), id) is none { continue }
     database.change(rules.no_caller(), (db, tx) => ask_again(edit db, edit tx, id))
+  }
+}
+
+fn copy_standings(edit db: State, tx: Tx) {
+  for member in tx.members.list().items {
+    if db.standings.get(member.id) != standing.of(member) { db.copy_standing(tx, member.id) }
   }
 }
 

@@ -18,6 +18,7 @@ pub fn as_earlier_release(change: pure fn(edit State, edit Tx)) {
     with saved_state.Store = database.open(state.store_options) {
       database.change(rules.no_caller(), (db, tx) => {
         db.mark_as_repair()
+        db.standings.clear()  // It didn't keep these.
         change(edit db, edit tx)
       })
     }

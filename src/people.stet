@@ -8,6 +8,7 @@ import calls
 import server/backend { After, Staff, Tx }
 import server/members
 import server/password_reset
+import ./access
 import ./account
 import ./account { Phone, UserName }
 import ./account_mail
@@ -36,10 +37,12 @@ pub data Person {
   is_me: Bool,
   is_invited: Bool,
   is_disabled: Bool,
+  is_sample: Bool,
   may_change: Bool,
 }
 
 export query list(staff: Staff) -> List<Person> {
+  access.check_is_real(database.state(), staff.id)
   database.members().list().items.map(member => Person {
     id: member.id,
     name: account.name_of(database.state(), member.id),
@@ -49,6 +52,7 @@ export query list(staff: Staff) -> List<Person> {
     is_me: member.id == staff.id,
     is_invited: member.invited,
     is_disabled: member.disabled,
+    is_sample: database.state().is_sample_person(member.id),
     may_change: if staff.role >= Role.boss.rank() {
       member.id != staff.id
     } else {
@@ -75,16 +79,19 @@ data Invitation { name: UserName, email: Text, role: Role, phone: Phone }
 
 Invitation is backend.Change {
   fn save(self, staff: Staff, edit db: State, edit tx: Tx) {
+    access.check_is_real(db, tx.user_id)
     if @role is not :customer { roles.check_is_boss(staff.role) }
     member = password_reset.invite(edit tx, @email, members.as_staff(staff), database)
     members.set_role(edit tx, member.id, @role.rank(), members.as_staff(staff), database)
     db.names.put(member.id, @name)
     db.phones.put(member.id, @phone)
+    db.copy_standing(tx, member.id)
   }
 }
 
 // Removes someone who hasn't accepted, which ends their link and frees their address.
 export mutation withdraw(staff: Staff, edit db: State, edit tx: Tx, id: Text) {
+  access.check_is_real(db, tx.user_id)
   members.withdraw_invitation(edit tx, id, members.as_staff(staff), database)
   if db.jobs.count_by(it => it.person, id) > 0 {
     fail calls.invalid("They're on a job. Put someone else on it, or disable them instead.")
@@ -92,22 +99,25 @@ export mutation withdraw(staff: Staff, edit db: State, edit tx: Tx, id: Text) {
 
   db.names.remove(id)
   db.phones.remove(id)
+  db.standings.remove(id)
 }
 
-export mutation set_role(staff: Staff, edit _db: State, edit tx: Tx, id: Text, role: Role) {
+export mutation set_role(staff: Staff, edit db: State, edit tx: Tx, id: Text, role: Role) {
   roles.check_is_boss(staff.role)
+  access.check_is_real(db, tx.user_id)
   members.set_role(edit tx, id, role.rank(), members.as_staff(staff), database)
 }
 
 // For someone who has left. They're signed out and can't sign in, and their rows stay.
 export mutation set_disabled(
   staff: Staff,
-  edit _db: State,
+  edit db: State,
   edit tx: Tx,
   id: Text,
   is_disabled: Bool,
 ) {
   roles.check_is_boss(staff.role)
+  access.check_is_real(db, tx.user_id)
   if is_disabled {
     members.disable(edit tx, id, members.as_staff(staff), database)
   } else {

@@ -2,15 +2,14 @@
 import calls { PasswordText }
 import server/backend { After, Staff, Tx }
 import server/members { PasswordHash }
+import ./access
 import ./job { Details, Job }
 import ./job_rules
 import ./jobs
 import ./roles { Role }
 import ./sample_jobs { Sample }
+import ./standing { sample_domain }
 import ./state { Phone, Samples, State, UserName, database }
-
-// This domain is reserved, so it can't be a real person's.
-const domain = "@sample.example"
 
 export query status(staff: Staff, db: State) -> Samples {
   roles.check_is_boss(staff.role)
@@ -27,6 +26,7 @@ data Loading { zone: Text, password: PasswordHash }
 
 Loading is backend.Change {
   fn save(self, staff: Staff, edit db: State, edit tx: Tx) {
+    access.check_is_real(db, tx.user_id)
     if db.samples is not :unused { fail calls.invalid("The samples have already been loaded.") }
     db.samples = :shown
     main = Details {
@@ -61,9 +61,10 @@ fn Loading.add_person(
   name: UserName,
   phone: Phone,
 ) -> Text {
-  member = members.add_account(edit tx, "{login}{domain}", @password, database)
+  member = members.add_account(edit tx, "{login}{sample_domain}", @password, database)
   db.names.put(member.id, name)
   db.phones.put(member.id, phone)
+  db.copy_standing(tx, member.id)
   member.id
 }
 
@@ -94,9 +95,10 @@ spec fn is_same_change(a: Tx, b: Tx) -> Bool {
 // The jobs are no longer shown to anyone, and the sample people can't sign in.
 export mutation put_away(staff: Staff, edit db: State, edit tx: Tx) {
   roles.check_is_boss(staff.role)
+  access.check_is_real(db, tx.user_id)
   db.samples = :put_away
   for member in tx.members.list().items {
-    if member.name.ends_with(domain) {
+    if db.is_sample_person(member.id) {
       members.disable(edit tx, member.id, members.as_staff(staff), database)
     }
   }

@@ -60,7 +60,7 @@ test "the samples' password doesn't open real jobs or the list of people" with s
 }
 
 // Everything that can be asked or done about one job.
-fn replies_about(person: TestClient, dig: Dig, id: Str) -> List<(Int, Text)> {
+pub fn replies_about(person: TestClient, dig: Dig, id: Str) -> List<(Int, Text)> {
   question = Question { ..question_for(dig.boss, dig).value, job_id: id }
   order = WorkOrder { ..order_of(Dig { ..dig, plumber: dig.boss }).value, job_id: id }
   replies = [
@@ -128,6 +128,69 @@ test "whatever their role, a sample person can't open a job, or list, invite or 
       Server.samples.put_away(),
     ] {
       expect person.send(call) fails e and e.kind is :forbidden
+    }
+  })
+}
+
+test "the sample plumber has only samples, and can still work on his own"
+    with scenarios, test_tabs {
+  play(() => {
+    dig = approved_dig()
+    load_samples(dig.boss)
+    ((plumber, id), (owner, _)) =
+      (sample_person(dig.boss, "plumber"), sample_person(dig.boss, "owner"))
+    if each(true, false) { dig.boss.send(Server.people.set_role(id, :boss)) }
+    expect dig.plumber.open_tab("/office").texts(css(".stats dd")) == ["2", "2", "2", "$2,480"]
+    tab = plumber.open_tab("/")
+    for hidden in ["Open a job", "People", "Put the samples away"] {
+      expect not tab.is_visible(hidden)
+    }
+
+    tab.click("Office")
+    expect tab.texts(css(".stats dd")) == ["2", "2", "1", "$2,480"]
+      and tab.count(css(".row-link")) == 8
+    tab.click("14 Alder Street")
+    expect tab.is_visible("Revise") and not tab.is_visible("Details")
+
+    sample = Dig { ..dig, id: sample_id(plumber), plumber, owner }
+    revise(sample, Request { ..usual_request(), replacement: none })
+    say(sample.owner, sample, :pick(:patch))
+    expect seen_by(dig.boss, sample).request?.picked == some(:patch)
+  })
+}
+
+// The one at 14 Alder Street.
+pub fn sample_id(person: TestClient) -> Text {
+  mine = person.send(Server.jobs.mine())
+  mine.first_where(it => it.is_sample and it.address == "14 Alder Street")?.id
+    else panic("not listed")
+}
+
+test "a real boss can't put a sample person on a real job, or correct a sample"
+    with scenarios, test_tabs {
+  play(() => {
+    dig = open_dig()
+    load_samples(dig.boss)
+    ((_, id), was) = (sample_person(dig.boss, "tenant"), copy dig.details)
+    tab = dig.boss.open_tab("/jobs/new")
+    tab.type("Tenant", "Tom")
+    expect tab.texts(css("[role=option]")) == ["Tom (tom@example.com)"]
+    for (role, mixed, field) in [
+      (Role.customer, Details { ..was, tenant_id: id }, "tenant_id"),
+      (Role.customer, Details { ..was, owner_id: id }, "owner_id"),
+      (Role.plumber, Details { ..was, plumber_id: id }, "plumber_id"),
+      (Role.boss, Details { ..was, boss_id: id }, "boss_id"),
+    ] {
+      dig.boss.send(Server.people.set_role(id, role))
+      expect dig.boss.send(Server.jobs.open("UTC", mixed)) fails e and e.field == field
+      expect correct(dig.boss, dig, mixed) fails e and e.field == field
+    }
+
+    alder = sample_id(dig.boss)
+    sample = Dig { ..dig, id: alder, details: dig.boss.send(Server.jobs.details_of(alder)) }
+    for details in [was, Details { ..sample.details, address: "90 Birch Road" }] {
+      expect correct(dig.boss, sample, details) fails e
+        and e.message == "A sample's details can't be corrected."
     }
   })
 }

@@ -5,9 +5,10 @@ import server/private_rows { Private }
 import server/saved_state
 import server/store
 import ./events { Entry, Event, KnownAs }
-import ./job { Job }
+import ./job { Details, Job }
 import ./job_rules { JobChange }
 import ./roles { Role }
+import ./standing { Standing }
 
 // A form shows the message that follows each `where`.
 pub type UserName = Text
@@ -36,6 +37,7 @@ pub type State {
   // By user id. Show these to others, and not email addresses.
   pub names: store.Table<Text, UserName> = store.Table(),
   pub phones: store.Table<Text, Phone> = store.Table(),  // by user id
+  pub standings: store.Table<Text, Standing> = store.Table(),  // by user id
   pub jobs: store.Table<Text, Private<Job>, store.InMemory, JobIndexes> = store.Table(),  // by id
   pub history: store.Table<(Text, Text), Private<Entry>> = store.Table(),  // by job, in order
   pub samples: Samples = :unused,
@@ -46,6 +48,16 @@ pub State is store.Tables
 
 // Lets this change off `rules`, which are about what people may do. `invariants` still apply.
 pub fn State.mark_as_repair(edit self) { @repairs += 1 }
+
+// Call this in each change that adds an account or alters one.
+pub fn State.copy_standing(edit self, tx: saved_state.Tx, user_id: Str) {
+  member = tx.members.get(user_id) else panic("the caller has just used this account")
+  @standings.put(user_id, standing.of(member))
+}
+
+pub fn State.is_sample_person(self, user_id: Str) -> Bool {
+  @standings.get(user_id)?.is_sample == true
+}
 
 pub fn State.add_job(edit self, id: Str, added: Job) { @jobs.insert(id, Private(id, added)) }
 
@@ -146,7 +158,7 @@ pub State is saved_state.Stored {
   // nothing is saved. It's also proved that no mutation breaks one that says `keeps_rule`.
   fn rules(before: State, after: State, edit tx: saved_state.Tx) {
     // A new table won't compile until it's listed here. Give it a rule, or write `name: _`.
-    State { names, phones, jobs, history, samples: _, repairs } = after
+    State { names, phones, standings: _, jobs, history, samples: _, repairs } = after
     if repairs != before.repairs { return }
 
     only_own = names.all_changes(before.names, (member_id, _, _) => member_id == tx.user_id)
@@ -167,6 +179,15 @@ pub State is saved_state.Stored {
     are_apart =
       jobs.all_new_values(before.jobs, row => job_in(row).details, job_rules.has_each_customer_once)
     tx.guard_rule("a job's owner and tenant have no other place on it", are_apart)
+
+    stay_real = jobs.all_changes(before.jobs, (_, old_row, new_row) => {
+      row = new_row else return true
+      job_in(row).is_sample
+        or adds_no_sample_person(before, tx.user_id, old_row.map(job_in), job_in(row))
+    })
+
+    kept_real = tx.keeps_rule("no sample person opens, changes or is put on a real job", stay_real)
+    proved require kept_real
 
     in_order = every_job_change(before, after, tx, change => change.moves_in_order())
     kept_in_order = tx.keeps_rule("work starts only when all three approvals stand", in_order)
@@ -234,6 +255,16 @@ pub State is saved_state.Stored {
     kept_current = checks.keeps_rule("every saved answer is to the current proposal", are_current)
     proved require kept_current
   }
+}
+
+// Those whom an earlier release put on the job may stay, though they can't see it.
+fn adds_no_sample_person(db: State, user_id: Str, was: Job?, changed: Job) -> Bool {
+  Details { plumber_id, boss_id, owner_id, tenant_id, .. } = changed.details
+  not db.is_sample_person(user_id)
+    and (was?.details.plumber_id == plumber_id or not db.is_sample_person(plumber_id))
+    and (was?.details.boss_id == boss_id or not db.is_sample_person(boss_id))
+    and (was?.details.owner_id == owner_id or not db.is_sample_person(owner_id))
+    and (was?.details.tenant_id == tenant_id or not db.is_sample_person(tenant_id))
 }
 
 fn has_only_current_answers(stored: Private<Job>?) -> Bool {

@@ -84,6 +84,19 @@ test "a job's owner and tenant have no other place on it" {
   expect change_job("boss", each(none, some(blank)), wrong).contains("no other place")
 }
 
+test "no sample person opens, changes or is put on a real job" {
+  var before = State {}
+  before.standings.put(each("plumber", "boss", "owner", "tenant"), Standing { is_sample: true })
+  var after = copy before
+  after.save_job("1", usual_job(Answers {}))
+  expect rule_broken("boss", before, after).contains("no sample person")
+
+  before.standings.put("boss", Standing { is_sample: true })
+  before.save_job("1", approved())
+  after.save_job("1", started(approved()))
+  expect rule_broken("boss", before, after).contains("no sample person")
+}
+
 test "work starts only when all three approvals stand" {
   expect change_job("plumber", approved(), started(approved()), event: :started) == ""
   expect change_job("plumber", approved(), started(approved()), hour: 19).contains("work starts")

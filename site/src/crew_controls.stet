@@ -54,7 +54,9 @@ pub view OtherSteps(job: JobView) {
     if job.request is not none {
       <a class="button" href="/jobs/{job.id}/request"><Icon name={icons.pencil}/>"Revise"</a>
     }
-    <a class="button ghost" href="/jobs/{job.id}/details">"Details"</a>
+    if not job.is_sample {
+      <a class="button ghost" href="/jobs/{job.id}/details">"Details"</a>
+    }
     <button class="ghost" on.click={@is_calling_off = true}>"Call off"</button>
   </div>
   if @is_calling_off {

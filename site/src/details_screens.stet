@@ -14,7 +14,7 @@ view NewJobScreen() at "/jobs/new" in Shell {
   live everyone = await Server.people.list()
   var draft = Draft<Details>.blank().preset((edit new) => {
     me = @everyone.first_where(person => person.is_me) else return
-    bosses = @everyone.filter(person => person.role is :boss and not person.is_disabled)
+    bosses = @everyone.filter(person => person.role is :boss and may_be_chosen(person))
     if me.role is :plumber { new.plumber_id.set(me.id) }
     if me.role is :boss {
       new.boss_id.set(me.id)
@@ -102,7 +102,7 @@ view DetailsFields(edit draft: Draft<Details>, everyone: List<Person>) {
 
 view PersonField(label: Str, edit chosen: Draft<Text?>, among: List<Person>) {
   var search = ""
-  live options = among.filter(person => not person.is_disabled).map(option_for)
+  live options = among.filter(may_be_chosen).map(option_for)
 
   <div>
     <label>
@@ -117,6 +117,8 @@ view PersonField(label: Str, edit chosen: Draft<Text?>, among: List<Person>) {
     </label>
   </div>
 }
+
+fn may_be_chosen(person: Person) -> Bool { not person.is_disabled and not person.is_sample }
 
 // Two people may have the same name.
 fn option_for(person: Person) -> Option {

@@ -11,16 +11,17 @@ view HomeScreen() at "/" in Shell {
   live mine = await Server.jobs.mine()
   live is_staff = await Server.account.is_staff()
   live is_boss = await Server.account.is_boss()
+  live is_sample = await Server.account.is_sample()
 
   <header>
     <h1>"Your jobs"</h1>
-    if @is_staff { <a class="button primary" href="/jobs/new">"Open a job"</a> }
+    if @is_staff and not @is_sample { <a class="button primary" href="/jobs/new">"Open a job"</a> }
   </header>
   if @mine.is_empty() { <p class="empty">"There's no digging going on."</p> }
   <ul class="job-cards">
     for job in @mine.sorted_by(it => urgency(it, clock.now)) { <JobCard job={job}/> }
   </ul>
-  if @is_boss { <SamplesCard/> }
+  if @is_boss and not @is_sample { <SamplesCard/> }
 }
 
 fn needs_my_answer(job: JobView, now: Moment) -> Bool {

@@ -28,6 +28,7 @@ pub view VisitorLayout(children: view()) in Layout {
 pub view Shell(children: view()) in Layout {
   live name = await Server.account.my_name()
   live is_staff = await Server.account.is_staff()
+  live is_sample = await Server.account.is_sample()
   live section = Text(router.segments().first() else "jobs")
 
   task live { await Server.follow_changes() }
@@ -48,6 +49,8 @@ pub view Shell(children: view()) in Layout {
           <a href="/office" aria-current={if @section == "office" { "page" }}>
             <Icon name={icons.clipboard_list}/>"Office"
           </a>
+        }
+        if @is_staff and not @is_sample {
           <a href="/people" aria-current={if @section == "people" { "page" }}>
             <Icon name={icons.users}/>"People"
           </a>

@@ -11,7 +11,7 @@ pub view SamplesCard() {
     <form class="card" on.submit={await Server.samples.load(locale.zone_name() else "UTC", form)}>
       <h2>"Try it with sample jobs"</h2>
       <p>
-        "They come with a plumber, an owner and a tenant whom you can sign in as. Like any plumber, that one can see real jobs too."
+        "They come with a plumber, an owner and a tenant whom you can sign in as. Those people see only the samples."
       </p>
       <Field
         label="Password for the sample people"

@@ -1,0 +1,12 @@
+// What the rules about jobs need to know of an account. A query that reads jobs can't read the
+// accounts, so the State keeps a copy of this for each.
+import server/members { Member }
+
+// This domain is reserved, so it can't be a real person's.
+pub const sample_domain = "@sample.example"
+
+pub data Standing { is_sample: Bool }
+
+pub fn of(member: Member) -> Standing {
+  Standing { is_sample: member.name.ends_with(sample_domain) }
+}
