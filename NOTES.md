@@ -2,7 +2,6 @@
 
 ## Open questions
 - **May work start before the agreed shutoff time, and may a start be undone?** Here it may start even days early, since the brief says "exactly when all three approvals stand". The plumber is told to leave the water on until then. But it takes one tap, and after it nobody can withdraw a yes or call the job off. It could be held to the shutoff's day, or a boss could undo it.
-- **Who takes over the jobs of a plumber or boss who leaves?** Here nobody does until the details are corrected. The screen can say "Waiting on Bea" after Bea has gone, and no other boss is emailed. Customers keep getting a former plumber's current phone number, on finished jobs too. The open jobs could pass to the boss who removes them.
 - **Should a tenant be asked again once their yes has expired?** Here, if the owner switches to a quicker option that still fits, it stands again, and the tenant isn't emailed. They may last have read "Out of time".
 
 ## Rules that always hold
@@ -57,8 +56,10 @@
 - Sample jobs are the one exception to rule 2: they come with made-up answers, and are labeled as samples. They send no mail, can be loaded once, and are hidden for good when a boss puts them away.
 - A sample person is anyone whose address ends in @sample.example. They see only sample jobs, whatever their role, even where saved data has them on a real one. They can't open jobs, list, invite or change other people, or put the samples away. They can't be put on a real job, and a sample's details can't be corrected. Real staff see both kinds.
 - Each job names the boss who is asked, but any boss can answer. A boss who does the digging may approve their own method.
+- When a boss disables someone or changes their role, each place as plumber or boss that they can no longer fill passes to that boss, with one line in the job's history. That includes inviting someone again with another role, and putting the samples away. It's only for jobs, real or sample, that haven't been started or called off, and it clears no answer. Enabling someone gives nothing back.
+- A job whose owner or tenant is that boss stays as it is. So does one that an earlier release saved with its owner or tenant in a second place, if they'd still have it.
 - People are emailed when they're asked something new. A tenant isn't asked while the request has expired, and is asked again if a quicker pick revives it before they've answered. The plumber is emailed when someone's answer makes the job ready, declined or too late. Nobody is emailed when time simply runs out, or about a job that they can't see by the time that the mail goes out.
-- Customers are given the plumber's phone number, but not each other's.
+- Customers are given the plumber's phone number, but not each other's. On no job are they given that of a plumber who is disabled or has left the company.
 - Deadlines go by the server's clock. A phone whose own is wrong, or is changed, catches up within a minute.
 - People can change their own names. The history gives the name that they had at the time, and the current one if it differs. An entry that was saved without a name, as a sample's past is, has only the current one.
 - Inviting someone again replaces the name, phone and role in their invitation, even with a blank phone.

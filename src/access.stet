@@ -73,6 +73,12 @@ pub fn check_may_correct(user: User, found: Job, details: Details) {
   }
 }
 
+// Returns the whole job, for a boss who isn't its owner or its tenant.
+pub fn job_to_take_over(db: State, user_id: Str, rank: Int, id: Str) -> Job? {
+  (found, seat) = try unlock(db, user_id, rank, id)
+  if seat is :boss { found } else { none }
+}
+
 // The job, if the user is its plumber or a boss.
 pub spec fn job_run_by(db: State, user: User, id: Str) -> Job? {
   found = try db.live_job(id)
@@ -172,16 +178,26 @@ pub spec fn has_history(db: State, id: Str, entries: [Entry]) -> Bool {
   identical(entries_of(db, id), entries)
 }
 
-// Customers get the plumber's phone number, but not each other's.
+// Customers get the plumber's phone number while he works for the company, and never each other's.
 fn people_on(db: State, found: Job, reader_id: Str, seat: Seat) -> Contacts {
   claim if seat is :owner | :tenant {
     every party: Party { result.get(party).phone == "" }
   }
 
+  claim if seat is :owner | :tenant {
+    result.plumber.phone
+      == if db.is_on_staff(found.details.plumber_id) {
+        account.phone_of(db, found.details.plumber_id)
+      } else {
+        ""
+      }
+  }
+
   details = found.details
+  may_call_plumber = seat.is_staff or db.is_on_staff(details.plumber_id)
   boss_id = found.answers.boss?.giver_id else details.boss_id  // Another may have stood in.
   Contacts {
-    plumber: contact(db, details.plumber_id, reader_id, has_phone: true),
+    plumber: contact(db, details.plumber_id, reader_id, has_phone: may_call_plumber),
     boss: contact(db, boss_id, reader_id, has_phone: seat.is_staff),
     owner: contact(db, details.owner_id, reader_id, has_phone: seat.is_staff),
     tenant: contact(db, details.tenant_id, reader_id, has_phone: seat.is_staff),

@@ -1,6 +1,7 @@
 // What becomes of the jobs of a plumber or a boss who leaves.
 import calls { Edit }
-import test_tabs
+import tasks
+import test_tabs { css }
 import server/scenarios { TestClient }
 import ./account { Profile }
 import ./cast {
@@ -11,9 +12,10 @@ import ./job { Details }
 import ./job_screen { holdup }
 import ./jobs
 import ./main { play }
-import ./old_data { as_earlier_release }
+import ./old_data { as_earlier_release, correct_unchecked }
 import ./people { id_of, invited }
 import ./roles { Role }
+import ./samples { load_samples, sample_person }
 import ./work
 
 with scenarios, test_tabs
@@ -138,5 +140,96 @@ test "on any job, customers have the plumber's number just while he works for th
 
       expect customer.send(Server.jobs.mine()).all(shown => shown.people.plumber.phone == expected)
     }
+  })
+}
+
+test "a boss who is demoted and then disabled hands over each place as she loses it" {
+  play(() => {
+    (first, (partner, partner_id)) = (requested_dig(), invited("Max", :boss))
+    (cast, bea_id) = (Dig { ..first, boss: partner }, copy first.details.boss_id)
+    say(first.owner, first, :pick(:patch))
+    say(first.tenant, first, :yes)
+    waiting = copy cast
+    second =
+      job_at(:opened, cast, Details { ..cast.details, plumber_id: bea_id, boss_id: partner_id })
+    finished = job_at(:finished, cast, cast.details)
+    (history, finished_history) = (history_of(waiting), history_of(finished))
+
+    cast.boss.send(Server.people.set_role(bea_id, :plumber))
+    tab = job_tab(waiting.plumber, waiting)
+    expect holdup(tab) == "Waiting on Max" and verdicts(waiting) == [:waiting, :yes, :yes]
+    expect tab.texts(css(".history li:first-child > p"))
+      == ["Max changed the boss", "Boss: Max (was Bea)"]
+    expect history_of(waiting)[1..] == history and details_of(second) == second.details
+
+    cast.boss.send(Server.people.set_disabled(bea_id, true))
+    expect details_of(second).plumber_id == partner_id
+    expect details_of(finished) == finished.details and history_of(finished) == finished_history
+  })
+}
+
+test "a boss doesn't take over a job at their own house" {
+  play(() => {
+    dig = requested_dig()
+    (customer, id) = each((dig.owner, dig.details.owner_id), (dig.tenant, dig.details.tenant_id))
+    add_phone(dig.plumber)
+    history = history_of(dig)
+    dig.boss.send(Server.people.set_role(id, :boss))
+    customer.send(Server.people.set_disabled(dig.details.plumber_id, true))
+    expect details_of(dig) == dig.details and history_of(dig) == history
+    expect seen_by(customer, dig).people.plumber.phone == ""
+
+    customer.send(Server.people.set_disabled(dig.details.plumber_id, false))
+    expect seen_by(customer, dig).people.plumber.phone == "555 0101"
+  })
+}
+
+test "a job that was saved with its tenant as its boss doesn't keep its plumber from being disabled" {
+  play(() => {
+    dig = requested_dig()
+    doubled = Details { ..dig.details, boss_id: dig.details.tenant_id }
+    as_earlier_release((db, tx) => correct_unchecked(edit db, edit tx, dig.id, doubled))
+    dig.boss.send(Server.people.set_disabled(dig.details.plumber_id, true))
+    expect details_of(dig) == doubled
+  })
+}
+
+test "samples are handed over too, and so is a sample person's real job as they're put away" {
+  play(() => {
+    (dig, (partner, partner_id)) = (open_dig(), invited("Max", :boss))
+    load_samples(partner)
+    ((_, plumber_id), (tenant, _)) =
+      (sample_person(partner, "plumber"), sample_person(partner, "tenant"))
+    dig.boss.send(Server.people.set_disabled(partner_id, true))
+    sample = copy tenant.send(Server.jobs.mine())[0]
+    expect details_of(Dig { ..dig, id: sample.id }).boss_id == dig.details.boss_id
+    expect sample.people.plumber.phone == "503 555 0101"
+
+    mixed = Details { ..dig.details, plumber_id }
+    as_earlier_release((db, tx) => correct_unchecked(edit db, edit tx, dig.id, mixed))
+    dig.boss.send(Server.samples.put_away())
+    expect details_of(dig).plumber_id == dig.details.boss_id
+  })
+}
+
+test "a plumber who is disabled just as he's put on a job isn't left on it" {
+  lags = [3ms, 1ms * each(0..=6)]
+  play(() => {
+    (dig, (partner, partner_id), (_, plumber_id)) =
+      (open_dig(), invited("Max", :boss), invited("Cal", :plumber))
+    race = [
+      partner.new_call(Server.people.set_disabled(plumber_id, true)),
+      dig.boss.new_call(Server.jobs.correct(dig.id, Edit.of(dig.details, Details {
+        ..dig.details,
+        plumber_id,
+      }))),
+    ]
+    won = tasks.map_index(2, i => {
+      scenarios.wait(lags[i])
+      race[i].send().status() == 200
+    })
+
+    expect won[0]
+      and details_of(dig).plumber_id == if won[1] { partner_id } else { dig.details.plumber_id }
   })
 }

@@ -83,21 +83,20 @@ pub fn check_zone(zone: Str) {
 // Those who were already on the job may stay, whatever has become of their accounts.
 fn check_people(db: State, tx: Tx, details: Details, was: Details?) {
   if was?.plumber_id != details.plumber_id
-      and active_role(db, tx, details.plumber_id) is none | some(:customer) {
+      and real_role(db, tx, details.plumber_id) is none | some(:customer) {
     fail calls.invalid("Choose one of the company's plumbers.", field: "plumber_id")
   }
 
-  if was?.boss_id != details.boss_id and active_role(db, tx, details.boss_id) != some(:boss) {
+  if was?.boss_id != details.boss_id and real_role(db, tx, details.boss_id) != some(:boss) {
     fail calls.invalid("Choose a boss to approve the method.", field: "boss_id")
   }
 
-  if was?.owner_id != details.owner_id
-      and active_role(db, tx, details.owner_id) != some(:customer) {
+  if was?.owner_id != details.owner_id and real_role(db, tx, details.owner_id) != some(:customer) {
     fail calls.invalid("Choose a customer as the owner.", field: "owner_id")
   }
 
   if was?.tenant_id != details.tenant_id
-      and active_role(db, tx, details.tenant_id) != some(:customer) {
+      and real_role(db, tx, details.tenant_id) != some(:customer) {
     fail calls.invalid("Choose a customer as the tenant.", field: "tenant_id")
   }
 
@@ -116,8 +115,6 @@ fn check_people(db: State, tx: Tx, details: Details, was: Details?) {
   }
 }
 
-// Returns none if there's no such account, or it's disabled, or it's a sample person's.
-fn active_role(db: State, tx: Tx, id: Str) -> Role? {
-  member = try tx.members.get(id)
-  if member.disabled or db.is_sample_person(id) { none } else { roles.with_rank(member.role) }
+fn real_role(db: State, tx: Tx, id: Str) -> Role? {
+  if db.is_sample_person(id) { none } else { roles.active_role(tx, id) }
 }

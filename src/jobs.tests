@@ -4,6 +4,7 @@ import ./account { signed_in }
 import ./cast { approved_dig, correct, open_dig, revise, say, seen_by, usual_request, verdicts }
 import ./main { play }
 import ./office
+import ./old_data { as_earlier_release, correct_unchecked }
 import ./people { id_of, invited }
 import ./requests
 
@@ -86,6 +87,9 @@ test "a job's owner or tenant can't also be its boss or its plumber" with scenar
     )
 
     admin.send(Server.people.set_role(id, role))
+
+    // This undoes any handover.
+    as_earlier_release((db, tx) => correct_unchecked(edit db, edit tx, dig.id, was))
     expect admin.send(Server.jobs.correct(dig.id, Edit.of(was, wrong))) fails e and e.field == field
   })
 }

@@ -12,6 +12,7 @@ import ./access
 import ./account
 import ./account { Phone, UserName }
 import ./account_mail
+import ./handover
 import ./roles
 import ./roles { Role }
 import ./state { database, State }
@@ -86,6 +87,7 @@ Invitation is backend.Change {
     db.names.put(member.id, @name)
     db.phones.put(member.id, @phone)
     db.copy_standing(tx, member.id)
+    handover.take_over_from(edit db, edit tx, member.id)  // They may have had another role.
   }
 }
 
@@ -106,6 +108,8 @@ export mutation set_role(staff: Staff, edit db: State, edit tx: Tx, id: Text, ro
   roles.check_is_boss(staff.role)
   access.check_is_real(db, tx.user_id)
   members.set_role(edit tx, id, role.rank(), members.as_staff(staff), database)
+  db.copy_standing(tx, id)
+  handover.take_over_from(edit db, edit tx, id)
 }
 
 // For someone who has left. They're signed out and can't sign in, and their rows stay.
@@ -119,8 +123,15 @@ export mutation set_disabled(
   roles.check_is_boss(staff.role)
   access.check_is_real(db, tx.user_id)
   if is_disabled {
-    members.disable(edit tx, id, members.as_staff(staff), database)
+    disable(staff, edit db, edit tx, id)
   } else {
     members.enable(edit tx, id, members.as_staff(staff), database)
+    db.copy_standing(tx, id)
   }
+}
+
+pub fn disable(staff: Staff, edit db: State, edit tx: Tx, id: Str) {
+  members.disable(edit tx, id, members.as_staff(staff), database)
+  db.copy_standing(tx, id)
+  handover.take_over_from(edit db, edit tx, id)
 }

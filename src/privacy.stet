@@ -101,6 +101,7 @@ fn refusal(db: State, user: User, id: Text, query: Query) -> CallError? fails no
 spec fn is_tenant_of_alike_jobs(one: State, other: State, user: User, id: Str) -> Bool {
   identical(one.names, other.names)
     and identical(one.phones, other.phones)
+    and identical(one.standings, other.standings)
     and one.live_job(id) is some(a)
     and other.live_job(id) is some(b)
     and a.details.tenant_id == user.id

@@ -2,6 +2,7 @@
 // in place of `User` is for plumbers and bosses. Whether a customer is an owner or a tenant depends
 // on the job.
 import calls
+import server/backend { Tx }
 
 pub type Role = customer | plumber | boss
 
@@ -14,6 +15,12 @@ pub table Role.rank(self) -> Int {
 
 pub fn with_rank(rank: Int) -> Role {
   Role.all.filter(role => role.rank() <= rank).max_by(role => role.rank()) else :customer
+}
+
+// Returns none if there's no such account, or it's disabled.
+pub fn active_role(tx: Tx, id: Str) -> Role? {
+  member = try tx.members.get(id)
+  if member.disabled { none } else { with_rank(member.role) }
 }
 
 pub fn check_is_boss(rank: Int) {

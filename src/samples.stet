@@ -6,6 +6,7 @@ import ./access
 import ./job { Details, Job }
 import ./job_rules
 import ./jobs
+import ./people
 import ./roles { Role }
 import ./sample_jobs { Sample }
 import ./standing { sample_domain }
@@ -46,6 +47,7 @@ Loading is backend.Change {
 
     for id in [main.plumber_id, other.plumber_id] {
       members.set_role(edit tx, id, Role.plumber.rank(), members.as_staff(staff), database)
+      db.copy_standing(tx, id)
     }
 
     roles.check_is_boss(tx.role)
@@ -98,8 +100,6 @@ export mutation put_away(staff: Staff, edit db: State, edit tx: Tx) {
   access.check_is_real(db, tx.user_id)
   db.samples = :put_away
   for member in tx.members.list().items {
-    if db.is_sample_person(member.id) {
-      members.disable(edit tx, member.id, members.as_staff(staff), database)
-    }
+    if db.is_sample_person(member.id) { people.disable(staff, edit db, edit tx, member.id) }
   }
 }

@@ -59,6 +59,10 @@ pub fn State.is_sample_person(self, user_id: Str) -> Bool {
   @standings.get(user_id)?.is_sample == true
 }
 
+pub fn State.is_on_staff(self, user_id: Str) -> Bool {
+  @standings.get(user_id)?.is_on_staff == true
+}
+
 pub fn State.add_job(edit self, id: Str, added: Job) { @jobs.insert(id, Private(id, added)) }
 
 pub fn State.save_job(edit self, id: Str, changed: Job) {
