@@ -3,7 +3,8 @@ import test_tabs { css }
 import time
 import server/scenarios { wait }
 import ./cast {
-  approve, approved_dig, clock, job_tab, order_of, requested_dig, revise, say, usual_request,
+  Dig, approve, approved_dig, clock, job_tab, open_dig, order_of, requested_dig, revise, say,
+  seen_by, usual_request,
 }
 import ./job_screen { holdup }
 import ./jobs
@@ -79,5 +80,32 @@ test "Start works until the minute on the plumber's screen, and then goes" {
       expect dig.plumber.send(Server.work.start(order_of(dig))) fails e
         and e.message.contains("too late")
     }
+  })
+}
+
+fn approved_for_march_8(zone: Str, off_from: Int = 12) -> Dig {
+  (dig, usual) = (open_dig(zone: zone), usual_request())
+  revise(dig, Request {
+    ..usual,
+    day: usual.day.with_day(8),
+    off_from: clock(off_from),
+    back_by: clock(off_from + 6),
+  })
+
+  approve(dig)
+  dig
+}
+
+test "one tap doesn't start next week's work" {
+  play(() => {
+    dig = approved_for_march_8("UTC")
+    tab = job_tab(dig.plumber, dig)
+    tab.click("Start the patch")
+    expect seen_by(dig.tenant, dig).stage is :open
+
+    // A no that comes while he's being asked still counts.
+    say(dig.tenant, dig, :no("Wait."))
+    if tab.is_visible("Start now") { tab.click("Start now") }
+    expect holdup(tab) == "Tom said no"
   })
 }
