@@ -109,3 +109,32 @@ test "one tap doesn't start next week's work" {
     expect holdup(tab) == "Tom said no"
   })
 }
+
+test "Start asks first until midnight at the house, wherever that is, and is then one tap" {
+  set_time_limit(2m)
+
+  // The phone is on UTC, where 5:00 PM in Los Angeles and 8:00 AM in Tokyo fall on other days.
+  (zone, midnight_text, off_from) = each(
+    ("UTC", "2027-03-08T00:00:00Z", 12),
+    ("America/Los_Angeles", "2027-03-08T00:00:00-08:00", each(12, 17)),
+    ("Asia/Tokyo", "2027-03-08T00:00:00+09:00", 8),
+  )
+  midnight = time.parse(midnight_text) else panic("that's a time")
+  early_by = each(1m, 0m)
+  play(() => {
+    dig = approved_for_march_8(zone, off_from: off_from)
+    wait(midnight - early_by - dig.plumber.send(Server.jobs.time_now()))
+    tab = job_tab(dig.plumber, dig)
+    tab.click("Start the patch")
+    if early_by > 0m {
+      expect tab.is_visible("The shutoff isn't until Monday, March 8, 2027. Start anyway?")
+      expect tab.is_visible("Nobody can change an answer afterwards, or call the job off.")
+      tab.click("Not yet")
+      expect seen_by(dig.plumber, dig).progress.status is :ready
+      tab.click("Start the patch")
+      tab.click("Start now")
+    }
+
+    expect seen_by(dig.plumber, dig).stage is :started(_)
+  })
+}
