@@ -1,7 +1,6 @@
 # Notes
 
 ## Open questions
-- **May work start before the agreed shutoff time, and may a start be undone?** Here it may start even days early, since the brief says "exactly when all three approvals stand". The plumber is told to leave the water on until then. But it takes one tap, and after it nobody can withdraw a yes or call the job off. It could be held to the shutoff's day, or a boss could undo it.
 - **Should a tenant be asked again once their yes has expired?** Here, if the owner switches to a quicker option that still fits, it stands again, and the tenant isn't emailed. They may last have read "Out of time".
 
 ## Rules that always hold
@@ -51,6 +50,7 @@
 - If a plumber's save would replace the owner or the tenant after the request, none of it is saved.
 - Replacing a job's owner or tenant clears that person's answer and ends their access. Changing the plumber or the boss clears nothing. An answer outlasts its giver's role or account.
 - For a correction, the history gives the company the old and new address, or the old and new person as they were then named. One that was saved without names has the current ones. Customers are told only which detail changed.
+- A start can't be undone. Pressing Start before the shutoff's day, by the house's clocks, first asks for confirmation. The question gives that day, and says that nobody can change an answer afterwards. On the day itself it's one tap.
 - A job that's finished or called off stays so. More work at the same house is a new job.
 - Times are those at the house. Its time zone is that of the device that opened the job.
 - Sample jobs are the one exception to rule 2: they come with made-up answers, and are labeled as samples. They send no mail, can be loaded once, and are hidden for good when a boss puts them away.

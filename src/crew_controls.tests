@@ -105,7 +105,7 @@ test "one tap doesn't start next week's work" {
 
     // A no that comes while he's being asked still counts.
     say(dig.tenant, dig, :no("Wait."))
-    if tab.is_visible("Start now") { tab.click("Start now") }
+    tab.click("Start now")
     expect holdup(tab) == "Tom said no"
   })
 }

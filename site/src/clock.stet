@@ -40,14 +40,17 @@ fn set_by_server() {
 
 pub fn time_text(at: Moment, zone: Str) -> Text { locale.moment_time(at, zone: zone) }
 
-// Returns "today", "tomorrow", "yesterday" or "on Mar 4, 2027".
-pub fn day_text(at: Moment, today: Moment, zone: Str) -> Text {
-  days_ahead = match (locale.local_date(today, zone), locale.local_date(at, zone)) {
+// Returns none if this device doesn't know the zone.
+pub fn days_ahead(at: Moment, today: Moment, zone: Str) -> Int? {
+  match (locale.local_date(today, zone), locale.local_date(at, zone)) {
     (some(first), some(second)) => some(time.days_between(first, second))
     else => none
   }
+}
 
-  match days_ahead {
+// Returns "today", "tomorrow", "yesterday" or "on Mar 4, 2027".
+pub fn day_text(at: Moment, today: Moment, zone: Str) -> Text {
+  match days_ahead(at, today, zone) {
     some(0) => "today"
     some(1) => "tomorrow"
     some(-1) => "yesterday"

@@ -1,10 +1,12 @@
 // The buttons for whoever runs a job.
 import calls
 import icons { Icon }
+import locale
 import widgets/dialog
 import ../../share/progress { Status }
 import ../../src/job_view { JobView, WorkOrder }
 import ../../src/work
+import ./clock
 import ./reason_dialog { ReasonDialog }
 
 // The one thing to do next, if it's the crew's move.
@@ -15,19 +17,37 @@ pub view NextStep(job: JobView, status: Status) {
       "Offer a new shutoff"
     </a>
     :ready => {
-      if job.order is some(order) { <StartButton order={order}/> }
+      if job.order is some(order) { <StartButton order={order} zone={job.zone}/> }
     }
     :under_way => <FinishButton id={job.id}/>
     else => {}
   }
 }
 
-view StartButton(order: WorkOrder) {
+view StartButton(order: WorkOrder, zone: Str) {
   live decision = calls.deciding_on(order)
 
-  <button class="primary big" on.click={await Server.work.start(@decision.seen)}>
+  <button
+    class="primary big"
+    on.click={
+      if await confirm_if_early(order.shutoff.off_from, zone) {
+        await Server.work.start(@decision.seen)
+      }
+    }
+  >
     "Start {order.method.noun}"
   </button>
+}
+
+fn confirm_if_early(off_from: Moment, zone: Str) -> Bool {
+  if clock.days_ahead(off_from, clock.now, zone) is some(days) and days <= 0 { return true }
+  await dialog.confirm(
+    "The shutoff isn't until {locale.moment_date(off_from, style: :full, zone: zone)}. Start anyway?",
+    detail: "Nobody can change an answer afterwards, or call the job off.",
+    accept: "Start now",
+    decline: "Not yet",
+    is_destructive: true,
+  )
 }
 
 view FinishButton(id: Str) {
