@@ -1,8 +1,10 @@
 import calls { Edit }
+import time
 import server/scenarios { checkpoint, last_as_reply, set_peer, wait }
+import ../share/progress { Progress }
 import ../share/terms { Offer }
 import ./account { signed_in }
-import ./cast { Dig, approve, correct, open_dig, revise, say, seen_by, usual_request }
+import ./cast { Dig, approve, approved_dig, correct, open_dig, revise, say, seen_by, usual_request }
 import ./job { Details }
 import ./main { play }
 import ./people { id_of, invited }
@@ -54,6 +56,28 @@ test "the tenant is mailed when a quicker pick takes their shutoff off hold" wit
     say(dig.owner, dig, :pick(:replacement))
     wait(6h)
     expect mailed_by(() => say(dig.owner, dig, :pick(:patch))) == ["tom"]
+  })
+}
+
+test "the tenant is told that the shutoff is back on, but only if their yes had expired"
+    with scenarios {
+  play(() => {
+    dig = approved_dig()
+    say(dig.owner, dig, :pick(:replacement))
+    is_late = each(true, false)
+    wait(if is_late { 6h } else { 4h })  // It's 3:00 PM, or 1:00 PM.
+    since = checkpoint()
+    say(dig.owner, dig, :pick(:patch))
+    wait(20s)
+    expect seen_by(dig.plumber, dig).progress
+      == Progress { status: :ready, expires_at: time.parse("2027-03-01T18:00:00Z") }
+
+    mails = since.outgoing_calls("MAIL tom@example.com")
+    expect mails.size == if is_late { 1 } else { 0 }
+    if is_late {
+      expect last_as_reply(mails).body.lines()
+        == ["The shutoff is back on at 14 Alder Street.", "", "https://app.example/jobs/{dig.id}"]
+    }
   })
 }
 
