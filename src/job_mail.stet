@@ -39,8 +39,18 @@ pub fn announce(edit tx: Tx, job_id: Str, before: Job, after: Job) {
   }
 }
 
+const back_on = "The shutoff is back on"
+
 // Returns whom to tell, and what.
 fn news(before: Job, after: Job, now: Moment) -> List<(Text, Text)> {
+  spec is_revived = after.answers.tenant == before.answers.tenant
+    and not before.approval_stands(:tenant, now)
+    and after.approval_stands(:tenant, now)
+
+  // The tenant is told just when their approval comes to stand with no new answer from them.
+  claim is_revived
+    == result.any(((user_id, subject)) => user_id == after.details.tenant_id and subject == back_on)
+
   var told = Party.all
     .filter(party => is_newly_asked(before, after, party, now))
     .map(party => (after.details.person(party), Text("The crew is waiting for your answer")))

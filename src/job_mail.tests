@@ -81,6 +81,32 @@ test "the tenant is told that the shutoff is back on, but only if their yes had 
   })
 }
 
+type Revival = quicker_pick | owner_declines | new_price | fewer_hours | option_dropped | new_owner
+
+test "whatever makes an expired yes stand again, the tenant is told once, unless they said no"
+    with scenarios {
+  play(() => {
+    (dig, usual, (_, owner_id)) = (approved_dig(), usual_request(), invited("Nell"))
+    say(dig.owner, dig, :pick(:replacement))
+    has_agreed = each(true, false)
+    if not has_agreed { say(dig.tenant, dig, :no("Not today.")) }
+    wait(6h)
+    since = checkpoint()
+    match each(Revival.all) {
+      :quicker_pick => say(dig.owner, dig, :pick(:patch))
+      :owner_declines => say(dig.owner, dig, :no("Too much."))
+      :new_price => revise(dig, Request { ..usual, patch: Offer { price: 2100, hours: 2 } })
+      :fewer_hours => revise(dig, Request { ..usual, replacement: Offer { price: 6400, hours: 4 } })
+      :option_dropped => revise(dig, Request { ..usual, replacement: none })
+      :new_owner => correct(dig.boss, dig, Details { ..dig.details, owner_id })
+    }
+
+    wait(20s)
+    mails = since.outgoing_calls("MAIL tom@example.com")
+    expect mails.count(mail => mail.contains("back on")) == if has_agreed { 1 } else { 0 }
+  })
+}
+
 test "a plumber or a boss who is now just a customer isn't mailed about the house" with scenarios {
   play(() => {
     (dig, admin) = (open_dig(), signed_in("admin"))
