@@ -1,7 +1,6 @@
 # Notes
 
 ## Open questions
-- **Should a tenant be asked again once their yes has expired?** Here, if the owner switches to a quicker option that still fits, it stands again, and the tenant isn't emailed. They may last have read "Out of time".
 
 ## Rules that always hold
 1. Work can be marked started exactly when the boss's, the owner's and the tenant's approvals all stand for the current proposal.
@@ -58,7 +57,7 @@
 - Each job names the boss who is asked, but any boss can answer. A boss who does the digging may approve their own method.
 - When a boss disables someone or changes their role, each place as plumber or boss that they can no longer fill passes to that boss, with one line in the job's history. That includes inviting someone again with another role, and putting the samples away. It's only for jobs, real or sample, that haven't been started or called off, and it clears no answer. Enabling someone gives nothing back.
 - A job whose owner or tenant is that boss stays as it is. So does one that an earlier release saved with its owner or tenant in a second place, if they'd still have it.
-- People are emailed when they're asked something new. A tenant isn't asked while the request has expired, and is asked again if a quicker pick revives it before they've answered. The plumber is emailed when someone's answer makes the job ready, declined or too late. Nobody is emailed when time simply runs out, or about a job that they can't see by the time that the mail goes out.
+- People are emailed when they're asked something new. A tenant isn't asked while the request has expired, and is asked again if a quicker pick revives it before they've answered. Whenever an expired yes comes to stand again, the tenant is emailed that the shutoff is back on, even if the job still waits on someone else. The plumber is emailed when someone's answer makes the job ready, declined or too late. Nobody is emailed when time simply runs out, or about a job that they can't see by the time that the mail goes out.
 - Customers are given the plumber's phone number, but not each other's. On no job are they given that of a plumber who is disabled or has left the company.
 - Deadlines go by the server's clock. A phone whose own is wrong, or is changed, catches up within a minute.
 - People can change their own names. The history gives the name that they had at the time, and the current one if it differs. An entry that was saved without a name, as a sample's past is, has only the current one.

@@ -9,6 +9,7 @@ import ../share/terms { Reply, Terms }
 import ../share/words { Party }
 import ./access
 import ./job { Job }
+import ./job_rules
 import ./mail_settings { Mailer }
 import ./state { database }
 import ./steps
@@ -43,17 +44,20 @@ const back_on = "The shutoff is back on"
 
 // Returns whom to tell, and what.
 fn news(before: Job, after: Job, now: Moment) -> List<(Text, Text)> {
-  spec is_revived = after.answers.tenant == before.answers.tenant
-    and not before.approval_stands(:tenant, now)
-    and after.approval_stands(:tenant, now)
+  spec is_revived = not before.approval_stands(:tenant, now) and after.approval_stands(:tenant, now)
 
   // The tenant is told just when their approval comes to stand with no new answer from them.
-  claim is_revived
-    == result.any(((user_id, subject)) => user_id == after.details.tenant_id and subject == back_on)
+  claim if job_rules.has_only_current_answers(before)
+      and after.answers.tenant == before.answers.tenant {
+    is_revived == result.any(
+      ((user_id, subject)) => user_id == after.details.tenant_id and subject == back_on
+    )
+  }
 
   var told = Party.all
     .filter(party => is_newly_asked(before, after, party, now))
     .map(party => (after.details.person(party), Text("The crew is waiting for your answer")))
+  if is_back_on(before, after, now) { told.push((after.details.tenant_id, back_on)) }
   status = after.progress().at(now)
   if status == before.progress().at(now) { return told }
   subject = match status {
@@ -65,6 +69,12 @@ fn news(before: Job, after: Job, now: Moment) -> List<(Text, Text)> {
 
   told.push((after.details.plumber_id, subject))
   told
+}
+
+fn is_back_on(before: Job, after: Job, now: Moment) -> Bool {
+  before.answers.tenant?.reply is some(:yes)
+    and before.has_expired(now)
+    and after.approval_stands(:tenant, now)
 }
 
 fn is_newly_asked(before: Job, after: Job, party: Party, now: Moment) -> Bool {
