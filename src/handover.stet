@@ -7,19 +7,16 @@ import ./job_rules
 import ./roles { Role }
 import ./state { State }
 
-// Call this after the change to their account. Nobody is mailed, since the move is now the
-// caller's.
-pub fn take_over_from(edit db: State, edit tx: Tx, person_id: Str) {
-  role = roles.active_role(tx, person_id)
-  for id in db.jobs.all_with_key(it => it.person, person_id).keys() {
-    take_over_job(edit db, edit tx, id, person_id, role)
-  }
+// Call this once, after the changes to their accounts, so that each job gets one entry. Nobody is
+// mailed, since the move is now the caller's.
+pub fn take_over_from(edit db: State, edit tx: Tx, people: [Text]) {
+  ids = Set.of(people.flat_map(person => db.jobs.all_with_key(it => it.person, person).keys()))
+  for id in ids { take_over_job(edit db, edit tx, id, people) }
 }
 
-fn take_over_job(edit db: State, edit tx: Tx, id: Str, person_id: Str, role: Role?) {
+fn take_over_job(edit db: State, edit tx: Tx, id: Str, people: [Text]) {
   found = access.job_to_take_over(db, tx.user_id, tx.role, id) else return
-  role_here = if db.is_sample_person(person_id) and not found.is_sample { none } else { role }
-  details = handed_over(found.details, person_id, role_here, tx.user_id)
+  details = handed_over(db, tx, found, people)
   if found.stage is not :open or details == found.details { return }
 
   // An earlier release may have saved such a job, and it mustn't keep anyone from being disabled.
@@ -29,11 +26,21 @@ fn take_over_job(edit db: State, edit tx: Tx, id: Str, person_id: Str, role: Rol
   db.record(edit tx, id, :corrected(found.details, details, []))
 }
 
-fn handed_over(take details: Details, person_id: Str, role: Role?, boss_id: Str) -> Details {
-  if details.plumber_id == person_id and role is none | some(:customer) {
-    details.plumber_id = boss_id
+fn handed_over(db: State, tx: Tx, job: Job, people: [Text]) -> Details {
+  Details { plumber_id, boss_id, .. } = job.details
+  var details = copy job.details
+  if people.has(plumber_id) and role_on(db, tx, job, plumber_id) is none | some(:customer) {
+    details.plumber_id = tx.user_id
   }
 
-  if details.boss_id == person_id and role != some(:boss) { details.boss_id = boss_id }
+  if people.has(boss_id) and role_on(db, tx, job, boss_id) != some(:boss) {
+    details.boss_id = tx.user_id
+  }
+
   details
+}
+
+fn role_on(db: State, tx: Tx, job: Job, user_id: Str) -> Role? {
+  if db.is_sample_person(user_id) and not job.is_sample { return none }
+  roles.active_role(tx, user_id)
 }

@@ -205,10 +205,12 @@ test "samples are handed over too, and so is a sample person's real job as they'
     expect details_of(Dig { ..dig, id: sample.id }).boss_id == dig.details.boss_id
     expect sample.people.plumber.phone == "503 555 0101"
 
-    mixed = Details { ..dig.details, plumber_id }
+    (_, boss_id) = sample_person(dig.boss, "dana")
+    mixed =
+      each(Details { ..dig.details, plumber_id }, Details { ..dig.details, plumber_id, boss_id })
     as_earlier_release((db, tx) => correct_unchecked(edit db, edit tx, dig.id, mixed))
     dig.boss.send(Server.samples.put_away())
-    expect details_of(dig).plumber_id == dig.details.boss_id
+    expect details_of(dig) == Details { ..dig.details, plumber_id: dig.details.boss_id }
   })
 }
 

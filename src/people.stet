@@ -87,7 +87,7 @@ Invitation is backend.Change {
     db.names.put(member.id, @name)
     db.phones.put(member.id, @phone)
     db.copy_standing(tx, member.id)
-    handover.take_over_from(edit db, edit tx, member.id)  // They may have had another role.
+    handover.take_over_from(edit db, edit tx, [member.id])  // They may have had another role.
   }
 }
 
@@ -109,7 +109,7 @@ export mutation set_role(staff: Staff, edit db: State, edit tx: Tx, id: Text, ro
   access.check_is_real(db, tx.user_id)
   members.set_role(edit tx, id, role.rank(), members.as_staff(staff), database)
   db.copy_standing(tx, id)
-  handover.take_over_from(edit db, edit tx, id)
+  handover.take_over_from(edit db, edit tx, [id])
 }
 
 // For someone who has left. They're signed out and can't sign in, and their rows stay.
@@ -123,15 +123,11 @@ export mutation set_disabled(
   roles.check_is_boss(staff.role)
   access.check_is_real(db, tx.user_id)
   if is_disabled {
-    disable(staff, edit db, edit tx, id)
+    members.disable(edit tx, id, members.as_staff(staff), database)
+    handover.take_over_from(edit db, edit tx, [id])
   } else {
     members.enable(edit tx, id, members.as_staff(staff), database)
-    db.copy_standing(tx, id)
   }
-}
 
-pub fn disable(staff: Staff, edit db: State, edit tx: Tx, id: Str) {
-  members.disable(edit tx, id, members.as_staff(staff), database)
   db.copy_standing(tx, id)
-  handover.take_over_from(edit db, edit tx, id)
 }

@@ -6,11 +6,11 @@ import ./access
 import ./job { Details, Job }
 import ./job_rules
 import ./jobs
-import ./people
 import ./roles { Role }
 import ./sample_jobs { Sample }
 import ./standing { sample_domain }
 import ./state { Phone, Samples, State, UserName, database }
+import ./handover
 
 export query status(staff: Staff, db: State) -> Samples {
   roles.check_is_boss(staff.role)
@@ -99,7 +99,11 @@ export mutation put_away(staff: Staff, edit db: State, edit tx: Tx) {
   roles.check_is_boss(staff.role)
   access.check_is_real(db, tx.user_id)
   db.samples = :put_away
-  for member in tx.members.list().items {
-    if db.is_sample_person(member.id) { people.disable(staff, edit db, edit tx, member.id) }
+  ids = tx.members.list().items.map(member => copy member.id).filter(id => db.is_sample_person(id))
+  for id in ids {
+    members.disable(edit tx, id, members.as_staff(staff), database)
+    db.copy_standing(tx, id)
   }
+
+  handover.take_over_from(edit db, edit tx, ids)
 }
