@@ -82,6 +82,7 @@ pub fn job_to_take_over(db: State, user_id: Str, rank: Int, id: Str) -> Job? {
 // The job, if the user is its plumber or a boss.
 pub spec fn job_run_by(db: State, user: User, id: Str) -> Job? {
   found = try db.live_job(id)
+  if db.is_sample_person(user.id) and not found.is_sample { return none }
   if found.seat_of(user.id, user.role) is some(:plumber | :boss) { found } else { none }
 }
 

@@ -24,6 +24,8 @@ export query summaries(staff: Staff, db: State) -> List<Summary> {
     if access.may_see(db, User.of_staff(staff), id) { result.any(row => row.id == id) }
   }
 
+  claim succeeds and every row in result { access.may_see(db, User.of_staff(staff), row.id) }
+
   // A tenant who joins the company still doesn't get the price for their home.
   claim succeeds and every row in result {
     db.live_job(row.id) is some(job)

@@ -7,6 +7,7 @@ import ./answers { Answers }
 import ./events
 import ./job { Job }
 import ./job_mail
+import ./job_rules
 import ./standing
 import ./state { State, database }
 
@@ -35,12 +36,21 @@ fn ask_again(edit db: State, edit tx: Tx, id: Str) {
 // If an open job has answers from before its address last changed, this returns it with and without
 // them.
 fn without_old_answers(db: State, id: Str) -> (Job, Job)? {
+  claim if result is some((was, mended)) {
+    db.holds_job(id, was)
+      and if job_rules.has_only_current_answers(was) { job_rules.has_only_current_answers(mended) }
+  }
+
   stored = try db.jobs.get(id)
   found = try stored.read(private_rows.read_as(stored.owner))
   if found.stage is not :open { return none }
 
   var given_here = Answers {}
   for row in db.history.all().under(id).reversed() {
+    invariant every party: Party {
+      given_here.get(party) is none or given_here.get(party) == found.answers.get(party)
+    }
+
     if given_here == found.answers { return none }
     entry = row.value()
     match (try entry.read(private_rows.read_as(id))).event {

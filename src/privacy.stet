@@ -105,6 +105,7 @@ spec fn is_tenant_of_alike_jobs(one: State, other: State, user: User, id: Str) -
     and one.live_job(id) is some(a)
     and other.live_job(id) is some(b)
     and a.details.tenant_id == user.id
+    and (a.is_sample or not one.is_sample_person(user.id))  // Otherwise they're a stranger.
     and jobs_are_alike(a, b)
 }
 

@@ -9,7 +9,7 @@ import ./jobs
 import ./roles { Role }
 import ./sample_jobs { Sample }
 import ./standing { sample_domain }
-import ./state { Phone, Samples, State, UserName, database }
+import ./state { Phone, Samples, State, UserName, database, is_same_change }
 import ./handover
 
 export query status(staff: Staff, db: State) -> Samples {
@@ -88,10 +88,6 @@ fn add_job(edit db: State, edit tx: Tx, sample: Sample) {
   db.add_job(id, Job { ..sample.job, is_sample: true })
   prove db.holds_job(id, Job { ..sample.job, is_sample: true })
   db.record(edit tx, id, :made_up(sample.history))
-}
-
-spec fn is_same_change(a: Tx, b: Tx) -> Bool {
-  a.role == b.role and a.user_id == b.user_id and a.now == b.now
 }
 
 // The jobs are no longer shown to anyone, and the sample people can't sign in.

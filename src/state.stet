@@ -141,6 +141,51 @@ spec fn State.only_records_samples_since(self, before: State, user_id: Str, now:
   }
 }
 
+// The proof of `rules` needs this of the loop that hands over a leaver's jobs.
+pub spec fn State.only_hands_over_since(self, before: State, tx: saved_state.Tx) -> Bool {
+  @keeps_history_of(before)
+    and @only_records_handovers_since(before, tx.user_id, tx.now)
+    and every id: Text {
+      @history.count_in(:under(id)) >= before.history.count_in(:under(id))
+        and (identical(@jobs.row(id), before.jobs.row(id))
+          or (before.jobs.row(id) is some(was)
+            and @jobs.row(id) is some(row)
+            and is_handover(job_in(was), job_in(row), tx.user_id, tx.role)
+            and @history.count_in(:under(id)) > before.history.count_in(:under(id))))
+    }
+}
+
+// A boss has become an open job's plumber or its boss, and nothing else about it has changed.
+spec fn is_handover(was: Job, now: Job, user_id: Str, rank: Int) -> Bool {
+  Details { plumber_id, boss_id, .. } = now.details
+  was.stage is :open
+    and was.seat_of(user_id, rank) is some(:boss)
+    and identical(now, Job { ..was, details: Details { ..was.details, plumber_id, boss_id } })
+    and (plumber_id == was.details.plumber_id or plumber_id == user_id)
+    and (boss_id == was.details.boss_id or boss_id == user_id)
+}
+
+spec fn State.only_records_handovers_since(self, before: State, user_id: Str, now: Moment) -> Bool {
+  every key: (Text, Text) {
+    if before.history.row(key) is none and @history.row(key) is some(row) {
+      row.read(private_rows.read_as(key.0)) is some(entry)
+        and entry.user_id == user_id
+        and entry.at == now
+        and before.jobs.row(key.0) is some(was)
+        and @jobs.row(key.0) is some(changed)
+        and job_in(was).details != job_in(changed).details
+        and entry.event is :corrected(earlier, details, cleared)
+        and earlier == job_in(was).details
+        and details == job_in(changed).details
+        and cleared.is_empty()
+    }
+  }
+}
+
+pub spec fn is_same_change(a: saved_state.Tx, b: saved_state.Tx) -> Bool {
+  a.role == b.role and a.user_id == b.user_id and a.now == b.now
+}
+
 pub const database = saved_state.Database<State>.new()
 
 // Users sign in with an email address that they've shown is theirs. Their session is in a cookie.

@@ -46,6 +46,7 @@ export mutation answer(
 // The job and whose answer the user gives, if this is just what they're now being asked.
 spec fn answerer(db: State, user: User, question: Question) -> (Job, Party)? {
   job = try db.live_job(question.job_id)
+  if db.is_sample_person(user.id) and not job.is_sample { return none }
   party = try (try job.seat_of(user.id, user.role)).party()
   is_current = question.address == job.details.address
     and question.terms == (try job.proposal).terms_for(party)
