@@ -1,7 +1,7 @@
 // Staff open and correct jobs through the page.
 import test_tabs { BrowserTab, css }
 import server/scenarios { TestClient }
-import ./cast { Dig, approved_dig, job_tab, open_dig, revise, usual_request, verdicts }
+import ./cast { Dig, approve, approved_dig, job_tab, open_dig, revise, usual_request, verdicts }
 import ./jobs
 import ./main { play }
 import ./people { invited }
@@ -70,11 +70,13 @@ test "after a request, the plumber's form says that only a boss can replace a cu
 
 test "the form warns that a new address clears the answers, before it's saved" {
   play(() => {
-    dig = approved_dig()
+    dig = open_dig()
+    expect details_tab(dig.plumber, dig).count(css("form .alert")) == 0
+    revise(dig, usual_request())
+    approve(dig)
     tab = details_tab(dig.plumber, dig)
-    expect tab.count(css("form .alert")) == 0
-    tab.type("Address", "90 Birch Road")
     expect tab.has_text(css("form .alert"), "clears all three answers")
+    tab.type("Address", "90 Birch Road")
     tab.click("Save")
     expect tab.is_visible("Waiting on Bea, Olga, and Tom") and not tab.is_visible("Start the patch")
   })

@@ -52,6 +52,11 @@ view DetailsScreen(id: Text) at "/jobs/{id}/details" in Shell {
       router.push("/jobs/{id}")
     }
   >
+    if @job.request is not none {
+      <p class="alert warning">
+        "Changing the address, even to fix a typo, clears all three answers. The boss, the owner and the tenant will be asked again."
+      </p>
+    }
     <DetailsFields draft={edit @draft} everyone={@everyone}/>
     <p class="muted">
       if @job.request is not none and @job.seat is not :boss {
@@ -60,11 +65,6 @@ view DetailsScreen(id: Text) at "/jobs/{id}/details" in Shell {
         "A new owner or tenant has to answer afresh, and the old one no longer sees the job."
       }
     </p>
-    if @job.request is not none and @draft.address.text() != @saved.address {
-      <p class="alert warning" role="alert">
-        "Changing the address, even to fix a typo, clears all three answers. The boss, the owner and the tenant will be asked again."
-      </p>
-    }
     <footer>
       <button type="button" on.click={router.push("/jobs/{id}")}>"Cancel"</button>
       <button class="primary">"Save"</button>
