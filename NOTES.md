@@ -1,6 +1,9 @@
 # Notes
 
 ## Open questions
+- **Should a second job at the same house need a boss?** Here a plumber whose tenant said no can call the job off, or leave it, and open another at that address with a different tenant. He can also name an account of his own before the first request. The boss still has to approve the method, and sees who is named.
+- **Who takes over from someone who left before jobs were handed over?** Here their jobs stay as they were, until a boss corrects the details, changes their role, or enables and disables them.
+- **Should a sample person's yes on a real job be cleared?** Here it stands, like any answer that outlasts its giver's account, and they can no longer take it back. If they haven't answered, the job waits until a boss replaces them.
 
 ## Rules that always hold
 1. Work can be marked started exactly when the boss's, the owner's and the tenant's approvals all stand for the current proposal.
@@ -44,7 +47,7 @@
 - A no needs a reason, and holds the job up until that person changes their mind, their part is revised, or the job is called off.
 - Anything typed might mention a price. So tenants don't see the plumber's note, and a reason is shown only to the company and to whoever wrote it.
 - Someone who is a job's owner or tenant is only that on that job, even if they later join the company. They can't be named as its plumber or its boss.
-- Any change of address clears all three answers, and those people are asked again. The form warns of that first. An answer or a Start from a screen with the old address is refused.
+- Any change of address clears all three answers, and those people are asked again. Once there's a request, the form warns of that first. An answer or a Start from a screen with the old address is refused.
 - If an earlier release kept an open job's answers through a change of address, they're cleared as the server starts, and those people are asked again. The history puts that down to Open Trench.
 - If a plumber's save would replace the owner or the tenant after the request, none of it is saved.
 - Replacing a job's owner or tenant clears that person's answer and ends their access. Changing the plumber or the boss clears nothing. An answer outlasts its giver's role or account.
@@ -55,7 +58,7 @@
 - Sample jobs are the one exception to rule 2: they come with made-up answers, and are labeled as samples. They send no mail, can be loaded once, and are hidden for good when a boss puts them away.
 - A sample person is anyone whose address ends in @sample.example. They see only sample jobs, whatever their role, even where saved data has them on a real one. They can't open jobs, list, invite or change other people, or put the samples away. They can't be put on a real job, and a sample's details can't be corrected. Real staff see both kinds.
 - Each job names the boss who is asked, but any boss can answer. A boss who does the digging may approve their own method.
-- When a boss disables someone or changes their role, each place as plumber or boss that they can no longer fill passes to that boss, with one line in the job's history. That includes inviting someone again with another role, and putting the samples away. It's only for jobs, real or sample, that haven't been started or called off, and it clears no answer. Enabling someone gives nothing back.
+- When a boss disables someone or changes their role, each place as plumber or boss that they can no longer fill passes to that boss, with one line in the job's history. That includes inviting someone again with another role, and putting the samples away. It's only for jobs, real or sample, that haven't been started or called off, and it clears no answer, so a former boss's no stays in their name until another boss changes it. Enabling someone gives nothing back.
 - A job whose owner or tenant is that boss stays as it is. So does one that an earlier release saved with its owner or tenant in a second place, if they'd still have it.
 - People are emailed when they're asked something new. A tenant isn't asked while the request has expired, and is asked again if a quicker pick revives it before they've answered. Whenever an expired yes comes to stand again, the tenant is emailed that the shutoff is back on, even if the job still waits on someone else. The plumber is emailed when someone's answer makes the job ready, declined or too late. Nobody is emailed when time simply runs out, or about a job that they can't see by the time that the mail goes out.
 - Customers are given the plumber's phone number, but not each other's. On no job are they given that of a plumber who is disabled or has left the company.
