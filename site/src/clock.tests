@@ -14,7 +14,7 @@ FakeServer is Server {
       "/_calls/jobs/time_now" => json_response("\"{Clock.now() + @lag}\"").after(@delay)
       "/_calls/account/my_name" => json_response(`"Pete"`)
       "/_calls/account/is_staff" => json_response("true")
-      "/_calls/account/is_boss" => json_response("false")
+      "/_calls/account/is_boss" | "/_calls/account/is_sample" => json_response("false")
       "/_calls/jobs/mine" => json_response("[{job_due_by_six}]")
       "/_calls/live" => event_stream()
       else => text_response(404, "")
