@@ -20,7 +20,7 @@ The program can't tell a typo from another house. So any change to a job's addre
 - Nobody saves an answer for someone else. An answer is accepted, and saved as it was given, exactly when it's a valid one to the question that this person is now asked.
 - A valid request from an up-to-date form is accepted, and saved as it was typed. So are finishing work that has started, and calling off an open job. Turning the house's clock times into moments is only tested, and so is that a job can be opened or corrected.
 - Only a job's plumber or a boss changes more of it than an answer, and what was agreed can't change once work has started.
-- Handing over a leaver's job only makes the boss who removed them its plumber or its boss. It changes no answer, and no job that has been started or called off, or where that boss is a customer. That each job which should be handed over is, is only tested.
+- Handing over a leaver's job only makes the boss who removed them its plumber or its boss. It changes no answer, and no job that has been started or called off, or where that boss is a customer. Finding the jobs to hand over is only tested.
 
 **The plumber's screen**
 - The latest moment for a yes that's sent with each option is the last at which that option gets the water back in time. For the owner's pick, or for either option until there's a pick, three yeses in any order let work start up to that moment, and not after it.
@@ -28,7 +28,8 @@ The program can't tell a typo from another house. So any change to a job's addre
 - Each of the three is reported as waiting, yes or no, just as they've answered. Whose name goes with each is only tested. The prices, stretch and shutoff that someone is sent are those in the question that they answer.
 
 **History**
-- Each change to a job adds to its history, and no entry is changed or removed. In a correction, a customer is given no old or new address or name. An entry names who made the change and when, and its proposal, details, answer or stage is what was saved. Its wording, the names that it shows and the reason for calling off are only tested. The rules don't stop a later mutation from changing more than its entry tells.
+- Each change to a job adds to its history, and no entry is changed or removed. An entry names who made the change and when, and its proposal, details, answer or stage is what was saved. Its wording, the names that it shows and the reason for calling off are only tested. The rules don't stop a later mutation from changing more than its entry tells.
+- A customer is sent a correction's heading, and none of the old and new details under it. That the heading names nobody is only tested.
 
 **Mail**
 - The test for whom to ask picks everyone who has no answer and whose yes a change has made possible, and nobody whose yes would be refused.
