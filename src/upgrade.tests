@@ -1,0 +1,94 @@
+// Starts this build on a store that the last release with one tenant to a job wrote. A scene of
+// that release made it, with cast.tests's people and Nell, so it's still about 9:00 AM there.
+import test_tabs { css }
+import server/scenarios { kill, start, write_file }
+import ./account { signed_in }
+import ./cast { Dig, job_tab, order_of, seen_by, verdicts }
+import ./jobs
+import ./main { play }
+import ./work
+
+with scenarios, test_tabs
+
+const saved_files = embed "before_households/"
+
+fn upgrade() {
+  kill()
+  for (name, contents) in saved_files { write_file("data/{name}", contents) }
+  start([])
+}
+
+fn saved_dig(address: Str) -> Dig {
+  (boss, plumber) = (signed_in("bea"), signed_in("pete"))
+  (owner, tenant) = (signed_in("olga"), signed_in("tom"))
+  id = tenant.send(Server.jobs.mine()).first_where(it => it.address == address)?.id
+    else panic("not listed")
+  Dig { id, details: boss.send(Server.jobs.details_of(id)), boss, plumber, owner, tenant }
+}
+
+test "a job that was ready still is, and starts" {
+  play(() => {
+    upgrade()
+    dig = saved_dig("14 Alder Street")
+    expect verdicts(dig) == [:yes, :yes, :yes]
+    dig.plumber.send(Server.work.start(order_of(dig)))
+    expect seen_by(dig.tenant, dig).stage is :started(_)
+  })
+}
+
+test "a job that was declined keeps its no" {
+  play(() => {
+    upgrade()
+    dig = saved_dig("2 Declined Drive")
+    expect verdicts(dig) == [:yes, :yes, :no("Not today.")]
+    expect job_tab(dig.plumber, dig).texts(css(".history p"))[..2]
+      == ["Tom declined", "“Not today.”"]
+  })
+}
+
+test "a finished job's answers and history read as they did" {
+  play(() => {
+    upgrade()
+    dig = saved_dig("3 Finished Row")
+    tab = job_tab(dig.plumber, dig)
+    expect tab.texts(css(".approvals li"))
+      == ["Method Bea, boss Yes", "Price Olga, owner Yes", "Shutoff Tom, tenant Yes"]
+    expect tab.texts(css(".history p")) == [
+      "Pete turned the water back on",
+      "Pete started the work",
+      "Tom agreed to the shutoff",
+      "Water off: Mon, Mar 1, from 12:00 PM, back by 9:00 PM",
+      "Pete revised the request",
+      "Water off: Mon, Mar 1, from 12:00 PM, back by 9:00 PM",
+      "Went back to the tenant",
+      "Bea approved the method",
+      "Olga accepted the patch at $1,850",
+      "Tom agreed to the shutoff",
+      "Water off: Mon, Mar 1, from 12:00 PM, back by 8:00 PM",
+      "Bea changed the tenant",
+      "Tenant: Tom (was Nell)",
+      "Went back to the tenant",
+      "Nell agreed to the shutoff",
+      "Water off: Mon, Mar 1, from 12:00 PM, back by 8:00 PM",
+      "Pete sent the request",
+      "Bad stretch: 12 to 30 ft from the street, on a line of 60 ft",
+      "Patch: $1,850, 2 hours",
+      "Full replacement: $6,400, 6 hours",
+      "Water off: Mon, Mar 1, from 12:00 PM, back by 8:00 PM",
+      "Note: “Rusted through. Parts alone are $700.”",
+      "Pete opened the job",
+    ]
+  })
+}
+
+test "a job whose answers outlasted a change of address is repaired" {
+  play(() => {
+    upgrade()
+    dig = saved_dig("4 Moved Road")
+    expect verdicts(dig) == [:waiting, :waiting, :waiting]
+    expect job_tab(dig.tenant, dig).texts(css(".history li:first-child > p")) == [
+      "Open Trench cleared the answers for an earlier address",
+      "Went back to the boss, the owner, and the tenant",
+    ]
+  })
+}
