@@ -184,16 +184,6 @@ test "a boss doesn't take over a job at their own house" {
   })
 }
 
-test "a job that was saved with its tenant as its boss doesn't keep its plumber from being disabled" {
-  play(() => {
-    dig = requested_dig()
-    doubled = Details { ..dig.details, boss_id: dig.details.tenant_id }
-    as_earlier_release((db, tx) => correct_unchecked(edit db, edit tx, dig.id, doubled))
-    dig.boss.send(Server.people.set_disabled(dig.details.plumber_id, true))
-    expect details_of(dig) == doubled
-  })
-}
-
 test "samples are handed over too, and so is a sample person's real job as they're put away" {
   play(() => {
     (dig, (partner, partner_id)) = (open_dig(), invited("Max", :boss))

@@ -105,12 +105,22 @@ fn JobChange.clears_if_touched(self, party: Party, is_same_person: Bool) -> Bool
   (@after.answers.get(party) is not none) == (is_same_person and is_same_house and is_untouched)
 }
 
+pub fn JobChange.only_clears_answers(self) -> Bool {
+  @before.stage is :open
+    and @after == Job { ..@before, answers: @after.answers }
+    and Party.all.all(party => @after.answers.get(party) is none
+      or @after.answers.get(party) == @before.answers.get(party))
+}
+
 // Whether this entry fits a change that took its job from `before` to `after`.
 pub fn is_true_of(entry: Entry, before: Job?, after: Job) -> Bool {
   event = entry.event
   was = before else return if after.is_sample { event is :made_up(_) } else { event is :opened }
   match event {
-    :opened | :made_up(_) | :asked_again(_) => false
+    :opened | :made_up(_) => false
+    :asked_again(cleared) => after == Job { ..was, answers: after.answers }
+      and not cleared.is_empty()
+      and lists_cleared(cleared, was, after)
     :proposed(earlier, revised, cleared) =>
       earlier == was.proposal and after.proposal == revised and lists_cleared(cleared, was, after)
     :corrected(earlier, details, cleared) =>

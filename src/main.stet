@@ -35,7 +35,7 @@ claim never uses private_rows.Private.read_for_index except [state.JobIndexes.ad
 // This gives even a tenant the whole job, so only the mutation that takes their answer may call it.
 claim never uses access.job_to_answer except [work.answer]
 
-// No call can get around the store's rules.
+// No call can clear an answer by passing for a repair.
 claim never uses state.State.mark_as_repair except [old_data.ask_again]
 
 fn main() {

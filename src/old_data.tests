@@ -1,62 +1,41 @@
+import server/http
 import server/saved_state
-import server/scenarios { kill, main_host, start, wait }
+import server/scenarios { kill, main_host, start }
+import ./account { signed_in }
 import ./answers { all_yes, answer_by }
-import ./cast { approved_dig, order_of, say, verdicts }
 import ./job { Details, usual_job }
-import ./job_mail { mailed_by }
-import ./jobs
-import ./main { play }
+import ./people { id_of }
 import ./proposal { at_hour }
-import ./work
+import ./roles { Role }
+import ./steps
 
-with scenarios
-
-// Stops the server, saves something that today's rules would refuse, and starts it again.
+// Stops the server, has a boss save something that today's routes would refuse, and starts it
+// again. For what the store's rules would refuse too, see upgrade.tests.
 pub fn as_earlier_release(change: pure fn(edit State, edit Tx)) {
+  boss_id = id_of(signed_in("admin"), "admin")
   kill()
   main_host().run_function(() => {
     with saved_state.Store = database.open(state.store_options) {
-      database.change(rules.no_caller(), (db, tx) => {
-        db.mark_as_repair()
-        db.standings.clear()  // It didn't keep these.
+      // It didn't keep these, so the rules can't tell who is a sample person.
+      database.change(rules.no_caller(), (db, _) => db.standings.clear())
+      http.as_staff(Role.boss.rank(), boss => database.change(boss, (db, tx) => {
+        saved_state.act_as(edit tx, boss_id)
         change(edit db, edit tx)
-      })
+      }))
     }
   })
 
   start([])
 }
 
-// This keeps every answer, and lets anyone onto the job.
+// This lets anyone onto the job, and keeps the answers through a change of address.
 pub fn correct_unchecked(edit db: State, edit tx: Tx, id: Str, details: Details) {
   stored = db.jobs.get(id) else panic("no such job")
   found = stored.read(private_rows.read_as(id)) else panic("a job owns its row")
-  db.save_job(id, Job { ..found, details })
-  db.record(edit tx, id, :corrected(found.details, details, []))
-}
-
-test "yeses that an earlier release carried to a new address are cleared, once" {
-  play(() => {
-    dig = approved_dig()
-    (starting, moved) =
-      (Server.work.start(order_of(dig)), Details { ..dig.details, address: "90 Birch Road" })
-    wait(20s)
-    expect mailed_by(
-      () => as_earlier_release((db, tx) => correct_unchecked(edit db, edit tx, dig.id, moved))
-    ) == ["bea", "olga", "tom"]
-    expect verdicts(dig) == [:waiting, :waiting, :waiting]
-    expect dig.plumber.send(starting) fails e and e.message.contains("without a yes")
-    line = copy dig.tenant.send(Server.jobs.history(dig.id))[0]
-    expect "{line.who} {line.story.action}"
-      == "Open Trench cleared the answers for an earlier address"
-
-    say(dig.tenant, dig, :yes)
-    history = dig.plumber.send(Server.jobs.history(dig.id))
-    kill()
-    start([])
-    expect verdicts(dig) == [:waiting, :waiting, :yes]
-    expect dig.plumber.send(Server.jobs.history(dig.id)) == history
-  })
+  var saved = Job { ..found, details: Details { ..found.details, address: details.address } }
+  steps.correct(edit saved, details)
+  db.save_job(id, saved)
+  db.record(edit tx, id, :corrected(found.details, details, events.cleared(found, saved)))
 }
 
 test "an answer since the address changed is kept, and so is all of a job that has started" {

@@ -3,13 +3,14 @@ import test_tabs { css }
 import server/scenarios { TestClient, anonymous, as_user, checkpoint, wait }
 import ./account
 import ./cast {
-  Dig, approved_dig, correct, open_dig, order_of, question_for, revise, say, seen_by, usual_request,
+  Dig, approved_dig, correct, open_dig, question_for, revise, say, seen_by, usual_request,
 }
 import ./job_view { Question, WorkOrder }
 import ./main { play }
 import ./office
 import ./old_data { as_earlier_release, correct_unchecked }
 import ./people { id_of }
+import ./proposal { Proposal, usual_proposal }
 import ./requests { Request }
 import ./samples
 import ./work
@@ -62,7 +63,8 @@ test "the samples' password doesn't open real jobs or the list of people" with s
 // Everything that can be asked or done about one job.
 pub fn replies_about(person: TestClient, dig: Dig, id: Str) -> List<(Int, Text)> {
   question = Question { ..question_for(dig.boss, dig).value, job_id: id }
-  order = WorkOrder { ..order_of(Dig { ..dig, plumber: dig.boss }).value, job_id: id }
+  Proposal { stretch, shutoff, .. } = usual_proposal()
+  order = WorkOrder { job_id: id, address: dig.details.address, method: :patch, stretch, shutoff }
   replies = [
     person.post_call(Server.jobs.one(id)),
     person.post_call(Server.jobs.history(id)),

@@ -46,7 +46,7 @@ pub type State {
 
 pub State is store.Tables
 
-// Lets this change off `rules`, which are about what people may do. `invariants` still apply.
+// Lets this change clear an open job's answers, and do nothing else but say so in its history.
 pub fn State.mark_as_repair(edit self) { @repairs += 1 }
 
 // Call this in each change that adds an account or alters one.
@@ -207,8 +207,23 @@ pub State is saved_state.Stored {
   // nothing is saved. It's also proved that no mutation breaks one that says `keeps_rule`.
   fn rules(before: State, after: State, edit tx: saved_state.Tx) {
     // A new table won't compile until it's listed here. Give it a rule, or write `name: _`.
-    State { names, phones, standings: _, jobs, history, samples: _, repairs } = after
-    if repairs != before.repairs { return }
+    State { names, phones, standings, jobs, history, samples, repairs } = after
+
+    is_repair = repairs != before.repairs
+    only_clears = not is_repair
+      or (samples == before.samples
+        and names.all_changes(before.names, (_, _, _) => false)
+        and phones.all_changes(before.phones, (_, _, _) => false)
+        and standings.all_changes(before.standings, (_, _, _) => false)
+        and every_job_change(before, after, tx, change => change.only_clears_answers())
+        and history.all_changes(before.history, ((id, _), old_row, new_row) => {
+          (none, some(row)) = (old_row, new_row) else return false
+          row.read(private_rows.read_as(id))?.event is some(:asked_again(_))
+        }))
+
+    kept_only_clears =
+      tx.keeps_rule("a repair only clears an open job's answers, and says so", only_clears)
+    proved require kept_only_clears
 
     only_own = names.all_changes(before.names, (member_id, _, _) => member_id == tx.user_id)
       and phones.all_changes(before.phones, (member_id, _, _) => member_id == tx.user_id)
@@ -265,7 +280,9 @@ pub State is saved_state.Stored {
     kept_same_house = tx.keeps_rule("no answer is kept for another address", same_house)
     proved require kept_same_house
 
-    clearing = every_job_change(before, after, tx, change => change.clears_just_what_it_touches())
+    // What a repair may clear is in its own rule, above.
+    clearing = is_repair
+      or every_job_change(before, after, tx, change => change.clears_just_what_it_touches())
     kept_clearing =
       tx.keeps_rule("a change clears the answers that it touches, and no others", clearing)
     proved require kept_clearing

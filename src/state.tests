@@ -191,3 +191,50 @@ test "an entry says truly who did what, and when" {
       .contains("says truly")
   }
 }
+
+// Repairs a job that has one line of history, and then makes any other edits.
+fn repair(was: Job, changed: Job, event: Event, also: fn(edit State)) -> Text {
+  var before = State {}
+  before.save_job("1", was)
+  before.history.put(("1", "a"), Private("1", opening()))
+  var after = copy before
+  after.mark_as_repair()
+  after.save_job("1", changed)
+  after.history.put(("1", "b"), Private("1", Entry { event, user_id: "", at: at_hour(10) }))
+  also(edit after)
+  rule_broken("", before, after)
+}
+
+test "a repair only clears an open job's answers, and says so" {
+  (mended, line) = (waiting_on_owner(), Event.asked_again([:owner]))
+  expect repair(approved(), mended, line, _ => {}) == ""
+  for (was, changed, event) in [
+    (approved(), repriced(mended), line),
+    (approved(), started(mended), line),
+    (approved(), started(approved()), Event.started),
+    (started(approved()), started(mended), line),
+    (mended, approved(), line),
+    (approved(), mended, Event.proposed(usual_proposal(), usual_proposal(), [:owner])),
+  ] {
+    expect repair(was, changed, event, _ => {}).contains("a repair only")
+  }
+
+  expect repair(approved(), mended, line, (edit db) => match each(0..5) {
+    0 => _ = db.history.remove(("1", "a"))
+    1 => db.names.put("", "Nobody")
+    2 => db.phones.put("", "555")
+    3 => db.standings.put("owner", Standing { is_sample: true })
+    else => db.samples = :put_away
+  }).contains("a repair only")
+}
+
+test "a repair is held to the other rules, and nothing else can do what it does" {
+  (mended, line) = (waiting_on_owner(), Event.asked_again([:owner]))
+  expect repair(approved(), mended, :asked_again([:boss]), _ => {}).contains("says truly")
+  expect repair(approved(), mended, line, (edit db) => { db.history.remove(("1", "b")) })
+    .contains("in its history")
+  expect repair(approved(), mended, line, (edit db) => { db.jobs.remove("1") })
+    .contains("nobody removes")
+  expect change_job(each("", "boss"), approved(), mended, event: line)
+    .contains("clears the answers")
+}

@@ -1,11 +1,15 @@
 // Starts this build on a store that the last release with one tenant to a job wrote. A scene of
 // that release made it, with cast.tests's people and Nell, so it's still about 9:00 AM there.
+import calls { Seen }
 import test_tabs { css }
 import server/scenarios { kill, start, write_file }
 import ./account { signed_in }
-import ./cast { Dig, job_tab, order_of, seen_by, verdicts }
+import ./cast { Dig, job_tab, order_of, say, seen_by, verdicts }
+import ./job_mail { mailed_by }
+import ./job_view { WorkOrder }
 import ./jobs
 import ./main { play }
+import ./people
 import ./work
 
 with scenarios, test_tabs
@@ -81,14 +85,39 @@ test "a finished job's answers and history read as they did" {
   })
 }
 
-test "a job whose answers outlasted a change of address is repaired" {
+test "yeses that an earlier release carried to a new address are cleared, once" {
   play(() => {
-    upgrade()
+    expect mailed_by(upgrade) == ["bea", "olga", "tom"]
     dig = saved_dig("4 Moved Road")
     expect verdicts(dig) == [:waiting, :waiting, :waiting]
+    order = WorkOrder {
+      ..order_of(saved_dig("14 Alder Street")).value,
+      job_id: dig.id,
+      address: "4 Moved Road",
+    }
+
+    expect dig.plumber.send(Server.work.start(Seen.of(order))) fails e
+      and e.message.contains("without a yes")
     expect job_tab(dig.tenant, dig).texts(css(".history li:first-child > p")) == [
       "Open Trench cleared the answers for an earlier address",
       "Went back to the boss, the owner, and the tenant",
     ]
+
+    say(dig.tenant, dig, :yes)
+    history = dig.plumber.send(Server.jobs.history(dig.id))
+    kill()
+    start([])
+    expect verdicts(dig) == [:waiting, :waiting, :yes]
+    expect dig.plumber.send(Server.jobs.history(dig.id)) == history
+  })
+}
+
+test "a job that was saved with its tenant as its boss doesn't keep its plumber from being disabled" {
+  play(() => {
+    upgrade()
+    dig = saved_dig("5 Doubled Lane")
+    expect dig.details.boss_id == dig.details.tenant_id
+    dig.boss.send(Server.people.set_disabled(dig.details.plumber_id, true))
+    expect dig.boss.send(Server.jobs.details_of(dig.id)) == dig.details
   })
 }
