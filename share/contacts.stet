@@ -2,12 +2,14 @@
 import ./words { Party }
 
 pub data Contact { name: Text, phone: Text, is_reader: Bool = false }
-pub data Contacts { plumber: Contact, boss: Contact, owner: Contact, tenant: Contact }
+
+// `tenants` is by user id.
+pub data Contacts { plumber: Contact, boss: Contact, owner: Contact, tenants: Map<Text, Contact> }
 
 pub fn Contacts.get(self, party: Party) -> Contact {
   match party {
     :boss => @boss
     :owner => @owner
-    :tenant => @tenant
+    :tenant(id) => @tenants.get(id) else panic("a job lists each of its tenants")
   }
 }

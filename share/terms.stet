@@ -1,4 +1,4 @@
-// The parts of a request for extra work, and what each of three people is asked to agree to.
+// The parts of a request for extra work, and what each person is asked to agree to.
 
 pub table Method | label: Str         | noun: Str {
   patch          | "Patch"            | "the patch"
@@ -39,7 +39,7 @@ pub fn Quote.price(self, method: Method) -> Price? {
   if method is :patch { @patch } else { @replacement }
 }
 
-// What the tenant agrees to. `hours` is the longest that the water could be off.
+// What each household agrees to. `hours` is the longest that the water could be off.
 pub data Outage { shutoff: Shutoff, hours: Hours }
 
 pub type Terms = method(Scope) | price(Quote) | shutoff(Outage)

@@ -1,5 +1,6 @@
-// How amounts are written, the same on the page as in the history.
+// Wording that's the same on the page as in the history and the mail.
 import ./terms { Dollars, Hours, Stretch }
+import ./words { Party }
 
 pub fn dollars(price: Dollars) -> Text {
   (whole, cents) = (price.units / 100, price.units % 100)
@@ -20,4 +21,8 @@ expect hours_text(1) == "1 hour" and hours_text(6) == "6 hours" and hours_text(0
 
 pub fn stretch_text(stretch: Stretch) -> Text {
   "{stretch.start} to {stretch.end} ft from the street, on a line of {stretch.length} ft"
+}
+
+pub fn all_said_yes(asked: [Party]) -> Text {
+  if asked is [_, _, :tenant(_)] { "All three said yes" } else { "Everyone said yes" }
 }

@@ -12,21 +12,33 @@ pub table Seat | is_staff: Bool | runs_job: Bool | sees_prices: Bool {
   tenant       | false          | false          | false
 }
 
-// The three people whose approval the work needs.
-pub table Party | topic: Str {
-  boss          | "Method"
-  owner         | "Price"
-  tenant        | "Shutoff"
+// Someone whose answer the work needs. Each tenant answers for their own household.
+pub type Party = boss | owner | tenant(id: Text)
+
+pub table Party.topic(self) -> Str {
+  :boss      => "Method"
+  :owner     => "Price"
+  :tenant(_) => "Shutoff"
 }
 
-pub table Seat.party(self) -> Party? {
-  :boss                  => :boss
-  :owner                 => :owner
-  :tenant                => :tenant
-  :plumber or :colleague => none
+pub fn Party.is_household(self) -> Bool { self is :tenant(_) }
+
+pub table Party.seat(self) -> Seat {
+  :boss      => :boss
+  :owner     => :owner
+  :tenant(_) => :tenant
 }
 
-// Nobody answers as anything but what they are.
-claim every seat: Seat {
-  if seat.party() is some(party) { party.name == seat.name }
+// Whether this user, in this seat, gives the party's answer.
+pub fn Party.is_answered_by(self, user_id: Str, seat: Seat) -> Bool {
+  // Nobody answers as anything but what they are, or for a neighbor.
+  claim result == match seat {
+    :boss => self is :boss
+    :owner => self is :owner
+    :tenant => self is :tenant(id) and id == user_id
+    :plumber | :colleague => false
+  }
+
+  if self is :tenant(id) and id != user_id { return false }
+  @seat() == seat
 }

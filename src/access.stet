@@ -20,7 +20,7 @@ fn unlock(db: State, user_id: Str, rank: Int, id: Str) -> (Job, Seat)? {
 
   // Customers see only their own property.
   claim if result is some((job, _)) and rank < Role.plumber.rank() {
-    user_id == job.details.owner_id or user_id == job.details.tenant_id
+    user_id == job.details.owner_id or job.details.has_tenant(user_id)
   }
 
   claim if result is some((job, _)) and db.is_sample_person(user_id) { job.is_sample }
@@ -66,14 +66,14 @@ pub fn check_may_correct(user: User, found: Job, details: Details) {
     fail calls.forbidden("A sample's details can't be corrected.")
   }
 
-  has_new_customer =
-    details.owner_id != found.details.owner_id or details.tenant_id != found.details.tenant_id
-  if has_new_customer and found.proposal is not none and user.role < Role.boss.rank() {
-    fail calls.forbidden("Nothing was saved. Ask a boss to replace the owner or the tenant.")
+  drops_someone = details.owner_id != found.details.owner_id
+    or not found.details.tenants.all(tenant => details.has_tenant(tenant.id))
+  if drops_someone and found.proposal is not none and user.role < Role.boss.rank() {
+    fail calls.forbidden("Nothing was saved. Only a boss can stop someone from being asked.")
   }
 }
 
-// Returns the whole job, for a boss who isn't its owner or its tenant.
+// Returns the whole job, for a boss who isn't its owner or a tenant.
 pub fn job_to_take_over(db: State, user_id: Str, rank: Int, id: Str) -> Job? {
   (found, seat) = try unlock(db, user_id, rank, id)
   if seat is :boss { found } else { none }
@@ -89,7 +89,8 @@ pub spec fn job_run_by(db: State, user: User, id: Str) -> Job? {
 // Returns the whole job, and whose answer the user gives. Only show them their own question.
 pub fn job_to_answer(db: State, user: User, id: Str) -> (Job, Party) {
   (found, seat) = find(db, user, id)
-  party = seat.party() else fail calls.forbidden("Only a boss, the owner or the tenant can answer.")
+  party = found.details.parties().first_where(it => it.is_answered_by(user.id, seat))
+    else fail calls.forbidden("Only a boss, the owner or a tenant can answer.")
   (found, party)
 }
 
@@ -100,7 +101,7 @@ pub spec fn may_see(db: State, user: User, id: Str) -> Bool {
     and (db.live_job(id)?.is_sample == true or not db.is_sample_person(user.id))
     and (user.role >= Role.plumber.rank()
       or user.id == details.owner_id
-      or user.id == details.tenant_id)
+      or details.has_tenant(user.id))
 }
 
 // It's a job that the user may see, from their own seat, with no prices if they're its tenant.
@@ -108,19 +109,22 @@ pub spec fn is_view_for(db: State, user: User, shown: JobView) -> Bool {
   may_see(db, user, shown.id)
     and db.live_job(shown.id) is some(job)
     and job.seat_of(user.id, user.role) is some(seat)
-    and identical(shown, job_view.of(shown.id, job, seat, people_on(db, job, user.id, seat)))
-    and if user.id == job.details.tenant_id {
-      shown.seat is :tenant and job_view.has_no_prices(shown)
+    and identical(
+      shown,
+      job_view.of(shown.id, job, user.id, seat, people_on(db, job, user.id, seat)),
+    )
+    and if job.details.has_tenant(user.id) {
+      shown.seat is :tenant and job_view.has_no_prices(shown, user.id)
     }
 }
 
 pub fn view_of(db: State, user: User, id: Str) -> JobView {
   claim succeeds == may_see(db, user, id)
   claim if succeeds { result.id == id and is_view_for(db, user, result) }
-  claim if succeeds and result.seat is :tenant { job_view.has_no_prices(result) }
+  claim if succeeds and result.seat is :tenant { job_view.has_no_prices(result, user.id) }
 
   (found, seat) = find(db, user, id)
-  job_view.of(id, found, seat, people_on(db, found, user.id, seat))
+  job_view.of(id, found, user.id, seat, people_on(db, found, user.id, seat))
 }
 
 // Every job that the user may see, newest first.
@@ -151,7 +155,7 @@ fn views_among(db: State, user: User, ids: [Text]) -> List<JobView> {
 
   ids.filter_map(id => {
     (found, seat) = try unlock(db, user.id, user.role, id)
-    some(job_view.of(id, found, seat, people_on(db, found, user.id, seat)))
+    some(job_view.of(id, found, user.id, seat, people_on(db, found, user.id, seat)))
   })
 }
 
@@ -182,7 +186,9 @@ pub spec fn has_history(db: State, id: Str, entries: [Entry]) -> Bool {
 // Customers get the plumber's phone number while he works for the company, and never each other's.
 fn people_on(db: State, found: Job, reader_id: Str, seat: Seat) -> Contacts {
   claim if seat is :owner | :tenant {
-    every party: Party { result.get(party).phone == "" }
+    result.boss.phone == ""
+      and result.owner.phone == ""
+      and every _, tenant in result.tenants { tenant.phone == "" }
   }
 
   claim if seat is :owner | :tenant {
@@ -201,7 +207,10 @@ fn people_on(db: State, found: Job, reader_id: Str, seat: Seat) -> Contacts {
     plumber: contact(db, details.plumber_id, reader_id, has_phone: may_call_plumber),
     boss: contact(db, boss_id, reader_id, has_phone: seat.is_staff),
     owner: contact(db, details.owner_id, reader_id, has_phone: seat.is_staff),
-    tenant: contact(db, details.tenant_id, reader_id, has_phone: seat.is_staff),
+    tenants: Map.of(
+      details.tenants,
+      it => (copy it.id, contact(db, it.id, reader_id, has_phone: seat.is_staff)),
+    ),
   }
 }
 

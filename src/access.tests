@@ -7,7 +7,7 @@ import ./account { joined, signed_in }
 import ./cast {
   Dig, approve, approved_dig, order_of, question_for, revise, say, seen_by, usual_request,
 }
-import ./job { Details }
+import ./job { Details, let_to }
 import ./jobs
 import ./main { play }
 import ./people { id_of, invited }
@@ -30,7 +30,11 @@ test "each question takes only its own kinds of reply, and only from the person 
   play(() => {
     dig = approved_dig()
     ((colleague, _), (neighbor, tenant_id)) = (invited("Cal", :plumber), invited("Nell"))
-    _ = dig.boss.send(Server.jobs.open("UTC", Details { ..dig.details, tenant_id }))
+    _ = dig.boss.send(Server.jobs.open("UTC", Details {
+      ..dig.details,
+      tenants: let_to([tenant_id]),
+    }))
+
     (asked, yes, others) = each(
       (copy dig.boss, Reply.yes, [copy dig.owner, copy dig.tenant]),
       (copy dig.owner, Reply.pick(:replacement), [copy dig.boss, copy dig.tenant]),
@@ -168,7 +172,7 @@ test "neither the owner nor the next tenant can tell why a tenant declined" {
       () => dig.tenant.post_call(Server.work.answer(asked, :no("We're moving out."))),
     )
 
-    relet = Details { ..dig.details, tenant_id }
+    relet = Details { ..dig.details, tenants: let_to([tenant_id]) }
     _ = dig.boss.send(Server.jobs.correct(dig.id, Edit.of(dig.details, relet)))
     for outsider in [copy dig.owner, newcomer] {
       _ = outsider.post_call(Server.work.start(order_of(dig)))
@@ -180,7 +184,13 @@ test "no customer can tell whether another's job exists" {
   set_time_limit(5m)
   two_worlds.run(play, worlds => {
     (dig, (_, owner_id), (_, tenant_id)) = (approved_dig(), invited("Walt"), invited("Nell"))
-    details = Details { ..dig.details, address: "16 Alder Street", owner_id, tenant_id }
+    details = Details {
+      ..dig.details,
+      address: "16 Alder Street",
+      owner_id,
+      tenants: let_to([tenant_id]),
+    }
+
     outsiders = [copy dig.owner, copy dig.tenant]
     opened = worlds.secretly(
       owner: dig.plumber,
@@ -247,7 +257,14 @@ fn set_up_users(name: Str) -> Customer {
   (plumber, plumber_id) = invited("plumber-{name}", :plumber)
   (leaver, leaver_id) = invited("left-{name}", :plumber)
   boss_id = id_of(boss, "admin")
-  details = Details { address: "1 {name} Street", plumber_id, boss_id, owner_id, tenant_id }
+  details = Details {
+    address: "1 {name} Street",
+    plumber_id,
+    boss_id,
+    owner_id,
+    tenants: let_to([tenant_id]),
+  }
+
   id = plumber.send(Server.jobs.open("UTC", details))
   dig = Dig { id, details, boss, plumber, owner, tenant }
   revise(dig, Request { ..usual_request(), note: "Rust at {name}'s" })

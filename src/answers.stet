@@ -1,4 +1,5 @@
-// What the boss, the owner and the tenant have said, and which of that outlasts a revision.
+// What the boss, the owner and the tenants have said, and which of that outlasts a revision.
+import server/store
 import ../share/terms { Method, Reply, Terms }
 import ../share/words { Party }
 import ./proposal { Proposal }
@@ -19,13 +20,30 @@ pub fn Answer.holds_for(self, current: Terms) -> Bool {
   @terms == current
 }
 
-pub data Answers { boss: Answer? = none, owner: Answer? = none, tenant: Answer? = none }
+// `tenants` is by user id.
+pub data Answers { boss: Answer? = none, owner: Answer? = none, tenants: Map<Text, Answer> = Map() }
+
+pub Answers is store.Row {
+  version = 2
+
+  // No release has kept a tenant's answer for the next one, so its giver is the job's tenant.
+  fn upgrade(take old: AnswersV1) -> Answers {
+    var answers = Answers { boss: old.boss, owner: old.owner }
+    if old.tenant is some(answer) { answers.tenants[answer.giver_id] = answer }
+    answers
+  }
+}
+
+// As they were saved when a job had one tenant.
+data AnswersV1 { boss: Answer? = none, owner: Answer? = none, tenant: Answer? = none }
+
+pub AnswersV1 is store.Row
 
 pub fn Answers.get(self, party: Party) -> Answer? {
   match party {
     :boss => @boss
     :owner => @owner
-    :tenant => @tenant
+    :tenant(id) => @tenants.get(id)
   }
 }
 
@@ -33,7 +51,7 @@ pub fn Answers.set(edit self, party: Party, take answer: Answer) {
   match party {
     :boss => @boss = answer
     :owner => @owner = answer
-    :tenant => @tenant = answer
+    :tenant(id) => @tenants[id] = answer
   }
 }
 
@@ -54,7 +72,7 @@ pub fn Answers.surviving(self, revised: Proposal) -> Answers {
   Answers {
     boss: if_still_holds(@boss, revised.terms_for(:boss)),
     owner: if_still_holds(@owner, revised.terms_for(:owner)),
-    tenant: if_still_holds(@tenant, revised.terms_for(:tenant)),
+    tenants: @tenants.filter((id, answer) => answer.holds_for(revised.terms_for(:tenant(id)))),
   }
 }
 
@@ -67,6 +85,7 @@ pub proof fn a_revision_clears_just_what_it_touches(
   answers: Answers,
   was: Proposal,
   now: Proposal,
+  household: Party,
 ) {
   require every party: Party {
     if answers.get(party) is some(answer) { answer.holds_for(was.terms_for(party)) }
@@ -78,7 +97,7 @@ pub proof fn a_revision_clears_just_what_it_touches(
     and (now.replacement is none) == (was.replacement is none)
   spec same_prices =
     now.patch?.price == was.patch?.price and now.replacement?.price == was.replacement?.price
-  spec hours_are_covered = match answers.tenant {
+  spec hours_are_covered = match answers.get(household) {
     some(Answer { reply: :yes, terms: :shutoff(agreed), .. }) => now.most_hours() <= agreed.hours
     else => now.most_hours() == was.most_hours()
   }
@@ -87,5 +106,7 @@ pub proof fn a_revision_clears_just_what_it_touches(
 
   claim if same_work { kept.boss == answers.boss } else { kept.boss is none }
   claim if same_work and same_prices { kept.owner == answers.owner } else { kept.owner is none }
-  claim if same_outage { kept.tenant == answers.tenant } else { kept.tenant is none }
+  claim if household.is_household() {
+    kept.get(household) == if same_outage { answers.get(household) } else { none }
+  }
 }

@@ -4,7 +4,7 @@ import test_tabs { BrowserTab }
 import time
 import server/scenarios { TestClient }
 import ../share/terms { Offer, Reply, Stretch }
-import ./job { Details }
+import ./job { Details, let_to }
 import ./job_view { JobView, Question, Verdict, WorkOrder }
 import ./jobs
 import ./people { invited }
@@ -24,7 +24,14 @@ pub data Dig {
 pub fn open_dig(zone: Str = "UTC") -> Dig {
   ((plumber, plumber_id), (boss, boss_id)) = (invited("Pete", :plumber), invited("Bea", :boss))
   ((owner, owner_id), (tenant, tenant_id)) = (invited("Olga"), invited("Tom"))
-  details = Details { address: "14 Alder Street", plumber_id, boss_id, owner_id, tenant_id }
+  details = Details {
+    address: "14 Alder Street",
+    plumber_id,
+    boss_id,
+    owner_id,
+    tenants: let_to([tenant_id]),
+  }
+
   id = plumber.send(Server.jobs.open(zone, details))
   Dig { id, details, boss, plumber, owner, tenant }
 }
@@ -60,10 +67,23 @@ pub fn requested_dig() -> Dig {
   dig
 }
 
+// The same, with the usual request, at a house where Nell is a tenant too. It returns her as well.
+pub fn requested_duplex() -> (Dig, TestClient) {
+  (house, (neighbor, neighbor_id)) = (open_dig(), invited("Nell"))
+  dig = Dig { ..house, details: with_tenant(house.details, neighbor_id) }
+  correct(dig.plumber, house, dig.details)
+  revise(dig, usual_request())
+  (dig, neighbor)
+}
+
+pub fn with_tenant(details: Details, id: Str) -> Details {
+  Details { ..details, tenants: details.tenants + let_to([id]) }
+}
+
 pub fn seen_by(person: TestClient, dig: Dig) -> JobView { person.send(Server.jobs.one(dig.id)) }
 
 pub fn question_for(person: TestClient, dig: Dig) -> Seen<Question> {
-  Seen.of(seen_by(person, dig).question else panic("they aren't being asked"))
+  Seen.of(seen_by(person, dig).questions.first() else panic("they aren't being asked"))
 }
 
 pub fn say(person: TestClient, dig: Dig, reply: Reply) {
@@ -87,7 +107,7 @@ pub fn order_of(dig: Dig) -> Seen<WorkOrder> {
   Seen.of(seen_by(dig.plumber, dig).order else panic("the owner hasn't picked"))
 }
 
-// The boss's, the owner's and the tenant's.
+// The boss's, the owner's and then each household's.
 pub fn verdicts(dig: Dig) -> List<Verdict> {
   request = seen_by(dig.plumber, dig).request else panic("there's no request")
   request.approvals.map(approval => copy approval.verdict)

@@ -34,11 +34,12 @@ pub spec fn has_time(job: Job, now: Moment) -> Bool {
 pub proof fn the_moment_shown_is_exact(
   id: Str,
   job: Job,
+  reader_id: Str,
   seat: Seat,
   people: Contacts,
   now: Moment,
 ) {
-  spec options = job_view.of(id, job, seat, people).request?.options else []
+  spec options = job_view.of(id, job, reader_id, seat, people).request?.options else []
 
   claim every option in options {
     (now <= option.last_yes) == gets_water_back(job, option.method, now)
@@ -50,45 +51,46 @@ pub proof fn the_moment_shown_is_exact(
 }
 
 // A request is shown as expired exactly when no option that's in play gets the water back.
-pub proof fn nothing_expires_early(id: Str, job: Job, seat: Seat, people: Contacts, now: Moment) {
+pub proof fn nothing_expires_early(
+  id: Str,
+  job: Job,
+  reader_id: Str,
+  seat: Seat,
+  people: Contacts,
+  now: Moment,
+) {
   require job_rules.has_only_current_answers(job)  // That's true of every saved job.
 
-  claim (job_view.of(id, job, seat, people).progress.at(now) is :expired)
+  claim (job_view.of(id, job, reader_id, seat, people).progress.at(now) is :expired)
     == (job.stage is :open and job.proposal is not none and not has_time(job, now))
 }
 
-// Whatever has been said so far, three yeses in any order let work start up to the moment that's
-// shown, and not after it.
+// Whatever has been said so far, everyone's yeses in any order let work start up to the moment
+// that's shown, and not after it.
 pub fn a_yes_by_the_moment_shown_starts_the_work(
   id: Str,
   job: Job,
+  reader_id: Str,
   seat: Seat,
   people: Contacts,
   row: Int,
-  order: (Party, Party, Party),
+  order: [Party],
   now: Moment,
 ) -> Bool fails nothing {
   claim result
 
-  request = job_view.of(id, job, seat, people).request else return true
+  request = job_view.of(id, job, reader_id, seat, people).request else return true
   option = request.options.get(row) else return true
   if job.stage is not :open { return true }
   if request.picked is some(picked) and picked != option.method { return true }
-  if order.0 == order.1 or order.1 == order.2 or order.2 == order.0 { return true }
+  if not job.details.parties().all(party => order.has(party)) { return true }
 
-  starts_after_three_yeses(job, option.method, order, now) == (now <= option.last_yes)
+  starts_after_yeses(job, option.method, order, now) == (now <= option.last_yes)
 }
 
-fn starts_after_three_yeses(
-  take job: Job,
-  method: Method,
-  order: (Party, Party, Party),
-  now: Moment,
-) -> Bool {
+fn starts_after_yeses(take job: Job, method: Method, order: [Party], now: Moment) -> Bool {
   {
-    say_yes(edit job, order.0, method, now)
-    say_yes(edit job, order.1, method, now)
-    say_yes(edit job, order.2, method, now)
+    for party in order { say_yes(edit job, party, method, now) }
     steps.start(edit job, now)
   } catch _ {
     return false

@@ -8,13 +8,17 @@ import ./people { invited }
 
 with scenarios, test_tabs
 
-fn details_tab(person: TestClient, dig: Dig) -> BrowserTab {
+pub fn details_tab(person: TestClient, dig: Dig) -> BrowserTab {
   person.open_tab("/jobs/{dig.id}/details")
 }
 
-fn choose(tab: BrowserTab, field: Str, name: Str) {
+pub fn choose(tab: BrowserTab, field: Str, name: Str) {
   tab.type(field, name)
   tab.click("{name} ({name.lower_ascii()}@example.com)")
+}
+
+pub fn remove_tenant(tab: BrowserTab, name: Str) {
+  tab.click("Remove: {name} ({name.lower_ascii()}@example.com)")
 }
 
 test "a plumber opens a job, inviting its tenant on the way" {
@@ -32,11 +36,12 @@ test "a plumber opens a job, inviting its tenant on the way" {
     tab.type("Their name", "Nell")
     tab.type("Their email", "nell@example.com")
     tab.click("Invite")
-    choose(tab, "Tenant", "Nell")
+    choose(tab, "Tenants", "Nell")
     tab.click("Open the job")
     expect tab.is_visible("No extra work so far") and tab.is_visible("Request extra work")
     people = copy dig.owner.send(Server.jobs.mine())[0].people
-    expect (people.plumber.name, people.boss.name, people.tenant.name) == ("Pete", "Bea", "Nell")
+    expect (people.plumber.name, people.boss.name, people.tenants.values()[0].name)
+      == ("Pete", "Bea", "Nell")
   })
 }
 
@@ -56,15 +61,17 @@ test "a new owner has to accept the price afresh" {
 test "after a request, the plumber's form says that only a boss can replace a customer" {
   play(() => {
     (dig, _) = (open_dig(), invited("Nell"))
-    notice = "The request has been sent, so only a boss can replace the owner or the tenant."
+    notice = "The request has been sent, so only a boss can replace the owner, or remove or replace a tenant."
     expect not details_tab(dig.plumber, dig).is_visible(notice)
     revise(dig, usual_request())
     expect not details_tab(dig.boss, dig).is_visible(notice)
     tab = details_tab(dig.plumber, dig)
     expect tab.is_visible(notice)
-    choose(tab, each("Owner", "Tenant"), "Nell")
+    field = each("Owner", "Tenants")
+    if field == "Tenants" { remove_tenant(tab, "Tom") }
+    choose(tab, field, "Nell")
     tab.click("Save")
-    expect tab.is_visible("Nothing was saved. Ask a boss to replace the owner or the tenant.")
+    expect tab.is_visible("Nothing was saved. Only a boss can stop someone from being asked.")
   })
 }
 
@@ -75,7 +82,7 @@ test "the form warns that a new address clears the answers, before it's saved" {
     revise(dig, usual_request())
     approve(dig)
     tab = details_tab(dig.plumber, dig)
-    expect tab.has_text(css("form .alert"), "clears all three answers")
+    expect tab.has_text(css("form .alert"), "clears every answer")
     tab.type("Address", "90 Birch Road")
     tab.click("Save")
     expect tab.is_visible("Waiting on Bea, Olga, and Tom") and not tab.is_visible("Start the patch")

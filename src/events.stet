@@ -6,22 +6,25 @@ import ./job { Details, Job }
 import ./job_rules
 import ./proposal { Proposal }
 
-// `cleared` lists those whose answers a change cleared.
+// Someone whom a change went back to. `tenant` is the only one that the job had.
+pub type AskedAgain = boss | owner | tenant | one_of_tenants(id: Text)
+
+// `cleared` lists those whose answers a change cleared, unless it also stopped asking them.
 pub type Event =
   | opened
-  | proposed(was: Proposal?, now: Proposal, cleared: List<Party>)
+  | proposed(was: Proposal?, now: Proposal, cleared: List<AskedAgain>)
   | answered(Answer)
-  | corrected(was: Details, now: Details, cleared: List<Party>)
+  | corrected(was: Details, now: Details, cleared: List<AskedAgain>)
   | started
   | finished
   | called_off(Reason)
-  | made_up(past: List<Entry>)         // A sample was loaded.
-  | asked_again(cleared: List<Party>)  // old_data.stet found answers for an earlier address.
+  | made_up(past: List<Entry>)              // A sample was loaded.
+  | asked_again(cleared: List<AskedAgain>)  // old_data.stet found answers for an earlier address.
 
 pub data KnownAs { user_id: Text, name: Text? }
 
-// `name` is what the user was called at the time, and `others` has the same for those who came and
-// went in a correction. A sample's past and the oldest entries have neither.
+// `name` is what the user was called at the time, and `others` has the same for the other people
+// whom the event names. A sample's past and the oldest entries have neither.
 pub data Entry {
   event: Event,
   user_id: Text,
@@ -30,10 +33,42 @@ pub data Entry {
   at: Moment,
 }
 
-pub fn cleared(before: Job, after: Job) -> List<Party> {
+pub fn cleared(before: Job, after: Job) -> List<AskedAgain> {
   claim job_rules.lists_cleared(result, before, after)
 
-  Party.all.filter(
-    party => before.answers.get(party) is not none and after.answers.get(party) is none
+  var listed = List<AskedAgain>()
+  if lost_answer(before, after, :boss) { listed.push(:boss) }
+  if lost_answer(before, after, :owner) { listed.push(:owner) }
+  if before.details.tenants is [only] and after.details.tenants.size == 1 {
+    if lost_answer(before, after, :tenant(only.id)) { listed.push(:tenant) }
+    return listed
+  }
+
+  listed.extend(
+    after.details.tenants
+      .filter(it => lost_answer(before, after, :tenant(it.id)))
+      .map(it => AskedAgain.one_of_tenants(it.id))
   )
+  listed
+}
+
+pub fn lost_answer(before: Job, after: Job, party: Party) -> Bool {
+  before.answers.get(party) is not none and after.answers.get(party) is none
+}
+
+// Returns the ids of the people whom an event names, apart from whoever made it.
+pub fn people_named(event: Event) -> List<Text> {
+  match event {
+    :proposed(_, _, listed) | :asked_again(listed) => tenants_in(listed)
+    :corrected(was, now, listed) => job.replacements(was, now)
+        .flat_map(it => [copy it.old_id, copy it.new_id])
+      + now.tenants_beyond(was)
+      + was.tenants_beyond(now)
+      + tenants_in(listed)
+    else => []
+  }
+}
+
+fn tenants_in(listed: [AskedAgain]) -> List<Text> {
+  listed.filter_map(it => if it is :one_of_tenants(id) { some(copy id) } else { none })
 }

@@ -171,7 +171,8 @@ test "a boss who is demoted and then disabled hands over each place as she loses
 test "a boss doesn't take over a job at their own house" {
   play(() => {
     dig = requested_dig()
-    (customer, id) = each((dig.owner, dig.details.owner_id), (dig.tenant, dig.details.tenant_id))
+    (customer, id) =
+      each((dig.owner, dig.details.owner_id), (dig.tenant, dig.details.tenants[0].id))
     add_phone(dig.plumber)
     history = history_of(dig)
     dig.boss.send(Server.people.set_role(id, :boss))

@@ -2,17 +2,18 @@
 import zone { Zone }
 import ../share/terms { Method, Offer, Shutoff }
 import ../share/wording { dollars, hours_text, stretch_text }
-import ../share/words { Party, Seat }
+import ../share/words { Seat }
 import ./account
 import ./answers { Answer }
-import ./events { Entry, KnownAs }
+import ./events { AskedAgain, Entry, KnownAs }
 import ./job { Details }
 import ./privacy
 import ./proposal { Proposal }
 import ./state { State }
 
-// `action` follows the person's name, as in "approved the method".
-pub data Story { action: Text, facts: List<Text> = [], cleared: List<Party> = [] }
+// `action` follows the person's name, as in "approved the method". `cleared` has those whom
+// it went back to, such as "the owner".
+pub data Story { action: Text, facts: List<Text> = [], cleared: List<Text> = [] }
 
 // People choose their own names. Showing both keeps them from hiding behind either.
 pub data HistoryLine { who: Text, now_called: Text?, at: Moment, story: Story }
@@ -68,17 +69,20 @@ pub fn tell(db: State, entry: Entry, user_id: Str, seat: Seat, clocks: Zone) -> 
       Story {
         action: if was is none { "sent the request" } else { "revised the request" },
         facts,
-        cleared,
+        cleared: names_of(db, cleared, entry.others),
       }
     }
     :answered(answer) => tell_answer(answer, seat, sees_reason, clocks)
     :corrected(was, now, cleared) => Story {
       action: "changed the {corrections(was, now)}",
       facts: if seat.is_staff { old_and_new(db, was, now, entry.others) } else { [] },
-      cleared,
+      cleared: names_of(db, cleared, entry.others),
     }
     :made_up(..) => Story { action: "loaded this sample, with a made-up past" }
-    :asked_again(cleared) => Story { action: "cleared the answers for an earlier address", cleared }
+    :asked_again(cleared) => Story {
+      action: "cleared the answers for an earlier address",
+      cleared: names_of(db, cleared, entry.others),
+    }
     :started => Story { action: "started the work" }
     :finished => Story { action: "turned the water back on" }
     :called_off(reason) => Story {
@@ -86,6 +90,15 @@ pub fn tell(db: State, entry: Entry, user_id: Str, seat: Seat, clocks: Zone) -> 
       facts: quoted(reason, sees_reason),
     }
   }
+}
+
+fn names_of(db: State, cleared: [AskedAgain], names: [KnownAs]) -> List<Text> {
+  cleared.map(it => match it {
+    :boss => Text("the boss")
+    :owner => "the owner"
+    :tenant => "the tenant"
+    :one_of_tenants(id) => name_then(db, names, id)
+  })
 }
 
 fn quoted(words: Str, is_shown: Bool) -> List<Text> {
@@ -150,7 +163,16 @@ fn corrections(was: Details, now: Details) -> Text {
   var parts = List<Text>()
   if was.address != now.address { parts.push("address") }
   parts.extend(job.replacements(was, now).map(it => it.place.lower_ascii()))
+  if not tenant_changes(was, now).is_empty() { parts.push("tenants") }
   parts.join(" and the ")
+}
+
+// Returns what became of each tenant who came or went, and their id, unless one simply replaced
+// the only other.
+fn tenant_changes(was: Details, now: Details) -> List<(Text, Text)> {
+  if was.tenants.size == 1 and now.tenants.size == 1 { return [] }
+  now.tenants_beyond(was).map(id => (Text("added"), copy id))
+    + was.tenants_beyond(now).map(id => (Text("removed"), copy id))
 }
 
 fn old_and_new(db: State, was: Details, now: Details, names: [KnownAs]) -> List<Text> {
@@ -161,6 +183,10 @@ fn old_and_new(db: State, was: Details, now: Details, names: [KnownAs]) -> List<
       it => "{it.place}: {name_then(db, names, it.new_id)} (was {name_then(db, names, it.old_id)})"
     )
   )
+  for (change, id) in tenant_changes(was, now) {
+    facts.push("Tenant {change}: {name_then(db, names, id)}")
+  }
+
   facts
 }
 

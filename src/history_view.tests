@@ -6,7 +6,7 @@ import ./answers { Answers }
 import ./cast {
   Dig, approve, approved_dig, correct, job_tab, order_of, revise, say, usual_request, verdicts,
 }
-import ./job { usual_job }
+import ./job { usual_job, let_to }
 import ./jobs
 import ./main { play }
 import ./people { invited }
@@ -14,7 +14,7 @@ import ./requests { Request }
 import ./roles { Role }
 import ./work
 
-fn history_for(person: TestClient, dig: Dig) -> List<Text> {
+pub fn history_for(person: TestClient, dig: Dig) -> List<Text> {
   person.send(Server.jobs.history(dig.id))
     .flat_map(line => ["{line.who} {line.story.action}"] + line.story.facts)
 }
@@ -85,7 +85,7 @@ test "when a boss replaces a tenant who said no, only the company's history name
   play(() => {
     (dig, (newcomer, tenant_id)) = (approved_dig(), invited("Nell"))
     say(dig.tenant, dig, :no("Not today."))
-    correct(dig.boss, dig, Details { ..dig.details, tenant_id })
+    correct(dig.boss, dig, Details { ..dig.details, tenants: let_to([tenant_id]) })
     expect verdicts(dig) == [:yes, :yes, :waiting]
     rename(dig.tenant, "Thomas")
     rename(newcomer, "Eleanor")
@@ -125,7 +125,7 @@ test "whatever becomes of someone's account, the history still says who did what
       (dig.plumber, dig.details.plumber_id, Role.customer),
       (dig.boss, dig.details.boss_id, Role.customer),
       (dig.owner, dig.details.owner_id, Role.boss),
-      (dig.tenant, dig.details.tenant_id, Role.plumber),
+      (dig.tenant, dig.details.tenants[0].id, Role.plumber),
     )
 
     match each(AccountChange.all) {

@@ -1,11 +1,18 @@
 // A job is one dig at one house.
 import tzdata
 import zone { Zone }
+import server/store
 import ../share/progress { Progress }
 import ../share/words { Address, Party, Seat }
 import ./answers { Answers }
 import ./proposal { Proposal }
 import ./roles { Role }
+
+// The key lets a form merge its changes to the list with someone else's, so that it drops nobody
+// whom they've added.
+pub data Tenant { key id: Text }
+
+pub type Tenants = List<Tenant> where it.size <= 8, "A job can have up to 8 tenants."
 
 // `boss_id` is the boss who is asked, though any boss can answer for them.
 pub data Details {
@@ -13,26 +20,73 @@ pub data Details {
   plumber_id: Text,
   boss_id: Text,
   owner_id: Text,
+  tenants: Tenants,
+} where not tenants.is_empty(), "Name a tenant."
+
+pub Details is store.Row {
+  version = 2
+
+  fn upgrade(take old: DetailsV1) -> Details {
+    DetailsV1 { address, plumber_id, boss_id, owner_id, tenant_id } = old
+    Details { address, plumber_id, boss_id, owner_id, tenants: [Tenant { id: tenant_id }] }
+  }
+}
+
+// As they were saved when a job had one tenant.
+data DetailsV1 {
+  address: Address,
+  plumber_id: Text,
+  boss_id: Text,
+  owner_id: Text,
   tenant_id: Text,
+}
+
+pub DetailsV1 is store.Row
+
+pub fn Details.has_tenant(self, user_id: Str) -> Bool { @tenants.any(it => it.id == user_id) }
+
+// Returns the ids of the tenants whom `other` doesn't have.
+pub fn Details.tenants_beyond(self, other: Details) -> List<Text> {
+  @tenants.filter(it => not other.has_tenant(it.id)).map(it => copy it.id)
+}
+
+pub fn Details.asks(self, party: Party) -> Bool {
+  match party {
+    :boss | :owner => true
+    :tenant(id) => @has_tenant(id)
+  }
+}
+
+// Everyone who is asked, in the order that they're shown.
+pub fn Details.parties(self) -> List<Party> {
+  claim every party: Party { result.has(party) == @asks(party) }
+
+  var parties: List<Party> = [:boss, :owner]
+  parties.extend(@tenants.map(it => Party.tenant(it.id)))
+  parties
 }
 
 pub fn Details.person(self, party: Party) -> Text {
   match party {
     :boss => @boss_id
     :owner => @owner_id
-    :tenant => @tenant_id
+    :tenant(id) => id
   }
 }
 
 pub data Replacement { place: Text, old_id: Text, new_id: Text }
 
+// A tenant only takes another's place on a job that has just one.
 pub fn replacements(was: Details, now: Details) -> List<Replacement> {
-  places = [
+  var places: List<Replacement> = [
     Replacement { place: "Plumber", old_id: was.plumber_id, new_id: now.plumber_id },
     Replacement { place: "Boss", old_id: was.boss_id, new_id: now.boss_id },
     Replacement { place: "Owner", old_id: was.owner_id, new_id: now.owner_id },
-    Replacement { place: "Tenant", old_id: was.tenant_id, new_id: now.tenant_id },
   ]
+  if was.tenants is [earlier] and now.tenants is [later] {
+    places.push(Replacement { place: "Tenant", old_id: earlier.id, new_id: later.id })
+  }
+
   places.filter(it => it.old_id != it.new_id)
 }
 
@@ -55,7 +109,7 @@ pub fn Job.clocks(self) -> Zone {
 // Returns what someone with this rank is on this job, or none if it's no business of theirs.
 pub fn Job.seat_of(self, user_id: Str, rank: Int) -> Seat? {
   // A tenant who joins the company still doesn't get to see the prices for their home.
-  claim (result == some(:tenant)) == (user_id == @details.tenant_id)
+  claim (result == some(:tenant)) == @details.has_tenant(user_id)
   claim if result == some(:owner) { user_id == @details.owner_id }
   claim if result == some(:boss) { rank >= Role.boss.rank() }
   claim if result == some(:plumber) {
@@ -63,12 +117,15 @@ pub fn Job.seat_of(self, user_id: Str, rank: Int) -> Seat? {
   }
 
   claim if rank < Role.plumber.rank() {
-    (result is not none) == (user_id == @details.owner_id or user_id == @details.tenant_id)
+    (result is not none) == (user_id == @details.owner_id or @details.has_tenant(user_id))
   }
 
   // Nobody is kept out of a seat that's theirs.
-  claim if user_id == @details.owner_id and user_id != @details.tenant_id { result == some(:owner) }
-  claim if user_id != @details.owner_id and user_id != @details.tenant_id {
+  claim if user_id == @details.owner_id and not @details.has_tenant(user_id) {
+    result == some(:owner)
+  }
+
+  claim if user_id != @details.owner_id and not @details.has_tenant(user_id) {
     if rank >= Role.boss.rank() {
       result == some(:boss)
     } else if rank >= Role.plumber.rank() {
@@ -76,7 +133,7 @@ pub fn Job.seat_of(self, user_id: Str, rank: Int) -> Seat? {
     }
   }
 
-  if user_id == @details.tenant_id { return :tenant }
+  if @details.has_tenant(user_id) { return :tenant }
   if user_id == @details.owner_id { return :owner }
   if rank >= Role.boss.rank() { return :boss }
   if rank < Role.plumber.rank() { return none }
@@ -102,18 +159,21 @@ fn Job.has_yes_from(self, party: Party) -> Bool {
   @proposal is some(current)
     and @answers.get(party) is some(answer)
     and answer.is_yes()
+    and (not party.is_household() or answer.giver_id == @details.person(party))
     and answer.holds_for(current.terms_for(party))
 }
 
-// The tenant agreed to have their water back by a certain time, so only their yes expires.
+// A household agreed to have their water back by a certain time, so only their yes expires.
 pub fn Job.approval_stands(self, party: Party, now: Moment) -> Bool {
-  @has_yes_from(party) and not (party is :tenant and @has_expired(now))
+  @has_yes_from(party) and not (party.is_household() and @has_expired(now))
 }
 
 pub fn Job.all_approvals_stand(self, now: Moment) -> Bool {
-  claim result == every party: Party { @approval_stands(party, now) }
+  claim result == every party: Party {
+    if @details.asks(party) { @approval_stands(party, now) }
+  }
 
-  @approval_stands(:boss, now) and @approval_stands(:owner, now) and @approval_stands(:tenant, now)
+  @details.parties().all(party => @approval_stands(party, now))
 }
 
 pub fn Job.progress(self) -> Progress {
@@ -132,8 +192,9 @@ pub fn Job.progress(self) -> Progress {
 
 fn Job.status_of_request(self) -> progress.Status {
   if @proposal is none { return :digging }
-  if Party.all.all(party => @has_yes_from(party)) { return :ready }
-  if Party.all.any(party => @answers.get(party)?.reply is some(:no(_))) {
+  parties = @details.parties()
+  if parties.all(party => @has_yes_from(party)) { return :ready }
+  if parties.any(party => @answers.get(party)?.reply is some(:no(_))) {
     :declined
   } else {
     :waiting

@@ -1,6 +1,8 @@
 import ./answers { all_yes, answer_by }
 import ./proposal { at_hour, usual_proposal }
 
+pub fn let_to(ids: [Text]) -> Tenants { ids.map(id => Tenant { id }) }
+
 // Each person's id is what they are on the job.
 pub fn usual_job(answers: Answers) -> Job {
   details = Details {
@@ -8,7 +10,7 @@ pub fn usual_job(answers: Answers) -> Job {
     plumber_id: "plumber",
     boss_id: "boss",
     owner_id: "owner",
-    tenant_id: "tenant",
+    tenants: let_to(["tenant"]),
   }
 
   Job { details, zone: "UTC", proposal: usual_proposal(), answers }

@@ -5,10 +5,12 @@ import smtp
 import server/backend { Tx }
 import server/jobs
 import server/mail
+import ../share/progress { Status }
 import ../share/terms { Reply, Terms }
+import ../share/wording { all_said_yes }
 import ../share/words { Party }
 import ./access
-import ./job { Job }
+import ./job { Details, Job }
 import ./job_rules
 import ./mail_settings { Mailer }
 import ./state { database }
@@ -28,8 +30,12 @@ Notices is jobs.Queue {
 // Call this in the change that takes a job from `before` to `after`.
 pub fn announce(edit tx: Tx, job_id: Str, before: Job, after: Job) {
   if after.is_sample { return }
-  for (user_id, subject) in news(before, after, tx.now) {
+  var people = Set.of(after.details.parties().map(party => after.details.person(party)))
+  people.add(after.details.plumber_id)
+  for user_id in people {
     if user_id == tx.user_id { continue }
+    news = news_for(user_id, before, after, tx.now) else continue
+    subject = subject_of(news, after.details) else continue
     member = tx.members.get(user_id) else continue
     Notices {}.add(edit tx, user_id, Notice {
       to: member.name,
@@ -40,41 +46,44 @@ pub fn announce(edit tx: Tx, job_id: Str, before: Job, after: Job) {
   }
 }
 
-const back_on = "The shutoff is back on"
+// What one change has to tell someone. They're told it in one mail.
+type News = asked | back_on | status(Status)
 
-// Returns whom to tell, and what.
-fn news(before: Job, after: Job, now: Moment) -> List<(Text, Text)> {
-  spec is_revived = not before.approval_stands(:tenant, now) and after.approval_stands(:tenant, now)
-
-  // The tenant is told just when their approval comes to stand with no new answer from them.
-  claim if job_rules.has_only_current_answers(before)
-      and after.answers.tenant == before.answers.tenant {
-    is_revived == result.any(
-      ((user_id, subject)) => user_id == after.details.tenant_id and subject == back_on
-    )
-  }
-
-  var told = Party.all
-    .filter(party => is_newly_asked(before, after, party, now))
-    .map(party => (after.details.person(party), Text("The crew is waiting for your answer")))
-  if is_back_on(before, after, now) { told.push((after.details.tenant_id, back_on)) }
+// Returns none if the change leaves this person with nothing to hear.
+fn news_for(user_id: Str, before: Job, after: Job, now: Moment) -> News? {
+  theirs = after.details.parties().filter(party => after.details.person(party) == user_id)
+  if theirs.any(party => is_newly_asked(before, after, party, now)) { return :asked }
+  if theirs.any(party => is_back_on(before, after, party, now)) { return :back_on }
+  if user_id != after.details.plumber_id { return none }
   status = after.progress().at(now)
-  if status == before.progress().at(now) { return told }
-  subject = match status {
-    :ready => "All three said yes"
-    :declined => "Your request was declined"
-    :expired => "Your request needs a new shutoff"
-    else => return told
-  }
-
-  told.push((after.details.plumber_id, subject))
-  told
+  if status == before.progress().at(now) { none } else { :status(status) }
 }
 
-fn is_back_on(before: Job, after: Job, now: Moment) -> Bool {
-  before.answers.tenant?.reply is some(:yes)
+fn subject_of(news: News, details: Details) -> Text? {
+  match news {
+    :asked => "The crew is waiting for your answer"
+    :back_on => "The shutoff is back on"
+    :status(:ready) => all_said_yes(details.parties())
+    :status(:declined) => "Your request was declined"
+    :status(:expired) => "Your request needs a new shutoff"
+    :status(_) => none
+  }
+}
+
+fn is_back_on(before: Job, after: Job, party: Party, now: Moment) -> Bool {
+  // A household is told just when their approval comes to stand with no new answer from them.
+  claim if job_rules.has_only_current_answers(before)
+      and after.answers.get(party) == before.answers.get(party) {
+    result
+      == (party.is_household()
+        and not before.approval_stands(party, now)
+        and after.approval_stands(party, now))
+  }
+
+  party.is_household()
+    and before.answers.get(party)?.reply is some(:yes)
     and before.has_expired(now)
-    and after.approval_stands(:tenant, now)
+    and after.approval_stands(party, now)
 }
 
 fn is_newly_asked(before: Job, after: Job, party: Party, now: Moment) -> Bool {
@@ -89,19 +98,18 @@ fn is_newly_asked(before: Job, after: Job, party: Party, now: Moment) -> Bool {
     or after.details.address != before.details.address
 }
 
-// The tenant's question is on hold for as long as the request has expired.
+// A household's question is on hold for as long as the request has expired.
 fn unanswered_terms(job: Job, party: Party, now: Moment) -> Terms? {
-  if job.answers.get(party) is not none or (party is :tenant and job.has_expired(now)) {
-    return none
-  }
-
+  if not job.details.asks(party) or job.answers.get(party) is not none { return none }
+  if party.is_household() and job.has_expired(now) { return none }
   (try job.proposal).terms_for(party)
 }
 
 // They haven't answered, and while the job is open, a yes from them would be accepted.
 spec fn is_awaited(job: Job, party: Party, now: Moment) -> Bool {
   yeses = [Reply.yes, :pick(:patch), :pick(:replacement)]
-  job.answers.get(party) is none
+  job.details.asks(party)
+    and job.answers.get(party) is none
     and yeses.any(yes => steps.is_valid_answer(Job { ..job, stage: :open }, party, yes, now))
 }
 

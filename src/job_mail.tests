@@ -5,17 +5,18 @@ import ../share/progress { Progress }
 import ../share/terms { Offer }
 import ./account { signed_in }
 import ./cast { Dig, approve, approved_dig, correct, open_dig, revise, say, seen_by, usual_request }
-import ./job { Details }
+import ./job { Details, let_to }
 import ./main { play }
 import ./people { id_of, invited }
 import ./requests { Request }
 
 // Lists each person once for each mail that they get.
 pub fn mailed_by(step: fn()) -> List<Text> {
+  wait(20s)  // for any earlier mail
   since = checkpoint()
   step()
   wait(20s)
-  cast: List<Text> = ["pete", "bea", "olga", "tom"]
+  cast: List<Text> = ["pete", "bea", "olga", "tom", "nell", "cy"]
   cast.flat_map(name => since.outgoing_calls("MAIL {name}@example.com").map(_ => copy name))
 }
 
@@ -128,8 +129,8 @@ test "mail that waited for the relay doesn't go to a tenant who has been replace
     (dig, (_, tenant_id)) = (open_dig(), invited("Nell"))
     set_peer("smtp", :down)
     revise(dig, usual_request())
-    correct(dig.boss, dig, Details { ..dig.details, tenant_id })
-    expect mailed_by(end_outage) == ["bea", "olga"]
+    correct(dig.boss, dig, Details { ..dig.details, tenants: let_to([tenant_id]) })
+    expect mailed_by(end_outage) == ["bea", "olga", "nell"]
   })
 }
 
@@ -137,12 +138,13 @@ type Loss = replaced | demoted | disabled
 
 test "mail that waited goes to just those who can still see the job" with scenarios {
   play(() => {
-    (dig, admin, (_, nell_id)) = (open_dig(), signed_in("admin"), invited("Nell"))
+    (dig, admin, (_, walt_id)) = (open_dig(), signed_in("admin"), invited("Walt"))
     (was, admin_id) = (copy dig.details, id_of(admin, "admin"))
     set_peer("smtp", :down)
     revise(dig, usual_request())
     approve(dig)
-    Details { plumber_id, boss_id, owner_id, tenant_id, .. } = was
+    Details { plumber_id, boss_id, owner_id, .. } = was
+    tenant_id = was.tenants[0].id
     match each(Loss.replaced, Loss.demoted, Loss.disabled) {
       :replaced => correct(
         admin,
@@ -150,8 +152,8 @@ test "mail that waited goes to just those who can still see the job" with scenar
         each(
           Details { ..was, plumber_id: admin_id },
           Details { ..was, boss_id: admin_id },
-          Details { ..was, owner_id: nell_id },
-          Details { ..was, tenant_id: nell_id },
+          Details { ..was, owner_id: walt_id },
+          Details { ..was, tenants: let_to([walt_id]) },
         ),
       )
       :demoted => admin.send(Server.people.set_role(each(plumber_id, boss_id), :customer))
@@ -173,7 +175,7 @@ test "the first boss is mailed too, and so is someone who hasn't accepted yet" w
     correct(dig.plumber, dig, Details {
       ..dig.details,
       boss_id: id_of(dig.boss, "admin"),
-      tenant_id: id_of(dig.boss, "nell"),
+      tenants: let_to([id_of(dig.boss, "nell")]),
     })
 
     since = checkpoint()

@@ -1,8 +1,8 @@
 // How a saved job may change. `State.rules` holds every mutation to these. They're written apart
 // from steps.stet, so that one slip can't change both.
 import ../share/words { Party }
-import ./answers { Answers }
-import ./events { Entry }
+import ./answers { Answer, Answers }
+import ./events { AskedAgain, Entry }
 import ./job { Details, Job }
 import ./roles { Role }
 
@@ -16,22 +16,34 @@ pub fn may_add(added: Job, rank: Int) -> Bool {
 
 // A customer can act only as that, so in a second place they'd leave the job stuck.
 pub fn has_each_customer_once(details: Details) -> Bool {
-  Details { plumber_id, boss_id, owner_id, tenant_id, .. } = details
-  owner_id != tenant_id
-    and owner_id != plumber_id
+  Details { plumber_id, boss_id, owner_id, tenants, .. } = details
+  owner_id != plumber_id
     and owner_id != boss_id
-    and tenant_id != plumber_id
-    and tenant_id != boss_id
+    and tenants.all(
+      tenant => tenant.id != plumber_id
+        and tenant.id != boss_id
+        and tenant.id != owner_id
+        and tenants.count(other => other == tenant) == 1
+    )
 }
 
-// A screen shows each saved answer as it is, so one to other terms would pass for a yes to these.
+// Whether this is true of each party that has an answer.
+fn all_answered(answers: Answers, holds: fn(Party, Answer) -> Bool) -> Bool {
+  (answers.boss is not some(of_boss) or holds(:boss, of_boss))
+    and (answers.owner is not some(of_owner) or holds(:owner, of_owner))
+    and answers.tenants.all((id, answer) => holds(:tenant(id), answer))
+}
+
+// A screen shows each saved answer as it is, so one to other terms would pass for a yes to these,
+// and one that's left from an earlier stay on the job would pass for a new one.
 pub fn has_only_current_answers(job: Job) -> Bool {
-  is_current(job, :boss) and is_current(job, :owner) and is_current(job, :tenant)
-}
-
-fn is_current(job: Job, party: Party) -> Bool {
-  answer = job.answers.get(party) else return true
-  job.proposal is some(current) and answer.holds_for(current.terms_for(party))
+  all_answered(
+    job.answers,
+    (party, answer) => job.details.asks(party)
+      and (not party.is_household() or answer.giver_id == job.details.person(party))
+      and job.proposal is some(current)
+      and answer.holds_for(current.terms_for(party)),
+  )
 }
 
 pub fn JobChange.moves_in_order(self) -> Bool {
@@ -62,19 +74,18 @@ pub fn JobChange.keeps_who_is_asked(self) -> Bool {
   if @before.proposal is none or @rank >= Role.boss.rank() { return true }
   @after.proposal is not none
     and @after.details.owner_id == @before.details.owner_id
-    and @after.details.tenant_id == @before.details.tenant_id
+    and @before.details.tenants.all(tenant => @after.details.has_tenant(tenant.id))
 }
 
 pub fn JobChange.has_only_own_answers(self) -> Bool {
-  @is_own_answer(:boss) and @is_own_answer(:owner) and @is_own_answer(:tenant)
+  all_answered(@after.answers, (party, answer) => @is_own_answer(party, answer))
 }
 
-fn JobChange.is_own_answer(self, party: Party) -> Bool {
-  answer = @after.answers.get(party) else return true
+fn JobChange.is_own_answer(self, party: Party, answer: Answer) -> Bool {
   if @before.answers.get(party) == answer { return true }
   answer.giver_id == @user_id
     and @after.seat_of(@user_id, @rank) is some(seat)
-    and seat.party() == party
+    and party.is_answered_by(@user_id, seat)
     and @after.proposal is some(current)
     and answer.terms == current.terms_for(party)
 }
@@ -86,19 +97,17 @@ pub fn JobChange.takes_no_answer_elsewhere(self) -> Bool {
 }
 
 pub fn JobChange.clears_just_what_it_touches(self) -> Bool {
-  @clears_if_touched(:boss, is_same_person: true)
-    and @clears_if_touched(
-      :owner,
-      is_same_person: @after.details.owner_id == @before.details.owner_id,
-    )
-    and @clears_if_touched(
-      :tenant,
-      is_same_person: @after.details.tenant_id == @before.details.tenant_id,
-    )
+  all_answered(@before.answers, (party, earlier) => @clears_if_touched(party, earlier))
 }
 
-fn JobChange.clears_if_touched(self, party: Party, is_same_person: Bool) -> Bool {
-  earlier = @before.answers.get(party) else return true
+fn JobChange.clears_if_touched(self, party: Party, earlier: Answer) -> Bool {
+  (was, now) = (@before.details, @after.details)
+  is_same_person = match party {
+    :boss => true
+    :owner => now.owner_id == was.owner_id
+    :tenant(id) => now.has_tenant(id)
+  }
+
   is_untouched = @after.proposal == @before.proposal
     or (@after.proposal is some(revised) and earlier.holds_for(revised.terms_for(party)))
   is_same_house = @after.details.address == @before.details.address
@@ -108,8 +117,7 @@ fn JobChange.clears_if_touched(self, party: Party, is_same_person: Bool) -> Bool
 pub fn JobChange.only_clears_answers(self) -> Bool {
   @before.stage is :open
     and @after == Job { ..@before, answers: @after.answers }
-    and Party.all.all(party => @after.answers.get(party) is none
-      or @after.answers.get(party) == @before.answers.get(party))
+    and all_answered(@after.answers, (party, answer) => @before.answers.get(party) == answer)
 }
 
 // Whether this entry fits a change that took its job from `before` to `after`.
@@ -127,16 +135,26 @@ pub fn is_true_of(entry: Entry, before: Job?, after: Job) -> Bool {
       earlier == was.details and after.details == details and lists_cleared(cleared, was, after)
     :answered(answer) => answer.giver_id == entry.user_id
       and answer.given_at == entry.at
-      and Party.all.any(party => after.answers.get(party) == answer)
+      and after.details.parties().any(party => after.answers.get(party) == answer)
     :started => was.stage is :open and after.stage is :started(_)
     :finished => was.stage is :started(_) and after.stage is :finished(_)
     :called_off(_) => was.stage is :open and after.stage is :called_off
   }
 }
 
-pub fn lists_cleared(listed: [Party], before: Job, after: Job) -> Bool {
-  Party.all.all(
-    party => listed.has(party)
-      == (before.answers.get(party) is not none and after.answers.get(party) is none)
-  )
+pub fn lists_cleared(listed: [AskedAgain], before: Job, after: Job) -> Bool {
+  has_one_tenant = before.details.tenants.size == 1 and after.details.tenants.size == 1
+  listed.has(:boss) == is_cleared(:boss, before, after)
+    and listed.has(:owner) == is_cleared(:owner, before, after)
+    and listed.has(:tenant)
+      == (has_one_tenant and is_cleared(:tenant(before.details.tenants[0].id), before, after))
+    and after.details.tenants.all(
+      it => listed.has(:one_of_tenants(it.id))
+        == (not has_one_tenant and is_cleared(:tenant(it.id), before, after))
+    )
+    and listed.all(it => it is not :one_of_tenants(id) or after.details.has_tenant(id))
+}
+
+fn is_cleared(party: Party, before: Job, after: Job) -> Bool {
+  before.answers.get(party) is not none and after.answers.get(party) is none
 }

@@ -22,7 +22,7 @@ pub data RequestView {
 }
 
 // What someone is asked, and what they've said so far. They send it back with their answer.
-pub data Question { job_id: Text, address: Text, terms: Terms, reply: Reply? }
+pub data Question { job_id: Text, address: Text, key party: Party, terms: Terms, reply: Reply? }
 
 // What the crew is to do. They send it back to start.
 pub data WorkOrder {
@@ -43,19 +43,25 @@ pub data JobView {
   stage: Stage,
   progress: Progress,
   request: RequestView?,
-  question: Question?,
+  questions: List<Question>,
   order: WorkOrder?,
 }
 
-pub fn of(id: Str, job: Job, seat: Seat, people: Contacts) -> JobView {
-  claim if seat is :tenant { has_no_prices(result) }
-  claim names_the_holdouts(result, job)
-  claim asks_about_what_it_shows(result)
+pub fn of(id: Str, job: Job, reader_id: Str, seat: Seat, people: Contacts) -> JobView {
+  claim if seat is :tenant { has_no_prices(result, reader_id) }
+  claim names_the_holdouts(result, job, reader_id)
+  claim every asked in result.questions { asks_about_what_it_shows(result, asked) }
 
-  // Each of the three is asked for as long as the request is open, and Start is offered just when
+  // Each party is asked for as long as the request is open, and Start is offered just when
   // the server would accept it.
-  claim (result.question is not none)
-    == (job.stage is :open and job.proposal is not none and seat is :boss | :owner | :tenant)
+  claim every party: Party {
+    result.questions.any(it => it.party == party)
+      == (job.stage is :open
+        and job.proposal is not none
+        and job.details.asks(party)
+        and party.is_answered_by(reader_id, seat))
+  }
+
   claim every now: Moment {
     (result.progress.at(now) is :ready and result.order is not none)
       == (seat is :plumber | :boss and job.stage is :open and job.all_approvals_stand(now))
@@ -70,30 +76,32 @@ pub fn of(id: Str, job: Job, seat: Seat, people: Contacts) -> JobView {
     people,
     stage: job.stage,
     progress: job.progress(),
-    request: request_view(job, seat),
-    question: open_question(id, job, seat),
+    request: request_view(job, reader_id, seat),
+    questions: open_questions(id, job, reader_id, seat),
     order: if seat.runs_job { work_order(id, job) } else { none },
   }
 }
 
 // That includes what others have typed, which might mention one.
-pub spec fn has_no_prices(shown: JobView) -> Bool {
-  shown.question?.terms is none | some(:shutoff(_))
+pub spec fn has_no_prices(shown: JobView, reader_id: Str) -> Bool {
+  shown.questions.all(it => it.terms is :shutoff(_) and it.party == :tenant(reader_id))
     and if shown.request is some(request) {
       request.note == ""
         and request.options.all(option => option.price is none)
-        and request.approvals.all(row => row.party is :tenant or row.verdict is not :no(some(_)))
+        and request.approvals.all(
+          row => row.party == :tenant(reader_id) or row.verdict is not :no(some(_))
+        )
     }
 }
 
-// Each of the three has a row, which says what they last said. Customers get only their own reason.
-spec fn names_the_holdouts(shown: JobView, job: Job) -> Bool {
+// Each party has a row, which says what they last said. Customers get only their own reason.
+spec fn names_the_holdouts(shown: JobView, job: Job, reader_id: Str) -> Bool {
   rows = shown.request?.approvals else return job.proposal is none
-  rows.map(row => row.party) == [Party.boss, :owner, :tenant] and every row in rows {
+  rows.map(row => row.party) == job.details.parties() and every row in rows {
     match job.answers.get(row.party)?.reply {
       none => row.verdict is :waiting
       some(:no(reason)) => row.verdict == :no(
-        if shown.seat is :owner | :tenant and shown.seat.party() != row.party {
+        if shown.seat is :owner | :tenant and not row.party.is_answered_by(reader_id, shown.seat) {
           none
         } else {
           reason
@@ -105,10 +113,9 @@ spec fn names_the_holdouts(shown: JobView, job: Job) -> Bool {
 }
 
 // The page draws the request, but it's the question that someone says yes to.
-spec fn asks_about_what_it_shows(shown: JobView) -> Bool {
-  terms = shown.question?.terms else return true
+spec fn asks_about_what_it_shows(shown: JobView, asked: Question) -> Bool {
   request = shown.request else return false
-  shown.question?.address == shown.address and match terms {
+  asked.address == shown.address and match asked.terms {
     :method(scope) => scope.stretch == request.stretch
       and scope.has_patch == request.options.any(option => option.method is :patch)
       and scope.has_replacement == request.options.any(option => option.method is :replacement)
@@ -121,15 +128,19 @@ spec fn asks_about_what_it_shows(shown: JobView) -> Bool {
   }
 }
 
-fn open_question(id: Str, job: Job, seat: Seat) -> Question? {
-  if job.stage is not :open { return none }
-  question(id, job, try job.proposal, try seat.party())
+fn open_questions(id: Str, job: Job, reader_id: Str, seat: Seat) -> List<Question> {
+  if job.stage is not :open { return [] }
+  current = job.proposal else return []
+  job.details.parties()
+    .filter(party => party.is_answered_by(reader_id, seat))
+    .map(party => question(id, job, current, party))
 }
 
 pub fn question(job_id: Str, job: Job, current: Proposal, party: Party) -> Question {
   Question {
     job_id,
     address: job.details.address,
+    party,
     terms: current.terms_for(party),
     reply: job.answers.get(party)?.reply,
   }
@@ -146,7 +157,7 @@ pub fn work_order(job_id: Str, job: Job) -> WorkOrder? {
   }
 }
 
-fn request_view(job: Job, seat: Seat) -> RequestView? {
+fn request_view(job: Job, reader_id: Str, seat: Seat) -> RequestView? {
   current = try job.proposal
   RequestView {
     note: if seat.sees_prices { current.note } else { "" },
@@ -154,7 +165,8 @@ fn request_view(job: Job, seat: Seat) -> RequestView? {
     options: Method.all.filter_map(method => option_view(current, method, seat)),
     picked: job.answers.picked(),
     shutoff: current.shutoff,
-    approvals: Party.all.map(party => approval_view(party, job.answers.get(party), seat)),
+    approvals: job.details.parties()
+      .map(party => approval_view(party, job.answers.get(party), reader_id, seat)),
   }
 }
 
@@ -168,8 +180,8 @@ fn option_view(current: Proposal, method: Method, seat: Seat) -> OptionView? {
   }
 }
 
-fn approval_view(party: Party, answer: Answer?, seat: Seat) -> ApprovalView {
-  sees_reason = seat.is_staff or seat.party() == party
+fn approval_view(party: Party, answer: Answer?, reader_id: Str, seat: Seat) -> ApprovalView {
+  sees_reason = seat.is_staff or party.is_answered_by(reader_id, seat)
   verdict: Verdict = match answer?.reply {
     none => :waiting
     some(:no(reason)) => :no(if sees_reason { reason } else { none })

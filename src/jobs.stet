@@ -63,7 +63,7 @@ export mutation correct(
 ) -> Details {
   found = access.job_to_run(db, user, id)
   corrected = change.over(found.details)
-  if corrected == found.details { return corrected }
+  if changes_nothing(found.details, corrected) { return found.details }
   var saved = copy found
   steps.correct(edit saved, corrected)
   access.check_may_correct(user, found, corrected)
@@ -72,6 +72,12 @@ export mutation correct(
   db.record(edit tx, id, :corrected(found.details, corrected, events.cleared(found, saved)))
   job_mail.announce(edit tx, id, found, saved)
   corrected
+}
+
+// The tenants' order means nothing.
+fn changes_nothing(was: Details, now: Details) -> Bool {
+  was == Details { ..now, tenants: was.tenants }
+    and was.tenants.sorted_by(it => it.id[..]) == now.tenants.sorted_by(it => it.id[..])
 }
 
 pub fn check_zone(zone: Str) {
@@ -95,23 +101,28 @@ fn check_people(db: State, tx: Tx, details: Details, was: Details?) {
     fail calls.invalid("Choose a customer as the owner.", field: "owner_id")
   }
 
-  if was?.tenant_id != details.tenant_id
-      and real_role(db, tx, details.tenant_id) != some(:customer) {
-    fail calls.invalid("Choose a customer as the tenant.", field: "tenant_id")
+  for tenant in details.tenants {
+    is_new = was is not some(earlier) or not earlier.has_tenant(tenant.id)
+    if is_new and real_role(db, tx, tenant.id) != some(:customer) {
+      fail calls.invalid("Choose customers as the tenants.", field: "tenants")
+    }
+
+    if details.tenants.count(other => other == tenant) > 1 {
+      fail calls.invalid("Name each tenant only once.", field: "tenants")
+    }
   }
 
-  if details.owner_id == details.tenant_id {
-    fail calls.invalid("The owner and the tenant have to be different people.", field: "tenant_id")
+  if details.has_tenant(details.owner_id) {
+    fail calls.invalid("The owner can't also be a tenant.", field: "tenants")
   }
 
   // Roles can change, so they alone don't keep the places apart.
-  customers = [details.owner_id, details.tenant_id]
-  if customers.has(details.plumber_id) {
-    fail calls.invalid("The plumber can't also be the owner or the tenant.", field: "plumber_id")
+  if details.owner_id == details.plumber_id or details.has_tenant(details.plumber_id) {
+    fail calls.invalid("The plumber can't also be the owner or a tenant.", field: "plumber_id")
   }
 
-  if customers.has(details.boss_id) {
-    fail calls.invalid("The boss can't also be the owner or the tenant.", field: "boss_id")
+  if details.owner_id == details.boss_id or details.has_tenant(details.boss_id) {
+    fail calls.invalid("The boss can't also be the owner or a tenant.", field: "boss_id")
   }
 }
 

@@ -2,6 +2,7 @@ import test_tabs { css }
 import server/scenarios
 import ./account { signed_in }
 import ./cast { approved_dig, correct, open_dig, revise, say, seen_by, usual_request, verdicts }
+import ./job { let_to }
 import ./main { play }
 import ./office
 import ./old_data { as_earlier_release, correct_unchecked }
@@ -13,7 +14,12 @@ test "customers are listed only their own properties" with scenarios, test_tabs 
     (dig, (neighbor, neighbor_id)) = (open_dig(), invited("Nell"))
     expect neighbor.open_tab("/").is_visible("There's no digging going on.")
 
-    next_door = Details { ..dig.details, address: "16 Alder Street", tenant_id: neighbor_id }
+    next_door = Details {
+      ..dig.details,
+      address: "16 Alder Street",
+      tenants: let_to([neighbor_id]),
+    }
+
     _ = dig.boss.send(Server.jobs.open("UTC", next_door))
     expect dig.tenant.open_tab("/").texts(css("li h2")) == ["14 Alder Street"]
     expect neighbor.open_tab("/").texts(css("li h2")) == ["16 Alder Street"]
@@ -31,8 +37,8 @@ test "a job is opened by staff, with a plumber and two different customers" with
       (Details { ..good, plumber_id: good.owner_id }, "plumber_id"),
       (Details { ..good, boss_id: good.plumber_id }, "boss_id"),
       (Details { ..good, owner_id: good.plumber_id }, "owner_id"),
-      (Details { ..good, tenant_id: "nobody" }, "tenant_id"),
-      (Details { ..good, tenant_id: good.owner_id }, "tenant_id"),
+      (Details { ..good, tenants: let_to(["nobody"]) }, "tenants"),
+      (Details { ..good, tenants: let_to([good.owner_id]) }, "tenants"),
     ] {
       expect dig.boss.send(Server.jobs.open("UTC", bad)) fails e and e.field == field
     }
@@ -42,7 +48,7 @@ test "a job is opened by staff, with a plumber and two different customers" with
 test "a new tenant is asked afresh, and the old one loses the job" with scenarios {
   play(() => {
     (dig, (newcomer, tenant_id)) = (approved_dig(), invited("Nell"))
-    corrected = Details { ..dig.details, tenant_id }
+    corrected = Details { ..dig.details, tenants: let_to([tenant_id]) }
     correcting = Server.jobs.correct(dig.id, Edit.of(dig.details, corrected))
     expect dig.owner.send(correcting) fails e and e.kind is :forbidden
     _ = dig.boss.send(correcting)
@@ -57,7 +63,11 @@ test "someone can be put on a job before they accept, and then can't be withdraw
     dig = open_dig()
     dig.plumber.send(Server.people.invite("Nell", "nell@example.com", :customer))
     tenant_id = id_of(dig.plumber, "nell")
-    _ = dig.plumber.send(Server.jobs.open("UTC", Details { ..dig.details, tenant_id }))
+    _ = dig.plumber.send(Server.jobs.open("UTC", Details {
+      ..dig.details,
+      tenants: let_to([tenant_id]),
+    }))
+
     expect dig.plumber.send(Server.people.withdraw(tenant_id)) fails e
       and e.message.contains("on a job")
   })
@@ -66,7 +76,7 @@ test "someone can be put on a job before they accept, and then can't be withdraw
 test "a tenant who becomes a boss still sees no prices at home" with scenarios {
   play(() => {
     dig = approved_dig()
-    dig.boss.send(Server.people.set_role(dig.details.tenant_id, :boss))
+    dig.boss.send(Server.people.set_role(dig.details.tenants[0].id, :boss))
     renumbered = Details { ..dig.details, address: "14A Alder Street" }
     _ = dig.plumber.send(Server.jobs.correct(dig.id, Edit.of(dig.details, renumbered)))
     say(dig.owner, dig, :pick(:patch))
@@ -80,10 +90,15 @@ test "a job's owner or tenant can't also be its boss or its plumber" with scenar
     (dig, admin) = (open_dig(), signed_in("admin"))
     was = copy dig.details
     (id, role, wrong, field) = each(
-      (was.tenant_id, Role.boss, Details { ..was, boss_id: was.tenant_id }, "boss_id"),
+      (was.tenants[0].id, Role.boss, Details { ..was, boss_id: was.tenants[0].id }, "boss_id"),
       (was.owner_id, Role.plumber, Details { ..was, plumber_id: was.owner_id }, "plumber_id"),
       (was.boss_id, Role.customer, Details { ..was, owner_id: was.boss_id }, "boss_id"),
-      (was.plumber_id, Role.customer, Details { ..was, tenant_id: was.plumber_id }, "plumber_id"),
+      (
+        was.plumber_id,
+        Role.customer,
+        Details { ..was, tenants: let_to([was.plumber_id]) },
+        "plumber_id",
+      ),
     )
 
     admin.send(Server.people.set_role(id, role))
@@ -99,8 +114,8 @@ test "a plumber can replace the tenant before the request, but not to get around
   play(() => {
     var dig = open_dig()
     (with_tom, (nell, nell_id)) = (copy dig.details, invited("Nell"))
-    correct(dig.plumber, dig, Details { ..with_tom, tenant_id: nell_id })
-    dig.details.tenant_id = nell_id
+    correct(dig.plumber, dig, Details { ..with_tom, tenants: let_to([nell_id]) })
+    dig.details.tenants = let_to([nell_id])
     revise(dig, usual_request())
     say(nell, dig, :no("Not today."))
 

@@ -29,14 +29,17 @@ export query summaries(staff: Staff, db: State) -> List<Summary> {
   // A tenant who joins the company still doesn't get the price for their home.
   claim succeeds and every row in result {
     db.live_job(row.id) is some(job)
-      and if job.details.tenant_id == User.of_staff(staff).id { row.price is none }
+      and if job.details.has_tenant(User.of_staff(staff).id) { row.price is none }
   }
 
   access.views(db, User.of_staff(staff)).map(summary_of)
 }
 
 fn summary_of(job: JobView) -> Summary {
-  claim result.id == job.id and if job_view.has_no_prices(job) { result.price is none }
+  claim result.id == job.id
+  claim every reader_id: Text {
+    if job_view.has_no_prices(job, reader_id) { result.price is none }
+  }
 
   pick = (job.request?.options else []).first_where(option => job.request?.picked == option.method)
   unsettled = (job.request?.approvals else []).filter(

@@ -55,7 +55,7 @@ fn without_old_answers(db: State, id: Str) -> (Job, Job)? {
     entry = row.value()
     match (try entry.read(private_rows.read_as(id))).event {
       :answered(answer) => {
-        for party in Party.all {
+        for party in found.details.parties() {
           if found.answers.get(party) == answer { given_here.set(party, answer) }
         }
       }

@@ -2,7 +2,7 @@ import server/http
 import server/saved_state
 import server/scenarios { kill, main_host, start }
 import ./account { signed_in }
-import ./answers { all_yes, answer_by }
+import ./answers { all_yes, answer_by, tenant }
 import ./job { Details, usual_job }
 import ./people { id_of }
 import ./proposal { at_hour }
@@ -47,9 +47,9 @@ test "an answer since the address changed is kept, and so is all of a job that h
   expect without_old_answers(db, "1") is none
 
   correct_unchecked(edit db, edit tx, "1", moved)
-  db.record(edit tx, "1", :answered(answer_by(:tenant, :yes)))
+  db.record(edit tx, "1", :answered(answer_by(tenant, :yes)))
   expect without_old_answers(db, "1") is some((_, mended))
-    and mended.answers == Answers { tenant: all_yes().tenant }
+    and mended.answers == Answers { tenants: all_yes().tenants }
 
   db.save_job("1", Job { ..approved, details: moved, stage: :started(at_hour(11)) })
   expect without_old_answers(db, "1") is none

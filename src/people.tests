@@ -66,7 +66,7 @@ test "a boss can disable another, even the first, but not themselves" with scena
 test "a plumber can't keep a tenant from taking back a yes by disabling them" with scenarios {
   play(() => {
     dig = approved_dig()
-    expect dig.plumber.send(Server.people.set_disabled(dig.details.tenant_id, true)) fails e
+    expect dig.plumber.send(Server.people.set_disabled(dig.details.tenants[0].id, true)) fails e
       and e.kind is :forbidden
     say(dig.tenant, dig, :no("Wait."))
   })

@@ -4,6 +4,7 @@ import calls { CallError }
 import zone { Zone }
 import server/backend { Now, User }
 import ../share/contacts { Contacts }
+import ../share/words { Party }
 import ./access
 import ./answers { Answer }
 import ./events { Entry }
@@ -46,10 +47,11 @@ pub proof fn a_tenants_history_keeps_the_secrets(
 }
 
 // Each job in a list is one of these views (`access.is_view_for`).
-pub proof fn a_job_is_shown_alike(a: Job, b: Job, id: Str, people: Contacts) {
-  require jobs_are_alike(a, b)
+pub proof fn a_job_is_shown_alike(a: Job, b: Job, id: Str, reader_id: Str, people: Contacts) {
+  require jobs_are_alike(a, b, reader_id)
 
-  claim job_view.of(id, a, :tenant, people) == job_view.of(id, b, :tenant, people)
+  claim job_view.of(id, a, reader_id, :tenant, people)
+    == job_view.of(id, b, reader_id, :tenant, people)
 }
 
 // Every query about one job. Add a case for each new one.
@@ -104,17 +106,21 @@ spec fn is_tenant_of_alike_jobs(one: State, other: State, user: User, id: Str) -
     and identical(one.standings, other.standings)
     and one.live_job(id) is some(a)
     and other.live_job(id) is some(b)
-    and a.details.tenant_id == user.id
+    and a.details.has_tenant(user.id)
     and (a.is_sample or not one.is_sample_person(user.id))  // Otherwise they're a stranger.
-    and jobs_are_alike(a, b)
+    and jobs_are_alike(a, b, user.id)
 }
 
-spec fn jobs_are_alike(a: Job, b: Job) -> Bool {
+spec fn jobs_are_alike(a: Job, b: Job, reader_id: Str) -> Bool {
   a == Job { ..b, proposal: a.proposal, answers: a.answers }
     and proposals_are_alike(a.proposal, b.proposal)
-    and answers_are_alike(a.answers.boss, b.answers.boss, is_own: false)
-    and answers_are_alike(a.answers.owner, b.answers.owner, is_own: false)
-    and a.answers.tenant == b.answers.tenant
+    and (every party: Party {
+      answers_are_alike(
+        a.answers.get(party),
+        b.answers.get(party),
+        is_own: party == :tenant(reader_id),
+      )
+    })
     and job_rules.has_only_current_answers(a)
     and job_rules.has_only_current_answers(b)
 }
@@ -140,16 +146,20 @@ spec fn histories_are_alike(a: [Entry], b: [Entry], reader_id: Str) -> Bool {
 
 spec fn entries_are_alike(a: Entry, b: Entry, reader_id: Str) -> Bool {
   is_own = a.user_id == reader_id
-  a.user_id == b.user_id and a.name == b.name and a.at == b.at and match (a.event, b.event) {
-    (:proposed(was, now, cleared), :proposed(other_was, other_now, other_cleared)) =>
-      proposals_are_alike(was, other_was)
-        and proposals_are_alike(now, other_now)
-        and cleared == other_cleared
-    (:answered(answer), :answered(other)) => answers_are_alike(answer, other, is_own: is_own)
-    (:called_off(reason), :called_off(other)) => reason == other or not is_own
-    (:made_up(_), :made_up(_)) => true  // A sample's past is listed as entries of its own.
-    else => a.event == b.event
-  }
+  a.user_id == b.user_id
+    and a.name == b.name
+    and a.others == b.others
+    and a.at == b.at
+    and match (a.event, b.event) {
+      (:proposed(was, now, cleared), :proposed(other_was, other_now, other_cleared)) =>
+        proposals_are_alike(was, other_was)
+          and proposals_are_alike(now, other_now)
+          and cleared == other_cleared
+      (:answered(answer), :answered(other)) => answers_are_alike(answer, other, is_own: is_own)
+      (:called_off(reason), :called_off(other)) => reason == other or not is_own
+      (:made_up(_), :made_up(_)) => true  // A sample's past is listed as entries of its own.
+      else => a.event == b.event
+    }
 }
 
 proof fn an_entry_is_told_alike(
@@ -160,7 +170,7 @@ proof fn an_entry_is_told_alike(
   reader_id: Str,
   clocks: Zone,
 ) {
-  require entries_are_alike(a, b, reader_id)
+  require identical(one.names, other.names) and entries_are_alike(a, b, reader_id)
 
   claim history_view.tell(one, a, reader_id, :tenant, clocks)
     == history_view.tell(other, b, reader_id, :tenant, clocks)

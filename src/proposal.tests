@@ -14,7 +14,7 @@ pub fn usual_proposal() -> Proposal {
 
 test "the tenant is asked about the longest option, whichever that is" {
   usual = usual_proposal()
-  expect usual.terms_for(:tenant) == :shutoff(Outage { shutoff: usual.shutoff, hours: 6 })
+  expect usual.terms_for(:tenant("tom")) == :shutoff(Outage { shutoff: usual.shutoff, hours: 6 })
   slow_patch = Proposal { ..usual, patch: Offer { price: 1, hours: 7.5 } }
   expect slow_patch.most_hours() == 7.5 and slow_patch.fewest_hours() == 6
   expect Proposal { ..usual, replacement: none }.most_hours() == 2

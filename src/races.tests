@@ -6,7 +6,7 @@ import ../share/terms { Offer }
 import ./cast {
   Dig, approve, open_dig, order_of, question_for, revise, seen_by, usual_request, verdicts,
 }
-import ./job { Details }
+import ./job { Details, let_to }
 import ./job_view { Verdict }
 import ./jobs
 import ./main { play }
@@ -38,7 +38,7 @@ fn call_for(move: Move, dig: Dig, new_tenant_id: Str) -> Call {
       dig.boss.new_call(Server.requests.send(dig.id, Edit.of(some(usual_request()), some(dearer))))
     }
     :replace_tenant => {
-      relet = Details { ..dig.details, tenant_id: new_tenant_id }
+      relet = Details { ..dig.details, tenants: let_to([new_tenant_id]) }
       dig.boss.new_call(Server.jobs.correct(dig.id, Edit.of(dig.details, relet)))
     }
     :call_off => dig.boss.new_call(Server.work.call_off(dig.id, "Rain."))

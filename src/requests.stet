@@ -38,7 +38,7 @@ export query would_clear(user: User, db: State, now: Now, id: Text, request: Req
     return :unsendable(refusal.message)
   }
 
-  cleared = events.cleared(found, trial)
+  cleared = found.details.parties().filter(party => events.lost_answer(found, trial, party))
   :goes_back_to(cleared.map(party => account.name_of(db, found.details.person(party))))
 }
 

@@ -74,7 +74,7 @@ fn repriced(take sample: Sample) -> Sample {
 
 fn declined(take fresh: Sample) -> Sample {
   var sample = requested(fresh)
-  sample.answer(:tenant, :yes)
+  sample.first_tenant_agrees()
   sample.answer(:boss, :yes)
   sample.answer(:owner, :no("I can do $1,000 for the patch, but no more this month."))
   sample
@@ -120,9 +120,11 @@ fn Sample.propose(edit self, revised: Proposal) {
 
 fn Sample.all_say_yes(edit self) {
   @answer(:boss, :yes)
-  @answer(:tenant, :yes)
+  @first_tenant_agrees()
   @answer(:owner, :pick(:patch))
 }
+
+fn Sample.first_tenant_agrees(edit self) { @answer(:tenant(@job.details.tenants[0].id), :yes) }
 
 fn Sample.answer(edit self, party: Party, reply: Reply) {
   giver_id = @job.details.person(party)

@@ -3,7 +3,7 @@ import calls { PasswordText }
 import server/backend { After, Staff, Tx }
 import server/members { PasswordHash }
 import ./access
-import ./job { Details, Job }
+import ./job { Details, Job, Tenant }
 import ./job_rules
 import ./jobs
 import ./roles { Role }
@@ -35,14 +35,18 @@ Loading is backend.Change {
       boss_id: staff.id,
       plumber_id: @add_person(edit db, edit tx, "plumber", "Pete Novak", "503 555 0101"),
       owner_id: @add_person(edit db, edit tx, "owner", "Olga Reyes", "503 555 0102"),
-      tenant_id: @add_person(edit db, edit tx, "tenant", "Tom Baker", "503 555 0103"),
+      tenants: [
+        Tenant { id: @add_person(edit db, edit tx, "tenant", "Tom Baker", "503 555 0103") },
+      ],
     }
 
     other = Details {
       ..main,
       plumber_id: @add_person(edit db, edit tx, "dana", "Dana Cho", "503 555 0104"),
       owner_id: @add_person(edit db, edit tx, "walt", "Walt Fisher", "503 555 0105"),
-      tenant_id: @add_person(edit db, edit tx, "imani", "Imani Cole", "503 555 0106"),
+      tenants: [
+        Tenant { id: @add_person(edit db, edit tx, "imani", "Imani Cole", "503 555 0106") },
+      ],
     }
 
     for id in [main.plumber_id, other.plumber_id] {

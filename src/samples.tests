@@ -6,6 +6,7 @@ import ./cast {
   Dig, approved_dig, correct, open_dig, question_for, revise, say, seen_by, usual_request,
 }
 import ./job_view { Question, WorkOrder }
+import ./job { let_to }
 import ./main { play }
 import ./office
 import ./old_data { as_earlier_release, correct_unchecked }
@@ -94,7 +95,7 @@ test "whatever a sample person's role or place on it, a real job is like one tha
       Details { ..was, plumber_id: id },
       Details { ..was, boss_id: id },
       Details { ..was, owner_id: id },
-      Details { ..was, tenant_id: id },
+      Details { ..was, tenants: let_to([id]) },
     )
     as_earlier_release((db, tx) => correct_unchecked(edit db, edit tx, dig.id, mixed))
 
@@ -175,10 +176,10 @@ test "a real boss can't put a sample person on a real job, or correct a sample"
     load_samples(dig.boss)
     ((_, id), was) = (sample_person(dig.boss, "tenant"), copy dig.details)
     tab = dig.boss.open_tab("/jobs/new")
-    tab.type("Tenant", "Tom")
+    tab.type("Tenants", "Tom")
     expect tab.texts(css("[role=option]")) == ["Tom (tom@example.com)"]
     for (role, mixed, field) in [
-      (Role.customer, Details { ..was, tenant_id: id }, "tenant_id"),
+      (Role.customer, Details { ..was, tenants: let_to([id]) }, "tenants"),
       (Role.customer, Details { ..was, owner_id: id }, "owner_id"),
       (Role.plumber, Details { ..was, plumber_id: id }, "plumber_id"),
       (Role.boss, Details { ..was, boss_id: id }, "boss_id"),

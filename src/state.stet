@@ -26,7 +26,7 @@ pub JobIndexes is store.Indexes<Text, Private<Job>> {
     @person.add(details.plumber_id)
     @person.add(details.boss_id)
     @person.add(details.owner_id)
-    @person.add(details.tenant_id)
+    for tenant in details.tenants { @person.add(tenant.id) }
   }
 }
 
@@ -91,10 +91,7 @@ pub fn State.record(edit self, edit tx: saved_state.Tx, job_id: Str, take event:
 }
 
 fn others_in(event: Event, names: store.Table<Text, UserName>) -> List<KnownAs> {
-  :corrected(was, now, _) = event else return []
-  job.replacements(was, now)
-    .flat_map(it => [copy it.old_id, copy it.new_id])
-    .map(user_id => KnownAs { user_id, name: names.get(user_id) })
+  events.people_named(event).map(user_id => KnownAs { user_id, name: names.get(user_id) })
 }
 
 pub spec fn State.holds_job(self, id: Str, expected: Job) -> Bool {
@@ -242,7 +239,7 @@ pub State is saved_state.Stored {
 
     are_apart =
       jobs.all_new_values(before.jobs, row => job_in(row).details, job_rules.has_each_customer_once)
-    tx.guard_rule("a job's owner and tenant have no other place on it", are_apart)
+    tx.guard_rule("a job's owner and tenants have no other place on it", are_apart)
 
     stay_real = jobs.all_changes(before.jobs, (_, old_row, new_row) => {
       row = new_row else return true
@@ -254,7 +251,7 @@ pub State is saved_state.Stored {
     proved require kept_real
 
     in_order = every_job_change(before, after, tx, change => change.moves_in_order())
-    kept_in_order = tx.keeps_rule("work starts only when all three approvals stand", in_order)
+    kept_in_order = tx.keeps_rule("work starts only when every approval stands", in_order)
     proved require kept_in_order
 
     final = every_job_change(before, after, tx, change => change.keeps_what_was_agreed())
@@ -268,7 +265,7 @@ pub State is saved_state.Stored {
 
     same_people = every_job_change(before, after, tx, change => change.keeps_who_is_asked())
     kept_same_people =
-      tx.keeps_rule("after a request, only a boss replaces the owner or the tenant", same_people)
+      tx.keeps_rule("after a request, only a boss stops someone from being asked", same_people)
     proved require kept_same_people
 
     own_answers = every_job_change(before, after, tx, change => change.has_only_own_answers())
@@ -325,12 +322,15 @@ pub State is saved_state.Stored {
 
 // Those whom an earlier release put on the job may stay, though they can't see it.
 fn adds_no_sample_person(db: State, user_id: Str, was: Job?, changed: Job) -> Bool {
-  Details { plumber_id, boss_id, owner_id, tenant_id, .. } = changed.details
+  Details { plumber_id, boss_id, owner_id, tenants, .. } = changed.details
   not db.is_sample_person(user_id)
     and (was?.details.plumber_id == plumber_id or not db.is_sample_person(plumber_id))
     and (was?.details.boss_id == boss_id or not db.is_sample_person(boss_id))
     and (was?.details.owner_id == owner_id or not db.is_sample_person(owner_id))
-    and (was?.details.tenant_id == tenant_id or not db.is_sample_person(tenant_id))
+    and tenants.all(
+      it => (was is some(earlier) and earlier.details.has_tenant(it.id))
+        or not db.is_sample_person(it.id)
+    )
 }
 
 fn has_only_current_answers(stored: Private<Job>?) -> Bool {

@@ -1,9 +1,8 @@
 // These tests break each rule in `State.rules` on purpose. The mutations never do, so nothing else
 // would notice if a rule were weakened or removed.
 import ../share/terms { Offer }
-import ../share/words { Party }
 import ./answers { Answer, Answers, all_yes, answer_by }
-import ./job { Details, usual_job }
+import ./job { Details, usual_job, let_to }
 import ./proposal { Proposal, at_hour, usual_proposal }
 
 pub fn empty_state() -> State { State {} }
@@ -70,14 +69,14 @@ test "staff open a job with no answers, and nobody removes one" {
   expect rule_broken("boss", with_job, State {}).contains("nobody removes")
 }
 
-test "a job's owner and tenant have no other place on it" {
+test "a job's owner and tenants have no other place on it" {
   (blank, other) = (usual_job(Answers {}), each("plumber", "boss"))
   wrong = Job {
     ..blank,
     details: each(
       Details { ..blank.details, owner_id: other },
-      Details { ..blank.details, tenant_id: other },
-      Details { ..blank.details, tenant_id: "owner" },
+      Details { ..blank.details, tenants: let_to([other]) },
+      Details { ..blank.details, tenants: let_to(["owner"]) },
     ),
   }
 
@@ -97,7 +96,7 @@ test "no sample person opens, changes or is put on a real job" {
   expect rule_broken("boss", before, after).contains("no sample person")
 }
 
-test "work starts only when all three approvals stand" {
+test "work starts only when every approval stands" {
   expect change_job("plumber", approved(), started(approved()), event: :started) == ""
   expect change_job("plumber", approved(), started(approved()), hour: 19).contains("work starts")
   expect change_job("boss", waiting_on_owner(), started(waiting_on_owner())).contains("work starts")
@@ -114,15 +113,15 @@ test "only a job's plumber or a boss changes more than an answer" {
   expect change_job("owner", approved(), repriced(waiting_on_owner())).contains("plumber or a boss")
 }
 
-test "after a request, only a boss replaces the owner or the tenant" {
+test "after a request, only a boss stops someone from being asked" {
   asked = usual_job(Answers {})
   (was, digging) = (copy asked.details, Job { ..asked, proposal: none })
-  details = each(Details { ..was, owner_id: "new" }, Details { ..was, tenant_id: "new" })
+  details = each(Details { ..was, owner_id: "new" }, Details { ..was, tenants: let_to(["new"]) })
   event = Event.corrected(was, details, [])
   expect change_job("plumber", digging, Job { ..digging, details }, event: event) == ""
   expect change_job("boss", asked, Job { ..asked, details }, event: event) == ""
-  expect change_job("plumber", asked, Job { ..asked, details }).contains("only a boss replaces")
-  expect change_job("plumber", asked, digging).contains("only a boss replaces")
+  expect change_job("plumber", asked, Job { ..asked, details }).contains("only a boss stops")
+  expect change_job("plumber", asked, digging).contains("only a boss stops")
 }
 
 test "nobody answers for someone else, or to other terms than the current ones" {
@@ -137,11 +136,13 @@ test "nobody answers for someone else, or to other terms than the current ones" 
 test "no answer is kept for another address" {
   was = copy approved().details
   details = Details { ..was, address: "90 Birch Road" }
-  (moved, event) =
-    (Job { ..usual_job(Answers {}), details }, Event.corrected(was, details, Party.all))
+  (moved, event) = (
+    Job { ..usual_job(Answers {}), details },
+    Event.corrected(was, details, [:boss, :owner, :tenant]),
+  )
   expect change_job("plumber", approved(), moved, event: event) == ""
-  Answers { boss, owner, tenant } = all_yes()
-  answers = each(Answers { boss }, Answers { owner }, Answers { tenant })
+  Answers { boss, owner, tenants } = all_yes()
+  answers = each(Answers { boss }, Answers { owner }, Answers { tenants })
   expect change_job("boss", approved(), Job { ..moved, answers }).contains("another address")
 }
 

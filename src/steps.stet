@@ -1,6 +1,6 @@
 // The steps that a job can take, and why one is refused. access.stet says who may take each.
 import calls
-import ../share/terms { Reply, duration }
+import ../share/terms { Hours, Reply, duration }
 import ../share/words { Party }
 import ./answers { Answer, Answers }
 import ./deadlines
@@ -69,7 +69,7 @@ pub fn answer(
     fail calls.invalid("That isn't one of the choices you were offered.")
   }
 
-  if party is :tenant and reply is :yes and job.has_expired(now) {
+  if party.is_household() and reply is :yes and job.has_expired(now) {
     fail calls.invalid("It's now too late for that shutoff. The plumber will offer a new time.")
   }
 
@@ -78,12 +78,12 @@ pub fn answer(
   given
 }
 
-// Anyone can say no. The owner's yes is a pick, and only the tenant's can come too late.
+// Anyone can say no. The owner's yes is a pick, and only a household's can come too late.
 pub spec fn is_valid_answer(job: Job, party: Party, reply: Reply, now: Moment) -> Bool {
   job.stage is :open and job.proposal is some(plan) and match reply {
     :no(_) => true
     :pick(method) => party is :owner and plan.offer(method) is not none
-    :yes => party is :boss or (party is :tenant and not job.has_expired(now))
+    :yes => party is :boss or (party.is_household() and not job.has_expired(now))
   }
 }
 
@@ -95,19 +95,19 @@ pub fn start(edit job: Job, now: Moment) {
 
   _ = open_proposal(job)
   if job.has_expired(now) {
-    fail calls.invalid(
-      "It's too late to get the water back in time. Offer the tenant a new shutoff."
-    )
+    fail calls.invalid("It's too late to get the water back in time. Offer a new shutoff.")
   }
 
-  if Party.all.first_where(party => not job.approval_stands(party, now)) is some(missing) {
-    fail calls.invalid("Work can't start without a yes from the {missing.name}.")
+  if job.details.parties().first_where(party => not job.approval_stands(party, now))
+      is some(missing) {
+    whom = if missing.is_household() { "every household" } else { "the {missing.seat().name}" }
+    fail calls.invalid("Work can't start without a yes from {whom}.")
   }
 
   job.stage = :started(now)
 }
 
-// This says what would hurt each of the three, without using the rule for when an approval stands.
+// This says what would hurt each person, without using the rule for when an approval stands.
 spec fn surprises_nobody(job: Job, now: Moment) -> Bool {
   job.proposal is some(plan)
     // The owner accepted this price, for this method on this stretch.
@@ -119,12 +119,21 @@ spec fn surprises_nobody(job: Job, now: Moment) -> Bool {
     and job.answers.boss is some(Answer { reply: :yes, terms: :method(scope), .. })
     and (if method is :patch { scope.has_patch } else { scope.has_replacement })
     and scope.stretch == plan.stretch
-    // The water is off for no longer than the tenant agreed to, and can be back when they expect.
-    and job.answers.tenant is some(Answer { reply: :yes, terms: :shutoff(agreed), .. })
+    // Someone was asked about the shutoff, and each of them agreed.
+    and not job.details.tenants.is_empty()
+    and every tenant in job.details.tenants {
+      has_agreed(tenant.id, job.answers.tenants.get(tenant.id), plan, offer.hours, now)
+    }
+}
+
+// The water is off for no longer than they themselves agreed to, and can be back when they expect.
+spec fn has_agreed(user_id: Str, said: Answer?, plan: Proposal, hours: Hours, now: Moment) -> Bool {
+  said is some(Answer { reply: :yes, terms: :shutoff(agreed), giver_id, .. })
+    and giver_id == user_id
     and agreed.shutoff == plan.shutoff
-    and offer.hours <= agreed.hours
-    and agreed.shutoff.off_from + duration(offer.hours) <= agreed.shutoff.back_by
-    and now + duration(offer.hours) <= agreed.shutoff.back_by
+    and hours <= agreed.hours
+    and agreed.shutoff.off_from + duration(hours) <= agreed.shutoff.back_by
+    and now + duration(hours) <= agreed.shutoff.back_by
 }
 
 pub fn finish(edit job: Job, now: Moment) {
@@ -147,6 +156,6 @@ pub fn correct(edit job: Job, take details: Details) {
   check_is_open(job)
   if details.address != job.details.address { job.answers = Answers {} }
   if details.owner_id != job.details.owner_id { job.answers.owner = none }
-  if details.tenant_id != job.details.tenant_id { job.answers.tenant = none }
+  job.answers.tenants.retain((id, _) => details.has_tenant(id))
   job.details = details
 }

@@ -1,4 +1,4 @@
-import ./answers { Answers, all_yes }
+import ./answers { Answers, all_yes, id_for }
 import ./job { usual_job }
 import ./proposal { at_hour, usual_proposal }
 
@@ -8,8 +8,8 @@ test "of every mix of yes, no and silence, only three yeses let work start" {
   owner: Reply? = each(none, no, some(Reply.pick(:patch)))
   tenant: Reply? = each(none, no, some(Reply.yes))
   var job = usual_job(Answers {})
-  for (party, said) in [(Party.boss, boss), (Party.owner, owner), (Party.tenant, tenant)] {
-    if said is some(reply) { answer(edit job, party, reply, party.name, at_hour(9)) }
+  for (party, said) in [(Party.boss, boss), (Party.owner, owner), (answers.tenant, tenant)] {
+    if said is some(reply) { answer(edit job, party, reply, id_for(party), at_hour(9)) }
   }
 
   is_unanimous = boss is some(:yes) and owner is some(:pick(_)) and tenant is some(:yes)
@@ -26,5 +26,5 @@ test "work can start at the last moment, but not after it" {
 test "an answer has to be one of the choices" {
   var job = Job { ..usual_job(Answers {}), proposal: Proposal { ..usual_proposal(), patch: none } }
   expect answer(edit job, :owner, each(Reply.yes, Reply.pick(:patch)), "owner", at_hour(9)) fails _
-  expect answer(edit job, :tenant, :pick(:replacement), "tenant", at_hour(9)) fails _
+  expect answer(edit job, :tenant("tenant"), :pick(:replacement), "tenant", at_hour(9)) fails _
 }

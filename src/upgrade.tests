@@ -116,7 +116,7 @@ test "a job that was saved with its tenant as its boss doesn't keep its plumber 
   play(() => {
     upgrade()
     dig = saved_dig("5 Doubled Lane")
-    expect dig.details.boss_id == dig.details.tenant_id
+    expect dig.details.boss_id == dig.details.tenants[0].id
     dig.boss.send(Server.people.set_disabled(dig.details.plumber_id, true))
     expect dig.boss.send(Server.jobs.details_of(dig.id)) == dig.details
   })

@@ -47,8 +47,10 @@ export mutation answer(
 spec fn answerer(db: State, user: User, question: Question) -> (Job, Party)? {
   job = try db.live_job(question.job_id)
   if db.is_sample_person(user.id) and not job.is_sample { return none }
-  party = try (try job.seat_of(user.id, user.role)).party()
-  is_current = question.address == job.details.address
+  party = question.party
+  is_current = job.details.asks(party)
+    and party.is_answered_by(user.id, try job.seat_of(user.id, user.role))
+    and question.address == job.details.address
     and question.terms == (try job.proposal).terms_for(party)
     and question.reply == job.answers.get(party)?.reply
   if is_current { (job, party) } else { none }
@@ -58,7 +60,7 @@ export mutation start(user: User, edit db: State, edit tx: Tx, seen: Seen<WorkOr
   spec order = seen.value
   spec was = access.job_run_by(old db, user, order.job_id)
 
-  // Work can be marked started exactly when all three approvals stand, and it's the work that the
+  // Work can be marked started exactly when every approval stands, and it's the work that the
   // plumber was shown.
   claim succeeds
     == (was is some(job)

@@ -1,4 +1,4 @@
-// Where the boss, the owner or the tenant answers the part that concerns them.
+// Where the boss, the owner or a tenant answers the part that concerns them.
 import calls
 import ../../share/terms { Outage, Reply, Scope, Terms }
 import ../../share/wording { dollars, hours_text, stretch_text }
@@ -9,7 +9,7 @@ import ./reason_dialog { ReasonDialog }
 
 pub view AnswerCard(job: JobView, question: Question) {
   var is_changing = false
-  live other_boss = other_giver(job)
+  live other_boss = other_giver(job, question)
   live whose = Text(if @other_boss is some(name) { "{name}'s" } else { "my" })
 
   <section class="card stack answer" class.asking={question.reply is none}>
@@ -23,8 +23,8 @@ pub view AnswerCard(job: JobView, question: Question) {
 }
 
 // Returns the name of whoever answered the reader's question, if that was someone else.
-fn other_giver(job: JobView) -> Text? {
-  giver = job.people.get(try job.seat.party())
+fn other_giver(job: JobView, question: Question) -> Text? {
+  giver = job.people.get(question.party)
   if giver.is_reader { none } else { giver.name }
 }
 

@@ -9,7 +9,8 @@ pub view CallLinks(job: JobView) {
     <CallLink person={job.people.plumber}/>
   } else if job.stage is :open and job.request is some(request) {
     for approval in request.approvals
-        if approval.verdict is not :yes and job.seat.party() != approval.party {
+        if approval.verdict is not :yes
+          and not job.questions.any(it => it.party == approval.party) {
       <CallLink person={job.people.get(approval.party)}/>
     }
   }

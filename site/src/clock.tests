@@ -31,9 +31,9 @@ const job_due_by_six = `
     "id": "1", "address": "14 Alder Street", "zone": "UTC", "is_sample": false, "seat": "plumber",
     "people": {
       "plumber": {"name": "Pete", "phone": ""}, "boss": {"name": "Bea", "phone": ""},
-      "owner": {"name": "Olga", "phone": ""}, "tenant": {"name": "Tom", "phone": ""}
+      "owner": {"name": "Olga", "phone": ""}, "tenants": {"2": {"name": "Tom", "phone": ""}}
     },
-    "stage": "open",
+    "stage": "open", "questions": [],
     "progress": {"status": "waiting", "expires_at": "2027-03-01T18:00:00Z"},
     "request": {
       "note": "", "stretch": {"start": 12, "end": 30, "length": 60},

@@ -3,8 +3,8 @@ import editing { Draft }
 import locale
 import router
 import text_search
-import widgets/combobox { Option, SelectField }
-import ../../src/job { Details }
+import widgets/combobox { MultiSelect, Option, SelectField }
+import ../../src/job { Details, Tenant, Tenants }
 import ../../src/jobs
 import ../../src/people { Person }
 import ./invite_dialog { InviteDialog }
@@ -54,15 +54,15 @@ view DetailsScreen(id: Text) at "/jobs/{id}/details" in Shell {
   >
     if @job.request is not none {
       <p class="alert warning">
-        "Changing the address, even to fix a typo, clears all three answers. The boss, the owner and the tenant will be asked again."
+        "Changing the address, even to fix a typo, clears every answer. Everyone will be asked again."
       </p>
     }
     <DetailsFields draft={edit @draft} everyone={@everyone}/>
     <p class="muted">
       if @job.request is not none and @job.seat is not :boss {
-        "The request has been sent, so only a boss can replace the owner or the tenant."
+        "The request has been sent, so only a boss can replace the owner, or remove or replace a tenant."
       } else {
-        "A new owner or tenant has to answer afresh, and the old one no longer sees the job."
+        "A new owner or tenant has to answer afresh, and one who is removed no longer sees the job."
       }
     </p>
     <footer>
@@ -91,7 +91,7 @@ view DetailsFields(edit draft: Draft<Details>, everyone: List<Person>) {
 
   <Field label="Address" value={edit @draft.address} required autocomplete="off"/>
   <PersonField label="Owner" chosen={edit @draft.owner_id} among={@customers}/>
-  <PersonField label="Tenant" chosen={edit @draft.tenant_id} among={@customers}/>
+  <TenantsField tenants={edit @draft.tenants} among={everyone}/>
   <PersonField label="Plumber" chosen={edit @draft.plumber_id} among={@staff}/>
   <PersonField
     label="Boss"
@@ -116,6 +116,41 @@ view PersonField(label: Str, edit chosen: Draft<Text?>, among: List<Person>) {
       />
     </label>
   </div>
+}
+
+view TenantsField(edit tenants: Draft<Tenants>, among: List<Person>) {
+  var search = ""
+  live options =
+    among.filter(person => person.role is :customer and may_be_chosen(person)).map(option_for)
+
+  // This only adds and removes rows, so that the form can merge that with someone else's change.
+  fn choose(chosen: List<Option>) {
+    @tenants.retain(row => chosen.any(option => option.value == row.id.text()))
+    for option in chosen {
+      if not @tenants.any(row => row.id.text() == option.value) {
+        @tenants.push(Draft.of(Tenant { id: option.value }))
+      }
+    }
+  }
+
+  <div>
+    <label for="tenants">"Tenants"</label>
+    <MultiSelect
+      id="tenants"
+      form-part={edit @tenants}
+      chosen={@tenants.map(row => option_with_id(among, row.id.text()))}
+      options={@options.filter(option => text_search.contains(option.label, @search))}
+      placeholder="Type a name"
+      on.search={@search = value}
+      on.change={choose(value)}
+    />
+    <small class="muted">"Name one for each household on the line."</small>
+  </div>
+}
+
+// They may be newer than the list.
+fn option_with_id(people: [Person], id: Str) -> Option {
+  people.first_where(it => it.id == id).map(option_for) else Option { value: id, label: "…" }
 }
 
 fn may_be_chosen(person: Person) -> Bool { not person.is_disabled and not person.is_sample }

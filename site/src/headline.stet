@@ -2,6 +2,7 @@
 import locale
 import ../../share/progress { Status }
 import ../../share/terms { duration }
+import ../../share/wording { all_said_yes }
 import ../../src/job_view { JobView, OptionView, RequestView, Verdict }
 import ./clock { day_text, moment_text, time_left, time_text }
 
@@ -15,7 +16,7 @@ pub view Headline(job: JobView) {
       if not @detail.is_empty() { <p class="holdup-detail">{@detail}</p> }
       for approval in job.request?.approvals else [] if @status is :declined {
         if approval.verdict is :no(some(reason)) {
-          <p class="reason">"{approval.party.topic}: “{reason}”"</p>
+          <p class="reason">"{approval.party.topic()}: “{reason}”"</p>
         }
       }
     </div>
@@ -81,7 +82,7 @@ fn title_of(job: JobView, status: Status) -> Text {
     :waiting => "Waiting on {names(job, "you", verdict => verdict is :waiting)}"
     :declined => "{names(job, "You", verdict => verdict is :no(_))} said no"
     :expired => "Out of time"
-    :ready => "All three said yes"
+    :ready => all_said_yes((job.request?.approvals else []).map(it => copy it.party))
     :under_way => "Work is under way"
     :finished => "The water is back on"
     :called_off => "Called off"
@@ -115,7 +116,7 @@ fn names(job: JobView, you: Str, is_listed: fn(Verdict) -> Bool) -> Text {
 
     // Any boss can give an answer that's still awaited.
     is_mine = if approval.verdict is :waiting {
-      job.seat.party() == approval.party
+      job.questions.any(it => it.party == approval.party)
     } else {
       person.is_reader
     }

@@ -36,9 +36,7 @@ view Line(line: HistoryLine, zone: Str) {
     <small class="muted">{moment_text(line.at, clock.now, zone)}</small>
     for i, fact in line.story.facts key i { <p class="fact">{fact}</p> }
     if not line.story.cleared.is_empty() {
-      <p class="cleared">
-        "Went back to {locale.list(line.story.cleared.map(party => "the {party.name}"))}"
-      </p>
+      <p class="cleared">"Went back to {locale.list(line.story.cleared)}"</p>
     }
   </li>
 }

@@ -25,7 +25,7 @@ view HomeScreen() at "/" in Shell {
 }
 
 fn needs_my_answer(job: JobView, now: Moment) -> Bool {
-  job.question is some(question) and question.reply is none and job.progress.at(now) is not :expired
+  job.questions.any(question => question.reply is none) and job.progress.at(now) is not :expired
 }
 
 // Jobs that this person can move along come first, and then those that are most stuck.

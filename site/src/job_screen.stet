@@ -1,4 +1,4 @@
-// One job, as its plumber, its boss, its owner or its tenant sees it.
+// One job, as its plumber, its boss, its owner or a tenant sees it.
 import locale
 import ../../src/job_view { JobView }
 import ../../src/jobs
@@ -52,5 +52,5 @@ view JobScreen(id: Text) at "/jobs/{id}" in Shell {
 }
 
 view OwnQuestion(job: JobView) {
-  if job.question is some(question) { <AnswerCard job={job} question={question}/> }
+  for question in job.questions { <AnswerCard job={job} question={question}/> }
 }

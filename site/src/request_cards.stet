@@ -1,4 +1,4 @@
-// What has been requested, and what each of the three has said to it.
+// What has been requested, and what each person has said to it.
 import icons { Icon }
 import ../../share/wording { dollars, hours_text }
 import ../../src/job_view { ApprovalView, JobView, OptionView, RequestView }
@@ -49,12 +49,12 @@ pub view ApprovalsCard(job: JobView, approvals: List<ApprovalView>) {
 
 view ApprovalRow(job: JobView, approval: ApprovalView) {
   live person = job.people.get(approval.party)
-  live has_expired = approval.party is :tenant and job.progress.at(clock.now) is :expired
+  live has_expired = approval.party.is_household() and job.progress.at(clock.now) is :expired
 
   <li>
     <div>
-      <b>"{approval.party.topic} "</b>
-      <small>"{@person.name}, {approval.party.name} "</small>
+      <b>"{approval.party.topic()} "</b>
+      <small>"{@person.name}, {approval.party.seat().name} "</small>
       if approval.verdict is :no(some(reason)) { <p class="note">"“{reason}” "</p> }
     </div>
     match approval.verdict {

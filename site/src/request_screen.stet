@@ -42,7 +42,7 @@ view RequestForm(job: JobView, current: Request?) {
         <h2>"Mark the bad stretch"</h2>
         <StretchFields stretch={edit @draft.stretch}/>
         <label>"What did you find?" <textarea rows="3" value={edit @draft.note}></textarea></label>
-        <small class="muted">"The boss and the owner see this. The tenant doesn't."</small>
+        <small class="muted">"The boss and the owner see this. Tenants don't."</small>
       </section>
       <div class="stack">
         <section class="card stack">

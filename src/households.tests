@@ -1,0 +1,177 @@
+// Jobs with several tenants. In the ticket's cases, Tom is A, Nell is B and Cy is C.
+import test_tabs { css }
+import time
+import server/scenarios { wait }
+import ../share/progress { Progress }
+import ../share/terms { Offer }
+import ./cast {
+  Dig, approve, clock, correct, job_tab, open_dig, order_of, question_for, requested_duplex, revise,
+  say, seen_by, usual_request, verdicts, with_tenant,
+}
+import ./details_screens { choose, details_tab, remove_tenant }
+import ./history_view { history_for }
+import ./job { Details, let_to }
+import ./job_mail { mailed_by }
+import ./job_screen { holdup }
+import ./jobs
+import ./main { play }
+import ./office
+import ./people { id_of, invited }
+import ./requests { Request }
+import ./samples { load_samples, replies_about, sample_person }
+import ./work
+
+with scenarios, test_tabs
+
+fn is_ready_until_six(dig: Dig) -> Bool {
+  seen_by(dig.boss, dig).progress
+    == Progress { status: :ready, expires_at: time.parse("2027-03-01T18:00:00Z") }
+}
+
+fn saved_details(dig: Dig) -> Details { dig.boss.send(Server.jobs.details_of(dig.id)) }
+
+test "one household holds the job up, and only the company is told why" {
+  play(() => {
+    (dig, nell) = requested_duplex()
+    approve(dig)
+    expect holdup(job_tab(dig.plumber, dig)) == "Waiting on Nell"
+    expect dig.boss.send(Server.office.summaries())[0].holdouts == ["Nell"]
+    expect dig.plumber.send(Server.work.start(order_of(dig))) fails e
+      and e.message == "Work can't start without a yes from every household."
+
+    say(nell, dig, :no("Not for $900"))
+    for insider in [copy dig.boss, copy dig.plumber, copy nell] {
+      tab = job_tab(insider, dig)
+      expect tab.texts(css(".approvals li"))[3] == "Shutoff Nell, tenant “Not for $900” No"
+      expect history_for(insider, dig)[..2] == ["Nell declined", "“Not for $900”"]
+    }
+
+    for outsider in [copy dig.tenant, copy dig.owner] {
+      tab = job_tab(outsider, dig)
+      expect tab.texts(css(".approvals li"))[2..]
+        == ["Shutoff Tom, tenant Yes", "Shutoff Nell, tenant No"]
+      expect tab.is_visible("Nell said no") and tab.is_visible("Nell declined")
+      expect not tab.received_text().contains("$900")
+    }
+
+    expect mailed_by(() => say(nell, dig, :yes)) == ["pete"] and is_ready_until_six(dig)
+    expect holdup(job_tab(dig.plumber, dig)).starts_with("Everyone said yes")
+  })
+}
+
+test "a revision clears each household's answer by what they themselves agreed to" {
+  play(() => {
+    (dig, nell) = requested_duplex()
+    approve(dig)
+    var request = Request { ..usual_request(), replacement: Offer { price: 6400, hours: 4 } }
+    revise(dig, request)
+    say(nell, dig, :yes)
+    request.replacement = Offer { price: 6400, hours: 5 }
+    expect dig.plumber.send(Server.requests.would_clear(dig.id, request)) == :goes_back_to(["Nell"])
+    expect mailed_by(() => revise(dig, request)) == ["nell"]
+    expect verdicts(dig) == [:yes, :yes, :yes, :waiting]
+    expect job_tab(dig.tenant, dig).texts(css(".cleared")) == ["Went back to Nell"]
+
+    say(nell, dig, :yes)
+    request.patch = Offer { price: 2100, hours: 2 }
+    revise(dig, request)
+    expect verdicts(dig) == [:yes, :waiting, :yes, :yes]
+    request.back_by = clock(21)
+    revise(dig, request)
+    expect verdicts(dig) == [:yes, :waiting, :waiting, :waiting]
+  })
+}
+
+test "a tenant can't answer for a neighbor" {
+  play(() => {
+    (dig, nell) = requested_duplex()
+    expect dig.tenant.send(Server.work.answer(question_for(nell, dig), :yes)) fails e
+      and e.code == "changed_elsewhere"
+    expect verdicts(dig) == [:waiting, :waiting, :waiting, :waiting]
+  })
+}
+
+test "each tenant has to be a different real customer, with no other place on the job" {
+  play(() => {
+    dig = open_dig()
+    load_samples(dig.boss)
+    Details { plumber_id, boss_id, owner_id, tenants, .. } = dig.details
+    for id in [tenants[0].id, owner_id, plumber_id, boss_id, sample_person(dig.boss, "tenant").1] {
+      wrong = with_tenant(dig.details, id)
+      expect dig.boss.send(Server.jobs.open("UTC", wrong)) fails e and e.field == "tenants"
+      expect correct(dig.boss, dig, wrong) fails e and e.field == "tenants"
+    }
+  })
+}
+
+test "a plumber adds a tenant, whom only a boss can remove, and who starts afresh if added again" {
+  play(() => {
+    ((duplex, nell), (cy, cy_id), (_, di_id)) = (requested_duplex(), invited("Cy"), invited("Di"))
+    approve(duplex)
+    say(nell, duplex, :yes)
+    starting = Server.work.start(order_of(duplex))
+    dig = Dig { ..duplex, details: with_tenant(duplex.details, cy_id) }
+    expect mailed_by(() => correct(dig.plumber, duplex, dig.details)) == ["cy"]
+    expect verdicts(dig) == [:yes, :yes, :yes, :yes, :waiting]
+    expect dig.plumber.send(starting) fails e and e.message.contains("without a yes")
+    expect history_for(dig.boss, dig)[..2] == ["Pete changed the tenants", "Tenant added: Cy"]
+
+    say(cy, dig, :no("Not today."))
+    history = history_for(dig.boss, dig)
+    for without_cy in [copy duplex.details, with_tenant(duplex.details, di_id)] {
+      expect correct(dig.plumber, dig, without_cy) fails e and e.kind is :forbidden
+      expect saved_details(dig) == dig.details and history_for(dig.boss, dig) == history
+    }
+
+    expect mailed_by(() => correct(dig.boss, dig, duplex.details)) == ["pete"]
+    expect is_ready_until_six(dig) and cy.send(Server.jobs.mine()).is_empty()
+    expect replies_about(cy, dig, dig.id) == replies_about(cy, dig, "no-such-job")
+    newest = css(".history li:first-child > p")
+    expect job_tab(dig.plumber, dig).texts(newest)
+      == ["Bea changed the tenants", "Tenant removed: Cy"]
+    expect job_tab(dig.tenant, dig).texts(newest) == ["Bea changed the tenants"]
+
+    correct(dig.plumber, duplex, dig.details)
+    expect verdicts(dig)[4] is :waiting and question_for(cy, dig).value.reply is none
+  })
+}
+
+test "listing the tenants in another order changes nothing" {
+  play(() => {
+    (dig, nell) = requested_duplex()
+    approve(dig)
+    say(nell, dig, :yes)
+    (history, reordered) = (
+      history_for(dig.boss, dig),
+      Details { ..dig.details, tenants: dig.details.tenants.reversed() },
+    )
+    expect mailed_by(() => correct(dig.plumber, dig, reordered)).is_empty()
+    expect is_ready_until_six(dig) and history_for(dig.boss, dig) == history
+
+    correct(dig.plumber, dig, Details { ..reordered, boss_id: id_of(dig.boss, "admin") })
+    expect is_ready_until_six(dig)
+    expect history_for(dig.boss, dig)[..2] == ["Pete changed the boss", "Boss: The boss (was Bea)"]
+  })
+}
+
+test "an old form doesn't drop a tenant who has been added since" {
+  play(() => {
+    ((dig, _), (_, cy_id), _) = (requested_duplex(), invited("Cy"), invited("Di"))
+    _ = invited("Cal", :plumber)
+    tab = details_tab(dig.boss, dig)
+    if each(true, false) { tab.set_network(:offline) }
+    correct(dig.plumber, dig, with_tenant(dig.details, cy_id))
+    change = each(0..3)
+    if change == 0 { choose(tab, "Plumber", "Cal") }
+    if change == 1 { choose(tab, "Tenants", "Di") }
+    if change == 2 { remove_tenant(tab, "Nell") }
+    tab.set_network(:ok)
+    tab.click("Save")
+    wait(5s)
+    if tab.is_visible("Save") { tab.click("Save") }  // It may have stopped to show her Cy.
+    people = seen_by(dig.boss, dig).people
+    expect people.plumber.name == if change == 0 { "Cal" } else { "Pete" }
+    expect people.tenants.values().map(it => copy it.name).sorted().join(" ")
+      == ["Cy Nell Tom", "Cy Di Nell Tom", "Cy Tom"][change]
+  })
+}
