@@ -9,7 +9,7 @@ pub data Contacts { plumber: Contact, boss: Contact, owner: Contact, tenants: Ma
 pub fn Contacts.get(self, party: Party) -> Contact {
   match party {
     :boss => @boss
-    :owner => @owner
+    :owner | :owner_at_home => @owner
     :tenant(id) => @tenants.get(id) else panic("a job lists each of its tenants")
   }
 }

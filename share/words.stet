@@ -12,20 +12,21 @@ pub table Seat | is_staff: Bool | runs_job: Bool | sees_prices: Bool {
   tenant       | false          | false          | false
 }
 
-// Someone whose answer the work needs. Each tenant answers for their own household.
-pub type Party = boss | owner | tenant(id: Text)
+// Someone whose answer the work needs. Each tenant answers the shutoff for their own household.
+// So does an owner who is asked about it, as `owner_at_home`, apart from her answer to the price.
+pub type Party = boss | owner | owner_at_home | tenant(id: Text)
 
 pub table Party.topic(self) -> Str {
   :boss      => "Method"
   :owner     => "Price"
-  :tenant(_) => "Shutoff"
+  :owner_at_home or :tenant(_) => "Shutoff"
 }
 
-pub fn Party.is_household(self) -> Bool { self is :tenant(_) }
+pub fn Party.is_household(self) -> Bool { self is :owner_at_home | :tenant(_) }
 
 pub table Party.seat(self) -> Seat {
   :boss      => :boss
-  :owner     => :owner
+  :owner or :owner_at_home => :owner
   :tenant(_) => :tenant
 }
 
@@ -34,11 +35,17 @@ pub fn Party.is_answered_by(self, user_id: Str, seat: Seat) -> Bool {
   // Nobody answers as anything but what they are, or for a neighbor.
   claim result == match seat {
     :boss => self is :boss
-    :owner => self is :owner
+    :owner => self is :owner | :owner_at_home
     :tenant => self is :tenant(id) and id == user_id
     :plumber | :colleague => false
   }
 
   if self is :tenant(id) and id != user_id { return false }
   @seat() == seat
+}
+
+// The owner may be listed for two answers. This keeps only the first.
+pub fn each_once(parties: [Party]) -> List<Party> {
+  first = parties.first_where(party => party.seat() is :owner)
+  parties.filter(party => party.seat() is not :owner or first == party)
 }

@@ -67,7 +67,7 @@ pub fn check_may_correct(user: User, found: Job, details: Details) {
   }
 
   drops_someone = details.owner_id != found.details.owner_id
-    or not found.details.tenants.all(tenant => details.has_tenant(tenant.id))
+    or not found.details.parties().all(party => details.asks(party))
   if drops_someone and found.proposal is not none and user.role < Role.boss.rank() {
     fail calls.forbidden("Nothing was saved. Only a boss can stop someone from being asked.")
   }
@@ -86,9 +86,11 @@ pub spec fn job_run_by(db: State, user: User, id: Str) -> Job? {
   if found.seat_of(user.id, user.role) is some(:plumber | :boss) { found } else { none }
 }
 
-// Returns the whole job, and whose answer the user gives. Only show them their own question.
-pub fn job_to_answer(db: State, user: User, id: Str) -> (Job, Party) {
+// Returns the whole job, and whose answer the user gives, which is `wanted` if they may give that.
+// Only show them their own question.
+pub fn job_to_answer(db: State, user: User, id: Str, wanted: Party) -> (Job, Party) {
   (found, seat) = find(db, user, id)
+  if found.details.asks(wanted) and wanted.is_answered_by(user.id, seat) { return (found, wanted) }
   party = found.details.parties().first_where(it => it.is_answered_by(user.id, seat))
     else fail calls.forbidden("Only a boss, the owner or a tenant can answer.")
   (found, party)

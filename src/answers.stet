@@ -21,7 +21,7 @@ pub fn Answer.holds_for(self, current: Terms) -> Bool {
 }
 
 // `tenants` is by user id.
-pub data Answers { boss: Answer? = none, owner: Answer? = none, tenants: Map<Text, Answer> = Map() }
+pub data Answers { boss: Answer? = none, owner: Answer? = none, owner_at_home: Answer? = none, tenants: Map<Text, Answer> = Map() }
 
 pub Answers is store.Row {
   version = 2
@@ -43,6 +43,7 @@ pub fn Answers.get(self, party: Party) -> Answer? {
   match party {
     :boss => @boss
     :owner => @owner
+    :owner_at_home => @owner_at_home
     :tenant(id) => @tenants.get(id)
   }
 }
@@ -51,6 +52,7 @@ pub fn Answers.set(edit self, party: Party, take answer: Answer) {
   match party {
     :boss => @boss = answer
     :owner => @owner = answer
+    :owner_at_home => @owner_at_home = answer
     :tenant(id) => @tenants[id] = answer
   }
 }
@@ -72,6 +74,7 @@ pub fn Answers.surviving(self, revised: Proposal) -> Answers {
   Answers {
     boss: if_still_holds(@boss, revised.terms_for(:boss)),
     owner: if_still_holds(@owner, revised.terms_for(:owner)),
+    owner_at_home: if_still_holds(@owner_at_home, revised.terms_for(:owner_at_home)),
     tenants: @tenants.filter((id, answer) => answer.holds_for(revised.terms_for(:tenant(id)))),
   }
 }

@@ -68,9 +68,9 @@ pub fn requested_dig() -> Dig {
 }
 
 // The same, with the usual request, at a house where Nell is a tenant too. It returns her as well.
-pub fn requested_duplex() -> (Dig, TestClient) {
+pub fn requested_duplex(asks_owner: Bool = false) -> (Dig, TestClient) {
   (house, (neighbor, neighbor_id)) = (open_dig(), invited("Nell"))
-  dig = Dig { ..house, details: with_tenant(house.details, neighbor_id) }
+  dig = Dig { ..house, details: Details { ..with_tenant(house.details, neighbor_id), asks_owner } }
   correct(dig.plumber, house, dig.details)
   revise(dig, usual_request())
   (dig, neighbor)
@@ -88,6 +88,15 @@ pub fn question_for(person: TestClient, dig: Dig) -> Seen<Question> {
 
 pub fn say(person: TestClient, dig: Dig, reply: Reply) {
   person.send(Server.work.answer(question_for(person, dig), reply))
+}
+
+// This is the owner's second question, on a job that has the tick.
+pub fn shutoff_question(owner: TestClient, dig: Dig) -> Seen<Question> {
+  Seen.of(seen_by(owner, dig).questions.get(1) else panic("they aren't being asked"))
+}
+
+pub fn say_at_home(owner: TestClient, dig: Dig, reply: Reply) {
+  owner.send(Server.work.answer(shutoff_question(owner, dig), reply))
 }
 
 // All three say yes, and the owner picks the patch.

@@ -61,7 +61,7 @@ test "a new owner has to accept the price afresh" {
 test "after a request, the plumber's form says that only a boss can replace a customer" {
   play(() => {
     (dig, _) = (open_dig(), invited("Nell"))
-    notice = "The request has been sent, so only a boss can replace the owner, or remove or replace a tenant."
+    notice = "The request has been sent, so only a boss can replace the owner, remove or replace a tenant, or clear the tick."
     expect not details_tab(dig.plumber, dig).is_visible(notice)
     revise(dig, usual_request())
     expect not details_tab(dig.boss, dig).is_visible(notice)

@@ -20,6 +20,7 @@ pub type Event =
   | called_off(Reason)
   | made_up(past: List<Entry>)              // A sample was loaded.
   | asked_again(cleared: List<AskedAgain>)  // old_data.stet found answers for an earlier address.
+  | answered_at_home(Answer)  // The owner answered the shutoff.
 
 pub data KnownAs { user_id: Text, name: Text? }
 
@@ -33,12 +34,19 @@ pub data Entry {
   at: Moment,
 }
 
+pub fn answering(party: Party, take answer: Answer) -> Event {
+  if party is :owner_at_home { :answered_at_home(answer) } else { :answered(answer) }
+}
+
 pub fn cleared(before: Job, after: Job) -> List<AskedAgain> {
   claim job_rules.lists_cleared(result, before, after)
 
   var listed = List<AskedAgain>()
   if lost_answer(before, after, :boss) { listed.push(:boss) }
-  if lost_answer(before, after, :owner) { listed.push(:owner) }
+  if lost_answer(before, after, :owner) or (after.details.asks_owner and lost_answer(before, after, :owner_at_home)) {
+    listed.push(:owner)
+  }
+
   if before.details.tenants is [only] and after.details.tenants.size == 1 {
     if lost_answer(before, after, :tenant(only.id)) { listed.push(:tenant) }
     return listed

@@ -47,7 +47,9 @@ pub fn line(db: State, entry: Entry, user_id: Str, seat: Seat, clocks: Zone) -> 
 }
 
 pub fn tell(db: State, entry: Entry, user_id: Str, seat: Seat, clocks: Zone) -> Story? {
-  spec has_reason = entry.event is :called_off(_) | :answered(Answer { reply: :no(_), .. })
+  spec has_reason = entry.event is :called_off(_)
+    | :answered(Answer { reply: :no(_), .. })
+    | :answered_at_home(Answer { reply: :no(_), .. })
 
   // A reason is shown to the company and to whoever wrote it, and to nobody else.
   claim if has_reason {
@@ -72,9 +74,13 @@ pub fn tell(db: State, entry: Entry, user_id: Str, seat: Seat, clocks: Zone) -> 
         cleared: names_of(db, cleared, entry.others),
       }
     }
-    :answered(answer) => tell_answer(answer, seat, sees_reason, clocks)
+    :answered_at_home(Answer { reply: :no(reason), .. }) => Story {
+      action: "declined the shutoff",
+      facts: quoted(reason, sees_reason),
+    }
+    :answered(answer) | :answered_at_home(answer) => tell_answer(answer, seat, sees_reason, clocks)
     :corrected(was, now, cleared) => Story {
-      action: "changed the {corrections(was, now)}",
+      action: "changed {corrections(was, now)}",
       facts: if seat.is_staff { old_and_new(db, was, now, entry.others) } else { [] },
       cleared: names_of(db, cleared, entry.others),
     }
@@ -161,10 +167,11 @@ fn shutoff_text(shutoff: Shutoff, clocks: Zone) -> Text {
 
 fn corrections(was: Details, now: Details) -> Text {
   var parts = List<Text>()
-  if was.address != now.address { parts.push("address") }
-  parts.extend(job.replacements(was, now).map(it => it.place.lower_ascii()))
-  if not tenant_changes(was, now).is_empty() { parts.push("tenants") }
-  parts.join(" and the ")
+  if was.address != now.address { parts.push("the address") }
+  parts.extend(job.replacements(was, now).map(it => Text("the {it.place.lower_ascii()}")))
+  if not tenant_changes(was, now).is_empty() { parts.push("the tenants") }
+  if was.asks_owner != now.asks_owner { parts.push("whether the owner is asked about the shutoff") }
+  parts.join(" and ")
 }
 
 // Returns what became of each tenant who came or went, and their id, unless one simply replaced
@@ -185,6 +192,12 @@ fn old_and_new(db: State, was: Details, now: Details, names: [KnownAs]) -> List<
   )
   for (change, id) in tenant_changes(was, now) {
     facts.push("Tenant {change}: {name_then(db, names, id)}")
+  }
+
+  if was.asks_owner != now.asks_owner {
+    facts.push(
+      "Ask the owner about the shutoff: {if now.asks_owner { "ticked" } else { "cleared" }}"
+    )
   }
 
   facts

@@ -103,7 +103,7 @@ test "a correction that was saved without names is told with the current ones" {
   db.names.put("boss", "Bea")
   db.names.put("max", "Max")
   db.names.put("nell", "Nell")
-  expect corrections(was, now) == "plumber and the boss and the owner"
+  expect corrections(was, now) == "the plumber and the boss and the owner"
   expect old_and_new(db, was, now, []) == [
     "Plumber: Bea (was Pete)",
     "Boss: Max (was Bea)",

@@ -23,7 +23,7 @@ import ./work
 
 with scenarios, test_tabs
 
-fn is_ready_until_six(dig: Dig) -> Bool {
+pub fn is_ready_until_six(dig: Dig) -> Bool {
   seen_by(dig.boss, dig).progress
     == Progress { status: :ready, expires_at: time.parse("2027-03-01T18:00:00Z") }
 }

@@ -21,7 +21,9 @@ pub data Details {
   boss_id: Text,
   owner_id: Text,
   tenants: Tenants,
-} where not tenants.is_empty(), "Name a tenant."
+  asks_owner: Bool = false,  // about the shutoff
+}
+  where asks_owner or not tenants.is_empty(), "Name a tenant, or ask the owner about the shutoff."
 
 pub Details is store.Row {
   version = 2
@@ -53,6 +55,7 @@ pub fn Details.tenants_beyond(self, other: Details) -> List<Text> {
 pub fn Details.asks(self, party: Party) -> Bool {
   match party {
     :boss | :owner => true
+    :owner_at_home => @asks_owner
     :tenant(id) => @has_tenant(id)
   }
 }
@@ -62,6 +65,7 @@ pub fn Details.parties(self) -> List<Party> {
   claim every party: Party { result.has(party) == @asks(party) }
 
   var parties: List<Party> = [:boss, :owner]
+  if @asks_owner { parties.push(:owner_at_home) }
   parties.extend(@tenants.map(it => Party.tenant(it.id)))
   parties
 }
@@ -69,7 +73,7 @@ pub fn Details.parties(self) -> List<Party> {
 pub fn Details.person(self, party: Party) -> Text {
   match party {
     :boss => @boss_id
-    :owner => @owner_id
+    :owner | :owner_at_home => @owner_id
     :tenant(id) => id
   }
 }

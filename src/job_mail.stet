@@ -47,13 +47,18 @@ pub fn announce(edit tx: Tx, job_id: Str, before: Job, after: Job) {
 }
 
 // What one change has to tell someone. They're told it in one mail.
-type News = asked | back_on | status(Status)
+type News = asked | back_on | asked_and_back_on | status(Status)
 
 // Returns none if the change leaves this person with nothing to hear.
 fn news_for(user_id: Str, before: Job, after: Job, now: Moment) -> News? {
   theirs = after.details.parties().filter(party => after.details.person(party) == user_id)
-  if theirs.any(party => is_newly_asked(before, after, party, now)) { return :asked }
-  if theirs.any(party => is_back_on(before, after, party, now)) { return :back_on }
+  is_asked = theirs.any(party => is_newly_asked(before, after, party, now))
+  is_revived = theirs.any(party => is_back_on(before, after, party, now))
+  if is_asked {
+    return if is_revived { :asked_and_back_on } else { :asked }
+  }
+
+  if is_revived { return :back_on }
   if user_id != after.details.plumber_id { return none }
   status = after.progress().at(now)
   if status == before.progress().at(now) { none } else { :status(status) }
@@ -63,6 +68,7 @@ fn subject_of(news: News, details: Details) -> Text? {
   match news {
     :asked => "The crew is waiting for your answer"
     :back_on => "The shutoff is back on"
+    :asked_and_back_on => "The shutoff is back on, and the crew is waiting for your answer"
     :status(:ready) => all_said_yes(details.parties())
     :status(:declined) => "Your request was declined"
     :status(:expired) => "Your request needs a new shutoff"

@@ -31,6 +31,7 @@ pub fn has_each_customer_once(details: Details) -> Bool {
 fn all_answered(answers: Answers, holds: fn(Party, Answer) -> Bool) -> Bool {
   (answers.boss is not some(of_boss) or holds(:boss, of_boss))
     and (answers.owner is not some(of_owner) or holds(:owner, of_owner))
+    and (answers.owner_at_home is not some(at_home) or holds(:owner_at_home, at_home))
     and answers.tenants.all((id, answer) => holds(:tenant(id), answer))
 }
 
@@ -74,6 +75,7 @@ pub fn JobChange.keeps_who_is_asked(self) -> Bool {
   if @before.proposal is none or @rank >= Role.boss.rank() { return true }
   @after.proposal is not none
     and @after.details.owner_id == @before.details.owner_id
+    and (@after.details.asks_owner or not @before.details.asks_owner)
     and @before.details.tenants.all(tenant => @after.details.has_tenant(tenant.id))
 }
 
@@ -105,6 +107,7 @@ fn JobChange.clears_if_touched(self, party: Party, earlier: Answer) -> Bool {
   is_same_person = match party {
     :boss => true
     :owner => now.owner_id == was.owner_id
+    :owner_at_home => now.owner_id == was.owner_id and now.asks_owner
     :tenant(id) => now.has_tenant(id)
   }
 
@@ -133,9 +136,9 @@ pub fn is_true_of(entry: Entry, before: Job?, after: Job) -> Bool {
       earlier == was.proposal and after.proposal == revised and lists_cleared(cleared, was, after)
     :corrected(earlier, details, cleared) =>
       earlier == was.details and after.details == details and lists_cleared(cleared, was, after)
-    :answered(answer) => answer.giver_id == entry.user_id
+    :answered(answer) | :answered_at_home(answer) => answer.giver_id == entry.user_id
       and answer.given_at == entry.at
-      and after.details.parties().any(party => after.answers.get(party) == answer)
+      and after.details.parties().any(party => after.answers.get(party) == answer and (party is :owner_at_home) == (event is :answered_at_home(_)))
     :started => was.stage is :open and after.stage is :started(_)
     :finished => was.stage is :started(_) and after.stage is :finished(_)
     :called_off(_) => was.stage is :open and after.stage is :called_off
@@ -145,7 +148,7 @@ pub fn is_true_of(entry: Entry, before: Job?, after: Job) -> Bool {
 pub fn lists_cleared(listed: [AskedAgain], before: Job, after: Job) -> Bool {
   has_one_tenant = before.details.tenants.size == 1 and after.details.tenants.size == 1
   listed.has(:boss) == is_cleared(:boss, before, after)
-    and listed.has(:owner) == is_cleared(:owner, before, after)
+    and listed.has(:owner) == (is_cleared(:owner, before, after) or (after.details.asks_owner and is_cleared(:owner_at_home, before, after)))
     and listed.has(:tenant)
       == (has_one_tenant and is_cleared(:tenant(before.details.tenants[0].id), before, after))
     and after.details.tenants.all(

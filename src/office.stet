@@ -2,6 +2,7 @@
 import server/backend { Staff, User }
 import ../share/progress { Progress }
 import ../share/terms { Method, Price }
+import ../share/words { each_once }
 import ./access
 import ./job_view { JobView }
 import ./state { State }
@@ -51,7 +52,7 @@ fn summary_of(job: JobView) -> Summary {
     zone: job.zone,
     plumber: job.people.plumber.name,
     progress: job.progress,
-    holdouts: unsettled.map(approval => copy job.people.get(approval.party).name),
+    holdouts: each_once(unsettled.map(approval => copy approval.party)).map(party => copy job.people.get(party).name),
     picked: pick?.method,
     price: pick?.price,
   }

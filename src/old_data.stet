@@ -54,7 +54,7 @@ fn without_old_answers(db: State, id: Str) -> (Job, Job)? {
     if given_here == found.answers { return none }
     entry = row.value()
     match (try entry.read(private_rows.read_as(id))).event {
-      :answered(answer) => {
+      :answered(answer) | :answered_at_home(answer) => {
         for party in found.details.parties() {
           if found.answers.get(party) == answer { given_here.set(party, answer) }
         }

@@ -64,6 +64,6 @@ pub fn Proposal.terms_for(self, party: Party) -> Terms {
     })
     :owner =>
       :price(Quote { stretch: @stretch, patch: @patch?.price, replacement: @replacement?.price })
-    :tenant(_) => :shutoff(Outage { shutoff: @shutoff, hours: @most_hours() })
+    :owner_at_home | :tenant(_) => :shutoff(Outage { shutoff: @shutoff, hours: @most_hours() })
   }
 }

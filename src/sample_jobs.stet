@@ -129,7 +129,7 @@ fn Sample.first_tenant_agrees(edit self) { @answer(:tenant(@job.details.tenants[
 fn Sample.answer(edit self, party: Party, reply: Reply) {
   giver_id = @job.details.person(party)
   given = steps.answer(edit @job, party, reply, giver_id, @now)
-  @record(giver_id, :answered(given))
+  @record(giver_id, events.answering(party, given))
 }
 
 fn Sample.record_for_plumber(edit self, take event: Event) {

@@ -141,7 +141,7 @@ test "no answer is kept for another address" {
     Event.corrected(was, details, [:boss, :owner, :tenant]),
   )
   expect change_job("plumber", approved(), moved, event: event) == ""
-  Answers { boss, owner, tenants } = all_yes()
+  Answers { boss, owner, tenants, .. } = all_yes()
   answers = each(Answers { boss }, Answers { owner }, Answers { tenants })
   expect change_job("boss", approved(), Job { ..moved, answers }).contains("another address")
 }

@@ -78,7 +78,7 @@ pub fn answer(
   given
 }
 
-// Anyone can say no. The owner's yes is a pick, and only a household's can come too late.
+// Anyone can say no. A yes to the price is a pick, and only a household's can come too late.
 pub spec fn is_valid_answer(job: Job, party: Party, reply: Reply, now: Moment) -> Bool {
   job.stage is :open and job.proposal is some(plan) and match reply {
     :no(_) => true
@@ -120,7 +120,8 @@ spec fn surprises_nobody(job: Job, now: Moment) -> Bool {
     and (if method is :patch { scope.has_patch } else { scope.has_replacement })
     and scope.stretch == plan.stretch
     // Someone was asked about the shutoff, and each of them agreed.
-    and not job.details.tenants.is_empty()
+    and (job.details.asks_owner or not job.details.tenants.is_empty())
+    and (not job.details.asks_owner or has_agreed(job.details.owner_id, job.answers.owner_at_home, plan, offer.hours, now))
     and every tenant in job.details.tenants {
       has_agreed(tenant.id, job.answers.tenants.get(tenant.id), plan, offer.hours, now)
     }
@@ -155,7 +156,9 @@ pub fn call_off(edit job: Job) {
 pub fn correct(edit job: Job, take details: Details) {
   check_is_open(job)
   if details.address != job.details.address { job.answers = Answers {} }
-  if details.owner_id != job.details.owner_id { job.answers.owner = none }
+  is_new_owner = details.owner_id != job.details.owner_id
+  if is_new_owner { job.answers.owner = none }
+  if is_new_owner or not details.asks_owner { job.answers.owner_at_home = none }
   job.answers.tenants.retain((id, _) => details.has_tenant(id))
   job.details = details
 }

@@ -5,6 +5,7 @@ import ../share/terms { Reason, Reply }
 import ../share/words { Party }
 import ./access
 import ./answers { Answer }
+import ./events
 import ./job { Job }
 import ./job_mail
 import ./job_view { Question, WorkOrder }
@@ -30,7 +31,7 @@ export mutation answer(
   }
 
   id = seen.value.job_id
-  (found, party) = access.job_to_answer(db, user, id)
+  (found, party) = access.job_to_answer(db, user, id, seen.value.party)
   var saved = copy found
   seen.check_unchanged(
     job_view.question(id, saved, steps.open_proposal(saved), party),
@@ -39,7 +40,7 @@ export mutation answer(
 
   given = steps.answer(edit saved, party, reply, user.id, tx.now)
   db.save_job(id, saved)
-  db.record(edit tx, id, :answered(given))
+  db.record(edit tx, id, events.answering(party, given))
   job_mail.announce(edit tx, id, found, saved)
 }
 

@@ -11,11 +11,13 @@ pub view AnswerCard(job: JobView, question: Question) {
   var is_changing = false
   live other_boss = other_giver(job, question)
   live whose = Text(if @other_boss is some(name) { "{name}'s" } else { "my" })
+  live subject = subject_of(job, question)
+  live to_subject = Text(if @subject is some(name) { " to {name}" } else { "" })
 
   <section class="card stack answer" class.asking={question.reply is none}>
     if question.reply is some(reply) and not @is_changing {
-      <h2>"{@other_boss else "You"} {summary_of(reply, question.terms)}."</h2>
-      <div><button on.click={@is_changing = true}>"Change {@whose} answer"</button></div>
+      <h2>"{@other_boss else "You"} {summary_of(reply, question.terms, @to_subject)}."</h2>
+      <div><button on.click={@is_changing = true}>"Change {@whose} answer{@to_subject}"</button></div>
     } else {
       <Choices job={job} question={question} whose={@whose} on.done={@is_changing = false}/>
     }
@@ -28,8 +30,13 @@ fn other_giver(job: JobView, question: Question) -> Text? {
   if giver.is_reader { none } else { giver.name }
 }
 
-fn summary_of(reply: Reply, asked: Terms) -> Text {
-  if reply is :no(_) { return "said no" }
+// Says which question this is, for an owner who has two.
+fn subject_of(job: JobView, question: Question) -> Text? {
+  if job.questions.size > 1 { "the {question.party.topic().lower_ascii()}" } else { none }
+}
+
+fn summary_of(reply: Reply, asked: Terms, to_subject: Str) -> Text {
+  if reply is :no(_) { return "said no{to_subject}" }
   if reply is :pick(method) and asked is :price(quote) and quote.price(method) is some(price) {
     return "accepted {method.noun} at {dollars(price)}"
   }
@@ -70,7 +77,9 @@ view Choices(job: JobView, question: Question, whose: Str, on.done) {
     }
   }
   <div class="row">
-    <button on.click={@is_declining = true}>"Decline"</button>
+    <button on.click={@is_declining = true}>
+      if subject_of(job, question) is some(subject) { "Decline {subject}" } else { "Decline" }
+    </button>
     if question.reply is not none {
       <button class="ghost" on.click={on.done()}>"Keep {whose} answer"</button>
     }

@@ -60,7 +60,7 @@ view DetailsScreen(id: Text) at "/jobs/{id}/details" in Shell {
     <DetailsFields draft={edit @draft} everyone={@everyone}/>
     <p class="muted">
       if @job.request is not none and @job.seat is not :boss {
-        "The request has been sent, so only a boss can replace the owner, or remove or replace a tenant."
+        "The request has been sent, so only a boss can replace the owner, remove or replace a tenant, or clear the tick."
       } else {
         "A new owner or tenant has to answer afresh, and one who is removed no longer sees the job."
       }
@@ -92,6 +92,10 @@ view DetailsFields(edit draft: Draft<Details>, everyone: List<Person>) {
   <Field label="Address" value={edit @draft.address} required autocomplete="off"/>
   <PersonField label="Owner" chosen={edit @draft.owner_id} among={@customers}/>
   <TenantsField tenants={edit @draft.tenants} among={everyone}/>
+  <label>
+    <input type="checkbox" checked={edit @draft.asks_owner}/> "Ask the owner about the shutoff"
+  </label>
+  <small class="muted">"Tick this if the owner lives there, or the house is empty."</small>
   <PersonField label="Plumber" chosen={edit @draft.plumber_id} among={@staff}/>
   <PersonField
     label="Boss"

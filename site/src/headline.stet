@@ -3,7 +3,8 @@ import locale
 import ../../share/progress { Status }
 import ../../share/terms { duration }
 import ../../share/wording { all_said_yes }
-import ../../src/job_view { JobView, OptionView, RequestView, Verdict }
+import ../../share/words { each_once }
+import ../../src/job_view { ApprovalView, JobView, OptionView, RequestView, Verdict }
 import ./clock { day_text, moment_text, time_left, time_text }
 
 pub view Headline(job: JobView) {
@@ -106,11 +107,11 @@ fn detail_of(job: JobView, status: Status, now: Moment) -> Text {
   }
 }
 
-// Lists those whose verdict passes the test, beginning with the reader.
+// Lists those whose verdict passes the test, beginning with the reader. An owner who has said no to
+// one of her questions isn't listed again as waiting.
 fn names(job: JobView, you: Str, is_listed: fn(Verdict) -> Bool) -> Text {
   var listed = List<Text>()
-  request = job.request else return ""
-  for approval in request.approvals {
+  for approval in holdouts(job) {
     if not is_listed(approval.verdict) { continue }
     person = job.people.get(approval.party)
 
@@ -125,6 +126,14 @@ fn names(job: JobView, you: Str, is_listed: fn(Verdict) -> Bool) -> Text {
   }
 
   locale.list(listed)
+}
+
+// Has a row for each person who hasn't said yes, with the noes first.
+fn holdouts(job: JobView) -> List<ApprovalView> {
+  var rows = (job.request?.approvals else []).filter(it => it.verdict is not :yes)
+  rows.sort_by(it => it.verdict is :waiting)
+  once = each_once(rows.map(it => copy it.party))
+  rows.filter(it => once.has(it.party))
 }
 
 // Work may be marked started early, but its hours without water begin at the agreed shutoff.
