@@ -31,9 +31,9 @@ test "the crew doesn't wait on a boss who has been disabled" {
   })
 }
 
-fn add_phone(plumber: TestClient) {
-  was = plumber.send(Server.account.my_profile())
-  _ = plumber.send(Server.account.change_profile(Edit.of(was, Profile {
+pub fn add_phone(person: TestClient) {
+  was = person.send(Server.account.my_profile())
+  _ = person.send(Server.account.change_profile(Edit.of(was, Profile {
     ..was,
     phone: "555 0101",
   })))

@@ -48,7 +48,7 @@ test "each person's history has what they may see, newest first" with scenarios 
   })
 }
 
-fn rename(person: TestClient, name: Str) {
+pub fn rename(person: TestClient, name: Str) {
   was = person.send(Server.account.my_profile())
   _ = person.send(Server.account.change_profile(Edit.of(was, Profile { ..was, name })))
 }

@@ -1,7 +1,7 @@
 // Jobs with several tenants. In the ticket's cases, Tom is A, Nell is B and Cy is C.
-import test_tabs { css }
+import test_tabs { BrowserTab, css }
 import time
-import server/scenarios { wait }
+import server/scenarios { TestClient, wait }
 import ../share/progress { Progress }
 import ../share/terms { Offer }
 import ./cast {
@@ -9,7 +9,8 @@ import ./cast {
   say, seen_by, usual_request, verdicts, with_tenant,
 }
 import ./details_screens { choose, details_tab, remove_tenant }
-import ./history_view { history_for }
+import ./handover { add_phone }
+import ./history_view { history_for, rename }
 import ./job { Details, let_to }
 import ./job_mail { mailed_by }
 import ./job_screen { holdup }
@@ -173,5 +174,81 @@ test "an old form doesn't drop a tenant who has been added since" {
     expect people.plumber.name == if change == 0 { "Cal" } else { "Pete" }
     expect people.tenants.values().map(it => copy it.name).sorted().join(" ")
       == ["Cy Nell Tom", "Cy Di Nell Tom", "Cy Tom"][change]
+  })
+}
+
+// Opens a job with eight tenants who have these names, and sends the usual request.
+pub fn eight_households(names: [Text]) -> (Dig, List<TestClient>) {
+  cast = open_dig()
+  tenants = List.filled_by(8, i => invited("T{i}"))
+  for i, name in names { rename(tenants[i].0, name) }
+  details = Details { ..cast.details, tenants: let_to(tenants.map(it => copy it.1)) }
+  dig = Dig { ..cast, details, id: cast.plumber.send(Server.jobs.open("UTC", details)) }
+  revise(dig, usual_request())
+  (dig, tenants.map(it => copy it.0))
+}
+
+test "a job takes eight tenants, but not nine, or none without the tick" {
+  play(() => {
+    (dig, _) = eight_households([])
+    expect verdicts(dig).size == 10
+    Details { plumber_id, boss_id, owner_id, .. } = dig.details
+    ids = dig.details.tenants.map(it => copy it.id) + [invited("Cy").1]
+    for (size, refusal) in [(0, "Name a tenant"), (8, ""), (9, "up to 8 tenants")] {
+      tenants = ids[..size].map(id => Text("\{\"id\": \"{id}\"}")).join(", ")
+      reply = dig.boss.post(
+        "/_calls/jobs/open",
+        """
+          \{"zone": "UTC", "details": \{"address": "9 Fern Lane", "plumber_id": "{plumber_id}",
+          "boss_id": "{boss_id}", "owner_id": "{owner_id}", "tenants": [{tenants}]}}
+          """,
+      )
+      expect (reply.status() == 200) == (size == 8) and reply.contains(refusal)
+    }
+
+    tab = details_tab(dig.plumber, dig)
+    choose(tab, "Tenants", "Cy")
+    tab.click("Save")
+    expect tab.has_text(css("form"), "A job can have up to 8 tenants.")
+  })
+}
+
+test "the large lettering names three holdouts and counts the rest, and the crew can call them all" {
+  play(() => {
+    (dig, tenants) = eight_households(["Ann", "Ann"])
+    for person in tenants + [copy dig.owner] { add_phone(person) }
+    correct(dig.plumber, dig, Details { ..dig.details, asks_owner: true })
+    tab = job_tab(dig.plumber, dig)
+    expect holdup(tab) == "Waiting on Bea, Olga, Ann, and 7 more"
+    expect holdup(job_tab(tenants[7], dig)) == "Waiting on you, Bea, Olga, and 7 more"
+    everyone: List<Text> = ["Bea", "Olga", "Ann", "Ann", "T2", "T3", "T4", "T5", "T6", "T7"]
+    expect dig.boss.send(Server.office.summaries())[0].holdouts == everyone
+    expect tab.texts(css(".call")) == everyone[1..].map(name => Text("Call {name}"))
+
+    say(tenants[7], dig, :no("No."))
+    expect holdup(tab) == "T7 said no / Also waiting on Bea, Olga, and 7 more."
+    for i in 0..3 { say(tenants[i], dig, :no("No.")) }
+    expect holdup(tab) == "Ann, Ann, T2, and 1 more said no / Also waiting on 6 more."
+  })
+}
+
+// Whether this is in sight, above the bar at the foot of the phone.
+pub fn is_in_sight(phone: BrowserTab, target: Str) -> Bool {
+  box = phone.bounding_boxes(target)[0]
+  box.y >= 0.0 and box.y + box.height <= phone.bounding_box(css("nav")).y
+}
+
+test "however many hold out, and whatever they say, the deadline is on a phone's first screen" {
+  set_time_limit(2m)
+  name: Text =
+    each("Ann Lee", "Wilhelmina Montgomery-Featherstonehaugh ".repeat(3).first_bytes(100))
+  play(() => {
+    (dig, tenants) = eight_households([name, name, name])
+    phone = job_tab(dig.plumber, dig)
+    phone.resize(390, 800)
+    expect holdup(phone).ends_with("and 7 more") and is_in_sight(phone, css(".deadline"))
+    for tenant in tenants { say(tenant, dig, :no("Not today. ".repeat(27))) }
+    expect holdup(phone).contains("and 5 more said no") and is_in_sight(phone, css(".deadline"))
+    expect not phone.overflows_horizontally(css("html"))
   })
 }

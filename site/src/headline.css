@@ -9,7 +9,9 @@ p { margin: 0 }
   line-height: 1.08;
   overflow-wrap: anywhere;
 }
-.holdup-detail, .reason { margin-top: 0.5rem; font-size: 1.15rem; overflow-wrap: anywhere }
+.holdup.long { font-size: 1.5rem }
+.holdup-detail { margin-top: 0.5rem }
+.holdup-detail, .reason { font-size: 1.15rem; overflow-wrap: anywhere }
 
 .deadlines { display: flex; flex-wrap: wrap; gap: 1rem 5cqi }
 .deadline { display: grid; align-content: start; line-height: 1.35 }

@@ -7,19 +7,18 @@ import ../../share/words { each_once }
 import ../../src/job_view { ApprovalView, JobView, OptionView, RequestView, Verdict }
 import ./clock { day_text, moment_text, time_left, time_text }
 
+// Any more could push the deadline off a phone's first screen.
+const most_named = 3
+
 pub view Headline(job: JobView) {
   live status = job.progress.at(clock.now)
+  live title = title_of(job, @status)
   live detail = detail_of(job, @status, clock.now)
 
   <div class="headline">
     <div role="status">
-      <p class="holdup">{title_of(job, @status)}</p>
+      <p class="holdup" class.long={@title.char_count() > 70}>{@title}</p>
       if not @detail.is_empty() { <p class="holdup-detail">{@detail}</p> }
-      for approval in job.request?.approvals else [] if @status is :declined {
-        if approval.verdict is :no(some(reason)) {
-          <p class="reason">"{approval.party.topic()}: “{reason}”"</p>
-        }
-      }
     </div>
     if job.request is some(request) {
       if @status is :waiting | :declined | :ready {
@@ -42,6 +41,9 @@ pub view Headline(job: JobView) {
           <BigTime at={due} zone={job.zone}/>
         </p>
       }
+    }
+    if @status is :declined {
+      for i, reason in first_reasons(job) key i { <p class="reason">{reason}</p> }
     }
   </div>
 }
@@ -107,33 +109,49 @@ fn detail_of(job: JobView, status: Status, now: Moment) -> Text {
   }
 }
 
-// Lists those whose verdict passes the test, beginning with the reader. An owner who has said no to
-// one of her questions isn't listed again as waiting.
+// Lists the holdouts whose verdict passes the test, and counts those who aren't among the first few.
 fn names(job: JobView, you: Str, is_listed: fn(Verdict) -> Bool) -> Text {
-  var listed = List<Text>()
-  for approval in holdouts(job) {
+  var listed = List<Text>(), unnamed = 0
+  for place, approval in holdouts(job) {
     if not is_listed(approval.verdict) { continue }
-    person = job.people.get(approval.party)
-
-    // Any boss can give an answer that's still awaited.
-    is_mine = if approval.verdict is :waiting {
-      job.questions.any(it => it.party == approval.party)
+    if place >= most_named {
+      unnamed += 1
     } else {
-      person.is_reader
+      listed.push(if is_mine(job, approval) { you } else { job.people.get(approval.party).name })
     }
-
-    if is_mine { listed.insert(0, you) } else { listed.push(person.name) }
   }
 
+  if unnamed > 0 { listed.push("{unnamed} more") }
   locale.list(listed)
 }
 
-// Has a row for each person who hasn't said yes, with the noes first.
+// Has one row for each person who hasn't said yes. The noes come first, and the reader's row leads
+// its group.
 fn holdouts(job: JobView) -> List<ApprovalView> {
   var rows = (job.request?.approvals else []).filter(it => it.verdict is not :yes)
-  rows.sort_by(it => it.verdict is :waiting)
+  rows.sort_by(it => (it.verdict is :waiting, not is_mine(job, it)))
   once = each_once(rows.map(it => copy it.party))
   rows.filter(it => once.has(it.party))
+}
+
+// Any boss can give an answer that's still awaited.
+fn is_mine(job: JobView, approval: ApprovalView) -> Bool {
+  if approval.verdict is :waiting {
+    job.questions.any(it => it.party == approval.party)
+  } else {
+    job.people.get(approval.party).is_reader
+  }
+}
+
+// The approvals have any others.
+fn first_reasons(job: JobView) -> List<Text> {
+  var reasons = List<Text>()
+  for approval in job.request?.approvals else [] {
+    if approval.verdict is :no(some(reason)) { reasons.push("{approval.party.topic()}: “{reason}”") }
+  }
+
+  reasons.truncate(most_named)
+  reasons
 }
 
 // Work may be marked started early, but its hours without water begin at the agreed shutoff.
