@@ -33,6 +33,7 @@ main .ground-primary { background: #e7f2f8 }
 .next-step:not(:has(*)) { display: none }
 .call { min-height: 3rem; height: auto; background: #fff; white-space: normal }
 .answer .big, [role=combobox] { width: 100% }
+#questions { scroll-margin-top: 4.5rem; outline: none }
 .asking { border: 2px solid var(--primary) }
 .outage { font-size: 1.15rem }
 .request-form { max-width: none }

@@ -1,10 +1,14 @@
 // The boss, the owner and the tenant answer through the page.
-import test_tabs { css }
-import server/scenarios { wait }
+import test_tabs { BoundingBox, css }
+import server/scenarios { TestClient, wait }
 import ../share/terms { Offer, Reply }
-import ./cast { approved_dig, job_tab, requested_dig, revise, say, usual_request, verdicts }
+import ./cast {
+  Dig, approve, approved_dig, job_tab, requested_dig, revise, say, usual_request, verdicts,
+}
+import ./households { is_in_sight }
 import ./jobs
 import ./main { play }
+import ./owner_at_home { ticked_dig }
 import ./people { invited }
 import ./requests { Request }
 
@@ -139,4 +143,68 @@ test "the boss is told if just one method is offered" {
     revise(dig, Request { ..usual_request(), replacement: none })
     expect job_tab(dig.boss, dig).has_text(css(".answer"), "only a patch")
   })
+}
+
+test "on a phone, anyone who is being asked has a button in sight that leads to their questions" {
+  set_time_limit(2m)
+  play(() => {
+    dig = ticked_dig()
+    revise(dig, Request { ..usual_request(), note: "Rusted through. ".repeat(60) })
+    for (person, button, yeses) in [
+      (dig.boss, "Go to your question", ["Approve the method", "Decline"]),
+      (dig.tenant, "Go to your question", ["Agree to the shutoff", "Decline"]),
+      (dig.owner, "Go to your questions", ["Accept the patch at $1,850", "Agree to the shutoff"]),
+    ] {
+      phone = job_tab(person, dig)
+      phone.resize(390, 800)
+      expect is_in_sight(phone, button) and is_in_sight(phone, css(".deadline"))
+      expect not is_in_sight(phone, yeses[1])
+      phone.click(button)
+      expect is_in_sight(phone, css(".answer h2")) and yeses.all(yes => is_in_sight(phone, yes))
+      phone.close()
+    }
+  })
+}
+
+test "a double tap on that button doesn't accept the price that it brings under the finger" {
+  play(() => {
+    dig = ticked_dig()
+    revise(dig, usual_request())
+    (phone, button) = (job_tab(dig.owner, dig), "Go to your questions")
+    phone.resize(390, 800)
+    finger = BoundingBox {
+      x: 100.0,
+      y: phone.bounding_box(button).y + 45.0,
+      width: 1.0,
+      height: 1.0,
+    }
+
+    phone.point_at(button, 70.0, 45.0)
+    phone.double_click(button)
+    wait(3s)
+    expect phone.bounding_boxes(css(".answer .primary")).any(box => box.overlaps(finger))
+    expect verdicts(dig)[1] is :waiting
+  })
+}
+
+test "that button is only for someone who has a question to answer" {
+  play(() => {
+    dig = ticked_dig()
+    revise(dig, usual_request())
+    approve(dig)
+    for person in [copy dig.plumber, copy dig.boss, copy dig.tenant] {
+      expect headline_buttons(person, dig).is_empty()
+    }
+
+    expect headline_buttons(dig.owner, dig) == ["Go to your question"]
+    wait(10h)
+    expect headline_buttons(dig.owner, dig).is_empty()
+  })
+}
+
+fn headline_buttons(person: TestClient, dig: Dig) -> List<Text> {
+  tab = job_tab(person, dig)
+  labels = tab.texts(css(".headline button"))
+  tab.close()
+  labels
 }

@@ -232,10 +232,11 @@ test "the large lettering names three holdouts and counts the rest, and the crew
   })
 }
 
-// Whether this is in sight, above the bar at the foot of the phone.
+// Whether this is in sight, between the bars at the top and the foot of the phone.
 pub fn is_in_sight(phone: BrowserTab, target: Str) -> Bool {
   box = phone.bounding_boxes(target)[0]
-  box.y >= 0.0 and box.y + box.height <= phone.bounding_box(css("nav")).y
+  top = phone.bounding_box(css(".shell > header"))
+  box.y >= top.y + top.height and box.y + box.height <= phone.bounding_box(css("nav")).y
 }
 
 test "however many hold out, and whatever they say, the deadline is on a phone's first screen" {

@@ -10,7 +10,8 @@ import ./clock { day_text, moment_text, time_left, time_text }
 // Any more could push the deadline off a phone's first screen.
 const most_named = 3
 
-pub view Headline(job: JobView) {
+// `children` goes straight under the lettering, where it's always on the first screen.
+pub view Headline(job: JobView, children: view()) {
   live status = job.progress.at(clock.now)
   live title = title_of(job, @status)
   live detail = detail_of(job, @status, clock.now)
@@ -20,6 +21,7 @@ pub view Headline(job: JobView) {
       <p class="holdup" class.long={@title.char_count() > 70}>{@title}</p>
       if not @detail.is_empty() { <p class="holdup-detail">{@detail}</p> }
     </div>
+    children()
     if job.request is some(request) {
       if @status is :waiting | :declined | :ready {
         <div class="deadlines">

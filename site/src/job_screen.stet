@@ -1,5 +1,6 @@
 // One job, as its plumber, its boss, its owner or a tenant sees it.
 import locale
+import ../../share/progress { Status }
 import ../../src/job_view { JobView }
 import ../../src/jobs
 import ./answer_card { AnswerCard }
@@ -23,7 +24,7 @@ view JobScreen(id: Text) at "/jobs/{id}" in Shell {
       if @job.is_sample { <span class="badge">"Sample"</span> }
       <StatusBadge status={@status}/>
     </header>
-    <Headline job={@job}/>
+    <Headline job={@job}><GoToQuestions job={@job} status={@status}/></Headline>
     if @is_far_away {
       <p class="muted">"Times are those at the house ({@job.zone})."</p>
     }
@@ -37,11 +38,11 @@ view JobScreen(id: Text) at "/jobs/{id}" in Shell {
     <div class="pair">
       <div class="stack">
         // The boss and the owner should read what was found before they answer.
-        if @job.seat is :tenant { <OwnQuestion job={@job}/> }
+        if @job.seat is :tenant { <OwnQuestions job={@job}/> }
         <RequestCard request={request} zone={@job.zone}/>
       </div>
       <div class="stack">
-        if @job.seat is not :tenant { <OwnQuestion job={@job}/> }
+        if @job.seat is not :tenant { <OwnQuestions job={@job}/> }
         <ApprovalsCard job={@job} approvals={request.approvals}/>
         <HistoryCard job_id={id} zone={@job.zone}/>
       </div>
@@ -51,6 +52,31 @@ view JobScreen(id: Text) at "/jobs/{id}" in Shell {
   }
 }
 
-view OwnQuestion(job: JobView) {
-  for question in job.questions { <AnswerCard job={job} question={question}/> }
+view OwnQuestions(job: JobView) {
+  if not job.questions.is_empty() {
+    <div id="questions" class="stack" tabindex="-1">
+      for question in job.questions { <AnswerCard job={job} question={question}/> }
+    </div>
+  }
+}
+
+// On a phone, the questions are below the first screen. One about an expired shutoff is on hold.
+view GoToQuestions(job: JobView, status: Status) {
+  live unanswered = job.questions.count(
+    it => it.reply is none and not (it.party.is_household() and status is :expired)
+  )
+
+  if @unanswered > 0 {
+    <div class="next-step">
+      <button
+        class="primary big"
+        on.click={
+          Window.focus("questions")
+          Window.scroll_to("questions")
+        }
+      >
+        if @unanswered == 1 { "Go to your question" } else { "Go to your questions" }
+      </button>
+    </div>
+  }
 }
