@@ -2,15 +2,29 @@
 import ../share/terms { Offer, Reply, Shutoff, Stretch }
 import ../share/words { Party }
 import ./events { Entry, Event }
-import ./job { Details, Job }
+import ./job { Details, Job, Tenant }
 import ./proposal { Proposal }
 import ./steps
 
 pub data Sample { job: Job, history: List<Entry> = [], now: Moment }
 
-// `main` names the people whom the boss can sign in as, and `other` the rest.
-pub fn all(main: Details, other: Details, zone: Str, now: Moment) -> List<Sample> {
+// `main` names the people whom the boss can sign in as, and `other` the rest. The neighbor shares a
+// duplex with `other`'s tenant.
+pub fn all(
+  main: Details,
+  other: Details,
+  neighbor_id: Str,
+  zone: Str,
+  now: Moment,
+) -> List<Sample> {
   (earlier, days_ago) = (now - 1h, now - 72h)
+  duplex = Details {
+    ..other,
+    address: "27 Maple Street, a duplex",
+    plumber_id: main.plumber_id,
+    tenants: other.tenants + [Tenant { id: neighbor_id }],
+  }
+
   [
     repriced(opened(main, zone, earlier)),
     requested(opened(Details { ..other, address: "902 Harbor View Road" }, zone, earlier)),
@@ -36,6 +50,8 @@ pub fn all(main: Details, other: Details, zone: Str, now: Moment) -> List<Sample
       zone,
       earlier,
     ),
+    // Only the first of its tenants says yes.
+    approved(opened(duplex, zone, earlier)),
   ]
 }
 
@@ -67,7 +83,7 @@ fn repriced(take sample: Sample) -> Sample {
   }
 
   sample.propose(first)
-  sample.all_say_yes()
+  sample.three_say_yes()
   sample.propose(Proposal { ..first, patch: Offer { price: 2150, hours: 2 } })
   sample
 }
@@ -82,7 +98,7 @@ fn declined(take fresh: Sample) -> Sample {
 
 fn approved(take fresh: Sample) -> Sample {
   var sample = requested(fresh)
-  sample.all_say_yes()
+  sample.three_say_yes()
   sample
 }
 
@@ -118,7 +134,7 @@ fn Sample.propose(edit self, revised: Proposal) {
   @record_for_plumber(:proposed(before.proposal, revised, events.cleared(before, @job)))
 }
 
-fn Sample.all_say_yes(edit self) {
+fn Sample.three_say_yes(edit self) {
   @answer(:boss, :yes)
   @first_tenant_agrees()
   @answer(:owner, :pick(:patch))

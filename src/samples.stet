@@ -49,13 +49,14 @@ Loading is backend.Change {
       ],
     }
 
+    neighbor_id = @add_person(edit db, edit tx, "ravi", "Ravi Shah", "503 555 0107")
     for id in [main.plumber_id, other.plumber_id] {
       members.set_role(edit tx, id, Role.plumber.rank(), members.as_staff(staff), database)
       db.copy_standing(tx, id)
     }
 
     roles.check_is_boss(tx.role)
-    add_jobs(edit db, edit tx, sample_jobs.all(main, other, @zone, tx.now))
+    add_jobs(edit db, edit tx, sample_jobs.all(main, other, neighbor_id, @zone, tx.now))
   }
 }
 

@@ -36,7 +36,7 @@ test "a boss loads the samples once, tries them as the tenant, and puts them awa
     tab = dig.boss.open_tab("/")
     tab.type("Password for the sample people", "a-password")
     tab.click("Load sample jobs")
-    expect tab.count(css(".job-cards li")) == 8
+    expect tab.count(css(".job-cards li")) == 9
     expect dig.boss.send(loading) fails e and e.message.contains("already been loaded")
 
     (tenant, _) = sample_person(dig.boss, "tenant")
@@ -47,6 +47,19 @@ test "a boss loads the samples once, tries them as the tenant, and puts them awa
     tab.click("Put away")
     expect tab.count(css(".job-cards li")) == 1
     expect tenant.send(Server.jobs.mine()) fails e and e.kind is :signed_out
+  })
+}
+
+test "one sample is a duplex, which waits on its second household" with scenarios, test_tabs {
+  play(() => {
+    dig = open_dig()
+    load_samples(dig.boss)
+    tab = sample_person(dig.boss, "ravi").0.open_tab("/")
+    tab.click("Review and answer")
+    expect tab.texts(css(".approvals li"))[2..]
+      == ["Shutoff Imani Cole, tenant Yes", "Shutoff Ravi Shah, tenant Waiting"]
+    tab.click("Agree to the shutoff")
+    expect tab.is_visible("Everyone said yes")
   })
 }
 
@@ -143,15 +156,15 @@ test "the sample plumber has only samples, and can still work on his own"
     ((plumber, id), (owner, _)) =
       (sample_person(dig.boss, "plumber"), sample_person(dig.boss, "owner"))
     if each(true, false) { dig.boss.send(Server.people.set_role(id, :boss)) }
-    expect dig.plumber.open_tab("/office").texts(css(".stats dd")) == ["2", "2", "2", "$2,480"]
+    expect dig.plumber.open_tab("/office").texts(css(".stats dd")) == ["2", "3", "2", "$2,480"]
     tab = plumber.open_tab("/")
     for hidden in ["Open a job", "People", "Put the samples away"] {
       expect not tab.is_visible(hidden)
     }
 
     tab.click("Office")
-    expect tab.texts(css(".stats dd")) == ["2", "2", "1", "$2,480"]
-      and tab.count(css(".row-link")) == 8
+    expect tab.texts(css(".stats dd")) == ["2", "3", "1", "$2,480"]
+      and tab.count(css(".row-link")) == 9
     tab.click("14 Alder Street")
     expect tab.is_visible("Revise") and not tab.is_visible("Details")
 
