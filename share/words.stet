@@ -17,17 +17,17 @@ pub table Seat | is_staff: Bool | runs_job: Bool | sees_prices: Bool {
 pub type Party = boss | owner | owner_at_home | tenant(id: Text)
 
 pub table Party.topic(self) -> Str {
-  :boss      => "Method"
-  :owner     => "Price"
+  :boss                        => "Method"
+  :owner                       => "Price"
   :owner_at_home or :tenant(_) => "Shutoff"
 }
 
 pub fn Party.is_household(self) -> Bool { self is :owner_at_home | :tenant(_) }
 
 pub table Party.seat(self) -> Seat {
-  :boss      => :boss
+  :boss                    => :boss
   :owner or :owner_at_home => :owner
-  :tenant(_) => :tenant
+  :tenant(_)               => :tenant
 }
 
 // Whether this user, in this seat, gives the party's answer.

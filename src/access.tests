@@ -2,10 +2,11 @@ import calls { Edit }
 import server/access_test { Customer }
 import server/scenarios { TestClient, anonymous }
 import server/two_worlds
-import ../share/terms { Offer, Reply }
-import ./account { joined, signed_in }
+import ../share/terms { Offer, Reason, Reply }
+import ./account { Phone, Profile, joined, signed_in }
 import ./cast {
-  Dig, approve, approved_dig, order_of, question_for, revise, say, seen_by, usual_request,
+  Dig, approve, approved_dig, order_of, question_for, requested_duplex, revise, say, seen_by,
+  usual_request, with_tenant,
 }
 import ./job { Details, let_to }
 import ./jobs
@@ -180,6 +181,38 @@ test "neither the owner nor the next tenant can tell why a tenant declined" {
   })
 }
 
+fn decline_with_phone(
+  person: TestClient,
+  dig: Dig,
+  reason: Reason,
+  phone: Phone,
+) -> scenarios.Reply {
+  was = person.send(Server.account.my_profile())
+  _ = person.send(Server.account.change_profile(Edit.of(was, Profile { ..was, phone })))
+  person.post_call(Server.work.answer(question_for(person, dig), :no(reason)))
+}
+
+test "no neighbor can tell why a household declined, or how to reach them" {
+  set_time_limit(5m)
+  two_worlds.run(play, worlds => {
+    (dig, nell) = requested_duplex(asks_owner: true)
+    approve(dig)
+    outsiders = [copy dig.owner, copy dig.tenant]
+    _ = worlds.secretly_either(
+      owner: nell,
+      outsiders: outsiders,
+      () => decline_with_phone(nell, dig, "Not for $900", "555 0101"),
+      () => decline_with_phone(nell, dig, "I'm ill.", "555 0102"),
+    )
+
+    for outsider in outsiders {
+      _ = outsider.post_call(Server.work.start(order_of(dig)))
+      _ = outsider.post_call(Server.work.answer(question_for(nell, dig), :yes))
+      expect not outsider.post_call(Server.jobs.one(dig.id)).contains("example.com")
+    }
+  })
+}
+
 test "no customer can tell whether another's job exists" {
   set_time_limit(5m)
   two_worlds.run(play, worlds => {
@@ -264,6 +297,12 @@ fn set_up_users(name: Str) -> Customer {
     owner_id,
     tenants: let_to([tenant_id]),
   }
+
+  (_, neighbor_id) = invited("neighbor-{name}")
+  _ = plumber.send(Server.jobs.open("UTC", Details {
+    ..with_tenant(details, neighbor_id),
+    asks_owner: true,
+  }))
 
   id = plumber.send(Server.jobs.open("UTC", details))
   dig = Dig { id, details, boss, plumber, owner, tenant }

@@ -21,7 +21,12 @@ pub fn Answer.holds_for(self, current: Terms) -> Bool {
 }
 
 // `tenants` is by user id.
-pub data Answers { boss: Answer? = none, owner: Answer? = none, owner_at_home: Answer? = none, tenants: Map<Text, Answer> = Map() }
+pub data Answers {
+  boss: Answer? = none,
+  owner: Answer? = none,
+  owner_at_home: Answer? = none,
+  tenants: Map<Text, Answer> = Map(),
+}
 
 pub Answers is store.Row {
   version = 2

@@ -20,7 +20,7 @@ pub type Event =
   | called_off(Reason)
   | made_up(past: List<Entry>)              // A sample was loaded.
   | asked_again(cleared: List<AskedAgain>)  // old_data.stet found answers for an earlier address.
-  | answered_at_home(Answer)  // The owner answered the shutoff.
+  | answered_at_home(Answer)                // The owner answered the shutoff.
 
 pub data KnownAs { user_id: Text, name: Text? }
 
@@ -43,7 +43,8 @@ pub fn cleared(before: Job, after: Job) -> List<AskedAgain> {
 
   var listed = List<AskedAgain>()
   if lost_answer(before, after, :boss) { listed.push(:boss) }
-  if lost_answer(before, after, :owner) or (after.details.asks_owner and lost_answer(before, after, :owner_at_home)) {
+  if lost_answer(before, after, :owner)
+      or (after.details.asks_owner and lost_answer(before, after, :owner_at_home)) {
     listed.push(:owner)
   }
 

@@ -33,10 +33,7 @@ test "the crew doesn't wait on a boss who has been disabled" {
 
 pub fn add_phone(person: TestClient) {
   was = person.send(Server.account.my_profile())
-  _ = person.send(Server.account.change_profile(Edit.of(was, Profile {
-    ..was,
-    phone: "555 0101",
-  })))
+  _ = person.send(Server.account.change_profile(Edit.of(was, Profile { ..was, phone: "555 0101" })))
 }
 
 test "a plumber who is disabled during the work stays on it, but can't be phoned by its customers" {

@@ -1,4 +1,5 @@
 // Jobs with several tenants. In the ticket's cases, Tom is A, Nell is B and Cy is C.
+import tasks
 import test_tabs { BrowserTab, css }
 import time
 import server/scenarios { TestClient, wait }
@@ -251,5 +252,24 @@ test "however many hold out, and whatever they say, the deadline is on a phone's
     for tenant in tenants { say(tenant, dig, :no("Not today. ".repeat(27))) }
     expect holdup(phone).contains("and 5 more said no") and is_in_sight(phone, css(".deadline"))
     expect not phone.overflows_horizontally(css("html"))
+  })
+}
+
+test "answers from every household at once all count, and the plumber is mailed once" {
+  set_time_limit(2m)
+  lag = 1ms * each(0..4)
+  play(() => {
+    (dig, tenants) = eight_households([])
+    say(dig.boss, dig, :yes)
+    say(dig.owner, dig, :pick(:patch))
+    racing = tenants.map(it => it.new_call(Server.work.answer(question_for(it, dig), :yes)))
+    expect mailed_by(() => {
+      _ = tasks.map_index(8, i => {
+        wait(lag * (i % 3))
+        expect racing[i].send().status() == 200
+      })
+    }) == ["pete"]
+
+    expect is_ready_until_six(dig)
   })
 }

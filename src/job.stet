@@ -22,8 +22,7 @@ pub data Details {
   owner_id: Text,
   tenants: Tenants,
   asks_owner: Bool = false,  // about the shutoff
-}
-  where asks_owner or not tenants.is_empty(), "Name a tenant, or ask the owner about the shutoff."
+} where asks_owner or not tenants.is_empty(), "Name a tenant, or ask the owner about the shutoff."
 
 pub Details is store.Row {
   version = 2

@@ -138,7 +138,10 @@ pub fn is_true_of(entry: Entry, before: Job?, after: Job) -> Bool {
       earlier == was.details and after.details == details and lists_cleared(cleared, was, after)
     :answered(answer) | :answered_at_home(answer) => answer.giver_id == entry.user_id
       and answer.given_at == entry.at
-      and after.details.parties().any(party => after.answers.get(party) == answer and (party is :owner_at_home) == (event is :answered_at_home(_)))
+      and after.details.parties().any(
+        party => after.answers.get(party) == answer
+          and (party is :owner_at_home) == (event is :answered_at_home(_))
+      )
     :started => was.stage is :open and after.stage is :started(_)
     :finished => was.stage is :started(_) and after.stage is :finished(_)
     :called_off(_) => was.stage is :open and after.stage is :called_off
@@ -148,7 +151,9 @@ pub fn is_true_of(entry: Entry, before: Job?, after: Job) -> Bool {
 pub fn lists_cleared(listed: [AskedAgain], before: Job, after: Job) -> Bool {
   has_one_tenant = before.details.tenants.size == 1 and after.details.tenants.size == 1
   listed.has(:boss) == is_cleared(:boss, before, after)
-    and listed.has(:owner) == (is_cleared(:owner, before, after) or (after.details.asks_owner and is_cleared(:owner_at_home, before, after)))
+    and listed.has(:owner)
+      == (is_cleared(:owner, before, after)
+        or (after.details.asks_owner and is_cleared(:owner_at_home, before, after)))
     and listed.has(:tenant)
       == (has_one_tenant and is_cleared(:tenant(before.details.tenants[0].id), before, after))
     and after.details.tenants.all(

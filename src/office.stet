@@ -52,7 +52,8 @@ fn summary_of(job: JobView) -> Summary {
     zone: job.zone,
     plumber: job.people.plumber.name,
     progress: job.progress,
-    holdouts: each_once(unsettled.map(approval => copy approval.party)).map(party => copy job.people.get(party).name),
+    holdouts: each_once(unsettled.map(approval => copy approval.party))
+      .map(party => copy job.people.get(party).name),
     picked: pick?.method,
     price: pick?.price,
   }

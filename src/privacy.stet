@@ -155,7 +155,9 @@ spec fn entries_are_alike(a: Entry, b: Entry, reader_id: Str) -> Bool {
         proposals_are_alike(was, other_was)
           and proposals_are_alike(now, other_now)
           and cleared == other_cleared
-      (:answered(answer), :answered(other)) | (:answered_at_home(answer), :answered_at_home(other)) => answers_are_alike(answer, other, is_own: is_own)
+      (:answered(answer), :answered(other))
+        | (:answered_at_home(answer), :answered_at_home(other)) =>
+          answers_are_alike(answer, other, is_own: is_own)
       (:called_off(reason), :called_off(other)) => reason == other or not is_own
       (:made_up(_), :made_up(_)) => true  // A sample's past is listed as entries of its own.
       else => a.event == b.event

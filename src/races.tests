@@ -5,6 +5,7 @@ import server/scenarios { Call, wait }
 import ../share/terms { Offer }
 import ./cast {
   Dig, approve, open_dig, order_of, question_for, revise, seen_by, usual_request, verdicts,
+  with_tenant,
 }
 import ./job { Details, let_to }
 import ./job_view { Verdict }
@@ -14,7 +15,14 @@ import ./people { invited }
 import ./requests { Request }
 import ./work
 
-type Move = start | tenant_declines | owner_swaps | reprice | replace_tenant | call_off
+type Move =
+  | start
+  | tenant_declines
+  | owner_swaps
+  | reprice
+  | replace_tenant
+  | add_household
+  | call_off
 
 data Outcome {
   statuses: List<Int>,
@@ -40,6 +48,10 @@ fn call_for(move: Move, dig: Dig, new_tenant_id: Str) -> Call {
     :replace_tenant => {
       relet = Details { ..dig.details, tenants: let_to([new_tenant_id]) }
       dig.boss.new_call(Server.jobs.correct(dig.id, Edit.of(dig.details, relet)))
+    }
+    :add_household => {
+      larger = Details { ..with_tenant(dig.details, new_tenant_id), asks_owner: true }
+      dig.plumber.new_call(Server.jobs.correct(dig.id, Edit.of(dig.details, larger)))
     }
     :call_off => dig.boss.new_call(Server.work.call_off(dig.id, "Rain."))
   }

@@ -1,7 +1,8 @@
 // These tests break each rule in `State.rules` on purpose. The mutations never do, so nothing else
 // would notice if a rule were weakened or removed.
 import ../share/terms { Offer }
-import ./answers { Answer, Answers, all_yes, answer_by }
+import ../share/words { Party }
+import ./answers { Answer, Answers, all_yes, answer_by, id_for }
 import ./job { Details, usual_job, let_to }
 import ./proposal { Proposal, at_hour, usual_proposal }
 
@@ -238,4 +239,86 @@ test "a repair is held to the other rules, and nothing else can do what it does"
     .contains("nobody removes")
   expect change_job(each("", "boss"), approved(), mended, event: line)
     .contains("clears the answers")
+}
+
+const neighbor = Party.tenant("neighbor")
+
+// It asks the owner and two tenants about the shutoff, and everyone has said yes.
+fn duplex() -> Job {
+  var job = approved()
+  job.details = Details { ..job.details, tenants: let_to(["tenant", "neighbor"]), asks_owner: true }
+  for party in [Party.owner_at_home, neighbor] { job.answers.set(party, answer_by(party, :yes)) }
+  job
+}
+
+fn unanswered_by(party: Party, take job: Job) -> Job {
+  if party is :tenant(id) {
+    job.answers.tenants.swap_remove(id)
+  } else {
+    job.answers.owner_at_home = none
+  }
+
+  job
+}
+
+// The duplex's details once this household is no longer asked.
+fn details_without(party: Party) -> Details {
+  was = copy duplex().details
+  if party is :tenant(_) {
+    Details { ..was, tenants: let_to(["tenant"]) }
+  } else {
+    Details { ..was, asks_owner: false }
+  }
+}
+
+test "work waits for each household's own yes" {
+  party = each(Party.owner_at_home, neighbor)
+  expect change_job("plumber", duplex(), started(duplex()), event: :started) == ""
+  waiting = unanswered_by(party, duplex())
+  expect change_job("boss", waiting, started(waiting)).contains("work starts")
+
+  var borrowed = copy waiting
+  borrowed.answers.set(party, answer_by(:tenant("tenant"), :yes))
+  expect change_job("boss", borrowed, started(borrowed)).contains("work starts")
+  expect change_job("tenant", waiting, borrowed).contains("nobody answers")
+  event = events.answering(party, answer_by(party, :yes))
+  expect change_job(id_for(party), waiting, duplex(), event: event, hour: 9) == ""
+}
+
+test "a plumber can add a household, but only a boss removes one, and its answer goes too" {
+  party = each(Party.owner_at_home, neighbor)
+  (all, fewer) = (copy duplex().details, details_without(party))
+  (waiting, smaller) =
+    (unanswered_by(party, duplex()), Job { ..unanswered_by(party, duplex()), details: fewer })
+  expect change_job("plumber", smaller, waiting, event: :corrected(fewer, all, [])) == ""
+  expect change_job("boss", duplex(), smaller, event: :corrected(all, fewer, [])) == ""
+  expect change_job("plumber", each(duplex(), waiting), smaller).contains("only a boss stops")
+  expect change_job("boss", duplex(), Job { ..duplex(), details: fewer })
+    .contains("clears the answers")
+  expect change_job("boss", duplex(), waiting).contains("clears the answers")
+}
+
+test "a new owner isn't left with the last one's yes to the shutoff" {
+  var sold = duplex()
+  sold.details.owner_id = "buyer"
+  sold.answers.owner = none
+  expect change_job("boss", duplex(), sold).contains("clears the answers")
+}
+
+test "a second tenant is held to the same rules as the first" {
+  blank = Job { ..duplex(), answers: Answers {} }
+  doubled = let_to(["tenant", each("tenant", "owner", "plumber", "boss")])
+  expect change_job("boss", none, Job {
+    ..blank,
+    details: Details { ..blank.details, tenants: doubled },
+  }).contains("no other place")
+
+  var before = State {}
+  before.standings.put("neighbor", Standing { is_sample: true })
+  var after = copy before
+  after.save_job("1", blank)
+  expect rule_broken("boss", before, after).contains("no sample person")
+
+  unasked = Job { ..duplex(), details: details_without(neighbor), is_sample: true }
+  expect change_job("boss", none, unasked, event: :made_up([])).contains("current proposal")
 }

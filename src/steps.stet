@@ -121,7 +121,8 @@ spec fn surprises_nobody(job: Job, now: Moment) -> Bool {
     and scope.stretch == plan.stretch
     // Someone was asked about the shutoff, and each of them agreed.
     and (job.details.asks_owner or not job.details.tenants.is_empty())
-    and (not job.details.asks_owner or has_agreed(job.details.owner_id, job.answers.owner_at_home, plan, offer.hours, now))
+    and (not job.details.asks_owner
+      or has_agreed(job.details.owner_id, job.answers.owner_at_home, plan, offer.hours, now))
     and every tenant in job.details.tenants {
       has_agreed(tenant.id, job.answers.tenants.get(tenant.id), plan, offer.hours, now)
     }

@@ -4,12 +4,13 @@ import calls { Seen }
 import test_tabs { css }
 import server/scenarios { kill, start, write_file }
 import ./account { signed_in }
-import ./cast { Dig, job_tab, order_of, say, seen_by, verdicts }
+import ./cast { Dig, correct, job_tab, order_of, say, seen_by, verdicts, with_tenant }
+import ./job { let_to }
 import ./job_mail { mailed_by }
 import ./job_view { WorkOrder }
 import ./jobs
 import ./main { play }
-import ./people
+import ./people { id_of }
 import ./work
 
 with scenarios, test_tabs
@@ -27,7 +28,9 @@ fn saved_dig(address: Str) -> Dig {
   (owner, tenant) = (signed_in("olga"), signed_in("tom"))
   id = tenant.send(Server.jobs.mine()).first_where(it => it.address == address)?.id
     else panic("not listed")
-  Dig { id, details: boss.send(Server.jobs.details_of(id)), boss, plumber, owner, tenant }
+  details = boss.send(Server.jobs.details_of(id))
+  expect details.tenants == let_to([id_of(boss, "tom")]) and not details.asks_owner
+  Dig { id, details, boss, plumber, owner, tenant }
 }
 
 test "a job that was ready still is, and starts" {
@@ -40,13 +43,15 @@ test "a job that was ready still is, and starts" {
   })
 }
 
-test "a job that was declined keeps its no" {
+test "a job that was declined takes a second tenant, and keeps its no" {
   play(() => {
     upgrade()
     dig = saved_dig("2 Declined Drive")
     expect verdicts(dig) == [:yes, :yes, :no("Not today.")]
     expect job_tab(dig.plumber, dig).texts(css(".history p"))[..2]
       == ["Tom declined", "“Not today.”"]
+    correct(dig.plumber, dig, with_tenant(dig.details, id_of(dig.boss, "nell")))
+    expect verdicts(dig) == [:yes, :yes, :no("Not today."), :waiting]
   })
 }
 

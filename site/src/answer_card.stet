@@ -17,7 +17,9 @@ pub view AnswerCard(job: JobView, question: Question) {
   <section class="card stack answer" class.asking={question.reply is none}>
     if question.reply is some(reply) and not @is_changing {
       <h2>"{@other_boss else "You"} {summary_of(reply, question.terms, @to_subject)}."</h2>
-      <div><button on.click={@is_changing = true}>"Change {@whose} answer{@to_subject}"</button></div>
+      <div>
+        <button on.click={@is_changing = true}>"Change {@whose} answer{@to_subject}"</button>
+      </div>
     } else {
       <Choices job={job} question={question} whose={@whose} on.done={@is_changing = false}/>
     }

@@ -15,7 +15,8 @@ pub view CallLinks(job: JobView) {
 
 fn holdouts(job: JobView) -> List<Party> {
   unsettled = (job.request?.approvals else []).filter(it => it.verdict is not :yes)
-  each_once(unsettled.map(it => copy it.party)).filter(party => not job.questions.any(it => it.party == party))
+  each_once(unsettled.map(it => copy it.party))
+    .filter(party => not job.questions.any(it => it.party == party))
 }
 
 view CallLink(person: Contact) {

@@ -111,7 +111,8 @@ fn detail_of(job: JobView, status: Status, now: Moment) -> Text {
   }
 }
 
-// Lists the holdouts whose verdict passes the test, and counts those who aren't among the first few.
+// Lists the holdouts whose verdict passes the test, and counts those who aren't among the first
+// few.
 fn names(job: JobView, you: Str, is_listed: fn(Verdict) -> Bool) -> Text {
   var listed = List<Text>(), unnamed = 0
   for place, approval in holdouts(job) {
@@ -149,7 +150,9 @@ fn is_mine(job: JobView, approval: ApprovalView) -> Bool {
 fn first_reasons(job: JobView) -> List<Text> {
   var reasons = List<Text>()
   for approval in job.request?.approvals else [] {
-    if approval.verdict is :no(some(reason)) { reasons.push("{approval.party.topic()}: “{reason}”") }
+    if approval.verdict is :no(some(reason)) {
+      reasons.push("{approval.party.topic()}: “{reason}”")
+    }
   }
 
   reasons.truncate(most_named)
