@@ -11,6 +11,7 @@ import ./events { Entry }
 import ./history_view { HistoryLine }
 import ./job { Details, Job }
 import ./job_view { JobView }
+import ./privacy
 import ./roles { Role }
 import ./state { State }
 
@@ -202,6 +203,15 @@ fn people_on(db: State, found: Job, reader_id: Str, seat: Seat) -> Contacts {
       }
   }
 
+  claim every id: Text {
+    result.tenants.get(id)
+      == if found.details.has_tenant(id) {
+        some(contact(db, id, reader_id, has_phone: seat.is_staff))
+      } else {
+        none
+      }
+  }
+
   details = found.details
   may_call_plumber = seat.is_staff or db.is_on_staff(details.plumber_id)
   boss_id = found.answers.boss?.giver_id else details.boss_id  // Another may have stood in.
@@ -222,4 +232,19 @@ fn contact(db: State, id: Str, reader_id: Str, has_phone: Bool) -> Contact {
     phone: if has_phone { account.phone_of(db, id) } else { "" },
     is_reader: id == reader_id,
   }
+}
+
+// privacy.stet needs this.
+pub proof fn people_are_shown_alike(one: State, other: State, a: Job, b: Job, reader_id: Str) {
+  require identical(one.names, other.names)
+    and identical(one.phones, other.phones)
+    and identical(one.standings, other.standings)
+    and privacy.jobs_are_alike(a, b, reader_id)
+
+  claim people_on(one, a, reader_id, :tenant) == people_on(other, b, reader_id, :tenant)
+
+  spec first = people_on(one, a, reader_id, :tenant)
+  spec second = people_on(other, b, reader_id, :tenant)
+  prove every id: Text { first.tenants.get(id) == second.tenants.get(id) }
+  prove first.tenants == second.tenants
 }

@@ -89,14 +89,36 @@ pub fn a_yes_by_the_moment_shown_starts_the_work(
 }
 
 fn starts_after_yeses(take job: Job, method: Method, order: [Party], now: Moment) -> Bool {
+  proved require job.stage is :open and is_in_play(job, method)
+  proved require job.proposal is some(plan) and plan.offer(method) is not none
+  proved require every party: Party {
+    if job.details.asks(party) { order.has(party) }
+  }
+
+  claim result == gets_water_back(old job, method, now)
+
   {
-    for party in order { say_yes(edit job, party, method, now) }
+    for done, party in order {
+      invariant identical(job, Job { ..old job, answers: job.answers }) and is_in_play(job, method)
+      invariant every earlier in order[..done] { has_said_yes(job, earlier, method) }
+
+      say_yes(edit job, party, method, now)
+    }
+
     steps.start(edit job, now)
   } catch _ {
     return false
   }
 
   true
+}
+
+spec fn has_said_yes(job: Job, party: Party, method: Method) -> Bool {
+  job.proposal is some(plan)
+    and job.answers.get(party) is some(answer)
+    and answer.terms == plan.terms_for(party)
+    and answer.giver_id == job.details.person(party)
+    and answer.reply == if party is :owner { Reply.pick(method) } else { :yes }
 }
 
 fn say_yes(edit job: Job, party: Party, method: Method, now: Moment) {

@@ -51,6 +51,15 @@ type News = asked | back_on | asked_and_back_on | status(Status)
 
 // Returns none if the change leaves this person with nothing to hear.
 fn news_for(user_id: Str, before: Job, after: Job, now: Moment) -> News? {
+  // They're told of each question that's newly theirs, and of each yes of theirs that's revived.
+  claim (result is some(:asked | :asked_and_back_on)) == any party: Party {
+    is_theirs(after, party, user_id) and is_newly_asked(before, after, party, now)
+  }
+
+  claim (result is some(:back_on | :asked_and_back_on)) == any party: Party {
+    is_theirs(after, party, user_id) and is_back_on(before, after, party, now)
+  }
+
   theirs = after.details.parties().filter(party => after.details.person(party) == user_id)
   is_asked = theirs.any(party => is_newly_asked(before, after, party, now))
   is_revived = theirs.any(party => is_back_on(before, after, party, now))
@@ -62,6 +71,10 @@ fn news_for(user_id: Str, before: Job, after: Job, now: Moment) -> News? {
   if user_id != after.details.plumber_id { return none }
   status = after.progress().at(now)
   if status == before.progress().at(now) { none } else { :status(status) }
+}
+
+spec fn is_theirs(job: Job, party: Party, user_id: Str) -> Bool {
+  job.details.asks(party) and job.details.person(party) == user_id
 }
 
 fn subject_of(news: News, details: Details) -> Text? {

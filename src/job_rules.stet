@@ -29,6 +29,10 @@ pub fn has_each_customer_once(details: Details) -> Bool {
 
 // Whether this is true of each party that has an answer.
 fn all_answered(answers: Answers, holds: fn(Party, Answer) -> Bool) -> Bool {
+  claim result == every party: Party {
+    if answers.get(party) is some(answer) { holds(party, answer) }
+  }
+
   (answers.boss is not some(of_boss) or holds(:boss, of_boss))
     and (answers.owner is not some(of_owner) or holds(:owner, of_owner))
     and (answers.owner_at_home is not some(at_home) or holds(:owner_at_home, at_home))
@@ -99,7 +103,10 @@ pub fn JobChange.takes_no_answer_elsewhere(self) -> Bool {
 }
 
 pub fn JobChange.clears_just_what_it_touches(self) -> Bool {
-  all_answered(@before.answers, (party, earlier) => @clears_if_touched(party, earlier))
+  all_answered(
+    @before.answers,
+    (party, earlier) => not @before.details.asks(party) or @clears_if_touched(party, earlier),
+  )
 }
 
 fn JobChange.clears_if_touched(self, party: Party, earlier: Answer) -> Bool {
@@ -129,23 +136,24 @@ pub fn is_true_of(entry: Entry, before: Job?, after: Job) -> Bool {
   was = before else return if after.is_sample { event is :made_up(_) } else { event is :opened }
   match event {
     :opened | :made_up(_) => false
-    :asked_again(cleared) => after == Job { ..was, answers: after.answers }
-      and not cleared.is_empty()
-      and lists_cleared(cleared, was, after)
+    :asked_again(cleared) => lists_cleared(cleared, was, after)
     :proposed(earlier, revised, cleared) =>
       earlier == was.proposal and after.proposal == revised and lists_cleared(cleared, was, after)
     :corrected(earlier, details, cleared) =>
       earlier == was.details and after.details == details and lists_cleared(cleared, was, after)
-    :answered(answer) | :answered_at_home(answer) => answer.giver_id == entry.user_id
-      and answer.given_at == entry.at
-      and after.details.parties().any(
-        party => after.answers.get(party) == answer
-          and (party is :owner_at_home) == (event is :answered_at_home(_))
-      )
+    :answered(answer) => is_from(entry, answer)
+      and (after.answers.boss == answer
+        or after.answers.owner == answer
+        or after.answers.tenants.get(entry.user_id) == answer)
+    :answered_at_home(answer) => is_from(entry, answer) and after.answers.owner_at_home == answer
     :started => was.stage is :open and after.stage is :started(_)
     :finished => was.stage is :started(_) and after.stage is :finished(_)
     :called_off(_) => was.stage is :open and after.stage is :called_off
   }
+}
+
+fn is_from(entry: Entry, answer: Answer) -> Bool {
+  answer.giver_id == entry.user_id and answer.given_at == entry.at
 }
 
 pub fn lists_cleared(listed: [AskedAgain], before: Job, after: Job) -> Bool {

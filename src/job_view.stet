@@ -5,6 +5,7 @@ import ../share/terms { Hours, Method, Price, Reply, Shutoff, Stretch, Terms }
 import ../share/words { Party, Seat }
 import ./answers { Answer }
 import ./job { Job, Stage }
+import ./privacy
 import ./proposal { Proposal }
 
 pub data OptionView { key method: Method, hours: Hours, price: Price?, last_yes: Moment }
@@ -189,4 +190,13 @@ fn approval_view(party: Party, answer: Answer?, reader_id: Str, seat: Seat) -> A
   }
 
   ApprovalView { party, verdict }
+}
+
+// privacy.stet needs this.
+pub proof fn a_tenant_is_shown_alike(id: Str, a: Job, b: Job, reader_id: Str) {
+  require privacy.jobs_are_alike(a, b, reader_id)
+
+  claim request_view(a, reader_id, :tenant) == request_view(b, reader_id, :tenant)
+  claim open_questions(id, a, reader_id, :tenant) == open_questions(id, b, reader_id, :tenant)
+  claim a.progress() == b.progress()
 }

@@ -101,15 +101,15 @@ fn check_people(db: State, tx: Tx, details: Details, was: Details?) {
     fail calls.invalid("Choose a customer as the owner.", field: "owner_id")
   }
 
-  for tenant in details.tenants {
-    is_new = was is not some(earlier) or not earlier.has_tenant(tenant.id)
-    if is_new and real_role(db, tx, tenant.id) != some(:customer) {
-      fail calls.invalid("Choose customers as the tenants.", field: "tenants")
-    }
+  if details.tenants.any(
+    it => (was is not some(earlier) or not earlier.has_tenant(it.id))
+      and real_role(db, tx, it.id) != some(:customer)
+  ) {
+    fail calls.invalid("Choose customers as the tenants.", field: "tenants")
+  }
 
-    if details.tenants.count(other => other == tenant) > 1 {
-      fail calls.invalid("Name each tenant only once.", field: "tenants")
-    }
+  if details.tenants.any(tenant => details.tenants.count(other => other == tenant) > 1) {
+    fail calls.invalid("Name each tenant only once.", field: "tenants")
   }
 
   if details.has_tenant(details.owner_id) {

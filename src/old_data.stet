@@ -26,6 +26,8 @@ fn copy_standings(edit db: State, tx: Tx) {
 }
 
 fn ask_again(edit db: State, edit tx: Tx, id: Str) {
+  require not db.is_sample_person(tx.user_id)  // It has no caller.
+
   (found, saved) = without_old_answers(db, id) else return
   db.mark_as_repair()
   db.save_job(id, saved)
@@ -38,7 +40,11 @@ fn ask_again(edit db: State, edit tx: Tx, id: Str) {
 fn without_old_answers(db: State, id: Str) -> (Job, Job)? {
   claim if result is some((was, mended)) {
     db.holds_job(id, was)
-      and if job_rules.has_only_current_answers(was) { job_rules.has_only_current_answers(mended) }
+      and was.stage is :open
+      and identical(mended, Job { ..was, answers: mended.answers })
+      and every party: Party {
+        mended.answers.get(party) is none or mended.answers.get(party) == was.answers.get(party)
+      }
   }
 
   stored = try db.jobs.get(id)

@@ -21,6 +21,11 @@ pub proof fn a_tenants_job_keeps_the_secrets(one: State, other: State, user: Use
   require is_tenant_of_alike_jobs(one, other, user, id)
 
   claim jobs.one(user, one, id) == jobs.one(user, other, id)
+
+  if one.live_job(id) is some(a) and other.live_job(id) is some(b) {
+    job_view.a_tenant_is_shown_alike(id, a, b, user.id)
+    access.people_are_shown_alike(one, other, a, b, user.id)
+  }
 }
 
 pub proof fn a_tenants_history_keeps_the_secrets(
@@ -52,6 +57,8 @@ pub proof fn a_job_is_shown_alike(a: Job, b: Job, id: Str, reader_id: Str, peopl
 
   claim job_view.of(id, a, reader_id, :tenant, people)
     == job_view.of(id, b, reader_id, :tenant, people)
+
+  job_view.a_tenant_is_shown_alike(id, a, b, reader_id)
 }
 
 // Every query about one job. Add a case for each new one.
@@ -111,7 +118,7 @@ spec fn is_tenant_of_alike_jobs(one: State, other: State, user: User, id: Str) -
     and jobs_are_alike(a, b, user.id)
 }
 
-spec fn jobs_are_alike(a: Job, b: Job, reader_id: Str) -> Bool {
+pub spec fn jobs_are_alike(a: Job, b: Job, reader_id: Str) -> Bool {
   a == Job { ..b, proposal: a.proposal, answers: a.answers }
     and proposals_are_alike(a.proposal, b.proposal)
     and (every party: Party {

@@ -22,6 +22,16 @@ pub data JobIndexes { person: store.Index<Text> }
 
 pub JobIndexes is store.Indexes<Text, Private<Job>> {
   fn add_keys(edit self, _id: Text, stored: Private<Job>) {
+    spec saved = job_in(stored).details
+    claim every id: Text {
+      @person.has(id)
+        == ((old @person).has(id)
+          or id == saved.plumber_id
+          or id == saved.boss_id
+          or id == saved.owner_id
+          or saved.has_tenant(id))
+    }
+
     details = copy stored.read_for_index(@person).details
     @person.add(details.plumber_id)
     @person.add(details.boss_id)
@@ -297,6 +307,7 @@ pub State is saved_state.Stored {
       changed = jobs.get(id) else return false
       entry.user_id == tx.user_id
         and entry.at == tx.now
+        and (is_repair or entry.event is not :asked_again(_))
         and job_rules.is_true_of(entry, before.jobs.get(id).map(job_in), job_in(changed))
     })
 

@@ -155,6 +155,22 @@ pub fn call_off(edit job: Job) {
 // A new owner or tenant isn't bound by what the last one said, and a typo can't be told from
 // another house.
 pub fn correct(edit job: Job, take details: Details) {
+  spec was = (old job).details
+
+  // An answer is kept just when the same person is still asked the same thing, at the same house.
+  claim if succeeds {
+    identical(job, Job { ..old job, details: old details, answers: job.answers })
+  }
+
+  claim if succeeds {
+    every party: Party {
+      is_kept = job.details.address == was.address
+        and job.details.asks(party)
+        and (party is :boss or job.details.person(party) == was.person(party))
+      job.answers.get(party) == if is_kept { (old job).answers.get(party) } else { none }
+    }
+  }
+
   check_is_open(job)
   if details.address != job.details.address { job.answers = Answers {} }
   is_new_owner = details.owner_id != job.details.owner_id
