@@ -125,12 +125,14 @@ test "a plumber adds a tenant, whom only a boss can remove, and who starts afres
       expect saved_details(dig) == dig.details and history_for(dig.boss, dig) == history
     }
 
+    (tab, cys_tab) = (job_tab(dig.plumber, dig), job_tab(cy, dig))
     expect mailed_by(() => correct(dig.boss, dig, duplex.details)) == ["pete"]
+    expect tab.is_visible("Start the patch") and tab.count(css(".approvals li")) == 4
+    expect cys_tab.is_visible("That job isn't one of yours.")
     expect is_ready_until_six(dig) and cy.send(Server.jobs.mine()).is_empty()
     expect replies_about(cy, dig, dig.id) == replies_about(cy, dig, "no-such-job")
     newest = css(".history li:first-child > p")
-    expect job_tab(dig.plumber, dig).texts(newest)
-      == ["Bea changed the tenants", "Tenant removed: Cy"]
+    expect tab.texts(newest) == ["Bea changed the tenants", "Tenant removed: Cy"]
     expect job_tab(dig.tenant, dig).texts(newest) == ["Bea changed the tenants"]
 
     correct(dig.plumber, duplex, dig.details)

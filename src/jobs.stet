@@ -63,7 +63,7 @@ export mutation correct(
 ) -> Details {
   found = access.job_to_run(db, user, id)
   corrected = change.over(found.details)
-  if changes_nothing(found.details, corrected) { return found.details }
+  if in_order(corrected) == in_order(found.details) { return found.details }
   var saved = copy found
   steps.correct(edit saved, corrected)
   access.check_may_correct(user, found, corrected)
@@ -75,9 +75,8 @@ export mutation correct(
 }
 
 // The tenants' order means nothing.
-fn changes_nothing(was: Details, now: Details) -> Bool {
-  was == Details { ..now, tenants: was.tenants }
-    and was.tenants.sorted_by(it => it.id[..]) == now.tenants.sorted_by(it => it.id[..])
+fn in_order(details: Details) -> Details {
+  Details { ..details, tenants: details.tenants.sorted_by(it => it.id[..]) }
 }
 
 pub fn check_zone(zone: Str) {

@@ -120,6 +120,19 @@ test "an empty house needs the tick, and then the boss's yes and the owner's two
   })
 }
 
+test "one save lets an empty house, or empties one that was let" {
+  play(() => {
+    rented = open_dig()
+    empty = Dig { ..rented, details: Details { ..rented.details, tenants: [], asks_owner: true } }
+    revise(rented, usual_request())
+    approve(rented)
+    expect mailed_by(() => correct(rented.boss, rented, empty.details)) == ["olga"]
+    say_at_home(empty.owner, empty, :yes)
+    expect mailed_by(() => correct(empty.boss, empty, rented.details)) == ["tom"]
+    expect verdicts(rented) == [:yes, :yes, :waiting]
+  })
+}
+
 test "a plumber can set the tick after the request, and the job then waits for the owner" {
   play(() => {
     (dig, nell) = requested_duplex()
