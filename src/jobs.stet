@@ -63,7 +63,7 @@ export mutation correct(
 ) -> Details {
   found = access.job_to_run(db, user, id)
   corrected = change.over(found.details)
-  if in_order(corrected) == in_order(found.details) { return found.details }
+  if changes_nothing(found.details, corrected) { return found.details }
   var saved = copy found
   steps.correct(edit saved, corrected)
   access.check_may_correct(user, found, corrected)
@@ -75,8 +75,12 @@ export mutation correct(
 }
 
 // The tenants' order means nothing.
-fn in_order(details: Details) -> Details {
-  Details { ..details, tenants: details.tenants.sorted_by(it => it.id[..]) }
+fn changes_nothing(was: Details, now: Details) -> Bool {
+  Details { address, plumber_id, boss_id, owner_id, tenants, asks_owner } = was
+  (address, plumber_id, boss_id, owner_id, asks_owner)
+      == (now.address, now.plumber_id, now.boss_id, now.owner_id, now.asks_owner)
+    and tenants.size == now.tenants.size
+    and tenants.all(it => now.has_tenant(it.id))
 }
 
 pub fn check_zone(zone: Str) {
