@@ -58,9 +58,9 @@ A *household* is someone who is asked about the shutoff: each tenant, and the ow
 - Removing or replacing a tenant, or clearing the tick, drops only that person's answer to the shutoff, for good. A removed tenant loses access. Replacing the owner clears both of their answers, ends their access and keeps the tick. Someone who goes from tenant to owner, or back, answers afresh.
 - Changing the plumber or the boss clears nothing. An answer outlasts its giver's role or account.
 - For a correction, the history gives the company the old and new address, who was added, removed or replaced, as they were then named, and whether the tick was set or cleared. One that was saved without names has the current ones. Customers are told only which detail changed.
-- Where a job has several tenants, the history names those whom a change went back to.
+- Where a job has several tenants, the history names those whom a change went back to. A ticked owner's no to the shutoff reads "declined the shutoff".
 - The approvals have a row for each answer that's needed. The crew can call each holdout, and the office's list names each once.
-- The large lettering names each holdout once, and counts the rest after three people. Those who said no come first, and their reasons are below the deadline.
+- The large lettering names each holdout once, and counts the rest after three people. Those who said no come first. Up to three reasons are below the deadline, and the approvals have them all.
 - Anyone with a question to answer has a button on a phone's first screen that leads to it.
 - "All three said yes" is only for a job with one tenant and no tick. Any other says "Everyone said yes".
 - A start can't be undone. Pressing Start before the shutoff's day, by the house's clocks, first asks for confirmation. The question gives that day, and says that nobody can change an answer afterwards. On the day itself it's one tap.
