@@ -64,8 +64,6 @@ There's one exception. A boss's sample jobs are saved with made-up answers and a
 - **Mail, time zones and accounts,** including that no price, note or reason is mailed or logged, and that mail which waited for the relay goes only to those who can still see the job.
 - **Data from an earlier release.** Scenes start this build on a store that the last release with one tenant to a job wrote, which is in src/before_households/. Others stop the server, save what an earlier release allowed, and start it again.
 
-The access test always notes that one case of `reply` never worked. That's as it should be: it looks for one question that takes both a plain yes and a pick, and none does.
-
 ## The code
 - share/terms.stet has the parts of a request, and `Party` in share/words.stet is one answer that a job needs. src/answers.stet says which answers outlast a revision, src/job.stet when an approval stands, and src/steps.stet what can happen next.
 - src/state.stet and src/job_rules.stet hold every change to the rules. src/access.stet says who may see and do what.

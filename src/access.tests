@@ -25,8 +25,7 @@ test "each route keeps users apart" {
   access_test.run(play, set_up_users, [:shared("/_calls/account/join"), :shared("/_calls/reset/*")])
 }
 
-// The test above tries each kind of reply on one question, and notes that one never works. That's
-// because no question takes both a plain yes and a pick, so this tries them all on all three.
+// No question takes both a plain yes and a pick, so this tries every kind of reply on each kind.
 test "each question takes only its own kinds of reply, and only from the person who is asked" {
   play(() => {
     dig = approved_dig()
