@@ -1,7 +1,7 @@
 # Notes
 
 ## Open questions
-- **Is the plumber mailed when a boss removes someone from a job that was already ready?** Here he isn't, since he's been told. He's mailed when the removal makes it ready.
+- **What does a tenant's mail say of a revision that their history leaves out?** A new price alone can put their shutoff back on, so they're mailed about a change that has nothing in it for them to see. Here the mail has the history's heading, "Pete revised the request", with no facts, and their history still has no line for it.
 
 ## Rules that always hold
 1. Work can be marked started exactly when the approvals of the method, the price and the shutoff all stand for the current proposal. The shutoff's stands only while everyone who is asked about it, and there's always someone, has a standing yes of their own.
@@ -9,12 +9,13 @@
 3. A revision clears the answers that it touches, and no others.
 4. Work never starts at a price that the owner didn't accept, or too late to have the water back by the time that each household agreed to.
 5. Once work has started, nothing that was agreed can change.
-6. No tenant sees a price, or anyone else's reason.
+6. No tenant sees a price, or anyone else's reason, on a screen or in a mail.
 7. Customers see only their own property.
 8. Every change to a job is in its history, with who made it and when, and nobody can rewrite that.
 9. Once a request has been sent, only a boss can stop someone from being asked.
 10. Work never starts on a yes that was given for another address.
 11. A sample person learns nothing of a real job.
+12. A mail never words a change differently from the history.
 
 | Who | Sees | Does |
 |-|-|-|
@@ -60,7 +61,7 @@ A *household* is someone who is asked about the shutoff: each tenant, and the ow
 - For a correction, the history gives the company the old and new address, who was added, removed or replaced, as they were then named, and whether the tick was set or cleared. One that was saved without names has the current ones. Customers are told only which detail changed.
 - Where a job has several tenants, the history names those whom a change went back to. A ticked owner's no to the shutoff reads "declined the shutoff".
 - The approvals have a row for each answer that's needed. The crew can call each holdout, and the office's list names each once.
-- The large lettering names each holdout once, and counts the rest after three people. Those who said no come first. Up to three reasons are below the deadline, and the approvals have them all.
+- The large lettering names each holdout once, and counts the rest after three people. Those who said no come first. Up to three reasons are below the deadline, each labeled with its giver's name, and the approvals have them all.
 - Anyone with a question to answer has a button on a phone's first screen that leads to it.
 - "All three said yes" is only for a job with one tenant and no tick. Any other says "Everyone said yes".
 - A start can't be undone. Pressing Start before the shutoff's day, by the house's clocks, first asks for confirmation. The question gives that day, and says that nobody can change an answer afterwards. On the day itself it's one tap.
@@ -73,8 +74,11 @@ A *household* is someone who is asked about the shutoff: each tenant, and the ow
 - When a boss disables someone or changes their role, each place as plumber or boss that they can no longer fill passes to that boss, with one line in the job's history. That includes inviting someone again with another role, and putting the samples away. It's only for jobs, real or sample, that haven't been started or called off, and it clears no answer, so a former boss's no stays in their name until another boss changes it. Enabling someone gives nothing back.
 - The jobs of someone who left before jobs were handed over stay as they were, until a boss corrects the details, changes their role, or enables and disables them.
 - A job whose owner or tenant is that boss stays as it is. So does one that an earlier release saved with its owner or tenant in a second place, if they'd still have it.
-- People are emailed when they're asked something new. A household isn't asked while the request has expired, and is asked again if a quicker pick revives it before they've answered. Whenever an expired yes comes to stand again, its giver is emailed that the shutoff is back on, even if the job still waits on someone else. The plumber is emailed when a change makes the job ready, declined or too late. Nobody is emailed when time simply runs out, or about a job that they can't see by the time that the mail goes out.
+- People are emailed when they're asked something new. A household isn't asked while the request has expired, and is asked again if a quicker pick revives it before they've answered. Whenever an expired yes comes to stand again, its giver is emailed that the shutoff is back on, even if the job still waits on someone else. The plumber is emailed when a change makes the job ready, declined or too late, so not when a removal leaves a ready job ready. Nobody is emailed when time simply runs out, or about a job that they can't see by the time that the mail goes out.
 - One change sends a person one mail at most, and none if they made it. A ticked owner who is asked about the price just as her shutoff is back on is told both in that mail.
+- Between its sentence and its link, a mail about a job tells of the one change that caused it. It has the history's heading, and then each fact on a line of its own, without the time of the change or "Went back to". A line break in a note, a reason or a name becomes a space, as it does in the history.
+- A mail has only what its reader may see in the history by the time that it goes out. So a tenant's has no price or note, and a customer's has no details of a correction, and nobody else's reason.
+- A mail that waits for the relay tells of its own change, whatever has happened since. One that was left waiting by a release whose mail told of no change has only its sentence and its link.
 - Neighbors see each other's names and whether they've said yes or no, but no reason, phone number or email address.
 - Customers are given the plumber's phone number, but not each other's. On no job are they given that of a plumber who is disabled or has left the company.
 - Deadlines go by the server's clock. A phone whose own is wrong, or is changed, catches up within a minute.
