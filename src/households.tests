@@ -61,6 +61,22 @@ test "one household holds the job up, and only the company is told why" {
   })
 }
 
+test "each reason under the deadline has its giver's name, even a boss's who stood in" {
+  play(() => {
+    ((dig, nell), (max, _)) = (requested_duplex(), invited("Max", :boss))
+    say(dig.tenant, dig, :no("Not before 2"))
+    say(nell, dig, :no("Baby's bath"))
+    expect job_tab(dig.plumber, dig).texts(css(".headline .reason"))
+      == ["Tom: “Not before 2”", "Nell: “Baby's bath”"]
+    expect job_tab(nell, dig).texts(css(".headline .reason")) == ["Nell: “Baby's bath”"]
+
+    say(max, dig, :no("Bore under the drive"))
+    say(dig.owner, dig, :no("Too much"))
+    expect job_tab(dig.plumber, dig).texts(css(".headline .reason"))
+      == ["Max: “Bore under the drive”", "Olga: “Too much”", "Tom: “Not before 2”"]
+  })
+}
+
 test "a revision clears each household's answer by what they themselves agreed to" {
   play(() => {
     (dig, nell) = requested_duplex()
@@ -137,6 +153,17 @@ test "a plumber adds a tenant, whom only a boss can remove, and who starts afres
 
     correct(dig.plumber, duplex, dig.details)
     expect verdicts(dig)[4] is :waiting and question_for(cy, dig).value.reply is none
+  })
+}
+
+test "nobody is mailed when a removal leaves a ready job ready" {
+  play(() => {
+    (dig, nell) = requested_duplex()
+    approve(dig)
+    say(nell, dig, :yes)
+    without_nell = Details { ..dig.details, tenants: dig.details.tenants[..1] }
+    expect mailed_by(() => correct(dig.boss, dig, without_nell)).is_empty()
+    expect is_ready_until_six(dig) and saved_details(dig) == without_nell
   })
 }
 

@@ -34,7 +34,7 @@ test "the plumber sees who is holding things up, and the latest moment for a yes
     say(dig.tenant, dig, :no("Not before 1."))
     expect holdup(tab) == "Tom said no / Also waiting on Bea."
     expect tab.texts(css(".approvals .badge")) == ["Waiting", "Yes", "No"]
-    expect tab.is_visible("Shutoff: “Not before 1.”")
+    expect tab.is_visible("Tom: “Not before 1.”")
   })
 }
 

@@ -151,7 +151,7 @@ fn first_reasons(job: JobView) -> List<Text> {
   var reasons = List<Text>()
   for approval in job.request?.approvals else [] {
     if approval.verdict is :no(some(reason)) {
-      reasons.push("{approval.party.topic()}: “{reason}”")
+      reasons.push("{job.people.get(approval.party).name}: “{reason}”")
     }
   }
 
