@@ -23,6 +23,11 @@ pub fn stretch_text(stretch: Stretch) -> Text {
   "{stretch.start} to {stretch.end} ft from the street, on a line of {stretch.length} ft"
 }
 
+// A heading in the history is someone's name at the time, and then this.
+pub fn after_name(now_called: Text?, action: Str) -> Text {
+  if now_called is some(name) { " (now called {name}) {action}" } else { " {action}" }
+}
+
 pub fn all_said_yes(asked: [Party]) -> Text {
   if asked is [_, _, :tenant(_)] { "All three said yes" } else { "Everyone said yes" }
 }

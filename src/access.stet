@@ -170,6 +170,14 @@ pub fn history_of(db: State, user: User, id: Str) -> List<HistoryLine> {
   history_view.lines(db, entries_of(db, id).reversed(), user.id, seat, found.clocks())
 }
 
+// One entry of a job's history, as this member may read it now. It's none if they can't see the job.
+pub fn line_to_mail(db: State, member: Member, id: Str, entry_id: Str) -> HistoryLine? {
+  (found, seat) = try unlock(db, member.id, member.role, id)
+  stored = db.history.get((id, entry_id)) else panic("no entry is ever removed")
+  entry = stored.read(private_rows.read_as(id)) else panic("an entry belongs to its job")
+  history_view.in_words(db, entry, member.id, seat, found.clocks())
+}
+
 // Oldest first. This doesn't test who is asking.
 fn entries_of(db: State, id: Str) -> List<Entry> {
   var entries = List<Entry>()

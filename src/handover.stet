@@ -35,7 +35,7 @@ fn take_over_job(edit db: State, edit tx: Tx, id: Str, people: [Text]) {
   if not job_rules.has_each_customer_once(details) { return }
 
   db.save_job(id, Job { ..found, details })
-  db.record(edit tx, id, :corrected(found.details, details, []))
+  _ = db.record(edit tx, id, :corrected(found.details, details, []))
 }
 
 fn handed_over(db: State, tx: Tx, job: Job, people: [Text]) -> Details {

@@ -30,7 +30,12 @@ pub fn lines(
 
 // Returns none if nothing in the entry concerns this person.
 pub fn line(db: State, entry: Entry, user_id: Str, seat: Seat, clocks: Zone) -> HistoryLine? {
-  story = try tell(db, entry, user_id, seat, clocks)
+  told = in_words(db, entry, user_id, seat, clocks)
+  if entry.event is :proposed(..) and told.story.facts.is_empty() { none } else { told }
+}
+
+// For a revision that only changed what this person may not see, this has just the heading.
+pub fn in_words(db: State, entry: Entry, user_id: Str, seat: Seat, clocks: Zone) -> HistoryLine {
   current_name = if entry.user_id == "" {
     "Open Trench"
   } else {
@@ -42,37 +47,30 @@ pub fn line(db: State, entry: Entry, user_id: Str, seat: Seat, clocks: Zone) -> 
     who,
     now_called: if current_name == who { none } else { current_name },
     at: entry.at,
-    story,
+    story: tell(db, entry, user_id, seat, clocks),
   }
 }
 
-pub fn tell(db: State, entry: Entry, user_id: Str, seat: Seat, clocks: Zone) -> Story? {
+pub fn tell(db: State, entry: Entry, user_id: Str, seat: Seat, clocks: Zone) -> Story {
   spec has_reason = entry.event is :called_off(_)
     | :answered(Answer { reply: :no(_), .. })
     | :answered_at_home(Answer { reply: :no(_), .. })
 
   // A reason is shown to the company and to whoever wrote it, and to nobody else.
   claim if has_reason {
-    result is some(story)
-      and story.facts.is_empty() == (seat is :owner | :tenant and entry.user_id != user_id)
+    result.facts.is_empty() == (seat is :owner | :tenant and entry.user_id != user_id)
   }
 
   // Customers are told only which detail changed.
-  claim if entry.event is :corrected(..) and seat is :owner | :tenant {
-    result is some(story) and story.facts.is_empty()
-  }
+  claim if entry.event is :corrected(..) and seat is :owner | :tenant { result.facts.is_empty() }
 
   sees_reason = seat.is_staff or entry.user_id == user_id
   match entry.event {
     :opened => Story { action: "opened the job" }
-    :proposed(was, now, cleared) => {
-      facts = differences(was, now, seat, clocks)
-      if facts.is_empty() { return none }
-      Story {
-        action: if was is none { "sent the request" } else { "revised the request" },
-        facts,
-        cleared: names_of(db, cleared, entry.others),
-      }
+    :proposed(was, now, cleared) => Story {
+      action: if was is none { "sent the request" } else { "revised the request" },
+      facts: differences(was, now, seat, clocks),
+      cleared: names_of(db, cleared, entry.others),
     }
     :answered_at_home(Answer { reply: :no(reason), .. }) => Story {
       action: "declined the shutoff",

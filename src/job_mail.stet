@@ -1,22 +1,26 @@
-// Emails people when it's their move. A mail has only the address and a link, and never a price.
+// Emails people when it's their move, and tells them what happened, as their own history has it.
 import error
 import json { Json }
 import smtp
 import server/backend { Tx }
 import server/jobs
 import server/mail
+import server/members { Member }
 import ../share/progress { Status }
 import ../share/terms { Reply, Terms }
-import ../share/wording { all_said_yes }
+import ../share/wording { after_name, all_said_yes }
 import ../share/words { Party }
 import ./access
+import ./history_view { HistoryLine }
 import ./job { Details, Job }
 import ./job_rules
 import ./mail_settings { Mailer }
-import ./state { database }
+import ./state { State, database }
 import ./steps
 
-data Notice { to: Text, subject: Text, address: Text, job_id: Text }
+// This names the change's entry in the history, and doesn't hold its words, since what the reader
+// may see can change while it waits. One that an earlier release queued names none.
+data Notice { to: Text, subject: Text, address: Text, job_id: Text, entry_id: Text? = none }
 
 Notice is Json { is_saved = true }
 
@@ -27,8 +31,9 @@ Notices is jobs.Queue {
   Value = Notice
 }
 
-// Call this in the change that takes a job from `before` to `after`.
-pub fn announce(edit tx: Tx, job_id: Str, before: Job, after: Job) {
+// Call this in the change that takes a job from `before` to `after`, with the entry that it
+// recorded.
+pub fn announce(edit tx: Tx, job_id: Str, entry_id: Str, before: Job, after: Job) {
   if after.is_sample { return }
   var people = Set.of(after.details.parties().map(party => after.details.person(party)))
   people.add(after.details.plumber_id)
@@ -42,6 +47,7 @@ pub fn announce(edit tx: Tx, job_id: Str, before: Job, after: Job) {
       subject,
       address: after.details.address,
       job_id,
+      entry_id,
     })
   }
 }
@@ -140,21 +146,35 @@ pub fn send_notices() {
 }
 
 fn send(mailer: Mailer, site_url: Href, queued: jobs.Job<Notice>) {
-  Notice { to, subject, address, job_id } = queued.value
+  Notice { to, subject, job_id, .. } = queued.value
 
   // A notice can wait for days, so each try asks afresh.
   member = database.members().by_name(to) else return
-  if not access.may_mail(database.state(), member, job_id) { return }
+  link: Href = "{site_url}/jobs/{job_id}"
+  text = text_for(database.state(), member, queued.value, link) else return
 
   recipient =
     smtp.Address.parse_international(to) else fail jobs.give_up(error.other("bad address"))
-  link: Href = "{site_url}/jobs/{job_id}"
   message = smtp.Mail {
     sender: smtp.Mailbox { name: "Open Trench", address: mailer.sender },
     to: [smtp.Mailbox { name: "", address: recipient }],
     subject,
-    text: "{subject} at {address}.\n\n{link}\n",
+    text,
   }
 
   jobs.require_sent(mail.try_send_smtp(mailer.relay, queued.idempotency_key, message))
+}
+
+// Returns none if this member isn't to be mailed about the job.
+fn text_for(db: State, member: Member, notice: Notice, link: Href) -> Text? {
+  Notice { subject, address, job_id, .. } = notice
+  if not access.may_mail(db, member, job_id) { return none }
+  entry_id = notice.entry_id else return "{subject} at {address}.\n\n{link}\n"
+  change = try access.line_to_mail(db, member, job_id, entry_id)
+  "{subject} at {address}.\n\n{paragraph(change)}\n\n{link}\n"
+}
+
+fn paragraph(change: HistoryLine) -> Text {
+  heading = change.who + after_name(change.now_called, change.story.action)
+  ([heading] + change.story.facts).join("\n")
 }

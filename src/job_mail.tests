@@ -1,6 +1,6 @@
 import calls { Edit }
 import time
-import server/scenarios { checkpoint, last_as_reply, set_peer, wait }
+import server/scenarios { Checkpoint, checkpoint, last_as_reply, set_peer, wait }
 import ../share/progress { Progress }
 import ../share/terms { Offer }
 import ./account { signed_in }
@@ -26,6 +26,12 @@ test "people are mailed when it's their move, and not otherwise" with scenarios 
     expect mailed_by(() => revise(dig, usual_request())) == ["bea", "olga", "tom"]
     expect last_as_reply(since.outgoing_calls("MAIL tom@example.com")).body.lines() == [
       "The crew is waiting for your answer at 14 Alder Street.",
+      "",
+      "Pete sent the request",
+      "Bad stretch: 12 to 30 ft from the street, on a line of 60 ft",
+      "Patch: 2 hours",
+      "Full replacement: 6 hours",
+      "Water off: Mon, Mar 1, from 12:00 PM, back by 8:00 PM",
       "",
       "https://app.example/jobs/{dig.id}",
     ]
@@ -76,8 +82,13 @@ test "the tenant is told that the shutoff is back on, but only if their yes had 
     mails = since.outgoing_calls("MAIL tom@example.com")
     expect mails.size == if is_late { 1 } else { 0 }
     if is_late {
-      expect last_as_reply(mails).body.lines()
-        == ["The shutoff is back on at 14 Alder Street.", "", "https://app.example/jobs/{dig.id}"]
+      expect last_as_reply(mails).body.lines() == [
+        "The shutoff is back on at 14 Alder Street.",
+        "",
+        "Olga accepted the patch",
+        "",
+        "https://app.example/jobs/{dig.id}",
+      ]
     }
   })
 }
@@ -186,7 +197,12 @@ test "the first boss is mailed too, and so is someone who hasn't accepted yet" w
   })
 }
 
-test "no price, note or reason is mailed or logged" with scenarios {
+fn reached_only(since: Checkpoint, secret: Str, names: [Str]) -> Bool {
+  reached = since.places_reached(secret)
+  reached.size == names.size and names.all(name => reached.has(:mail("{name}@example.com")))
+}
+
+test "no price, note or reason is logged, or mailed to anyone who may not see it" with scenarios {
   play(() => {
     (dig, since) = (open_dig(), checkpoint())
     revise(dig, Request { ..usual_request(), patch: Offer { price: 987.65, hours: 2 } })
@@ -194,8 +210,8 @@ test "no price, note or reason is mailed or logged" with scenarios {
     say(dig.owner, dig, :no("Too much."))
     wait(20s)
     expect since.places_reached("14 Alder Street").has(:mail("tom@example.com"))
-    for secret in ["987.65", "Rusted through", "Too much"] {
-      expect since.places_reached(secret).is_empty()
-    }
+    expect reached_only(since, "987.65", ["bea", "olga"])
+    expect reached_only(since, "Rusted through", ["bea", "olga"])
+    expect reached_only(since, "Too much", ["pete"])
   })
 }

@@ -46,7 +46,7 @@ export mutation open(_: Staff, edit db: State, edit tx: Tx, zone: Text, details:
   check_people(db, tx, details, none)
   id = tx.new_id()
   db.add_job(id, Job { details, zone })
-  db.record(edit tx, id, :opened)
+  _ = db.record(edit tx, id, :opened)
   id
 }
 
@@ -69,8 +69,8 @@ export mutation correct(
   access.check_may_correct(user, found, corrected)
   check_people(db, tx, corrected, found.details)
   db.save_job(id, saved)
-  db.record(edit tx, id, :corrected(found.details, corrected, events.cleared(found, saved)))
-  job_mail.announce(edit tx, id, found, saved)
+  entry_id = db.record(edit tx, id, :corrected(found.details, corrected, events.cleared(found, saved)))
+  job_mail.announce(edit tx, id, entry_id, found, saved)
   corrected
 }
 

@@ -25,6 +25,7 @@ import ./work
 claim never uses private_rows.read_as except [
   access.unlock,
   access.history_of,
+  access.line_to_mail,
   old_data.without_old_answers,
   state.State.rules,
   state.State.invariants,

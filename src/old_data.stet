@@ -31,8 +31,8 @@ fn ask_again(edit db: State, edit tx: Tx, id: Str) {
   (found, saved) = without_old_answers(db, id) else return
   db.mark_as_repair()
   db.save_job(id, saved)
-  db.record(edit tx, id, :asked_again(events.cleared(found, saved)))
-  job_mail.announce(edit tx, id, found, saved)
+  entry_id = db.record(edit tx, id, :asked_again(events.cleared(found, saved)))
+  job_mail.announce(edit tx, id, entry_id, found, saved)
 }
 
 // If an open job has answers from before its address last changed, this returns it with and without

@@ -35,7 +35,7 @@ pub fn correct_unchecked(edit db: State, edit tx: Tx, id: Str, details: Details)
   var saved = Job { ..found, details: Details { ..found.details, address: details.address } }
   steps.correct(edit saved, details)
   db.save_job(id, saved)
-  db.record(edit tx, id, :corrected(found.details, details, events.cleared(found, saved)))
+  _ = db.record(edit tx, id, :corrected(found.details, details, events.cleared(found, saved)))
 }
 
 test "an answer since the address changed is kept, and so is all of a job that has started" {
@@ -47,7 +47,7 @@ test "an answer since the address changed is kept, and so is all of a job that h
   expect without_old_answers(db, "1") is none
 
   correct_unchecked(edit db, edit tx, "1", moved)
-  db.record(edit tx, "1", :answered(answer_by(tenant, :yes)))
+  _ = db.record(edit tx, "1", :answered(answer_by(tenant, :yes)))
   expect without_old_answers(db, "1") is some((_, mended))
     and mended.answers == Answers { tenants: all_yes().tenants }
 

@@ -92,7 +92,7 @@ fn add_job(edit db: State, edit tx: Tx, sample: Sample) {
   id = tx.new_id()
   db.add_job(id, Job { ..sample.job, is_sample: true })
   prove db.holds_job(id, Job { ..sample.job, is_sample: true })
-  db.record(edit tx, id, :made_up(sample.history))
+  _ = db.record(edit tx, id, :made_up(sample.history))
 }
 
 // The jobs are no longer shown to anyone, and the sample people can't sign in.

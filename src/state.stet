@@ -81,7 +81,8 @@ pub fn State.save_job(edit self, id: Str, changed: Job) {
   @jobs.put(id, Private(id, changed))
 }
 
-pub fn State.record(edit self, edit tx: saved_state.Tx, job_id: Str, take event: Event) {
+// Returns the new entry's id.
+pub fn State.record(edit self, edit tx: saved_state.Tx, job_id: Str, take event: Event) -> Text {
   claim every key: (Text, Text) {
     identical(@history.row(key), (old @history).row(key))
       or (key.0 == job_id
@@ -97,7 +98,9 @@ pub fn State.record(edit self, edit tx: saved_state.Tx, job_id: Str, take event:
 
   others = others_in(event, @names)
   entry = Entry { event, user_id: tx.user_id, name: @names.get(tx.user_id), others, at: tx.now }
-  @history.insert((job_id, tx.new_id()), Private(job_id, entry))
+  id = tx.new_id()
+  @history.insert((job_id, id), Private(job_id, entry))
+  id
 }
 
 fn others_in(event: Event, names: store.Table<Text, UserName>) -> List<KnownAs> {

@@ -40,8 +40,8 @@ export mutation answer(
 
   given = steps.answer(edit saved, party, reply, user.id, tx.now)
   db.save_job(id, saved)
-  db.record(edit tx, id, events.answering(party, given))
-  job_mail.announce(edit tx, id, found, saved)
+  entry_id = db.record(edit tx, id, events.answering(party, given))
+  job_mail.announce(edit tx, id, entry_id, found, saved)
 }
 
 // The job and whose answer the user gives, if this is just what they're now being asked.
@@ -84,7 +84,7 @@ export mutation start(user: User, edit db: State, edit tx: Tx, seen: Seen<WorkOr
   )
 
   db.save_job(id, saved)
-  db.record(edit tx, id, :started)
+  _ = db.record(edit tx, id, :started)
 }
 
 export mutation finish(user: User, edit db: State, edit tx: Tx, id: Text) {
@@ -94,7 +94,7 @@ export mutation finish(user: User, edit db: State, edit tx: Tx, id: Text) {
   var saved = access.job_to_run(db, user, id)
   steps.finish(edit saved, tx.now)
   db.save_job(id, saved)
-  db.record(edit tx, id, :finished)
+  _ = db.record(edit tx, id, :finished)
 }
 
 export mutation call_off(user: User, edit db: State, edit tx: Tx, id: Text, reason: Reason) {
@@ -104,5 +104,5 @@ export mutation call_off(user: User, edit db: State, edit tx: Tx, id: Text, reas
   var saved = access.job_to_run(db, user, id)
   steps.call_off(edit saved)
   db.save_job(id, saved)
-  db.record(edit tx, id, :called_off(reason))
+  _ = db.record(edit tx, id, :called_off(reason))
 }

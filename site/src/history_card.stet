@@ -1,5 +1,6 @@
 // Who did what on a job, newest first.
 import locale
+import ../../share/wording { after_name }
 import ../../src/history_view { HistoryLine }
 import ../../src/jobs
 import ./clock { moment_text }
@@ -30,8 +31,7 @@ view Line(line: HistoryLine, zone: Str) {
   <li>
     <p class="action">
       <b>{line.who}</b>
-      if line.now_called is some(name) { " (now called {name})" }
-      " {line.story.action}"
+      {after_name(line.now_called, line.story.action)}
     </p>
     <small class="muted">{moment_text(line.at, clock.now, zone)}</small>
     for i, fact in line.story.facts key i { <p class="fact">{fact}</p> }

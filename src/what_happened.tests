@@ -1,0 +1,126 @@
+// What a mail says of the change that caused it. job_mail.tests has who is mailed, and when.
+import server/scenarios { Checkpoint, checkpoint, last_as_reply, wait }
+import ../share/terms { Offer }
+import ./cast {
+  Dig, approve, approved_dig, clock, correct, open_dig, requested_duplex, revise, say,
+  usual_request,
+}
+import ./job { Details }
+import ./job_mail { mailed_by }
+import ./main { play }
+import ./requests { Request }
+
+with scenarios
+
+const asking = "The crew is waiting for your answer"
+
+// Returns what each of this person's mails has between its sentence and its link. They all have to
+// have this subject.
+fn told(since: Checkpoint, name: Str, dig: Dig, subject: Str) -> List<List<Text>> {
+  since.outgoing_calls("MAIL {name}@example.com").map(sent => {
+    mail = last_as_reply([copy sent])
+    lines = mail.body.lines().filter(line => not line.is_empty())
+    expect mail.header("subject") == subject
+    expect lines[0] == "{subject} at {dig.details.address}."
+    expect lines.last() == "https://app.example/jobs/{dig.id}"
+    lines[1..lines.size - 1].map(line => Text(line))
+  })
+}
+
+// Only one person is mailed, once. This returns what they're told.
+fn only_mail(name: Str, dig: Dig, subject: Str, step: fn()) -> List<Text> {
+  wait(20s)  // for any earlier mail
+  since = checkpoint()
+  expect mailed_by(step) == [name]
+  told(since, name, dig, subject)[0]
+}
+
+test "the boss and the owner of an empty house are each told the whole request" {
+  play(() => {
+    dig = open_dig()
+    correct(dig.plumber, dig, Details { ..dig.details, tenants: [], asks_owner: true })
+    since = checkpoint()
+    expect mailed_by(() => revise(dig, Request { ..usual_request(), note: "Rusted through." }))
+      == ["bea", "olga"]
+    for name in ["bea", "olga"] {
+      expect told(since, name, dig, asking) == [
+        [
+          "Pete sent the request",
+          "Bad stretch: 12 to 30 ft from the street, on a line of 60 ft",
+          "Patch: $1,850, 2 hours",
+          "Full replacement: $6,400, 6 hours",
+          "Water off: Mon, Mar 1, from 12:00 PM, back by 8:00 PM",
+          "Note: “Rusted through.”",
+        ],
+      ]
+    }
+  })
+}
+
+test "a new shutoff, and the yes to it, are told with the times at the house" {
+  play(() => {
+    wait(8h)  // It's 9:00 AM there.
+    dig = open_dig("America/Los_Angeles")
+    revise(dig, usual_request())
+    approve(dig)
+    later = Request { ..usual_request(), back_by: clock(21) }
+    window: Text = "Water off: Mon, Mar 1, from 12:00 PM, back by 9:00 PM"
+    expect only_mail("tom", dig, asking, () => revise(dig, later))
+      == ["Pete revised the request", window]
+    expect only_mail("pete", dig, "All three said yes", () => say(dig.tenant, dig, :yes))
+      == ["Tom agreed to the shutoff", window]
+  })
+}
+
+test "the owner is told the new price and the old, and the plumber what she accepted" {
+  play(() => {
+    dig = approved_dig()
+    dearer = Request { ..usual_request(), patch: Offer { price: 2100, hours: 2 } }
+    expect only_mail("olga", dig, asking, () => revise(dig, dearer))
+      == ["Pete revised the request", "Patch: $2,100, 2 hours (was $1,850, 2 hours)"]
+    expect only_mail("pete", dig, "All three said yes", () => say(dig.owner, dig, :pick(:patch)))
+      == ["Olga accepted the patch at $2,100"]
+  })
+}
+
+test "the plumber is told who declined first, and why" {
+  play(() => {
+    (dig, nell) = requested_duplex()
+    subject = "Your request was declined"
+    expect only_mail("pete", dig, subject, () => say(dig.tenant, dig, :no("Not before 2")))
+      == ["Tom declined", "“Not before 2”"]
+    expect mailed_by(() => say(nell, dig, :no("Baby's bath"))).is_empty()
+  })
+}
+
+test "a tenant whose shutoff is back on because of a new price is told only of a revision" {
+  play(() => {
+    dig = approved_dig()
+    say(dig.owner, dig, :pick(:replacement))
+    wait(6h)
+    since = checkpoint()
+    dearer = Request {
+      ..usual_request(),
+      note: "$250 more",
+      patch: Offer { price: 2100, hours: 2 },
+    }
+
+    expect mailed_by(() => revise(dig, dearer)) == ["olga", "tom"]
+    expect told(since, "tom", dig, "The shutoff is back on") == [["Pete revised the request"]]
+  })
+}
+
+test "only the company is told the details of a correction" {
+  play(() => {
+    (was, address) = (approved_dig(), "90 Birch Road")
+    dig = Dig { ..was, details: Details { ..was.details, address } }
+    wait(20s)
+    since = checkpoint()
+    expect mailed_by(() => correct(dig.plumber, was, dig.details)) == ["bea", "olga", "tom"]
+    expect told(since, "bea", dig, asking)
+      == [["Pete changed the address", "Address: 90 Birch Road (was 14 Alder Street)"]]
+    for name in ["olga", "tom"] {
+      expect told(since, name, dig, asking) == [["Pete changed the address"]]
+    }
+  })
+}
