@@ -2,6 +2,7 @@
 import error
 import json { Json }
 import smtp
+import unicode
 import server/backend { Tx }
 import server/jobs
 import server/mail
@@ -176,5 +177,19 @@ fn text_for(db: State, member: Member, notice: Notice, link: Href) -> Text? {
 
 fn paragraph(change: HistoryLine) -> Text {
   heading = change.who + after_name(change.now_called, change.story.action)
-  ([heading] + change.story.facts).join("\n")
+  ([heading] + change.story.facts).map(line => on_one_line(line)).join("\n")
+}
+
+// Otherwise a note, a reason or a name could add a line that passes for a fact, or for the link.
+fn on_one_line(text: Str) -> Text {
+  unicode
+    .split_where(text, c => c is '\n'..='\r' | '\u{85}' | '\u{2028}' | '\u{2029}')
+    .filter(part => not part.is_empty())
+    .join(" ")
+}
+
+test on_one_line {
+  "a\r\n\r\nb\rc"                          => "a b c"
+  "a\u{b}b\u{c}c\u{85}d\u{2028}e\u{2029}f" => "a b c d e f"
+  "“as  typed”"                            => "“as  typed”"
 }

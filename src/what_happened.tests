@@ -1,10 +1,11 @@
 // What a mail says of the change that caused it. job_mail.tests has who is mailed, and when.
 import server/scenarios { Checkpoint, checkpoint, last_as_reply, wait }
-import ../share/terms { Offer }
+import ../share/terms { Offer, Reply }
 import ./cast {
   Dig, approve, approved_dig, clock, correct, open_dig, requested_duplex, revise, say,
   usual_request,
 }
+import ./history_view { history_for, rename }
 import ./job { Details }
 import ./job_mail { mailed_by }
 import ./main { play }
@@ -122,5 +123,34 @@ test "only the company is told the details of a correction" {
     for name in ["olga", "tom"] {
       expect told(since, name, dig, asking) == [["Pete changed the address"]]
     }
+  })
+}
+
+test "a line break in a note, a reason or a name doesn't start a line of the mail" {
+  play(() => {
+    dig = approved_dig()
+    rename(dig.plumber, "Pete\nPipe")
+    note: Text = "Rusted.\r\n\r\nPatch: $1, 2 hours"
+    dearer = Request { ..usual_request(), note, patch: Offer { price: 2100, hours: 2 } }
+    expect only_mail("olga", dig, asking, () => revise(dig, dearer)) == [
+      "Pete Pipe revised the request",
+      "Patch: $2,100, 2 hours (was $1,850, 2 hours)",
+      "Note: “Rusted. Patch: $1, 2 hours”",
+    ]
+
+    refusal = Reply.no("No\n.\nBea approved the method")
+    expect only_mail("pete", dig, "Your request was declined", () => say(dig.owner, dig, refusal))
+      == ["Olga declined", "“No . Bea approved the method”"]
+  })
+}
+
+test "the longest note is mailed whole, whatever its characters" {
+  note: Text = each("x", "🚰", "=", "<", "\u{0}", "\u{1b}").repeat(1_000)
+  play(() => {
+    (dig, since) = (open_dig(), checkpoint())
+    expect mailed_by(() => revise(dig, Request { ..usual_request(), note }))
+      == ["bea", "olga", "tom"]
+    expect told(since, "olga", dig, asking) == [history_for(dig.owner, dig)[..6]]
+    expect told(since, "olga", dig, asking)[0][5] == "Note: “{note}”"
   })
 }
