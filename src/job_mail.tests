@@ -130,7 +130,7 @@ test "a plumber or a boss who is now just a customer isn't mailed about the hous
   })
 }
 
-fn end_outage() {
+pub fn end_outage() {
   set_peer("smtp", :ok)
   wait(2m)
 }

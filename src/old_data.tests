@@ -1,4 +1,5 @@
 import server/http
+import server/marks
 import server/saved_state
 import server/scenarios { kill, main_host, start }
 import ./account { signed_in }
@@ -11,7 +12,7 @@ import ./steps
 
 // Stops the server, has a boss save something that today's routes would refuse, and starts it
 // again. For what the store's rules would refuse too, see upgrade.tests.
-pub fn as_earlier_release(change: pure fn(edit State, edit Tx)) {
+pub fn as_earlier_release(change: pure fn(edit State, edit Tx) allowing marks.Rows) {
   boss_id = id_of(signed_in("admin"), "admin")
   kill()
   main_host().run_function(() => {

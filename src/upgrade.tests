@@ -2,7 +2,7 @@
 // that release made it, with cast.tests's people and Nell, so it's still about 9:00 AM there.
 import calls { Seen }
 import test_tabs { css }
-import server/scenarios { kill, start, write_file }
+import server/scenarios { checkpoint, kill, start, write_file }
 import ./account { signed_in }
 import ./cast { Dig, correct, job_tab, order_of, say, seen_by, verdicts, with_tenant }
 import ./job { let_to }
@@ -11,6 +11,7 @@ import ./job_view { WorkOrder }
 import ./jobs
 import ./main { play }
 import ./people { id_of }
+import ./what_happened { asking, told }
 import ./work
 
 with scenarios, test_tabs
@@ -92,8 +93,11 @@ test "a finished job's answers and history read as they did" {
 
 test "yeses that an earlier release carried to a new address are cleared, once" {
   play(() => {
+    since = checkpoint()
     expect mailed_by(upgrade) == ["bea", "olga", "tom"]
     dig = saved_dig("4 Moved Road")
+    expect told(since, "tom", dig, asking)
+      == [["Open Trench cleared the answers for an earlier address"]]
     expect verdicts(dig) == [:waiting, :waiting, :waiting]
     order = WorkOrder {
       ..order_of(saved_dig("14 Alder Street")).value,

@@ -1,23 +1,28 @@
 // What a mail says of the change that caused it. job_mail.tests has who is mailed, and when.
-import server/scenarios { Checkpoint, checkpoint, last_as_reply, wait }
+import json { Json }
+import test_tabs { css }
+import server/jobs
+import server/scenarios { Checkpoint, checkpoint, kill, last_as_reply, set_peer, start, wait }
 import ../share/terms { Offer, Reply }
 import ./cast {
-  Dig, approve, approved_dig, clock, correct, open_dig, requested_duplex, revise, say,
+  Dig, approve, approved_dig, clock, correct, job_tab, open_dig, requested_duplex, revise, say,
   usual_request,
 }
 import ./history_view { history_for, rename }
-import ./job { Details }
-import ./job_mail { mailed_by }
+import ./job { Details, let_to }
+import ./job_mail { end_outage, mailed_by }
 import ./main { play }
+import ./old_data { as_earlier_release }
+import ./people { invited }
 import ./requests { Request }
 
 with scenarios
 
-const asking = "The crew is waiting for your answer"
+pub const asking = "The crew is waiting for your answer"
 
 // Returns what each of this person's mails has between its sentence and its link. They all have to
 // have this subject.
-fn told(since: Checkpoint, name: Str, dig: Dig, subject: Str) -> List<List<Text>> {
+pub fn told(since: Checkpoint, name: Str, dig: Dig, subject: Str) -> List<List<Text>> {
   since.outgoing_calls("MAIL {name}@example.com").map(sent => {
     mail = last_as_reply([copy sent])
     lines = mail.body.lines().filter(line => not line.is_empty())
@@ -152,5 +157,123 @@ test "the longest note is mailed whole, whatever its characters" {
       == ["bea", "olga", "tom"]
     expect told(since, "olga", dig, asking) == [history_for(dig.owner, dig)[..6]]
     expect told(since, "olga", dig, asking)[0][5] == "Note: “{note}”"
+  })
+}
+
+// The job is ready, its mail has gone, and then the relay goes down.
+fn dig_with_relay_down() -> Dig {
+  dig = approved_dig()
+  wait(20s)
+  set_peer("smtp", :down)
+  dig
+}
+
+test "each mail that waited tells of its own change, even after a restart" {
+  play(() => {
+    dig = dig_with_relay_down()
+    for hour in [21, 22] {
+      revise(dig, Request { ..usual_request(), back_by: clock(hour) })
+    }
+
+    kill()
+    start([])
+    since = checkpoint()
+    expect mailed_by(end_outage) == ["tom", "tom"]
+    expect told(since, "tom", dig, asking).sorted() == [
+      ["Pete revised the request", "Water off: Mon, Mar 1, from 12:00 PM, back by 10:00 PM"],
+      ["Pete revised the request", "Water off: Mon, Mar 1, from 12:00 PM, back by 9:00 PM"],
+    ]
+  })
+}
+
+test "an owner who becomes a tenant while her mail waits isn't told the price" {
+  play(() => {
+    ((_, owner_id), dig) = (invited("Walt"), dig_with_relay_down())
+    revise(dig, Request {
+      ..usual_request(),
+      note: "$250 more",
+      patch: Offer { price: 2100, hours: 3 },
+    })
+
+    correct(dig.boss, dig, Details {
+      ..dig.details,
+      owner_id,
+      tenants: let_to([dig.details.owner_id]),
+    })
+
+    since = checkpoint()
+    expect mailed_by(end_outage) == ["olga", "olga"]
+    expect told(since, "olga", dig, asking).sorted() == [
+      ["Bea changed the owner and the tenant"],
+      ["Pete revised the request", "Patch: 3 hours (was 2 hours)"],
+    ]
+  })
+}
+
+test "a plumber who becomes the owner while his mail waits isn't told a tenant's reason" {
+  play(() => {
+    dig = dig_with_relay_down()
+    Details { plumber_id, boss_id, .. } = dig.details
+    say(dig.tenant, dig, :no("I'm ill."))
+    dig.boss.send(Server.people.set_role(plumber_id, :customer))
+    handed_over = Dig { ..dig, details: Details { ..dig.details, plumber_id: boss_id } }
+    correct(dig.boss, handed_over, Details { ..handed_over.details, owner_id: plumber_id })
+    since = checkpoint()
+    expect mailed_by(end_outage) == ["pete", "pete"]
+    expect since.places_reached("Tom declined") == [:mail("pete@example.com")]
+    expect since.places_reached("I'm ill.").is_empty()
+  })
+}
+
+test "a mail that waited has the history's heading for someone who has changed their name"
+    with test_tabs {
+  play(() => {
+    dig = dig_with_relay_down()
+    say(dig.owner, dig, :no("Too much."))
+    rename(dig.owner, "Tom")
+    since = checkpoint()
+    end_outage()
+    shown = job_tab(dig.plumber, dig).texts(css(".history li:first-child > p"))
+    expect shown == ["Olga (now called Tom) declined", "“Too much.”"]
+    expect told(since, "pete", dig, "Your request was declined") == [shown]
+  })
+}
+
+// The queue as it was when a mail told of no change.
+data EarlierNotice { to: Text, subject: Text, address: Text, job_id: Text }
+
+EarlierNotice is Json { is_saved = true }
+
+data EarlierNotices {}
+
+EarlierNotices is jobs.Queue {
+  name = "job_notices"
+  Value = EarlierNotice
+}
+
+test "a mail that an earlier release left waiting goes once, with its sentence and its link" {
+  play(() => {
+    dig = dig_with_relay_down()
+    as_earlier_release((_, tx) => {
+      EarlierNotices {}.add(edit tx, dig.details.boss_id, EarlierNotice {
+        to: "bea@example.com",
+        subject: asking,
+        address: "14 Alder Street",
+        job_id: dig.id,
+      })
+    })
+
+    since = checkpoint()
+    expect mailed_by(end_outage) == ["bea"]
+    expect last_as_reply(since.outgoing_calls("MAIL bea@example.com")).body.lines() == [
+      "The crew is waiting for your answer at 14 Alder Street.",
+      "",
+      "https://app.example/jobs/{dig.id}",
+    ]
+
+    expect mailed_by(() => {
+      kill()
+      start([])
+    }).is_empty()
   })
 }
