@@ -170,18 +170,36 @@ pub fn history_of(db: State, user: User, id: Str) -> List<HistoryLine> {
   history_view.lines(db, entries_of(db, id).reversed(), user.id, seat, found.clocks())
 }
 
-// One entry of a job's history, as this member may read it now. It's none if they can't see the job.
+// One entry of a job's history, as this member may read it now. It's none if they can't see the
+// job.
 pub fn line_to_mail(db: State, member: Member, id: Str, entry_id: Str) -> HistoryLine? {
+  claim every user: User {
+    if is_account_of(member, user) { (result is not none) == may_see(db, user, id) }
+  }
+
   (found, seat) = try unlock(db, member.id, member.role, id)
   stored = db.history.get((id, entry_id)) else panic("no entry is ever removed")
   entry = stored.read(private_rows.read_as(id)) else panic("an entry belongs to its job")
   history_view.in_words(db, entry, member.id, seat, found.clocks())
 }
 
+pub spec fn is_account_of(member: Member, user: User) -> Bool {
+  member.id == user.id and member.role == user.role
+}
+
 // Oldest first. This doesn't test who is asking.
 fn entries_of(db: State, id: Str) -> List<Entry> {
+  claim every entry_id: Text {
+    if db.saved_entry(id, entry_id) is some(entry) { result.any(it => identical(it, entry)) }
+  }
+
   var entries = List<Entry>()
-  for stored in db.history.all().under(id).values() {
+  rows = db.history.all().under(id).values()
+  for at, stored in rows {
+    invariant every row in rows[..at] {
+      row.read(private_rows.read_as(id)) is some(entry) and entries.any(it => identical(it, entry))
+    }
+
     saved = stored.read(private_rows.read_as(id)) else panic("an entry belongs to its job")
     if saved.event is :made_up(past) { entries.extend(past) }
     entries.push(saved)
@@ -255,4 +273,22 @@ pub proof fn people_are_shown_alike(one: State, other: State, a: Job, b: Job, re
   spec second = people_on(other, b, reader_id, :tenant)
   prove every id: Text { first.tenants.get(id) == second.tenants.get(id) }
   prove first.tenants == second.tenants
+}
+
+// What's mailed is a line of its reader's own history, or else just the heading of a revision.
+pub proof fn a_mailed_line_is_in_the_history(
+  db: State,
+  user: User,
+  member: Member,
+  id: Str,
+  entry_id: Str,
+) {
+  require is_account_of(member, user)
+
+  claim if line_to_mail(db, member, id, entry_id) returns some(mailed)
+      and history_of(db, user, id) returns shown {
+    shown.has(mailed)
+      or (db.saved_entry(id, entry_id)?.event is some(:proposed(..))
+        and mailed.story.facts.is_empty())
+  }
 }

@@ -3,7 +3,7 @@ import error
 import json { Json }
 import smtp
 import unicode
-import server/backend { Tx }
+import server/backend { Tx, User }
 import server/jobs
 import server/mail
 import server/members { Member }
@@ -21,9 +21,9 @@ import ./steps
 
 // This names the change's entry in the history, and doesn't hold its words, since what the reader
 // may see can change while it waits. One that an earlier release queued names none.
-data Notice { to: Text, subject: Text, address: Text, job_id: Text, entry_id: Text? = none }
+pub data Notice { to: Text, subject: Text, address: Text, job_id: Text, entry_id: Text? = none }
 
-Notice is Json { is_saved = true }
+pub Notice is Json { is_saved = true }
 
 data Notices {}
 
@@ -167,7 +167,13 @@ fn send(mailer: Mailer, site_url: Href, queued: jobs.Job<Notice>) {
 }
 
 // Returns none if this member isn't to be mailed about the job.
-fn text_for(db: State, member: Member, notice: Notice, link: Href) -> Text? {
+pub fn text_for(db: State, member: Member, notice: Notice, link: Href) -> Text? {
+  claim every user: User {
+    if access.is_account_of(member, user) {
+      (result is not none) == (not member.disabled and access.may_see(db, user, notice.job_id))
+    }
+  }
+
   Notice { subject, address, job_id, .. } = notice
   if not access.may_mail(db, member, job_id) { return none }
   entry_id = notice.entry_id else return "{subject} at {address}.\n\n{link}\n"

@@ -69,7 +69,8 @@ export mutation correct(
   access.check_may_correct(user, found, corrected)
   check_people(db, tx, corrected, found.details)
   db.save_job(id, saved)
-  entry_id = db.record(edit tx, id, :corrected(found.details, corrected, events.cleared(found, saved)))
+  entry_id =
+    db.record(edit tx, id, :corrected(found.details, corrected, events.cleared(found, saved)))
   job_mail.announce(edit tx, id, entry_id, found, saved)
   corrected
 }

@@ -3,6 +3,7 @@
 import calls { CallError }
 import zone { Zone }
 import server/backend { Now, User }
+import server/members { Member }
 import ../share/contacts { Contacts }
 import ../share/words { Party }
 import ./access
@@ -10,6 +11,7 @@ import ./answers { Answer }
 import ./events { Entry }
 import ./history_view
 import ./job { Job }
+import ./job_mail { Notice }
 import ./job_rules
 import ./job_view
 import ./jobs
@@ -48,6 +50,33 @@ pub proof fn a_tenants_history_keeps_the_secrets(
 
   if one.live_job(id) is some(job) and job.clocks() returns clocks {
     entries_are_told_alike(one, other, a.reversed(), b.reversed(), user.id, clocks)
+  }
+}
+
+pub proof fn a_tenants_mail_keeps_the_secrets(
+  one: State,
+  other: State,
+  user: User,
+  member: Member,
+  notice: Notice,
+  link: Href,
+  a: Entry,
+  b: Entry,
+) {
+  require access.is_account_of(member, user)
+    and is_tenant_of_alike_jobs(one, other, user, notice.job_id)
+  require notice.entry_id is some(entry_id)
+    and identical(one.saved_entry(notice.job_id, entry_id), some(a))
+    and identical(other.saved_entry(notice.job_id, entry_id), some(b))
+    and entries_are_alike(a, b, user.id)
+
+  claim if job_mail.text_for(one, member, notice, link) returns first
+      and job_mail.text_for(other, member, notice, link) returns second {
+    first == second
+  }
+
+  if one.live_job(notice.job_id) is some(job) and job.clocks() returns clocks {
+    an_entry_is_told_alike(one, other, a, b, user.id, clocks)
   }
 }
 

@@ -68,7 +68,8 @@ export mutation send(
   var saved = copy found
   steps.propose(edit saved, revised, tx.now)
   db.save_job(id, saved)
-  entry_id = db.record(edit tx, id, :proposed(found.proposal, revised, events.cleared(found, saved)))
+  entry_id =
+    db.record(edit tx, id, :proposed(found.proposal, revised, events.cleared(found, saved)))
   job_mail.announce(edit tx, id, entry_id, found, saved)
   request_in(saved)
 }

@@ -96,6 +96,9 @@ pub fn State.record(edit self, edit tx: saved_state.Tx, job_id: Str, take event:
         })))
   }
 
+  claim @saved_entry(job_id, result)?.event == old event
+  claim @history.count_in(:under(job_id)) > (old @history).count_in(:under(job_id))
+
   others = others_in(event, @names)
   entry = Entry { event, user_id: tx.user_id, name: @names.get(tx.user_id), others, at: tx.now }
   id = tx.new_id()
@@ -109,6 +112,10 @@ fn others_in(event: Event, names: store.Table<Text, UserName>) -> List<KnownAs> 
 
 pub spec fn State.holds_job(self, id: Str, expected: Job) -> Bool {
   @jobs.row(id) is some(row) and identical(job_in(row), expected)
+}
+
+pub spec fn State.saved_entry(self, job_id: Str, entry_id: Str) -> Entry? {
+  (try @history.row((job_id, entry_id))).read(private_rows.read_as(job_id))
 }
 
 // The job with this id, unless it's a sample that has been put away.
