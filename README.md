@@ -4,7 +4,7 @@ A plumber who finds a water line worse than quoted marks the bad stretch, and of
 
     ADMIN_EMAIL=you@example.com ADMIN_PASSWORD=… stet run --watch    # needs Node 22.15 or later
 
-Open http://127.0.0.1:8081 and sign in. You're the boss: invite people, or load the sample jobs and sign in as their plumber, owner and tenant, who see only the samples. The duplex among them waits on ravi@sample.example. Mail is printed until a relay is set. With no settings the server starts, but nobody can sign in. Bosses can demote or disable each other.
+Open http://127.0.0.1:8081 and sign in. You're the boss: invite people, or load the sample jobs and sign in as their plumber, owner and tenant, who see only the samples. The duplex among them waits on ravi@sample.example. Mail is printed until a relay is set, prices and reasons included. With no settings the server starts, but nobody can sign in. Bosses can demote or disable each other.
 
 The program can't tell a typo from another house. So any change to a job's address, however small, clears everyone's answers, and they're asked again.
 
@@ -37,6 +37,8 @@ Nor can it know who lives at a house. It asks only the people whom the job names
 **Mail**
 - The test for whom to ask picks everyone who has no answer and whose yes a change has made possible, and nobody whose yes would be refused.
 - When a change leaves a household's answer alone, they're picked for the mail that the shutoff is back on exactly when it makes their yes stand again.
+- The change that a mail tells of is a line of its reader's own history, as they may read it when the mail is written, or else the heading of a request or a revision with no facts under it. That it's the change that caused the mail, and how that line is laid out as text, are only tested.
+- The text that's written for a tenant is the same whatever the prices, the note and other people's reasons are. A text is written exactly when its reader can see the job and isn't disabled.
 - That mutations ask whom to mail, that a person gets one mail at most and none for their own change, the plumber's mail, and that the mail is sent, are only tested.
 
 **Who sees what**
@@ -58,16 +60,17 @@ There's one exception. A boss's sample jobs are saved with made-up answers and a
 
 ## What's only tested
 `stet test --scripts` covers the rest.
-- **The page,** including which deadlines it draws, how it writes them, its totals, its warnings, when Start asks first, whom it names and counts, and that its buttons send back what was on the screen. Chromium checks that the deadline and the button to a person's questions are on a phone's first screen. Its correction for a phone whose clock is wrong is tested against a fake server.
+- **The page,** including which deadlines it draws, how it writes them, whose name is on each reason, its totals, its warnings, when Start asks first, whom it names and counts, and that its buttons send back what was on the screen. Chromium checks that the deadline and the button to a person's questions are on a phone's first screen. Its correction for a phone whose clock is wrong is tested against a fake server.
 - **That mutations and other routes keep the secrets.** Scenes compare every reply that an outsider gets in two worlds. Those differ in the prices and note, in the boss's, the owner's, a tenant's or a neighbor's reason, in the reason for calling off, in an email address or a neighbor's phone number, or in whether a job exists that's another customer's, or that a sample person may not see. Others try each route as another customer, and each kind of answer from each kind of person.
 - **Races and failures.** Scenes make seven moves on a ready job two at a time, give three answers or eight households' at once, and disable a plumber as he's put on a job. Others try old screens, an old form that lacks a new tenant, lost replies and a restart.
-- **Mail, time zones and accounts,** including that no price, note or reason is mailed or logged, and that mail which waited for the relay goes only to those who can still see the job.
-- **Data from an earlier release.** Scenes start this build on a store that the last release with one tenant to a job wrote, which is in src/before_households/. Others stop the server, save what an earlier release allowed, and start it again.
+- **Mail, time zones and accounts,** including that a price, note or reason is mailed only to those who may see it and isn't logged, and that mail which waited for the relay tells of its own change, and goes only to those who can still see the job.
+- **Data from an earlier release.** Scenes start this build on a store that the last release with one tenant to a job wrote, which is in src/before_households/. Others stop the server, save what an earlier release allowed or queued, and start it again.
 
 ## The code
 - share/terms.stet has the parts of a request, and `Party` in share/words.stet is one answer that a job needs. src/answers.stet says which answers outlast a revision, src/job.stet when an approval stands, and src/steps.stet what can happen next.
 - src/state.stet and src/job_rules.stet hold every change to the rules. src/access.stet says who may see and do what.
 - src/handover.stet passes on a leaver's jobs. src/standing.stet has what's copied from each account, and src/old_data.stet mends an earlier release's data at each start.
+- src/history_view.stet puts each change into words, for the page and for src/job_mail.stet.
 - Most claims are beside the code that they're about. src/deadlines.stet and src/privacy.stet have those that compare several calls.
 - site/ is the page. Its scenes are in src/, and src/cast.tests has their helpers. site/src/clock.tests has the fake server.
 
