@@ -93,6 +93,9 @@ fn add_job(edit db: State, edit tx: Tx, sample: Sample) {
   db.add_job(id, Job { ..sample.job, is_sample: true })
   prove db.holds_job(id, Job { ..sample.job, is_sample: true })
   _ = db.record(edit tx, id, :made_up(sample.history))
+  prove every other: Text {
+    db.history.count_in(:under(other)) >= (old db).history.count_in(:under(other))
+  }
 }
 
 // The jobs are no longer shown to anyone, and the sample people can't sign in.
