@@ -38,4 +38,4 @@ I saw each of these. They break no written rule, but could hurt someone. The fir
 - **The page, in scenes.** Odd prices, hours and dates up to 9999, and the night that the clocks go forward. Two people in one form, an old form, and a change under an open question or the Start dialog. A double press with a lost reply, a restart after a change of address, the longest name on a phone, and random steps as each person.
 
 ### What's called proved
-In a copy, I planted three slips, and the claims about mail, history and access all still passed: a new owner isn't mailed if the last one hadn't answered, the note goes in every mail's subject, and an owner gets the company's version of the history. The program has none of them. README.md's words ruled out part of each, so they now say less.
+In a copy, I planted three slips, and the claims about mail, history and access all still passed: a new owner isn't mailed if the last one hadn't answered, the note goes in every mail's subject, and an owner gets the company's version of the history. The program has none of them. README.md's words ruled out part of each, so they now say less. The mail's tests pass with the first slip too, so it needs a test. By hand, a new owner and a new boss are each mailed.
