@@ -1,6 +1,6 @@
 # Open Trench
 
-A plumber who finds a water line worse than quoted marks the bad stretch, and offers a patch or a full replacement. The boss approves the method, the owner picks an option and accepts its price, and each household on the line agrees to a shutoff. That's up to eight tenants, and the owner if she lives there or the house is empty. The plumber's phone shows who is holding things up, and the latest moment a yes still gets the water back on tonight. NOTES.md has the rules.
+A plumber who finds a water line worse than quoted marks the bad stretch, and offers a patch or a full replacement. The boss approves the method, the owner picks an option and accepts its price, and each household on the line agrees to a shutoff. That's up to eight tenants, and the owner if she lives there or the house is empty. The plumber's phone shows who is holding things up, and the latest moment a yes still gets the water back on tonight. NOTES.md has the rules, and REVIEWS.md the bugs that a review found.
 
     ADMIN_EMAIL=you@example.com ADMIN_PASSWORD=… stet run --watch    # needs Node 22.15 or later
 
@@ -11,47 +11,52 @@ The program can't tell a typo from another house. So any change to a job's addre
 Nor can it know who lives at a house. It asks only the people whom the job names, so the boss should check who is named before approving.
 
 ## What's proved
-`stet prove` shows these of the server. It takes the store's library on trust, and who has signed in. A proof says nothing about a call that panics, or about what the page does with a reply.
+`stet prove` shows these of the server. It trusts the store's library, and who has signed in. It says nothing of a call that panics, or of what the page does with a reply, including the times that it shows. A *household* is a tenant, or an owner who is asked about the shutoff because the job has the *tick*.
+
+The samples are the one exception. They're saved with made-up answers and a made-up past, some have already started, and nobody sees them once they're put away.
 
 **Starting and approving**
-- A job's plumber or a boss can mark it started exactly when it's open, every approval stands, and the address, method, stretch and shutoff that they send back are the current ones. No other mutation starts a job without the approvals.
-- When work starts, the owner has accepted that price, the boss has approved that method, and someone was asked about the shutoff. Each tenant, and a ticked owner, has said yes to it themselves, and the work's hours fit in what's left of the shutoff that they agreed to.
-- A revision clears the answers that it touches and no others, as in the table in NOTES.md, going by the hours that each household agreed to. Every answer that stays saved holds for the current proposal, and is to a question that's still asked.
-- Adding a tenant or setting the tick clears no answer. Removing a tenant or clearing the tick drops just that answer to the shutoff, and replacing the owner clears just her two.
-- No mutation keeps an answer through a change of address, and an answer is only accepted if it's sent with the job's current address. The repair of those that an earlier release kept is held to the same rules as any change, except that it may clear an open job's answers. It does nothing else but add its line to the history. Finding which to clear is only tested.
-- Once a request has been sent, only a boss replaces a job's owner, removes or replaces a tenant, or clears the tick. That only a boss disables or enables someone is only tested.
-- Nobody saves an answer for someone else. An answer is accepted, and saved as it was given, exactly when it's a valid one to a question that this person is now asked.
-- A valid request from an up-to-date form is accepted, and saved as it was typed. So are finishing work that has started, and calling off an open job. Turning the house's clock times into moments is only tested, and so is that a job can be opened or corrected.
-- Only a job's plumber or a boss changes more of it than an answer, and what was agreed can't change once work has started.
-- Handing over a leaver's job only makes the boss who removed them its plumber or its boss. It changes no answer, and no job that has been started or called off, or where that boss is a customer. Finding the jobs to hand over is only tested.
+- A job's plumber or a boss can start it exactly when it's open, every approval stands, and they confirm its current address, method, stretch and shutoff. Nothing else starts a job without the approvals.
+- When work starts, the owner has accepted that price, and a boss has approved that method. There's at least one household, each has said yes itself, and the work fits in what's left of the shutoff that it agreed to.
+- A revision clears the answers that it touches and no others, as in the table in NOTES.md. Every answer that's kept holds for the current request, and is from someone who is still asked.
+- Adding a tenant or setting the tick clears no answer. Removing a tenant or clearing the tick drops just that answer to the shutoff. Replacing the owner clears just her answers.
+- A change of address clears every answer, and an answer that's sent for the old address is refused.
+- The repair of an earlier release's data only clears an open job's answers, and says so in its history. Finding which to clear is only tested.
+- Once a request has been sent, only a boss replaces the owner, removes or replaces a tenant, or clears the tick.
+- Nobody answers for someone else. An answer is accepted, and saved as given, exactly when it's a valid one to this person's current question.
+- A valid request from an up-to-date form is accepted, and saved as typed. A job's plumber or a boss can always finish it once it's started, or call it off while it's open. Turning the typed times into moments at the house is only tested, and so is that a job can be opened or corrected.
+- Only a job's plumber or a boss changes more of it than an answer. What was agreed can't change once work has started.
+- When a boss disables someone or changes their role, handing over a job only makes that boss its plumber or its boss. It changes no answer, and no job that's started or called off, or where that boss is a customer. Finding the jobs to hand over is only tested, and so is that only a boss disables or enables someone.
 
 **The plumber's screen**
-- The latest moment for a yes that's sent with each option is the last at which that option gets the water back in time. For the owner's pick, or for either option until there's a pick, everyone's yeses in any order let work start up to that moment, and not after it.
+- Each option's latest moment for a yes is the last at which it gets the water back in time. If everyone says yes, in any order, work can start up to that moment and not after it. Once the owner has picked, that's for her pick.
 - An open request is reported as expired exactly when that moment has passed for the pick, or for every option if there's no pick.
-- Each answer that's needed is reported as waiting, yes or no, just as it was given. Whose name goes with each is only tested. The prices, stretch and shutoff that someone is sent are those in the question that they answer.
+- Each answer that's needed is reported as waiting, yes or no, just as it was given. Whose name goes with each is only tested.
+- The prices, stretch and shutoff that someone is sent are those in the question that they answer.
 
 **History**
-- Each change to a job adds to its history, and no entry is changed or removed. An entry names who made the change and when, and its proposal, details, answer or stage is what was saved. Its wording, the names that it shows and the reason for calling off are only tested. The rules don't stop a later mutation from changing more than its entry tells.
-- A customer is sent a correction's heading, and none of the old and new details under it. That the heading names nobody is only tested.
+- Each change to a job adds an entry, and no entry is changed or removed.
+- An entry records who made the change and when, and the request, details, answer or stage that was saved. That it tells all of the change is only tested. So are its wording, the names that it shows and the reason for calling off.
 
 **Mail**
-- The test for whom to ask picks everyone who has no answer and whose yes a change has made possible, and nobody whose yes would be refused.
-- When a change leaves a household's answer alone, they're picked for the mail that the shutoff is back on exactly when it makes their yes stand again.
-- The change that a mail tells of is a line of its reader's own history, as they may read it when the mail is written, or else the heading of a request or a revision with no facts under it. That it's the change that caused the mail, and how that line is laid out as text, are only tested.
-- The text that's written for a tenant is the same whatever the prices, the note and other people's reasons are. A text is written exactly when its reader can see the job and isn't disabled.
-- That mutations ask whom to mail, that a person gets one mail at most and none for their own change, the plumber's mail, and that the mail is sent, are only tested.
+
+These are about choosing whom to ask, and writing the text. The rest is only tested: that a change queues its mail and that it's sent, its subject, first sentence and layout, when the plumber is mailed, and that a person gets one mail at most and none for their own change.
+- When a job comes to wait for a yes that it wasn't waiting for, that person is chosen. Nobody is asked for a yes that would be refused. Asking someone again after a revision or a new address, when they hadn't answered, is only tested. Asking a new owner or boss, when the last one hadn't answered, is neither proved nor tested.
+- A household that hasn't changed its answer is chosen for "The shutoff is back on" exactly when its yes comes to stand again.
+- A mail is written exactly when its reader can still see the job, and isn't disabled.
+- The change that's looked up for a mail is a line of its reader's own history, or else the bare heading of a request or a revision. That it's the change that caused the mail is only tested.
 
 **Who sees what**
-- A real customer can read a job or its history exactly when they're its owner or one of its tenants, and their home list has all of those jobs and no others. The five queries about one job refuse a stranger in the same way whether or not it exists. No query can look inside a saved job but through src/access.stet.
+- A customer can read a job or its history exactly when they're its owner or a tenant. Their home list has all of those jobs, and no others.
 - The office's list has every job that its reader may see, and no others.
-- A sample person is a stranger to every real job, whatever their role or their place on it, and neither of their lists has one. No mutation lets them open or change a real job, or puts them on one. That they can't list or change people, and that a sample's details can't be corrected, are only tested.
-- No tenant of a job is sent a price for it, on its own screen, in the home list or, if they've joined the company, in the office's list. An address or a name is shown as it was typed.
-- The job and the history that a tenant is sent, and those five queries' refusals, are the same whatever the prices, the note and other people's reasons are, including a neighbor's. A tenant can still tell that the owner has been asked again.
-- An owner is given nobody else's reason in a job's approvals. The same for their history is only tested.
-- The only phone number that a customer is given with a job is its plumber's, and they get it exactly when he's on the staff and isn't disabled.
+- Asking about someone else's job gets the same refusal as asking about one that doesn't exist. No query can look inside a job but through src/access.stet.
+- A sample person can't see, open or change a real job, whatever their role, and can't be put on one. That they can't list or change people, and that a sample's details can't be corrected, are only tested.
+- No tenant is sent a price for their home, on its screen or in a list, even if they've joined the company. An address or a name is shown as it was typed.
+- A tenant's job, history and refusals, and the change that's told in their mail, are the same whatever the prices, the note and other people's reasons are. They can still tell that the owner has been asked again.
+- An owner is given nobody else's reason in a job's approvals. The same for her history and her mail is only tested.
+- That a customer's history and mail say only which detail was corrected, with no old or new address or name, is only tested.
+- The only phone number that a customer is given with a job is its plumber's, and only while he's on the staff and isn't disabled.
 - These go by a saved copy of who is a sample person and who is on the staff. That it matches the accounts is only tested.
-
-There's one exception. A boss's sample jobs are saved with made-up answers and a made-up past, some have already started, and nobody sees them once they're put away.
 
 ## What's checked as it runs
 - Every change is checked for setting someone else's name or phone, which only staff may do.
