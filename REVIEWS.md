@@ -39,3 +39,33 @@ I saw each of these. They break no written rule, but could hurt someone. The fir
 
 ### What's called proved
 In a copy, I planted three slips, and the claims about mail, history and access all still passed: a new owner isn't mailed if the last one hadn't answered, the note goes in every mail's subject, and an owner gets the company's version of the history. The program has none of them. README.md's words ruled out part of each, so they now say less. The mail's tests pass with the first slip too, so it needs a test. By hand, a new owner and a new boss are each mailed.
+
+## 2027-01-08, again, at 9cf30f3
+I found two more bugs, and the first can leave a household unasked. The code hasn't changed since the review above, so its bugs stand. This time I drove the built server from a real Chromium, and tried the accounts and the samples. The people and the job are as above, and Nell is another customer.
+
+### Bugs, worst first
+1. **A tenant whose name is typed, but not picked from the list, is dropped without a word, and the work starts without her.**
+   - Input: on a ready job, Pete opens Details and types "Nell" in Tenants, beside Tom. He leaves the field, which still shows "Nell", and presses Save.
+   - Right: Nell is added and asked, or else the form refuses and says why. NOTES.md says that "the newcomer is asked, and the job waits for them". The same typing in Owner is refused, with "Choose one of the options."
+   - Seen: the form closes as it does after a save, with no message. The job still says "All three said yes", and **Start works**. Nell gets no mail and can't see the job, and the history has no line. "Open a job" drops her too, even with her whole label typed, "Nell (nell@example.com)". A scene shows it as well, by `tab.type("Tenants", "Nell")`, `tab.press("tab")` and `tab.click("Save")`.
+2. **Samples that are loaded in the early afternoon show a house left without water overnight.**
+   - Input: load the samples at 1:20 PM on Monday, March 1, and open 410 Cedar Avenue, the finished one.
+   - Right: its 1.5-hour patch ends within the shutoff that its tenant agreed to, as it does when they're loaded at other hours.
+   - Seen: the shutoff is "Fri, Feb 26, from 2:00 PM, back by 9:00 PM", and the work starts at 2:05 PM. Dana "turned the water back on" at **9:30 AM on Feb 27**. No real job is affected.
+
+### For the owner to decide
+I saw each of these, and none is in the list above.
+- **A reload loses the request form once the slider has been moved.** Pete slides the stretch, types the note and prices, and reloads. The form starts over at 20 to 30 ft, and a notice quotes his text. If he typed the feet instead, all of it comes back. A stretch that was only slid, or a tenant picked in Details but not yet saved, goes with no notice.
+- **The crew can wait on a tenant who is disabled, with nothing to say so.** Bea disables Nell, and Pete then sends the request. His screen says just "Waiting on Nell". Her mail is dropped, and isn't sent when she's enabled again.
+- **An invitation that has run out looks like one that works.** After eight days People still says "invited", and "Forgot your password?" sends nothing. The customer can't answer until staff invite them again, and nothing tells the staff.
+- **A job's new plumber isn't mailed.** Bea gives a ready job to Dana, who hears nothing while its deadline runs.
+- **The crew is sent to a boss who has left.** Bo, a second boss, declines and is then disabled. Pete's screen offers "Call Bo", and no way to call Bea, who alone can change that answer.
+- **A dig that needs no extra work can't be finished.** It stays on the first screen until it's called off, which is then what its customers read.
+- **A phone's wrong clock can set a request's day.** With the clock 14 hours fast at 6:30 AM, loading the request form afresh suggests tomorrow at 8:00 AM, though the job's deadlines are right.
+- **Capitals make a sample address real.** A plumber who is invited as z@Sample.Example signs in as z@sample.example, sees real jobs, and isn't disabled when the samples are put away.
+
+### What else I tried, with nothing found
+- **Chromium, at phones' sizes.** Double taps on "Change my answer", and on a ticked owner's two questions. Prices and hours in seven locales, the longest note in Russian, Chinese and emoji, and the slider after the line's length changes. Going offline and back, signing out and then Back, two people in one browser, and being removed or disabled with the job open. Sorting the office's list.
+- **Accounts.** Inviting again, or above one's own role, odd addresses, and a link after a disabling. A restart with ADMIN_EMAIL naming a demoted boss or a customer. Two bosses demoting each other at once, 60 times, and withdrawing an owner as her job is opened, 40 times.
+- **About 2,900 random answers, revisions, corrections and changes of role,** among eight people, with 1,392 mails. After each, I checked everyone's job, history and mail. No price or reason leaked, nobody got two mails or one for their own change, each customer with a new question was mailed, and each mail matched its reader's history, apart from NOTES.md's open question.
+- **Size and files.** With 4,000 customers and 2,000 open jobs, the first screen took 1.6 s, and the office, People and the job form 0.2 s or less. A second server on the same data waits, and one whose data is cut short refuses to start. Old names of time zones, such as Asia/Calcutta, are accepted.
