@@ -2,6 +2,7 @@
 import test_tabs { BrowserTab, css }
 import server/scenarios { TestClient }
 import ./cast { Dig, approve, approved_dig, job_tab, open_dig, revise, usual_request, verdicts }
+import ./job_mail { mailed_by }
 import ./jobs
 import ./main { play }
 import ./people { invited }
@@ -86,5 +87,50 @@ test "the form warns that a new address clears the answers, before it's saved" {
     tab.type("Address", "90 Birch Road")
     tab.click("Save")
     expect tab.is_visible("Waiting on Bea, Olga, and Tom") and not tab.is_visible("Start the patch")
+  })
+}
+
+const tick = "Ask the owner about the shutoff"
+const not_picked = "Choose one of the options."
+
+test "Details saves nothing until a tenant who is typed has been picked" {
+  play(() => {
+    (dig, _) = (approved_dig(), invited("Nell"))
+    history = dig.plumber.send(Server.jobs.history(dig.id))
+    tab = details_tab(dig.plumber, dig)
+    tab.click(tick)
+    tab.type("Tenants", "Nell")
+    tab.press("tab")
+    tab.click("Save")
+    expect tab.texts(css(".field-error")) == [not_picked]
+    expect tab.is_checked(tick) and tab.value("Tenants") == "Nell"
+    expect dig.plumber.send(Server.jobs.details_of(dig.id)) == dig.details
+    expect dig.plumber.send(Server.jobs.history(dig.id)) == history
+
+    choose(tab, "Tenants", "Nell")
+    expect mailed_by(() => tab.click("Save")) == ["olga", "nell"]
+    expect tab.is_visible("Waiting on Olga and Nell")
+  })
+}
+
+test "no job is opened until a tenant who is typed has been picked or cleared" {
+  play(() => {
+    (dig, _) = (open_dig(), invited("Nell"))
+    tab = dig.plumber.open_tab("/jobs/new")
+    tab.type("Address", "9 Fern Lane")
+    choose(tab, "Owner", "Olga")
+    choose(tab, "Boss", "Bea")
+    choose(tab, "Tenants", "Tom")
+    tab.type("Tenants", "Nell (nell@example.com)")
+    tab.press("tab")
+    tab.click("Open the job")
+    expect tab.texts(css(".field-error")) == [not_picked]
+    expect dig.plumber.send(Server.jobs.mine()).size == 1
+
+    tab.type("Tenants", each("", "   ", "\u{a0}\u{3000}"))
+    tab.click("Open the job")
+    opened = copy dig.plumber.send(Server.jobs.mine())[0]
+    expect opened.address == "9 Fern Lane"
+    expect opened.people.tenants.values().map(it => copy it.name) == ["Tom"]
   })
 }
