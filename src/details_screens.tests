@@ -1,11 +1,13 @@
 // Staff open and correct jobs through the page.
 import test_tabs { BrowserTab, css }
 import server/scenarios { TestClient }
-import ./cast { Dig, approve, approved_dig, job_tab, open_dig, revise, usual_request, verdicts }
+import ./cast {
+  Dig, approve, approved_dig, job_tab, open_dig, requested_duplex, revise, usual_request, verdicts,
+}
 import ./job_mail { mailed_by }
 import ./jobs
 import ./main { play }
-import ./people { invited }
+import ./people { id_of, invited }
 
 with scenarios, test_tabs
 
@@ -132,5 +134,36 @@ test "no job is opened until a tenant who is typed has been picked or cleared" {
     opened = copy dig.plumber.send(Server.jobs.mine())[0]
     expect opened.address == "9 Fern Lane"
     expect opened.people.tenants.values().map(it => copy it.name) == ["Tom"]
+  })
+}
+
+// What someone may do between typing in a field and sending its form.
+type Detour = nothing_else | escape | remove_a_tenant | pick_elsewhere | reload
+
+test "whatever is typed in a field for people, a form that saves has everyone whom it showed" {
+  set_time_limit(2m)
+  play(() => {
+    (dig, _, _) = (requested_duplex().0, invited("Walt"), invited("Cy", :boss))
+    tab = details_tab(dig.boss, dig)
+    (field, name) = each(("Owner", "Walt"), ("Tenants", "Walt"), ("Plumber", "Cy"), ("Boss", "Cy"))
+    tab.type(field, each(Text(name), "{name} ({name.lower_ascii()}@example.com)"))
+    match each(Detour.all) {
+      :nothing_else => {}
+      :escape => for _ in 0..2 { tab.press("escape") }
+      :remove_a_tenant => remove_tenant(tab, "Nell")
+      :pick_elsewhere => choose(tab, if field == "Boss" { "Plumber" } else { "Boss" }, "Bea")
+      :reload => tab.reload()
+    }
+
+    shown = tab.value(field)
+    tab.press_in("Address", "enter")
+    saved = dig.boss.send(Server.jobs.details_of(dig.id))
+    if tab.address() == "/jobs/{dig.id}" {
+      named = [saved.plumber_id] + saved.parties().map(party => saved.person(party))
+      expect named.has(id_of(dig.boss, name.lower_ascii())) == shown.contains(name)
+    } else {
+      expect saved == dig.details and tab.texts(css(".field-error")) == [not_picked]
+      expect shown.contains(name) and tab.value(field) == shown
+    }
   })
 }
