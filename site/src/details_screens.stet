@@ -142,6 +142,7 @@ view TenantsField(edit tenants: Draft<Tenants>, among: List<Person>) {
     <MultiSelect
       id="tenants"
       form-part={edit @tenants}
+      form-problem={if not @search.is_blank() { "Choose one of the options." }}
       chosen={@tenants.map(row => option_with_id(among, row.id.text()))}
       options={@options.filter(option => text_search.contains(option.label, @search))}
       placeholder="Type a name"
