@@ -1,7 +1,9 @@
 // Every time and day of a job goes by the server's rules for the house. A scene's browser has its
 // own, which are Node's, and before 2026b those put Vancouver an hour behind in winter.
-import test_tabs { css }
+import test_tabs { BrowserTab, css, open_blank_tab }
+import time
 import server/scenarios { wait }
+import ./account { sign_in_by_form }
 import ./cast { approve, clock, job_tab, open_dig, revise, usual_request }
 import ./main { play }
 import ./requests { Request }
@@ -28,4 +30,44 @@ test "a phone with old rules for Vancouver shows the shutoff that was typed" {
     pete.click("Start the patch")
     expect pete.is_visible("The shutoff isn't until Tuesday, March 2, 2027. Start anyway?")
   })
+}
+
+test "wherever the house and the phone are, each screen has the times that were typed" {
+  set_time_limit(2m)
+
+  // Each house has 12:10 AM on March 2 at this time, which is when the request is sent.
+  (zone, sent_text) = each(
+    ("America/Vancouver", "2027-03-02T00:10:00-07:00"),
+    ("America/Edmonton", "2027-03-02T00:10:00-06:00"),
+    ("Asia/Kathmandu", "2027-03-02T00:10:00+05:45"),
+    ("Pacific/Kiritimati", "2027-03-02T00:10:00+14:00"),
+  )
+  sent_at = time.parse(sent_text) else panic("that's a time")
+  (day, when) = each((2, "today"), (3, "tomorrow"), (15, "on Mar 15, 2027"))
+  play(() => {
+    wait(sent_at - Clock.now())
+    (dig, usual) = (open_dig(zone), usual_request())
+    pete = phone_in(each(zone, "Asia/Tokyo"), "pete", "/jobs/{dig.id}/request")
+    expect pete.value("Day") == "2027-03-02" and pete.value("Water off from") == "00:30"
+
+    revise(dig, Request { ..usual, day: usual.day.with_day(day), off_from: clock(0, 30) })
+    approve(dig)
+    pete.visit("/office")
+    expect pete.texts(css("tbody tr > :nth-child(4)")) == ["6:00 PM {when}"]
+    pete.visit("/")
+    expect pete.is_visible("The water stays on until 12:30 AM {when}.")
+    pete.click("14 Alder Street")
+    expect pete.texts(css(".shutoff b")) == ["12:30 AM {when}", "8:00 PM"]
+    expect pete.texts(css(".history li:first-child > small")) == ["12:10 AM today"]
+    pete.click("Start the patch")
+    expect pete.is_visible("Start now") == (day > 2)
+  })
+}
+
+fn phone_in(zone: Str, name: Str, address: Str) -> BrowserTab {
+  tab = open_blank_tab()
+  tab.set_time_zone(zone)
+  tab.visit(address)
+  sign_in_by_form(tab, name, "a-password")
+  tab
 }

@@ -1,6 +1,7 @@
 // The page. Each screen is a view with an address. To add one, write it in a file of its own and
 // import that file here.
 import calls { CallError }
+import locale
 import site
 import ./layout { Layout }
 import ./account_screen
@@ -12,6 +13,15 @@ import ./people_screen
 import ./request_screen
 import ./reset_screens
 import ./sign_in { SignInForm }
+
+// These go by the device's rules for a time zone, which may not be the server's, so use clock.stet.
+// The two screens have a data table, which calls them for any Moment that it draws itself.
+claim never uses locale.moment_time
+claim never uses locale.moment_date except [office_screen.OfficeScreen, people_screen.PeopleScreen]
+claim never uses locale.date_time except [office_screen.OfficeScreen, people_screen.PeopleScreen]
+claim never uses locale.local_date
+claim never uses locale.moment_at
+claim never uses locale.utc_offset
 
 // The page's settings, which an ordinary app leaves as they are.
 const config = site.Config {}
