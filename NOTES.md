@@ -16,6 +16,8 @@
 10. Work never starts on a yes that was given for another address.
 11. A sample person learns nothing of a real job.
 12. A mail never words a change differently from the history.
+13. A form never saves while dropping someone whom it shows.
+14. Everyone is shown the shutoff that the plumber typed, on any device.
 
 | Who | Sees | Does |
 |-|-|-|
@@ -55,6 +57,7 @@ A *household* is someone who is asked about the shutoff: each tenant, and the ow
 - Until work starts, a job's plumber or a boss may add a tenant or set the tick. That clears no answer. If there's a request, the newcomer is asked, and the job waits for them.
 - If a plumber's save would replace the owner, remove or replace a tenant, or clear the tick after the request, none of it is saved.
 - Before the first request, a plumber may name any customers. He may also open a second job at the same house with other tenants, whatever was said on the first. The boss still has to approve the method, and sees who is named.
+- While Tenants holds text that hasn't been picked, other than spaces, its form saves nothing and keeps what was entered. The field says "Choose one of the options."
 - Saving an old form never drops a tenant whom someone else has added since.
 - Removing or replacing a tenant, or clearing the tick, drops only that person's answer to the shutoff, for good. A removed tenant loses access. Replacing the owner clears both of their answers, ends their access and keeps the tick. Someone who goes from tenant to owner, or back, answers afresh.
 - Changing the plumber or the boss clears nothing. An answer outlasts its giver's role or account.
@@ -66,7 +69,7 @@ A *household* is someone who is asked about the shutoff: each tenant, and the ow
 - "All three said yes" is only for a job with one tenant and no tick. Any other says "Everyone said yes".
 - A start can't be undone. Pressing Start before the shutoff's day, by the house's clocks, first asks for confirmation. The question gives that day, and says that nobody can change an answer afterwards. On the day itself it's one tap.
 - A job that's finished or called off stays so. More work at the same house is a new job.
-- Times are those at the house. Its time zone is that of the device that opened the job.
+- Times are those at the house. Its time zone is that of the device that opened the job. Every screen goes by the server's rules for that zone, whatever the device has, and so do "today", "tomorrow" and the shutoff that a new request suggests.
 - Sample jobs are the one exception to rule 2: they come with made-up answers, and are labeled as samples. One is a duplex. They send no mail, can be loaded once, and are hidden for good when a boss puts them away.
 - A sample person is anyone whose address ends in @sample.example. They see only sample jobs, whatever their role, even where saved data has them on a real one. They can't open jobs, list, invite or change other people, or put the samples away. They can't be put on a real job, and a sample's details can't be corrected. Real staff see both kinds.
 - A sample person's saved yes on a real job stands, and they can't take it back. If they haven't answered, the job waits until a boss removes or replaces them.

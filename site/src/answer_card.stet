@@ -1,5 +1,6 @@
 // Where the boss, the owner or a tenant answers the part that concerns them.
 import calls
+import zone { Zone }
 import ../../share/terms { Outage, Reply, Scope, Terms }
 import ../../share/wording { dollars, hours_text, stretch_text }
 import ../../src/job_view { JobView, OptionView, Question }
@@ -74,7 +75,7 @@ view Choices(job: JobView, question: Question, whose: Str, on.done) {
       <p>"It's too late for the work as planned. You'll be asked about any new time."</p>
     }
     :shutoff(outage) => {
-      <OutageQuestion outage={outage} zone={job.zone}/>
+      <OutageQuestion outage={outage} clocks={clock.clocks_in(job.zone)}/>
       <button class="primary big" on.click={await send(:yes)}>"Agree to the shutoff"</button>
     }
   }
@@ -116,15 +117,15 @@ view PickButton(option: OptionView, on.pick) {
   }
 }
 
-view OutageQuestion(outage: Outage, zone: Str) {
+view OutageQuestion(outage: Outage, clocks: Zone) {
   <h2>"May we turn off your water?"</h2>
   <p class="outage">
     "It would go off at "
-    <b>{moment_text(outage.shutoff.off_from, clock.now, zone)}</b>
+    <b>{moment_text(outage.shutoff.off_from, clock.now, clocks)}</b>
     " or later, for up to "
     <b>{hours_text(outage.hours)}</b>
     ", and be back by "
-    <b>{time_text(outage.shutoff.back_by, zone)}</b>
+    <b>{time_text(outage.shutoff.back_by, clocks)}</b>
     "."
   </p>
 }

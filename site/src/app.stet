@@ -5,6 +5,7 @@ import locale
 import site
 import ./layout { Layout }
 import ./account_screen
+import ./clock
 import ./details_screens
 import ./home_screen
 import ./job_screen
@@ -21,7 +22,7 @@ claim never uses locale.moment_date except [office_screen.OfficeScreen, people_s
 claim never uses locale.date_time except [office_screen.OfficeScreen, people_screen.PeopleScreen]
 claim never uses locale.local_date
 claim never uses locale.moment_at
-claim never uses locale.utc_offset
+claim never uses locale.utc_offset except [clock.device_differs]
 
 // The page's settings, which an ordinary app leaves as they are.
 const config = site.Config {}

@@ -1,6 +1,8 @@
 // The time by the server's clock, which is the one that deadlines go by, and how times are written.
 import locale
 import time
+import tzdata
+import zone { Zone }
 import ../../src/jobs
 
 pub var now = Clock.now()
@@ -38,28 +40,36 @@ fn set_by_server() {
   @lag = max(least, min(@lag, most))
 }
 
-pub fn time_text(at: Moment, zone: Str) -> Text { locale.moment_time(at, zone: zone) }
+// The page is built with the server's rules for each zone, since a device's may be out of date.
+// Loading them is slow, so a long list should do it once for each job, and not at each tick.
+pub fn clocks_in(zone_name: Str) -> Zone {
+  tzdata.load(zone_name) else panic("opening a job checks its zone")
+}
 
-// Returns none if this device doesn't know the zone.
-pub fn days_ahead(at: Moment, today: Moment, zone: Str) -> Int? {
-  match (locale.local_date(today, zone), locale.local_date(at, zone)) {
-    (some(first), some(second)) => some(time.days_between(first, second))
-    else => none
-  }
+pub fn utc_offset(at: Moment, clocks: Zone) -> Duration { 1s * clocks.offset_at(at).seconds }
+
+pub fn device_differs(at: Moment, clocks: Zone) -> Bool {
+  locale.utc_offset(at) != utc_offset(at, clocks)
+}
+
+pub fn time_text(at: Moment, clocks: Zone) -> Text { locale.time(clocks.to_local(at).time) }
+
+pub fn days_ahead(at: Moment, today: Moment, clocks: Zone) -> Int {
+  time.days_between(clocks.to_local(today).date, clocks.to_local(at).date)
 }
 
 // Returns "today", "tomorrow", "yesterday" or "on Mar 4, 2027".
-pub fn day_text(at: Moment, today: Moment, zone: Str) -> Text {
-  match days_ahead(at, today, zone) {
-    some(0) => "today"
-    some(1) => "tomorrow"
-    some(-1) => "yesterday"
-    else => "on {locale.moment_date(at, zone: zone)}"
+pub fn day_text(at: Moment, today: Moment, clocks: Zone) -> Text {
+  match days_ahead(at, today, clocks) {
+    0 => "today"
+    1 => "tomorrow"
+    -1 => "yesterday"
+    else => "on {locale.date(clocks.to_local(at).date)}"
   }
 }
 
-pub fn moment_text(at: Moment, today: Moment, zone: Str) -> Text {
-  "{time_text(at, zone)} {day_text(at, today, zone)}"
+pub fn moment_text(at: Moment, today: Moment, clocks: Zone) -> Text {
+  "{time_text(at, clocks)} {day_text(at, today, clocks)}"
 }
 
 // Rounds down, so it never promises more time than there is.

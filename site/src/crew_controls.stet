@@ -2,6 +2,7 @@
 import calls
 import icons { Icon }
 import locale
+import zone { Zone }
 import widgets/dialog
 import ../../share/progress { Status }
 import ../../src/job_view { JobView, WorkOrder }
@@ -17,20 +18,20 @@ pub view NextStep(job: JobView, status: Status) {
       "Offer a new shutoff"
     </a>
     :ready => {
-      if job.order is some(order) { <StartButton order={order} zone={job.zone}/> }
+      if job.order is some(order) { <StartButton order={order} clocks={clock.clocks_in(job.zone)}/> }
     }
     :under_way => <FinishButton id={job.id}/>
     else => {}
   }
 }
 
-view StartButton(order: WorkOrder, zone: Str) {
+view StartButton(order: WorkOrder, clocks: Zone) {
   live decision = calls.deciding_on(order)
 
   <button
     class="primary big"
     on.click={
-      if await confirm_if_early(order.shutoff.off_from, zone) {
+      if await confirm_if_early(order.shutoff.off_from, clocks) {
         await Server.work.start(@decision.seen)
       }
     }
@@ -39,10 +40,11 @@ view StartButton(order: WorkOrder, zone: Str) {
   </button>
 }
 
-fn confirm_if_early(off_from: Moment, zone: Str) -> Bool {
-  if clock.days_ahead(off_from, clock.now, zone) is some(days) and days <= 0 { return true }
+fn confirm_if_early(off_from: Moment, clocks: Zone) -> Bool {
+  if clock.days_ahead(off_from, clock.now, clocks) <= 0 { return true }
+  day = clocks.to_local(off_from).date
   await dialog.confirm(
-    "The shutoff isn't until {locale.moment_date(off_from, style: :full, zone: zone)}. Start anyway?",
+    "The shutoff isn't until {locale.date(day, :full)}. Start anyway?",
     detail: "Nobody can change an answer afterwards, or call the job off.",
     accept: "Start now",
     decline: "Not yet",

@@ -1,5 +1,6 @@
 // The large lettering: who is holding things up, and until when a yes is of any use.
 import locale
+import zone { Zone }
 import ../../share/progress { Status }
 import ../../share/terms { duration }
 import ../../share/wording { all_said_yes }
@@ -13,8 +14,9 @@ const most_named = 3
 // `children` goes straight under the lettering, where it's always on the first screen.
 pub view Headline(job: JobView, children: view()) {
   live status = job.progress.at(clock.now)
+  live clocks = clock.clocks_in(job.zone)
   live title = title_of(job, @status)
-  live detail = detail_of(job, @status, clock.now)
+  live detail = detail_of(job, @status, clock.now, @clocks)
 
   <div class="headline">
     <div role="status">
@@ -30,7 +32,7 @@ pub view Headline(job: JobView, children: view()) {
             <Deadline
               option={option}
               back_by={request.shutoff.back_by}
-              zone={job.zone}
+              clocks={@clocks}
               is_ready={@status is :ready}
             />
           }
@@ -40,7 +42,7 @@ pub view Headline(job: JobView, children: view()) {
           <span>
             if clock.now > due { "The water was due back at " } else { "Water back at about " }
           </span>
-          <BigTime at={due} zone={job.zone}/>
+          <BigTime at={due} clocks={@clocks}/>
         </p>
       }
     }
@@ -52,9 +54,9 @@ pub view Headline(job: JobView, children: view()) {
 
 pub view StatusBadge(status: Status) { <span class="badge {status.tone}">{status.label}</span> }
 
-view Deadline(option: OptionView, back_by: Moment, zone: Str, is_ready: Bool) {
+view Deadline(option: OptionView, back_by: Moment, clocks: Zone, is_ready: Bool) {
   live left = option.last_yes - clock.now
-  live day = day_text(back_by, clock.now, zone)
+  live day = day_text(back_by, clock.now, clocks)
   live night = if @day == "today" { "tonight" } else { @day }
 
   <p class="deadline" class.soon={0s <= @left < 30m} class.passed={@left < 0s}>
@@ -62,7 +64,7 @@ view Deadline(option: OptionView, back_by: Moment, zone: Str, is_ready: Bool) {
       <b>"{option.method.label}: "</b>
       if is_ready { "starting by " } else { "a yes by " }
     </span>
-    <BigTime at={option.last_yes} zone={zone}/>
+    <BigTime at={option.last_yes} clocks={clocks}/>
     if @left < 0s {
       <span>" Too late for water {@night}."</span>
     } else {
@@ -72,11 +74,11 @@ view Deadline(option: OptionView, back_by: Moment, zone: Str, is_ready: Bool) {
   </p>
 }
 
-view BigTime(at: Moment, zone: Str) {
-  live day = day_text(at, clock.now, zone)
+view BigTime(at: Moment, clocks: Zone) {
+  live day = day_text(at, clock.now, clocks)
 
   <strong>
-    {time_text(at, zone)}
+    {time_text(at, clocks)}
     if @day != "today" { <small>" {@day}"</small> }
   </strong>
 }
@@ -94,7 +96,7 @@ fn title_of(job: JobView, status: Status) -> Text {
   }
 }
 
-fn detail_of(job: JobView, status: Status, now: Moment) -> Text {
+fn detail_of(job: JobView, status: Status, now: Moment, clocks: Zone) -> Text {
   off_from = job.request?.shutoff.off_from else return ""
   match status {
     :declined => {
@@ -106,7 +108,7 @@ fn detail_of(job: JobView, status: Status, now: Moment) -> Text {
       "Waiting on {plumber} to offer a new shutoff."
     }
     :ready | :under_way if now < off_from =>
-      "The water stays on until {moment_text(off_from, now, job.zone)}."
+      "The water stays on until {moment_text(off_from, now, clocks)}."
     else => ""
   }
 }

@@ -1,5 +1,4 @@
 // One job, as its plumber, its boss, its owner or a tenant sees it.
-import locale
 import ../../share/progress { Status }
 import ../../src/job_view { JobView }
 import ../../src/jobs
@@ -15,7 +14,8 @@ import ./request_cards { ApprovalsCard, RequestCard }
 view JobScreen(id: Text) at "/jobs/{id}" in Shell {
   live job = await Server.jobs.one(id)
   live status = @job.progress.at(clock.now)
-  live is_far_away = locale.utc_offset(clock.now) != locale.utc_offset(clock.now, @job.zone)
+  live clocks = clock.clocks_in(@job.zone)
+  live is_far_away = clock.device_differs(clock.now, @clocks)
 
   <title>{@job.address}</title>
   <section class="ground ground-{@status.tone}">
@@ -39,16 +39,16 @@ view JobScreen(id: Text) at "/jobs/{id}" in Shell {
       <div class="stack">
         // The boss and the owner should read what was found before they answer.
         if @job.seat is :tenant { <OwnQuestions job={@job}/> }
-        <RequestCard request={request} zone={@job.zone}/>
+        <RequestCard request={request} clocks={@clocks}/>
       </div>
       <div class="stack">
         if @job.seat is not :tenant { <OwnQuestions job={@job}/> }
         <ApprovalsCard job={@job} approvals={request.approvals}/>
-        <HistoryCard job_id={id} zone={@job.zone}/>
+        <HistoryCard job_id={id} clocks={@clocks}/>
       </div>
     </div>
   } else {
-    <HistoryCard job_id={id} zone={@job.zone}/>
+    <HistoryCard job_id={id} clocks={@clocks}/>
   }
 }
 

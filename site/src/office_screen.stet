@@ -5,7 +5,7 @@ import ../../share/progress { Status }
 import ../../share/terms { Dollars }
 import ../../share/wording { dollars }
 import ../../src/office { Summary }
-import ./clock { moment_text }
+import ./clock { clocks_in, moment_text }
 import ./headline { StatusBadge }
 import ./layout { Shell }
 
@@ -61,7 +61,7 @@ view OfficeScreen() at "/office" in Shell {
       match field {
         "address" => <a class="row-link" href="/jobs/{row.id}">{row.address}</a>
         "status" => <StatusBadge status={row.status}/>
-        "deadline" => "{row.deadline.map(at => moment_text(at, clock.now, row.zone)) else ""}"
+        "deadline" => "{row.deadline.map(at => moment_text(at, clock.now, clocks_in(row.zone))) else ""}"
         "price" => "{row.price.map(dollars) else ""}"
         else => "{@table.cell_text(row, field)}"
       }

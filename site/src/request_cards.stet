@@ -1,11 +1,12 @@
 // What has been requested, and what each person has said to it.
 import icons { Icon }
+import zone { Zone }
 import ../../share/wording { dollars, hours_text }
 import ../../src/job_view { ApprovalView, JobView, OptionView, RequestView }
 import ./clock { moment_text, time_text }
 import ./line_drawing { LineDrawing }
 
-pub view RequestCard(request: RequestView, zone: Str) {
+pub view RequestCard(request: RequestView, clocks: Zone) {
   <section class="card stack">
     <h2>"What was found"</h2>
     <LineDrawing stretch={request.stretch}/>
@@ -17,9 +18,9 @@ pub view RequestCard(request: RequestView, zone: Str) {
     </ul>
     <p class="shutoff">
       "The water goes off no earlier than "
-      <b>{moment_text(request.shutoff.off_from, clock.now, zone)}</b>
+      <b>{moment_text(request.shutoff.off_from, clock.now, clocks)}</b>
       ", and is back by "
-      <b>{time_text(request.shutoff.back_by, zone)}</b>
+      <b>{time_text(request.shutoff.back_by, clocks)}</b>
       "."
     </p>
   </section>

@@ -23,7 +23,7 @@ view RequestScreen(id: Text) at "/jobs/{id}/request" in Shell {
 }
 
 view RequestForm(job: JobView, current: Request?) {
-  var opened_at = clock.now + (locale.utc_offset(clock.now, job.zone) else 0s)
+  var opened_at = clock.now + clock.utc_offset(clock.now, clock.clocks_in(job.zone))
   var draft =
     Draft.of(current).preset((edit new) => if current is none { suggest(edit new, @opened_at) })
 
