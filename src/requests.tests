@@ -1,9 +1,12 @@
-import server/scenarios
+import server/scenarios { wait }
 import ./cast { clock, open_dig, requested_dig, revise, seen_by, usual_request }
 import ./main { play }
 import ./people { invited }
+import ./jobs
 
 with scenarios
+
+pub const too_far = "Choose a day within a year."
 
 test "only the job's plumber or a boss can send or read back its request" {
   play(() => {
@@ -57,5 +60,29 @@ test "a revision from an old screen doesn't undo a newer one" {
     stale = Edit.of(some(usual), some(Request { ..usual, note: "Roots too." }))
     expect dig.boss.send(Server.requests.send(dig.id, stale)) fails e
       and e.code == "changed_elsewhere"
+  })
+}
+
+test "a request or a revision is for a day within a year" {
+  play(() => {
+    wait(8h)  // It's 9:00 AM there.
+    (dig, usual) = (open_dig("America/Los_Angeles"), usual_request())
+    if each(true, false) { revise(dig, usual) }
+    (was, history) = (seen_by(dig.plumber, dig), dig.plumber.send(Server.jobs.history(dig.id)))
+    for day in [
+      time.Date { year: 9999, month: 12, day: 31 },
+      time.Date { year: 2028, month: 3, day: 1 },
+    ] {
+      for late in [Request { ..usual, day, replacement: none }, Request { ..usual, day }] {
+        expect revise(dig, late) fails e and e.message == too_far and e.field == "day"
+        expect dig.plumber.send(Server.requests.would_clear(dig.id, late)) == :unsendable(too_far)
+      }
+    }
+
+    expect seen_by(dig.plumber, dig) == was
+    expect dig.plumber.send(Server.jobs.history(dig.id)) == history
+    last = Request { ..usual, day: time.Date { year: 2028, month: 2, day: 29 } }
+    revise(dig, last)
+    expect dig.plumber.send(Server.requests.current(dig.id)) == last
   })
 }
