@@ -86,3 +86,28 @@ test "a request or a revision is for a day within a year" {
     expect dig.plumber.send(Server.requests.current(dig.id)) == last
   })
 }
+
+test "whatever the day and the times, a request that's accepted is saved as it was typed" {
+  play(() => {
+    dig = open_dig(each("America/Los_Angeles", "Australia/Lord_Howe", "Pacific/Kiritimati"))
+
+    // These are the ends of the calendar, and the days on which those clocks change.
+    text = each("0000-01-01", "9999-12-31", "2027-03-14", "2027-04-04", "2027-10-03", "2027-11-07")
+    day = time.Date.parse(text) else panic("that's a date")
+    edges = [clock(0), clock(1, 45), clock(2), clock(2, 15), clock(3), clock(23, 59)]
+    quick = Request {
+      ..usual_request(),
+      patch: Offer { price: 1850, hours: 0.1 },
+      replacement: none,
+    }
+
+    for i, off_from in edges {
+      for back_by in edges[i + 1..] {
+        typed = Request { ..quick, day, off_from, back_by }
+        is_accepted = revise(dig, typed) succeeds
+        expect is_accepted == (dig.plumber.send(Server.requests.current(dig.id)) == typed)
+        if day.year == 2027 and off_from.hour != 2 and back_by.hour != 2 { expect is_accepted }
+      }
+    }
+  })
+}
