@@ -48,6 +48,8 @@ A *household* is someone who is asked about the shutoff: each tenant, and the ow
 - A shutoff is a window within one day: the water goes off no earlier than one time, and is back by another. Each option has to fit in it. Each household agrees to the window, and to the longest option's hours.
 - The latest moment for a yes is the window's end, less the option's hours. Until the owner picks, each option has its own.
 - A request expires once that moment has passed for the owner's pick, or for every option if there's no pick. No household's yes then stands, and they can only say no, until the plumber offers a new time. If the owner's pick is changed or cleared while the quicker option still fits, their yeses stand again. The answers to the method and the price don't expire.
+- A request or a revision is refused if its day is more than 365 days after today at the house, with "Choose a day within a year." One that's already saved stays as it is.
+- A time that the clocks skip when they go forward is refused. One that they repeat counts the first time.
 - A request that would already have expired, or a revision that changes nothing, can't be sent.
 - A no needs a reason, and holds the job up until that person changes their mind, their part is revised, they're no longer asked, or the job is called off.
 - Anything typed might mention a price. So tenants don't see the plumber's note, and a reason is shown only to the company and to whoever wrote it.

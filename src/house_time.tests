@@ -3,9 +3,12 @@
 import test_tabs { BrowserTab, css, open_blank_tab }
 import time
 import server/scenarios { wait }
+import ../share/terms { Shutoff }
 import ./account { sign_in_by_form }
 import ./cast { approve, clock, job_tab, open_dig, revise, usual_request }
 import ./main { play }
+import ./old_data { as_earlier_release, propose_unchecked }
+import ./proposal { Proposal, usual_proposal }
 import ./requests { Request }
 
 with scenarios, test_tabs
@@ -70,4 +73,24 @@ fn phone_in(zone: Str, name: Str, address: Str) -> BrowserTab {
   tab.visit(address)
   sign_in_by_form(tab, name, "a-password")
   tab
+}
+
+test "a request that was saved for the year 9999 stays, and is revised only to a nearer day" {
+  play(() => {
+    dig = open_dig("America/Los_Angeles")
+    off_from = time.parse("9999-12-31T12:00:00-08:00") else panic("that's a time")
+    shutoff = Shutoff { off_from, back_by: off_from + 3h }
+    far_off = Proposal { ..usual_proposal(), replacement: none, shutoff }
+    as_earlier_release((db, tx) => propose_unchecked(edit db, edit tx, dig.id, far_off))
+    approve(dig)
+    tab = job_tab(dig.plumber, dig)
+    expect tab.texts(css(".shutoff b")) == ["12:00 PM on Dec 31, 9999", "3:00 PM"]
+    tab.click("Revise")
+    tab.type("Price of the patch", "2100")
+    tab.click("Send for approval")
+    expect tab.texts(css(".field-error")) == ["Choose a day within a year."]
+    tab.type("Day", "2027-03-02")
+    tab.click("Send for approval")
+    expect tab.texts(css(".shutoff b")) == ["12:00 PM tomorrow", "3:00 PM"]
+  })
 }

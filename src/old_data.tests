@@ -6,7 +6,7 @@ import ./account { signed_in }
 import ./answers { all_yes, answer_by, tenant }
 import ./job { Details, usual_job }
 import ./people { id_of }
-import ./proposal { at_hour }
+import ./proposal { Proposal, at_hour }
 import ./roles { Role }
 import ./steps
 
@@ -37,6 +37,14 @@ pub fn correct_unchecked(edit db: State, edit tx: Tx, id: Str, details: Details)
   steps.correct(edit saved, details)
   db.save_job(id, saved)
   _ = db.record(edit tx, id, :corrected(found.details, details, events.cleared(found, saved)))
+}
+
+// This takes a first request for any day.
+pub fn propose_unchecked(edit db: State, edit tx: Tx, id: Str, proposal: Proposal) {
+  stored = db.jobs.get(id) else panic("no such job")
+  found = stored.read(private_rows.read_as(id)) else panic("a job owns its row")
+  db.save_job(id, Job { ..found, proposal })
+  _ = db.record(edit tx, id, :proposed(none, proposal, []))
 }
 
 test "an answer since the address changed is kept, and so is all of a job that has started" {

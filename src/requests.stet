@@ -35,7 +35,7 @@ pub type Forecast = goes_back_to(names: List<Text>) | unsendable(reason: Text)
 export query would_clear(user: User, db: State, now: Now, id: Text, request: Request) -> Forecast {
   found = access.job_to_run(db, user, id)
   var trial = copy found
-  steps.propose(edit trial, proposal_from(request, found.clocks()), now) catch refusal {
+  steps.propose(edit trial, proposal_from(request, found.clocks(), now), now) catch refusal {
     return :unsendable(refusal.message)
   }
 
@@ -56,15 +56,17 @@ export mutation send(
   claim every typed: Request {
     if was is some(job) and identical(change, Edit.of(request_in(job), some(typed))) {
       succeeds
-          == (as_typed(typed, job.clocks()) is some(plan)
+          == (as_typed(typed, job.clocks(), (old tx).now) is some(plan)
             and steps.is_valid_revision(job, plan, (old tx).now))
-        and if succeeds { db.live_job(id)?.proposal == as_typed(typed, job.clocks()) }
+        and if succeeds {
+          db.live_job(id)?.proposal == as_typed(typed, job.clocks(), (old tx).now)
+        }
     }
   }
 
   found = access.job_to_run(db, user, id)
   steps.check_is_open(found)
-  revised = edited(found, change)
+  revised = edited(found, change, tx.now)
   var saved = copy found
   steps.propose(edit saved, revised, tx.now)
   db.save_job(id, saved)
@@ -74,9 +76,9 @@ export mutation send(
   request_in(saved)
 }
 
-fn edited(saved: Job, change: Edit<Request?>) -> Proposal {
+fn edited(saved: Job, change: Edit<Request?>, now: Moment) -> Proposal {
   request = change.over(request_in(saved)) else fail calls.invalid("Fill in the request first.")
-  proposal_from(request, saved.clocks())
+  proposal_from(request, saved.clocks(), now)
 }
 
 fn request_in(saved: Job) -> Request? {
@@ -94,11 +96,11 @@ fn request_in(saved: Job) -> Request? {
   }
 }
 
-fn proposal_from(request: Request, clocks: Zone) -> Proposal {
+fn proposal_from(request: Request, clocks: Zone, now: Moment) -> Proposal {
   claim if succeeds {
-    as_typed(request, clocks) == result
+    as_typed(request, clocks, now) == result
   } else {
-    as_typed(request, clocks) is none
+    as_typed(request, clocks, now) is none
   }
 
   Request { note, stretch, patch, replacement, day, off_from, back_by } = request
@@ -106,9 +108,13 @@ fn proposal_from(request: Request, clocks: Zone) -> Proposal {
     fail calls.invalid("Offer a patch, a full replacement or both.")
   }
 
+  if time.days_between(clocks.to_local(now).date, day) > 365 {
+    fail calls.invalid("Choose a day within a year.", field: "day")
+  }
+
   shutoff = Shutoff {
-    off_from: moment_at(clocks, day, off_from),
-    back_by: moment_at(clocks, day, back_by),
+    off_from: moment_at(clocks, day, off_from) else fail calls.invalid(skipped, field: "off_from"),
+    back_by: moment_at(clocks, day, back_by) else fail calls.invalid(skipped, field: "back_by"),
   }
 
   if not (fits(patch, shutoff) and fits(replacement, shutoff)) {
@@ -121,20 +127,25 @@ fn proposal_from(request: Request, clocks: Zone) -> Proposal {
   Proposal { note, stretch, patch, replacement, shutoff }
 }
 
-// Returns none unless the request has an option, and each one fits in its shutoff.
-spec fn as_typed(request: Request, clocks: Zone) -> Proposal? {
+const skipped = "The clocks skip that time when they go forward. Choose another."
+
+// Returns none unless the request is for a day within a year and has an option, and each one fits
+// in its shutoff.
+spec fn as_typed(request: Request, clocks: Zone, now: Moment) -> Proposal? {
   Request { note, stretch, patch, replacement, day, .. } = request
+  if day.day_number() > clocks.to_local(now).date.day_number() + 365 { return none }
   (off_from, back_by) =
-    (moment_at(clocks, day, request.off_from), moment_at(clocks, day, request.back_by))
+    (try moment_at(clocks, day, request.off_from), try moment_at(clocks, day, request.back_by))
   shutoff = Shutoff { off_from, back_by }
   if patch is none and replacement is none { return none }
   if not fits(patch, shutoff) or not fits(replacement, shutoff) { return none }
   Proposal { note, stretch, patch, replacement, shutoff }
 }
 
-// When the clocks change, a repeated time counts the first time, and a skipped one moves forward.
-fn moment_at(clocks: Zone, day: time.Date, of_day: time.TimeOfDay) -> Moment {
+// When the clocks change, a repeated time counts the first time, and a skipped one has no moment.
+fn moment_at(clocks: Zone, day: time.Date, of_day: time.TimeOfDay) -> Moment? {
   match clocks.to_moment(LocalTime { date: day, time: of_day }) {
-    :unique(moment) | :ambiguous(moment, _) | :skipped(_, moment) => moment
+    :unique(moment) | :ambiguous(moment, _) => moment
+    :skipped(..) => none
   }
 }

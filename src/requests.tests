@@ -6,7 +6,7 @@ import ./jobs
 
 with scenarios
 
-pub const too_far = "Choose a day within a year."
+const too_far = "Choose a day within a year."
 
 test "only the job's plumber or a boss can send or read back its request" {
   play(() => {
@@ -46,6 +46,13 @@ test "times are those at the house, even on the day that its clocks change" {
     day = time.Date { year: 2027, month: 3, day: 14 }
     short_night = Request { ..usual_request(), day, off_from: clock(1), back_by: clock(7) }
     expect revise(dig, short_night) fails e and e.message.contains("Leave enough time")
+    expect revise(dig, Request {
+      ..short_night,
+      off_from: clock(2, 30),
+      back_by: clock(20),
+    }) fails e
+      and e.message == "The clocks skip that time when they go forward. Choose another."
+      and e.field == "off_from"
     revise(dig, Request { ..short_night, back_by: clock(8) })
     shutoff = seen_by(dig.tenant, dig).request?.shutoff
     expect shutoff?.off_from == time.parse("2027-03-14T07:00:00Z")
@@ -65,9 +72,9 @@ test "a revision from an old screen doesn't undo a newer one" {
 
 test "a request or a revision is for a day within a year" {
   play(() => {
-    wait(8h)  // It's 9:00 AM there.
+    wait(each(8h, 22h))  // It's 9:00 AM there, or 11:00 PM and so March 2 in UTC.
     (dig, usual) = (open_dig("America/Los_Angeles"), usual_request())
-    if each(true, false) { revise(dig, usual) }
+    if each(true, false) { revise(dig, Request { ..usual, day: usual.day.with_day(2) }) }
     (was, history) = (seen_by(dig.plumber, dig), dig.plumber.send(Server.jobs.history(dig.id)))
     for day in [
       time.Date { year: 9999, month: 12, day: 31 },
