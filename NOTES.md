@@ -18,6 +18,7 @@
 12. A mail never words a change differently from the history.
 13. A form never saves while dropping someone whom it shows.
 14. Everyone is shown the shutoff that the plumber typed, on any device.
+15. Nobody's mails about a job go out in a different order from its history.
 
 | Who | Sees | Does |
 |-|-|-|
@@ -84,6 +85,7 @@ A *household* is someone who is asked about the shutoff: each tenant, and the ow
 - Between its sentence and its link, a mail about a job tells of the one change that caused it. It has the history's heading, and then each fact on a line of its own, without the time of the change or "Went back to". A line break in a note, a reason or a name becomes a space, as it does in the history.
 - A mail has only what its reader may see in the history by the time that it goes out. So a tenant's has no price or note, and a customer's has no details of a correction, and nobody else's reason.
 - A mail that waits for the relay tells of its own change, whatever has happened since. One that was left waiting by a release whose mail told of no change has only its sentence and its link.
+- A mail waits until the same person's earlier ones about that job have been sent, dropped or given up. It waits for no other mail. It's given up, and that's logged, if the relay refuses it for good, or if it still fails three days after its turn came.
 - Neighbors see each other's names and whether they've said yes or no, but no reason, phone number or email address.
 - Customers are given the plumber's phone number, but not each other's. On no job are they given that of a plumber who is disabled or has left the company.
 - Deadlines go by the server's clock. A phone whose own is wrong, or is changed, catches up within a minute.

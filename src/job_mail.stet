@@ -1,6 +1,7 @@
 // Emails people when it's their move, and tells them what happened, as their own history has it.
 import error
 import json { Json }
+import logging
 import smtp
 import unicode
 import server/backend { Tx, User }
@@ -25,6 +26,8 @@ pub data Notice { to: Text, subject: Text, address: Text, job_id: Text, entry_id
 
 pub Notice is Json { is_saved = true }
 
+// The queue runs its jobs in any order. So a person's notices about one job make a *line*, and only
+// the first is queued, with the line as its owner. The State holds the rest until their turn.
 data Notices {}
 
 Notices is jobs.Queue {
@@ -32,9 +35,38 @@ Notices is jobs.Queue {
   Value = Notice
 }
 
+fn line_of(notice: Notice) -> Text { "{notice.job_id} {notice.to}" }
+
+fn join_line(edit db: State, edit tx: Tx, notice: Notice) {
+  line = line_of(notice)
+  if Notices {}.count_for(tx, line) == 0 { return Notices {}.add(edit tx, line, notice) }
+  db.hold_mail(edit tx, line, notice)
+  Notices {}.retry_now_for(edit tx, line)  // The relay may be back.
+}
+
+fn move_line_on(edit db: State, edit tx: Tx, done: Notice) {
+  line = line_of(done)
+  if db.release_mail(line) is some(next) { Notices {}.add(edit tx, line, next) }
+}
+
+// An earlier release queued every notice at once, with its reader as its owner.
+pub fn line_up_earlier_mail(edit db: State, edit tx: Tx, user_id: Str) {
+  var waiting = List<jobs.Job<Notice>>()
+
+  // allow(mass-assignment): only this server writes the queue.
+  while Notices {}.first_for(tx, user_id) is some(queued) {
+    Notices {}.cancel(edit tx, queued)
+    waiting.push(queued)
+  }
+
+  // Entries' ids are in the history's order, and a notice that has none is older than any of them.
+  waiting.sort_by(queued => (copy queued.value.entry_id else "", queued.added_at))
+  for queued in waiting { join_line(edit db, edit tx, queued.value) }
+}
+
 // Call this in the change that takes a job from `before` to `after`, with the entry that it
 // recorded.
-pub fn announce(edit tx: Tx, job_id: Str, entry_id: Str, before: Job, after: Job) {
+pub fn announce(edit db: State, edit tx: Tx, job_id: Str, entry_id: Str, before: Job, after: Job) {
   if after.is_sample { return }
   var people = Set.of(after.details.parties().map(party => after.details.person(party)))
   people.add(after.details.plumber_id)
@@ -43,7 +75,7 @@ pub fn announce(edit tx: Tx, job_id: Str, entry_id: Str, before: Job, after: Job
     news = news_for(user_id, before, after, tx.now) else continue
     subject = subject_of(news, after.details) else continue
     member = tx.members.get(user_id) else continue
-    Notices {}.add(edit tx, user_id, Notice {
+    join_line(edit db, edit tx, Notice {
       to: member.name,
       subject,
       address: after.details.address,
@@ -143,9 +175,21 @@ spec fn is_awaited(job: Job, party: Party, now: Moment) -> Bool {
 pub fn send_notices() {
   mailer = mail_settings.mailer() catch _ { return }
   site_url = mail_settings.site_url() catch _ { return }
-  Notices {}.run_calls(database, :one_peer, queued => send(mailer, site_url, queued))
+
+  // allow(mass-assignment): only this server writes the queue.
+  Notices {}.run(
+    database,
+    :one_peer,
+    queued => send(mailer, site_url, queued),
+    (db, tx, done, _) => move_line_on(edit db, edit tx, done),
+    // If the queue gave up on a notice, its line wouldn't move on. So `send` does that.
+    options: jobs.Options { give_up: :not_ever },
+  )
 }
 
+const longest_retrying = 72h
+
+// Returns once the notice has been sent, dropped or given up, and fails if it's to be tried again.
 fn send(mailer: Mailer, site_url: Href, queued: jobs.Job<Notice>) {
   Notice { to, subject, job_id, .. } = queued.value
 
@@ -155,7 +199,7 @@ fn send(mailer: Mailer, site_url: Href, queued: jobs.Job<Notice>) {
   text = text_for(database.state(), member, queued.value, link) else return
 
   recipient =
-    smtp.Address.parse_international(to) else fail jobs.give_up(error.other("bad address"))
+    smtp.Address.parse_international(to) else return give_up(job_id, error.other("bad address"))
   message = smtp.Mail {
     sender: smtp.Mailbox { name: "Open Trench", address: mailer.sender },
     to: [smtp.Mailbox { name: "", address: recipient }],
@@ -163,7 +207,15 @@ fn send(mailer: Mailer, site_url: Href, queued: jobs.Job<Notice>) {
     text,
   }
 
-  jobs.require_sent(mail.try_send_smtp(mailer.relay, queued.idempotency_key, message))
+  verdict = mail.try_send_smtp(mailer.relay, queued.idempotency_key, message)
+  jobs.require_sent(verdict) catch e {
+    if verdict is not :give_up(..) and Clock.now() - queued.added_at < longest_retrying { fail e }
+    give_up(job_id, e)
+  }
+}
+
+fn give_up(job_id: Str, reason: error.Error) {
+  logging.error("gave up on a mail about job {job_id}: {reason}")
 }
 
 // Returns none if this member isn't to be mailed about the job.

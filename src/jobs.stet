@@ -71,7 +71,7 @@ export mutation correct(
   db.save_job(id, saved)
   entry_id =
     db.record(edit tx, id, :corrected(found.details, corrected, events.cleared(found, saved)))
-  job_mail.announce(edit tx, id, entry_id, found, saved)
+  job_mail.announce(edit db, edit tx, id, entry_id, found, saved)
   corrected
 }
 

@@ -13,6 +13,7 @@ import ./state { State, database }
 
 pub fn mend() {
   database.change(rules.no_caller(), (db, tx) => copy_standings(edit db, tx))
+  database.change(rules.no_caller(), (db, tx) => line_up_mail(edit db, edit tx))
   for id in database.state().jobs.all().keys() {
     if without_old_answers(database.state(), id) is none { continue }
     database.change(rules.no_caller(), (db, tx) => ask_again(edit db, edit tx, id))
@@ -25,6 +26,12 @@ fn copy_standings(edit db: State, tx: Tx) {
   }
 }
 
+fn line_up_mail(edit db: State, edit tx: Tx) {
+  for member in tx.members.list().items {
+    job_mail.line_up_earlier_mail(edit db, edit tx, member.id)
+  }
+}
+
 fn ask_again(edit db: State, edit tx: Tx, id: Str) {
   require not db.is_sample_person(tx.user_id)  // It has no caller.
 
@@ -32,7 +39,7 @@ fn ask_again(edit db: State, edit tx: Tx, id: Str) {
   db.mark_as_repair()
   db.save_job(id, saved)
   entry_id = db.record(edit tx, id, :asked_again(events.cleared(found, saved)))
-  job_mail.announce(edit tx, id, entry_id, found, saved)
+  job_mail.announce(edit db, edit tx, id, entry_id, found, saved)
 }
 
 // If an open job has answers from before its address last changed, this returns it with and without

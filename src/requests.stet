@@ -72,7 +72,7 @@ export mutation send(
   db.save_job(id, saved)
   entry_id =
     db.record(edit tx, id, :proposed(found.proposal, revised, events.cleared(found, saved)))
-  job_mail.announce(edit tx, id, entry_id, found, saved)
+  job_mail.announce(edit db, edit tx, id, entry_id, found, saved)
   request_in(saved)
 }
 

@@ -6,6 +6,7 @@ import server/saved_state
 import server/store
 import ./events { Entry, Event, KnownAs }
 import ./job { Details, Job }
+import ./job_mail { Notice }
 import ./job_rules { JobChange }
 import ./roles { Role }
 import ./standing { Standing }
@@ -52,12 +53,25 @@ pub type State {
   pub history: store.Table<(Text, Text), Private<Entry>> = store.Table(),  // by job, in order
   pub samples: Samples = :unused,
   repairs: Int = 0,
+  held_mail: store.Table<(Text, Text), Notice> = store.Table(),  // by line, in order
 }
 
 pub State is store.Tables
 
 // Lets this change clear an open job's answers, and do nothing else but say so in its history.
 pub fn State.mark_as_repair(edit self) { @repairs += 1 }
+
+pub fn State.hold_mail(edit self, edit tx: saved_state.Tx, line: Str, notice: Notice) {
+  @held_mail.insert((line, tx.new_id()), notice)
+}
+
+// Removes and returns the oldest notice that's held in this line.
+pub fn State.release_mail(edit self, line: Str) -> Notice? {
+  key = try @held_mail.all().under(line).limit(1).keys().first()
+  notice = @held_mail.get(key)
+  @held_mail.remove(key)
+  notice
+}
 
 // Call this in each change that adds an account or alters one.
 pub fn State.copy_standing(edit self, tx: saved_state.Tx, user_id: Str) {
@@ -224,7 +238,7 @@ pub State is saved_state.Stored {
   // nothing is saved. It's also proved that no mutation breaks one that says `keeps_rule`.
   fn rules(before: State, after: State, edit tx: saved_state.Tx) {
     // A new table won't compile until it's listed here. Give it a rule, or write `name: _`.
-    State { names, phones, standings, jobs, history, samples, repairs } = after
+    State { names, phones, standings, jobs, history, samples, repairs, held_mail: _ } = after
 
     is_repair = repairs != before.repairs
     only_clears = not is_repair

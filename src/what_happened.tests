@@ -179,9 +179,9 @@ test "each mail that waited tells of its own change, even after a restart" {
     start([])
     since = checkpoint()
     expect mailed_by(end_outage) == ["tom", "tom"]
-    expect told(since, "tom", dig, asking).sorted() == [
-      ["Pete revised the request", "Water off: Mon, Mar 1, from 12:00 PM, back by 10:00 PM"],
+    expect told(since, "tom", dig, asking) == [
       ["Pete revised the request", "Water off: Mon, Mar 1, from 12:00 PM, back by 9:00 PM"],
+      ["Pete revised the request", "Water off: Mon, Mar 1, from 12:00 PM, back by 10:00 PM"],
     ]
   })
 }
@@ -203,9 +203,9 @@ test "an owner who becomes a tenant while her mail waits isn't told the price" {
 
     since = checkpoint()
     expect mailed_by(end_outage) == ["olga", "olga"]
-    expect told(since, "olga", dig, asking).sorted() == [
-      ["Bea changed the owner and the tenant"],
+    expect told(since, "olga", dig, asking) == [
       ["Pete revised the request", "Patch: 3 hours (was 2 hours)"],
+      ["Bea changed the owner and the tenant"],
     ]
   })
 }

@@ -41,7 +41,7 @@ export mutation answer(
   given = steps.answer(edit saved, party, reply, user.id, tx.now)
   db.save_job(id, saved)
   entry_id = db.record(edit tx, id, events.answering(party, given))
-  job_mail.announce(edit tx, id, entry_id, found, saved)
+  job_mail.announce(edit db, edit tx, id, entry_id, found, saved)
 }
 
 // The job and whose answer the user gives, if this is just what they're now being asked.

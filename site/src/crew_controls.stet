@@ -18,7 +18,9 @@ pub view NextStep(job: JobView, status: Status) {
       "Offer a new shutoff"
     </a>
     :ready => {
-      if job.order is some(order) { <StartButton order={order} clocks={clock.clocks_in(job.zone)}/> }
+      if job.order is some(order) {
+        <StartButton order={order} clocks={clock.clocks_in(job.zone)}/>
+      }
     }
     :under_way => <FinishButton id={job.id}/>
     else => {}
