@@ -34,7 +34,7 @@ pub fn told(since: Checkpoint, name: Str, dig: Dig, subject: Str) -> List<List<T
 }
 
 // Only one person is mailed, once. This returns what they're told.
-fn only_mail(name: Str, dig: Dig, subject: Str, step: fn()) -> List<Text> {
+pub fn only_mail(name: Str, dig: Dig, subject: Str, step: fn()) -> List<Text> {
   wait(20s)  // for any earlier mail
   since = checkpoint()
   expect mailed_by(step) == [name]

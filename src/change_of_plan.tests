@@ -1,0 +1,68 @@
+// People are mailed when the work is called off, and the plumber when the owner changes her pick.
+import server/scenarios { checkpoint, wait }
+import ./cast { approved_dig, open_dig, requested_dig, say }
+import ./job_mail { mailed_by }
+import ./main { play }
+import ./what_happened { only_mail, told }
+import ./work
+
+with scenarios
+
+const called_off = "The work is called off"
+const another_pick = "The owner picked another option"
+
+test "everyone else is told that the work is called off, and only the company why" {
+  play(() => {
+    dig = requested_dig()
+    say(dig.tenant, dig, :yes)
+    wait(20s)
+    (caller, name, colleague) =
+      each((copy dig.plumber, "Pete", "bea"), (copy dig.boss, "Bea", "pete"))
+    (since, heading) = (checkpoint(), Text("{name} called off the job"))
+    expect mailed_by(() => caller.send(Server.work.call_off(dig.id, "Rain.")))
+      == [colleague, "olga", "tom"]
+    expect told(since, colleague, dig, called_off) == [[heading, "“Rain.”"]]
+    for customer in ["olga", "tom"] { expect told(since, customer, dig, called_off) == [[heading]] }
+  })
+}
+
+test "calling off a job that has no request mails nobody" {
+  play(() => {
+    dig = open_dig()
+    expect mailed_by(() => dig.plumber.send(Server.work.call_off(dig.id, "Rain."))).is_empty()
+  })
+}
+
+test "the plumber is told when the owner picks the other option on a job that stays ready" {
+  play(() => {
+    dig = approved_dig()
+    expect mailed_by(() => say(dig.owner, dig, :pick(:patch))).is_empty()
+    expect only_mail("pete", dig, another_pick, () => say(dig.owner, dig, :pick(:replacement)))
+      == ["Olga accepted the full replacement at $6,400"]
+    expect only_mail("pete", dig, another_pick, () => say(dig.owner, dig, :pick(:patch)))
+      == ["Olga accepted the patch at $1,850"]
+  })
+}
+
+test "a pick that's too late, or that makes the job ready again, is told as just that" {
+  play(() => {
+    dig = approved_dig()
+    wait(6h)
+    too_late = "Your request needs a new shutoff"
+    expect only_mail("pete", dig, too_late, () => say(dig.owner, dig, :pick(:replacement)))
+      == ["Olga accepted the full replacement at $6,400"]
+    since = checkpoint()
+    say(dig.owner, dig, :pick(:patch))
+    wait(20s)
+    expect told(since, "pete", dig, "All three said yes").size == 1
+  })
+}
+
+test "another pick mails nobody while the job still waits on the boss" {
+  play(() => {
+    dig = requested_dig()
+    say(dig.tenant, dig, :yes)
+    say(dig.owner, dig, :pick(:patch))
+    expect mailed_by(() => say(dig.owner, dig, :pick(:replacement))).is_empty()
+  })
+}
