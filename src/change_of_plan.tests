@@ -1,6 +1,7 @@
 // People are mailed when the work is called off, and the plumber when the owner changes her pick.
 import server/scenarios { checkpoint, wait }
-import ./cast { approved_dig, open_dig, requested_dig, say }
+import ./account { signed_in }
+import ./cast { approve, approved_dig, open_dig, requested_dig, requested_duplex, say, say_at_home }
 import ./job_mail { mailed_by }
 import ./main { play }
 import ./what_happened { only_mail, told }
@@ -23,6 +24,27 @@ test "everyone else is told that the work is called off, and only the company wh
       == [colleague, "olga", "tom"]
     expect told(since, colleague, dig, called_off) == [[heading, "“Rain.”"]]
     for customer in ["olga", "tom"] { expect told(since, customer, dig, called_off) == [[heading]] }
+  })
+}
+
+type Standing = unanswered | ready | declined | expired
+
+test "however a request stands, calling it off mails each other person on the job once" {
+  set_time_limit(2m)
+  play(() => {
+    (dig, nell) = requested_duplex(asks_owner: each(true, false))
+    standing = each(Standing.all)
+    if standing is not :unanswered {
+      approve(dig)
+      say(nell, dig, if standing is :declined { :no("Not today.") } else { :yes })
+      if dig.details.asks_owner { say_at_home(dig.owner, dig, :yes) }
+    }
+
+    if standing is :expired { wait(10h) }
+    (admin, since) = (signed_in("admin"), checkpoint())
+    expect mailed_by(() => admin.send(Server.work.call_off(dig.id, "Rain.")))
+      == ["pete", "bea", "olga", "tom", "nell"]
+    expect since.places_reached(called_off).size == 5 and since.places_reached("Rain.").size == 2
   })
 }
 

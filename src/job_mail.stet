@@ -99,6 +99,17 @@ fn news_for(user_id: Str, before: Job, after: Job, now: Moment) -> News? {
     is_theirs(after, party, user_id) and is_back_on(before, after, party, now)
   }
 
+  // Nobody is left expecting work that's off, and no plumber expecting the wrong work.
+  claim if before.stage is :open and after.stage is :called_off and after.proposal is not none {
+    result is not none
+  }
+
+  claim if user_id == after.details.plumber_id
+      and before.progress().at(now) is :ready
+      and after.answers.picked() != before.answers.picked() {
+    result is not none
+  }
+
   theirs = after.details.parties().filter(party => after.details.person(party) == user_id)
   is_asked = theirs.any(party => is_newly_asked(before, after, party, now))
   is_revived = theirs.any(party => is_back_on(before, after, party, now))
