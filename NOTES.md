@@ -81,6 +81,8 @@ A *household* is someone who is asked about the shutoff: each tenant, and the ow
 - The jobs of someone who left before jobs were handed over stay as they were, until a boss corrects the details, changes their role, or enables and disables them.
 - A job whose owner or tenant is that boss stays as it is. So does one that an earlier release saved with its owner or tenant in a second place, if they'd still have it.
 - People are emailed when they're asked something new. A household isn't asked while the request has expired, and is asked again if a quicker pick revives it before they've answered. Whenever an expired yes comes to stand again, its giver is emailed that the shutoff is back on, even if the job still waits on someone else. The plumber is emailed when a change makes the job ready, declined or too late, so not when a removal leaves a ready job ready. Nobody is emailed when time simply runs out, or about a job that they can't see by the time that the mail goes out.
+- When a job that has a request is called off, its plumber, its boss, its owner and each tenant are emailed "The work is called off", whether or not they've answered.
+- When the owner picks the other option, and the job was ready and stays ready, the plumber is emailed "The owner picked another option".
 - One change sends a person one mail at most, and none if they made it. A ticked owner who is asked about the price just as her shutoff is back on is told both in that mail.
 - Between its sentence and its link, a mail about a job tells of the one change that caused it. It has the history's heading, and then each fact on a line of its own, without the time of the change or "Went back to". A line break in a note, a reason or a name becomes a space, as it does in the history.
 - A mail has only what its reader may see in the history by the time that it goes out. So a tenant's has no price or note, and a customer's has no details of a correction, and nobody else's reason.

@@ -1,4 +1,5 @@
-// Emails people when it's their move, and tells them what happened, as their own history has it.
+// Emails people when it's their move or the plan changes, and tells them what happened, as their
+// own history has it.
 import error
 import json { Json }
 import logging
@@ -86,7 +87,7 @@ pub fn announce(edit db: State, edit tx: Tx, job_id: Str, entry_id: Str, before:
 }
 
 // What one change has to tell someone. They're told it in one mail.
-type News = asked | back_on | asked_and_back_on | status(Status)
+type News = asked | back_on | asked_and_back_on | called_off | another_pick | status(Status)
 
 // Returns none if the change leaves this person with nothing to hear.
 fn news_for(user_id: Str, before: Job, after: Job, now: Moment) -> News? {
@@ -118,9 +119,15 @@ fn news_for(user_id: Str, before: Job, after: Job, now: Moment) -> News? {
   }
 
   if is_revived { return :back_on }
+  if after.stage is :called_off and after.proposal is not none { return :called_off }
   if user_id != after.details.plumber_id { return none }
   status = after.progress().at(now)
-  if status == before.progress().at(now) { none } else { :status(status) }
+  if status != before.progress().at(now) { return :status(status) }
+  if status is :ready and after.answers.picked() != before.answers.picked() {
+    :another_pick
+  } else {
+    none
+  }
 }
 
 spec fn is_theirs(job: Job, party: Party, user_id: Str) -> Bool {
@@ -132,6 +139,8 @@ fn subject_of(news: News, details: Details) -> Text? {
     :asked => "The crew is waiting for your answer"
     :back_on => "The shutoff is back on"
     :asked_and_back_on => "The shutoff is back on, and the crew is waiting for your answer"
+    :called_off => "The work is called off"
+    :another_pick => "The owner picked another option"
     :status(:ready) => all_said_yes(details.parties())
     :status(:declined) => "Your request was declined"
     :status(:expired) => "Your request needs a new shutoff"

@@ -101,8 +101,10 @@ export mutation call_off(user: User, edit db: State, edit tx: Tx, id: Text, reas
   claim succeeds == (access.job_run_by(old db, user, id)?.stage is some(:open))
   claim if succeeds { db.live_job(id)?.stage is some(:called_off) }
 
-  var saved = access.job_to_run(db, user, id)
+  found = access.job_to_run(db, user, id)
+  var saved = copy found
   steps.call_off(edit saved)
   db.save_job(id, saved)
-  _ = db.record(edit tx, id, :called_off(reason))
+  entry_id = db.record(edit tx, id, :called_off(reason))
+  job_mail.announce(edit db, edit tx, id, entry_id, found, saved)
 }
