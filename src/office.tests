@@ -1,11 +1,14 @@
-import test_tabs { css }
+import test_tabs { BrowserTab, css }
 import server/scenarios
-import ./cast { Dig, approve, clock, order_of, requested_dig, revise, say, usual_request }
+import ./cast {
+  Dig, approve, approved_dig, clock, order_of, requested_dig, revise, say, usual_request,
+}
 import ./job { Details }
 import ./jobs
 import ./main { play }
 import ./people { invited }
 import ./requests { Request }
+import ./samples { load_samples, sample_person }
 import ./work
 
 with scenarios, test_tabs
@@ -73,5 +76,32 @@ test "the first screen has a plumber's own live jobs, and all of a customer's" {
     expect owner.count(css("li h2")) == 6 and owner.texts(css("li h2"))[0] == "14 Alder Street"
     owner.click("Review and answer")
     expect owner.address() == "/jobs/{dig.id}"
+  })
+}
+
+const leaves_out = "These totals leave out the samples."
+const counts = "These totals count the samples."
+
+fn totals(tab: BrowserTab) -> List<Text> { tab.texts(css(".stats dd")) }
+fn sample_labels(tab: BrowserTab) -> Int { tab.count(css("tbody .badge", text: "Sample")) }
+
+test "the office labels the samples, and only a sample person's totals count them" {
+  play(() => {
+    dig = approved_dig()
+    dig.plumber.send(Server.work.start(order_of(dig)))
+    load_samples(dig.boss)
+    bea = dig.boss.open_tab("/office")
+    expect totals(bea) == ["0", "0", "0", "$1,850"] and bea.is_visible(leaves_out)
+    expect bea.count(css(".row-link")) == 10 and sample_labels(bea) == 9
+
+    sample = sample_person(dig.boss, "plumber").0.open_tab("/office")
+    expect totals(sample) == ["2", "3", "1", "$2,480"] and sample.is_visible(counts)
+    expect sample.count(css(".row-link")) == 9 and sample_labels(sample) == 9
+    expect not bea.is_visible(counts) and not sample.is_visible(leaves_out)
+
+    dig.boss.send(Server.samples.put_away())
+    scenarios.wait(3s)
+    expect totals(bea) == ["0", "0", "0", "$1,850"] and bea.count(css(".row-link")) == 1
+    expect not bea.screen().lower_ascii().contains("sample")
   })
 }
