@@ -105,3 +105,23 @@ test "the office labels the samples, and only a sample person's totals count the
     expect not bea.screen().lower_ascii().contains("sample")
   })
 }
+
+test "no sample moves a real total, or is listed anywhere without its label" {
+  set_time_limit(2m)
+  play(() => {
+    dig = busy_day()
+    reader = each(copy dig.boss, copy dig.plumber)
+    real_totals = totals(reader.open_tab("/office"))
+    load_samples(dig.boss)
+    for (address, item) in [("/office", "tbody tr"), ("/", ".job-cards li")] {
+      tab = reader.open_tab(address)
+      if address == "/office" { expect totals(tab) == real_totals }
+      for job in dig.boss.send(Server.office.summaries()) {
+        row: Text = "{item}:has(a[href='/jobs/{job.id}'])"
+        is_sample = dig.boss.send(Server.jobs.one(job.id)).is_sample
+        expect tab.count(css("{row} .badge", text: "Sample"))
+          == if is_sample { tab.count(css(row)) } else { 0 }
+      }
+    }
+  })
+}
