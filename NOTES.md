@@ -74,6 +74,7 @@ A *household* is someone who is asked about the shutoff: each tenant, and the ow
 - A job that's finished or called off stays so. More work at the same house is a new job.
 - Times are those at the house. Its time zone is that of the device that opened the job. Every screen goes by the server's rules for that zone, whatever the device has, and so do "today", "tomorrow" and the shutoff that a new request suggests.
 - Sample jobs are the one exception to rule 2: they come with made-up answers, and are labeled as samples. One is a duplex. They send no mail, can be loaded once, and are hidden for good when a boss puts them away.
+- The office labels each sample's row "Sample". Its four totals count only real jobs, and say so while samples are listed. A sample person's count the samples, and say that.
 - A sample person is anyone whose address ends in @sample.example. They see only sample jobs, whatever their role, even where saved data has them on a real one. They can't open jobs, list, invite or change other people, or put the samples away. They can't be put on a real job, and a sample's details can't be corrected. Real staff see both kinds.
 - A sample person's saved yes on a real job stands, and they can't take it back. If they haven't answered, the job waits until a boss removes or replaces them.
 - Each job names the boss who is asked, but any boss can answer. A boss who does the digging may approve their own method.

@@ -13,6 +13,7 @@ pub data Summary {
   id: Text,
   address: Text,
   zone: Text,
+  is_sample: Bool,
   plumber: Text,
   progress: Progress,
   holdouts: List<Text>,
@@ -50,6 +51,7 @@ fn summary_of(job: JobView) -> Summary {
     id: job.id,
     address: job.address,
     zone: job.zone,
+    is_sample: job.is_sample,
     plumber: job.people.plumber.name,
     progress: job.progress,
     holdouts: each_once(unsettled.map(approval => copy approval.party))

@@ -156,7 +156,7 @@ test "the sample plumber has only samples, and can still work on his own"
     ((plumber, id), (owner, _)) =
       (sample_person(dig.boss, "plumber"), sample_person(dig.boss, "owner"))
     if each(true, false) { dig.boss.send(Server.people.set_role(id, :boss)) }
-    expect dig.plumber.open_tab("/office").texts(css(".stats dd")) == ["2", "3", "2", "$2,480"]
+    expect dig.plumber.open_tab("/office").texts(css(".stats dd")) == ["0", "0", "1", "$0"]
     tab = plumber.open_tab("/")
     for hidden in ["Open a job", "People", "Put the samples away"] {
       expect not tab.is_visible(hidden)

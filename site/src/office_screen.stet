@@ -4,6 +4,7 @@ import extra/data_table { DataTable, FilterOption }
 import ../../share/progress { Status }
 import ../../share/terms { Dollars }
 import ../../share/wording { dollars }
+import ../../src/account
 import ../../src/office { Summary }
 import ./clock { clocks_in, moment_text }
 import ./headline { StatusBadge }
@@ -13,6 +14,7 @@ data Row {
   id: Text,
   address: Text,
   zone: Text,
+  is_sample: Bool,
   status: Status,
   holdup: Text,
   deadline: Moment?,
@@ -29,6 +31,7 @@ fn row_for(job: Summary, now: Moment) -> Row {
     id: job.id,
     address: job.address,
     zone: job.zone,
+    is_sample: job.is_sample,
     status,
     holdup: if status is :expired { job.plumber } else { job.holdouts.join(", ") },
     deadline: job.progress.expires_at,
@@ -40,6 +43,7 @@ fn row_for(job: Summary, now: Moment) -> Row {
 
 view OfficeScreen() at "/office" in Shell {
   live summaries = await Server.office.summaries()
+  live is_sample_person = await Server.account.is_sample()
   live rows = @summaries.map(job => row_for(job, clock.now))
   live statuses = Status.all.map(status => FilterOption { value: status.name, label: status.label })
   live columns = [
@@ -55,11 +59,19 @@ view OfficeScreen() at "/office" in Shell {
 
   <title>"Office"</title>
   <h1>"Office"</h1>
-  <Totals rows={@rows}/>
+  <Totals rows={@rows.filter(row => @is_sample_person or not row.is_sample)}/>
+  if @is_sample_person {
+    <p class="muted">"These totals count the samples."</p>
+  } else if @rows.any(row => row.is_sample) {
+    <p class="muted">"These totals leave out the samples."</p>
+  }
   <DataTable table={@table} label="Every job" empty="No jobs have been opened yet.">
     view cell(row, field) {
       match field {
-        "address" => <a class="row-link" href="/jobs/{row.id}">{row.address}</a>
+        "address" => {
+          <a class="row-link" href="/jobs/{row.id}">{row.address}</a>
+          if row.is_sample { " " <span class="badge">"Sample"</span> }
+        }
         "status" => <StatusBadge status={row.status}/>
         "deadline" => "{row.deadline.map(at => moment_text(at, clock.now, clocks_in(row.zone))) else ""}"
         "price" => "{row.price.map(dollars) else ""}"
