@@ -27,8 +27,8 @@ pub data Notice { to: Text, subject: Text, address: Text, job_id: Text, entry_id
 
 pub Notice is Json { is_saved = true }
 
-// The queue runs its jobs in any order. So a person's notices about one job make a *line*, and only
-// the first is queued, with the line as its owner. The State holds the rest until their turn.
+// The queue runs its jobs in any order. So the State holds a person's notices about one job in a
+// *line*, and only the first is queued. Its owner is the person's address, since owners take turns.
 data Notices {}
 
 Notices is jobs.Queue {
@@ -40,17 +40,22 @@ fn line_of(notice: Notice) -> Text { "{notice.job_id} {notice.to}" }
 
 fn join_line(edit db: State, edit tx: Tx, notice: Notice) {
   line = line_of(notice)
-  if Notices {}.count_for(tx, line) == 0 { return Notices {}.add(edit tx, line, notice) }
+  if db.first_mail(line) is none {
+    Notices {}.add(edit tx, notice.to, notice)
+  } else {
+    Notices {}.retry_now_for(edit tx, notice.to)  // The relay may be back.
+  }
+
   db.hold_mail(edit tx, line, notice)
-  Notices {}.retry_now_for(edit tx, line)  // The relay may be back.
 }
 
 fn move_line_on(edit db: State, edit tx: Tx, done: Notice) {
   line = line_of(done)
-  if db.release_mail(line) is some(next) { Notices {}.add(edit tx, line, next) }
+  db.remove_first_mail(line)
+  if db.first_mail(line) is some(next) { Notices {}.add(edit tx, next.to, next) }
 }
 
-// An earlier release queued every notice at once, with its reader as its owner.
+// An earlier release queued every notice at once, with its reader's id as its owner.
 pub fn line_up_earlier_mail(edit db: State, edit tx: Tx, user_id: Str) {
   var waiting = List<jobs.Job<Notice>>()
 

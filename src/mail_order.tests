@@ -52,6 +52,21 @@ test "mail that waited through an outage and a restart goes before the next" {
   })
 }
 
+test "a change that's made while a mail is being tried again neither repeats nor overtakes it" {
+  play(() => {
+    (dig, since) = (ready_dig(), checkpoint())
+    set_peer("smtp", :down)
+    move_end(dig, 21)
+    wait(500ms)
+    set_peer("smtp", :slow(20s))
+    wait(5s)
+    set_peer("smtp", :ok)
+    move_end(dig, 22)
+    wait(1m)
+    expect ends_told(since, dig) == ["9:00 PM", "10:00 PM"]
+  })
+}
+
 type Trouble = no_trouble | outage | deferral | hang | restart | power_cut
 type Pause = brief | short | long
 
@@ -241,6 +256,27 @@ test "a mail that's deferred holds back none about another job" {
     revise(other, usual_request())
     wait(20s)
     expect told(since, "tom", other, asking).size == 1
+  })
+}
+
+test "a tenant whose mail hangs on many jobs doesn't take up all of the sender's tries" {
+  play(() => {
+    dig = ready_dig()
+    others = List.filled_by(12, _ => Dig {
+      ..dig,
+      id: dig.plumber.send(Server.jobs.open("UTC", dig.details)),
+    })
+
+    for other in others { revise(other, usual_request()) }
+    wait(20s)
+    set_peer("smtp", :stall)
+    for other in others { move_end(other, 21) }
+    wait(1s)
+    set_peer("smtp", :ok)
+    since = checkpoint()
+    revise(dig, Request { ..usual_request(), patch: Offer { price: 2100, hours: 2 } })
+    wait(5s)
+    expect told(since, "olga", dig, asking).size == 1
   })
 }
 

@@ -14,6 +14,7 @@ import server/private_rows
 import server/saved_state
 import ./access
 import ./deadlines
+import ./job_mail
 import ./old_data
 import ./people
 import ./privacy
@@ -35,6 +36,9 @@ claim never uses private_rows.Private.read_for_index except [state.JobIndexes.ad
 
 // This gives even a tenant the whole job, so only the mutation that takes their answer may call it.
 claim never uses access.job_to_answer except [work.answer]
+
+// A notice has its job's address, so no query may look at one.
+claim never uses state.State.first_mail except [job_mail.join_line, job_mail.move_line_on]
 
 // No call can clear an answer by passing for a repair.
 claim never uses state.State.mark_as_repair except [old_data.ask_again]

@@ -65,12 +65,12 @@ pub fn State.hold_mail(edit self, edit tx: saved_state.Tx, line: Str, notice: No
   @held_mail.insert((line, tx.new_id()), notice)
 }
 
-// Removes and returns the oldest notice that's held in this line.
-pub fn State.release_mail(edit self, line: Str) -> Notice? {
-  key = try @held_mail.all().under(line).limit(1).keys().first()
-  notice = @held_mail.get(key)
-  @held_mail.remove(key)
-  notice
+pub fn State.first_mail(self, line: Str) -> Notice? {
+  @held_mail.all().under(line).limit(1).values().first()
+}
+
+pub fn State.remove_first_mail(edit self, line: Str) {
+  for key in @held_mail.all().under(line).limit(1).keys() { @held_mail.remove(key) }
 }
 
 // Call this in each change that adds an account or alters one.
