@@ -1,7 +1,7 @@
 # Notes
 
 ## Open questions
-- **What does a tenant's mail say of a revision that their history leaves out?** A new price alone can put their shutoff back on, so they're mailed about a change that has nothing in it for them to see. Here the mail has the history's heading, "Pete revised the request", with no facts, and their history still has no line for it.
+None.
 
 ## Rules that always hold
 1. Work can be marked started exactly when the approvals of the method, the price and the shutoff all stand for the current proposal. The shutoff's stands only while everyone who is asked about it, and there's always someone, has a standing yes of their own.
@@ -87,8 +87,9 @@ A *household* is someone who is asked about the shutoff: each tenant, and the ow
 - One change sends a person one mail at most, and none if they made it. A ticked owner who is asked about the price just as her shutoff is back on is told both in that mail.
 - Between its sentence and its link, a mail about a job tells of the one change that caused it. It has the history's heading, and then each fact on a line of its own, without the time of the change or "Went back to". A line break in a note, a reason or a name becomes a space, as it does in the history.
 - A mail has only what its reader may see in the history by the time that it goes out. So a tenant's has no price or note, and a customer's has no details of a correction, and nobody else's reason.
+- A new price alone can put a tenant's shutoff back on, though their history has no line for that revision. Their mail then has the history's heading, such as "Pete revised the request", and no facts.
 - A mail that waits for the relay tells of its own change, whatever has happened since. One that was left waiting by a release whose mail told of no change has only its sentence and its link.
-- A mail waits until the same person's earlier ones about that job have been sent, dropped or given up. It waits for no other mail. It's given up, and that's logged, if the relay refuses it for good, or if it still fails three days after its turn came.
+- A mail waits until the same person's earlier ones about that job have been sent, dropped or given up. It doesn't wait for anyone else's, or for theirs about another job. It's given up, and that's logged, if the relay refuses it for good, or if it still fails three days after its turn came.
 - Neighbors see each other's names and whether they've said yes or no, but no reason, phone number or email address.
 - Customers are given the plumber's phone number, but not each other's. On no job are they given that of a plumber who is disabled or has left the company.
 - Deadlines go by the server's clock. A phone whose own is wrong, or is changed, catches up within a minute.

@@ -24,7 +24,7 @@ The samples are the one exception. They're saved with made-up answers and a made
 - The repair of an earlier release's data only clears an open job's answers, and says so in its history. Finding which to clear is only tested.
 - Once a request has been sent, only a boss replaces the owner, removes or replaces a tenant, or clears the tick.
 - Nobody answers for someone else. An answer is accepted, and saved as given, exactly when it's a valid one to this person's current question.
-- A valid request from an up-to-date form is accepted, and saved as typed. A job's plumber or a boss can always finish it once it's started, or call it off while it's open. Turning the typed times into moments at the house is only tested, and so is that a job can be opened or corrected.
+- A valid request from an up-to-date form is accepted, and saved as typed. One for a day that's over 365 days away is refused. A job's plumber or a boss can always finish it once it's started, or call it off while it's open. Turning the typed times into moments at the house is only tested, and so is that a job can be opened or corrected.
 - Only a job's plumber or a boss changes more of it than an answer. What was agreed can't change once work has started.
 - When a boss disables someone or changes their role, handing over a job only makes that boss its plumber or its boss. It changes no answer, and no job that's started or called off, or where that boss is a customer. Finding the jobs to hand over is only tested, and so is that only a boss disables or enables someone.
 
@@ -40,9 +40,10 @@ The samples are the one exception. They're saved with made-up answers and a made
 
 **Mail**
 
-These are about choosing whom to ask, and writing the text. The rest is only tested: that a change queues its mail and that it's sent, its subject, first sentence and layout, when the plumber is mailed, and that a person gets one mail at most and none for their own change.
+These are about choosing whom to ask, and writing the text. The rest is only tested: that a change queues its mail, that it's sent and in what order, its subject, first sentence and layout, when the plumber is mailed, and that a person gets one mail at most and none for their own change.
 - When a job comes to wait for a yes that it wasn't waiting for, that person is chosen. Nobody is asked for a yes that would be refused. Asking someone again after a revision or a new address, when they hadn't answered, is only tested. Asking a new owner or boss, when the last one hadn't answered, is neither proved nor tested.
 - A household that hasn't changed its answer is chosen for "The shutoff is back on" exactly when its yes comes to stand again.
+- Nobody is passed over as having nothing to hear when a job that has a request is called off, and nor is the plumber when the pick on a ready job changes. That they're then mailed, and that nobody else is, are only tested.
 - A mail is written exactly when its reader can still see the job, and isn't disabled.
 - The change that's looked up for a mail is a line of its reader's own history, or else the bare heading of a request or a revision. That it's the change that caused the mail is only tested.
 
@@ -58,6 +59,9 @@ These are about choosing whom to ask, and writing the text. The rest is only tes
 - The only phone number that a customer is given with a job is its plumber's, and only while he's on the staff and isn't disabled.
 - These go by a saved copy of who is a sample person and who is on the staff. That it matches the accounts is only tested.
 
+**Times on the page**
+- The compiler checks that no screen turns a moment into a time or a day through `locale`, which has the device's time zone rules. The exceptions are deciding whether to say "Times are those at the house", and Office and People, whose data tables could. That the times shown are right is only tested.
+
 ## What's checked as it runs
 - Every change is checked for setting someone else's name or phone, which only staff may do.
 - Whenever a job's details are set, it's checked that its owner and each of its tenants have no other place on it. Details with over eight tenants, or with no tenant and no tick, can't be read or made.
@@ -65,26 +69,28 @@ These are about choosing whom to ask, and writing the text. The rest is only tes
 
 ## What's only tested
 `stet test --scripts` covers the rest.
-- **The page,** including which deadlines it draws, how it writes them, whose name is on each reason, its totals, its warnings, when Start asks first, whom it names and counts, and that its buttons send back what was on the screen. Chromium checks that the deadline and the button to a person's questions are on a phone's first screen. Its correction for a phone whose clock is wrong is tested against a fake server.
+- **The page,** including which deadlines it draws, how it writes them, whose name is on each reason, its totals, its labels for samples, its warnings, that a name which wasn't picked stops a form, when Start asks first, whom it names and counts, and that its buttons send back what was on the screen. Chromium checks that the deadline and the button to a person's questions are on a phone's first screen. Its correction for a phone whose clock is wrong is tested against a fake server.
 - **That mutations and other routes keep the secrets.** Scenes compare every reply that an outsider gets in two worlds. Those differ in the prices and note, in the boss's, the owner's, a tenant's or a neighbor's reason, in the reason for calling off, in an email address or a neighbor's phone number, or in whether a job exists that's another customer's, or that a sample person may not see. Others try each route as another customer, and each kind of answer from each kind of person.
 - **Races and failures.** Scenes make seven moves on a ready job two at a time, give three answers or eight households' at once, and disable a plumber as he's put on a job. Others try old screens, an old form that lacks a new tenant, lost replies and a restart.
-- **Mail, time zones and accounts,** including that a price, note or reason is mailed only to those who may see it and isn't logged, and that mail which waited for the relay tells of its own change, and goes only to those who can still see the job.
+- **Mail, time zones and accounts,** including that a price, note or reason is mailed only to those who may see it and isn't logged, and that mail which waited for the relay tells of its own change, and goes only to those who can still see the job. The mail's order is tried through outages, deferrals, hangs, crashes and an upgrade. Times are read back in a browser that has Node's time zone rules, which differ from the server's for Vancouver only if they're from before the 2026 change.
 - **Data from an earlier release.** Scenes start this build on a store that the last release with one tenant to a job wrote, which is in src/before_households/. Others stop the server, save what an earlier release allowed or queued, and start it again.
 
 ## The code
 - share/terms.stet has the parts of a request, and `Party` in share/words.stet is one answer that a job needs. src/answers.stet says which answers outlast a revision, src/job.stet when an approval stands, and src/steps.stet what can happen next.
 - src/state.stet and src/job_rules.stet hold every change to the rules. src/access.stet says who may see and do what.
 - src/handover.stet passes on a leaver's jobs. src/standing.stet has what's copied from each account, and src/old_data.stet mends an earlier release's data at each start.
-- src/history_view.stet puts each change into words, for the page and for src/job_mail.stet.
+- src/history_view.stet puts each change into words, for the page and for src/job_mail.stet, which also keeps each person's mail in order.
 - Most claims are beside the code that they're about. src/deadlines.stet and src/privacy.stet have those that compare several calls.
-- site/ is the page. Its scenes are in src/, and src/cast.tests has their helpers. site/src/clock.tests has the fake server.
+- site/ is the page, and site/src/clock.stet writes its times. Its scenes are in src/, and src/cast.tests has their helpers. site/src/clock.tests has the fake server.
 
 The page uses Stet's look, data tables, range slider, combobox and its MultiSelect, menus, dialogs, toasts and icons. It's always light, to be read outdoors. It leaves out relative_time, since "in 4 hours" is too coarse for a deadline, and tabs, since a job fits on one screen that scrolls.
 
 ## Putting it online
 Stet's pages are experimental, and `stet doc KNOWN.pages` lists their known bugs.
 
-Back up before you upgrade, since an earlier release may not open the data once a later one has started on it. None from before jobs had several tenants will.
+Back up before you upgrade, since an earlier release may not open the data once a later one has started on it. None from before jobs had several tenants will, and none from before mail was kept in order will while any is waiting.
+
+The server and the page both use the time zone rules that came with the Stet that built them. So when a place changes its clocks, build again with a newer one.
 
 For a hosting service, run `stet release --verify --target x86_64-linux-gnu` and then `stet deploy docker`, which adds a Dockerfile and out/backup. Ship everything in out/, and give it these settings. `stet doc DEPLOY BACKUPS` has the rest.
 - HOST=0.0.0.0 serves other machines, and PORT is 8080 by default. HOSTS lists the names that people call it by, separated by commas, such as notes.example.com or a router's nas.lan or nas.fritz.box. The server refuses any other, apart from an address or a local name such as localhost.

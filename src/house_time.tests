@@ -1,5 +1,5 @@
 // Every time and day of a job goes by the server's rules for the house. A scene's browser has its
-// own, which are Node's, and before 2026b those put Vancouver an hour behind in winter.
+// own, which are Node's. Version 2026a of those puts Vancouver an hour behind in winter.
 import test_tabs { BrowserTab, css, open_blank_tab }
 import time
 import server/scenarios { wait }
