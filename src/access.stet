@@ -63,6 +63,13 @@ pub fn job_to_run(db: State, user: User, id: Str) -> Job {
 
 // Call this as well as `job_to_run` before a job is given new details.
 pub fn check_may_correct(user: User, found: Job, details: Details) {
+  // After a request, only a boss stops someone from being asked.
+  claim if succeeds and found.proposal is not none and user.role < Role.boss.rank() {
+    details.owner_id == found.details.owner_id
+      and (details.asks_owner or not found.details.asks_owner)
+      and found.details.tenants.all(tenant => details.has_tenant(tenant.id))
+  }
+
   if found.is_sample {
     fail calls.forbidden("A sample's details can't be corrected.")
   }

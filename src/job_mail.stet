@@ -18,7 +18,7 @@ import ./history_view { HistoryLine }
 import ./job { Details, Job }
 import ./job_rules
 import ./mail_settings { Mailer }
-import ./state { State, database }
+import ./state { State, database, is_same_change }
 import ./steps
 
 // This names the change's entry in the history, and doesn't hold its words, since what the reader
@@ -73,10 +73,14 @@ pub fn line_up_earlier_mail(edit db: State, edit tx: Tx, user_id: Str) {
 // Call this in the change that takes a job from `before` to `after`, with the entry that it
 // recorded.
 pub fn announce(edit db: State, edit tx: Tx, job_id: Str, entry_id: Str, before: Job, after: Job) {
+  claim db.only_holds_mail_since(old db) and is_same_change(tx, old tx)
+
   if after.is_sample { return }
   var people = Set.of(after.details.parties().map(party => after.details.person(party)))
   people.add(after.details.plumber_id)
   for user_id in people {
+    invariant db.only_holds_mail_since(old db) and is_same_change(tx, old tx)
+
     if user_id == tx.user_id { continue }
     news = news_for(user_id, before, after, tx.now) else continue
     subject = subject_of(news, after.details) else continue

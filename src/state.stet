@@ -213,6 +213,11 @@ spec fn State.only_records_handovers_since(self, before: State, user_id: Str, no
   }
 }
 
+// The proof of `rules` needs this of the loop that queues a change's mail.
+pub spec fn State.only_holds_mail_since(self, before: State) -> Bool {
+  identical(self, State { ..before, held_mail: @held_mail })
+}
+
 pub spec fn is_same_change(a: saved_state.Tx, b: saved_state.Tx) -> Bool {
   a.role == b.role and a.user_id == b.user_id and a.now == b.now
 }
