@@ -208,3 +208,21 @@ fn headline_buttons(person: TestClient, dig: Dig) -> List<Text> {
   tab.close()
   labels
 }
+
+test "an expired request prompts nobody from their list, but only the shutoff is on hold" {
+  play(() => {
+    dig = requested_dig()
+    wait(10h)  // It's 7:00 PM.
+    for person in [copy dig.boss, copy dig.owner, copy dig.tenant] {
+      home = person.open_tab("/")
+      expect home.is_visible("Out of time") and not home.is_visible("Review and answer")
+      home.close()
+    }
+
+    (bea, olga, tom) = (job_tab(dig.boss, dig), job_tab(dig.owner, dig), job_tab(dig.tenant, dig))
+    prompts = css(".headline button, .answer h2")
+    expect bea.texts(prompts) == ["Go to your question", "Do you approve the method?"]
+    expect olga.texts(prompts) == ["Go to your question", "Pick an option, and accept its price"]
+    expect tom.texts(prompts) == ["That shutoff is on hold"]
+  })
+}

@@ -138,3 +138,16 @@ test "Start asks first until midnight at the house, wherever that is, and is the
     expect seen_by(dig.plumber, dig).stage is :started(_)
   })
 }
+
+test "an open screen says when the water was due back, once that has passed" {
+  play(() => {
+    dig = approved_dig()
+    dig.plumber.send(Server.work.start(order_of(dig)))
+    wait(4h + 58m)  // It's 1:58 PM.
+    tab = job_tab(dig.tenant, dig)
+    expect tab.texts(css(".deadline")) == ["Water back at about 2:00 PM"]
+    wait(3m)
+    expect tab.texts(css(".deadline")) == ["The water was due back at 2:00 PM"]
+    expect holdup(tab) == "Work is under way"
+  })
+}

@@ -3,7 +3,7 @@
 import test_tabs { BrowserTab, css, open_blank_tab }
 import time
 import server/scenarios { wait }
-import ../share/terms { Shutoff }
+import ../share/terms { Offer, Shutoff }
 import ./account { sign_in_by_form }
 import ./cast { approve, clock, job_tab, open_dig, revise, usual_request }
 import ./main { play }
@@ -92,5 +92,20 @@ test "a request that was saved for the year 9999 stays, and is revised only to a
     tab.type("Day", "2027-03-02")
     tab.click("Send for approval")
     expect tab.texts(css(".shutoff b")) == ["12:00 PM tomorrow", "3:00 PM"]
+  })
+}
+
+test "a shutoff on the night that the clocks go back has the extra hour" {
+  play(() => {
+    dig = open_dig("America/Los_Angeles")
+    day = time.Date { year: 2027, month: 11, day: 7 }
+    night = Request { ..usual_request(), day, off_from: clock(1, 30), back_by: clock(7) }
+    expect revise(dig, Request { ..night, replacement: Offer { price: 6400, hours: 6.6 } }) fails e
+      and e.message == "Leave enough time after the shutoff for the longest option."
+    revise(dig, Request { ..night, replacement: Offer { price: 6400, hours: 6.5 } })
+    tab = job_tab(dig.plumber, dig)
+    expect tab.texts(css(".deadline b")) == ["Patch:", "Full replacement:"]
+    expect tab.texts(css(".deadline strong"))
+      == ["5:00 AM on Nov 7, 2027", "1:30 AM on Nov 7, 2027"]
   })
 }

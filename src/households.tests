@@ -6,8 +6,8 @@ import server/scenarios { TestClient, wait }
 import ../share/progress { Progress }
 import ../share/terms { Offer }
 import ./cast {
-  Dig, approve, clock, correct, job_tab, open_dig, order_of, question_for, requested_duplex, revise,
-  say, seen_by, usual_request, verdicts, with_tenant,
+  Dig, approve, approved_dig, clock, correct, job_tab, open_dig, order_of, question_for,
+  requested_duplex, revise, say, seen_by, usual_request, verdicts, with_tenant,
 }
 import ./details_screens { choose, details_tab, remove_tenant }
 import ./handover { add_phone }
@@ -300,5 +300,33 @@ test "answers from every household at once all count, and the plumber is mailed 
     }) == ["pete"]
 
     expect is_ready_until_six(dig)
+  })
+}
+
+test "two tenants who take the place of the only one are added, and nothing goes back to anyone" {
+  play(() => {
+    (dig, (_, nell_id), (_, cy_id)) = (approved_dig(), invited("Nell"), invited("Cy"))
+    relet = Details { ..dig.details, tenants: let_to([nell_id, cy_id]) }
+    expect mailed_by(() => correct(dig.boss, dig, relet)) == ["nell", "cy"]
+    expect job_tab(dig.plumber, dig).texts(css(".history li:first-child > p")) == [
+      "Bea changed the tenants",
+      "Tenant added: Nell",
+      "Tenant added: Cy",
+      "Tenant removed: Tom",
+    ]
+  })
+}
+
+test "a new address goes back to the only tenant by name, if the same save adds another" {
+  play(() => {
+    (dig, (_, nell_id)) = (approved_dig(), invited("Nell"))
+    moved = Details { ..with_tenant(dig.details, nell_id), address: "90 Birch Road" }
+    expect mailed_by(() => correct(dig.plumber, dig, moved)) == ["bea", "olga", "tom", "nell"]
+    expect job_tab(dig.plumber, dig).texts(css(".history li:first-child > p")) == [
+      "Pete changed the address and the tenants",
+      "Address: 90 Birch Road (was 14 Alder Street)",
+      "Tenant added: Nell",
+      "Went back to the boss, the owner, and Tom",
+    ]
   })
 }

@@ -4,11 +4,14 @@ import server/scenarios { Checkpoint, checkpoint, last_as_reply, set_peer, wait 
 import ../share/progress { Progress }
 import ../share/terms { Offer }
 import ./account { signed_in }
-import ./cast { Dig, approve, approved_dig, correct, open_dig, revise, say, seen_by, usual_request }
+import ./cast {
+  Dig, approve, approved_dig, correct, open_dig, requested_dig, revise, say, seen_by, usual_request,
+}
 import ./job { Details, let_to }
 import ./main { play }
 import ./people { id_of, invited }
 import ./requests { Request }
+import ./what_happened { asking, only_mail }
 
 // Lists each person once for each mail that they get.
 pub fn mailed_by(step: fn()) -> List<Text> {
@@ -217,5 +220,18 @@ test "no price, note or reason is logged, or mailed to anyone who may not see it
     expect reached_only(since, "987.65", ["bea", "olga"])
     expect reached_only(since, "Rusted through", ["bea", "olga"])
     expect reached_only(since, "Too much", ["pete"])
+  })
+}
+
+test "a new owner and a new boss are each asked, though the last ones hadn't answered"
+    with scenarios {
+  play(() => {
+    (was, (_, owner_id), (_, boss_id)) = (requested_dig(), invited("Nell"), invited("Cy", :boss))
+    dig = Dig { ..was, details: Details { ..was.details, owner_id } }
+    expect only_mail("nell", dig, asking, () => correct(dig.boss, was, dig.details))
+      == ["Bea changed the owner"]
+    under_cy = Details { ..dig.details, boss_id }
+    expect only_mail("cy", dig, asking, () => correct(dig.plumber, dig, under_cy))
+      == ["Pete changed the boss", "Boss: Cy (was Bea)"]
   })
 }

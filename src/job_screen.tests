@@ -6,9 +6,11 @@ import ./account { sign_in_by_form }
 import ./cast {
   Dig, approved_dig, clock, job_tab, requested_dig, revise, say, seen_by, usual_request,
 }
+import ./handover { add_phone }
 import ./jobs
 import ./main { play }
 import ./requests { Request }
+import ./work
 import ../share/terms { Offer }
 
 with scenarios, test_tabs
@@ -167,5 +169,29 @@ test "the plumber can phone whoever hasn't said yes, but the tenant isn't given 
     expect seen_by(dig.tenant, dig).people.owner.phone == ""
     say(dig.owner, dig, :pick(:patch))
     expect holdup(tab) == "Waiting on Bea and Tom" and not tab.is_visible("Call Olga")
+  })
+}
+
+test "the lettering, the calls and the office each list the holdouts, until the job is called off" {
+  play(() => {
+    dig = requested_dig()
+    for person in [copy dig.plumber, copy dig.boss, copy dig.owner, copy dig.tenant] {
+      add_phone(person)
+    }
+
+    say(dig.tenant, dig, :no("Not today."))
+    (pete, bea, tom) = (job_tab(dig.plumber, dig), job_tab(dig.boss, dig), job_tab(dig.tenant, dig))
+    (office, held_up_by) = (dig.boss.open_tab("/office"), css("tbody tr > :nth-child(3)"))
+    expect holdup(pete) == "Tom said no / Also waiting on Bea and Olga."
+    expect pete.texts(css(".call")) == ["Call Bea", "Call Olga", "Call Tom"]
+    expect holdup(bea) == "Tom said no / Also waiting on you and Olga."
+    expect bea.texts(css(".call")) == ["Call Olga", "Call Tom"]
+    expect office.texts(held_up_by) == ["Bea, Olga, Tom"]
+
+    dig.plumber.send(Server.work.call_off(dig.id, "Rain."))
+    expect holdup(pete) == "Called off" and pete.count(css(".call")) == 0
+    expect office.texts(held_up_by) == [""]
+    expect pete.texts(css(".approvals .badge")) == ["No answer", "No answer", "No"]
+    expect tom.texts(css(".call")) == ["Call Pete"]
   })
 }

@@ -1,6 +1,6 @@
 // The plumber writes and revises a request through the page.
 import test_tabs { BrowserTab, css }
-import server/scenarios
+import server/scenarios { wait }
 import ../share/terms { Offer, Stretch }
 import ./cast { Dig, approved_dig, clock, open_dig, say, usual_request, verdicts }
 import ./job_screen { holdup }
@@ -85,5 +85,19 @@ test "a mistake is explained, and what was typed stays" {
     tab.click("Send for approval")
     expect tab.has_text(css(".field-error"), "Leave enough time") and tab.value("To, ft") == "40"
     expect verdicts(dig) == [:yes, :yes, :yes]
+  })
+}
+
+test "the form suggests the next half hour at the house until 6:00 PM, and then tomorrow morning" {
+  (opened_at, day, off_from) = each(
+    (17h + 45m, "2027-03-01", "18:00"),
+    (18h + 5m, "2027-03-02", "08:00"),
+    (23h + 45m, "2027-03-02", "08:00"),
+  )
+  play(() => {
+    wait(opened_at - 1h)  // A scene starts at 1:00 AM there.
+    tab = form_tab(open_dig(zone: "America/Los_Angeles"))
+    expect tab.value("Day") == day and tab.value("Water off from") == off_from
+    expect tab.value("Back on by") == "20:00"
   })
 }
