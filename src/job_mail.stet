@@ -1,7 +1,6 @@
 // Emails people when it's their move or the plan changes, and tells them what happened, as their
 // own history has it.
 import error
-import json { Json }
 import logging
 import smtp
 import unicode
@@ -17,58 +16,10 @@ import ./access
 import ./history_view { HistoryLine }
 import ./job { Details, Job }
 import ./job_rules
+import ./mail_queue { Notice }
 import ./mail_settings { Mailer }
 import ./state { State, database, is_same_change }
 import ./steps
-
-// This names the change's entry in the history, and doesn't hold its words, since what the reader
-// may see can change while it waits. One that an earlier release queued names none.
-pub data Notice { to: Text, subject: Text, address: Text, job_id: Text, entry_id: Text? = none }
-
-pub Notice is Json { is_saved = true }
-
-// The queue runs its jobs in any order. So the State holds a person's notices about one job in a
-// *line*, and only the first is queued. Its owner is the person's address, since owners take turns.
-data Notices {}
-
-Notices is jobs.Queue {
-  name = "job_notices"
-  Value = Notice
-}
-
-fn line_of(notice: Notice) -> Text { "{notice.job_id} {notice.to}" }
-
-fn join_line(edit db: State, edit tx: Tx, notice: Notice) {
-  line = line_of(notice)
-  if db.first_mail(line) is none {
-    Notices {}.add(edit tx, notice.to, notice)
-  } else {
-    Notices {}.retry_now_for(edit tx, notice.to)  // The relay may be back.
-  }
-
-  db.hold_mail(edit tx, line, notice)
-}
-
-fn move_line_on(edit db: State, edit tx: Tx, done: Notice) {
-  line = line_of(done)
-  db.remove_first_mail(line)
-  if db.first_mail(line) is some(next) { Notices {}.add(edit tx, next.to, next) }
-}
-
-// An earlier release queued every notice at once, with its reader's id as its owner.
-pub fn line_up_earlier_mail(edit db: State, edit tx: Tx, user_id: Str) {
-  var waiting = List<jobs.Job<Notice>>()
-
-  // allow(mass-assignment): only this server writes the queue.
-  while Notices {}.first_for(tx, user_id) is some(queued) {
-    Notices {}.cancel(edit tx, queued)
-    waiting.push(queued)
-  }
-
-  // Entries' ids are in the history's order, and a notice that has none is older than any of them.
-  waiting.sort_by(queued => (copy queued.value.entry_id else "", queued.added_at))
-  for queued in waiting { join_line(edit db, edit tx, queued.value) }
-}
 
 // Call this in the change that takes a job from `before` to `after`, with the entry that it
 // recorded.
@@ -85,7 +36,7 @@ pub fn announce(edit db: State, edit tx: Tx, job_id: Str, entry_id: Str, before:
     news = news_for(user_id, before, after, tx.now) else continue
     subject = subject_of(news, after.details) else continue
     member = tx.members.get(user_id) else continue
-    join_line(edit db, edit tx, Notice {
+    mail_queue.add(edit db, edit tx, Notice {
       to: member.name,
       subject,
       address: after.details.address,
@@ -204,16 +155,7 @@ spec fn is_awaited(job: Job, party: Party, now: Moment) -> Bool {
 pub fn send_notices() {
   mailer = mail_settings.mailer() catch _ { return }
   site_url = mail_settings.site_url() catch _ { return }
-
-  // allow(mass-assignment): only this server writes the queue.
-  Notices {}.run(
-    database,
-    :one_peer,
-    queued => send(mailer, site_url, queued),
-    (db, tx, done, _) => move_line_on(edit db, edit tx, done),
-    // If the queue gave up on a notice, its line wouldn't move on. So `send` does that.
-    options: jobs.Options { give_up: :not_ever },
-  )
+  mail_queue.run(queued => send(mailer, site_url, queued))
 }
 
 const longest_retrying = 72h

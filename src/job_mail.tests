@@ -133,10 +133,6 @@ test "a plumber or a boss who is now just a customer isn't mailed about the hous
   })
 }
 
-pub fn queue_as_last_release(edit tx: Tx, user_id: Str, notice: Notice) {
-  Notices {}.add(edit tx, user_id, notice)
-}
-
 pub fn end_outage() {
   set_peer("smtp", :ok)
   wait(2m)

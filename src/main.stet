@@ -14,13 +14,13 @@ import server/private_rows
 import server/saved_state
 import ./access
 import ./deadlines
-import ./job_mail
 import ./old_data
 import ./people
 import ./privacy
 import ./routes
 import ./state { database }
 import ./work
+import ./mail_queue
 
 // Only these can look inside a saved job or its history.
 claim never uses private_rows.read_as except [
@@ -38,7 +38,7 @@ claim never uses private_rows.Private.read_for_index except [state.JobIndexes.ad
 claim never uses access.job_to_answer except [work.answer]
 
 // A notice has its job's address, so no query may look at one.
-claim never uses state.State.first_mail except [job_mail.join_line, job_mail.move_line_on]
+claim never uses state.State.first_mail except [mail_queue.add, mail_queue.move_on]
 
 // No call can clear an answer by passing for a repair.
 claim never uses state.State.mark_as_repair except [old_data.ask_again]

@@ -8,12 +8,13 @@ import ./events
 import ./job { Job }
 import ./job_mail
 import ./job_rules
+import ./mail_queue
 import ./standing
 import ./state { State, database }
 
 pub fn mend() {
   database.change(rules.no_caller(), (db, tx) => copy_standings(edit db, tx))
-  database.change(rules.no_caller(), (db, tx) => line_up_mail(edit db, edit tx))
+  database.change(rules.no_caller(), (db, tx) => thread_waiting_mail(edit db, edit tx))
   for id in database.state().jobs.all().keys() {
     if without_old_answers(database.state(), id) is none { continue }
     database.change(rules.no_caller(), (db, tx) => ask_again(edit db, edit tx, id))
@@ -26,9 +27,13 @@ fn copy_standings(edit db: State, tx: Tx) {
   }
 }
 
-fn line_up_mail(edit db: State, edit tx: Tx) {
+fn thread_waiting_mail(edit db: State, edit tx: Tx) {
   for member in tx.members.list().items {
-    job_mail.line_up_earlier_mail(edit db, edit tx, member.id)
+    var waiting = mail_queue.take_unthreaded(edit tx, member.id)
+
+    // Entries' ids are in the history's order, and a notice that has none is older than them all.
+    waiting.sort_by(queued => (copy queued.value.entry_id else "", queued.added_at))
+    for queued in waiting { mail_queue.add(edit db, edit tx, queued.value) }
   }
 }
 

@@ -11,10 +11,11 @@ import ./answers { Answer }
 import ./events { Entry }
 import ./history_view
 import ./job { Job }
-import ./job_mail { Notice }
+import ./job_mail
 import ./job_rules
 import ./job_view
 import ./jobs
+import ./mail_queue { Notice }
 import ./proposal { Proposal }
 import ./requests { Request }
 import ./state { State }

@@ -6,8 +6,8 @@ import server/saved_state
 import server/store
 import ./events { Entry, Event, KnownAs }
 import ./job { Details, Job }
-import ./job_mail { Notice }
 import ./job_rules { JobChange }
+import ./mail_queue { Notice }
 import ./roles { Role }
 import ./standing { Standing }
 
@@ -53,7 +53,7 @@ pub type State {
   pub history: store.Table<(Text, Text), Private<Entry>> = store.Table(),  // by job, in order
   pub samples: Samples = :unused,
   repairs: Int = 0,
-  held_mail: store.Table<(Text, Text), Notice> = store.Table(),  // by line, in order
+  held_mail: store.Table<(Text, Text), Notice> = store.Table(),  // by thread, in order
 }
 
 pub State is store.Tables
@@ -61,16 +61,16 @@ pub State is store.Tables
 // Lets this change clear an open job's answers, and do nothing else but say so in its history.
 pub fn State.mark_as_repair(edit self) { @repairs += 1 }
 
-pub fn State.hold_mail(edit self, edit tx: saved_state.Tx, line: Str, notice: Notice) {
-  @held_mail.insert((line, tx.new_id()), notice)
+pub fn State.hold_mail(edit self, edit tx: saved_state.Tx, thread: Str, notice: Notice) {
+  @held_mail.insert((thread, tx.new_id()), notice)
 }
 
-pub fn State.first_mail(self, line: Str) -> Notice? {
-  @held_mail.all().under(line).limit(1).values().first()
+pub fn State.first_mail(self, thread: Str) -> Notice? {
+  @held_mail.all().under(thread).limit(1).values().first()
 }
 
-pub fn State.remove_first_mail(edit self, line: Str) {
-  for key in @held_mail.all().under(line).limit(1).keys() { @held_mail.remove(key) }
+pub fn State.remove_first_mail(edit self, thread: Str) {
+  for key in @held_mail.all().under(thread).limit(1).keys() { @held_mail.remove(key) }
 }
 
 // Call this in each change that adds an account or alters one.

@@ -5,7 +5,6 @@ import server/scenarios {
 }
 import ../share/terms { Offer }
 import ./cast { Dig, approved_dig, clock, revise, usual_request }
-import ./job_mail { Notice, queue_as_last_release }
 import ./jobs
 import ./main { play }
 import ./old_data { as_earlier_release }
@@ -280,7 +279,7 @@ test "a tenant whose mail hangs on many jobs doesn't take up all of the sender's
   })
 }
 
-test "mail that the last release left waiting goes in order, and before the next" {
+test "mail that a release from before threads left waiting goes in order, and before the next" {
   play(() => {
     dig = ready_dig()
     move_end(dig, 21)
@@ -291,7 +290,7 @@ test "mail that the last release left waiting goes in order, and before the next
     // It queued each by itself, and the later may be due first.
     as_earlier_release((db, tx) => {
       for (_, entry_id) in db.history.all().under(dig.id).reversed().limit(2).keys() {
-        queue_as_last_release(edit tx, dig.details.tenants[0].id, Notice {
+        Notices {}.add(edit tx, dig.details.tenants[0].id, Notice {
           to: "tom@example.com",
           subject: asking,
           address: dig.details.address,
