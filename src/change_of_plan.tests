@@ -4,7 +4,7 @@ import ./account { signed_in }
 import ./cast { approve, approved_dig, open_dig, requested_dig, requested_duplex, say, say_at_home }
 import ./job_mail { mailed_by }
 import ./main { play }
-import ./what_happened { only_mail, told }
+import ./mail_text { only_mail, told }
 import ./work
 
 with scenarios

@@ -1,24 +1,14 @@
-// Emails people when it's their move or the plan changes, and tells them what happened, as their
-// own history has it.
-import error
-import logging
-import smtp
-import unicode
-import server/backend { Tx, User }
-import server/jobs
-import server/mail
-import server/members { Member }
+// Decides who is mailed about a change to a job, and what their news is. mail_text.stet words each
+// mail, mail_queue.stet keeps it in order, and mail_sender.stet sends it.
+import server/backend { Tx }
 import ../share/progress { Status }
 import ../share/terms { Reply, Terms }
-import ../share/wording { after_name, all_said_yes }
+import ../share/wording { all_said_yes }
 import ../share/words { Party }
-import ./access
-import ./history_view { HistoryLine }
 import ./job { Details, Job }
 import ./job_rules
 import ./mail_queue { Notice }
-import ./mail_settings { Mailer }
-import ./state { State, database, is_same_change }
+import ./state { State, is_same_change }
 import ./steps
 
 // Call this in the change that takes a job from `before` to `after`, with the entry that it
@@ -149,76 +139,4 @@ spec fn is_awaited(job: Job, party: Party, now: Moment) -> Bool {
   job.details.asks(party)
     and job.answers.get(party) is none
     and yeses.any(yes => steps.is_valid_answer(Job { ..job, stage: :open }, party, yes, now))
-}
-
-// Sends the mail until the server stops. account_mail.stet logs what's wrong with the settings.
-pub fn send_notices() {
-  mailer = mail_settings.mailer() catch _ { return }
-  site_url = mail_settings.site_url() catch _ { return }
-  mail_queue.run(queued => send(mailer, site_url, queued))
-}
-
-const longest_retrying = 72h
-
-// Returns once the notice has been sent, dropped or given up, and fails if it's to be tried again.
-fn send(mailer: Mailer, site_url: Href, queued: jobs.Job<Notice>) {
-  Notice { to, subject, job_id, .. } = queued.value
-
-  // A notice can wait for days, so each try asks afresh.
-  member = database.members().by_name(to) else return
-  link: Href = "{site_url}/jobs/{job_id}"
-  text = text_for(database.state(), member, queued.value, link) else return
-
-  recipient =
-    smtp.Address.parse_international(to) else return give_up(job_id, error.other("bad address"))
-  message = smtp.Mail {
-    sender: smtp.Mailbox { name: "Open Trench", address: mailer.sender },
-    to: [smtp.Mailbox { name: "", address: recipient }],
-    subject,
-    text,
-  }
-
-  verdict = mail.try_send_smtp(mailer.relay, queued.idempotency_key, message)
-  jobs.require_sent(verdict) catch e {
-    if verdict is not :give_up(..) and Clock.now() - queued.added_at < longest_retrying { fail e }
-    give_up(job_id, e)
-  }
-}
-
-fn give_up(job_id: Str, reason: error.Error) {
-  logging.error("gave up on a mail about job {job_id}: {reason}")
-}
-
-// Returns none if this member isn't to be mailed about the job.
-pub fn text_for(db: State, member: Member, notice: Notice, link: Href) -> Text? {
-  claim every user: User {
-    if access.is_account_of(member, user) {
-      (result is not none) == (not member.disabled and access.may_see(db, user, notice.job_id))
-    }
-  }
-
-  Notice { subject, address, job_id, .. } = notice
-  if not access.may_mail(db, member, job_id) { return none }
-  entry_id = notice.entry_id else return "{subject} at {address}.\n\n{link}\n"
-  change = try access.line_to_mail(db, member, job_id, entry_id)
-  "{subject} at {address}.\n\n{paragraph(change)}\n\n{link}\n"
-}
-
-fn paragraph(change: HistoryLine) -> Text {
-  heading = change.who + after_name(change.now_called, change.story.action)
-  ([heading] + change.story.facts).map(line => on_one_line(line)).join("\n")
-}
-
-// Otherwise a note, a reason or a name could add a line that passes for a fact, or for the link.
-fn on_one_line(text: Str) -> Text {
-  unicode
-    .split_where(text, c => c is '\n'..='\r' | '\u{85}' | '\u{2028}' | '\u{2029}')
-    .filter(part => not part.is_empty())
-    .join(" ")
-}
-
-test on_one_line {
-  "a\r\n\r\nb\rc"                          => "a b c"
-  "a\u{b}b\u{c}c\u{85}d\u{2028}e\u{2029}f" => "a b c d e f"
-  "“as  typed”"                            => "“as  typed”"
 }

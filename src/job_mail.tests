@@ -11,7 +11,7 @@ import ./job { Details, let_to }
 import ./main { play }
 import ./people { id_of, invited }
 import ./requests { Request }
-import ./what_happened { asking, only_mail }
+import ./mail_text { asking, only_mail }
 
 // Lists each person once for each mail that they get.
 pub fn mailed_by(step: fn()) -> List<Text> {

@@ -10,7 +10,7 @@ import ./main { play }
 import ./old_data { as_earlier_release }
 import ./people
 import ./requests { Request }
-import ./what_happened { asking, told }
+import ./mail_text { asking, told }
 
 with scenarios
 

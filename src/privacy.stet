@@ -11,11 +11,11 @@ import ./answers { Answer }
 import ./events { Entry }
 import ./history_view
 import ./job { Job }
-import ./job_mail
 import ./job_rules
 import ./job_view
 import ./jobs
 import ./mail_queue { Notice }
+import ./mail_text
 import ./proposal { Proposal }
 import ./requests { Request }
 import ./state { State }
@@ -71,8 +71,8 @@ pub proof fn a_tenants_mail_keeps_the_secrets(
     and identical(other.saved_entry(notice.job_id, entry_id), some(b))
     and entries_are_alike(a, b, user.id)
 
-  claim if job_mail.text_for(one, member, notice, link) returns first
-      and job_mail.text_for(other, member, notice, link) returns second {
+  claim if mail_text.body(one, member, notice, link) returns first
+      and mail_text.body(other, member, notice, link) returns second {
     first == second
   }
 

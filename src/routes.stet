@@ -3,8 +3,8 @@ import server/backend
 import server/http
 import ./account
 import ./account_mail
-import ./job_mail
 import ./jobs
+import ./mail_sender
 import ./office
 import ./people
 import ./requests
@@ -33,7 +33,7 @@ pub fn add(edit router: backend.Router) {
   backend.add_sign_out(edit router, database)
   router.background(() => account_mail.send_codes(database))
   router.background(() => account_mail.send_links(database))
-  router.background(() => job_mail.send_notices())
+  router.background(() => mail_sender.send_notices())
 }
 
 // Says who sent each request.

@@ -11,7 +11,7 @@ import ./job_view { WorkOrder }
 import ./jobs
 import ./main { play }
 import ./people { id_of }
-import ./what_happened { asking, told }
+import ./mail_text { asking, told }
 import ./work
 
 with scenarios, test_tabs
