@@ -1,13 +1,13 @@
 // Decides who is mailed about a change to a job, and what their news is. mail_text.stet words each
 // mail, mail_queue.stet keeps it in order, and mail_sender.stet sends it.
 import server/backend { Tx }
-import ../share/progress { Status }
 import ../share/terms { Reply, Terms }
-import ../share/wording { all_said_yes }
 import ../share/words { Party }
-import ./job { Details, Job }
+import ./answers { Answers }
+import ./job { Job }
 import ./job_rules
 import ./mail_queue { Notice }
+import ./mail_text
 import ./state { State, is_same_change }
 import ./steps
 
@@ -24,11 +24,10 @@ pub fn announce(edit db: State, edit tx: Tx, job_id: Str, entry_id: Str, before:
 
     if user_id == tx.user_id { continue }
     news = news_for(user_id, before, after, tx.now) else continue
-    subject = subject_of(news, after.details) else continue
     member = tx.members.get(user_id) else continue
     mail_queue.add(edit db, edit tx, Notice {
       to: member.name,
-      subject,
+      subject: mail_text.subject_of(news, after.details),
       address: after.details.address,
       job_id,
       entry_id,
@@ -36,8 +35,17 @@ pub fn announce(edit db: State, edit tx: Tx, job_id: Str, entry_id: Str, before:
   }
 }
 
-// What one change has to tell someone. They're told it in one mail.
-type News = asked | back_on | asked_and_back_on | called_off | another_pick | status(Status)
+// What one change has to tell someone. Any news is one mail.
+pub type News =
+  | asked
+  | back_on
+  | asked_and_back_on
+  | called_off
+  // The rest are for the plumber.
+  | ready
+  | declined
+  | expired
+  | another_pick
 
 // Returns none if the change leaves this person with nothing to hear.
 fn news_for(user_id: Str, before: Job, after: Job, now: Moment) -> News? {
@@ -50,14 +58,28 @@ fn news_for(user_id: Str, before: Job, after: Job, now: Moment) -> News? {
     is_theirs(after, party, user_id) and is_back_on(before, after, party, now)
   }
 
-  // Nobody is left expecting work that's off, and no plumber expecting the wrong work.
+  // Nobody is left expecting work that's off.
   claim if before.stage is :open and after.stage is :called_off and after.proposal is not none {
     result is not none
   }
 
-  claim if user_id == after.details.plumber_id
-      and before.progress().at(now) is :ready
-      and after.answers.picked() != before.answers.picked() {
+  // No plumber is left expecting the wrong work. He hears when a ready job's pick changes, unless
+  // that leaves the job waiting for an answer, or with no open request.
+  spec loses_his_pick = user_id == after.details.plumber_id
+    and before.progress().at(now) is :ready
+    and after.answers.picked() != before.answers.picked()
+  claim if loses_his_pick and after.progress().at(now) is :ready | :declined | :expired {
+    result is not none
+  }
+
+  // So he always hears if it's the owner who has changed her answer.
+  claim if loses_his_pick
+      and after.answers.owner is not none
+      and job_rules.has_only_current_answers(after)
+      and identical(after, Job {
+        ..before,
+        answers: Answers { ..before.answers, owner: after.answers.owner },
+      }) {
     result is not none
   }
 
@@ -70,32 +92,22 @@ fn news_for(user_id: Str, before: Job, after: Job, now: Moment) -> News? {
 
   if is_revived { return :back_on }
   if after.stage is :called_off and after.proposal is not none { return :called_off }
-  if user_id != after.details.plumber_id { return none }
-  status = after.progress().at(now)
-  if status != before.progress().at(now) { return :status(status) }
-  if status is :ready and after.answers.picked() != before.answers.picked() {
-    :another_pick
-  } else {
-    none
+  if user_id == after.details.plumber_id { news_for_plumber(before, after, now) } else { none }
+}
+
+fn news_for_plumber(before: Job, after: Job, now: Moment) -> News? {
+  match (before.progress().at(now), after.progress().at(now)) {
+    (:ready, :ready) if after.answers.picked() != before.answers.picked() => :another_pick
+    (was, status) if status == was => none
+    (_, :ready) => :ready
+    (_, :declined) => :declined
+    (_, :expired) => :expired
+    else => none
   }
 }
 
 spec fn is_theirs(job: Job, party: Party, user_id: Str) -> Bool {
   job.details.asks(party) and job.details.person(party) == user_id
-}
-
-fn subject_of(news: News, details: Details) -> Text? {
-  match news {
-    :asked => "The crew is waiting for your answer"
-    :back_on => "The shutoff is back on"
-    :asked_and_back_on => "The shutoff is back on, and the crew is waiting for your answer"
-    :called_off => "The work is called off"
-    :another_pick => "The owner picked another option"
-    :status(:ready) => all_said_yes(details.parties())
-    :status(:declined) => "Your request was declined"
-    :status(:expired) => "Your request needs a new shutoff"
-    :status(_) => none
-  }
 }
 
 fn is_back_on(before: Job, after: Job, party: Party, now: Moment) -> Bool {

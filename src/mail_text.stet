@@ -2,11 +2,26 @@
 import unicode
 import server/backend { User }
 import server/members { Member }
-import ../share/wording { after_name }
+import ../share/wording { after_name, all_said_yes }
 import ./access
 import ./history_view { HistoryLine }
+import ./job { Details }
+import ./job_mail { News }
 import ./mail_queue { Notice }
 import ./state { State }
+
+pub fn subject_of(news: News, details: Details) -> Text {
+  match news {
+    :asked => "The crew is waiting for your answer"
+    :back_on => "The shutoff is back on"
+    :asked_and_back_on => "The shutoff is back on, and the crew is waiting for your answer"
+    :called_off => "The work is called off"
+    :ready => all_said_yes(details.parties())
+    :declined => "Your request was declined"
+    :expired => "Your request needs a new shutoff"
+    :another_pick => "The owner picked another option"
+  }
+}
 
 // Returns none if this member isn't to be mailed about the job.
 pub fn body(db: State, member: Member, notice: Notice, link: Href) -> Text? {
