@@ -81,7 +81,7 @@ These are about choosing whom to ask, and writing the text. The rest is only tes
 - src/handover.stet passes on a leaver's jobs. src/standing.stet has what's copied from each account, and src/old_data.stet mends an earlier release's data at each start.
 - src/history_view.stet puts each change into words, for the page and for src/job_mail.stet, which also keeps each person's mail in order.
 - Most claims are beside the code that they're about. src/deadlines.stet and src/privacy.stet have those that compare several calls.
-- site/ is the page, and site/src/clock.stet writes its times. Its scenes are in src/, and src/cast.tests has their helpers. site/src/clock.tests has the fake server.
+- site/ is the page, and site/src/clock.stet writes its times. Its scenes are in src/, and src/helpers/ has their helpers. site/src/clock.tests has the fake server.
 
 The page uses Stet's look, data tables, range slider, combobox and its MultiSelect, menus, dialogs, toasts and icons. It's always light, to be read outdoors. It leaves out relative_time, since "in 4 hours" is too coarse for a deadline, and tabs, since a job fits on one screen that scrolls.
 

@@ -3,17 +3,19 @@ import server/access_test { Customer }
 import server/scenarios { TestClient, anonymous }
 import server/two_worlds
 import ../share/terms { Offer, Reason, Reply }
-import ./account { Phone, Profile, joined, signed_in }
-import ./cast {
-  Dig, approve, approved_dig, order_of, question_for, requested_duplex, revise, say, seen_by,
-  usual_request, with_tenant,
+import ./account { Phone, Profile }
+import ./helpers/accounts { id_of, invited, load_samples, sample_person, signed_in }
+import ./helpers/cast {
+  Dig, approve, approved_dig, order_of, question_for, replies_about, requested_duplex, revise, say,
+  seen_by, usual_request, with_tenant,
 }
-import ./job { Details, let_to }
+import ./helpers/values { let_to }
+import ./job { Details }
 import ./jobs
 import ./main { play }
-import ./people { id_of, invited }
+import ./people
 import ./requests { Request }
-import ./samples { load_samples, replies_about, sample_person }
+import ./samples
 import ./work
 
 with scenarios
@@ -283,7 +285,7 @@ const only_for_staff: List<Text> = [
 // This is called for each of two houses, on one server. If the test can't make an export work, it
 // prints a line to add here, and a release waits for that.
 fn set_up_users(name: Str) -> Customer {
-  (signed_out, boss) = (joined("old-{name}"), signed_in("admin"))
+  ((signed_out, _), boss) = (invited("old-{name}"), signed_in("admin"))
   expect signed_out.post("/_calls/sign_out", "").status() == 204
   ((owner, owner_id), (tenant, tenant_id)) = (invited(name), invited("tenant-{name}"))
   (plumber, plumber_id) = invited("plumber-{name}", :plumber)

@@ -2,14 +2,13 @@
 import test_tabs { BoundingBox, css }
 import server/scenarios { TestClient, wait }
 import ../share/terms { Offer, Reply }
-import ./cast {
-  Dig, approve, approved_dig, job_tab, requested_dig, revise, say, usual_request, verdicts,
+import ./helpers/accounts { invited }
+import ./helpers/cast {
+  Dig, approve, approved_dig, requested_dig, revise, say, ticked_dig, usual_request, verdicts,
 }
-import ./households { is_in_sight }
+import ./helpers/screens { is_in_sight, job_tab }
 import ./jobs
 import ./main { play }
-import ./owner_at_home { ticked_dig }
-import ./people { invited }
 import ./requests { Request }
 
 with scenarios, test_tabs

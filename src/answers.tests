@@ -1,35 +1,10 @@
 import ../share/terms { Offer, Shutoff, Stretch }
-import ./proposal { at_hour, usual_proposal }
-
-pub const tenant = Party.tenant("tenant")
-
-pub fn id_for(party: Party) -> Text {
-  if party is :tenant(id) { id } else { party.seat().name }
-}
-
-pub fn by_tenant(reply: Reply) -> Map<Text, Answer> {
-  Map.of_pairs([(id_for(tenant), answer_by(tenant, reply))])
-}
-
-pub fn answer_by(party: Party, reply: Reply) -> Answer {
-  Answer {
-    terms: usual_proposal().terms_for(party),
-    reply,
-    giver_id: id_for(party),
-    given_at: at_hour(9),
-  }
-}
-
-pub fn all_yes(method: Method = :patch) -> Answers {
-  Answers {
-    boss: answer_by(:boss, :yes),
-    owner: answer_by(:owner, :pick(method)),
-    tenants: by_tenant(:yes),
-  }
-}
+import ./helpers/values { all_yes, at_hour, by_tenant, tenant_party, usual_proposal }
 
 fn asked_again(revised: Proposal) -> List<Party> {
-  [Party.boss, :owner, tenant].filter(party => all_yes().surviving(revised).get(party) is none)
+  [Party.boss, :owner, tenant_party].filter(
+    party => all_yes().surviving(revised).get(party) is none
+  )
 }
 
 test "each kind of revision goes back to the people it concerns" {
@@ -37,13 +12,14 @@ test "each kind of revision goes back to the people it concerns" {
   expect asked_again(Proposal { ..usual, note: "Roots too." }).is_empty()
   expect asked_again(Proposal { ..usual, patch: Offer { price: 1850.01, hours: 2 } }) == [:owner]
   expect asked_again(Proposal { ..usual, replacement: Offer { price: 5000, hours: 6 } }) == [:owner]
-  expect asked_again(Proposal { ..usual, replacement: Offer { price: 6400, hours: 7 } }) == [tenant]
+  expect asked_again(Proposal { ..usual, replacement: Offer { price: 6400, hours: 7 } })
+    == [tenant_party]
   expect asked_again(Proposal { ..usual, replacement: none }) == [:boss, :owner]
 
   longer = Stretch { start: 12, end: 31, length: 60 }
   expect asked_again(Proposal { ..usual, stretch: longer }) == [:boss, :owner]
   later = Shutoff { off_from: at_hour(13), back_by: at_hour(20) }
-  expect asked_again(Proposal { ..usual, shutoff: later }) == [tenant]
+  expect asked_again(Proposal { ..usual, shutoff: later }) == [tenant_party]
 }
 
 test "a shorter outage keeps the tenant's yes, but reopens their no" {

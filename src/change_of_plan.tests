@@ -1,10 +1,11 @@
 // People are mailed when the work is called off, and the plumber when the owner changes her pick.
 import server/scenarios { checkpoint, wait }
-import ./account { signed_in }
-import ./cast { approve, approved_dig, open_dig, requested_dig, requested_duplex, say, say_at_home }
-import ./job_mail { mailed_by }
+import ./helpers/accounts { signed_in }
+import ./helpers/cast {
+  approve, approved_dig, open_dig, requested_dig, requested_duplex, say, say_at_home,
+}
+import ./helpers/inbox { mailed_by, only_mail, told }
 import ./main { play }
-import ./mail_text { only_mail, told }
 import ./work
 
 with scenarios

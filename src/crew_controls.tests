@@ -2,14 +2,14 @@
 import test_tabs { css }
 import time
 import server/scenarios { wait }
-import ./cast {
-  Dig, approve, approved_dig, clock, job_tab, open_dig, order_of, requested_dig, revise, say,
-  seen_by, usual_request,
+import ./helpers/accounts { invited }
+import ./helpers/cast {
+  Dig, approve, approved_dig, clock, open_dig, order_of, requested_dig, revise, say, seen_by,
+  usual_request,
 }
-import ./job_screen { holdup }
+import ./helpers/screens { holdup, job_tab }
 import ./jobs
 import ./main { play }
-import ./people { invited }
 import ./requests { Request }
 import ./work
 

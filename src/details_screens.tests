@@ -1,28 +1,16 @@
 // Staff open and correct jobs through the page.
-import test_tabs { BrowserTab, css }
-import server/scenarios { TestClient }
-import ./cast {
-  Dig, approve, approved_dig, job_tab, open_dig, requested_duplex, revise, usual_request, verdicts,
+import test_tabs { css }
+import server/scenarios
+import ./helpers/accounts { id_of, invited }
+import ./helpers/cast {
+  approve, approved_dig, open_dig, requested_duplex, revise, usual_request, verdicts,
 }
-import ./job_mail { mailed_by }
+import ./helpers/inbox { mailed_by }
+import ./helpers/screens { choose, details_tab, job_tab, remove_tenant }
 import ./jobs
 import ./main { play }
-import ./people { id_of, invited }
 
 with scenarios, test_tabs
-
-pub fn details_tab(person: TestClient, dig: Dig) -> BrowserTab {
-  person.open_tab("/jobs/{dig.id}/details")
-}
-
-pub fn choose(tab: BrowserTab, field: Str, name: Str) {
-  tab.type(field, name)
-  tab.click("{name} ({name.lower_ascii()}@example.com)")
-}
-
-pub fn remove_tenant(tab: BrowserTab, name: Str) {
-  tab.click("Remove: {name} ({name.lower_ascii()}@example.com)")
-}
 
 test "a plumber opens a job, inviting its tenant on the way" {
   play(() => {

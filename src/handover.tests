@@ -2,20 +2,20 @@
 import calls { Edit }
 import tasks
 import test_tabs { css }
-import server/scenarios { TestClient }
-import ./account { Profile }
-import ./cast {
-  Dig, approve, approved_dig, job_tab, open_dig, order_of, requested_dig, revise, say, seen_by,
+import server/scenarios
+import ./helpers/accounts { add_phone, id_of, invited, load_samples, sample_person }
+import ./helpers/cast {
+  Dig, approve, approved_dig, open_dig, order_of, requested_dig, revise, say, seen_by,
   usual_request, verdicts,
 }
+import ./helpers/earlier_release { as_earlier_release, correct_unchecked }
+import ./helpers/screens { holdup, job_tab }
 import ./job { Details }
-import ./job_screen { holdup }
 import ./jobs
 import ./main { play }
-import ./old_data { as_earlier_release, correct_unchecked }
-import ./people { id_of, invited }
+import ./people
 import ./roles { Role }
-import ./samples { load_samples, sample_person }
+import ./samples
 import ./work
 
 with scenarios, test_tabs
@@ -29,11 +29,6 @@ test "the crew doesn't wait on a boss who has been disabled" {
     partner.send(Server.people.set_disabled(dig.details.boss_id, true))
     expect holdup(tab) == "Waiting on Max"
   })
-}
-
-pub fn add_phone(person: TestClient) {
-  was = person.send(Server.account.my_profile())
-  _ = person.send(Server.account.change_profile(Edit.of(was, Profile { ..was, phone: "555 0101" })))
 }
 
 test "a plumber who is disabled during the work stays on it, but can't be phoned by its customers" {

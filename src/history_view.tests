@@ -1,23 +1,17 @@
-import calls { Edit }
 import test_tabs { css }
-import server/scenarios { TestClient }
-import ./account { Profile }
+import server/scenarios
 import ./answers { Answers }
-import ./cast {
-  Dig, approve, approved_dig, correct, job_tab, order_of, revise, say, usual_request, verdicts,
+import ./helpers/accounts { invited, rename }
+import ./helpers/cast {
+  approve, approved_dig, correct, history_for, order_of, revise, say, usual_request, verdicts,
 }
-import ./job { usual_job, let_to }
-import ./jobs
+import ./helpers/screens { job_tab }
+import ./helpers/values { let_to, usual_job }
 import ./main { play }
-import ./people { invited }
+import ./people
 import ./requests { Request }
 import ./roles { Role }
 import ./work
-
-pub fn history_for(person: TestClient, dig: Dig) -> List<Text> {
-  person.send(Server.jobs.history(dig.id))
-    .flat_map(line => ["{line.who} {line.story.action}"] + line.story.facts)
-}
 
 test "each person's history has what they may see, newest first" with scenarios {
   play(() => {
@@ -46,11 +40,6 @@ test "each person's history has what they may see, newest first" with scenarios 
       "Pete opened the job",
     ]
   })
-}
-
-pub fn rename(person: TestClient, name: Str) {
-  was = person.send(Server.account.my_profile())
-  _ = person.send(Server.account.change_profile(Edit.of(was, Profile { ..was, name })))
 }
 
 test "an owner can't put her yes down to someone else by changing her name"

@@ -4,11 +4,12 @@ import test_tabs { BrowserTab, css, open_blank_tab }
 import time
 import server/scenarios { wait }
 import ../share/terms { Offer, Shutoff }
-import ./account { sign_in_by_form }
-import ./cast { approve, clock, job_tab, open_dig, revise, usual_request }
+import ./helpers/cast { approve, clock, open_dig, revise, usual_request }
+import ./helpers/earlier_release { as_earlier_release, propose_unchecked }
+import ./helpers/screens { job_tab, sign_in_by_form }
+import ./helpers/values { usual_proposal }
 import ./main { play }
-import ./old_data { as_earlier_release, propose_unchecked }
-import ./proposal { Proposal, usual_proposal }
+import ./proposal { Proposal }
 import ./requests { Request }
 
 with scenarios, test_tabs

@@ -1,34 +1,25 @@
 // Jobs with several tenants. In the ticket's cases, Tom is A, Nell is B and Cy is C.
 import tasks
-import test_tabs { BrowserTab, css }
-import time
-import server/scenarios { TestClient, wait }
-import ../share/progress { Progress }
+import test_tabs { css }
+import server/scenarios { wait }
 import ../share/terms { Offer }
-import ./cast {
-  Dig, approve, approved_dig, clock, correct, job_tab, open_dig, order_of, question_for,
-  requested_duplex, revise, say, seen_by, usual_request, verdicts, with_tenant,
+import ./helpers/accounts { add_phone, id_of, invited, load_samples, sample_person }
+import ./helpers/cast {
+  Dig, approve, approved_dig, clock, correct, eight_households, history_for, is_ready_until_six,
+  open_dig, order_of, question_for, replies_about, requested_duplex, revise, say, seen_by,
+  usual_request, verdicts, with_tenant,
 }
-import ./details_screens { choose, details_tab, remove_tenant }
-import ./handover { add_phone }
-import ./history_view { history_for, rename }
-import ./job { Details, let_to }
-import ./job_mail { mailed_by }
-import ./job_screen { holdup }
+import ./helpers/inbox { mailed_by }
+import ./helpers/screens { choose, details_tab, holdup, is_in_sight, job_tab, remove_tenant }
+import ./helpers/values { let_to }
+import ./job { Details }
 import ./jobs
 import ./main { play }
 import ./office
-import ./people { id_of, invited }
 import ./requests { Request }
-import ./samples { load_samples, replies_about, sample_person }
 import ./work
 
 with scenarios, test_tabs
-
-pub fn is_ready_until_six(dig: Dig) -> Bool {
-  seen_by(dig.boss, dig).progress
-    == Progress { status: :ready, expires_at: time.parse("2027-03-01T18:00:00Z") }
-}
 
 fn saved_details(dig: Dig) -> Details { dig.boss.send(Server.jobs.details_of(dig.id)) }
 
@@ -207,17 +198,6 @@ test "an old form doesn't drop a tenant who has been added since" {
   })
 }
 
-// Opens a job with eight tenants who have these names, and sends the usual request.
-pub fn eight_households(names: [Text]) -> (Dig, List<TestClient>) {
-  cast = open_dig()
-  tenants = List.filled_by(8, i => invited("T{i}"))
-  for i, name in names { rename(tenants[i].0, name) }
-  details = Details { ..cast.details, tenants: let_to(tenants.map(it => copy it.1)) }
-  dig = Dig { ..cast, details, id: cast.plumber.send(Server.jobs.open("UTC", details)) }
-  revise(dig, usual_request())
-  (dig, tenants.map(it => copy it.0))
-}
-
 test "a job takes eight tenants, but not nine, or none without the tick" {
   play(() => {
     (dig, _) = eight_households([])
@@ -260,13 +240,6 @@ test "the large lettering names three holdouts and counts the rest, and the crew
     for i in 0..3 { say(tenants[i], dig, :no("No.")) }
     expect holdup(tab) == "Ann, Ann, T2, and 1 more said no / Also waiting on 6 more."
   })
-}
-
-// Whether this is in sight, between the bars at the top and the foot of the phone.
-pub fn is_in_sight(phone: BrowserTab, target: Str) -> Bool {
-  box = phone.bounding_boxes(target)[0]
-  top = phone.bounding_box(css(".shell > header"))
-  box.y >= top.y + top.height and box.y + box.height <= phone.bounding_box(css("nav")).y
 }
 
 test "however many hold out, and whatever they say, the deadline is on a phone's first screen" {

@@ -1,20 +1,4 @@
-import ./answers { all_yes, answer_by }
-import ./proposal { at_hour, usual_proposal }
-
-pub fn let_to(ids: [Text]) -> Tenants { ids.map(id => Tenant { id }) }
-
-// Each person's id is what they are on the job.
-pub fn usual_job(answers: Answers) -> Job {
-  details = Details {
-    address: "14 Alder Street",
-    plumber_id: "plumber",
-    boss_id: "boss",
-    owner_id: "owner",
-    tenants: let_to(["tenant"]),
-  }
-
-  Job { details, zone: "UTC", proposal: usual_proposal(), answers }
-}
+import ./helpers/values { all_yes, answer_by, at_hour, usual_job }
 
 test "the quicker option sets the expiry until the owner picks" {
   expect usual_job(Answers {}).expires_at() == at_hour(18)

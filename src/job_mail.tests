@@ -1,27 +1,17 @@
-import calls { Edit }
 import time
 import server/scenarios { Checkpoint, checkpoint, last_as_reply, set_peer, wait }
 import ../share/progress { Progress }
 import ../share/terms { Offer }
-import ./account { signed_in }
-import ./cast {
+import ./helpers/accounts { id_of, invited, signed_in }
+import ./helpers/cast {
   Dig, approve, approved_dig, correct, open_dig, requested_dig, revise, say, seen_by, usual_request,
 }
-import ./job { Details, let_to }
+import ./helpers/inbox { asking, end_outage, mailed_by, only_mail }
+import ./helpers/values { let_to }
+import ./job { Details }
 import ./main { play }
-import ./people { id_of, invited }
+import ./people
 import ./requests { Request }
-import ./mail_text { asking, only_mail }
-
-// Lists each person once for each mail that they get.
-pub fn mailed_by(step: fn()) -> List<Text> {
-  wait(20s)  // for any earlier mail
-  since = checkpoint()
-  step()
-  wait(20s)
-  cast: List<Text> = ["pete", "bea", "olga", "tom", "nell", "cy"]
-  cast.flat_map(name => since.outgoing_calls("MAIL {name}@example.com").map(_ => copy name))
-}
 
 test "people are mailed when it's their move, and not otherwise" with scenarios {
   play(() => {
@@ -131,11 +121,6 @@ test "a plumber or a boss who is now just a customer isn't mailed about the hous
       == ["olga", "tom"]
     expect mailed_by(() => say(dig.owner, dig, :no("Too much."))).is_empty()
   })
-}
-
-pub fn end_outage() {
-  set_peer("smtp", :ok)
-  wait(2m)
 }
 
 test "mail that waited for the relay doesn't go to a tenant who has been replaced" with scenarios {

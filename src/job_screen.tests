@@ -1,24 +1,19 @@
 // Reads back what a job's screen shows.
 import test_server
-import test_tabs { BrowserTab, css, open_blank_tab }
+import test_tabs { css, open_blank_tab }
 import server/scenarios { wait }
-import ./account { sign_in_by_form }
-import ./cast {
-  Dig, approved_dig, clock, job_tab, requested_dig, revise, say, seen_by, usual_request,
+import ../share/terms { Offer }
+import ./helpers/accounts { add_phone }
+import ./helpers/cast {
+  Dig, approved_dig, clock, requested_dig, revise, say, seen_by, usual_request,
 }
-import ./handover { add_phone }
+import ./helpers/screens { holdup, job_tab, sign_in_by_form }
 import ./jobs
 import ./main { play }
 import ./requests { Request }
 import ./work
-import ../share/terms { Offer }
 
 with scenarios, test_tabs
-
-pub fn holdup(tab: BrowserTab) -> Text {
-  wait(3s)  // Someone else's change takes a moment to arrive.
-  tab.texts(css(".holdup, .holdup-detail")).join(" / ")
-}
 
 test "the plumber sees who is holding things up, and the latest moment for a yes" {
   play(() => {

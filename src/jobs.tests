@@ -1,12 +1,14 @@
 import test_tabs { css }
 import server/scenarios
-import ./account { signed_in }
-import ./cast { approved_dig, correct, open_dig, revise, say, seen_by, usual_request, verdicts }
-import ./job { let_to }
+import ./helpers/accounts { id_of, invited, signed_in }
+import ./helpers/cast {
+  approved_dig, correct, open_dig, revise, say, seen_by, usual_request, verdicts,
+}
+import ./helpers/earlier_release { as_earlier_release, correct_unchecked }
+import ./helpers/values { let_to }
 import ./main { play }
 import ./office
-import ./old_data { as_earlier_release, correct_unchecked }
-import ./people { id_of, invited }
+import ./people
 import ./requests
 
 test "customers are listed only their own properties" with scenarios, test_tabs {

@@ -4,13 +4,13 @@ import server/scenarios {
   start, wait, write,
 }
 import ../share/terms { Offer }
-import ./cast { Dig, approved_dig, clock, revise, usual_request }
+import ./helpers/cast { Dig, approved_dig, clock, revise, usual_request }
+import ./helpers/earlier_release { as_earlier_release }
+import ./helpers/inbox { asking, told }
 import ./jobs
 import ./main { play }
-import ./old_data { as_earlier_release }
 import ./people
 import ./requests { Request }
-import ./mail_text { asking, told }
 
 with scenarios
 

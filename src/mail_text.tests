@@ -2,44 +2,23 @@
 import json { Json }
 import test_tabs { css }
 import server/jobs
-import server/scenarios { Checkpoint, checkpoint, kill, last_as_reply, set_peer, start, wait }
+import server/scenarios { checkpoint, kill, last_as_reply, set_peer, start, wait }
 import ../share/terms { Offer, Reply }
-import ./cast {
-  Dig, approve, approved_dig, clock, correct, job_tab, open_dig, requested_duplex, revise, say,
+import ./helpers/accounts { invited, rename }
+import ./helpers/cast {
+  Dig, approve, approved_dig, clock, correct, history_for, open_dig, requested_duplex, revise, say,
   usual_request,
 }
-import ./history_view { history_for, rename }
-import ./job { Details, let_to }
-import ./job_mail { end_outage, mailed_by }
+import ./helpers/earlier_release { as_earlier_release }
+import ./helpers/inbox { asking, end_outage, mailed_by, only_mail, told }
+import ./helpers/screens { job_tab }
+import ./helpers/values { let_to }
+import ./job { Details }
 import ./main { play }
-import ./old_data { as_earlier_release }
-import ./people { invited }
+import ./people
 import ./requests { Request }
 
 with scenarios
-
-pub const asking = "The crew is waiting for your answer"
-
-// Returns what each of this person's mails has between its sentence and its link. They all have to
-// have this subject.
-pub fn told(since: Checkpoint, name: Str, dig: Dig, subject: Str) -> List<List<Text>> {
-  since.outgoing_calls("MAIL {name}@example.com").map(sent => {
-    mail = last_as_reply([copy sent])
-    lines = mail.body.lines().filter(line => not line.is_empty())
-    expect mail.header("subject") == subject
-    expect lines[0] == "{subject} at {dig.details.address}."
-    expect lines.last() == "https://app.example/jobs/{dig.id}"
-    lines[1..lines.size - 1].map(line => Text(line))
-  })
-}
-
-// Only one person is mailed, once. This returns what they're told.
-pub fn only_mail(name: Str, dig: Dig, subject: Str, step: fn()) -> List<Text> {
-  wait(20s)  // for any earlier mail
-  since = checkpoint()
-  expect mailed_by(step) == [name]
-  told(since, name, dig, subject)[0]
-}
 
 test "the boss and the owner of an empty house are each told the whole request" {
   play(() => {

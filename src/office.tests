@@ -1,14 +1,14 @@
 import test_tabs { BrowserTab, css }
 import server/scenarios
-import ./cast {
+import ./helpers/accounts { invited, load_samples, sample_person }
+import ./helpers/cast {
   Dig, approve, approved_dig, clock, order_of, requested_dig, revise, say, usual_request,
 }
 import ./job { Details }
 import ./jobs
 import ./main { play }
-import ./people { invited }
 import ./requests { Request }
-import ./samples { load_samples, sample_person }
+import ./samples
 import ./work
 
 with scenarios, test_tabs

@@ -3,31 +3,23 @@
 import test_tabs { css }
 import server/scenarios { TestClient, checkpoint, kill, last_as_reply, start, wait }
 import ../share/terms { Offer }
-import ./cast {
-  Dig, approve, clock, correct, job_tab, open_dig, order_of, requested_duplex, revise, say,
-  say_at_home, seen_by, shutoff_question, usual_request, verdicts, with_tenant,
+import ./helpers/accounts { invited }
+import ./helpers/cast {
+  Dig, approve, clock, correct, history_for, is_ready_until_six, open_dig, order_of,
+  requested_duplex, revise, say, say_at_home, seen_by, shutoff_question, ticked_dig, usual_request,
+  verdicts, with_tenant,
 }
-import ./details_screens { choose, details_tab }
-import ./history_view { history_for }
-import ./households { is_ready_until_six }
-import ./job { Details, let_to }
-import ./job_mail { mailed_by }
-import ./job_screen { holdup }
+import ./helpers/inbox { mailed_by }
+import ./helpers/screens { choose, details_tab, holdup, job_tab }
+import ./helpers/values { let_to }
+import ./job { Details }
 import ./jobs
 import ./main { play }
 import ./office
-import ./people { invited }
 import ./requests { Request }
 import ./work
 
 with scenarios, test_tabs
-
-pub fn ticked_dig() -> Dig {
-  house = open_dig()
-  dig = Dig { ..house, details: Details { ..house.details, asks_owner: true } }
-  correct(dig.plumber, house, dig.details)
-  dig
-}
 
 fn ready_duplex() -> Dig {
   (dig, nell) = requested_duplex(asks_owner: true)

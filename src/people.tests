@@ -1,25 +1,12 @@
-import test_tabs { css, open_tab }
-import server/scenarios { TestClient, anonymous, checkpoint }
-import ./account { mailed_code, signed_in }
-import ./cast { approved_dig, say }
+import test_tabs { css }
+import server/scenarios { anonymous, checkpoint }
+import ./helpers/accounts { id_of, invited, signed_in }
+import ./helpers/cast { approved_dig, say }
+import ./helpers/inbox { mailed_code }
 import ./main { play }
 import ./people
 import ./reset
 import ./roles { Role }
-
-// Returns someone whom the admin has invited, and their account's id.
-pub fn invited(name: Str, role: Role = :customer) -> (TestClient, Text) {
-  (admin, since) = (signed_in("admin"), checkpoint())
-  login = name.lower_ascii()
-  admin.send(Server.people.invite(name, "{login}@example.com", role))
-  anonymous().send(Server.reset.set_password(mailed_code(name, since), "a-password"))
-  (signed_in(login), id_of(admin, login))
-}
-
-pub fn id_of(staff: TestClient, name: Str) -> Text {
-  everyone = staff.send(Server.people.list())
-  copy (everyone.first_where(it => it.email == "{name}@example.com") else panic("not listed")).id
-}
 
 test "a boss invites a plumber, demotes them, and disables them" with scenarios, test_tabs {
   play(() => {

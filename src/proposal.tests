@@ -1,16 +1,4 @@
-// That many hours into the first day of 1970.
-pub fn at_hour(hour: Int) -> Moment { Moment.epoch() + 1h * hour }
-
-// A two-hour patch or a six-hour replacement, between noon and 8 PM.
-pub fn usual_proposal() -> Proposal {
-  Proposal {
-    note: "Rusted through.",
-    stretch: Stretch { start: 12, end: 30, length: 60 },
-    patch: Offer { price: 1850, hours: 2 },
-    replacement: Offer { price: 6400, hours: 6 },
-    shutoff: Shutoff { off_from: at_hour(12), back_by: at_hour(20) },
-  }
-}
+import ./helpers/values { at_hour, usual_proposal }
 
 test "the tenant is asked about the longest option, whichever that is" {
   usual = usual_proposal()

@@ -3,15 +3,16 @@ import calls { Edit }
 import tasks
 import server/scenarios { Call, wait }
 import ../share/terms { Offer }
-import ./cast {
+import ./helpers/accounts { invited }
+import ./helpers/cast {
   Dig, approve, open_dig, order_of, question_for, revise, seen_by, usual_request, verdicts,
   with_tenant,
 }
-import ./job { Details, let_to }
+import ./helpers/values { let_to }
+import ./job { Details }
 import ./job_view { Verdict }
 import ./jobs
 import ./main { play }
-import ./people { invited }
 import ./requests { Request }
 import ./work
 

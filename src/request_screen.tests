@@ -2,10 +2,10 @@
 import test_tabs { BrowserTab, css }
 import server/scenarios { wait }
 import ../share/terms { Offer, Stretch }
-import ./cast { Dig, approved_dig, clock, open_dig, say, usual_request, verdicts }
-import ./job_screen { holdup }
+import ./helpers/accounts { invited }
+import ./helpers/cast { Dig, approved_dig, clock, open_dig, say, usual_request, verdicts }
+import ./helpers/screens { holdup }
 import ./main { play }
-import ./people { invited }
 import ./requests { Request }
 
 with scenarios, test_tabs

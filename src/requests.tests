@@ -1,8 +1,8 @@
 import server/scenarios { wait }
-import ./cast { clock, open_dig, requested_dig, revise, seen_by, usual_request }
-import ./main { play }
-import ./people { invited }
+import ./helpers/accounts { invited }
+import ./helpers/cast { clock, open_dig, requested_dig, revise, seen_by, usual_request }
 import ./jobs
+import ./main { play }
 
 with scenarios
 

@@ -1,5 +1,5 @@
 import ./answers { Answers }
-import ./job { usual_job }
+import ./helpers/values { usual_job }
 
 test "the samples have the same statuses at any hour, even as the clocks change" {
   march_13_2027 = Moment.from_seconds(1_804_896_000)

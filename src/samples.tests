@@ -1,31 +1,16 @@
-import calls { Edit, Seen }
 import test_tabs { css }
-import server/scenarios { TestClient, anonymous, as_user, checkpoint, wait }
-import ./account
-import ./cast {
-  Dig, approved_dig, correct, open_dig, question_for, revise, say, seen_by, usual_request,
+import server/scenarios { TestClient, checkpoint, wait }
+import ./helpers/accounts { id_of, load_samples, sample_person }
+import ./helpers/cast {
+  Dig, approved_dig, correct, open_dig, replies_about, revise, say, seen_by, usual_request,
 }
-import ./job_view { Question, WorkOrder }
-import ./job { let_to }
+import ./helpers/earlier_release { as_earlier_release, correct_unchecked }
+import ./helpers/values { let_to }
 import ./main { play }
 import ./office
-import ./old_data { as_earlier_release, correct_unchecked }
-import ./people { id_of }
-import ./proposal { Proposal, usual_proposal }
+import ./people
 import ./requests { Request }
 import ./samples
-import ./work
-
-// Returns one of the sample people, and their account's id.
-pub fn sample_person(boss: TestClient, login: Str) -> (TestClient, Text) {
-  email: Text = "{login}@sample.example"
-  person =
-    boss.send(Server.people.list()).first_where(it => it.email == email) else panic("not listed")
-  signing_in = Server.account.sign_in(email, "a-password")
-  (as_user(login).with_login(anonymous().post_call(signing_in)), person.id)
-}
-
-pub fn load_samples(boss: TestClient) { boss.send(Server.samples.load("UTC", "a-password")) }
 
 test "a boss loads the samples once, tries them as the tenant, and puts them away"
     with scenarios, test_tabs {
@@ -72,27 +57,6 @@ test "the samples' password doesn't open real jobs or the list of people" with s
     expect seen_by(plumber, dig) fails e and e.kind is :not_found
     expect plumber.send(Server.people.list()) fails e and e.kind is :forbidden
   })
-}
-
-// Everything that can be asked or done about one job.
-pub fn replies_about(person: TestClient, dig: Dig, id: Str) -> List<(Int, Text)> {
-  question = Question { ..question_for(dig.boss, dig).value, job_id: id }
-  Proposal { stretch, shutoff, .. } = usual_proposal()
-  order = WorkOrder { job_id: id, address: dig.details.address, method: :patch, stretch, shutoff }
-  replies = [
-    person.post_call(Server.jobs.one(id)),
-    person.post_call(Server.jobs.history(id)),
-    person.post_call(Server.jobs.details_of(id)),
-    person.post_call(Server.jobs.correct(id, Edit.of(dig.details, dig.details))),
-    person.post_call(Server.requests.current(id)),
-    person.post_call(Server.requests.would_clear(id, usual_request())),
-    person.post_call(Server.requests.send(id, Edit.of(none, some(usual_request())))),
-    person.post_call(Server.work.answer(Seen.of(question), :no("No."))),
-    person.post_call(Server.work.start(Seen.of(order))),
-    person.post_call(Server.work.finish(id)),
-    person.post_call(Server.work.call_off(id, "Rain.")),
-  ]
-  replies.map(reply => (reply.status(), copy reply.body))
 }
 
 test "whatever a sample person's role or place on it, a real job is like one that doesn't exist"
@@ -176,7 +140,7 @@ test "the sample plumber has only samples, and can still work on his own"
 }
 
 // The one at 14 Alder Street.
-pub fn sample_id(person: TestClient) -> Text {
+fn sample_id(person: TestClient) -> Text {
   mine = person.send(Server.jobs.mine())
   mine.first_where(it => it.is_sample and it.address == "14 Alder Street")?.id
     else panic("not listed")

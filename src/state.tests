@@ -2,10 +2,12 @@
 // would notice if a rule were weakened or removed.
 import ../share/terms { Offer }
 import ../share/words { Party }
-import ./answers { Answer, Answers, all_yes, answer_by, id_for }
-import ./job { Details, usual_job, let_to }
-import ./proposal { Proposal, at_hour, usual_proposal }
+import ./answers { Answers }
+import ./helpers/values { all_yes, answer_by, at_hour, id_for, let_to, usual_job, usual_proposal }
+import ./job { Details }
+import ./proposal { Proposal }
 
+// Only this module can build one.
 pub fn empty_state() -> State { State {} }
 
 // Returns the name of the rule that a change breaks, or "". A user's id is their role, or else

@@ -1,6 +1,6 @@
-import ./answers { Answers, all_yes, id_for }
-import ./job { usual_job }
-import ./proposal { at_hour, usual_proposal }
+import ./answers { Answers }
+import ./helpers/values { all_yes, at_hour, id_for, tenant_party, usual_job, usual_proposal }
+import ./job
 
 test "of every mix of yes, no and silence, only three yeses let work start" {
   no = some(Reply.no("No."))
@@ -8,7 +8,7 @@ test "of every mix of yes, no and silence, only three yeses let work start" {
   owner: Reply? = each(none, no, some(Reply.pick(:patch)))
   tenant: Reply? = each(none, no, some(Reply.yes))
   var job = usual_job(Answers {})
-  for (party, said) in [(Party.boss, boss), (Party.owner, owner), (answers.tenant, tenant)] {
+  for (party, said) in [(Party.boss, boss), (Party.owner, owner), (tenant_party, tenant)] {
     if said is some(reply) { answer(edit job, party, reply, id_for(party), at_hour(9)) }
   }
 

@@ -1,17 +1,17 @@
 // Starts this build on a store that the last release with one tenant to a job wrote. A scene of
-// that release made it, with cast.tests's people and Nell, so it's still about 9:00 AM there.
+// that release made it, with the usual cast and Nell, so it's still about 9:00 AM there.
 import calls { Seen }
 import test_tabs { css }
 import server/scenarios { checkpoint, kill, start, write_file }
-import ./account { signed_in }
-import ./cast { Dig, correct, job_tab, order_of, say, seen_by, verdicts, with_tenant }
-import ./job { let_to }
-import ./job_mail { mailed_by }
+import ./helpers/accounts { id_of, signed_in }
+import ./helpers/cast { Dig, correct, order_of, say, seen_by, verdicts, with_tenant }
+import ./helpers/inbox { asking, mailed_by, told }
+import ./helpers/screens { job_tab }
+import ./helpers/values { let_to }
 import ./job_view { WorkOrder }
 import ./jobs
 import ./main { play }
-import ./people { id_of }
-import ./mail_text { asking, told }
+import ./people
 import ./work
 
 with scenarios, test_tabs

@@ -1,13 +1,13 @@
 import tasks
 import server/scenarios { kill }
 import ../share/terms { Offer }
-import ./cast {
+import ./helpers/accounts { invited }
+import ./helpers/cast {
   approve, approved_dig, clock, correct, order_of, question_for, requested_dig, revise, say,
   seen_by, usual_request, verdicts,
 }
 import ./job { Details }
 import ./main { play }
-import ./people { invited }
 import ./requests { Request }
 
 with scenarios

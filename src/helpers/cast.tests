@@ -1,15 +1,17 @@
 // The people and the job that most scenes begin with. A scene starts just after 9:00 AM, UTC.
 import calls { Edit, Seen }
-import test_tabs { BrowserTab }
 import time
 import server/scenarios { TestClient }
-import ../share/terms { Offer, Reply, Stretch }
-import ./job { Details, let_to }
-import ./job_view { JobView, Question, Verdict, WorkOrder }
-import ./jobs
-import ./people { invited }
-import ./requests { Request }
-import ./work
+import ../../share/progress { Progress }
+import ../../share/terms { Offer, Reply, Stretch }
+import ../job { Details }
+import ../job_view { JobView, Question, Verdict, WorkOrder }
+import ../jobs
+import ../proposal { Proposal }
+import ../requests { Request }
+import ../work
+import ./accounts { invited, rename }
+import ./values { let_to, usual_proposal }
 
 pub data Dig {
   id: Text,
@@ -76,6 +78,25 @@ pub fn requested_duplex(asks_owner: Bool = false) -> (Dig, TestClient) {
   (dig, neighbor)
 }
 
+// It has the tick, and no request yet.
+pub fn ticked_dig() -> Dig {
+  house = open_dig()
+  dig = Dig { ..house, details: Details { ..house.details, asks_owner: true } }
+  correct(dig.plumber, house, dig.details)
+  dig
+}
+
+// Opens a job with eight tenants who have these names, and sends the usual request.
+pub fn eight_households(names: [Text]) -> (Dig, List<TestClient>) {
+  cast = open_dig()
+  tenants = List.filled_by(8, i => invited("T{i}"))
+  for i, name in names { rename(tenants[i].0, name) }
+  details = Details { ..cast.details, tenants: let_to(tenants.map(it => copy it.1)) }
+  dig = Dig { ..cast, details, id: cast.plumber.send(Server.jobs.open("UTC", details)) }
+  revise(dig, usual_request())
+  (dig, tenants.map(it => copy it.0))
+}
+
 pub fn with_tenant(details: Details, id: Str) -> Details {
   Details { ..details, tenants: details.tenants + let_to([id]) }
 }
@@ -122,4 +143,33 @@ pub fn verdicts(dig: Dig) -> List<Verdict> {
   request.approvals.map(approval => copy approval.verdict)
 }
 
-pub fn job_tab(person: TestClient, dig: Dig) -> BrowserTab { person.open_tab("/jobs/{dig.id}") }
+pub fn is_ready_until_six(dig: Dig) -> Bool {
+  seen_by(dig.boss, dig).progress
+    == Progress { status: :ready, expires_at: time.parse("2027-03-01T18:00:00Z") }
+}
+
+pub fn history_for(person: TestClient, dig: Dig) -> List<Text> {
+  person.send(Server.jobs.history(dig.id))
+    .flat_map(line => ["{line.who} {line.story.action}"] + line.story.facts)
+}
+
+// Everything that can be asked or done about one job.
+pub fn replies_about(person: TestClient, dig: Dig, id: Str) -> List<(Int, Text)> {
+  question = Question { ..question_for(dig.boss, dig).value, job_id: id }
+  Proposal { stretch, shutoff, .. } = usual_proposal()
+  order = WorkOrder { job_id: id, address: dig.details.address, method: :patch, stretch, shutoff }
+  replies = [
+    person.post_call(Server.jobs.one(id)),
+    person.post_call(Server.jobs.history(id)),
+    person.post_call(Server.jobs.details_of(id)),
+    person.post_call(Server.jobs.correct(id, Edit.of(dig.details, dig.details))),
+    person.post_call(Server.requests.current(id)),
+    person.post_call(Server.requests.would_clear(id, usual_request())),
+    person.post_call(Server.requests.send(id, Edit.of(none, some(usual_request())))),
+    person.post_call(Server.work.answer(Seen.of(question), :no("No."))),
+    person.post_call(Server.work.start(Seen.of(order))),
+    person.post_call(Server.work.finish(id)),
+    person.post_call(Server.work.call_off(id, "Rain.")),
+  ]
+  replies.map(reply => (reply.status(), copy reply.body))
+}
