@@ -6,8 +6,8 @@ import ../share/terms { Offer, Reason, Reply }
 import ./account { Phone, Profile }
 import ./helpers/accounts { id_of, invited, load_samples, sample_person, signed_in }
 import ./helpers/cast {
-  Dig, approve, approved_dig, order_of, question_for, replies_about, requested_duplex, revise, say,
-  seen_by, usual_request, with_tenant,
+  Dig, approve, approved_dig, dearer_request, order_of, question_for, replies_about,
+  requested_duplex, revise, say, seen_by, usual_request, with_tenant,
 }
 import ./helpers/values { let_to }
 import ./job { Details }
@@ -91,11 +91,7 @@ test "nothing that a tenant reads or does tells them a price, or the plumber's n
   two_worlds.run(play, worlds => {
     (dig, usual) = (approved_dig(), usual_request())
     cheap = Request { ..usual, note: "About $900.", patch: Offer { price: 900, hours: 2 } }
-    dear = Request {
-      ..usual,
-      patch: Offer { price: 2100, hours: 2 },
-      replacement: Offer { price: 9000, hours: 6 },
-    }
+    dear = Request { ..dearer_request(), replacement: Offer { price: 9000, hours: 6 } }
 
     _ = worlds.secretly_either(
       owner: dig.plumber,

@@ -1,10 +1,11 @@
 // The boss, the owner and the tenant answer through the page.
 import test_tabs { BoundingBox, css }
 import server/scenarios { TestClient, wait }
-import ../share/terms { Offer, Reply }
+import ../share/terms { Reply }
 import ./helpers/accounts { invited }
 import ./helpers/cast {
-  Dig, approve, approved_dig, requested_dig, revise, say, ticked_dig, usual_request, verdicts,
+  Dig, approve, approved_dig, dearer_request, requested_dig, revise, say, ticked_dig, usual_request,
+  verdicts,
 }
 import ./helpers/screens { is_in_sight, job_tab }
 import ./jobs
@@ -51,7 +52,7 @@ test "a price that changes under the owner's finger isn't accepted by that press
   play(() => {
     dig = requested_dig()
     tab = job_tab(dig.owner, dig)
-    revise(dig, Request { ..usual_request(), patch: Offer { price: 2100, hours: 2 } })
+    revise(dig, dearer_request())
     wait(3s)
     tab.click("Accept the patch at $2,100")
     expect tab.has_text(css("body"), "has changed since") and verdicts(dig)[1] is :waiting

@@ -3,7 +3,7 @@ import test_tabs { css }
 import server/scenarios
 import ./helpers/accounts { id_of, invited }
 import ./helpers/cast {
-  approve, approved_dig, open_dig, requested_duplex, revise, usual_request, verdicts,
+  approve, approved_dig, open_dig, requested_duplex, revise, saved_details, usual_request, verdicts,
 }
 import ./helpers/inbox { mailed_by }
 import ./helpers/screens { choose, details_tab, job_tab, remove_tenant }
@@ -145,7 +145,7 @@ test "whatever is typed in a field for people, a form that saves has everyone wh
 
     shown = tab.value(field)
     tab.press_in("Address", "enter")
-    saved = dig.boss.send(Server.jobs.details_of(dig.id))
+    saved = saved_details(dig)
     if tab.address() == "/jobs/{dig.id}" {
       named = [saved.plumber_id] + saved.parties().map(party => saved.person(party))
       expect named.has(id_of(dig.boss, name.lower_ascii())) == shown.contains(name)

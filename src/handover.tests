@@ -5,8 +5,8 @@ import test_tabs { css }
 import server/scenarios
 import ./helpers/accounts { add_phone, id_of, invited, load_samples, sample_person }
 import ./helpers/cast {
-  Dig, approve, approved_dig, open_dig, order_of, requested_dig, revise, say, seen_by,
-  usual_request, verdicts,
+  Dig, Step, another_dig, approved_dig, history_for, open_dig, order_of, requested_dig,
+  saved_details, say, seen_by, verdicts,
 }
 import ./helpers/earlier_release { as_earlier_release, correct_unchecked }
 import ./helpers/screens { holdup, job_tab }
@@ -45,27 +45,18 @@ test "a plumber who is disabled during the work stays on it, but can't be phoned
   })
 }
 
-type Step = opened | requested | approved | started | finished | called_off
-
-// Opens another job with these details, and has a boss take it this far.
-fn job_at(step: Step, cast: Dig, details: Details) -> Dig {
-  id = cast.boss.send(Server.jobs.open("UTC", details))
-  dig = Dig { ..cast, id, details, plumber: cast.boss }
-  if step is not :opened { revise(dig, usual_request()) }
-  if step is not :opened | :requested { approve(dig) }
-  if step is :started | :finished { dig.boss.send(Server.work.start(order_of(dig))) }
-  if step is :finished { dig.boss.send(Server.work.finish(dig.id)) }
-  if step is :called_off { dig.boss.send(Server.work.call_off(dig.id, "Rain.")) }
-  dig
-}
-
-fn details_of(dig: Dig) -> Details { dig.boss.send(Server.jobs.details_of(dig.id)) }
-
-fn history_of(dig: Dig) -> List<Text> {
-  dig.boss.send(Server.jobs.history(dig.id)).map(line => "{line.who} {line.story.action}")
-}
+// The boss takes the plumber's steps, whoever the job names.
+fn run_by_boss(dig: Dig) -> Dig { Dig { ..dig, plumber: dig.boss } }
 
 type AccountChange = disabled | given_role(Role) | invited_again(Role)
+
+// What the history says when Max takes these places from Lee.
+fn handover_story(was: Details, now: Details) -> List<Text> {
+  (plumber, boss) = (Text("Plumber: Max (was Lee)"), Text("Boss: Max (was Lee)"))
+  if now.boss_id == was.boss_id { return ["Max changed the plumber", plumber] }
+  if now.plumber_id == was.plumber_id { return ["Max changed the boss", boss] }
+  ["Max changed the plumber and the boss", plumber, boss]
+}
 
 test "whatever a boss does to an account, each open job is left with people who can run and approve it" {
   set_time_limit(2m)
@@ -82,8 +73,8 @@ test "whatever a boss does to an account, each open job is left with people who 
     var was = copy cast.details
     if is_plumber { was.plumber_id = id }
     if is_boss { was.boss_id = id }
-    digs = Step.all.map(step => job_at(step, cast, was))
-    before = digs.map(dig => (seen_by(dig.boss, dig), history_of(dig)))
+    digs = Step.all.map(step => another_dig(run_by_boss(cast), was, step))
+    before = digs.map(dig => (seen_by(dig.boss, dig), history_for(dig.boss, dig)))
 
     var handed_over = copy was
     match change {
@@ -95,14 +86,15 @@ test "whatever a boss does to an account, each open job is left with people who 
     left_as = if change is :given_role(role) | :invited_again(role) { role } else { Role.customer }
     if is_plumber and left_as is :customer { handed_over.plumber_id = partner_id }
     if is_boss and left_as is not :boss { handed_over.boss_id = partner_id }
+    recorded = handover_story(was, handed_over)
     for i, dig in digs {
       (shown, history) = before[i]
       expect seen_by(dig.boss, dig).request == shown.request
       if shown.stage is :open and handed_over != was {
-        expect details_of(dig) == handed_over
-        expect history_of(dig)[0].starts_with("Max changed the") and history_of(dig)[1..] == history
+        expect saved_details(dig) == handed_over
+        expect history_for(dig.boss, dig) == recorded + history
       } else {
-        expect details_of(dig) == was and history_of(dig) == history
+        expect saved_details(dig) == was and history_for(dig.boss, dig) == history
       }
     }
   })
@@ -114,7 +106,7 @@ test "on any job, customers have the plumber's number just while he works for th
   play(() => {
     cast = open_dig()
     add_phone(cast.plumber)
-    digs = Step.all.map(step => job_at(step, cast, cast.details))
+    digs = Step.all.map(step => another_dig(run_by_boss(cast), cast.details, step))
     cast.boss.send(Server.people.set_role(cast.details.plumber_id, role))
     if is_disabled {
       cast.boss.send(Server.people.set_disabled(cast.details.plumber_id, true))
@@ -142,21 +134,24 @@ test "a boss who is demoted and then disabled hands over each place as she loses
     say(first.owner, first, :pick(:patch))
     say(first.tenant, first, :yes)
     waiting = copy cast
-    second =
-      job_at(:opened, cast, Details { ..cast.details, plumber_id: bea_id, boss_id: partner_id })
-    finished = job_at(:finished, cast, cast.details)
-    (history, finished_history) = (history_of(waiting), history_of(finished))
+    dug_by_bea = Details { ..cast.details, plumber_id: bea_id, boss_id: partner_id }
+    second = another_dig(run_by_boss(cast), dug_by_bea, :opened)
+    finished = another_dig(run_by_boss(cast), cast.details, :finished)
+    (history, finished_history) =
+      (history_for(waiting.boss, waiting), history_for(finished.boss, finished))
 
     cast.boss.send(Server.people.set_role(bea_id, :plumber))
     tab = job_tab(waiting.plumber, waiting)
     expect holdup(tab) == "Waiting on Max" and verdicts(waiting) == [:waiting, :yes, :yes]
     expect tab.texts(css(".history li:first-child > p"))
       == ["Max changed the boss", "Boss: Max (was Bea)"]
-    expect history_of(waiting)[1..] == history and details_of(second) == second.details
+    expect history_for(waiting.boss, waiting)[2..] == history
+      and saved_details(second) == second.details
 
     cast.boss.send(Server.people.set_disabled(bea_id, true))
-    expect details_of(second).plumber_id == partner_id
-    expect details_of(finished) == finished.details and history_of(finished) == finished_history
+    expect saved_details(second).plumber_id == partner_id
+    expect saved_details(finished) == finished.details
+      and history_for(finished.boss, finished) == finished_history
   })
 }
 
@@ -166,10 +161,10 @@ test "a boss doesn't take over a job at their own house" {
     (customer, id) =
       each((dig.owner, dig.details.owner_id), (dig.tenant, dig.details.tenants[0].id))
     add_phone(dig.plumber)
-    history = history_of(dig)
+    history = history_for(dig.boss, dig)
     dig.boss.send(Server.people.set_role(id, :boss))
     customer.send(Server.people.set_disabled(dig.details.plumber_id, true))
-    expect details_of(dig) == dig.details and history_of(dig) == history
+    expect saved_details(dig) == dig.details and history_for(dig.boss, dig) == history
     expect seen_by(customer, dig).people.plumber.phone == ""
 
     customer.send(Server.people.set_disabled(dig.details.plumber_id, false))
@@ -185,7 +180,7 @@ test "samples are handed over too, and so is a sample person's real job as they'
       (sample_person(partner, "plumber"), sample_person(partner, "tenant"))
     dig.boss.send(Server.people.set_disabled(partner_id, true))
     sample = copy tenant.send(Server.jobs.mine())[0]
-    expect details_of(Dig { ..dig, id: sample.id }).boss_id == dig.details.boss_id
+    expect saved_details(Dig { ..dig, id: sample.id }).boss_id == dig.details.boss_id
     expect sample.people.plumber.phone == "503 555 0101"
 
     (_, boss_id) = sample_person(dig.boss, "dana")
@@ -193,7 +188,7 @@ test "samples are handed over too, and so is a sample person's real job as they'
       each(Details { ..dig.details, plumber_id }, Details { ..dig.details, plumber_id, boss_id })
     as_earlier_release((db, tx) => correct_unchecked(edit db, edit tx, dig.id, mixed))
     dig.boss.send(Server.samples.put_away())
-    expect details_of(dig) == Details { ..dig.details, plumber_id: dig.details.boss_id }
+    expect saved_details(dig) == Details { ..dig.details, plumber_id: dig.details.boss_id }
   })
 }
 
@@ -215,6 +210,6 @@ test "a plumber who is disabled just as he's put on a job isn't left on it" {
     })
 
     expect won[0]
-      and details_of(dig).plumber_id == if won[1] { partner_id } else { dig.details.plumber_id }
+      and saved_details(dig).plumber_id == if won[1] { partner_id } else { dig.details.plumber_id }
   })
 }

@@ -3,20 +3,19 @@ import server/scenarios
 import ./answers { Answers }
 import ./helpers/accounts { invited, rename }
 import ./helpers/cast {
-  approve, approved_dig, correct, history_for, order_of, revise, say, usual_request, verdicts,
+  approve, approved_dig, correct, dearer_request, history_for, order_of, revise, say, verdicts,
 }
 import ./helpers/screens { job_tab }
 import ./helpers/values { let_to, usual_job }
 import ./main { play }
 import ./people
-import ./requests { Request }
 import ./roles { Role }
 import ./work
 
 test "each person's history has what they may see, newest first" with scenarios {
   play(() => {
     dig = approved_dig()
-    revise(dig, Request { ..usual_request(), patch: Offer { price: 2100, hours: 2 } })
+    revise(dig, dearer_request())
     say(dig.boss, dig, :no("We'd lose $300."))
     expect history_for(dig.plumber, dig)[..2] == ["Bea declined", "“We'd lose $300.”"]
     expect history_for(dig.owner, dig)[..5] == [

@@ -1,4 +1,4 @@
-// Jobs with several tenants. In the ticket's cases, Tom is A, Nell is B and Cy is C.
+// Jobs with several tenants.
 import tasks
 import test_tabs { css }
 import server/scenarios { wait }
@@ -6,12 +6,12 @@ import ../share/terms { Offer }
 import ./helpers/accounts { add_phone, id_of, invited, load_samples, sample_person }
 import ./helpers/cast {
   Dig, approve, approved_dig, clock, correct, eight_households, history_for, is_ready_until_six,
-  open_dig, order_of, question_for, replies_about, requested_duplex, revise, say, seen_by,
-  usual_request, verdicts, with_tenant,
+  open_dig, order_of, question_for, replies_about, requested_duplex, revise, saved_details, say,
+  seen_by, usual_request, verdicts, with_tenant,
 }
 import ./helpers/inbox { mailed_by }
 import ./helpers/screens { choose, details_tab, holdup, is_in_sight, job_tab, remove_tenant }
-import ./helpers/values { let_to }
+import ./helpers/values { dearer_patch, let_to }
 import ./job { Details }
 import ./jobs
 import ./main { play }
@@ -20,8 +20,6 @@ import ./requests { Request }
 import ./work
 
 with scenarios, test_tabs
-
-fn saved_details(dig: Dig) -> Details { dig.boss.send(Server.jobs.details_of(dig.id)) }
 
 test "one household holds the job up, and only the company is told why" {
   play(() => {
@@ -82,7 +80,7 @@ test "a revision clears each household's answer by what they themselves agreed t
     expect job_tab(dig.tenant, dig).texts(css(".cleared")) == ["Went back to Nell"]
 
     say(nell, dig, :yes)
-    request.patch = Offer { price: 2100, hours: 2 }
+    request.patch = dearer_patch
     revise(dig, request)
     expect verdicts(dig) == [:yes, :waiting, :yes, :yes]
     request.back_by = clock(21)

@@ -4,7 +4,8 @@ import ../share/progress { Progress }
 import ../share/terms { Offer }
 import ./helpers/accounts { id_of, invited, signed_in }
 import ./helpers/cast {
-  Dig, approve, approved_dig, correct, open_dig, requested_dig, revise, say, seen_by, usual_request,
+  Dig, approve, approved_dig, correct, dearer_request, open_dig, requested_dig, revise, say,
+  seen_by, usual_request,
 }
 import ./helpers/inbox { asking, end_outage, mailed_by, only_mail }
 import ./helpers/values { let_to }
@@ -30,8 +31,7 @@ test "people are mailed when it's their move, and not otherwise" with scenarios 
     ]
 
     expect mailed_by(() => approve(dig)) == ["pete"]
-    dearer = Request { ..usual_request(), patch: Offer { price: 2100, hours: 2 } }
-    expect mailed_by(() => revise(dig, dearer)) == ["olga"]
+    expect mailed_by(() => revise(dig, dearer_request())) == ["olga"]
     expect mailed_by(() => say(dig.owner, dig, :no("Too much."))) == ["pete"]
   })
 }
@@ -100,7 +100,7 @@ test "whatever makes an expired yes stand again, the tenant is told once, unless
     match each(Revival.all) {
       :quicker_pick => say(dig.owner, dig, :pick(:patch))
       :owner_declines => say(dig.owner, dig, :no("Too much."))
-      :new_price => revise(dig, Request { ..usual, patch: Offer { price: 2100, hours: 2 } })
+      :new_price => revise(dig, dearer_request())
       :fewer_hours => revise(dig, Request { ..usual, replacement: Offer { price: 6400, hours: 4 } })
       :option_dropped => revise(dig, Request { ..usual, replacement: none })
       :new_owner => correct(dig.boss, dig, Details { ..dig.details, owner_id })

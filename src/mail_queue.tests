@@ -3,23 +3,18 @@ import server/scenarios {
   Checkpoint, becomes_true, checkpoint, close, kill, listen_at, move_clock, power_loss, set_peer,
   start, wait, write,
 }
-import ../share/terms { Offer }
-import ./helpers/cast { Dig, approved_dig, clock, revise, usual_request }
+import ./helpers/cast {
+  Dig, another_dig, clock, dearer_request, revise, settled_dig, usual_request,
+}
 import ./helpers/earlier_release { as_earlier_release }
 import ./helpers/inbox { asking, told }
+import ./helpers/values { dearer_patch }
 import ./jobs
 import ./main { play }
 import ./people
 import ./requests { Request }
 
 with scenarios
-
-// Its mail has gone.
-fn ready_dig() -> Dig {
-  dig = approved_dig()
-  wait(20s)
-  dig
-}
 
 // The request is for next week, so that it outlasts the outages here.
 fn move_end(dig: Dig, hour: Int, minute: Int = 0) {
@@ -36,7 +31,7 @@ fn end_in(fact: Str) -> Text { fact.cut_text("back by ").1 else panic("that's no
 
 test "mail that waited through an outage and a restart goes before the next" {
   play(() => {
-    (dig, since) = (ready_dig(), checkpoint())
+    (dig, since) = (settled_dig(), checkpoint())
     set_peer("smtp", :down)
     move_end(dig, 21)
     wait(20s)
@@ -53,7 +48,7 @@ test "mail that waited through an outage and a restart goes before the next" {
 
 test "a change that's made while a mail is being tried again neither repeats nor overtakes it" {
   play(() => {
-    (dig, since) = (ready_dig(), checkpoint())
+    (dig, since) = (settled_dig(), checkpoint())
     set_peer("smtp", :down)
     move_end(dig, 21)
     wait(500ms)
@@ -79,7 +74,7 @@ test "whatever goes wrong between changes, a tenant's mails come in the history'
 ) {
   set_time_limit(3m)
   play(() => {
-    (dig, since) = (ready_dig(), checkpoint())
+    (dig, since) = (settled_dig(), checkpoint())
     var typed = List<Text>()
     for minute, round in rounds {
       match round.trouble {
@@ -114,7 +109,7 @@ test "whatever goes wrong between changes, a tenant's mails come in the history'
 test "whatever fails as changes are saved and mail is sent, each saved one is told in order" {
   set_time_limit(3m)
   play(() => {
-    (dig, since) = (ready_dig(), checkpoint())
+    (dig, since) = (settled_dig(), checkpoint())
     simulate(() => {
       for minute in 0..3 {
         _ = move_end(dig, 21, minute) catch _ {}
@@ -135,7 +130,7 @@ test "whatever fails as changes are saved and mail is sent, each saved one is to
 test "a mail that's given up after three days holds back no later one, and never follows it" {
   set_time_limit(2m)
   play(() => {
-    (dig, since) = (ready_dig(), checkpoint())
+    (dig, since) = (settled_dig(), checkpoint())
     set_peer("smtp", each(:down, :status(450), :stall))
     move_end(dig, 21)
     move_end(dig, 22)
@@ -154,7 +149,7 @@ test "a mail that's given up after three days holds back no later one, and never
 
 test "a mail that's dropped holds back no later one" {
   play(() => {
-    (dig, since) = (ready_dig(), checkpoint())
+    (dig, since) = (settled_dig(), checkpoint())
     set_peer("smtp", :down)
     move_end(dig, 21)
     move_end(dig, 22)
@@ -201,13 +196,13 @@ fn says(line: Str) -> Text {
 
 test "Olga gets her mail while the relay defers Tom's, and his go in order when it stops" {
   play(() => {
-    dig = ready_dig()
+    dig = settled_dig()
     use_relay_by_hand()
     deferral = each("450 4.2.0 Later", "451 4.7.1 Greylisted", "452 4.2.2 Mailbox full")
     later = Request { ..usual_request(), back_by: clock(21) }
     revise(dig, later)
     expect relay_one(deferral) == ""
-    revise(dig, Request { ..later, patch: Offer { price: 2100, hours: 2 } })
+    revise(dig, Request { ..later, patch: dearer_patch })
     hers = relay_one(deferral)
     expect hers.contains("To: olga@example.com") and hers.contains("$2,100")
 
@@ -219,7 +214,7 @@ test "Olga gets her mail while the relay defers Tom's, and his go in order when 
 
 test "a mail that the relay refuses for good holds back no later one" {
   play(() => {
-    dig = ready_dig()
+    dig = settled_dig()
     use_relay_by_hand()
     move_end(dig, 21)
     move_end(dig, 22)
@@ -231,7 +226,7 @@ test "a mail that the relay refuses for good holds back no later one" {
 
 test "a mail whose last try hangs holds back no later one" {
   play(() => {
-    dig = ready_dig()
+    dig = settled_dig()
     use_relay_by_hand()
     move_end(dig, 21)
     move_end(dig, 22)
@@ -245,8 +240,8 @@ test "a mail whose last try hangs holds back no later one" {
 
 test "a mail that's deferred holds back none about another job" {
   play(() => {
-    dig = ready_dig()
-    other = Dig { ..dig, id: dig.plumber.send(Server.jobs.open("UTC", dig.details)) }
+    dig = settled_dig()
+    other = another_dig(dig, dig.details, :opened)
     set_peer("smtp", :status(450))
     move_end(dig, 21)
     wait(5s)
@@ -260,20 +255,15 @@ test "a mail that's deferred holds back none about another job" {
 
 test "a tenant whose mail hangs on many jobs doesn't take up all of the sender's tries" {
   play(() => {
-    dig = ready_dig()
-    others = List.filled_by(12, _ => Dig {
-      ..dig,
-      id: dig.plumber.send(Server.jobs.open("UTC", dig.details)),
-    })
-
-    for other in others { revise(other, usual_request()) }
+    dig = settled_dig()
+    others = List.filled_by(12, _ => another_dig(dig, dig.details, :requested))
     wait(20s)
     set_peer("smtp", :stall)
     for other in others { move_end(other, 21) }
     wait(1s)
     set_peer("smtp", :ok)
     since = checkpoint()
-    revise(dig, Request { ..usual_request(), patch: Offer { price: 2100, hours: 2 } })
+    revise(dig, dearer_request())
     wait(5s)
     expect told(since, "olga", dig, asking).size == 1
   })
@@ -281,7 +271,7 @@ test "a tenant whose mail hangs on many jobs doesn't take up all of the sender's
 
 test "mail that a release from before threads left waiting goes in order, and before the next" {
   play(() => {
-    dig = ready_dig()
+    dig = settled_dig()
     move_end(dig, 21)
     move_end(dig, 22)
     wait(20s)

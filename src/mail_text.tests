@@ -6,8 +6,8 @@ import server/scenarios { checkpoint, kill, last_as_reply, set_peer, start, wait
 import ../share/terms { Offer, Reply }
 import ./helpers/accounts { invited, rename }
 import ./helpers/cast {
-  Dig, approve, approved_dig, clock, correct, history_for, open_dig, requested_duplex, revise, say,
-  usual_request,
+  Dig, approve, approved_dig, clock, correct, dearer_request, history_for, open_dig,
+  requested_duplex, revise, say, settled_dig, usual_request,
 }
 import ./helpers/earlier_release { as_earlier_release }
 import ./helpers/inbox { asking, end_outage, mailed_by, only_mail, told }
@@ -60,8 +60,7 @@ test "a new shutoff, and the yes to it, are told with the times at the house" {
 test "the owner is told the new price and the old, and the plumber what she accepted" {
   play(() => {
     dig = approved_dig()
-    dearer = Request { ..usual_request(), patch: Offer { price: 2100, hours: 2 } }
-    expect only_mail("olga", dig, asking, () => revise(dig, dearer))
+    expect only_mail("olga", dig, asking, () => revise(dig, dearer_request()))
       == ["Pete revised the request", "Patch: $2,100, 2 hours (was $1,850, 2 hours)"]
     expect only_mail("pete", dig, "All three said yes", () => say(dig.owner, dig, :pick(:patch)))
       == ["Olga accepted the patch at $2,100"]
@@ -84,12 +83,7 @@ test "a tenant whose shutoff is back on because of a new price is told only of a
     say(dig.owner, dig, :pick(:replacement))
     wait(6h)
     since = checkpoint()
-    dearer = Request {
-      ..usual_request(),
-      note: "$250 more",
-      patch: Offer { price: 2100, hours: 2 },
-    }
-
+    dearer = Request { ..dearer_request(), note: "$250 more" }
     expect mailed_by(() => revise(dig, dearer)) == ["olga", "tom"]
     expect told(since, "tom", dig, "The shutoff is back on") == [["Pete revised the request"]]
   })
@@ -115,7 +109,7 @@ test "a line break in a note, a reason or a name doesn't start a line of the mai
     dig = approved_dig()
     rename(dig.plumber, "Pete\nPipe")
     note: Text = "Rusted.\r\n\r\nPatch: $1, 2 hours"
-    dearer = Request { ..usual_request(), note, patch: Offer { price: 2100, hours: 2 } }
+    dearer = Request { ..dearer_request(), note }
     expect only_mail("olga", dig, asking, () => revise(dig, dearer)) == [
       "Pete Pipe revised the request",
       "Patch: $2,100, 2 hours (was $1,850, 2 hours)",
@@ -139,17 +133,10 @@ test "the longest note is mailed whole, whatever its characters" {
   })
 }
 
-// The job is ready, its mail has gone, and then the relay goes down.
-fn dig_with_relay_down() -> Dig {
-  dig = approved_dig()
-  wait(20s)
-  set_peer("smtp", :down)
-  dig
-}
-
 test "each mail that waited tells of its own change, even after a restart" {
   play(() => {
-    dig = dig_with_relay_down()
+    dig = settled_dig()
+    set_peer("smtp", :down)
     for hour in [21, 22] {
       revise(dig, Request { ..usual_request(), back_by: clock(hour) })
     }
@@ -167,7 +154,8 @@ test "each mail that waited tells of its own change, even after a restart" {
 
 test "an owner who becomes a tenant while her mail waits isn't told the price" {
   play(() => {
-    ((_, owner_id), dig) = (invited("Walt"), dig_with_relay_down())
+    ((_, owner_id), dig) = (invited("Walt"), settled_dig())
+    set_peer("smtp", :down)
     revise(dig, Request {
       ..usual_request(),
       note: "$250 more",
@@ -191,7 +179,8 @@ test "an owner who becomes a tenant while her mail waits isn't told the price" {
 
 test "a plumber who becomes the owner while his mail waits isn't told a tenant's reason" {
   play(() => {
-    dig = dig_with_relay_down()
+    dig = settled_dig()
+    set_peer("smtp", :down)
     Details { plumber_id, boss_id, .. } = dig.details
     say(dig.tenant, dig, :no("I'm ill."))
     dig.boss.send(Server.people.set_role(plumber_id, :customer))
@@ -207,7 +196,8 @@ test "a plumber who becomes the owner while his mail waits isn't told a tenant's
 test "a mail that waited has the history's heading for someone who has changed their name"
     with test_tabs {
   play(() => {
-    dig = dig_with_relay_down()
+    dig = settled_dig()
+    set_peer("smtp", :down)
     say(dig.owner, dig, :no("Too much."))
     rename(dig.owner, "Tom")
     since = checkpoint()
@@ -232,7 +222,8 @@ EarlierNotices is jobs.Queue {
 
 test "a mail that an earlier release left waiting goes once, with its sentence and its link" {
   play(() => {
-    dig = dig_with_relay_down()
+    dig = settled_dig()
+    set_peer("smtp", :down)
     as_earlier_release((_, tx) => {
       EarlierNotices {}.add(edit tx, dig.details.boss_id, EarlierNotice {
         to: "bea@example.com",

@@ -2,7 +2,7 @@ import test_tabs { BrowserTab, css }
 import server/scenarios
 import ./helpers/accounts { invited, load_samples, sample_person }
 import ./helpers/cast {
-  Dig, approve, approved_dig, clock, order_of, requested_dig, revise, say, usual_request,
+  Dig, Step, another_dig, approved_dig, clock, order_of, requested_dig, revise, say, usual_request,
 }
 import ./job { Details }
 import ./jobs
@@ -13,29 +13,22 @@ import ./work
 
 with scenarios, test_tabs
 
-fn another_request(first: Dig, address: Str) -> Dig {
-  details = Details { ..first.details, address }
-  dig = Dig { ..first, details, id: first.plumber.send(Server.jobs.open("UTC", details)) }
-  revise(dig, usual_request())
-  dig
-}
-
 // Leaves one job each waiting, expired, ready, under way, finished and called off.
 fn busy_day() -> Dig {
   waiting = requested_dig()
   say(waiting.boss, waiting, :yes)
-  (late, ready) = (another_request(waiting, "1 Late"), another_request(waiting, "2 Ready"))
-  (busy, done, off) = (
-    another_request(waiting, "3 Busy"),
-    another_request(waiting, "4 Done"),
-    another_request(waiting, "5 Off"),
-  )
+  others = [
+    ("1 Late", Step.requested),
+    ("2 Ready", Step.approved),
+    ("3 Busy", Step.started),
+    ("4 Done", Step.approved),
+    ("5 Off", Step.called_off),
+  ].map(((address, step)) => another_dig(waiting, Details { ..waiting.details, address }, step))
+  (late, done) = (others[0], others[3])
   revise(late, Request { ..usual_request(), off_from: clock(5), back_by: clock(11, 1) })
-  for dig in [ready, copy busy, copy done, copy off] { approve(dig) }
   say(done.owner, done, :pick(:replacement))
-  for dig in [busy, copy done] { dig.plumber.send(Server.work.start(order_of(dig))) }
+  done.plumber.send(Server.work.start(order_of(done)))
   done.plumber.send(Server.work.finish(done.id))
-  off.plumber.send(Server.work.call_off(off.id, "Rain."))
   scenarios.wait(2m)
   waiting
 }
@@ -58,7 +51,10 @@ test "a declined request counts as stuck, and not as waiting" {
   play(() => {
     dig = requested_dig()
     say(dig.owner, dig, :no("Too much."))
-    _ = (another_request(dig, "1 Next"), another_request(dig, "2 Next"))
+    for address in ["1 Next", "2 Next"] {
+      _ = another_dig(dig, Details { ..dig.details, address }, :requested)
+    }
+
     expect dig.plumber.open_tab("/office").texts(css(".stats dd")) == ["1", "2", "0", "$0"]
   })
 }

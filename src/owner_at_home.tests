@@ -2,10 +2,9 @@
 // `verdicts`, before the tenants'.
 import test_tabs { css }
 import server/scenarios { TestClient, checkpoint, kill, last_as_reply, start, wait }
-import ../share/terms { Offer }
 import ./helpers/accounts { invited }
 import ./helpers/cast {
-  Dig, approve, clock, correct, history_for, is_ready_until_six, open_dig, order_of,
+  Dig, approve, clock, correct, dearer_request, history_for, is_ready_until_six, open_dig, order_of,
   requested_duplex, revise, say, say_at_home, seen_by, shutoff_question, ticked_dig, usual_request,
   verdicts, with_tenant,
 }
@@ -41,7 +40,7 @@ test "the owner's answers to the price and to the shutoff are separate" {
     say_at_home(dig.owner, dig, :yes)
     expect is_ready_until_six(dig)
 
-    dearer = Request { ..usual_request(), patch: Offer { price: 2100, hours: 2 } }
+    dearer = dearer_request()
     expect dig.plumber.send(Server.requests.would_clear(dig.id, Request {
       ..dearer,
       back_by: clock(21),
@@ -234,8 +233,7 @@ test "a quicker pick tells each other household what it means for them, and a st
 test "an owner who is asked a new price just as her shutoff is back on is told both in one mail" {
   play(() => {
     ((dig, _), since) = (expired_duplex(), checkpoint())
-    dearer = Request { ..usual_request(), patch: Offer { price: 2100, hours: 2 } }
-    expect mailed_by(() => revise(dig, dearer)) == ["olga", "tom", "nell"]
+    expect mailed_by(() => revise(dig, dearer_request())) == ["olga", "tom", "nell"]
     expect last_as_reply(since.outgoing_calls("MAIL olga@example.com")).body.lines()[0]
       == "The shutoff is back on, and the crew is waiting for your answer at 14 Alder Street."
   })

@@ -2,11 +2,10 @@
 import calls { Edit }
 import tasks
 import server/scenarios { Call, wait }
-import ../share/terms { Offer }
 import ./helpers/accounts { invited }
 import ./helpers/cast {
-  Dig, approve, open_dig, order_of, question_for, revise, seen_by, usual_request, verdicts,
-  with_tenant,
+  Dig, another_dig, dearer_request, open_dig, order_of, question_for, seen_by, usual_request,
+  verdicts, with_tenant,
 }
 import ./helpers/values { let_to }
 import ./job { Details }
@@ -42,10 +41,9 @@ fn call_for(move: Move, dig: Dig, new_tenant_id: Str) -> Call {
       dig.tenant.new_call(Server.work.answer(question_for(dig.tenant, dig), :no("Wait.")))
     :owner_swaps =>
       dig.owner.new_call(Server.work.answer(question_for(dig.owner, dig), :pick(:replacement)))
-    :reprice => {
-      dearer = Request { ..usual_request(), patch: Offer { price: 2100, hours: 2 } }
-      dig.boss.new_call(Server.requests.send(dig.id, Edit.of(some(usual_request()), some(dearer))))
-    }
+    :reprice => dig.boss.new_call(
+      Server.requests.send(dig.id, Edit.of(some(usual_request()), some(dearer_request())))
+    )
     :replace_tenant => {
       relet = Details { ..dig.details, tenants: let_to([new_tenant_id]) }
       dig.boss.new_call(Server.jobs.correct(dig.id, Edit.of(dig.details, relet)))
@@ -60,9 +58,7 @@ fn call_for(move: Move, dig: Dig, new_tenant_id: Str) -> Call {
 
 // Makes both moves on a new job that's ready to start. The first is sent `lead` before the second.
 fn race(people: Dig, new_tenant_id: Str, moves: [Move], lead: Duration) -> Outcome {
-  dig = Dig { ..people, id: people.plumber.send(Server.jobs.open("UTC", people.details)) }
-  revise(dig, usual_request())
-  approve(dig)
+  dig = another_dig(people, people.details, :approved)
   racing = moves.map(move => call_for(move, dig, new_tenant_id))
   statuses = tasks.map_index(2, i => {
     wait(if i == 0 { 1s } else { 1s + lead })

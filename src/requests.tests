@@ -1,6 +1,8 @@
 import server/scenarios { wait }
 import ./helpers/accounts { invited }
-import ./helpers/cast { clock, open_dig, requested_dig, revise, seen_by, usual_request }
+import ./helpers/cast {
+  clock, dearer_request, open_dig, requested_dig, revise, seen_by, usual_request,
+}
 import ./jobs
 import ./main { play }
 
@@ -63,7 +65,7 @@ test "times are those at the house, even on the day that its clocks change" {
 test "a revision from an old screen doesn't undo a newer one" {
   play(() => {
     (dig, usual) = (requested_dig(), usual_request())
-    revise(dig, Request { ..usual, patch: Offer { price: 2100, hours: 2 } })
+    revise(dig, dearer_request())
     stale = Edit.of(some(usual), some(Request { ..usual, note: "Roots too." }))
     expect dig.boss.send(Server.requests.send(dig.id, stale)) fails e
       and e.code == "changed_elsewhere"

@@ -1,9 +1,10 @@
 // These tests break each rule in `State.rules` on purpose. The mutations never do, so nothing else
 // would notice if a rule were weakened or removed.
-import ../share/terms { Offer }
 import ../share/words { Party }
 import ./answers { Answers }
-import ./helpers/values { all_yes, answer_by, at_hour, id_for, let_to, usual_job, usual_proposal }
+import ./helpers/values {
+  all_yes, answer_by, at_hour, dearer_patch, id_for, let_to, usual_job, usual_proposal,
+}
 import ./job { Details }
 import ./proposal { Proposal }
 
@@ -43,9 +44,7 @@ fn opening() -> Entry { Entry { event: :opened, user_id: "boss", at: at_hour(10)
 
 fn started(job: Job) -> Job { Job { ..job, stage: :started(at_hour(10)) } }
 
-fn dearer() -> Proposal {
-  Proposal { ..usual_proposal(), patch: Offer { price: 2100, hours: 2 } }
-}
+fn dearer() -> Proposal { Proposal { ..usual_proposal(), patch: dearer_patch } }
 
 fn repriced(job: Job) -> Job { Job { ..job, proposal: dearer() } }
 

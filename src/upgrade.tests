@@ -4,7 +4,7 @@ import calls { Seen }
 import test_tabs { css }
 import server/scenarios { checkpoint, kill, start, write_file }
 import ./helpers/accounts { id_of, signed_in }
-import ./helpers/cast { Dig, correct, order_of, say, seen_by, verdicts, with_tenant }
+import ./helpers/cast { Dig, correct, order_of, saved_details, say, seen_by, verdicts, with_tenant }
 import ./helpers/inbox { asking, mailed_by, told }
 import ./helpers/screens { job_tab }
 import ./helpers/values { let_to }
@@ -127,6 +127,6 @@ test "a job that was saved with its tenant as its boss doesn't keep its plumber 
     dig = saved_dig("5 Doubled Lane")
     expect dig.details.boss_id == dig.details.tenants[0].id
     dig.boss.send(Server.people.set_disabled(dig.details.plumber_id, true))
-    expect dig.boss.send(Server.jobs.details_of(dig.id)) == dig.details
+    expect saved_details(dig) == dig.details
   })
 }

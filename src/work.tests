@@ -1,10 +1,9 @@
 import tasks
 import server/scenarios { kill }
-import ../share/terms { Offer }
 import ./helpers/accounts { invited }
 import ./helpers/cast {
-  approve, approved_dig, clock, correct, order_of, question_for, requested_dig, revise, say,
-  seen_by, usual_request, verdicts,
+  approve, approved_dig, clock, correct, dearer_request, order_of, question_for, requested_dig,
+  revise, say, seen_by, usual_request, verdicts,
 }
 import ./job { Details }
 import ./main { play }
@@ -12,15 +11,11 @@ import ./requests { Request }
 
 with scenarios
 
-fn dearer() -> Request {
-  Request { ..usual_request(), patch: Offer { price: 2100, hours: 2 } }
-}
-
 test "a new price goes back to the owner, and the other approvals survive that and a restart" {
   play(() => {
     dig = approved_dig()
     starting = Server.work.start(order_of(dig))
-    revise(dig, dearer())
+    revise(dig, dearer_request())
     kill()
     scenarios.start([])
     expect verdicts(dig) == [:yes, :waiting, :yes]
@@ -36,7 +31,7 @@ test "a yes from an old screen counts only if that person's part is unchanged" {
   play(() => {
     dig = requested_dig()
     (price, shutoff) = (question_for(dig.owner, dig), question_for(dig.tenant, dig))
-    revise(dig, dearer())
+    revise(dig, dearer_request())
     expect dig.owner.send(Server.work.answer(price, :pick(:patch))) fails e
       and e.code == "changed_elsewhere"
     dig.tenant.send(Server.work.answer(shutoff, :yes))
@@ -147,7 +142,7 @@ test "once work has started, it can only be finished" {
       (Server.work.answer(question_for(dig.owner, dig), :no("Wait.")), Server.work.finish(dig.id))
     expect dig.plumber.send(finishing) fails e and e.message == "Work hasn't started yet."
     dig.plumber.send(Server.work.start(order_of(dig)))
-    expect revise(dig, dearer()) fails e and e.message.contains("already started")
+    expect revise(dig, dearer_request()) fails e and e.message.contains("already started")
     expect dig.owner.send(taking_back) fails e and e.message.contains("already started")
     expect dig.boss.send(Server.work.call_off(dig.id, "Rain.")) fails e
       and e.message.contains("already started")

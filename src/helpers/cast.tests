@@ -1,7 +1,7 @@
 // The people and the job that most scenes begin with. A scene starts just after 9:00 AM, UTC.
 import calls { Edit, Seen }
 import time
-import server/scenarios { TestClient }
+import server/scenarios { TestClient, wait }
 import ../../share/progress { Progress }
 import ../../share/terms { Offer, Reply, Stretch }
 import ../job { Details }
@@ -11,7 +11,7 @@ import ../proposal { Proposal }
 import ../requests { Request }
 import ../work
 import ./accounts { invited, rename }
-import ./values { let_to, usual_proposal }
+import ./values { dearer_patch, let_to, usual_proposal }
 
 pub data Dig {
   id: Text,
@@ -54,6 +54,8 @@ pub fn usual_request() -> Request {
   }
 }
 
+pub fn dearer_request() -> Request { Request { ..usual_request(), patch: dearer_patch } }
+
 pub fn revise(dig: Dig, request: Request) {
   was = dig.plumber.send(Server.requests.current(dig.id))
   _ = dig.plumber.send(Server.requests.send(dig.id, Edit.of(was, some(request))))
@@ -92,9 +94,7 @@ pub fn eight_households(names: [Text]) -> (Dig, List<TestClient>) {
   tenants = List.filled_by(8, i => invited("T{i}"))
   for i, name in names { rename(tenants[i].0, name) }
   details = Details { ..cast.details, tenants: let_to(tenants.map(it => copy it.1)) }
-  dig = Dig { ..cast, details, id: cast.plumber.send(Server.jobs.open("UTC", details)) }
-  revise(dig, usual_request())
-  (dig, tenants.map(it => copy it.0))
+  (another_dig(cast, details, :requested), tenants.map(it => copy it.0))
 }
 
 pub fn with_tenant(details: Details, id: Str) -> Details {
@@ -133,6 +133,28 @@ pub fn approved_dig() -> Dig {
   dig
 }
 
+// It's approved, and all of its mail has gone.
+pub fn settled_dig() -> Dig {
+  dig = approved_dig()
+  wait(20s)
+  dig
+}
+
+pub type Step = opened | requested | approved | started | finished | called_off
+
+// The plumber of `first` opens another job with these details, and its people take it this far.
+pub fn another_dig(first: Dig, details: Details, step: Step) -> Dig {
+  dig = Dig { ..first, details, id: first.plumber.send(Server.jobs.open("UTC", details)) }
+  if step is not :opened { revise(dig, usual_request()) }
+  if step is not :opened | :requested { approve(dig) }
+  if step is :started | :finished { dig.plumber.send(Server.work.start(order_of(dig))) }
+  if step is :finished { dig.plumber.send(Server.work.finish(dig.id)) }
+  if step is :called_off { dig.plumber.send(Server.work.call_off(dig.id, "Rain.")) }
+  dig
+}
+
+pub fn saved_details(dig: Dig) -> Details { dig.boss.send(Server.jobs.details_of(dig.id)) }
+
 pub fn order_of(dig: Dig) -> Seen<WorkOrder> {
   Seen.of(seen_by(dig.plumber, dig).order else panic("the owner hasn't picked"))
 }
@@ -148,6 +170,7 @@ pub fn is_ready_until_six(dig: Dig) -> Bool {
     == Progress { status: :ready, expires_at: time.parse("2027-03-01T18:00:00Z") }
 }
 
+// Each heading in their history and then its facts, newest first.
 pub fn history_for(person: TestClient, dig: Dig) -> List<Text> {
   person.send(Server.jobs.history(dig.id))
     .flat_map(line => ["{line.who} {line.story.action}"] + line.story.facts)

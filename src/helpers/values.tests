@@ -19,6 +19,9 @@ pub fn usual_proposal() -> Proposal {
   }
 }
 
+// The usual patch at a new price.
+pub const dearer_patch = Offer { price: 2100, hours: 2 }
+
 pub fn let_to(ids: [Text]) -> Tenants { ids.map(id => Tenant { id }) }
 
 // Each person's id is what they are on the job.
