@@ -2,7 +2,7 @@
 import json { Json }
 import test_tabs { css }
 import server/jobs
-import server/scenarios { checkpoint, kill, last_as_reply, set_peer, start, wait }
+import server/scenarios { Checkpoint, checkpoint, kill, set_peer, start, wait }
 import ../share/terms { Offer, Reply }
 import ./helpers/accounts { invited, rename }
 import ./helpers/cast {
@@ -10,7 +10,7 @@ import ./helpers/cast {
   requested_duplex, revise, say, settled_dig, usual_request,
 }
 import ./helpers/earlier_release { as_earlier_release }
-import ./helpers/inbox { asking, end_outage, mailed_by, only_mail, told }
+import ./helpers/inbox { asking, back_on, end_outage, mailed_by, only_mail, told }
 import ./helpers/screens { job_tab }
 import ./helpers/values { let_to }
 import ./job { Details }
@@ -85,7 +85,7 @@ test "a tenant whose shutoff is back on because of a new price is told only of a
     since = checkpoint()
     dearer = Request { ..dearer_request(), note: "$250 more" }
     expect mailed_by(() => revise(dig, dearer)) == ["olga", "tom"]
-    expect told(since, "tom", dig, "The shutoff is back on") == [["Pete revised the request"]]
+    expect told(since, "tom", dig, back_on) == [["Pete revised the request"]]
   })
 }
 
@@ -119,6 +119,25 @@ test "a line break in a note, a reason or a name doesn't start a line of the mai
     refusal = Reply.no("No\n.\nBea approved the method")
     expect only_mail("pete", dig, "Your request was declined", () => say(dig.owner, dig, refusal))
       == ["Olga declined", "“No . Bea approved the method”"]
+  })
+}
+
+fn reached_only(since: Checkpoint, secret: Str, names: [Str]) -> Bool {
+  reached = since.places_reached(secret)
+  reached.size == names.size and names.all(name => reached.has(:mail("{name}@example.com")))
+}
+
+test "no price, note or reason is logged, or mailed to anyone who may not see it" {
+  play(() => {
+    (dig, since) = (open_dig(), checkpoint())
+    revise(dig, Request { ..usual_request(), patch: Offer { price: 987.65, hours: 2 } })
+    approve(dig)
+    say(dig.owner, dig, :no("Too much."))
+    wait(20s)
+    expect since.places_reached("14 Alder Street").has(:mail("tom@example.com"))
+    expect reached_only(since, "987.65", ["bea", "olga"])
+    expect reached_only(since, "Rusted through", ["bea", "olga"])
+    expect reached_only(since, "Too much", ["pete"])
   })
 }
 
@@ -235,12 +254,7 @@ test "a mail that an earlier release left waiting goes once, with its sentence a
 
     since = checkpoint()
     expect mailed_by(end_outage) == ["bea"]
-    expect last_as_reply(since.outgoing_calls("MAIL bea@example.com")).body.lines() == [
-      "The crew is waiting for your answer at 14 Alder Street.",
-      "",
-      "https://app.example/jobs/{dig.id}",
-    ]
-
+    expect told(since, "bea", dig, asking) == [[]]
     expect mailed_by(() => {
       kill()
       start([])

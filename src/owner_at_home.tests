@@ -1,14 +1,14 @@
 // Jobs with the tick that asks the owner about the shutoff. Her answer to that comes third in
 // `verdicts`, before the tenants'.
 import test_tabs { css }
-import server/scenarios { TestClient, checkpoint, kill, last_as_reply, start, wait }
+import server/scenarios { TestClient, checkpoint, kill, start, wait }
 import ./helpers/accounts { invited }
 import ./helpers/cast {
   Dig, approve, clock, correct, dearer_request, history_for, is_ready_until_six, open_dig, order_of,
   requested_duplex, revise, say, say_at_home, seen_by, shutoff_question, ticked_dig, usual_request,
   verdicts, with_tenant,
 }
-import ./helpers/inbox { mailed_by }
+import ./helpers/inbox { asking, back_on, mailed_by, subjects_for }
 import ./helpers/screens { choose, details_tab, holdup, job_tab }
 import ./helpers/values { let_to }
 import ./job { Details }
@@ -212,8 +212,8 @@ test "a quicker pick tells each other household what it means for them, and a st
     expect say_at_home(dig.owner, dig, :yes) fails e and e.message.contains("too late")
     since = checkpoint()
     expect mailed_by(() => say(dig.owner, dig, :pick(:patch))) == ["tom", "nell"]
-    expect since.outgoing_calls("MAIL tom@example.com")[0].contains("back on")
-    expect since.outgoing_calls("MAIL nell@example.com")[0].contains("waiting for your answer")
+    expect subjects_for(since, "tom", dig) == [back_on]
+    expect subjects_for(since, "nell", dig) == [asking]
     say(nell, dig, :yes)
     expect is_ready_until_six(dig)
 
@@ -234,7 +234,7 @@ test "an owner who is asked a new price just as her shutoff is back on is told b
   play(() => {
     ((dig, _), since) = (expired_duplex(), checkpoint())
     expect mailed_by(() => revise(dig, dearer_request())) == ["olga", "tom", "nell"]
-    expect last_as_reply(since.outgoing_calls("MAIL olga@example.com")).body.lines()[0]
-      == "The shutoff is back on, and the crew is waiting for your answer at 14 Alder Street."
+    expect subjects_for(since, "olga", dig)
+      == ["The shutoff is back on, and the crew is waiting for your answer"]
   })
 }

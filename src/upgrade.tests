@@ -1,5 +1,5 @@
-// Starts this build on a store that the last release with one tenant to a job wrote. A scene of
-// that release made it, with the usual cast and Nell, so it's still about 9:00 AM there.
+// Starts this build on a store from when a job had just one tenant. A scene of that release
+// made it, with the usual cast and Nell, so it's still about 9:00 AM there.
 import calls { Seen }
 import test_tabs { css }
 import server/scenarios { checkpoint, kill, start, write_file }
