@@ -44,8 +44,8 @@ pub fn Party.is_answered_by(self, user_id: Str, seat: Seat) -> Bool {
   @seat() == seat
 }
 
-// The owner may be listed for two answers. This keeps only the first.
-pub fn each_once(parties: [Party]) -> List<Party> {
+// A ticked owner is the only person who can be two parties. This keeps whichever of hers is first.
+pub fn with_owner_once(parties: [Party]) -> List<Party> {
   first = parties.first_where(party => party.seat() is :owner)
   parties.filter(party => party.seat() is not :owner or first == party)
 }

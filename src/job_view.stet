@@ -1,4 +1,5 @@
 // A job as one person is shown it. This is where prices are left out for a tenant.
+import ../share/approvals { ApprovalView, Verdict }
 import ../share/contacts { Contacts }
 import ../share/progress { Progress }
 import ../share/terms { Hours, Method, Price, Reply, Shutoff, Stretch, Terms }
@@ -9,9 +10,6 @@ import ./privacy
 import ./proposal { Proposal }
 
 pub data OptionView { key method: Method, hours: Hours, price: Price?, last_yes: Moment }
-
-pub type Verdict = waiting | yes | no(reason: Text?)
-pub data ApprovalView { key party: Party, verdict: Verdict }
 
 pub data RequestView {
   note: Text,

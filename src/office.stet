@@ -1,8 +1,8 @@
 // The office's list of every job.
 import server/backend { Staff, User }
+import ../share/approvals
 import ../share/progress { Progress }
 import ../share/terms { Method, Price }
-import ../share/words { each_once }
 import ./access
 import ./job_view { JobView }
 import ./state { State }
@@ -44,9 +44,6 @@ fn summary_of(job: JobView) -> Summary {
   }
 
   pick = (job.request?.options else []).first_where(option => job.request?.picked == option.method)
-  unsettled = (job.request?.approvals else []).filter(
-    approval => job.stage is :open and approval.verdict is not :yes
-  )
   Summary {
     id: job.id,
     address: job.address,
@@ -54,7 +51,7 @@ fn summary_of(job: JobView) -> Summary {
     is_sample: job.is_sample,
     plumber: job.people.plumber.name,
     progress: job.progress,
-    holdouts: each_once(unsettled.map(approval => copy approval.party))
+    holdouts: approvals.holdouts(job.progress, job.request?.approvals else [])
       .map(party => copy job.people.get(party).name),
     picked: pick?.method,
     price: pick?.price,

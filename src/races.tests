@@ -2,6 +2,7 @@
 import calls { Edit }
 import tasks
 import server/scenarios { Call, wait }
+import ../share/approvals { Verdict }
 import ./helpers/accounts { invited }
 import ./helpers/cast {
   Dig, another_dig, dearer_request, open_dig, order_of, question_for, seen_by, usual_request,
@@ -9,7 +10,6 @@ import ./helpers/cast {
 }
 import ./helpers/values { let_to }
 import ./job { Details }
-import ./job_view { Verdict }
 import ./jobs
 import ./main { play }
 import ./requests { Request }

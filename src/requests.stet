@@ -4,7 +4,7 @@ import time
 import zone { LocalTime, Zone }
 import server/backend { Now, Tx, User }
 import ../share/terms { Offer, Shutoff, Stretch }
-import ../share/words { each_once }
+import ../share/words { with_owner_once }
 import ./access
 import ./account
 import ./events
@@ -40,7 +40,9 @@ export query would_clear(user: User, db: State, now: Now, id: Text, request: Req
   }
 
   cleared = found.details.parties().filter(party => events.lost_answer(found, trial, party))
-  :goes_back_to(each_once(cleared).map(party => account.name_of(db, found.details.person(party))))
+  :goes_back_to(
+    with_owner_once(cleared).map(party => account.name_of(db, found.details.person(party)))
+  )
 }
 
 export mutation send(

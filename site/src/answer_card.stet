@@ -1,12 +1,19 @@
 // Where the boss, the owner or a tenant answers the part that concerns them.
 import calls
 import zone { Zone }
+import ../../share/approvals { is_on_hold }
+import ../../share/progress { Status }
 import ../../share/terms { Outage, Reply, Scope, Terms }
 import ../../share/wording { dollars, hours_text, stretch_text }
 import ../../src/job_view { JobView, OptionView, Question }
 import ../../src/work
 import ./clock { moment_text, time_text }
 import ./reason_dialog { ReasonDialog }
+
+// Counts the reader's questions that they haven't answered, apart from any that's on hold.
+pub fn questions_to_answer(job: JobView, status: Status) -> Int {
+  job.questions.count(it => it.reply is none and not is_on_hold(it.party, status))
+}
 
 pub view AnswerCard(job: JobView, question: Question) {
   var is_changing = false
@@ -70,7 +77,7 @@ view Choices(job: JobView, question: Question, whose: Str, on.done) {
         <PickButton option={option} on.pick={await send(:pick(option.method))}/>
       }
     }
-    :shutoff(_) if job.progress.at(clock.now) is :expired => {
+    :shutoff(_) if is_on_hold(question.party, job.progress.at(clock.now)) => {
       <h2>"That shutoff is on hold"</h2>
       <p>"It's too late for the work as planned. You'll be asked about any new time."</p>
     }

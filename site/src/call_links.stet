@@ -1,21 +1,22 @@
 // Links that phone whoever can move a job along.
 import icons { Icon }
+import ../../share/approvals { holdouts }
 import ../../share/contacts { Contact }
-import ../../share/words { Party, each_once }
+import ../../share/words { Party }
 import ../../src/job_view { JobView }
 
 // The crew can call those who haven't said yes, and a customer can call the plumber.
 pub view CallLinks(job: JobView) {
   if not job.seat.is_staff {
     <CallLink person={job.people.plumber}/>
-  } else if job.stage is :open {
-    for party in holdouts(job) key party { <CallLink person={job.people.get(party)}/> }
+  } else {
+    for party in holdouts_to_call(job) key party { <CallLink person={job.people.get(party)}/> }
   }
 }
 
-fn holdouts(job: JobView) -> List<Party> {
-  unsettled = (job.request?.approvals else []).filter(it => it.verdict is not :yes)
-  each_once(unsettled.map(it => copy it.party))
+// A boss can answer for the method, so doesn't need to call anyone about that.
+fn holdouts_to_call(job: JobView) -> List<Party> {
+  holdouts(job.progress, job.request?.approvals else [])
     .filter(party => not job.questions.any(it => it.party == party))
 }
 

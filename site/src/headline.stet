@@ -1,15 +1,18 @@
 // The large lettering: who is holding things up, and until when a yes is of any use.
 import locale
 import zone { Zone }
+import ../../share/approvals { ApprovalView, Verdict, holdouts }
 import ../../share/progress { Status }
 import ../../share/terms { duration }
 import ../../share/wording { all_said_yes }
-import ../../share/words { each_once }
-import ../../src/job_view { ApprovalView, JobView, OptionView, RequestView, Verdict }
+import ../../src/job_view { JobView, OptionView, RequestView }
 import ./clock { day_text, moment_text, time_left, time_text }
 
-// Any more could push the deadline off a phone's first screen.
+// Any more names could push the deadline off a phone's first screen.
 const most_named = 3
+
+// The approvals have any more reasons.
+const most_reasons = 3
 
 // `children` goes straight under the lettering, where it's always on the first screen.
 pub view Headline(job: JobView, children: view()) {
@@ -117,7 +120,7 @@ fn detail_of(job: JobView, status: Status, now: Moment, clocks: Zone) -> Text {
 // few.
 fn names(job: JobView, you: Str, is_listed: fn(Verdict) -> Bool) -> Text {
   var listed = List<Text>(), unnamed = 0
-  for place, approval in holdouts(job) {
+  for place, approval in holdouts_to_name(job) {
     if not is_listed(approval.verdict) { continue }
     if place >= most_named {
       unnamed += 1
@@ -130,13 +133,13 @@ fn names(job: JobView, you: Str, is_listed: fn(Verdict) -> Bool) -> Text {
   locale.list(listed)
 }
 
-// Has one row for each person who hasn't said yes. The noes come first, and the reader's row leads
-// its group.
-fn holdouts(job: JobView) -> List<ApprovalView> {
-  var rows = (job.request?.approvals else []).filter(it => it.verdict is not :yes)
+// The noes come first, and the reader's row leads its group. They're sorted beforehand, so that an
+// owner who has said no to one question is named for that, and not for the other that's waiting.
+fn holdouts_to_name(job: JobView) -> List<ApprovalView> {
+  var rows = copy (job.request?.approvals else [])
   rows.sort_by(it => (it.verdict is :waiting, not is_mine(job, it)))
-  once = each_once(rows.map(it => copy it.party))
-  rows.filter(it => once.has(it.party))
+  parties = holdouts(job.progress, rows)
+  rows.filter(it => parties.has(it.party))
 }
 
 // Any boss can give an answer that's still awaited.
@@ -148,7 +151,6 @@ fn is_mine(job: JobView, approval: ApprovalView) -> Bool {
   }
 }
 
-// The approvals have any others.
 fn first_reasons(job: JobView) -> List<Text> {
   var reasons = List<Text>()
   for approval in job.request?.approvals else [] {
@@ -157,7 +159,7 @@ fn first_reasons(job: JobView) -> List<Text> {
     }
   }
 
-  reasons.truncate(most_named)
+  reasons.truncate(most_reasons)
   reasons
 }
 

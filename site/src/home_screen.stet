@@ -2,6 +2,7 @@
 import ../../src/account
 import ../../src/job_view { JobView }
 import ../../src/jobs
+import ./answer_card { questions_to_answer }
 import ./clock
 import ./headline { Headline, StatusBadge }
 import ./layout { Shell }
@@ -24,8 +25,11 @@ view HomeScreen() at "/" in Shell {
   if @is_boss and not @is_sample { <SamplesCard/> }
 }
 
+// An expired request is the plumber's move. So this list prompts nobody to answer one, though its
+// own screen still leads the boss and the owner to their questions.
 fn needs_my_answer(job: JobView, now: Moment) -> Bool {
-  job.questions.any(question => question.reply is none) and job.progress.at(now) is not :expired
+  status = job.progress.at(now)
+  status is not :expired and questions_to_answer(job, status) > 0
 }
 
 // Jobs that this person can move along come first, and then those that are most stuck.

@@ -2,7 +2,7 @@
 import ../../share/progress { Status }
 import ../../src/job_view { JobView }
 import ../../src/jobs
-import ./answer_card { AnswerCard }
+import ./answer_card { AnswerCard, questions_to_answer }
 import ./call_links { CallLinks }
 import ./clock
 import ./crew_controls { NextStep, OtherSteps }
@@ -60,11 +60,9 @@ view OwnQuestions(job: JobView) {
   }
 }
 
-// On a phone, the questions are below the first screen. One about an expired shutoff is on hold.
+// On a phone, the questions are below the first screen.
 view GoToQuestions(job: JobView, status: Status) {
-  live unanswered = job.questions.count(
-    it => it.reply is none and not (it.party.is_household() and status is :expired)
-  )
+  live unanswered = questions_to_answer(job, status)
 
   if @unanswered > 0 {
     <div class="next-step">

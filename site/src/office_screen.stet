@@ -33,6 +33,7 @@ fn row_for(job: Summary, now: Moment) -> Row {
     zone: job.zone,
     is_sample: job.is_sample,
     status,
+    // Once a request has expired, no answer is as pressing as the plumber's new time.
     holdup: if status is :expired { job.plumber } else { job.holdouts.join(", ") },
     deadline: job.progress.expires_at,
     plumber: job.plumber,

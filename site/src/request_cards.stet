@@ -1,8 +1,9 @@
 // What has been requested, and what each person has said to it.
 import icons { Icon }
 import zone { Zone }
+import ../../share/approvals { ApprovalView, is_on_hold }
 import ../../share/wording { dollars, hours_text }
-import ../../src/job_view { ApprovalView, JobView, OptionView, RequestView }
+import ../../src/job_view { JobView, OptionView, RequestView }
 import ./clock { moment_text, time_text }
 import ./line_drawing { LineDrawing }
 
@@ -50,7 +51,7 @@ pub view ApprovalsCard(job: JobView, approvals: List<ApprovalView>) {
 
 view ApprovalRow(job: JobView, approval: ApprovalView) {
   live person = job.people.get(approval.party)
-  live has_expired = approval.party.is_household() and job.progress.at(clock.now) is :expired
+  live is_held = is_on_hold(approval.party, job.progress.at(clock.now))
 
   <li>
     <div>
@@ -59,8 +60,9 @@ view ApprovalRow(job: JobView, approval: ApprovalView) {
       if approval.verdict is :no(some(reason)) { <p class="note">"“{reason}” "</p> }
     </div>
     match approval.verdict {
+      // A no outlasts the expiry.
       :no(_) => <span class="badge danger">"No"</span>
-      _ if @has_expired => <span class="badge danger">"Expired"</span>
+      _ if @is_held => <span class="badge danger">"Expired"</span>
       :yes => <span class="badge success"><Icon name={icons.check}/>"Yes"</span>
       :waiting if job.stage is :called_off => <span class="badge">"No answer"</span>
       :waiting => <span class="badge warning">"Waiting"</span>

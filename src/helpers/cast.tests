@@ -2,10 +2,11 @@
 import calls { Edit, Seen }
 import time
 import server/scenarios { TestClient, wait }
+import ../../share/approvals { Verdict }
 import ../../share/progress { Progress }
 import ../../share/terms { Offer, Reply, Stretch }
 import ../job { Details }
-import ../job_view { JobView, Question, Verdict, WorkOrder }
+import ../job_view { JobView, Question, WorkOrder }
 import ../jobs
 import ../proposal { Proposal }
 import ../requests { Request }
