@@ -28,6 +28,7 @@ pub fn after_name(now_called: Text?, action: Str) -> Text {
   if now_called is some(name) { " (now called {name}) {action}" } else { " {action}" }
 }
 
+// "All three" needs three people. An empty house has three parties too, but two are its owner.
 pub fn all_said_yes(asked: [Party]) -> Text {
-  if asked is [_, _, :tenant(_)] { "All three said yes" } else { "Everyone said yes" }
+  if asked is [:boss, :owner, :tenant(_)] { "All three said yes" } else { "Everyone said yes" }
 }

@@ -1,13 +1,18 @@
 // What a job's history records.
+import server/store
 import ../share/terms { Reason }
 import ../share/words { Party }
 import ./answers { Answer }
 import ./job { Details, Job }
 import ./job_rules
+import ./people_changes
 import ./proposal { Proposal }
 
-// Someone whom a change went back to. `tenant` is the only one that the job had.
-pub type AskedAgain = boss | owner | tenant | one_of_tenants(id: Text)
+// Someone whom a change went back to. `people_changes.only_tenant` says which case a tenant gets.
+// The saved entries that have `only_tenant` don't say who that was, so the two can't be merged.
+pub type AskedAgain = boss | owner | only_tenant | one_of_tenants(id: Text)
+
+pub AskedAgain is store.Row { only_tenant as "tenant" }
 
 // `cleared` lists those whose answers a change cleared, unless it also stopped asking them.
 pub type Event =
@@ -48,8 +53,8 @@ pub fn cleared(before: Job, after: Job) -> List<AskedAgain> {
     listed.push(:owner)
   }
 
-  if before.details.tenants is [only] and after.details.tenants.size == 1 {
-    if lost_answer(before, after, :tenant(only.id)) { listed.push(:tenant) }
+  if people_changes.only_tenant(before.details, after.details) is some((tenant_id, _)) {
+    if lost_answer(before, after, :tenant(tenant_id)) { listed.push(:only_tenant) }
     return listed
   }
 
@@ -69,11 +74,8 @@ pub fn lost_answer(before: Job, after: Job, party: Party) -> Bool {
 pub fn people_named(event: Event) -> List<Text> {
   match event {
     :proposed(_, _, listed) | :asked_again(listed) => tenants_in(listed)
-    :corrected(was, now, listed) => job.replacements(was, now)
-        .flat_map(it => [copy it.old_id, copy it.new_id])
-      + now.tenants_beyond(was)
-      + was.tenants_beyond(now)
-      + tenants_in(listed)
+    :corrected(was, now, listed) =>
+      people_changes.between(was, now).flat_map(it => it.user_ids()) + tenants_in(listed)
     else => []
   }
 }

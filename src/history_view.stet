@@ -7,6 +7,7 @@ import ./account
 import ./answers { Answer }
 import ./events { AskedAgain, Entry, KnownAs }
 import ./job { Details }
+import ./people_changes { PersonChange }
 import ./privacy
 import ./proposal { Proposal }
 import ./state { State }
@@ -100,7 +101,7 @@ fn names_of(db: State, cleared: [AskedAgain], names: [KnownAs]) -> List<Text> {
   cleared.map(it => match it {
     :boss => Text("the boss")
     :owner => "the owner"
-    :tenant => "the tenant"
+    :only_tenant => "the tenant"
     :one_of_tenants(id) => name_then(db, names, id)
   })
 }
@@ -166,32 +167,20 @@ fn shutoff_text(shutoff: Shutoff, clocks: Zone) -> Text {
 fn corrections(was: Details, now: Details) -> Text {
   var parts = List<Text>()
   if was.address != now.address { parts.push("the address") }
-  parts.extend(job.replacements(was, now).map(it => Text("the {it.place.lower_ascii()}")))
-  if not tenant_changes(was, now).is_empty() { parts.push("the tenants") }
+  changes = people_changes.between(was, now)
+  for change in changes {
+    if change is :swapped(place, ..) { parts.push("the {place.lower_ascii()}") }
+  }
+
+  if changes.any(it => it is :tenant_added(_) | :tenant_removed(_)) { parts.push("the tenants") }
   if was.asks_owner != now.asks_owner { parts.push("whether the owner is asked about the shutoff") }
   parts.join(" and ")
-}
-
-// Returns what became of each tenant who came or went, and their id, unless one simply replaced
-// the only other.
-fn tenant_changes(was: Details, now: Details) -> List<(Text, Text)> {
-  if was.tenants.size == 1 and now.tenants.size == 1 { return [] }
-  now.tenants_beyond(was).map(id => (Text("added"), copy id))
-    + was.tenants_beyond(now).map(id => (Text("removed"), copy id))
 }
 
 fn old_and_new(db: State, was: Details, now: Details, names: [KnownAs]) -> List<Text> {
   var facts = List<Text>()
   if was.address != now.address { facts.push("Address: {now.address} (was {was.address})") }
-  facts.extend(
-    job.replacements(was, now).map(
-      it => "{it.place}: {name_then(db, names, it.new_id)} (was {name_then(db, names, it.old_id)})"
-    )
-  )
-  for (change, id) in tenant_changes(was, now) {
-    facts.push("Tenant {change}: {name_then(db, names, id)}")
-  }
-
+  facts.extend(people_changes.between(was, now).map(it => person_change_text(db, it, names)))
   if was.asks_owner != now.asks_owner {
     facts.push(
       "Ask the owner about the shutoff: {if now.asks_owner { "ticked" } else { "cleared" }}"
@@ -199,6 +188,15 @@ fn old_and_new(db: State, was: Details, now: Details, names: [KnownAs]) -> List<
   }
 
   facts
+}
+
+fn person_change_text(db: State, change: PersonChange, names: [KnownAs]) -> Text {
+  match change {
+    :swapped(place, old_id, new_id) =>
+      "{place}: {name_then(db, names, new_id)} (was {name_then(db, names, old_id)})"
+    :tenant_added(id) => "Tenant added: {name_then(db, names, id)}"
+    :tenant_removed(id) => "Tenant removed: {name_then(db, names, id)}"
+  }
 }
 
 // An entry that was saved without names has only the current ones.

@@ -46,11 +46,6 @@ pub DetailsV1 is store.Row
 
 pub fn Details.has_tenant(self, user_id: Str) -> Bool { @tenants.any(it => it.id == user_id) }
 
-// Returns the ids of the tenants whom `other` doesn't have.
-pub fn Details.tenants_beyond(self, other: Details) -> List<Text> {
-  @tenants.filter(it => not other.has_tenant(it.id)).map(it => copy it.id)
-}
-
 pub fn Details.asks(self, party: Party) -> Bool {
   match party {
     :boss | :owner => true
@@ -75,22 +70,6 @@ pub fn Details.person(self, party: Party) -> Text {
     :owner | :owner_at_home => @owner_id
     :tenant(id) => id
   }
-}
-
-pub data Replacement { place: Text, old_id: Text, new_id: Text }
-
-// A tenant only takes another's place on a job that has just one.
-pub fn replacements(was: Details, now: Details) -> List<Replacement> {
-  var places: List<Replacement> = [
-    Replacement { place: "Plumber", old_id: was.plumber_id, new_id: now.plumber_id },
-    Replacement { place: "Boss", old_id: was.boss_id, new_id: now.boss_id },
-    Replacement { place: "Owner", old_id: was.owner_id, new_id: now.owner_id },
-  ]
-  if was.tenants is [earlier] and now.tenants is [later] {
-    places.push(Replacement { place: "Tenant", old_id: earlier.id, new_id: later.id })
-  }
-
-  places.filter(it => it.old_id != it.new_id)
 }
 
 pub type Stage = open | started(at: Moment) | finished(at: Moment) | called_off

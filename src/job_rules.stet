@@ -162,7 +162,7 @@ pub fn lists_cleared(listed: [AskedAgain], before: Job, after: Job) -> Bool {
     and listed.has(:owner)
       == (is_cleared(:owner, before, after)
         or (after.details.asks_owner and is_cleared(:owner_at_home, before, after)))
-    and listed.has(:tenant)
+    and listed.has(:only_tenant)
       == (has_one_tenant and is_cleared(:tenant(before.details.tenants[0].id), before, after))
     and after.details.tenants.all(
       it => listed.has(:one_of_tenants(it.id))

@@ -140,7 +140,7 @@ test "no answer is kept for another address" {
   details = Details { ..was, address: "90 Birch Road" }
   (moved, event) = (
     Job { ..usual_job(Answers {}), details },
-    Event.corrected(was, details, [:boss, :owner, :tenant]),
+    Event.corrected(was, details, [:boss, :owner, :only_tenant]),
   )
   expect change_job("plumber", approved(), moved, event: event) == ""
   Answers { boss, owner, tenants, .. } = all_yes()
