@@ -11,8 +11,7 @@ import ./mail_text
 import ./state { State, is_same_change }
 import ./steps
 
-// Call this in the change that takes a job from `before` to `after`, with the entry that it
-// recorded.
+// Queues the mail for a change that took a job from `before` to `after`, and recorded this entry.
 pub fn announce(edit db: State, edit tx: Tx, job_id: Str, entry_id: Str, before: Job, after: Job) {
   claim db.only_holds_mail_since(old db) and is_same_change(tx, old tx)
 
@@ -81,6 +80,12 @@ fn news_for(user_id: Str, before: Job, after: Job, now: Moment) -> News? {
         answers: Answers { ..before.answers, owner: after.answers.owner },
       }) {
     result is not none
+  }
+
+  // Starting or finishing the work is news to nobody.
+  claim if after.stage is :started(_) | :finished(_)
+      and identical(after, Job { ..before, stage: after.stage }) {
+    result is none
   }
 
   theirs = after.details.parties().filter(party => after.details.person(party) == user_id)

@@ -6,8 +6,8 @@ import ../share/progress { Progress }
 import ../share/terms { Offer }
 import ./helpers/accounts { id_of, invited, signed_in }
 import ./helpers/cast {
-  Dig, approve, approved_dig, correct, dearer_request, open_dig, requested_dig, requested_duplex,
-  revise, say, say_at_home, seen_by, usual_request,
+  Dig, approve, approved_dig, correct, dearer_request, open_dig, order_of, requested_dig,
+  requested_duplex, revise, say, say_at_home, seen_by, usual_request,
 }
 import ./helpers/inbox { asking, back_on, end_outage, mailed_by, only_mail, subjects_for, told }
 import ./helpers/values { let_to }
@@ -185,6 +185,14 @@ test "a new owner and a new boss are each asked, though the last ones hadn't ans
     under_cy = Details { ..dig.details, boss_id }
     expect only_mail("cy", dig, asking, () => correct(dig.plumber, dig, under_cy))
       == ["Pete changed the boss", "Boss: Cy (was Bea)"]
+  })
+}
+
+test "starting and finishing the work mail nobody" {
+  play(() => {
+    dig = approved_dig()
+    expect mailed_by(() => dig.plumber.send(Server.work.start(order_of(dig)))).is_empty()
+    expect mailed_by(() => dig.plumber.send(Server.work.finish(dig.id))).is_empty()
   })
 }
 

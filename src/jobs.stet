@@ -3,12 +3,12 @@ import calls { Edit }
 import tzdata
 import server/backend { Now, Staff, Tx, User }
 import ./access
-import ./events
+import ./events { Event }
 import ./history_view { HistoryLine }
 import ./job { Details, Job }
-import ./job_mail
 import ./job_view { JobView }
 import ./roles { Role }
+import ./saving
 import ./state { State }
 import ./steps
 
@@ -68,10 +68,8 @@ export mutation correct(
   steps.correct(edit saved, corrected)
   access.check_may_correct(user, found, corrected)
   check_people(db, tx, corrected, found.details)
-  db.save_job(id, saved)
-  entry_id =
-    db.record(edit tx, id, :corrected(found.details, corrected, events.cleared(found, saved)))
-  job_mail.announce(edit db, edit tx, id, entry_id, found, saved)
+  event = Event.corrected(found.details, corrected, events.cleared(found, saved))
+  saving.save_change(edit db, edit tx, id, found, saved, event)
   corrected
 }
 

@@ -14,13 +14,15 @@ import server/private_rows
 import server/saved_state
 import ./access
 import ./deadlines
+import ./handover
+import ./mail_queue
 import ./old_data
 import ./people
 import ./privacy
 import ./routes
+import ./saving
 import ./state { database }
 import ./work
-import ./mail_queue
 
 // Only these can look inside a saved job or its history.
 claim never uses private_rows.read_as except [
@@ -36,6 +38,10 @@ claim never uses private_rows.Private.read_for_index except [state.JobIndexes.ad
 
 // This gives even a tenant the whole job, so only the mutation that takes their answer may call it.
 claim never uses access.job_to_answer except [work.answer]
+
+// So no change to a job goes without its mail. A handover has none, since the move is then the
+// caller's.
+claim never uses state.State.save_job except [saving.save_change, handover.take_over_job]
 
 // A notice has its job's address, so no query may look at one.
 claim never uses state.State.first_mail except [mail_queue.add, mail_queue.move_on]

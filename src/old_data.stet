@@ -4,11 +4,11 @@ import server/private_rows
 import server/rules
 import ../share/words { Party }
 import ./answers { Answers }
-import ./events
+import ./events { Event }
 import ./job { Job }
-import ./job_mail
 import ./job_rules
 import ./mail_queue
+import ./saving
 import ./standing
 import ./state { State, database }
 
@@ -42,9 +42,8 @@ fn ask_again(edit db: State, edit tx: Tx, id: Str) {
 
   (found, saved) = without_old_answers(db, id) else return
   db.mark_as_repair()
-  db.save_job(id, saved)
-  entry_id = db.record(edit tx, id, :asked_again(events.cleared(found, saved)))
-  job_mail.announce(edit db, edit tx, id, entry_id, found, saved)
+  event = Event.asked_again(events.cleared(found, saved))
+  saving.save_change(edit db, edit tx, id, found, saved, event)
 }
 
 // If an open job has answers from before its address last changed, this returns it with and without

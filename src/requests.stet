@@ -7,10 +7,10 @@ import ../share/terms { Offer, Shutoff, Stretch }
 import ../share/words { with_owner_once }
 import ./access
 import ./account
-import ./events
+import ./events { Event }
 import ./job { Job }
-import ./job_mail
 import ./proposal { Note, Proposal, fits }
+import ./saving
 import ./state { State }
 import ./steps
 
@@ -71,10 +71,8 @@ export mutation send(
   revised = edited(found, change, tx.now)
   var saved = copy found
   steps.propose(edit saved, revised, tx.now)
-  db.save_job(id, saved)
-  entry_id =
-    db.record(edit tx, id, :proposed(found.proposal, revised, events.cleared(found, saved)))
-  job_mail.announce(edit db, edit tx, id, entry_id, found, saved)
+  event = Event.proposed(found.proposal, revised, events.cleared(found, saved))
+  saving.save_change(edit db, edit tx, id, found, saved, event)
   request_in(saved)
 }
 

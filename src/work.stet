@@ -7,8 +7,8 @@ import ./access
 import ./answers { Answer }
 import ./events
 import ./job { Job }
-import ./job_mail
 import ./job_view { Question, WorkOrder }
+import ./saving
 import ./state { State }
 import ./steps
 
@@ -39,9 +39,7 @@ export mutation answer(
   )
 
   given = steps.answer(edit saved, party, reply, user.id, tx.now)
-  db.save_job(id, saved)
-  entry_id = db.record(edit tx, id, events.answering(party, given))
-  job_mail.announce(edit db, edit tx, id, entry_id, found, saved)
+  saving.save_change(edit db, edit tx, id, found, saved, events.answering(party, given))
 }
 
 // The job and whose answer the user gives, if this is just what they're now being asked.
@@ -76,25 +74,25 @@ export mutation start(user: User, edit db: State, edit tx: Tx, seen: Seen<WorkOr
   }
 
   id = seen.value.job_id
-  var saved = access.job_to_run(db, user, id)
+  found = access.job_to_run(db, user, id)
+  var saved = copy found
   steps.start(edit saved, tx.now)
   seen.check_unchanged(
     job_view.work_order(id, saved) else panic("the owner has picked"),
     message: "What was agreed has changed since you saw it. Take another look before you start.",
   )
 
-  db.save_job(id, saved)
-  _ = db.record(edit tx, id, :started)
+  saving.save_change(edit db, edit tx, id, found, saved, :started)
 }
 
 export mutation finish(user: User, edit db: State, edit tx: Tx, id: Text) {
   claim succeeds == (access.job_run_by(old db, user, id)?.stage is some(:started(_)))
   claim if succeeds { db.live_job(id)?.stage == some(:finished((old tx).now)) }
 
-  var saved = access.job_to_run(db, user, id)
+  found = access.job_to_run(db, user, id)
+  var saved = copy found
   steps.finish(edit saved, tx.now)
-  db.save_job(id, saved)
-  _ = db.record(edit tx, id, :finished)
+  saving.save_change(edit db, edit tx, id, found, saved, :finished)
 }
 
 export mutation call_off(user: User, edit db: State, edit tx: Tx, id: Text, reason: Reason) {
@@ -104,7 +102,5 @@ export mutation call_off(user: User, edit db: State, edit tx: Tx, id: Text, reas
   found = access.job_to_run(db, user, id)
   var saved = copy found
   steps.call_off(edit saved)
-  db.save_job(id, saved)
-  entry_id = db.record(edit tx, id, :called_off(reason))
-  job_mail.announce(edit db, edit tx, id, entry_id, found, saved)
+  saving.save_change(edit db, edit tx, id, found, saved, :called_off(reason))
 }
