@@ -4,17 +4,18 @@ import server/backend { Tx }
 import ./access
 import ./job { Details, Job }
 import ./job_rules
+import ./loop_facts { is_same_change, only_hands_over }
 import ./roles { Role }
-import ./state { State, is_same_change }
+import ./state { State }
 
 // Call this once, after the changes to their accounts, so that each job gets one entry. Nobody is
 // mailed, since the move is now the caller's.
 pub fn take_over_from(edit db: State, edit tx: Tx, people: [Text]) {
-  claim db.only_hands_over_since(old db, old tx) and is_same_change(tx, old tx)
+  claim only_hands_over(old db, db, old tx) and is_same_change(tx, old tx)
 
   ids = Set.of(people.flat_map(person => db.jobs.all_with_key(it => it.person, person).keys()))
   for id in ids {
-    invariant db.only_hands_over_since(old db, old tx) and is_same_change(tx, old tx)
+    invariant only_hands_over(old db, db, old tx) and is_same_change(tx, old tx)
     invariant every later: Text {
       if _rest.has(later) { identical(db.jobs.row(later), (old db).jobs.row(later)) }
     }
@@ -24,7 +25,7 @@ pub fn take_over_from(edit db: State, edit tx: Tx, people: [Text]) {
 }
 
 fn take_over_job(edit db: State, edit tx: Tx, id: Str, people: [Text]) {
-  claim db.only_hands_over_since(old db, old tx) and is_same_change(tx, old tx)
+  claim only_hands_over(old db, db, old tx) and is_same_change(tx, old tx)
   claim db.jobs.differs_only_at((old db).jobs, id)
 
   found = access.job_to_take_over(db, tx.user_id, tx.role, id) else return

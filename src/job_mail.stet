@@ -6,9 +6,10 @@ import ../share/words { Party }
 import ./answers { Answers }
 import ./job { Job }
 import ./job_rules
+import ./loop_facts { is_same_change }
 import ./mail_queue { Notice }
 import ./mail_text
-import ./state { State, is_same_change }
+import ./state { State }
 import ./steps
 
 // Queues the mail for a change that took a job from `before` to `after`, and recorded this entry.

@@ -6,10 +6,11 @@ import ./access
 import ./job { Details, Job, Tenant }
 import ./job_rules
 import ./jobs
+import ./loop_facts { is_same_change, only_adds_samples }
 import ./roles { Role }
 import ./sample_jobs { Sample }
 import ./standing { sample_domain }
-import ./state { Phone, Samples, State, UserName, database, is_same_change }
+import ./state { Phone, Samples, State, UserName, database }
 import ./handover
 
 export query status(staff: Staff, db: State) -> Samples {
@@ -76,10 +77,10 @@ fn Loading.add_person(
 }
 
 fn add_jobs(edit db: State, edit tx: Tx, samples: [Sample]) {
-  claim db.only_adds_samples_to(old db, tx.user_id, tx.now) and is_same_change(tx, old tx)
+  claim only_adds_samples(old db, db, tx.user_id, tx.now) and is_same_change(tx, old tx)
 
   for sample in samples {
-    invariant db.only_adds_samples_to(old db, tx.user_id, tx.now) and is_same_change(tx, old tx)
+    invariant only_adds_samples(old db, db, tx.user_id, tx.now) and is_same_change(tx, old tx)
 
     add_job(edit db, edit tx, sample)
   }
@@ -87,7 +88,7 @@ fn add_jobs(edit db: State, edit tx: Tx, samples: [Sample]) {
 
 fn add_job(edit db: State, edit tx: Tx, sample: Sample) {
   require job_rules.has_only_current_answers(sample.job)
-  claim db.only_adds_samples_to(old db, tx.user_id, tx.now) and is_same_change(tx, old tx)
+  claim only_adds_samples(old db, db, tx.user_id, tx.now) and is_same_change(tx, old tx)
 
   id = tx.new_id()
   db.add_job(id, Job { ..sample.job, is_sample: true })

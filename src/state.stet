@@ -124,6 +124,7 @@ fn others_in(event: Event, names: store.Table<Text, UserName>) -> List<KnownAs> 
   events.people_named(event).map(user_id => KnownAs { user_id, name: names.get(user_id) })
 }
 
+// Claims read the tables with these.
 pub spec fn State.holds_job(self, id: Str, expected: Job) -> Bool {
   @jobs.row(id) is some(row) and identical(job_in(row), expected)
 }
@@ -138,88 +139,9 @@ pub spec fn State.live_job(self, id: Str) -> Job? {
   if found.is_sample and @samples is :put_away { none } else { found }
 }
 
-pub spec fn State.keeps_history_of(self, before: State) -> Bool {
-  every key: (Text, Text) {
-    before.history.row(key) is none or identical(@history.row(key), before.history.row(key))
-  }
-}
-
-// The proof of `rules` needs this of the loop that loads the samples.
-pub spec fn State.only_adds_samples_to(self, before: State, user_id: Str, now: Moment) -> Bool {
-  @keeps_history_of(before)
-    and @only_records_samples_since(before, user_id, now)
-    and every id: Text {
-      @history.count_in(:under(id)) >= before.history.count_in(:under(id))
-        and (identical(@jobs.row(id), before.jobs.row(id))
-          or (before.jobs.row(id) is none
-            and @jobs.row(id) is some(row)
-            and job_in(row).is_sample
-            and job_rules.has_only_current_answers(job_in(row))
-            and @history.count_in(:under(id)) > before.history.count_in(:under(id))))
-    }
-}
-
-spec fn State.only_records_samples_since(self, before: State, user_id: Str, now: Moment) -> Bool {
-  every key: (Text, Text) {
-    if before.history.row(key) is none and @history.row(key) is some(row) {
-      row.read(private_rows.read_as(key.0)) is some(entry)
-        and entry.event is :made_up(_)
-        and entry.user_id == user_id
-        and entry.at == now
-        and before.jobs.row(key.0) is none
-        and @jobs.row(key.0) is not none
-    }
-  }
-}
-
-// The proof of `rules` needs this of the loop that hands over a leaver's jobs.
-pub spec fn State.only_hands_over_since(self, before: State, tx: saved_state.Tx) -> Bool {
-  @keeps_history_of(before)
-    and @only_records_handovers_since(before, tx.user_id, tx.now)
-    and every id: Text {
-      @history.count_in(:under(id)) >= before.history.count_in(:under(id))
-        and (identical(@jobs.row(id), before.jobs.row(id))
-          or (before.jobs.row(id) is some(was)
-            and @jobs.row(id) is some(row)
-            and is_handover(job_in(was), job_in(row), tx.user_id, tx.role)
-            and @history.count_in(:under(id)) > before.history.count_in(:under(id))))
-    }
-}
-
-// A boss has become an open job's plumber or its boss, and nothing else about it has changed.
-spec fn is_handover(was: Job, now: Job, user_id: Str, rank: Int) -> Bool {
-  Details { plumber_id, boss_id, .. } = now.details
-  was.stage is :open
-    and was.seat_of(user_id, rank) is some(:boss)
-    and identical(now, Job { ..was, details: Details { ..was.details, plumber_id, boss_id } })
-    and (plumber_id == was.details.plumber_id or plumber_id == user_id)
-    and (boss_id == was.details.boss_id or boss_id == user_id)
-}
-
-spec fn State.only_records_handovers_since(self, before: State, user_id: Str, now: Moment) -> Bool {
-  every key: (Text, Text) {
-    if before.history.row(key) is none and @history.row(key) is some(row) {
-      row.read(private_rows.read_as(key.0)) is some(entry)
-        and entry.user_id == user_id
-        and entry.at == now
-        and before.jobs.row(key.0) is some(was)
-        and @jobs.row(key.0) is some(changed)
-        and job_in(was).details != job_in(changed).details
-        and entry.event is :corrected(earlier, details, cleared)
-        and earlier == job_in(was).details
-        and details == job_in(changed).details
-        and cleared.is_empty()
-    }
-  }
-}
-
-// The proof of `rules` needs this of the loop that queues a change's mail.
+// This belongs with loop_facts.stet, but it names a private table.
 pub spec fn State.only_holds_mail_since(self, before: State) -> Bool {
   identical(self, State { ..before, held_mail: @held_mail })
-}
-
-pub spec fn is_same_change(a: saved_state.Tx, b: saved_state.Tx) -> Bool {
-  a.role == b.role and a.user_id == b.user_id and a.now == b.now
 }
 
 pub const database = saved_state.Database<State>.new()
@@ -396,5 +318,5 @@ fn every_job_change(
   })
 }
 
-// The rules may look inside every job.
-fn job_in(row: Private<Job>) -> Job { row.read(private_rows.read_as(row.owner)) else never }
+// The rules and the claims may look inside every job. main.stet keeps other code from calling this.
+pub fn job_in(row: Private<Job>) -> Job { row.read(private_rows.read_as(row.owner)) else never }
