@@ -27,6 +27,23 @@ pub fn has_each_customer_once(details: Details) -> Bool {
     )
 }
 
+// Those whom an earlier release put on the job may stay, though they can't see it.
+pub fn adds_no_sample_person(
+  was: Job?,
+  changed: Job,
+  user_id: Str,
+  is_sample: fn(Str) -> Bool,
+) -> Bool {
+  Details { plumber_id, boss_id, owner_id, tenants, .. } = changed.details
+  not is_sample(user_id)
+    and (was?.details.plumber_id == plumber_id or not is_sample(plumber_id))
+    and (was?.details.boss_id == boss_id or not is_sample(boss_id))
+    and (was?.details.owner_id == owner_id or not is_sample(owner_id))
+    and tenants.all(
+      it => (was is some(earlier) and earlier.details.has_tenant(it.id)) or not is_sample(it.id)
+    )
+}
+
 // Whether this is true of each party that has an answer.
 fn all_answered(answers: Answers, holds: fn(Party, Answer) -> Bool) -> Bool {
   claim result == every party: Party {

@@ -1,15 +1,15 @@
-// What the server saves, and the rules that it follows. Rows are held in memory, and each change is
+// What the server saves. Rows are held in memory, and each change is held to state_rules.stet and
 // synced to a log on disk before the reply is sent.
 import server/members
 import server/private_rows { Private }
 import server/saved_state
 import server/store
 import ./events { Entry, Event, KnownAs }
-import ./job { Details, Job }
-import ./job_rules { JobChange }
+import ./job { Job }
 import ./mail_queue { Notice }
 import ./roles { Role }
 import ./standing { Standing }
+import ./state_rules
 
 // A form shows the message that follows each `where`.
 pub type UserName = Text
@@ -161,161 +161,39 @@ pub State is saved_state.Stored {
   keeps_jobs = true
   staff_role = Role.plumber.rank()  // The lowest rank for an export that takes `Staff`.
 
-  // This runs after every change, whichever mutation, job or sign-up made it. If a rule is broken,
-  // nothing is saved. It's also proved that no mutation breaks one that says `keeps_rule`.
+  // This runs after every change, whichever mutation or background job made it.
   fn rules(before: State, after: State, edit tx: saved_state.Tx) {
-    // A new table won't compile until it's listed here. Give it a rule, or write `name: _`.
-    State { names, phones, standings, jobs, history, samples, repairs, held_mail: _ } = after
+    // A new table won't compile until it's listed here. Decide which rules it needs.
+    State {
+      names: _,
+      phones: _,
+      standings: _,
+      jobs: _,
+      history: _,
+      samples: _,
+      repairs,
+      held_mail: _,
+    } = after
 
     is_repair = repairs != before.repairs
-    only_clears = not is_repair
-      or (samples == before.samples
-        and names.all_changes(before.names, (_, _, _) => false)
-        and phones.all_changes(before.phones, (_, _, _) => false)
-        and standings.all_changes(before.standings, (_, _, _) => false)
-        and every_job_change(before, after, tx, change => change.only_clears_answers())
-        and history.all_changes(before.history, ((id, _), old_row, new_row) => {
-          (none, some(row)) = (old_row, new_row) else return false
-          row.read(private_rows.read_as(id))?.event is some(:asked_again(_))
-        }))
-
+    only_clears = not is_repair or state_rules.only_clears_answers(before, after, tx)
     kept_only_clears =
       tx.keeps_rule("a repair only clears an open job's answers, and says so", only_clears)
     proved require kept_only_clears
 
-    only_own = names.all_changes(before.names, (member_id, _, _) => member_id == tx.user_id)
-      and phones.all_changes(before.phones, (member_id, _, _) => member_id == tx.user_id)
-    tx.guard_rule(
-      "only staff can set someone else's name or phone",
-      only_own or tx.role >= Role.plumber.rank(),
-    )
-
-    begins_blank = jobs.all_changes(before.jobs, (_, old_row, new_row) => {
-      new_row is some(row) and (old_row is not none or job_rules.may_add(job_in(row), tx.role))
-    })
-
-    kept_begins_blank =
-      tx.keeps_rule("staff open a job with no answers, and nobody removes one", begins_blank)
-    proved require kept_begins_blank
-
-    are_apart =
-      jobs.all_new_values(before.jobs, row => job_in(row).details, job_rules.has_each_customer_once)
-    tx.guard_rule("a job's owner and tenants have no other place on it", are_apart)
-
-    stay_real = jobs.all_changes(before.jobs, (_, old_row, new_row) => {
-      row = new_row else return true
-      job_in(row).is_sample
-        or adds_no_sample_person(before, tx.user_id, old_row.map(job_in), job_in(row))
-    })
-
-    kept_real = tx.keeps_rule("no sample person opens, changes or is put on a real job", stay_real)
-    proved require kept_real
-
-    in_order = every_job_change(before, after, tx, change => change.moves_in_order())
-    kept_in_order = tx.keeps_rule("work starts only when every approval stands", in_order)
-    proved require kept_in_order
-
-    final = every_job_change(before, after, tx, change => change.keeps_what_was_agreed())
-    kept_final = tx.keeps_rule("what was agreed can't change once work has started", final)
-    proved require kept_final
-
-    in_charge = every_job_change(before, after, tx, change => change.is_by_someone_in_charge())
-    kept_in_charge =
-      tx.keeps_rule("only a job's plumber or a boss changes more than an answer", in_charge)
-    proved require kept_in_charge
-
-    same_people = every_job_change(before, after, tx, change => change.keeps_who_is_asked())
-    kept_same_people =
-      tx.keeps_rule("after a request, only a boss stops someone from being asked", same_people)
-    proved require kept_same_people
-
-    own_answers = every_job_change(before, after, tx, change => change.has_only_own_answers())
-    kept_own_answers =
-      tx.keeps_rule("nobody answers for someone else, or to old terms", own_answers)
-    proved require kept_own_answers
-
-    same_house = every_job_change(before, after, tx, change => change.takes_no_answer_elsewhere())
-    kept_same_house = tx.keeps_rule("no answer is kept for another address", same_house)
-    proved require kept_same_house
-
-    // What a repair may clear is in its own rule, above.
-    clearing = is_repair
-      or every_job_change(before, after, tx, change => change.clears_just_what_it_touches())
-    kept_clearing =
-      tx.keeps_rule("a change clears the answers that it touches, and no others", clearing)
-    proved require kept_clearing
-
-    is_recorded = jobs.all_changes(
-      before.jobs,
-      (id, _, _) => history.count_under(id) > before.history.count_under(id),
-    )
-    kept_recorded = tx.keeps_rule("every change to a job is in its history", is_recorded)
-    proved require kept_recorded
-
-    is_truthful = history.all_changes(before.history, ((id, _), _, new_row) => {
-      row = new_row else return true
-      entry = row.read(private_rows.read_as(id)) else return false
-      changed = jobs.get(id) else return false
-      entry.user_id == tx.user_id
-        and entry.at == tx.now
-        and (is_repair or entry.event is not :asked_again(_))
-        and job_rules.is_true_of(entry, before.jobs.get(id).map(job_in), job_in(changed))
-    })
-
-    kept_truthful = tx.keeps_rule("an entry says truly who did what, and when", is_truthful)
-    proved require kept_truthful
-
-    is_fixed = history.all_old_rows(before.history, _ => false)
-    kept_fixed = tx.keeps_rule("nobody rewrites the history", is_fixed)
-    proved require kept_fixed
+    state_rules.check_profiles(before, after, edit tx)
+    state_rules.check_jobs(before, after, edit tx)
+    state_rules.check_steps(before, after, edit tx)
+    state_rules.check_answers(before, after, edit tx, is_repair)
+    state_rules.check_history(before, after, edit tx, is_repair)
   }
 
   // This also runs when a new build starts, with every row counted as new.
   fn invariants(before: State, after: State, edit checks: saved_state.Checks) {
-    // A proof starts from any rows at all, so it has to let off one that was already wrong.
-    are_current = after.jobs.all_changes(before.jobs, (_, old_row, new_row) => {
-      has_only_current_answers(new_row) or not has_only_current_answers(old_row)
-    })
-
+    are_current = state_rules.answers_stay_current(before, after)
     kept_current = checks.keeps_rule("every saved answer is to the current proposal", are_current)
     proved require kept_current
   }
-}
-
-// Those whom an earlier release put on the job may stay, though they can't see it.
-fn adds_no_sample_person(db: State, user_id: Str, was: Job?, changed: Job) -> Bool {
-  Details { plumber_id, boss_id, owner_id, tenants, .. } = changed.details
-  not db.is_sample_person(user_id)
-    and (was?.details.plumber_id == plumber_id or not db.is_sample_person(plumber_id))
-    and (was?.details.boss_id == boss_id or not db.is_sample_person(boss_id))
-    and (was?.details.owner_id == owner_id or not db.is_sample_person(owner_id))
-    and tenants.all(
-      it => (was is some(earlier) and earlier.details.has_tenant(it.id))
-        or not db.is_sample_person(it.id)
-    )
-}
-
-fn has_only_current_answers(stored: Private<Job>?) -> Bool {
-  row = stored else return true
-  job_rules.has_only_current_answers(job_in(row))
-}
-
-fn every_job_change(
-  before: State,
-  after: State,
-  tx: saved_state.Tx,
-  holds: fn(JobChange) -> Bool,
-) -> Bool {
-  after.jobs.all_changes(before.jobs, (_, old_row, new_row) => {
-    (some(was), some(changed)) = (old_row, new_row) else return true
-    holds(JobChange {
-      before: job_in(was),
-      after: job_in(changed),
-      user_id: tx.user_id,
-      rank: tx.role,
-      now: tx.now,
-    })
-  })
 }
 
 // The rules and the claims may look inside every job. main.stet keeps other code from calling this.
