@@ -1,13 +1,8 @@
 import test_tabs { open_tab }
-import server/scenarios { Reply, anonymous, checkpoint }
+import server/scenarios { anonymous, checkpoint, wait }
 import ./helpers/accounts { invited }
-import ./helpers/inbox { mailed_code }
 import ./helpers/screens { sign_in_by_form }
 import ./main { play }
-
-fn post_join(name: Str, code: Text?) -> Reply {
-  anonymous().post_call(Server.account.join(name, "{name}@example.com", "a-password", code))
-}
 
 test "signing in takes the right password, which its owner can change" with scenarios, test_tabs {
   play(() => {
@@ -23,13 +18,15 @@ test "signing in takes the right password, which its owner can change" with scen
   })
 }
 
-test "nobody joins without the code that was mailed to their address" with scenarios {
+test "a direct call to join is refused, makes no account and sends no mail" with scenarios {
   play(() => {
-    since = checkpoint()
-    _ = post_join("ann", none)
-    code = if anyone_may_join { mailed_code("ann", since) } else { "" }
-    refusal = if anyone_may_join { "That code is wrong" } else { "You need an invitation" }
-    expect post_join("bo", code).contains(refusal)
-    expect anonymous().send(Server.account.sign_in("bo@example.com", "a-password")) fails _
+    (since, code) = (checkpoint(), each(none, some(Text("")), some(Text("k7qm-2x9d-ht4b"))))
+    joining = Server.account.join("Ann", "ann@example.com", "a-password", code)
+    expect anonymous().send(joining) fails e
+      and e.kind is :forbidden
+      and e.message == "You need an invitation to join."
+    expect anonymous().send(Server.account.sign_in("ann@example.com", "a-password")) fails _
+    wait(20s)
+    expect since.outgoing_calls("MAIL ann@example.com").is_empty()
   })
 }
