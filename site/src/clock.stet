@@ -46,10 +46,8 @@ pub fn clocks_in(zone_name: Str) -> Zone {
   tzdata.load(zone_name) else panic("opening a job checks its zone")
 }
 
-pub fn utc_offset(at: Moment, clocks: Zone) -> Duration { 1s * clocks.offset_at(at).seconds }
-
 pub fn device_differs(at: Moment, clocks: Zone) -> Bool {
-  locale.utc_offset(at) != utc_offset(at, clocks)
+  locale.utc_offset(at) != 1s * clocks.offset_at(at).seconds
 }
 
 pub fn time_text(at: Moment, clocks: Zone) -> Text { locale.time(clocks.to_local(at).time) }

@@ -2,7 +2,8 @@
 import editing { Draft }
 import locale
 import router
-import time
+import time { TimeOfDay }
+import zone { LocalTime }
 import widgets/toasts
 import ../../share/terms { Method, Offer, Stretch }
 import ../../src/job_view { JobView }
@@ -23,7 +24,7 @@ view RequestScreen(id: Text) at "/jobs/{id}/request" in Shell {
 }
 
 view RequestForm(job: JobView, current: Request?) {
-  var opened_at = clock.now + clock.utc_offset(clock.now, clock.clocks_in(job.zone))
+  var opened_at = clock.clocks_in(job.zone).to_local(clock.now)
   var draft =
     Draft.of(current).preset((edit new) => if current is none { suggest(edit new, @opened_at) })
 
@@ -70,18 +71,32 @@ view RequestForm(job: JobView, current: Request?) {
   </form>
 }
 
-// `local_now` is a moment whose time in UTC is the time at the house. Late in the day, this
-// suggests tomorrow morning.
-fn suggest(edit new: Draft<Request?>, local_now: Moment) {
-  (midnight, soon) = (local_now.round_down(24h), local_now.round_up(30m))
-  off_from = if soon <= midnight + 18h { soon } else { midnight + 24h + 8h }
-  new.day.set(time.date(off_from))
-  new.off_from.set(time.time_of_day(off_from))
-  new.back_by.set(time.time_of_day(midnight + 20h))
+// The water goes off at the next half hour at the house, or tomorrow morning if it's late in the
+// day.
+fn suggest(edit new: Draft<Request?>, now: LocalTime) {
+  if now.time <= on_the_hour(18) {
+    new.day.set(now.date)
+    new.off_from.set(next_half_hour(now.time))
+  } else {
+    new.day.set(now.date.plus_days(1) else panic("the calendar has ended"))
+    new.off_from.set(on_the_hour(8))
+  }
+
+  new.back_by.set(on_the_hour(20))
   new.stretch.set(Stretch { start: 20, end: 30, length: 60 })
   new.patch.switch(true)
   new.replacement.switch(true)
 }
+
+fn on_the_hour(hour: Int) -> TimeOfDay { TimeOfDay.from_ms_since_midnight(1h.ms() * hour) }
+
+fn next_half_hour(from: TimeOfDay) -> TimeOfDay {
+  step = 30m.ms()
+  TimeOfDay.from_ms_since_midnight(from.ms_since_midnight().ceil_div(step) * step)
+}
+
+expect next_half_hour(on_the_hour(9)) == on_the_hour(9)
+expect next_half_hour(on_the_hour(9).plus(1ms)) == on_the_hour(9).plus(30m)
 
 view OfferFields(method: Method, edit offer: Draft<Offer?>) {
   <label class="switch">
