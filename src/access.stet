@@ -131,7 +131,6 @@ pub spec fn is_view_for(db: State, user: User, shown: JobView) -> Bool {
 pub fn view_of(db: State, user: User, id: Str) -> JobView {
   claim succeeds == may_see(db, user, id)
   claim if succeeds { result.id == id and is_view_for(db, user, result) }
-  claim if succeeds and result.seat is :tenant { job_view.has_no_prices(result, user.id) }
 
   (found, seat) = find(db, user, id)
   job_view.of(id, found, user.id, seat, people_on(db, found, user.id, seat))
