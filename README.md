@@ -2,7 +2,7 @@
 
 Open Trench is a web app for a plumber who has dug up a water line and found it worse than quoted. From the yard, he marks the bad stretch and offers a patch or a full replacement. His boss approves the method, the owner picks an option and accepts its price, and each household on the line agrees to a shutoff. His phone shows who is holding things up, and the latest moment at which a yes still gets the water back on tonight. Work can start once everyone has said yes.
 
-A *household* is each of a job's tenants, of whom there can be up to eight. The owner is one too if the job has the *tick*, "Ask the owner about the shutoff", which is for an owner who lives there or an empty house. SPEC.md is the owner's brief, and NOTES.md has the rules in full.
+A *household* is each of a job's tenants, of whom there can be up to eight. The owner is one too if the job has the *tick*, "Ask the owner about the shutoff", which is for an owner who lives there or an empty house. SPEC.md is the brief, and NOTES.md has the rules that aren't given there or here.
 
 ## Try it
 You need Stet, and Node 22.15 or later. Run this in the project's folder:
@@ -18,12 +18,12 @@ When it prints `ready 8080`, open http://127.0.0.1:8080, and take a sample job t
 5. Sign out, sign in as `plumber@sample.example`, and open **14 Alder Street**.
 6. Press **Start the patch**. If you loaded the samples after about 3:00 PM, the shutoff is tomorrow, so it asks first, and you press **Start now**. The job says "Work is under way".
 
-Sign in as `tenant@sample.example` to see the same job without its prices. For a real job, the boss invites people under **People**, and the boss or a plumber presses **Open a job**. Nobody can sign up without an invitation. Until you set a mail relay, the server prints each mail in the terminal, with any prices and reasons in it. It saves everything in the folder data/, so stop it and delete that folder to start over.
+Sign in as `tenant@sample.example` to see the same job without its prices. The duplex among the samples waits on `ravi@sample.example`. For a real job, the boss invites people under **People**, and the boss or a plumber presses **Open a job**. Nobody can sign up without an invitation. Until you set a mail relay, the server prints each mail in the terminal, with any prices and reasons in it. It saves everything in the folder data/, so stop it and delete that folder to start over.
 
 ## What's proved
 `stet prove` shows the following of the server, for every input. It trusts Stet's store, and who has signed in. It says nothing of a call that panics, or of what the page does with a reply. The samples are an exception, since they're saved with made-up answers and a made-up past, and nobody sees them once they're put away.
 
-**Starting work.** A job's plumber or a boss can start it exactly when it's open, every approval stands, and they confirm its current address, method, stretch and shutoff. Nothing else starts a job. When it starts, the owner has accepted that price, and a boss has approved that method. There's at least one household, each has said yes itself, and the work fits in what's left of the shutoff. After that, nothing that was agreed can change.
+**Starting work.** A job's plumber or a boss can start it exactly when it's open, every approval stands, and they confirm its current address, method, stretch and shutoff. Nothing starts a job without the approvals. When it starts, the owner has accepted that price, and a boss has approved that method. There's at least one household, each has said yes itself, and the work fits in what's left of the shutoff. After that, nothing that was agreed can change.
 
 **Requests and answers.** A valid request from an up-to-date form is accepted and saved as typed, and one for a day over 365 days away is refused. An answer is accepted, and saved as given, exactly when it's a valid one to that person's current question. Nobody answers for someone else. A job's plumber or a boss can always call it off while it's open, or finish it once it has started.
 
@@ -39,7 +39,7 @@ Sign in as `tenant@sample.example` to see the same job without its prices. For a
 
 **What customers are told.** No tenant is sent a price for their home, even if they've joined the company. Their job, history and refusals, and the change that's told in their mail, are the same whatever the prices, the note and other people's reasons are. A job's approvals give an owner nobody else's reason. The only phone number that a customer gets with a job is its plumber's, and only while he works for the company.
 
-**Who has news.** One function decides whether a change is news to a person, and any news is a mail. It's news to anyone whom the job newly waits for, and nobody is asked for a yes that would be refused. A household that hasn't changed its answer has the news that the shutoff is back on exactly when its yes comes to stand again. Calling off a job that has a request is news to everyone on it. The plumber has news whenever the owner's new answer changes a ready job's pick. Starting or finishing the work is news to nobody.
+**Who has news.** A person is mailed when a change is *news* to them, and these are about deciding that. When a job comes to wait for a yes that it wasn't waiting for, that's news to whoever is asked. Nobody is asked for a yes that would be refused. A household that hasn't changed its answer has the news that the shutoff is back on exactly when its yes comes to stand again. Calling off a job that has a request is news to everyone on it. The plumber has news whenever the owner's new answer changes a ready job's pick. Starting or finishing the work is news to nobody.
 
 **A mail's text.** A mail is written exactly when its reader can still see the job and isn't disabled. The change that's looked up for it is a line of their own history, or else the bare heading of a request or a revision.
 
