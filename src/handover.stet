@@ -35,8 +35,15 @@ fn take_over_job(edit db: State, edit tx: Tx, id: Str, people: [Text]) {
   // An earlier release may have saved such a job, and it mustn't keep anyone from being disabled.
   if not job_rules.has_each_customer_once(details) { return }
 
+  // The steps here only make the proof quicker and steadier.
+  prove loop_facts.is_handover(found, Job { ..found, details }, tx.user_id, tx.role)
   db.save_job(id, Job { ..found, details })
   _ = db.record(edit tx, id, :corrected(found.details, details, []))
+  prove loop_facts.keeps_history(old db, db)
+  prove loop_facts.only_records_handovers(old db, db, tx.user_id, tx.now)
+  prove every other: Text {
+    db.history.count_in(:under(other)) >= (old db).history.count_in(:under(other))
+  }
 }
 
 fn handed_over(db: State, tx: Tx, job: Job, people: [Text]) -> Details {

@@ -5,7 +5,7 @@ import ./job { Details, Job }
 import ./job_rules
 import ./state { State, job_in }
 
-spec fn keeps_history(before: State, after: State) -> Bool {
+pub spec fn keeps_history(before: State, after: State) -> Bool {
   every key: (Text, Text) {
     before.history.row(key) is none or identical(after.history.row(key), before.history.row(key))
   }
@@ -54,7 +54,7 @@ pub spec fn only_hands_over(before: State, after: State, tx: saved_state.Tx) -> 
 }
 
 // A boss has become an open job's plumber or its boss, and nothing else about it has changed.
-spec fn is_handover(was: Job, now: Job, user_id: Str, rank: Int) -> Bool {
+pub spec fn is_handover(was: Job, now: Job, user_id: Str, rank: Int) -> Bool {
   Details { plumber_id, boss_id, .. } = now.details
   was.stage is :open
     and was.seat_of(user_id, rank) is some(:boss)
@@ -63,7 +63,7 @@ spec fn is_handover(was: Job, now: Job, user_id: Str, rank: Int) -> Bool {
     and (boss_id == was.details.boss_id or boss_id == user_id)
 }
 
-spec fn only_records_handovers(before: State, after: State, user_id: Str, now: Moment) -> Bool {
+pub spec fn only_records_handovers(before: State, after: State, user_id: Str, now: Moment) -> Bool {
   every key: (Text, Text) {
     if before.history.row(key) is none and after.history.row(key) is some(row) {
       row.read(private_rows.read_as(key.0)) is some(entry)
